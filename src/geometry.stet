@@ -1,0 +1,26 @@
+// Points and angles on a plane. Angles are in radians, and grow from the x axis toward the y axis.
+import math { pi, tau }
+import vectors { Vec2 }
+
+// No number that a caller gives may be larger than this, so that nothing worked out from a few of
+// them can overflow.
+pub const largest = 1e12
+
+pub type Point = Vec2<F64>
+
+pub fn point(x: F64, y: F64) -> Point { Point { x, y } }
+
+// This is false for a NaN.
+pub fn is_in_range(place: Point) -> Bool { place.x.abs() <= largest and place.y.abs() <= largest }
+
+pub fn distance(a: Point, b: Point) -> F64 { (b - a).length() }
+
+pub fn heading_of(vector: Point) -> F64 { vector.y.atan2(vector.x) }
+
+pub fn direction_of(heading: F64) -> Point { point(heading.cos(), heading.sin()) }
+
+// Returns the shortest turn from one heading to another, which is from -pi to pi.
+pub fn turn_between(from: F64, to: F64) -> F64 { (to - from + pi).floor_mod(tau) - pi }
+
+expect turn_between(3.0, -3.0).is_near(tau - 6.0, 1e-12)
+expect turn_between(0.5, 0.25 + 4.0 * tau).is_near(-0.25, 1e-12)

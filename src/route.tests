@@ -1,0 +1,44 @@
+import math { pi }
+import ./geometry { point }
+
+fn route_through(places: [(F64, F64)]) -> Route {
+  Route.new(places.map(((x, y)) => point(x, y)), 0.1)
+}
+
+test "a place is found by its distance from the start" {
+  route = route_through([(0.0, 0.0), (3.0, 0.0), (3.0, 4.0)])
+  expect route.length() == 7.0 and route.marks == [0.0, 3.0, 7.0]
+  expect route.point_at(1.0) == point(1.0, 0.0) and route.point_at(5.0) == point(3.0, 2.0)
+  expect route.point_at(-1.0) == point(0.0, 0.0) and route.point_at(9.0) == point(3.0, 4.0)
+  expect route.leg_at(2.9) == 0 and route.leg_at(3.0) == 1 and route.leg_at(7.0) == 1
+}
+
+test "headings keep growing around a loop" {
+  route = route_through([(0.0, 0.0), (1.0, 0.0), (1.0, 1.0), (0.0, 1.0), (0.0, 0.0), (1.0, 0.0)])
+  for index, leg in route.legs { expect leg.heading.is_near(F64(index) * pi / 2.0, 1e-12) }
+}
+
+test "waypoints within the tolerance share the last one's corner" {
+  route = route_through([(0.0, 0.0), (0.0, 0.0), (2.05, 0.03), (2.0, 0.0), (4.05, 0.0), (4.0, 0.0)])
+  expect route.legs.size == 2 and route.marks == [0.0, 0.0, 2.0, 2.0, 4.0, 4.0]
+}
+
+test "closely spaced waypoints still make a route" {
+  route = Route.new(List.filled_by(1001, i => point(F64(i) / 100.0, 0.0)), 0.1)
+  expect route.length() >= 9.89 and route.marks.size == 1001
+  for index, mark in route.marks {
+    expect route.point_at(mark).x.is_near(F64(index) / 100.0 + 0.05, 0.0501)
+  }
+}
+
+test "one waypoint is a route of no length" {
+  route = route_through([(2.0, 3.0)])
+  expect route.length() == 0.0 and route.marks == [0.0] and route.point_at(1.0) == point(2.0, 3.0)
+}
+
+test "a route needs waypoints that are in range" {
+  expect route_through([]) fails :no_waypoints
+  bad = each(F64.nan(), F64.infinity(), -2e12)
+  expect route_through([(0.0, 0.0), (bad, 0.0)]) fails :bad_waypoint(1)
+  expect route_through([(0.0, bad), (0.0, 0.0)]) fails :bad_waypoint(0)
+}
