@@ -1,6 +1,11 @@
 // A route as a chain of straight legs. A place on it is given by its distance from the start, which
 // is called `along`.
+import math { pi }
 import ./geometry { Point, direction_of, distance, heading_of, is_in_range, turn_between }
+
+// A stretch is a part of the route whose legs' headings are all within this angle of each other. A
+// route has to turn by more than pi to meet itself, so a stretch never holds two branches.
+pub const widest_stretch = 0.76 * pi
 
 pub type BadRoute = no_waypoints | bad_waypoint(Int)
 
@@ -93,4 +98,51 @@ pub fn Route.leg_at(self, along: F64) -> Int {
 pub fn Route.point_at(self, along: F64) -> Point {
   leg = @legs[@leg_at(along)]
   leg.point_at(along.clamp(leg.start, leg.end))
+}
+
+// Returns where the stretch that begins at `from` ends, which is at a turn or at the route's end.
+// Returns none if it goes on past `to`.
+pub fn Route.stretch_end(self, from: F64, to: F64) -> F64? {
+  first = @leg_at(from)
+  var low = @legs[first].heading, high = low
+  for index in first + 1..@legs.size {
+    leg = @legs[index]
+    if leg.start > to { return none }
+    low = min(low, leg.heading)
+    high = max(high, leg.heading)
+    if not (high - low <= widest_stretch) { return leg.start }
+  }
+
+  if @length() <= to { @length() } else { none }
+}
+
+// Returns where the stretch that leads up to `to` begins, or `from` if it begins before that.
+pub fn Route.stretch_start(self, from: F64, to: F64) -> F64 {
+  var low = F64.infinity(), high = -F64.infinity()
+  for index in reverse 0..@legs.partition_point(leg => leg.start < to) {
+    leg = @legs[index]
+    if leg.end < from { break }
+    low = min(low, leg.heading)
+    high = max(high, leg.heading)
+    if high - low > widest_stretch { return leg.end }
+  }
+
+  max(from, 0.0)
+}
+
+// Returns the place from `from` to `to` that's nearest to a position. A tie goes to the earlier.
+pub fn Route.nearest(self, position: Point, from: F64, to: F64) -> F64 {
+  var best = from, best_distance = F64.infinity()
+  for leg in @legs[@leg_at(from)..] {
+    if leg.start > to { break }
+    level = leg.start + (position - leg.from).dot(leg.direction)
+    along = level.clamp(leg.start, leg.end).clamp(from, to)
+    apart = distance(position, leg.point_at(along))
+    if apart < best_distance {
+      best = along
+      best_distance = apart
+    }
+  }
+
+  best
 }

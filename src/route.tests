@@ -42,3 +42,27 @@ test "a route needs waypoints that are in range" {
   expect route_through([(0.0, 0.0), (bad, 0.0)]) fails :bad_waypoint(1)
   expect route_through([(0.0, bad), (0.0, 0.0)]) fails :bad_waypoint(0)
 }
+
+test "a stretch goes around one right angle, but not two the same way" {
+  rows = route_through([(0.0, 0.0), (5.0, 0.0), (5.0, 1.0), (0.0, 1.0)])
+  expect rows.stretch_end(0.0, 99.0) == 6.0 and rows.stretch_end(0.0, 5.9) is none
+  expect rows.stretch_end(5.0, 99.0) == 11.0
+  expect rows.stretch_start(0.0, 9.0) == 5.0 and rows.stretch_start(7.0, 9.0) == 7.0
+
+  stairs = route_through([(0.0, 0.0), (5.0, 0.0), (5.0, 1.0), (9.0, 1.0), (9.0, 2.0)])
+  expect stairs.stretch_end(0.0, 99.0) == 11.0 and stairs.stretch_start(-9.0, 11.0) == 0.0
+}
+
+test "a stretch ends where the route doubles back" {
+  route = route_through([(0.0, 0.0), (5.0, 0.0), (0.0, 0.0)])
+  expect route.stretch_end(1.0, 99.0) == 5.0 and route.stretch_end(5.0, 99.0) == 10.0
+  expect route.stretch_start(0.0, 5.0) == 0.0 and route.stretch_start(0.0, 6.0) == 5.0
+}
+
+test "the nearest place is only looked for in the given part" {
+  route = route_through([(0.0, 0.0), (4.0, 0.0), (4.0, 4.0)])
+  expect route.nearest(point(3.5, 1.0), 0.0, 8.0) == 5.0
+  expect route.nearest(point(3.5, 1.0), 0.0, 4.0) == 3.5
+  expect route.nearest(point(3.5, 1.0), 6.0, 8.0) == 6.0
+  expect route.nearest(point(3.0, 1.0), 0.0, 8.0) == 3.0
+}
