@@ -1,9 +1,8 @@
 import math { pi }
 import ./geometry { point }
+import ./helpers { points }
 
-fn route_through(places: [(F64, F64)]) -> Route {
-  Route.new(places.map(((x, y)) => point(x, y)), 0.1)
-}
+fn route_through(places: [(F64, F64)]) -> Route { Route.new(points(places), 0.1) }
 
 test "a place is found by its distance from the start" {
   route = route_through([(0.0, 0.0), (3.0, 0.0), (3.0, 4.0)])
