@@ -1,0 +1,69 @@
+// Works out how far along its route a vehicle has got, and which waypoints it has passed.
+import ./geometry { Point, distance }
+import ./route { Route }
+import ./settings { Limits }
+
+// Where a vehicle is in relation to the route.
+pub data Fix {
+  // The nearest place on its stretch. This is behind its progress if it has been pushed back.
+  along: F64,
+  // Its distance from that place.
+  offset: F64,
+}
+
+pub type Tracker {
+  pub readonly route: Route,
+  pub readonly progress: F64 = 0.0,
+  pub readonly passed_count: Size = 0,
+  // How far the vehicle could have gone since it was last seen on the route. At first, that's
+  // unknown.
+  unseen_travel: F64 = F64.infinity(),
+}
+
+pub fn Tracker.new(take route: Route) -> Tracker { Tracker { route } }
+
+// Finds a vehicle on the route, and moves the progress up to it. Returns none, and leaves the
+// progress alone, if it's beyond the allowed distance from the stretches ahead and behind.
+pub fn Tracker.locate(edit self, position: Point, seconds: F64, limits: Limits) -> Fix? {
+  // A slope or a push may take a vehicle faster than it was asked to go.
+  @unseen_travel += 2.0 * limits.max_speed * seconds
+
+  // A stretch is under 3 times as long as the line between its ends, and a place that's nearer
+  // than the current one is under twice as far from it as the vehicle is. So this hides no place.
+  search = 6.0 * distance(position, @route.point_at(@progress)) + limits.tolerance
+
+  // A stray measurement mustn't carry the progress off, but a cut corner does skip some route.
+  reach = @progress + min(search, @unseen_travel + 5.0 * limits.allowed_distance)
+  turn = @route.stretch_end(@progress, reach)
+  var fix = @fix_between(position, @progress, turn else reach)
+  if fix.offset <= limits.allowed_distance {
+    // A vehicle slows as it comes to a sharp turn, and may never draw quite level with it.
+    @progress = if turn is some(end) and end - fix.along <= limits.tolerance {
+      end
+    } else {
+      fix.along
+    }
+  } else {
+    fix = @fix_between(position, @route.stretch_start(@progress - search, @progress), @progress)
+    if not (fix.offset <= limits.allowed_distance) { return none }
+  }
+
+  @unseen_travel = 0.0
+  fix
+}
+
+fn Tracker.fix_between(self, position: Point, from: F64, to: F64) -> Fix {
+  along = @route.nearest(position, from, to)
+  Fix { along, offset: distance(position, @route.point_at(along)) }
+}
+
+// Returns the indexes of the waypoints that the progress has reached since the last call.
+pub fn Tracker.pass_waypoints(edit self) -> List<Int> {
+  var passed = List<Int>()
+  while @route.marks.get(@passed_count) is some(mark) and mark <= @progress {
+    passed.push(@passed_count)
+    @passed_count += 1
+  }
+
+  passed
+}
