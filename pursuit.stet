@@ -1,11 +1,143 @@
 // Steers a vehicle along a route of waypoints, by aiming at a point further along it.
+//
+// Make a Follower, and give each measurement to its `update`, which says how to drive until the
+// next. Distances may be in any one unit. Speeds and turn rates are per second. Angles are in
+// radians, and grow from the x axis toward the y axis.
 
 pub module
 
 import ./src/geometry
-import ./src/route
+import ./src/route { Route }
+import ./src/settings { Settings }
+import ./src/speed_plan { SpeedPlan, approach_speed }
+import ./src/steering { Course, next_speed, possible_turn_rate }
+import ./src/tracker { Fix, Tracker }
 
 pub type Point = geometry.Point
+pub type Pose = geometry.Pose
+pub type Limits = settings.Limits
+pub type Tuning = settings.Tuning
 pub type BadRoute = route.BadRoute
+pub type BadSetting = settings.BadSetting
 
 pub fn point(x: F64, y: F64) -> Point { geometry.point(x, y) }
+
+pub type Status =
+  | following
+  // The vehicle is beyond the allowed distance. It carries on if it's brought back.
+  | off_route
+  // It came within the tolerance of the last waypoint. This is final.
+  | arrived
+  // It drew level with the last waypoint too far to the side, and can't turn on the spot. This is
+  // final too.
+  | missed_goal
+
+pub fn Status.is_final(self) -> Bool { self is :arrived | :missed_goal }
+
+// How to drive until the next update. Unless the status is `following`, that's to stop.
+pub data Command {
+  status: Status,
+  speed: F64,
+  turn_rate: F64,
+  // The indexes of the waypoints that have been passed since the last update.
+  passed: List<Int>,
+  // The point on the route that the vehicle is steering toward.
+  aim: Point?,
+}
+
+pub type BadMeasurement = position | heading | elapsed
+
+pub BadMeasurement is Shown {
+  fn text(self) -> Text {
+    match self {
+      :position => "a position must have coordinates from -1e12 to 1e12"
+      :heading => "a heading must be from -1e12 to 1e12"
+      :elapsed => "the elapsed time can't be negative"
+    }
+  }
+}
+
+pub type Follower {
+  settings: Settings,
+  tracker: Tracker,
+  plan: SpeedPlan,
+  status: Status = :following,
+  // The speed in the last command.
+  speed: F64 = 0.0,
+}
+
+// The vehicle should start at rest, near the route's first stretch.
+pub fn Follower.new(waypoints: [Point], limits: Limits, tuning: Tuning = Tuning {}) -> Follower
+    fails route.BadRoute | settings.BadSetting {
+  checked = Settings.new(limits, tuning)
+  path = Route.new(waypoints, limits.tolerance)
+  Follower { plan: SpeedPlan.new(path, checked), tracker: Tracker.new(path), settings: checked }
+}
+
+// How far along the route the vehicle has got.
+pub fn Follower.progress(self) -> F64 { @tracker.progress }
+
+pub fn Follower.route_length(self) -> F64 { @tracker.route.length() }
+
+// Takes a measurement, and the time since the last one. The next is expected after about as long.
+pub fn Follower.update(edit self, pose: Pose, elapsed: Duration) -> Command fails BadMeasurement {
+  if not geometry.is_in_range(pose.position) { fail :position }
+  if not (pose.heading.abs() <= geometry.largest) { fail :heading }
+  if elapsed < 0s { fail :elapsed }
+  if @status.is_final() { return @stop(@status, []) }
+
+  seconds = elapsed.float_seconds()
+  fix = @tracker.locate(pose.position, seconds, @settings.limits) else return @stop(:off_route, [])
+  passed = @tracker.pass_waypoints()
+  if @ending(pose.position) is some(status) { return @stop(status, passed) }
+
+  aim = @aim(fix, seconds)
+  course = Course.new(pose.position, pose.heading, aim)
+  limits = @settings.limits
+  wanted = min(course.top_speed(limits), @route_speed(pose.position, fix, seconds))
+  @status = :following
+  @speed = next_speed(@speed, wanted, seconds, limits)
+  turn_rate = course.turn_rate(@speed, max(@settings.lookahead_time / 2.0, 2.0 * seconds))
+  Command {
+    status: :following,
+    speed: @speed,
+    turn_rate: possible_turn_rate(turn_rate, @speed, limits),
+    passed,
+    aim,
+  }
+}
+
+fn Follower.stop(edit self, status: Status, take passed: List<Int>) -> Command {
+  @status = status
+  @speed = 0.0
+  Command { status, speed: 0.0, turn_rate: 0.0, passed, aim: none }
+}
+
+fn Follower.goal_distance(self, position: Point) -> F64 {
+  geometry.distance(position, @tracker.route.point_at(@route_length()))
+}
+
+// Returns how the run has ended, if it has.
+fn Follower.ending(self, position: Point) -> Status? {
+  if @progress() < @route_length() { return none }
+  if @goal_distance(position) <= @settings.limits.tolerance { return :arrived }
+
+  // Circling back to the goal could take the vehicle off the route, or go on forever.
+  if @settings.limits.min_turn_radius > 0.0 { :missed_goal } else { none }
+}
+
+fn Follower.aim(self, fix: Fix, seconds: F64) -> Point {
+  path = @tracker.route
+  lookahead = max(@settings.lookahead_at(@speed), 2.5 * seconds * @speed)
+  reach = fix.along + lookahead
+  path.point_at(path.stretch_end(fix.along, reach) else reach)
+}
+
+// Returns the fastest speed that the bends ahead and the final stop allow.
+fn Follower.route_speed(self, position: Point, fix: Fix, seconds: F64) -> F64 {
+  to_go = max(@route_length() - fix.along, @goal_distance(position))
+  min(
+    @plan.speed_at(fix.along, seconds, @settings.limits),
+    approach_speed(to_go, 0.0, seconds, @settings.limits),
+  )
+}

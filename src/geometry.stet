@@ -8,6 +8,8 @@ pub const largest = 1e12
 
 pub type Point = Vec2<F64>
 
+pub data Pose { position: Point, heading: F64 }
+
 pub fn point(x: F64, y: F64) -> Point { Point { x, y } }
 
 // This is false for a NaN.

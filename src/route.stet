@@ -146,3 +146,23 @@ pub fn Route.nearest(self, position: Point, from: F64, to: F64) -> F64 {
 
   best
 }
+
+// Returns how far the route turns at a place, as seen from `span` before it to `span` after it.
+// Left is positive. Measuring over a span gives the same answer however a curve is cut into legs.
+pub fn Route.bend_at(self, along: F64, span: F64) -> F64 {
+  here = @point_at(along)
+  before = here - @point_at(along - span)
+  after = @point_at(along + span) - here
+  across = before.cross(after)
+  onward = before.dot(after)
+
+  // At an end of the route both are 0, and atan2 would give pi if one were -0.
+  if across == 0.0 and onward == 0.0 { 0.0 } else { across.atan2(onward) }
+}
+
+// Returns how far a straight line between two places misses the route, halfway between them.
+pub fn Route.shortcut_gap(self, from: F64, to: F64) -> F64 {
+  start = max(from, 0.0)
+  end = min(to, @length())
+  distance(@point_at((start + end) / 2.0), @point_at(start).mix(@point_at(end), 0.5))
+}

@@ -65,3 +65,11 @@ test "the nearest place is only looked for in the given part" {
   expect route.nearest(point(3.5, 1.0), 6.0, 8.0) == 6.0
   expect route.nearest(point(3.0, 1.0), 0.0, 8.0) == 3.0
 }
+
+test "a bend is measured across a span" {
+  route = route_through([(0.0, 0.0), (-4.0, 0.0), (-4.0, 4.0)])
+  expect route.bend_at(4.0, 1.0).is_near(-pi / 2.0, 1e-12) and route.bend_at(2.0, 1.0) == 0.0
+  expect route.bend_at(0.0, 1.0) == 0.0 and route.bend_at(8.0, 1.0) == 0.0
+  expect route.shortcut_gap(3.0, 5.0).is_near((0.5).sqrt(), 1e-12)
+  expect route.shortcut_gap(-3.0, 1.0) == 0.0
+}

@@ -16,7 +16,16 @@ pub data Limits {
   tolerance: F64,
 }
 
-// Names a field of Limits whose value can't be used.
+// Where the lookahead starts from, before it's adapted to weaving and cut corners.
+pub data Tuning {
+  // The vehicle aims as far ahead as it would drive in this many seconds.
+  lookahead_time: F64 = 1.0,
+  // It aims this far ahead when it's slow. By default that's 4 times the tolerance, but at most
+  // half the allowed distance, or 1.5 times the turning radius if that's more.
+  min_lookahead: F64? = none,
+}
+
+// Names a field of Limits or Tuning whose value can't be used.
 pub type BadSetting =
   | max_speed
   | max_turn_rate
@@ -24,6 +33,8 @@ pub type BadSetting =
   | min_turn_radius
   | allowed_distance
   | tolerance
+  | lookahead_time
+  | min_lookahead
 
 pub BadSetting is Shown {
   fn text(self) -> Text {
@@ -48,10 +59,37 @@ fn Limits.bad_setting(self) -> BadSetting? {
   none
 }
 
-pub type Settings { pub readonly limits: Limits }
+pub type Settings {
+  pub readonly limits: Limits,
+  pub readonly lookahead_time: F64,
+  pub readonly min_lookahead: F64,
+}
   claim @limits.bad_setting() is none
 
-pub fn Settings.new(limits: Limits) -> Settings {
+pub fn Settings.new(limits: Limits, tuning: Tuning = Tuning {}) -> Settings {
   if limits.bad_setting() is some(setting) { fail setting }
-  Settings { limits }
+  if not is_positive(tuning.lookahead_time) { fail BadSetting.lookahead_time }
+  if tuning.min_lookahead is some(given) and not is_positive(given) {
+    fail BadSetting.min_lookahead
+  }
+
+  for_accuracy = min(4.0 * limits.tolerance, limits.allowed_distance / 2.0)
+  min_lookahead = tuning.min_lookahead else max(for_accuracy, 1.5 * limits.min_turn_radius)
+  Settings { limits, lookahead_time: tuning.lookahead_time, min_lookahead }
 }
+
+// Returns how far ahead to aim at a speed, before any adapting.
+pub fn Settings.lookahead_at(self, speed: F64) -> F64 {
+  max(@min_lookahead, speed * @lookahead_time)
+}
+
+// Returns the fastest speed for a curve, whose curvature is 1 over its radius. It leaves some of
+// the turn rate spare, for corrections.
+pub fn Limits.speed_for(self, curvature: F64) -> F64 {
+  radius = 1.0 / curvature.abs()
+  min(@max_speed, min(0.8 * @max_turn_rate * radius, (@max_acceleration * radius).sqrt()))
+}
+
+// How far the line to the aim may stray from the route. The rest of the allowed distance is left
+// for slipping and drift.
+pub fn Limits.deepest_cut(self) -> F64 { @allowed_distance / 2.0 }

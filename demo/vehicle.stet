@@ -1,0 +1,46 @@
+// A pretend vehicle with the faults of a real one, for the demo and the tests.
+import pursuit { Command, Pose, point }
+import random
+
+pub data Faults {
+  // How far it turns by itself for each unit of distance.
+  pull: F64 = 0.0,
+  // The angle between where it points and where it goes.
+  slip_angle: F64 = 0.0,
+  // The share of its wheels' motion that moves it.
+  grip: F64 = 1.0,
+  // About how many seconds it takes to obey.
+  lag: F64 = 0.0,
+  // The standard deviation of each measured coordinate, and of the measured heading.
+  noise: F64 = 0.0,
+}
+
+pub type Vehicle {
+  pub pose: Pose,
+  faults: Faults,
+  speed: F64 = 0.0,
+  turn_rate: F64 = 0.0,
+  rng: random.Rng,
+}
+
+pub fn Vehicle.new(pose: Pose, faults: Faults) -> Vehicle {
+  Vehicle { pose, faults, rng: random.new(1) }
+}
+
+pub fn Vehicle.measure(edit self) -> Pose {
+  error = point(@rng.normal(), @rng.normal()) * @faults.noise
+  Pose { position: @pose.position + error, heading: @pose.heading + @rng.normal() * @faults.noise }
+}
+
+pub fn Vehicle.drive(edit self, command: Command, time: Duration) {
+  step = time.float_seconds() / 5.0
+  response = if @faults.lag > 0.0 { 1.0 - (-step / @faults.lag).exp() } else { 1.0 }
+  for _ in 0..5 {
+    @speed += response * (command.speed - @speed)
+    @turn_rate += response * (command.turn_rate - @turn_rate)
+    turn = (@turn_rate + @faults.pull * @speed) * @faults.grip * step
+    direction = @pose.heading + turn / 2.0 + @faults.slip_angle
+    @pose.position += point(direction.cos(), direction.sin()) * (@speed * @faults.grip * step)
+    @pose.heading += turn
+  }
+}

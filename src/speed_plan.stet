@@ -1,0 +1,65 @@
+// How fast a vehicle may go at each place on a route, so that it slows in time for what's ahead.
+import ./route { Route }
+import ./settings { Limits, Settings }
+
+// The turn begins when the aim reaches the corner, and takes as long again after it. So the speed
+// holds for `span` on each side.
+data Corner { along: F64, speed: F64, span: F64 }
+
+// This has the corners that can't be taken at full speed, in order along the route.
+pub type SpeedPlan { corners: List<Corner>, longest_span: F64 }
+
+pub fn SpeedPlan.new(route: Route, settings: Settings) -> SpeedPlan {
+  var corners = List<Corner>(), longest_span = 0.0
+  for leg in route.legs[1..] {
+    speed = corner_speed(route, leg.start, settings)
+    if speed == settings.limits.max_speed { continue }
+    span = settings.lookahead_at(speed)
+    corners.push(Corner { along: leg.start, speed, span })
+    longest_span = max(longest_span, span)
+  }
+
+  SpeedPlan { corners, longest_span }
+}
+
+// Returns the fastest speed that the corners allow, if it will be held for the given time.
+pub fn SpeedPlan.speed_at(self, along: F64, seconds: F64, limits: Limits) -> F64 {
+  var speed = limits.max_speed
+  first = @corners.partition_point(corner => corner.along < along - @longest_span)
+  for corner in @corners[first..] {
+    ahead = corner.along - along
+    if ahead < -corner.span { continue }
+
+    // If there's room to stop before this corner, neither it nor any later one matters yet.
+    if approach_speed(ahead - @longest_span, 0.0, seconds, limits) >= speed { break }
+    speed = min(speed, approach_speed(ahead - corner.span, corner.speed, seconds, limits))
+  }
+
+  speed
+}
+
+// Returns the fastest speed that can be held for the given time, and then brought down to
+// `final_speed`, within a distance. It counts on only half the braking, so that a vehicle that lags
+// can catch up.
+pub fn approach_speed(room: F64, final_speed: F64, seconds: F64, limits: Limits) -> F64 {
+  braking = limits.max_acceleration / 2.0
+  delay = braking * seconds
+  shed = 2.0 * braking * max(room, 0.0)
+  max(final_speed, (delay * delay + final_speed * final_speed + shed).sqrt() - delay)
+}
+
+// A slower vehicle aims closer, and so takes a corner more tightly. This looks for the fastest
+// speed whose own turn it can hold, and that doesn't cut too deep.
+fn corner_speed(route: Route, corner: F64, settings: Settings) -> F64 {
+  limits = settings.limits
+  var speed = limits.max_speed
+  loop {
+    lookahead = settings.lookahead_at(speed)
+    holds_turn = limits.speed_for(route.bend_at(corner, lookahead) / lookahead)
+    if lookahead <= settings.min_lookahead { return min(speed, holds_turn) }
+
+    gap = route.shortcut_gap(corner - lookahead / 2.0, corner + lookahead / 2.0)
+    if speed <= holds_turn and gap <= limits.deepest_cut() { return speed }
+    speed *= 0.9
+  }
+}

@@ -1,0 +1,52 @@
+// Turns the point that a vehicle aims at into a speed and a turn rate that are within its limits.
+import math { pi }
+import ./geometry { Point, distance, heading_of, turn_between }
+import ./settings { Limits }
+
+// The way to the aim.
+pub data Course {
+  // The turn that would face it.
+  bearing: F64,
+  // The curvature of the arc that leads there.
+  curvature: F64,
+}
+
+pub fn Course.new(position: Point, heading: F64, aim: Point) -> Course {
+  apart = distance(position, aim)
+  if apart == 0.0 { return Course { bearing: 0.0, curvature: 0.0 } }
+
+  // The arc to a point that's behind gets ever wider, so steer as if it were straight to the side.
+  bearing = turn_between(heading, heading_of(aim - position))
+  Course { bearing, curvature: 2.0 * bearing.clamp(-pi / 2.0, pi / 2.0).sin() / apart }
+}
+
+// An arc to an aim that's far to the side would swing wide, so the vehicle turns as tightly as it
+// can instead. This is how much it does so, from 0 at 30 degrees to 1 at 75.
+fn Course.pivot_share(self) -> F64 {
+  ((@bearing.abs().to_degrees() - 30.0) / 45.0).clamp(0.0, 1.0)
+}
+
+// Returns the fastest speed at which the course can be held.
+pub fn Course.top_speed(self, limits: Limits) -> F64 {
+  tightest = 1.0 / limits.min_turn_radius  // This is infinite if it can turn on the spot.
+  on_arc = limits.speed_for(min(@curvature.abs(), tightest))
+  on_arc + @pivot_share() * (limits.speed_for(tightest) - on_arc)
+}
+
+// `pivot_time` is how long the vehicle should take to face an aim that's far to the side.
+pub fn Course.turn_rate(self, speed: F64, pivot_time: F64) -> F64 {
+  speed * @curvature + @pivot_share() * @bearing / pivot_time
+}
+
+// Returns the speed that's nearest to the wanted one, of those that can be reached in the time.
+pub fn next_speed(current: F64, wanted: F64, seconds: F64, limits: Limits) -> F64 {
+  change = limits.max_acceleration * seconds
+  wanted.clamp(current - change, current + change).clamp(0.0, limits.max_speed)
+}
+
+// Returns the turn rate that's nearest to the wanted one, of those that the vehicle can manage.
+pub fn possible_turn_rate(wanted: F64, speed: F64, limits: Limits) -> F64 {
+  var most = limits.max_turn_rate
+  if limits.min_turn_radius > 0.0 { most = min(most, speed / limits.min_turn_radius) }
+  wanted.clamp(-most, most)
+}

@@ -1,0 +1,52 @@
+import pursuit { Follower, Limits, Pose, point }
+import ../src/helpers { mower, points }
+import ./trips { Trip, distance_from, drive }
+
+fn pose(x: F64, y: F64) -> Pose { Pose { position: point(x, y), heading: 0.0 } }
+
+test "a mower slows for a corner, and comes gently to the goal" {
+  route = points([(0.0, 0.0), (10.0, 0.0), (10.0, 10.0)])
+  trip = drive(route, mower)
+  expect trip.is_complete(route)
+  expect trip.most(0.0, 20.0, tick => distance_from(route, tick.pose.position)) < 0.2
+  expect trip.most(3.0, 7.0, tick => tick.command.speed) == 1.0
+  expect trip.most(9.5, 10.5, tick => tick.command.speed) < 0.7
+  expect trip.most(19.85, 20.0, tick => tick.command.speed) < 0.4
+  expect (trip.vehicle.pose.position - route[2]).length() <= mower.tolerance
+}
+
+test "beyond the allowed distance the answer is to stop, until the vehicle is brought back" {
+  var follower = Follower.new(points([(0.0, 0.0), (2.0, 0.0), (10.0, 0.0)]), mower)
+  expect follower.update(pose(0.0, 0.0), 1s).speed == 1.0
+  stop = follower.update(pose(3.0, 1.1), 100ms)
+  expect stop.status == :off_route and stop.speed == 0.0 and stop.turn_rate == 0.0
+  expect stop.passed == [] and follower.progress() == 0.0
+
+  resume = follower.update(pose(3.0, 0.1), 100ms)
+  expect resume.status == :following and resume.speed == 0.1 and resume.passed == [1]
+}
+
+test "arriving is final" {
+  var follower = Follower.new(points([(0.0, 0.0)]), mower)
+  expect follower.update(pose(0.05, 0.0), 0s).passed == [0]
+  later = follower.update(pose(each(0.5, 50.0), 0.0), 1s)
+  expect later.status == :arrived and later.speed == 0.0 and later.passed == []
+}
+
+test "a mower that draws level with the goal turns to it, and a cart reports the miss" {
+  route = points([(0.0, 0.0), (5.0, 0.0)])
+  radius = each(0.0, 1.0)
+  var trip = Trip.new(route, Limits { ..mower, min_turn_radius: radius })
+  trip.vehicle.pose = pose(5.0, 0.8)
+  trip.run()
+  expect trip.last_command().status == if radius == 0.0 { :arrived } else { :missed_goal }
+}
+
+test "a bad measurement is refused" {
+  var follower = Follower.new(points([(0.0, 0.0), (5.0, 0.0)]), mower)
+  bad = each(F64.nan(), F64.infinity(), -2e12)
+  expect follower.update(pose(1.0, bad), 1s) fails :position
+  expect follower.update(Pose { position: point(1.0, 0.0), heading: bad }, 1s) fails :heading
+  expect follower.update(pose(1.0, 0.0), -1ms) fails :elapsed
+  expect follower.progress() == 0.0
+}

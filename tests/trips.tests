@@ -1,0 +1,67 @@
+// Drives a pretend vehicle with a follower, as a user of the package would.
+import pursuit { Command, Follower, Limits, Point, Pose }
+import ../demo/vehicle { Faults, Vehicle }
+
+// Where the vehicle really was, and what it was told there.
+pub data Tick { pose: Pose, command: Command, progress: F64 }
+
+pub data Trip { follower: Follower, vehicle: Vehicle, period: Duration, ticks: List<Tick> = [] }
+
+// The vehicle starts on the first waypoint, facing along the x axis.
+pub fn Trip.new(
+  route: [Point],
+  limits: Limits,
+  faults: Faults = Faults {},
+  period: Duration = 50ms,
+) -> Trip {
+  vehicle = Vehicle.new(Pose { position: route[0], heading: 0.0 }, faults)
+  Trip { follower: Follower.new(route, limits), vehicle, period }
+}
+
+// Drives until the vehicle is told to stop, or the time is up.
+pub fn Trip.run(edit self, time: Duration = 20m) {
+  for _ in 0..time.ms() / @period.ms() {
+    command = @follower.update(@vehicle.measure(), @period)
+    @ticks.push(Tick { pose: @vehicle.pose, command, progress: @follower.progress() })
+    if command.status is not :following { return }
+    @vehicle.drive(command, @period)
+  }
+}
+
+pub fn drive(
+  route: [Point],
+  limits: Limits,
+  faults: Faults = Faults {},
+  period: Duration = 50ms,
+) -> Trip {
+  var trip = Trip.new(route, limits, faults, period)
+  trip.run()
+  trip
+}
+
+pub fn Trip.last_command(self) -> Command { @ticks[@ticks.size - 1].command }
+
+// Whether it arrived, and was told of each waypoint once and in order.
+pub fn Trip.is_complete(self, route: [Point]) -> Bool {
+  reported = @ticks.flat_map(tick => tick.command.passed)
+  @last_command().status is :arrived and reported == List.filled_by(route.size, index => index)
+}
+
+// Returns the largest value of a measure, over the ticks whose progress is in a range.
+pub fn Trip.most(self, from: F64, to: F64, measure: fn(Tick) -> F64) -> F64 {
+  @ticks.filter(tick => from <= tick.progress <= to).map(measure).max()
+    else panic("it never got there")
+}
+
+// This looks at every segment, and uses none of the package's geometry.
+pub fn distance_from(route: [Point], position: Point) -> F64 {
+  var least = (position - route[0]).length()
+  for i in 1..route.size {
+    segment = route[i] - route[i - 1]
+    if segment.length() == 0.0 { continue }
+    share = ((position - route[i - 1]).dot(segment) / segment.length_squared()).clamp(0.0, 1.0)
+    least = min(least, (position - route[i - 1].mix(route[i], share)).length())
+  }
+
+  least
+}
