@@ -6,6 +6,7 @@
 
 pub module
 
+import ./src/bias { BiasLearner }
 import ./src/geometry
 import ./src/route { Route }
 import ./src/settings { Settings }
@@ -17,6 +18,7 @@ pub type Point = geometry.Point
 pub type Pose = geometry.Pose
 pub type Limits = settings.Limits
 pub type Tuning = settings.Tuning
+pub type Bias = bias.Bias
 pub type BadRoute = route.BadRoute
 pub type BadSetting = settings.BadSetting
 
@@ -61,9 +63,11 @@ pub type Follower {
   settings: Settings,
   tracker: Tracker,
   plan: SpeedPlan,
+  learner: BiasLearner = BiasLearner.new(),
+  // These are from the last command.
   status: Status = :following,
-  // The speed in the last command.
   speed: F64 = 0.0,
+  turn_rate: F64 = 0.0,
 }
 
 // The vehicle should start at rest, near the route's first stretch.
@@ -79,6 +83,9 @@ pub fn Follower.progress(self) -> F64 { @tracker.progress }
 
 pub fn Follower.route_length(self) -> F64 { @tracker.route.length() }
 
+// What has been learned so far. Commands already make up for it.
+pub fn Follower.bias(self) -> Bias { @learner.bias }
+
 // Takes a measurement, and the time since the last one. The next is expected after about as long.
 pub fn Follower.update(edit self, pose: Pose, elapsed: Duration) -> Command fails BadMeasurement {
   if not geometry.is_in_range(pose.position) { fail :position }
@@ -91,25 +98,29 @@ pub fn Follower.update(edit self, pose: Pose, elapsed: Duration) -> Command fail
   passed = @tracker.pass_waypoints()
   if @ending(pose.position) is some(status) { return @stop(status, passed) }
 
+  drive_length = @settings.lookahead_at(@speed)
+  @learner.observe(pose, @speed * seconds, @turn_rate * seconds, drive_length)
   aim = @aim(fix, seconds)
-  course = Course.new(pose.position, pose.heading, aim)
+  @steer(pose, aim, @route_speed(pose.position, fix, seconds), seconds)
+  Command { status: @status, speed: @speed, turn_rate: @turn_rate, passed, aim }
+}
+
+fn Follower.steer(edit self, pose: Pose, aim: Point, route_speed: F64, seconds: F64) {
   limits = @settings.limits
-  wanted = min(course.top_speed(limits), @route_speed(pose.position, fix, seconds))
+  course = Course.new(pose.position, pose.heading + @bias().slip_angle, aim)
+  speed = next_speed(@speed, min(course.top_speed(limits), route_speed), seconds, limits)
+  pivot_time = max(@settings.lookahead_time / 2.0, 2.0 * seconds)
+  turn_rate = course.turn_rate(speed, pivot_time) - @bias().pull * speed
   @status = :following
-  @speed = next_speed(@speed, wanted, seconds, limits)
-  turn_rate = course.turn_rate(@speed, max(@settings.lookahead_time / 2.0, 2.0 * seconds))
-  Command {
-    status: :following,
-    speed: @speed,
-    turn_rate: possible_turn_rate(turn_rate, @speed, limits),
-    passed,
-    aim,
-  }
+  @speed = speed
+  @turn_rate = possible_turn_rate(turn_rate, speed, limits)
 }
 
 fn Follower.stop(edit self, status: Status, take passed: List<Int>) -> Command {
   @status = status
   @speed = 0.0
+  @turn_rate = 0.0
+  @learner.interrupt()
   Command { status, speed: 0.0, turn_rate: 0.0, passed, aim: none }
 }
 
