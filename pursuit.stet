@@ -6,8 +6,10 @@
 
 pub module
 
+import ./src/aim { aim_point, fit_lookahead, open_lookahead, steady_speed }
 import ./src/bias { BiasLearner }
 import ./src/geometry
+import ./src/lookahead { LookaheadScale, Step }
 import ./src/route { Route }
 import ./src/settings { Settings }
 import ./src/speed_plan { SpeedPlan, approach_speed }
@@ -64,6 +66,7 @@ pub type Follower {
   tracker: Tracker,
   plan: SpeedPlan,
   learner: BiasLearner = BiasLearner.new(),
+  scale: LookaheadScale = LookaheadScale.new(),
   // These are from the last command.
   status: Status = :following,
   speed: F64 = 0.0,
@@ -86,6 +89,10 @@ pub fn Follower.route_length(self) -> F64 { @tracker.route.length() }
 // What has been learned so far. Commands already make up for it.
 pub fn Follower.bias(self) -> Bias { @learner.bias }
 
+// What the lookahead for the speed is multiplied by. Weaving takes this from 1 up to as much as 4,
+// and cut corners down to 0.5.
+pub fn Follower.lookahead_scale(self) -> F64 { @scale.value }
+
 // Takes a measurement, and the time since the last one. The next is expected after about as long.
 pub fn Follower.update(edit self, pose: Pose, elapsed: Duration) -> Command fails BadMeasurement {
   if not geometry.is_in_range(pose.position) { fail :position }
@@ -98,18 +105,32 @@ pub fn Follower.update(edit self, pose: Pose, elapsed: Duration) -> Command fail
   passed = @tracker.pass_waypoints()
   if @ending(pose.position) is some(status) { return @stop(status, passed) }
 
-  drive_length = @settings.lookahead_at(@speed)
-  @learner.observe(pose, @speed * seconds, @turn_rate * seconds, drive_length)
-  aim = @aim(fix, seconds)
-  @steer(pose, aim, @route_speed(pose.position, fix, seconds), seconds)
+  @learn(pose, fix, seconds)
+
+  // The aim has to suit the speed that's about to be asked for, which may be well above the last.
+  route_speed = @route_speed(pose.position, fix, seconds)
+  lookahead = @lookahead(fix, next_speed(@speed, route_speed, seconds, @settings.limits), seconds)
+  aim = aim_point(@tracker.route, fix.along, lookahead)
+  @steer(pose, aim, min(route_speed, steady_speed(pose.position, aim, seconds)), seconds)
   Command { status: @status, speed: @speed, turn_rate: @turn_rate, passed, aim }
 }
 
-fn Follower.steer(edit self, pose: Pose, aim: Point, route_speed: F64, seconds: F64) {
+// Learns from how the last command turned out.
+fn Follower.learn(edit self, pose: Pose, fix: Fix, seconds: F64) {
+  path = @tracker.route
+  lookahead = @lookahead(fix, @speed, seconds)
+  distance = @speed * seconds
+  side = path.side_of(pose.position, fix.along)
+  step = Step { side, bend: path.bend_at(fix.along, lookahead), lookahead, distance }
+  @scale.observe(step, @settings.limits.tolerance)
+  @learner.observe(pose, distance, @turn_rate * seconds, @settings.lookahead_at(@speed))
+}
+
+fn Follower.steer(edit self, pose: Pose, aim: Point, top_speed: F64, seconds: F64) {
   limits = @settings.limits
   course = Course.new(pose.position, pose.heading + @bias().slip_angle, aim)
-  speed = next_speed(@speed, min(course.top_speed(limits), route_speed), seconds, limits)
-  pivot_time = max(@settings.lookahead_time / 2.0, 2.0 * seconds)
+  speed = next_speed(@speed, min(course.top_speed(limits), top_speed), seconds, limits)
+  pivot_time = max(@scale.value * @settings.lookahead_time / 2.0, 2.0 * seconds)
   turn_rate = course.turn_rate(speed, pivot_time) - @bias().pull * speed
   @status = :following
   @speed = speed
@@ -137,11 +158,9 @@ fn Follower.ending(self, position: Point) -> Status? {
   if @settings.limits.min_turn_radius > 0.0 { :missed_goal } else { none }
 }
 
-fn Follower.aim(self, fix: Fix, seconds: F64) -> Point {
-  path = @tracker.route
-  lookahead = max(@settings.lookahead_at(@speed), 2.5 * seconds * @speed)
-  reach = fix.along + lookahead
-  path.point_at(path.stretch_end(fix.along, reach) else reach)
+fn Follower.lookahead(self, fix: Fix, speed: F64, seconds: F64) -> F64 {
+  wanted = open_lookahead(speed, @scale.value, seconds, @settings)
+  fit_lookahead(@tracker.route, fix.along, wanted, @settings)
 }
 
 // Returns the fastest speed that the bends ahead and the final stop allow.

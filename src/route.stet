@@ -166,3 +166,9 @@ pub fn Route.shortcut_gap(self, from: F64, to: F64) -> F64 {
   end = min(to, @length())
   distance(@point_at((start + end) / 2.0), @point_at(start).mix(@point_at(end), 0.5))
 }
+
+// Returns how far a position is to the left of the leg at a place.
+pub fn Route.side_of(self, position: Point, along: F64) -> F64 {
+  leg = @legs[@leg_at(along)]
+  leg.direction.cross(position - leg.from)
+}

@@ -1,0 +1,43 @@
+// Chooses the point on the route that a vehicle steers toward.
+import ./geometry { Point, distance }
+import ./route { Route }
+import ./settings { Settings }
+
+// Steering is unstable if a vehicle gets most of the way to its aim between two updates.
+const updates_per_lookahead = 2.5
+
+// Returns how far to look at a speed, with the given time between updates.
+pub fn open_lookahead(speed: F64, scale: F64, seconds: F64, settings: Settings) -> F64 {
+  max(scale * settings.lookahead_at(speed), updates_per_lookahead * speed * seconds)
+}
+
+// Shortens a lookahead near a corner. However much a vehicle weaves, it needs a close aim there.
+pub fn fit_lookahead(route: Route, along: F64, wanted: F64, settings: Settings) -> F64 {
+  var lookahead = wanted
+  while lookahead > settings.min_lookahead
+      and deepest_gap(route, along, lookahead) > settings.limits.deepest_cut() {
+    lookahead *= 0.9
+  }
+
+  lookahead
+}
+
+// This looks behind as well as ahead, since a vehicle is still turning after it has passed a
+// corner.
+fn deepest_gap(route: Route, along: F64, lookahead: F64) -> F64 {
+  behind = route.shortcut_gap(along - lookahead, along)
+  around = route.shortcut_gap(along - lookahead / 2.0, along + lookahead / 2.0)
+  max(max(behind, around), route.shortcut_gap(along, along + lookahead))
+}
+
+// The aim waits at a sharp turn, or the vehicle would turn back before it got there.
+pub fn aim_point(route: Route, along: F64, lookahead: F64) -> Point {
+  ahead = along + lookahead
+  route.point_at(route.stretch_end(along, ahead) else ahead)
+}
+
+// Returns the fastest speed at which a vehicle is steered often enough on its way to the aim.
+pub fn steady_speed(position: Point, aim: Point, seconds: F64) -> F64 {
+  if seconds == 0.0 { return F64.infinity() }
+  distance(position, aim) / (updates_per_lookahead * seconds)
+}
