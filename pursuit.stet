@@ -32,8 +32,8 @@ pub type Status =
   | off_route
   // It came within the tolerance of the last waypoint. This is final.
   | arrived
-  // It drew level with the last waypoint too far to the side, and can't turn on the spot. This is
-  // final too.
+  // It went by the last waypoint too far to the side, and can't turn on the spot. This is final
+  // too.
   | missed_goal
 
 pub fn Status.is_final(self) -> Bool { self is :arrived | :missed_goal }
@@ -103,7 +103,7 @@ pub fn Follower.update(edit self, pose: Pose, elapsed: Duration) -> Command fail
   seconds = elapsed.float_seconds()
   fix = @tracker.locate(pose.position, seconds, @settings.limits) else return @stop(:off_route, [])
   passed = @tracker.pass_waypoints()
-  if @ending(pose.position) is some(status) { return @stop(status, passed) }
+  if @ending(pose) is some(status) { return @stop(status, passed) }
 
   @learn(pose, fix, seconds)
 
@@ -146,16 +146,18 @@ fn Follower.stop(edit self, status: Status, take passed: List<Int>) -> Command {
 }
 
 fn Follower.goal_distance(self, position: Point) -> F64 {
-  geometry.distance(position, @tracker.route.point_at(@route_length()))
+  geometry.distance(position, @tracker.route.goal())
 }
 
 // Returns how the run has ended, if it has.
-fn Follower.ending(self, position: Point) -> Status? {
+fn Follower.ending(self, pose: Pose) -> Status? {
   if @progress() < @route_length() { return none }
-  if @goal_distance(position) <= @settings.limits.tolerance { return :arrived }
+  if @goal_distance(pose.position) <= @settings.limits.tolerance { return :arrived }
 
   // Circling back to the goal could take the vehicle off the route, or go on forever.
-  if @settings.limits.min_turn_radius > 0.0 { :missed_goal } else { none }
+  forward = geometry.direction_of(pose.heading + @bias().slip_angle)
+  is_behind = (@tracker.route.goal() - pose.position).dot(forward) <= 0.0
+  if is_behind and @settings.limits.min_turn_radius > 0.0 { :missed_goal } else { none }
 }
 
 fn Follower.lookahead(self, fix: Fix, speed: F64, seconds: F64) -> F64 {

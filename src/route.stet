@@ -89,6 +89,8 @@ fn leg_after(previous: Leg?, from: Point, to: Point) -> Leg {
 
 pub fn Route.length(self) -> F64 { @legs[@legs.size - 1].end }
 
+pub fn Route.goal(self) -> Point { @point_at(@length()) }
+
 // Returns the index of the leg that a place is on. A corner belongs to the leg that starts there.
 pub fn Route.leg_at(self, along: F64) -> Int {
   max(@legs.partition_point(leg => leg.start <= along) - 1, 0)

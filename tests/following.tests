@@ -50,3 +50,10 @@ test "a bad measurement is refused" {
   expect follower.update(pose(1.0, 0.0), -1ms) fails :elapsed
   expect follower.progress() == 0.0
 }
+
+test "a cart that will pass within the tolerance of the goal hasn't missed it" {
+  var follower =
+    Follower.new(points([(0.0, 0.0), (5.0, 0.0)]), Limits { ..mower, min_turn_radius: 1.0 })
+  expect follower.update(pose(4.92, 0.08), 50ms).status == :following
+  expect follower.update(pose(4.96, 0.08), 50ms).status == :arrived
+}
