@@ -1,0 +1,117 @@
+// Whole trips, on routes that are awkward to follow.
+import math { tau }
+import pursuit { Limits, Point, point }
+import random
+import ../demo/vehicle { Faults }
+import ../src/helpers { mower, points }
+import ./trips { Trip, distance_from, drive }
+
+const worn = Faults { pull: 0.15, slip_angle: 0.08, grip: 0.85, lag: 0.15, noise: 0.01 }
+const cart = Limits { ..mower, min_turn_radius: 0.5, allowed_distance: 2.0 }
+
+// Whether the vehicle really came near each waypoint, in order. A skipped loop would fail this,
+// whatever the follower reported.
+fn Trip.visits_in_order(self, route: [Point], within: F64) -> Bool {
+  var next = 0
+  for tick in @ticks {
+    while next < route.size and (tick.pose.position - route[next]).length() <= within { next += 1 }
+  }
+
+  next == route.size
+}
+
+test "two laps of a figure of eight are both driven" {
+  route = List.filled_by(201, i => {
+    angle = tau * F64(i) / 100.0
+    point(4.0 * angle.sin(), 2.0 * (2.0 * angle).sin())
+  })
+
+  trip = drive(route, each(mower, cart), each(Faults {}, worn))
+  expect trip.is_complete(route) and trip.visits_in_order(route, 0.5)
+}
+
+test "a loop that's smaller than the allowed distance isn't skipped" {
+  curl = List.filled_by(
+    21,
+    i => point(5.0 + 0.4 * (tau * F64(i) / 20.0).sin(), 0.4 - 0.4 * (tau * F64(i) / 20.0).cos()),
+  )
+  route = [point(0.0, 0.0)] + curl + [point(10.0, 0.0)]
+  trip = drive(route, mower, each(Faults {}, worn))
+  expect trip.is_complete(route) and trip.visits_in_order(route, 0.2)
+}
+
+test "a route that goes back over itself is driven to each end" {
+  route = points([(0.0, 0.0), (6.0, 0.0), (0.0, 0.0), (6.0, 0.0), (3.0, 0.0)])
+  trip = drive(route, each(mower, cart), each(Faults {}, worn))
+  expect trip.is_complete(route) and trip.visits_in_order(route, 0.25)
+}
+
+test "rows that are closer than the allowed distance are all mown" {
+  rows = List.filled_by(16, i => point(F64((i + 1) / 2 % 2) * 8.0, F64(i / 2) * 0.3))
+  trip = drive(rows, mower, each(Faults {}, worn))
+  expect trip.is_complete(rows) and trip.visits_in_order(rows, 0.2)
+}
+
+test "a recorded track is followed briskly, despite its jitter and a pause" {
+  var rng = random.new(each(0..5)), route = List<Point>()
+  for i in 0..1000 {
+    x = F64(i - (i - 400).clamp(0, 200)) / 40.0
+    route.push(point(x + 0.015 * rng.normal(), 0.015 * rng.normal()))
+  }
+
+  var trip = Trip.new(route, mower)
+  trip.run(25s)  // It's 20 long.
+  expect trip.is_complete(route)
+}
+
+test "a vehicle that starts facing the wrong way turns around" {
+  route = points([(0.0, 0.0), (-6.0, 0.0)])
+  expect drive(route, each(mower, cart), each(Faults {}, worn)).is_complete(route)
+}
+
+test "a cart that can't turn within the allowed distance is stopped" {
+  trip = drive(points([(0.0, 0.0), (-6.0, 0.0)]), Limits { ..mower, min_turn_radius: 2.0 })
+  expect trip.last_command().status == :off_route
+}
+
+test "a game's pixels and far-off map coordinates work as well as meters" {
+  (unit, origin) = each((300.0, 0.0), (0.001, 0.0), (1.0, 5e6))
+  limits = Limits {
+    max_speed: unit,
+    max_turn_rate: 2.0,
+    max_acceleration: unit,
+    allowed_distance: unit,
+    tolerance: 0.1 * unit,
+  }
+
+  square = points([(0.0, 0.0), (5.0, 0.0), (5.0, 5.0), (0.0, 5.0), (0.0, 0.0)])
+  route = square.map(corner => corner * unit + point(origin, origin))
+  trip = drive(route, limits)
+  expect trip.is_complete(route) and (trip.ticks.size - drive(square, mower).ticks.size).abs() <= 2
+}
+
+// A small grid makes routes that cross, overlap and repeat points.
+type Cell = Int where 0 <= it <= 4
+type Cells = List<(Cell, Cell)> where 1 <= it.size <= 10
+type Spacing = Int where 1 <= it <= 40
+
+fn grid_route(cells: Cells, spacing: Spacing) -> List<Point> {
+  cells.map(((x, y)) => point(F64(x), F64(y)) * (F64(spacing) / 20.0))
+}
+
+test "a mower completes any route" (cells: Cells, spacing: Spacing, is_worn: Bool) {
+  route = grid_route(cells, spacing)
+  trip = drive(route, mower, if is_worn { worn } else { Faults {} })
+  expect trip.is_complete(route) and trip.visits_in_order(route, 0.6)
+  expect trip.ticks.all(tick => distance_from(route, tick.pose.position) < 0.5)
+}
+
+test "a cart with room to turn gets to the end of any route" (
+  cells: Cells,
+  spacing: Spacing,
+  is_worn: Bool,
+) {
+  route = grid_route(cells, spacing)
+  trip = drive(route, cart, if is_worn { worn } else { Faults {} })
+  expect trip.last_command().status.is_final()
+}
