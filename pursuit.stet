@@ -12,7 +12,7 @@ import ./src/geometry
 import ./src/lookahead { LookaheadScale, Step }
 import ./src/route { Route }
 import ./src/settings { Settings }
-import ./src/speed_plan { SpeedPlan, approach_speed }
+import ./src/speed_plan { SpeedPlan, approach_speed, straying_speed }
 import ./src/steering { Course, next_speed, possible_turn_rate }
 import ./src/tracker { Fix, Tracker }
 
@@ -165,11 +165,14 @@ fn Follower.lookahead(self, fix: Fix, speed: F64, seconds: F64) -> F64 {
   fit_lookahead(@tracker.route, fix.along, wanted, @settings)
 }
 
-// Returns the fastest speed that the bends ahead and the final stop allow.
+// Returns the fastest speed that the bends ahead, the final stop and the room to the side allow.
 fn Follower.route_speed(self, position: Point, fix: Fix, seconds: F64) -> F64 {
+  limits = @settings.limits
+
+  // A vehicle that needs a longer lookahead is slow to obey, so it has to brake sooner too.
+  reaction = seconds + @scale.value * @settings.lookahead_time / 4.0
+  for_bends = @plan.speed_at(fix.along, reaction, limits)
   to_go = max(@route_length() - fix.along, @goal_distance(position))
-  min(
-    @plan.speed_at(fix.along, seconds, @settings.limits),
-    approach_speed(to_go, 0.0, seconds, @settings.limits),
-  )
+  for_goal = approach_speed(to_go, 0.0, seconds, limits)
+  min(min(for_bends, for_goal), straying_speed(fix.offset, limits))
 }

@@ -48,6 +48,13 @@ pub fn approach_speed(room: F64, final_speed: F64, seconds: F64, limits: Limits)
   max(final_speed, (delay * delay + final_speed * final_speed + shed).sqrt() - delay)
 }
 
+// Slowing down brings the aim closer, which turns a vehicle back before it runs out of room. This
+// begins a quarter of the way out, and never stops the vehicle, since it has to drive to get back.
+pub fn straying_speed(offset: F64, limits: Limits) -> F64 {
+  room_left = 1.0 - offset / limits.allowed_distance
+  limits.max_speed * (room_left / 0.75).clamp(0.2, 1.0)
+}
+
 // A slower vehicle aims closer, and so takes a corner more tightly. This looks for the fastest
 // speed whose own turn it can hold, and that doesn't cut too deep.
 fn corner_speed(route: Route, corner: F64, settings: Settings) -> F64 {

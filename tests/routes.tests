@@ -115,3 +115,11 @@ test "a cart with room to turn gets to the end of any route" (
   trip = drive(route, cart, if is_worn { worn } else { Faults {} })
   expect trip.last_command().status.is_final()
 }
+
+// At full speed its aim would be too far off to bring it back in time.
+test "a fast vehicle that drifts toward the edge slows down, and stays on the route" {
+  route = points([(0.0, 0.0), (40.0, 0.0)])
+  limits = Limits { ..mower, max_speed: 5.0, max_acceleration: 4.0, allowed_distance: 0.6 }
+  trip = drive(route, limits, Faults { pull: 0.05, slip_angle: 0.09, lag: 0.2 })
+  expect trip.is_complete(route) and trip.most(0.0, 40.0, tick => tick.command.speed) == 5.0
+}
