@@ -35,10 +35,31 @@ pub type Route {
   // How far along the route each of the caller's waypoints is.
   pub readonly marks: List<F64>,
 }
+  claim @legs.size > 0 and are_joined(@legs)
+  claim are_in_order(@marks, @legs[@legs.size - 1].end)
+
+// The legs cover each distance from 0 to the last one's end, without overlapping.
+spec fn are_joined(legs: [Leg]) -> Bool {
+  (every i, leg in legs {
+    0.0 <= leg.start <= leg.end and leg.start == if i == 0 { 0.0 } else { legs[i - 1].end }
+  })
+    and every j in 0..legs.size {
+      every i in 0..j { legs[i].end <= legs[j].start }
+    }
+}
+
+spec fn are_in_order(marks: [F64], length: F64) -> Bool {
+  (every mark in marks { 0.0 <= mark <= length }) and every j in 0..marks.size {
+    every i in 0..j { marks[i] <= marks[j] }
+  }
+}
 
 // Waypoints that are within `tolerance` of each other share one corner. Otherwise the jitter in a
 // recorded track would become tiny legs that point in every direction.
 pub fn Route.new(waypoints: [Point], tolerance: F64) -> Route {
+  claim fails == (waypoints.is_empty() or not waypoints.all(is_in_range))
+  claim if succeeds { result.marks.size == waypoints.size }
+
   if waypoints.is_empty() { fail BadRoute.no_waypoints }
   if waypoints.find_where(waypoint => not is_in_range(waypoint)) is some(index) {
     fail BadRoute.bad_waypoint(index)
@@ -47,6 +68,10 @@ pub fn Route.new(waypoints: [Point], tolerance: F64) -> Route {
   is_corner = choose_corners(waypoints, tolerance)
   var legs = List<Leg>(), marks = List<F64>(), corner: Point? = none
   for index, waypoint in waypoints {
+    invariant are_joined(legs) and are_in_order(marks, legs.last()?.end else 0.0)
+    invariant marks.size <= index and if index > 0 and is_corner[index - 1] { marks.size == index }
+    invariant if corner is some(last) { is_in_range(last) }
+
     if not is_corner[index] { continue }
     if corner is some(from) { legs.push(leg_after(legs.last(), from, waypoint)) }
     corner = waypoint
@@ -64,8 +89,17 @@ pub fn Route.new(waypoints: [Point], tolerance: F64) -> Route {
 // This works back from the last waypoint, so that the route ends exactly there, and a waypoint
 // that's merged is never passed early.
 fn choose_corners(waypoints: [Point], tolerance: F64) -> List<Bool> {
+  claim result.size == waypoints.size and (result.is_empty() or result[result.size - 1])
+
   var is_corner = List.filled(waypoints.size, false), next_corner: Point? = none
   for index, waypoint in reverse waypoints {
+    invariant is_corner.size == waypoints.size
+    invariant if next_corner is none {
+      index == waypoints.size
+    } else {
+      is_corner[waypoints.size - 1]
+    }
+
     if next_corner is some(corner) and distance(waypoint, corner) <= tolerance { continue }
     is_corner[index] = true
     next_corner = waypoint
@@ -75,6 +109,12 @@ fn choose_corners(waypoints: [Point], tolerance: F64) -> List<Bool> {
 }
 
 fn leg_after(previous: Leg?, from: Point, to: Point) -> Leg {
+  claim if is_in_range(from) and is_in_range(to) and result.start >= 0.0 {
+    result.end >= result.start
+  }
+
+  claim identical(result.start, previous?.end else 0.0)
+
   start = previous?.end else 0.0
   heading_before = previous?.heading else 0.0
   length = distance(from, to)
@@ -93,6 +133,11 @@ pub fn Route.goal(self) -> Point { @point_at(@length()) }
 
 // Returns the index of the leg that a place is on. A corner belongs to the leg that starts there.
 pub fn Route.leg_at(self, along: F64) -> Int {
+  claim 0 <= result < @legs.size
+  claim if along >= 0.0 {
+    @legs[result].start <= along and every i in 0..result { @legs[i].end <= along }
+  }
+
   max(@legs.partition_point(leg => leg.start <= along) - 1, 0)
 }
 
@@ -102,17 +147,37 @@ pub fn Route.point_at(self, along: F64) -> Point {
   leg.point_at(along.clamp(leg.start, leg.end))
 }
 
+// Whether all the legs that lie between two places have headings within `widest_stretch` of each
+// other.
+pub spec fn Route.is_one_stretch(self, from: F64, to: F64) -> Bool {
+  every a in @legs {
+    every b in @legs {
+      if a.end > from and a.start < to and b.end > from and b.start < to {
+        not (a.heading > b.heading + widest_stretch)
+      }
+    }
+  }
+}
+
 // Returns where the stretch that begins at `from` ends, which is at a turn or at the route's end.
 // Returns none if it goes on past `to`.
 pub fn Route.stretch_end(self, from: F64, to: F64) -> F64? {
+  require 0.0 <= from <= to, from <= @length()
+
+  claim from <= (result else to) <= min(to, @length())
+  claim @is_one_stretch(from, result else to)
+
   first = @leg_at(from)
   var low = @legs[first].heading, high = low
   for index in first + 1..@legs.size {
+    invariant every i in first..index { not (@legs[i].heading < low or @legs[i].heading > high) }
+    invariant index == first + 1 or high <= low + widest_stretch
+
     leg = @legs[index]
     if leg.start > to { return none }
     low = min(low, leg.heading)
     high = max(high, leg.heading)
-    if not (high - low <= widest_stretch) { return leg.start }
+    if not (high <= low + widest_stretch) { return leg.start }
   }
 
   if @length() <= to { @length() } else { none }
@@ -126,7 +191,7 @@ pub fn Route.stretch_start(self, from: F64, to: F64) -> F64 {
     if leg.end < from { break }
     low = min(low, leg.heading)
     high = max(high, leg.heading)
-    if high - low > widest_stretch { return leg.end }
+    if high > low + widest_stretch { return leg.end }
   }
 
   max(from, 0.0)
@@ -134,6 +199,8 @@ pub fn Route.stretch_start(self, from: F64, to: F64) -> F64 {
 
 // Returns the place from `from` to `to` that's nearest to a position. A tie goes to the earlier.
 pub fn Route.nearest(self, position: Point, from: F64, to: F64) -> F64 {
+  claim if from <= to { from <= result <= to }
+
   var best = from, best_distance = F64.infinity()
   for leg in @legs[@leg_at(from)..] {
     if leg.start > to { break }

@@ -19,12 +19,24 @@ pub type Tracker {
   // unknown.
   unseen_travel: F64 = F64.infinity(),
 }
+  claim 0.0 <= @progress <= @route.length() and @passed_count <= @route.marks.size
+
+  // No waypoint is passed before the progress reaches it.
+  claim every i in 0..@passed_count { @route.marks[i] <= @progress }
 
 pub fn Tracker.new(take route: Route) -> Tracker { Tracker { route } }
 
 // Finds a vehicle on the route, and moves the progress up to it. Returns none, and leaves the
 // progress alone, if it's beyond the allowed distance from the stretches ahead and behind.
 pub fn Tracker.locate(edit self, position: Point, seconds: F64, limits: Limits) -> Fix? {
+  claim identical(@route, old @route) and @passed_count == old @passed_count
+  claim @progress >= old @progress and @route.is_one_stretch(old @progress, @progress)
+  claim if result is some(fix) {
+    distance(position, @route.point_at(fix.along)) <= limits.allowed_distance
+  } else {
+    identical(@progress, old @progress)
+  }
+
   // A slope or a push may take a vehicle faster than it was asked to go.
   @unseen_travel += 2.0 * limits.max_speed * seconds
 
@@ -59,6 +71,11 @@ fn Tracker.fix_between(self, position: Point, from: F64, to: F64) -> Fix {
 
 // Returns the indexes of the waypoints that the progress has reached since the last call.
 pub fn Tracker.pass_waypoints(edit self) -> List<Int> {
+  claim identical(@route, old @route) and identical(@progress, old @progress)
+  claim @passed_count >= old @passed_count
+    and result == range_list(old @passed_count, @passed_count)
+  claim every i, mark in @route.marks { (i < @passed_count) == (mark <= @progress) }
+
   var passed = List<Int>()
   while @route.marks.get(@passed_count) is some(mark) and mark <= @progress {
     passed.push(@passed_count)
