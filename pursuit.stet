@@ -72,10 +72,17 @@ pub type Follower {
   speed: F64 = 0.0,
   turn_rate: F64 = 0.0,
 }
+  claim if @status.is_final() { @passed_count() == @waypoint_count() }
 
 // The vehicle should start at rest, near the route's first stretch.
 pub fn Follower.new(waypoints: [Point], limits: Limits, tuning: Tuning = Tuning {}) -> Follower
     fails route.BadRoute | settings.BadSetting {
+  claim if succeeds {
+    result.waypoint_count() == waypoints.size and result.passed_count() == 0
+  }
+
+  claim if succeeds { identical(result.limits(), limits) }
+
   checked = Settings.new(limits, tuning)
   path = Route.new(waypoints, limits.tolerance)
   Follower { plan: SpeedPlan.new(path, checked), tracker: Tracker.new(path), settings: checked }
@@ -86,6 +93,16 @@ pub fn Follower.progress(self) -> F64 { @tracker.progress }
 
 pub fn Follower.route_length(self) -> F64 { @tracker.route.length() }
 
+// Returns the point that's a distance along the route, or the nearer end if that's out of range.
+pub fn Follower.point_at(self, along: F64) -> Point { @tracker.route.point_at(along) }
+
+pub fn Follower.waypoint_count(self) -> Size { @tracker.route.marks.size }
+
+// How many waypoints have been reported, which is also the index of the next one.
+pub fn Follower.passed_count(self) -> Size { @tracker.passed_count }
+
+pub fn Follower.limits(self) -> Limits { @settings.limits }
+
 // What has been learned so far. Commands already make up for it.
 pub fn Follower.bias(self) -> Bias { @learner.bias }
 
@@ -95,6 +112,41 @@ pub fn Follower.lookahead_scale(self) -> F64 { @scale.value }
 
 // Takes a measurement, and the time since the last one. The next is expected after about as long.
 pub fn Follower.update(edit self, pose: Pose, elapsed: Duration) -> Command fails BadMeasurement {
+  spec before = old self
+
+  // Only a bad measurement is refused, and that changes nothing.
+  claim succeeds
+    == (pose.position.x.abs() <= 1e12
+      and pose.position.y.abs() <= 1e12
+      and pose.heading.abs() <= 1e12
+      and elapsed >= 0s)
+  claim if fails { identical(self, before) }
+  claim identical(@tracker.route, before.tracker.route) and identical(@limits(), before.limits())
+
+  // Progress never goes backward, or further around than a route needs to meet itself.
+  claim @progress() >= before.progress()
+  claim @tracker.route.is_one_stretch(before.progress(), @progress())
+
+  // The waypoints that are reported are the next ones in order, and none is left out at the end.
+  claim @passed_count() >= before.passed_count()
+  claim if succeeds {
+    result.passed == range_list(before.passed_count(), @passed_count())
+  }
+
+  claim if succeeds and result.status.is_final() { @passed_count() == @waypoint_count() }
+
+  // The vehicle only moves while it's near the route, and only as it's able to.
+  claim if succeeds and result.status is :following { @is_near_route(pose.position) }
+  claim if succeeds and result.status is not :following {
+    result.speed == 0.0 and result.turn_rate == 0.0
+  }
+
+  claim if succeeds { is_within(@limits(), result.speed, result.turn_rate) }
+
+  claim if succeeds and result.status is :arrived and not before.status.is_final() {
+    geometry.distance(pose.position, @point_at(@route_length())) <= @limits().tolerance
+  }
+
   if not geometry.is_in_range(pose.position) { fail :position }
   if not (pose.heading.abs() <= geometry.largest) { fail :heading }
   if elapsed < 0s { fail :elapsed }
@@ -138,6 +190,8 @@ fn Follower.steer(edit self, pose: Pose, aim: Point, top_speed: F64, seconds: F6
 }
 
 fn Follower.stop(edit self, status: Status, take passed: List<Int>) -> Command {
+  proved require not status.is_final() or @passed_count() == @waypoint_count()
+
   @status = status
   @speed = 0.0
   @turn_rate = 0.0
@@ -175,4 +229,18 @@ fn Follower.route_speed(self, position: Point, fix: Fix, seconds: F64) -> F64 {
   to_go = max(@route_length() - fix.along, @goal_distance(position))
   for_goal = approach_speed(to_go, 0.0, seconds, limits)
   min(min(for_bends, for_goal), straying_speed(fix.offset, limits))
+}
+
+// These define terms for the claims above.
+
+spec fn Follower.is_near_route(self, position: Point) -> Bool {
+  any along: F64 {
+    geometry.distance(position, @point_at(along)) <= @limits().allowed_distance
+  }
+}
+
+spec fn is_within(limits: Limits, speed: F64, turn_rate: F64) -> Bool {
+  0.0 <= speed <= limits.max_speed
+    and turn_rate.abs() <= limits.max_turn_rate
+    and (limits.min_turn_radius == 0.0 or turn_rate.abs() <= speed / limits.min_turn_radius)
 }
