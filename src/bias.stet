@@ -18,6 +18,9 @@ const learning_share = 0.2
 // A vehicle that moves further sideways than forward is being pushed, and isn't slipping.
 const widest_slip = pi / 4.0
 
+// Likewise, one whose turn is out by more than this over one drive was jammed or spun.
+const widest_extra_turn = pi / 2.0
+
 // One step is too short to tell a bias from noise, so steps are added up into a drive.
 data Drive {
   start: Point,
@@ -63,11 +66,13 @@ fn BiasLearner.learn(edit self, drive: Drive, moved: Point) {
   // A vehicle that's stuck or shoved says nothing about its steering.
   slip_angle = turn_between(heading_of(drive.expected), heading_of(moved))
   covered = moved.length() / drive.asked_distance
+  extra_turn = drive.turned - drive.asked_turn
   if not (0.3 <= covered <= 2.0 and slip_angle.abs() <= widest_slip) { return }
+  if extra_turn.abs() > widest_extra_turn { return }
 
   // In a turn, lag and skidding look like a bias, so the straighter a drive is the more it counts.
   share = learning_share / (1.0 + (drive.turned / 0.2).powi(2))
-  pull = (drive.turned - drive.asked_turn) / drive.asked_distance
+  pull = extra_turn / drive.asked_distance
   @bias.pull += share * (pull - @bias.pull)
   @bias.slip_angle += share * (slip_angle - @bias.slip_angle)
 }

@@ -1,4 +1,4 @@
-import pursuit { Limits, Point, point }
+import pursuit { Limits, Point, Pose, point }
 import ../demo/vehicle { Faults }
 import ../src/helpers { mower, points }
 import ./trips { Trip, distance_from, drive }
@@ -54,4 +54,13 @@ test "being carried back to the route teaches nothing" {
   trip.vehicle.pose.position.y = 0.3
   trip.run(2s)
   expect trip.follower.bias().slip_angle.abs() < 0.001
+}
+
+test "a mower that was jammed while turning on the spot learns no pull from it" {
+  var trip = Trip.new(line, mower)
+  backward = Pose { position: point(0.0, 0.0), heading: 2.0 }
+  for _ in 0..2000 { _ = trip.follower.update(backward, 50ms) }
+  trip.vehicle.pose = backward
+  trip.run(4s)
+  expect trip.follower.bias().pull.abs() < 0.01
 }

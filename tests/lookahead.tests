@@ -69,7 +69,7 @@ test "a long lookahead fades once the weaving has stopped" {
 
 test "a long lookahead doesn't lead a vehicle off the route at corners" {
   trip = drive(stairs, mower, Faults { lag: 1.1 })
-  expect trip.is_complete(stairs) and trip.follower.lookahead_scale() > 3.0
+  expect trip.is_complete(stairs) and trip.most(0.0, 114.0, tick => tick.scale) > 3.0
   expect trip.most(80.0, 114.0, tick => distance_from(stairs, tick.pose.position)) < 0.5
 }
 

@@ -4,7 +4,7 @@ import pursuit { Limits, Point, point }
 import random
 import ../demo/vehicle { Faults }
 import ../src/helpers { mower, points }
-import ./trips { Trip, distance_from, drive }
+import ./trips { Cells, Spacing, Trip, distance_from, drive, grid_route }
 
 const worn = Faults { pull: 0.15, slip_angle: 0.08, grip: 0.85, lag: 0.15, noise: 0.01 }
 const cart = Limits { ..mower, min_turn_radius: 0.5, allowed_distance: 2.0 }
@@ -88,15 +88,6 @@ test "a game's pixels and far-off map coordinates work as well as meters" {
   route = square.map(corner => corner * unit + point(origin, origin))
   trip = drive(route, limits)
   expect trip.is_complete(route) and (trip.ticks.size - drive(square, mower).ticks.size).abs() <= 2
-}
-
-// A small grid makes routes that cross, overlap and repeat points.
-type Cell = Int where 0 <= it <= 4
-type Cells = List<(Cell, Cell)> where 1 <= it.size <= 10
-type Spacing = Int where 1 <= it <= 40
-
-fn grid_route(cells: Cells, spacing: Spacing) -> List<Point> {
-  cells.map(((x, y)) => point(F64(x), F64(y)) * (F64(spacing) / 20.0))
 }
 
 test "a mower completes any route" (cells: Cells, spacing: Spacing, is_worn: Bool) {

@@ -1,9 +1,9 @@
 // Drives a pretend vehicle with a follower, as a user of the package would.
-import pursuit { Command, Follower, Limits, Point, Pose }
+import pursuit { Command, Follower, Limits, Point, Pose, point }
 import ../demo/vehicle { Faults, Vehicle }
 
 // Where the vehicle really was, and what it was told there.
-pub data Tick { pose: Pose, command: Command, progress: F64 }
+pub data Tick { pose: Pose, command: Command, progress: F64, scale: F64 }
 
 pub data Trip { follower: Follower, vehicle: Vehicle, period: Duration, ticks: List<Tick> = [] }
 
@@ -22,7 +22,13 @@ pub fn Trip.new(
 pub fn Trip.run(edit self, time: Duration = 20m) {
   for _ in 0..time.ms() / @period.ms() {
     command = @follower.update(@vehicle.measure(), @period)
-    @ticks.push(Tick { pose: @vehicle.pose, command, progress: @follower.progress() })
+    @ticks.push(Tick {
+      pose: @vehicle.pose,
+      command,
+      progress: @follower.progress(),
+      scale: @follower.lookahead_scale(),
+    })
+
     if command.status is not :following { return }
     @vehicle.drive(command, @period)
   }
@@ -64,4 +70,13 @@ pub fn distance_from(route: [Point], position: Point) -> F64 {
   }
 
   least
+}
+
+// A small grid makes routes that cross, overlap and repeat points.
+pub type Cell = Int where 0 <= it <= 4
+pub type Cells = List<(Cell, Cell)> where 1 <= it.size <= 10
+pub type Spacing = Int where 1 <= it <= 40
+
+pub fn grid_route(cells: Cells, spacing: Spacing) -> List<Point> {
+  cells.map(((x, y)) => point(F64(x), F64(y)) * (F64(spacing) / 20.0))
 }

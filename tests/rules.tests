@@ -1,0 +1,106 @@
+// The rules in NOTES.md, checked against plain geometry that shares nothing with the package.
+import pursuit { Follower, Limits, Pose, Tuning, point }
+import random
+import ../src/helpers { mower }
+import ./trips { Cells, Spacing, distance_from, grid_route }
+
+// The test moves the vehicle itself, so it knows which branch the vehicle is really on.
+test "progress stays with a vehicle that's on its route, wherever that crosses" (
+  cells: Cells,
+  seed: u8,
+) {
+  route = grid_route(cells, 20)
+  var follower = Follower.new(route, mower), rng = random.new(seed), leg_start = 0.0
+  for i in 1..route.size {
+    length = (route[i] - route[i - 1]).length()
+    for step in 1..=50 {
+      share = F64(step) / 50.0
+      error = point(rng.float() - 0.5, rng.float() - 0.5) * 0.04
+      command = follower.update(
+        Pose { position: route[i - 1].mix(route[i], share) + error, heading: 0.0 },
+        100ms,
+      )
+      expect command.status != :off_route
+      expect follower.progress().is_near(leg_start + share * length, 3.0 * mower.tolerance)
+    }
+
+    leg_start += length
+  }
+
+  expect route.size == 1 or follower.passed_count() == route.size
+}
+
+type Coordinate = Int where -20 <= it <= 100
+
+test "wherever a vehicle is put, it's only driven near the route" (
+  cells: Cells,
+  spacing: Spacing,
+  places: List<(Coordinate, Coordinate, u8)>,
+) {
+  route = grid_route(cells, spacing)
+
+  // Waypoints within the tolerance of each other are merged, which moves the route that far.
+  slack = if F64(spacing) / 20.0 <= mower.tolerance { mower.tolerance } else { 1e-9 }
+  var follower = Follower.new(route, mower), speed = 0.0
+  for (x, y, heading) in places {
+    position = point(F64(x), F64(y)) / 20.0
+    command = follower.update(Pose { position, heading: F64(heading) }, 100ms)
+    if command.status is :following {
+      expect distance_from(route, position) <= mower.allowed_distance + slack
+      expect (command.speed - speed).abs() <= 0.1 * mower.max_acceleration + 1e-12
+    }
+
+    speed = command.speed
+  }
+}
+
+test "anywhere within the allowed distance of the first leg is on the route" (
+  cells: Cells,
+  x: Coordinate,
+  y: Coordinate,
+) {
+  route = grid_route(cells, 20)
+  position = point(F64(x), F64(y)) / 20.0
+  var follower = Follower.new(route, mower)
+  status = follower.update(Pose { position, heading: 0.0 }, 0s).status
+  if distance_from(route.first_items(2), position) < mower.allowed_distance - 1e-9 {
+    expect status != :off_route
+  }
+}
+
+table Magnitude | value: F64 {
+  tiny          | 1e-12
+  small         | 1e-3
+  one           | 1.0
+  large         | 1e6
+  huge          | 1e12
+}
+
+type Extreme = Int where 0 <= it <= 6
+
+fn coordinate(extreme: Extreme) -> F64 { [0.0, 1e-300, 1e-12, 1.0, -1.0, 1e12, -1e12][extreme] }
+
+test "numbers at the ends of their ranges give a command, and no NaN" (
+  sizes: [Magnitude; 6],
+  radius: Magnitude?,
+  waypoints: List<(Extreme, Extreme)>,
+  measurements: List<(Extreme, Extreme, Extreme, u8)>,
+) {
+  limits = Limits {
+    max_speed: sizes[0].value,
+    max_turn_rate: sizes[1].value,
+    max_acceleration: sizes[2].value,
+    min_turn_radius: radius?.value else 0.0,
+    allowed_distance: max(sizes[3].value, 2e-12),
+    tolerance: max(min(sizes[4].value, sizes[3].value / 2.0), 1e-12),
+  }
+
+  route = [point(0.0, 0.0)] + waypoints.map(((x, y)) => point(coordinate(x), coordinate(y)))
+  var follower = Follower.new(route, limits, Tuning { lookahead_time: sizes[5].value })
+  for (x, y, heading, time) in measurements {
+    pose = Pose { position: point(coordinate(x), coordinate(y)), heading: coordinate(heading) }
+    command = follower.update(pose, [0s, 1us, 1s, 1_000_000h][time % 4])
+    expect command.speed.is_finite() and command.turn_rate.is_finite()
+    expect follower.bias().pull.is_finite() and 0.5 <= follower.lookahead_scale() <= 4.0
+  }
+}
