@@ -88,6 +88,19 @@ pub fn Follower.new(waypoints: [Point], limits: Limits, tuning: Tuning = Tuning 
   Follower { plan: SpeedPlan.new(path, checked), tracker: Tracker.new(path), settings: checked }
 }
 
+// Starts on another route, as after replanning. The vehicle keeps its speed, and what has been
+// learned about it.
+pub fn Follower.switch_route(edit self, waypoints: [Point]) fails BadRoute {
+  claim if fails { identical(self, old self) }
+  claim if succeeds { @waypoint_count() == waypoints.size and @passed_count() == 0 }
+
+  path = Route.new(waypoints, @limits().tolerance)
+  @plan = SpeedPlan.new(path, @settings)
+  @tracker = Tracker.new(path)
+  @status = :following
+  @scale.interrupt()
+}
+
 // How far along the route the vehicle has got.
 pub fn Follower.progress(self) -> F64 { @tracker.progress }
 
@@ -196,6 +209,7 @@ fn Follower.stop(edit self, status: Status, take passed: List<Int>) -> Command {
   @speed = 0.0
   @turn_rate = 0.0
   @learner.interrupt()
+  @scale.interrupt()
   Command { status, speed: 0.0, turn_rate: 0.0, passed, aim: none }
 }
 

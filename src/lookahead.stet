@@ -57,6 +57,9 @@ pub fn LookaheadScale.observe(edit self, step: Step, tolerance: F64) {
   }
 }
 
+// Forgets the swings so far. A jump in the vehicle's place or its route isn't weaving.
+pub fn LookaheadScale.interrupt(edit self) { self = LookaheadScale { value: @value } }
+
 // A bend only takes a vehicle so far from the route. Anything wider has another cause.
 fn LookaheadScale.cause_of(self, side: F64, step: Step) -> Cause {
   width = side.abs() / step.lookahead

@@ -1,4 +1,5 @@
 import pursuit { Follower, Limits, Pose, point }
+import ../demo/vehicle { Faults }
 import ../src/helpers { mower, points }
 import ./trips { Trip, distance_from, drive }
 
@@ -56,4 +57,24 @@ test "a cart that will pass within the tolerance of the goal hasn't missed it" {
     Follower.new(points([(0.0, 0.0), (5.0, 0.0)]), Limits { ..mower, min_turn_radius: 1.0 })
   expect follower.update(pose(4.92, 0.08), 50ms).status == :following
   expect follower.update(pose(4.96, 0.08), 50ms).status == :arrived
+}
+
+test "a new route keeps the vehicle's speed and what was learned" {
+  var trip = Trip.new(points([(0.0, 0.0), (99.0, 0.0)]), mower, Faults { pull: 0.3 })
+  trip.run(30s)
+  route = [trip.vehicle.pose.position, point(40.0, 0.0), point(40.0, 5.0)]
+  expect trip.follower.switch_route([]) fails :no_waypoints
+  trip.follower.switch_route(route)
+  expect trip.follower.progress() == 0.0 and trip.follower.bias().pull.is_near(0.3, 0.01)
+
+  trip.ticks.clear()
+  trip.run()
+  expect trip.ticks[0].command.speed == 1.0 and trip.is_complete(route)
+
+  // It can set off again after it has arrived, too.
+  back = route.reversed()
+  trip.follower.switch_route(back)
+  trip.ticks.clear()
+  trip.run()
+  expect trip.is_complete(back)
 }
