@@ -16,7 +16,6 @@ pub fn report_trip(
 
   var follower = Follower.new(waypoints, limits), reported = List<Int>()
   for (pose, elapsed) in measurements {
-    invariant follower.waypoint_count() == waypoints.size
     invariant reported == range_list(0, follower.passed_count())
 
     command = follower.update(pose, elapsed) catch _ { continue }

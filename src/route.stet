@@ -7,6 +7,8 @@ import ./geometry { Point, direction_of, distance, heading_of, is_in_range, turn
 // route has to turn by more than pi to meet itself, so a stretch never holds two branches.
 pub const widest_stretch = 0.76 * pi
 
+claim widest_stretch < pi
+
 pub type BadRoute = no_waypoints | bad_waypoint(Int)
 
 pub BadRoute is Shown {
@@ -93,7 +95,6 @@ fn choose_corners(waypoints: [Point], tolerance: F64) -> List<Bool> {
 
   var is_corner = List.filled(waypoints.size, false), next_corner: Point? = none
   for index, waypoint in reverse waypoints {
-    invariant is_corner.size == waypoints.size
     invariant if next_corner is none {
       index == waypoints.size
     } else {
