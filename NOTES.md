@@ -12,3 +12,15 @@
 5. I'm never told to go faster, or to turn harder, than my limits allow.
 6. A bad measurement is refused, and changes nothing.
 7. If my vehicle can drive the route, it gets to the end and stops there, even if it slips or pulls to one side.
+
+## Other rules
+- Coordinates and headings are from -1e12 to 1e12, and settings from 1e-12 to 1e12, so that the arithmetic can't overflow. The tolerance has to be less than the allowed distance.
+- A route needs one waypoint or more. One that's within the tolerance of the next corner is merged into it, and is reported with it. That can move the route by up to the tolerance.
+- A waypoint is passed when progress draws level with it, even if its corner was cut. The first is reported by the first update on the route.
+- A corner of up to about 137 degrees may be rounded. At a sharper one, the vehicle drives until it's level with the corner, to within the tolerance, and then turns around.
+- The first measurement may be anywhere beside the route's opening stretch, which lasts until the route has turned by 137 degrees. Waypoints before that place are reported at once.
+- After that, progress gains no more than twice what the top speed would have covered since the vehicle was last on the route, plus 5 allowed distances. So one wild measurement is `off_route`, and a vehicle that rejoins further along its stretch after a detour carries on.
+- A vehicle that's pushed back along its stretch drives on from there, and its progress waits for it.
+- A stop is asked for at once, whatever the acceleration limit. The vehicle is taken to be at rest after a stop, and at the start.
+- A vehicle slows once it's a quarter of the allowed distance from the route, to a fifth of its top speed at the edge.
+- A final status lasts until the route is switched, wherever the vehicle is moved.
