@@ -9,4 +9,13 @@ pub const mower = Limits {
   tolerance: 0.1,
 }
 
+// A game character, whose lookahead at top speed is 16 times its allowed distance.
+pub const runner = Limits {
+  max_speed: 8.0,
+  max_turn_rate: 10.0,
+  max_acceleration: 50.0,
+  allowed_distance: 0.5,
+  tolerance: 0.1,
+}
+
 pub fn points(places: [(F64, F64)]) -> List<Point> { places.map(((x, y)) => point(x, y)) }

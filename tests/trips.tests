@@ -5,7 +5,14 @@ import ../demo/vehicle { Faults, Vehicle }
 // Where the vehicle really was, and what it was told there.
 pub data Tick { pose: Pose, command: Command, progress: F64, scale: F64 }
 
-pub data Trip { follower: Follower, vehicle: Vehicle, period: Duration, ticks: List<Tick> = [] }
+pub data Trip {
+  follower: Follower,
+  vehicle: Vehicle,
+  period: Duration,
+  ticks: List<Tick> = [],
+  // The speed that was asked for before the first tick.
+  speed_before: F64 = 0.0,
+}
 
 // The vehicle starts on the first waypoint, facing along the x axis.
 pub fn Trip.new(
@@ -34,6 +41,13 @@ pub fn Trip.run(edit self, time: Duration = 20m) {
   }
 }
 
+// Only the ticks on the new route are kept.
+pub fn Trip.switch_route(edit self, route: [Point]) {
+  @follower.switch_route(route)
+  @speed_before = @last_command().speed
+  @ticks.clear()
+}
+
 pub fn drive(
   route: [Point],
   limits: Limits,
@@ -51,6 +65,24 @@ pub fn Trip.last_command(self) -> Command { @ticks[@ticks.size - 1].command }
 pub fn Trip.is_complete(self, route: [Point]) -> Bool {
   reported = @ticks.flat_map(tick => tick.command.passed)
   @last_command().status is :arrived and reported == List.filled_by(route.size, index => index)
+}
+
+// Whether each command to drive kept to the speed, turning and acceleration limits.
+pub fn Trip.keeps_to(self, limits: Limits) -> Bool {
+  change = limits.max_acceleration * @period.float_seconds() * (1.0 + 1e-9)
+  var speed = @speed_before
+  for tick in @ticks {
+    command = tick.command
+    if command.status is not :following { continue }
+    if not (0.0 <= command.speed <= limits.max_speed and (command.speed - speed).abs() <= change) {
+      return false
+    }
+
+    if not (command.turn_rate.abs() <= limits.max_turn_rate) { return false }
+    speed = command.speed
+  }
+
+  true
 }
 
 // Returns the largest value of a measure, over the ticks whose progress is in a range.
