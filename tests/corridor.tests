@@ -1,0 +1,120 @@
+// A vehicle that obeys exactly, and has the room that it needs, is never steered off its route.
+import math { pi, tau }
+import pursuit { Limits, Point, Pose, point }
+import ../demo/vehicle { Faults }
+import ./trips { Trip, distance_from }
+
+// A place in a range, from its low end to its high one.
+type Dial = Int where 0 <= it <= 96
+
+fn evenly(dial: Dial, low: F64, high: F64) -> F64 { low + (high - low) * F64(dial) / 96.0 }
+
+fn by_ratio(dial: Dial, low: F64, high: F64) -> F64 { low * (high / low).pow(F64(dial) / 96.0) }
+
+fn toward(heading: F64) -> Point { point(heading.cos(), heading.sin()) }
+
+// The allowed distance is 1, so this runs from a sluggish mower to a sprite in a tight corridor.
+data Build { speed: Dial, turn_rate: Dial, acceleration: Dial, tolerance: Dial, period: Dial }
+
+fn Build.limits(self) -> Limits {
+  Limits {
+    max_speed: by_ratio(@speed, 60.0, 1.0),
+    max_turn_rate: by_ratio(@turn_rate, 1.0, 30.0),
+    max_acceleration: by_ratio(@acceleration, 400.0, 0.5),
+    allowed_distance: 1.0,
+    tolerance: by_ratio(@tolerance, 0.05, 0.5),
+  }
+}
+
+fn Build.interval(self) -> Duration { 10ms + 3ms * @period }
+
+// Drives a vehicle that's going at a speed when it gets its route.
+fn drive_from(pose: Pose, speed: F64, route: [Point], limits: Limits, period: Duration) -> Trip {
+  run_up = [pose.position, pose.position + toward(pose.heading) * 1e6]
+  var trip = Trip.new(run_up, limits, Faults {}, period)
+  trip.vehicle.pose = pose
+  time = Duration.from_ms((1000.0 * speed / limits.max_acceleration).to_int_clamped(0, 1_000_000))
+  trip.speed_before = trip.follower.update(pose, time).speed
+  trip.follower.switch_route(route)
+  trip.run()
+  trip
+}
+
+fn Trip.stays_within(self, route: [Point], limits: Limits) -> Bool {
+  @ticks.all(tick => distance_from(route, tick.pose.position) <= limits.allowed_distance)
+}
+
+// A route of two legs, with a corner of any angle.
+fn bent_route(bend: Dial) -> List<Point> {
+  corner = point(12.0, 0.0)
+  [point(0.0, 0.0), corner, corner + toward(evenly(bend, 0.0, tau)) * 8.0]
+}
+
+// Anywhere beside the first half of that route's first leg, facing any way.
+data Start { along: Dial, offset: Dial, side: Dial, heading: Dial }
+
+fn Start.pose(self) -> Pose {
+  aside = toward(evenly(@side, 0.0, tau)) * evenly(@offset, 0.0, 0.9999)
+  Pose {
+    position: point(evenly(@along, 0.0, 6.0), 0.0) + aside,
+    heading: evenly(@heading, 0.0, tau),
+  }
+}
+
+// Returns the fastest speed from which braking straight ahead stays this near to the first leg.
+fn brakable_speed(pose: Pose, route: [Point], within: F64, limits: Limits) -> F64 {
+  var room = 0.0
+  while distance_from(route[..2], pose.position + toward(pose.heading) * (room + 0.02)) <= within {
+    room += 0.02
+  }
+
+  (2.0 * limits.max_acceleration * room).sqrt()
+}
+
+test "from rest, a vehicle that turns on the spot arrives from any start" (
+  build: Build,
+  start: Start,
+  bend: Dial,
+) {
+  limits = build.limits()
+  route = bent_route(bend)
+  trip = drive_from(start.pose(), 0.0, route, limits, build.interval())
+  expect trip.is_complete(route) and trip.stays_within(route, limits) and trip.keeps_to(limits)
+}
+
+test "on the move, it arrives from any start where it has room to brake" (
+  build: Build,
+  start: Start,
+  bend: Dial,
+  pace: Dial,
+) {
+  limits = build.limits()
+  route = bent_route(bend)
+  speed = brakable_speed(start.pose(), route, 1.0, limits) * evenly(pace, 1.0, 0.3)
+  trip = drive_from(start.pose(), speed, route, limits, build.interval())
+  expect trip.is_complete(route) and trip.stays_within(route, limits) and trip.keeps_to(limits)
+}
+
+// Turning at once would take it through the wall.
+test "a vehicle that's going fast the wrong way along its route arrives" (
+  build: Build,
+  slant: Dial,
+) {
+  limits = build.limits()
+  route = bent_route(0)
+  pose = Pose { position: point(10.0, 0.0), heading: pi + evenly(slant, -0.3, 0.3) }
+  trip = drive_from(pose, brakable_speed(pose, route, 1.0, limits), route, limits, build.interval())
+  expect trip.is_complete(route) and trip.stays_within(route, limits) and trip.keeps_to(limits)
+}
+
+test "a cart on the route whose circle fits arrives, whichever way it faces" (
+  build: Build,
+  radius: Dial,
+  heading: Dial,
+) {
+  limits = Limits { ..build.limits(), min_turn_radius: evenly(radius, 0.48, 0.02) }
+  route = bent_route(0)
+  pose = Pose { position: route[0], heading: evenly(heading, 0.0, tau) }
+  trip = drive_from(pose, 0.0, route, limits, build.interval())
+  expect trip.is_complete(route) and trip.stays_within(route, limits) and trip.keeps_to(limits)
+}
