@@ -1,17 +1,17 @@
 # Notes
 
 ## Open questions
-- **Which part of the route is the allowed distance measured from?** Here it's the part that the vehicle has got to. A vehicle that strays onto some other branch is told to stop, although it's on the route, because driving on would be the jump that the spec forbids.
-- **Is a stop for straying final?** Here it isn't. The vehicle sets off again once it's measured within the allowed distance, so a caller who wants a person to confirm has to stop calling.
+None.
 
 ## Rules that must always hold
 1. My progress along the route never goes backward.
 2. My progress never jumps to another branch where the route crosses itself or doubles back.
 3. I'm told of each waypoint once, in order, and of all of them by the time I arrive.
-4. If I'm beyond the allowed distance from the route, I'm told to stop.
+4. If I'm beyond the allowed distance from the part of the route that I've reached, I'm told to stop, even if I'm on another branch.
 5. I'm never told to go faster, or to turn harder, than my limits allow.
 6. A bad measurement is refused, and changes nothing.
 7. If my vehicle can drive the route, it gets to the end and stops there, even if it slips or pulls to one side.
+8. If my vehicle turns on the spot, obeys exactly, is updated steadily and has room to brake, it's never steered beyond the allowed distance, whichever way it faces when it gets a route. It arrives.
 
 ## Other rules
 - Coordinates and headings are from -1e12 to 1e12, and settings from 1e-12 to 1e12, so that the arithmetic can't overflow. The tolerance has to be less than the allowed distance.
@@ -21,6 +21,9 @@
 - The first measurement may be anywhere beside the route's opening stretch, which lasts until the route has turned by 137 degrees. Waypoints before that place are reported at once.
 - After that, progress gains no more than twice what the top speed would have covered since the vehicle was last on the route, plus 5 allowed distances. So one wild measurement is `off_route`, and a vehicle that rejoins further along its stretch after a detour carries on.
 - A vehicle that's pushed back along its stretch drives on from there, and its progress waits for it.
+- A stop for straying isn't final. The vehicle sets off again once it's measured within the allowed distance, so a caller who wants a person to confirm has to stop calling.
 - A stop is asked for at once, whatever the acceleration limit. The vehicle is taken to be at rest after a stop, and at the start.
 - A vehicle slows once it's a quarter of the allowed distance from the route, to a fifth of its top speed at the edge.
+- If its course would take a vehicle beyond four fifths of the allowed distance, or further out than it already is, it brakes and turns as tightly as it can until there's room.
+- A vehicle that's too fast for its turn brakes straight ahead first, if there's room for that and turning would use it up.
 - A final status lasts until the route is switched, wherever the vehicle is moved.

@@ -6,8 +6,9 @@
 
 pub module
 
-import ./src/aim { aim_point, fit_lookahead, open_lookahead, steady_speed }
+import ./src/aim { Aim, fit_lookahead, open_lookahead, steady_speed }
 import ./src/bias { BiasLearner }
+import ./src/corridor { is_cramped, must_brake_first }
 import ./src/geometry
 import ./src/lookahead { LookaheadScale, Step }
 import ./src/route { Route }
@@ -175,9 +176,10 @@ pub fn Follower.update(edit self, pose: Pose, elapsed: Duration) -> Command fail
   // The aim has to suit the speed that's about to be asked for, which may be well above the last.
   route_speed = @route_speed(pose.position, fix, seconds)
   lookahead = @lookahead(fix, next_speed(@speed, route_speed, seconds, @settings.limits), seconds)
-  aim = aim_point(@tracker.route, fix.along, lookahead)
-  @steer(pose, aim, min(route_speed, steady_speed(pose.position, aim, seconds)), seconds)
-  Command { status: @status, speed: @speed, turn_rate: @turn_rate, passed, aim }
+  aim = Aim.new(@tracker.route, pose.position, fix, lookahead, @settings.limits)
+  steady = steady_speed(geometry.distance(pose.position, aim.position), seconds)
+  @steer(pose.turned(@bias().slip_angle), fix, aim, min(route_speed, steady), seconds)
+  Command { status: @status, speed: @speed, turn_rate: @turn_rate, passed, aim: aim.position }
 }
 
 // Learns from how the last command turned out.
@@ -191,15 +193,37 @@ fn Follower.learn(edit self, pose: Pose, fix: Fix, seconds: F64) {
   @learner.observe(pose, distance, @turn_rate * seconds, @settings.lookahead_at(@speed))
 }
 
-fn Follower.steer(edit self, pose: Pose, aim: Point, top_speed: F64, seconds: F64) {
+// The pose's heading is the way that the vehicle really moves.
+fn Follower.steer(edit self, pose: Pose, fix: Fix, aim: Aim, top_speed: F64, seconds: F64) {
   limits = @settings.limits
-  course = Course.new(pose.position, pose.heading + @bias().slip_angle, aim)
-  speed = next_speed(@speed, min(course.top_speed(limits), top_speed), seconds, limits)
-  pivot_time = max(@scale.value * @settings.lookahead_time / 2.0, 2.0 * seconds)
-  turn_rate = course.turn_rate(speed, pivot_time) - @bias().pull * speed
+  course = @course(pose, fix, aim, top_speed, seconds)
+  var wanted = min(course.top_speed(limits), top_speed)
+  var pivot_time = max(@scale.value * @settings.lookahead_time / 2.0, 2.0 * seconds)
+
+  // With no room to ease into the turn, it's as quick and as tight as the updates allow.
+  if course.is_cramped and seconds > 0.0 {
+    wanted = min(wanted, steady_speed(limits.min_turn_radius, seconds))
+    pivot_time = 2.0 * seconds
+  }
+
+  speed = next_speed(@speed, wanted, seconds, limits)
+  var turn_rate = course.turn_rate(speed, pivot_time)
+  turn = possible_turn_rate(turn_rate, speed, limits) * seconds
+  if speed > wanted and must_brake_first(@tracker, pose, speed, turn, seconds, limits) {
+    turn_rate = 0.0
+  }
+
   @status = :following
   @speed = speed
-  @turn_rate = possible_turn_rate(turn_rate, speed, limits)
+  @turn_rate = possible_turn_rate(turn_rate - @bias().pull * speed, speed, limits)
+}
+
+// Returns the way to the aim, given the room that there is.
+fn Follower.course(self, pose: Pose, fix: Fix, aim: Aim, top_speed: F64, seconds: F64) -> Course {
+  limits = @settings.limits
+  course = Course.new(pose.position, pose.heading, aim.position)
+  step = next_speed(@speed, min(course.top_speed(limits), top_speed), seconds, limits) * seconds
+  Course { ..course, is_cramped: is_cramped(@tracker.route, pose, fix, aim, course, step, limits) }
 }
 
 fn Follower.stop(edit self, status: Status, take passed: List<Int>) -> Command {

@@ -1,7 +1,8 @@
 // Chooses the point on the route that a vehicle steers toward.
-import ./geometry { Point, distance }
+import ./geometry { Point }
 import ./route { Route }
-import ./settings { Settings }
+import ./settings { Limits, Settings }
+import ./tracker { Fix }
 
 // Steering is unstable if a vehicle gets most of the way to its aim between two updates.
 const updates_per_lookahead = 2.5
@@ -30,14 +31,29 @@ fn deepest_gap(route: Route, along: F64, lookahead: F64) -> F64 {
   max(max(behind, around), route.shortcut_gap(along, along + lookahead))
 }
 
-// The aim waits at a sharp turn, or the vehicle would turn back before it got there.
-pub fn aim_point(route: Route, along: F64, lookahead: F64) -> Point {
-  ahead = along + lookahead
-  route.point_at(route.stretch_end(along, ahead) else ahead)
+pub data Aim {
+  position: Point,
+  along: F64,
+  // The most by which the straight line to it misses a corner on the way.
+  miss: F64,
 }
 
-// Returns the fastest speed at which a vehicle is steered often enough on its way to the aim.
-pub fn steady_speed(position: Point, aim: Point, seconds: F64) -> F64 {
+// The aim waits at a sharp turn, or the vehicle would turn back before it got there. It's brought
+// closer until there's room to drive straight at it. This doesn't look at the heading, so the aim
+// holds still while a vehicle turns on the spot to face it.
+pub fn Aim.new(route: Route, position: Point, fix: Fix, lookahead: F64, limits: Limits) -> Aim {
+  var reach = lookahead
+  loop {
+    along = route.stretch_end(fix.along, fix.along + reach) else (fix.along + reach)
+    aim = route.point_at(along)
+    miss = route.widest_miss(position, aim, fix.along, along)
+    if miss <= limits.widest_swing(fix.offset) { return Aim { position: aim, along, miss } }
+    reach *= 0.9
+  }
+}
+
+// Returns the fastest speed at which a vehicle is steered often enough over a distance.
+pub fn steady_speed(length: F64, seconds: F64) -> F64 {
   if seconds == 0.0 { return F64.infinity() }
-  distance(position, aim) / (updates_per_lookahead * seconds)
+  length / (updates_per_lookahead * seconds)
 }

@@ -21,6 +21,10 @@ pub fn heading_of(vector: Point) -> F64 { vector.y.atan2(vector.x) }
 
 pub fn direction_of(heading: F64) -> Point { point(heading.cos(), heading.sin()) }
 
+pub fn Pose.ahead(self, length: F64) -> Point { @position + direction_of(@heading) * length }
+
+pub fn Pose.turned(self, turn: F64) -> Pose { Pose { ..self, heading: @heading + turn } }
+
 // Returns the shortest turn from one heading to another, which is from -pi to pi.
 pub fn turn_between(from: F64, to: F64) -> F64 { (to - from + pi).floor_mod(tau) - pi }
 

@@ -217,6 +217,11 @@ pub fn Route.nearest(self, position: Point, from: F64, to: F64) -> F64 {
   best
 }
 
+// Returns how far a position is from the part of the route between two places.
+pub fn Route.offset_of(self, position: Point, from: F64, to: F64) -> F64 {
+  distance(position, @point_at(@nearest(position, from, to)))
+}
+
 // Returns how far the route turns at a place, as seen from `span` before it to `span` after it.
 // Left is positive. Measuring over a span gives the same answer however a curve is cut into legs.
 pub fn Route.bend_at(self, along: F64, span: F64) -> F64 {
@@ -235,6 +240,20 @@ pub fn Route.shortcut_gap(self, from: F64, to: F64) -> F64 {
   start = max(from, 0.0)
   end = min(to, @length())
   distance(@point_at((start + end) / 2.0), @point_at(start).mix(@point_at(end), 0.5))
+}
+
+// Returns the most by which the straight line from `start` to `end` misses a corner that's between
+// two places. If the line's ends are that near to those places, all of it is that near the route.
+pub fn Route.widest_miss(self, start: Point, end: Point, from: F64, to: F64) -> F64 {
+  line = leg_after(none, start, end)
+  var widest = 0.0
+  for leg in @legs[@leg_at(from) + 1..] {
+    if leg.start >= to { break }
+    level = (leg.from - start).dot(line.direction).clamp(0.0, line.end)
+    widest = max(widest, distance(leg.from, line.point_at(level)))
+  }
+
+  widest
 }
 
 // Returns how far a position is to the left of the leg at a place.

@@ -73,3 +73,9 @@ test "a bend is measured across a span" {
   expect route.shortcut_gap(3.0, 5.0).is_near((0.5).sqrt(), 1e-12)
   expect route.shortcut_gap(-3.0, 1.0) == 0.0
 }
+
+test "a straight line misses only the corners that are between its two places" {
+  route = route_through([(0.0, 0.0), (4.0, 0.0), (4.0, 3.0), (9.0, 3.0)])
+  expect route.widest_miss(point(0.0, 0.0), point(4.0, 3.0), 0.0, 7.0).is_near(2.4, 1e-12)
+  expect route.widest_miss(point(0.0, 1.0), point(3.0, 0.0), 0.0, 3.0) == 0.0
+}

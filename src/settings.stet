@@ -93,3 +93,7 @@ pub fn Limits.speed_for(self, curvature: F64) -> F64 {
 // How far the line to the aim may stray from the route. The rest of the allowed distance is left
 // for slipping and drift.
 pub fn Limits.deepest_cut(self) -> F64 { @allowed_distance / 2.0 }
+
+// How far from the route a course may lead. A vehicle that's already further out may get no
+// further.
+pub fn Limits.widest_swing(self, offset: F64) -> F64 { max(offset, 0.8 * @allowed_distance) }

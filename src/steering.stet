@@ -1,6 +1,6 @@
 // Turns the point that a vehicle aims at into a speed and a turn rate that are within its limits.
 import math { pi }
-import ./geometry { Point, distance, heading_of, turn_between }
+import ./geometry { Point, Pose, distance, heading_of, turn_between }
 import ./settings { Limits }
 
 // The way to the aim.
@@ -9,6 +9,8 @@ pub data Course {
   bearing: F64,
   // The curvature of the arc that leads there.
   curvature: F64,
+  // Whether there's no room for that arc.
+  is_cramped: Bool = false,
 }
 
 pub fn Course.new(position: Point, heading: F64, aim: Point) -> Course {
@@ -20,9 +22,16 @@ pub fn Course.new(position: Point, heading: F64, aim: Point) -> Course {
   Course { bearing, curvature: 2.0 * bearing.clamp(-pi / 2.0, pi / 2.0).sin() / apart }
 }
 
+// Returns where the vehicle would be after a share of the arc, which mustn't be straight.
+pub fn Course.place_at(self, pose: Pose, share: F64) -> Point {
+  turn = share * @bearing.clamp(-pi / 2.0, pi / 2.0)
+  pose.turned(turn).ahead(2.0 * turn.sin() / @curvature)
+}
+
 // An arc to an aim that's far to the side would swing wide, so the vehicle turns as tightly as it
-// can instead. This is how much it does so, from 0 at 30 degrees to 1 at 75.
+// can instead. This is how much it does so, from 0 at 30 degrees to 1 at 75, or when it's cramped.
 fn Course.pivot_share(self) -> F64 {
+  if @is_cramped { return 1.0 }
   ((@bearing.abs().to_degrees() - 30.0) / 45.0).clamp(0.0, 1.0)
 }
 

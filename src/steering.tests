@@ -28,3 +28,10 @@ test "the speed changes no faster than the acceleration allows" {
   expect next_speed(0.5, 9.0, 0.25, mower) == 0.75 and next_speed(0.5, 0.0, 0.25, mower) == 0.25
   expect next_speed(0.5, 0.6, 0.25, mower) == 0.6 and next_speed(0.5, 9.0, 60.0, mower) == 1.0
 }
+
+test "the places on the arc lie on its circle, and lead to the aim" {
+  course = course_to(5.0, 5.0)
+  pose = Pose { position: point(0.0, 0.0), heading: 0.0 }
+  expect distance(course.place_at(pose, each(0.25, 0.5)), point(0.0, 5.0)).is_near(5.0, 1e-12)
+  expect distance(course.place_at(pose, 1.0), point(5.0, 5.0)) < 1e-12
+}

@@ -40,9 +40,7 @@ pub fn Tracker.locate(edit self, position: Point, seconds: F64, limits: Limits) 
   // A slope or a push may take a vehicle faster than it was asked to go.
   @unseen_travel += 2.0 * limits.max_speed * seconds
 
-  // A stretch is under 3 times as long as the line between its ends, and a place that's nearer
-  // than the current one is under twice as far from it as the vehicle is. So this hides no place.
-  search = 6.0 * distance(position, @route.point_at(@progress)) + limits.tolerance
+  search = @search_for(position) + limits.tolerance
 
   // A stray measurement mustn't carry the progress off, but a cut corner does skip some route.
   reach = @progress + min(search, @unseen_travel + 5.0 * limits.allowed_distance)
@@ -62,6 +60,29 @@ pub fn Tracker.locate(edit self, position: Point, seconds: F64, limits: Limits) 
 
   @unseen_travel = 0.0
   fix
+}
+
+// Returns the nearest place to a position, on the stretches ahead and behind.
+pub fn Tracker.nearest(self, position: Point) -> Fix {
+  search = @search_for(position)
+  from = @route.stretch_start(@progress - search, @progress)
+  to = @route.stretch_end(@progress, @progress + search) else (@progress + search)
+  @fix_between(position, from, to)
+}
+
+// Returns how far from the route a straight line may lead, leaving aside where it starts.
+pub fn Tracker.widest_offset(self, start: Point, end: Point) -> F64 {
+  first = @nearest(start)
+  last = @nearest(end)
+  miss = @route.widest_miss(start, end, min(first.along, last.along), max(first.along, last.along))
+  max(miss, last.offset)
+}
+
+// Returns how far from the progress to look for the place that's nearest to a position. A stretch
+// is under 3 times as long as the line between its ends, and a place that's nearer than the current
+// one is under twice as far from it as the position is. So this hides no place.
+fn Tracker.search_for(self, position: Point) -> F64 {
+  6.0 * distance(position, @route.point_at(@progress))
 }
 
 fn Tracker.fix_between(self, position: Point, from: F64, to: F64) -> Fix {

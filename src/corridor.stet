@@ -1,0 +1,55 @@
+// Looks at where steering would take the vehicle, so that it's kept within the allowed distance.
+import ./aim { Aim }
+import ./geometry { Pose, distance }
+import ./route { Route }
+import ./settings { Limits }
+import ./steering { Course }
+import ./tracker { Fix, Tracker }
+
+// Whether the arc to the aim would swing too near the edge, or the next step would. A vehicle that
+// faces its aim is never cramped, so turning always frees it.
+pub fn is_cramped(
+  route: Route,
+  pose: Pose,
+  fix: Fix,
+  aim: Aim,
+  course: Course,
+  step: F64,
+  limits: Limits,
+) -> Bool {
+  widest = limits.widest_swing(fix.offset)
+
+  // This is the usual case, in which the arc can't get far enough from the straight line to matter.
+  swing = distance(pose.position, aim.position) * course.bearing.abs()
+  if max(fix.offset, aim.miss) + swing <= widest { return false }
+
+  places = [
+    pose.ahead(step),
+    course.place_at(pose, 0.25),
+    course.place_at(pose, 0.5),
+    course.place_at(pose, 0.75),
+  ]
+  places.any(place => route.offset_of(place, fix.along, aim.along) > widest)
+}
+
+// Whether a vehicle that's braking as hard as it can has room to do that straight ahead, and would
+// use the room up by making a turn. A cart also needs room for its circle afterward.
+pub fn must_brake_first(
+  tracker: Tracker,
+  pose: Pose,
+  speed: F64,
+  turn: F64,
+  seconds: F64,
+  limits: Limits,
+) -> Bool {
+  // Each speed is held until the next update, which is like beginning to brake half of one sooner.
+  braking = limits.max_acceleration
+  length = (speed + braking * seconds / 2.0).powi(2) / (2.0 * braking)
+  straight = tracker.widest_offset(pose.position, pose.ahead(length))
+  if straight + 2.0 * limits.min_turn_radius > limits.allowed_distance { return false }
+
+  // It moves while it turns, so the heading halfway through the turn counts too.
+  [pose.turned(turn / 2.0), pose.turned(turn)].any(turned => {
+    tracker.widest_offset(pose.position, turned.ahead(length)) > limits.widest_swing(straight)
+  })
+}
