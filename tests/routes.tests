@@ -114,3 +114,16 @@ test "a fast vehicle that drifts toward the edge slows down, and stays on the ro
   trip = drive(route, limits, Faults { pull: 0.05, slip_angle: 0.09, lag: 0.2 })
   expect trip.is_complete(route) and trip.most(0.0, 40.0, tick => tick.command.speed) == 5.0
 }
+
+const sprinter = Limits { ..mower, max_speed: 20.0, max_turn_rate: 5.0, max_acceleration: 20.0 }
+
+test "a fast vehicle slows for a short step back" {
+  route = points([(0.0, 0.0), (20.0, 0.0), (19.7, 0.0), (40.0, 0.0)])
+  expect drive(route, sprinter, period: 16ms).is_complete(route)
+}
+
+test "a fast vehicle slows for a zigzag that looks straight from afar" {
+  teeth = List.filled_by(17, i => point(10.0 + 2.0 * F64(i), 4.0 * F64(i % 2)))
+  route = [point(0.0, 0.0)] + teeth
+  expect drive(route, sprinter, period: 16ms).is_complete(route)
+}
