@@ -118,3 +118,30 @@ test "a cart on the route whose circle fits arrives, whichever way it faces" (
   trip = drive_from(pose, 0.0, route, limits, build.interval())
   expect trip.is_complete(route) and trip.stays_within(route, limits) and trip.keeps_to(limits)
 }
+
+// A leg that's much shorter than a fast vehicle's lookahead. It's longer than any tolerance, so
+// that no waypoint is merged.
+data Jog { heading: Dial, length: Dial }
+type Jogs = List<Jog> where 1 <= it.size <= 4
+type Repeats = Int where 1 <= it <= 8
+
+// Repeating the jogs makes zigzags, stairs and loops, which can look straight from afar.
+test "it arrives whatever turns lie between two straights" (
+  build: Build,
+  start: Start,
+  jogs: Jogs,
+  repeats: Repeats,
+) {
+  var route = bent_route(0)
+  for _ in 0..repeats {
+    for jog in jogs {
+      leg = toward(evenly(jog.heading, 0.0, tau)) * by_ratio(jog.length, 0.55, 6.0)
+      route.push(route[route.size - 1] + leg)
+    }
+  }
+
+  route.push(route[route.size - 1] + point(20.0, 0.0))
+  limits = build.limits()
+  trip = drive_from(start.pose(), 0.0, route, limits, build.interval())
+  expect trip.is_complete(route) and trip.stays_within(route, limits) and trip.keeps_to(limits)
+}
