@@ -12,7 +12,8 @@ pub type SpeedPlan { corners: List<Corner>, longest_span: F64 }
 pub fn SpeedPlan.new(route: Route, settings: Settings) -> SpeedPlan {
   var corners = List<Corner>(), longest_span = 0.0
   for leg in route.legs[1..] {
-    speed = corner_speed(route, leg.start, settings)
+    speed =
+      min(corner_speed(route, leg.start, settings), close_up_speed(route, leg.start, settings))
     if speed == settings.limits.max_speed { continue }
     span = settings.lookahead_at(speed)
     corners.push(Corner { along: leg.start, speed, span })
@@ -69,4 +70,28 @@ fn corner_speed(route: Route, corner: F64, settings: Settings) -> F64 {
     if speed <= holds_turn and gap <= limits.deepest_cut() { return speed }
     speed *= 0.9
   }
+}
+
+// From a long way off, a zigzag or a short step back can look straight. This looks at a corner from
+// close by, and returns the fastest speed for what's too sharp or too deep to be driven across.
+fn close_up_speed(route: Route, corner: F64, settings: Settings) -> F64 {
+  limits = settings.limits
+  allowed = limits.allowed_distance
+
+  // The vehicle turns around where a stretch ends, so it has to be able to stop there.
+  if route.stretch_end(max(corner - allowed, 0.0), corner) is not none {
+    return approach_speed(allowed, 0.0, 0.0, limits)
+  }
+
+  // A shortcut misses by no more than its reach, so a shorter one than this needn't be tried.
+  var reach = 1.25 * allowed
+  while 2.0 * reach < settings.lookahead_at(limits.max_speed) {
+    if route.shortcut_gap(corner - reach, corner + reach) > allowed {
+      return limits.speed_for(route.bend_at(corner, reach) / (2.0 * reach))
+    }
+
+    reach *= 1.25
+  }
+
+  limits.max_speed
 }
