@@ -70,12 +70,14 @@ pub fn Tracker.nearest(self, position: Point) -> Fix {
   @fix_between(position, from, to)
 }
 
-// Returns how far from the route a straight line may lead, leaving aside where it starts.
+// Returns how far from the route a straight line leads, leaving aside where it starts.
 pub fn Tracker.widest_offset(self, start: Point, end: Point) -> F64 {
-  first = @nearest(start)
-  last = @nearest(end)
-  miss = @route.widest_miss(start, end, min(first.along, last.along), max(first.along, last.along))
-  max(miss, last.offset)
+  var widest = 0.0
+  for eighth in 1..=8 {
+    widest = max(widest, @nearest(start.mix(end, F64(eighth) / 8.0)).offset)
+  }
+
+  widest
 }
 
 // Returns how far from the progress to look for the place that's nearest to a position. A stretch

@@ -145,3 +145,13 @@ test "it arrives whatever turns lie between two straights" (
   trip = drive_from(start.pose(), 0.0, route, limits, build.interval())
   expect trip.is_complete(route) and trip.stays_within(route, limits) and trip.keeps_to(limits)
 }
+
+// It's past the sidestep when its aim falls behind it, and it has room to brake if it holds its
+// line.
+test "a fast vehicle that grazes a sidestep doesn't swerve" {
+  build = Build { speed: 1, turn_rate: 68, acceleration: 31, tolerance: 0, period: 18 }
+  start = Start { along: 1, offset: 27, side: 6, heading: 3 }
+  step = point(20.0, 0.0) + toward(evenly(65, 0.0, tau)) * by_ratio(2, 0.55, 6.0)
+  route = bent_route(0) + [step, step + point(20.0, 0.0)]
+  expect drive_from(start.pose(), 0.0, route, build.limits(), build.interval()).is_complete(route)
+}
