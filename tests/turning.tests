@@ -74,3 +74,9 @@ test "a runner that's measured beyond the wall is stopped, until it's measured i
   expect stop.status == :off_route and stop.speed == 0.0 and stop.turn_rate == 0.0
   expect trip.follower.update(facing(0, 1.0, 0.1), 16ms).status == :following
 }
+
+test "a cart beside the wall turns around on the side where there's room" {
+  limits = Limits { ..runner, min_turn_radius: 0.2 }
+  trip = run_from(facing(140, 5.0, 0.3), corridor, limits, 6s)
+  expect trip.is_complete(corridor) and trip.keeps_to(limits)
+}
