@@ -155,3 +155,21 @@ test "a fast vehicle that grazes a sidestep doesn't swerve" {
   route = bent_route(0) + [step, step + point(20.0, 0.0)]
   expect drive_from(start.pose(), 0.0, route, build.limits(), build.interval()).is_complete(route)
 }
+
+test "a cart arrives from any start where its circle fits on either side" (
+  build: Build,
+  radius: Dial,
+  start: Start,
+) {
+  limits = Limits { ..build.limits(), min_turn_radius: evenly(radius, 0.48, 0.02) }
+  route = bent_route(0)
+  pose = start.pose()
+  has_room = [pi / 2.0, -pi / 2.0].any(side => {
+    center = pose.position + toward(pose.heading + side) * limits.min_turn_radius
+    distance_from(route, center) + limits.min_turn_radius <= 0.97 * limits.allowed_distance
+  })
+
+  if not has_room { return }
+  trip = drive_from(pose, 0.0, route, limits, build.interval())
+  expect trip.is_complete(route) and trip.stays_within(route, limits) and trip.keeps_to(limits)
+}
