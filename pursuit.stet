@@ -8,7 +8,7 @@ pub module
 
 import ./src/aim { Aim, fit_lookahead, open_lookahead, steady_speed }
 import ./src/bias { BiasLearner }
-import ./src/corridor { is_cramped, must_brake_first }
+import ./src/corridor { is_cramped, must_brake_first, must_turn_away }
 import ./src/geometry
 import ./src/lookahead { LookaheadScale, Step }
 import ./src/route { Route }
@@ -200,9 +200,11 @@ fn Follower.steer(edit self, pose: Pose, fix: Fix, aim: Aim, top_speed: F64, sec
   var wanted = min(course.top_speed(limits), top_speed)
   var pivot_time = max(@scale.value * @settings.lookahead_time / 2.0, 2.0 * seconds)
 
-  // With no room to ease into the turn, it's as quick and as tight as the updates allow.
+  // With no room to ease into the turn, it's as quick as the updates allow. A cart goes slowly
+  // enough that this keeps it on its tightest circle to the end of the turn.
   if course.is_cramped and seconds > 0.0 {
-    wanted = min(wanted, steady_speed(limits.min_turn_radius, seconds))
+    arc = limits.min_turn_radius * min(course.bearing.abs(), 1.0)
+    wanted = min(wanted, steady_speed(arc, seconds))
     pivot_time = 2.0 * seconds
   }
 
@@ -222,6 +224,7 @@ fn Follower.steer(edit self, pose: Pose, fix: Fix, aim: Aim, top_speed: F64, sec
 fn Follower.course(self, pose: Pose, fix: Fix, aim: Aim, top_speed: F64, seconds: F64) -> Course {
   limits = @settings.limits
   course = Course.new(pose.position, pose.heading, aim.position)
+  if must_turn_away(@tracker, pose, course, limits) { return course.turned_away() }
   step = next_speed(@speed, min(course.top_speed(limits), top_speed), seconds, limits) * seconds
   Course { ..course, is_cramped: is_cramped(@tracker.route, pose, fix, aim, course, step, limits) }
 }

@@ -1,4 +1,5 @@
 // Looks at where steering would take the vehicle, so that it's kept within the allowed distance.
+import math { pi }
 import ./aim { Aim }
 import ./geometry { Pose, distance }
 import ./route { Route }
@@ -52,4 +53,18 @@ pub fn must_brake_first(
   [pose.turned(turn / 2.0), pose.turned(turn)].any(turned => {
     tracker.widest_offset(pose.position, turned.ahead(length)) > limits.widest_swing(straight)
   })
+}
+
+// Whether a cart with its aim behind it only has room to turn around the long way.
+pub fn must_turn_away(tracker: Tracker, pose: Pose, course: Course, limits: Limits) -> Bool {
+  if limits.min_turn_radius == 0.0 or course.bearing.abs() <= pi / 2.0 { return false }
+  side = course.bearing.sign()
+  not circle_fits(tracker, pose, side, limits) and circle_fits(tracker, pose, -side, limits)
+}
+
+// `side` is 1 for the tightest circle to the left, and -1 for the one to the right. One that
+// grazes the edge doesn't count, since no cart holds its circle that exactly.
+fn circle_fits(tracker: Tracker, pose: Pose, side: F64, limits: Limits) -> Bool {
+  center = pose.turned(side * pi / 2.0).ahead(limits.min_turn_radius)
+  tracker.nearest(center).offset + limits.min_turn_radius <= 0.98 * limits.allowed_distance
 }

@@ -28,6 +28,11 @@ pub fn Course.place_at(self, pose: Pose, share: F64) -> Point {
   pose.turned(turn).ahead(2.0 * turn.sin() / @curvature)
 }
 
+// Returns the course that turns the other way, as tightly as it can.
+pub fn Course.turned_away(self) -> Course {
+  Course { bearing: -@bearing, curvature: -@curvature, is_cramped: true }
+}
+
 // An arc to an aim that's far to the side would swing wide, so the vehicle turns as tightly as it
 // can instead. This is how much it does so, from 0 at 30 degrees to 1 at 75, or when it's cramped.
 fn Course.pivot_share(self) -> F64 {

@@ -173,3 +173,15 @@ test "a cart arrives from any start where its circle fits on either side" (
   trip = drive_from(pose, 0.0, route, limits, build.interval())
   expect trip.is_complete(route) and trip.stays_within(route, limits) and trip.keeps_to(limits)
 }
+
+test "a cart whose circle barely fits still turns around" {
+  (turn_rate, period, start) = each(
+    (5, 86, Start { along: 0, offset: 4, side: 61, heading: 49 }),
+    (13, 90, Start { along: 0, offset: 5, side: 41, heading: 46 }),
+    (65, 13, Start { along: 0, offset: 12, side: 28, heading: 39 }),
+  )
+  build = Build { speed: 0, turn_rate, acceleration: 0, tolerance: 0, period }
+  limits = Limits { ..build.limits(), min_turn_radius: 0.48 }
+  route = bent_route(0)
+  expect drive_from(start.pose(), 0.0, route, limits, build.interval()).is_complete(route)
+}
