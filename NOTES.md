@@ -24,7 +24,7 @@ None.
 - A stop for straying isn't final. The vehicle sets off again once it's measured within the allowed distance, so a caller who wants a person to confirm has to stop calling.
 - A stop is asked for at once, whatever the acceleration limit. The vehicle is taken to be at rest after a stop, and at the start.
 - A vehicle slows once it's a quarter of the allowed distance from the route, to a fifth of its top speed at the edge.
-- If its course would take a vehicle beyond four fifths of the allowed distance, or further out than it already is, it brakes and turns as tightly as it can until there's room.
+- If its course would take a vehicle beyond four fifths of the allowed distance, and further out than it already is, it brakes and turns as tightly as it can until there's room.
 - A vehicle that's too fast for its turn brakes straight ahead first, if there's room for that and turning would use it up.
 - A cart with its aim behind it turns around the long way, if its circle only fits on that side.
 - A fast vehicle may drive straight across a zigzag or a sidestep that's no deeper than the allowed distance. It slows for a deeper one, and wherever it has to turn around.
