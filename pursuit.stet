@@ -158,7 +158,7 @@ pub fn Follower.update(edit self, pose: Pose, elapsed: Duration) -> Command fail
   claim if succeeds { is_within(@limits(), result.speed, result.turn_rate) }
 
   claim if succeeds and result.status is :arrived and not before.status.is_final() {
-    geometry.distance(pose.position, @point_at(@route_length())) <= @limits().tolerance
+    geometry.distance(pose.position, @tracker.route.goal()) <= @limits().tolerance
   }
 
   if not geometry.is_in_range(pose.position) { fail :position }
@@ -275,9 +275,7 @@ fn Follower.route_speed(self, position: Point, fix: Fix, seconds: F64) -> F64 {
 // These define terms for the claims above.
 
 spec fn Follower.is_near_route(self, position: Point) -> Bool {
-  any along: F64 {
-    geometry.distance(position, @point_at(along)) <= @limits().allowed_distance
-  }
+  @tracker.route.is_beside(position, @limits().allowed_distance)
 }
 
 spec fn is_within(limits: Limits, speed: F64, turn_rate: F64) -> Bool {

@@ -17,6 +17,14 @@ pub fn is_in_range(place: Point) -> Bool { place.x.abs() <= largest and place.y.
 
 pub fn distance(a: Point, b: Point) -> F64 { (b - a).length() }
 
+// Returns how far along the line from `start` to `end` its nearest point to a position is, from 0
+// to 1.
+pub fn nearest_share(position: Point, start: Point, end: Point) -> F64 {
+  line = end - start
+  if line.length_squared() == 0.0 { return 0.0 }
+  ((position - start).dot(line) / line.length_squared()).clamp(0.0, 1.0)
+}
+
 pub fn heading_of(vector: Point) -> F64 { vector.y.atan2(vector.x) }
 
 pub fn direction_of(heading: F64) -> Point { point(heading.cos(), heading.sin()) }

@@ -1,7 +1,13 @@
 // A route as a chain of straight legs. A place on it is given by its distance from the start, which
 // is called `along`.
+//
+// Waypoints that are close together share one corner, so the legs can be up to the tolerance from
+// the lines between the caller's waypoints, which are called segments. A vehicle is steered along
+// the legs, but the segments say whether it's within the allowed distance.
 import math { pi }
-import ./geometry { Point, direction_of, distance, heading_of, is_in_range, turn_between }
+import ./geometry {
+  Point, direction_of, distance, heading_of, is_in_range, nearest_share, turn_between,
+}
 
 // A stretch is a part of the route whose legs' headings are all within this angle of each other. A
 // route has to turn by more than pi to meet itself, so a stretch never holds two branches.
@@ -34,9 +40,11 @@ pub fn Leg.point_at(self, along: F64) -> Point { @from + @direction * (along - @
 
 pub type Route {
   pub readonly legs: List<Leg>,
-  // How far along the route each of the caller's waypoints is.
+  pub readonly waypoints: List<Point>,
+  // How far along the route each waypoint is.
   pub readonly marks: List<F64>,
 }
+  claim @marks.size == @waypoints.size > 0
   claim @legs.size > 0 and are_joined(@legs)
   claim are_in_order(@marks, @legs[@legs.size - 1].end)
 
@@ -85,7 +93,7 @@ pub fn Route.new(waypoints: [Point], tolerance: F64) -> Route {
     legs.push(leg_after(none, waypoints[waypoints.size - 1], waypoints[waypoints.size - 1]))
   }
 
-  Route { legs, marks }
+  Route { legs, waypoints, marks }
 }
 
 // This works back from the last waypoint, so that the route ends exactly there, and a waypoint
@@ -130,7 +138,7 @@ fn leg_after(previous: Leg?, from: Point, to: Point) -> Leg {
 
 pub fn Route.length(self) -> F64 { @legs[@legs.size - 1].end }
 
-pub fn Route.goal(self) -> Point { @point_at(@length()) }
+pub fn Route.goal(self) -> Point { @waypoints[@waypoints.size - 1] }
 
 // Returns the index of the leg that a place is on. A corner belongs to the leg that starts there.
 pub fn Route.leg_at(self, along: F64) -> Int {
@@ -217,9 +225,51 @@ pub fn Route.nearest(self, position: Point, from: F64, to: F64) -> F64 {
   best
 }
 
-// Returns how far a position is from the part of the route between two places.
+// Returns how far a position is from the legs between two places.
 pub fn Route.offset_of(self, position: Point, from: F64, to: F64) -> F64 {
   distance(position, @point_at(@nearest(position, from, to)))
+}
+
+// Whether a position is within a distance of the segments between two places.
+pub fn Route.is_near(self, position: Point, from: F64, to: F64, within: F64) -> Bool {
+  for index in @marks.partition_point(mark => mark < from)..@marks.size {
+    segment = @segment(index)
+    if segment.start > to { break }
+    if segment.offset_of(position, from, to) <= within { return true }
+  }
+
+  false
+}
+
+pub spec fn Route.is_beside(self, position: Point, within: F64) -> Bool {
+  any index in 0..@marks.size {
+    any from: F64 {
+      any to: F64 { @segment(index).offset_of(position, from, to) <= within }
+    }
+  }
+}
+
+// The line between two of the caller's waypoints, and the places that they're at. Those are the
+// same if the waypoints share a corner.
+pub data Segment { from: Point, to: Point, start: F64, end: F64 }
+
+// Returns the segment that leads to a waypoint. The first waypoint's has no length.
+pub fn Route.segment(self, index: Int) -> Segment {
+  before = max(index - 1, 0)
+  Segment {
+    from: @waypoints[before],
+    to: @waypoints[index],
+    start: @marks[before],
+    end: @marks[index],
+  }
+}
+
+// Returns how far a position is from the part of the segment that's between two places.
+pub fn Segment.offset_of(self, position: Point, from: F64, to: F64) -> F64 {
+  var share = nearest_share(position, @from, @to)
+  if @start < from { share = max(share, (from - @start) / (@end - @start)) }
+  if @end > to { share = min(share, (to - @start) / (@end - @start)) }
+  distance(position, @from.mix(@to, share))
 }
 
 // Returns how far the route turns at a place, as seen from `span` before it to `span` after it.

@@ -31,11 +31,8 @@ pub fn Tracker.new(take route: Route) -> Tracker { Tracker { route } }
 pub fn Tracker.locate(edit self, position: Point, seconds: F64, limits: Limits) -> Fix? {
   claim identical(@route, old @route) and @passed_count == old @passed_count
   claim @progress >= old @progress and @route.is_one_stretch(old @progress, @progress)
-  claim if result is some(fix) {
-    distance(position, @route.point_at(fix.along)) <= limits.allowed_distance
-  } else {
-    identical(@progress, old @progress)
-  }
+  claim if result is none { identical(@progress, old @progress) }
+  claim if result is not none { @route.is_beside(position, limits.allowed_distance) }
 
   // A slope or a push may take a vehicle faster than it was asked to go.
   @unseen_travel += 2.0 * limits.max_speed * seconds
@@ -45,17 +42,18 @@ pub fn Tracker.locate(edit self, position: Point, seconds: F64, limits: Limits) 
   // A stray measurement mustn't carry the progress off, but a cut corner does skip some route.
   reach = @progress + min(search, @unseen_travel + 5.0 * limits.allowed_distance)
   turn = @route.stretch_end(@progress, reach)
-  var fix = @fix_between(position, @progress, turn else reach)
-  if fix.offset <= limits.allowed_distance {
+  var from = @progress, to = turn else reach
+  is_ahead = @route.is_near(position, from, to, limits.allowed_distance)
+  if not is_ahead {
+    from = @route.stretch_start(@progress - search, @progress)
+    to = @progress
+    if not @route.is_near(position, from, to, limits.allowed_distance) { return none }
+  }
+
+  fix = @fix_between(position, from, to)
+  if is_ahead {
     // A vehicle slows as it comes to a sharp turn, and may never draw quite level with it.
-    @progress = if turn is some(end) and end - fix.along <= limits.tolerance {
-      end
-    } else {
-      fix.along
-    }
-  } else {
-    fix = @fix_between(position, @route.stretch_start(@progress - search, @progress), @progress)
-    if not (fix.offset <= limits.allowed_distance) { return none }
+    @progress = if turn is not none and to - fix.along <= limits.tolerance { to } else { fix.along }
   }
 
   @unseen_travel = 0.0

@@ -27,6 +27,22 @@ test "beyond the allowed distance the answer is to stop, until the vehicle is br
   expect resume.status == :following and resume.speed == 0.1 and resume.passed == [1]
 }
 
+test "a merged waypoint neither widens nor narrows the allowed distance" {
+  sidestep = points([(0.0, 0.0), (10.0, 0.0), (10.0, 0.2), (20.0, 0.2)])
+  var outside = Follower.new(sidestep, Limits { ..mower, tolerance: 0.25 })
+  expect outside.update(pose(9.0, 1.15), 50ms).status == :off_route
+
+  var inside = Follower.new(points([(0.0, 0.0), (0.09, 0.0), (10.0, 0.0)]), mower)
+  expect inside.update(pose(-0.95, 0.0), 50ms).status == :following
+}
+
+// Adding up the legs would put the goal further from the last waypoint than the tolerance is.
+test "the goal is the last waypoint itself" {
+  route = points([(-1e12, 0.0), (0.0, 0.0), (0.3, 0.0)])
+  var follower = Follower.new(route, Limits { ..mower, tolerance: 1e-6 })
+  expect follower.update(pose(0.3, 0.0), 50ms).status == :arrived
+}
+
 test "arriving is final" {
   var follower = Follower.new(points([(0.0, 0.0)]), mower)
   expect follower.update(pose(0.05, 0.0), 0s).passed == [0]

@@ -1,7 +1,7 @@
 // The rules in NOTES.md, checked against plain geometry that shares nothing with the package.
 import pursuit { Follower, Limits, Pose, Tuning, point }
 import random
-import ../src/helpers { mower }
+import ../src/helpers { mower, points }
 import ./trips { Cells, Spacing, distance_from, grid_route }
 
 // The test moves the vehicle itself, so it knows which branch the vehicle is really on.
@@ -32,21 +32,26 @@ test "progress stays with a vehicle that's on its route, wherever that crosses" 
 
 type Coordinate = Int where -20 <= it <= 100
 
+// The wider ones merge many of a grid's waypoints.
+table Tolerance | value: F64 {
+  usual         | 0.1
+  wide          | 0.4
+  widest        | 0.95
+}
+
 test "wherever a vehicle is put, it's only driven near the route" (
   cells: Cells,
   spacing: Spacing,
+  tolerance: Tolerance,
   places: List<(Coordinate, Coordinate, u8)>,
 ) {
   route = grid_route(cells, spacing)
-
-  // Waypoints within the tolerance of each other are merged, which moves the route that far.
-  slack = if F64(spacing) / 20.0 <= mower.tolerance { mower.tolerance } else { 1e-9 }
-  var follower = Follower.new(route, mower), speed = 0.0
+  var follower = Follower.new(route, Limits { ..mower, tolerance: tolerance.value }), speed = 0.0
   for (x, y, heading) in places {
     position = point(F64(x), F64(y)) / 20.0
     command = follower.update(Pose { position, heading: F64(heading) }, 100ms)
     if command.status is :following {
-      expect distance_from(route, position) <= mower.allowed_distance + slack
+      expect distance_from(route, position) <= mower.allowed_distance + 1e-9
       expect (command.speed - speed).abs() <= 0.1 * mower.max_acceleration + 1e-12
     }
 
@@ -56,15 +61,39 @@ test "wherever a vehicle is put, it's only driven near the route" (
 
 test "anywhere within the allowed distance of the first leg is on the route" (
   cells: Cells,
+  spacing: Spacing,
+  tolerance: Tolerance,
   x: Coordinate,
   y: Coordinate,
 ) {
-  route = grid_route(cells, 20)
+  route = grid_route(cells, spacing)
   position = point(F64(x), F64(y)) / 20.0
-  var follower = Follower.new(route, mower)
+  var follower = Follower.new(route, Limits { ..mower, tolerance: tolerance.value })
   status = follower.update(Pose { position, heading: 0.0 }, 0s).status
   if distance_from(route.first_items(2), position) < mower.allowed_distance - 1e-9 {
     expect status != :off_route
+  }
+}
+
+// Merging moves each of these routes, and none of them turns far enough to end its first stretch.
+test "the edge is where the caller's waypoints put it, even if some are merged" {
+  route = points(
+    each<List<(F64, F64)>>(
+      [(0.0, 0.0), (10.0, 0.0), (10.0, 0.2), (20.0, 0.2)],
+      [(0.0, 0.0), (0.09, 0.0), (10.0, 0.0)],
+      [(0.0, 0.0), (10.2, 0.1), (9.9, -0.2), (10.0, 0.0)],
+      [(0.0, 0.2), (-0.1, 0.0), (0.1, 0.0)],
+    )
+  )
+  fresh = Follower.new(route, Limits { ..mower, tolerance: 0.25 })
+  for x in -30..=230 {
+    for y in -30..=30 {
+      var follower = copy fresh
+      position = point(F64(x), F64(y)) / 20.0
+      beyond = distance_from(route, position) - mower.allowed_distance
+      status = follower.update(Pose { position, heading: 0.0 }, 0s).status
+      expect beyond.abs() < 1e-9 or (status == :off_route) == (beyond > 0.0)
+    }
   }
 }
 
