@@ -15,7 +15,8 @@ None.
 
 ## Other rules
 - Coordinates and headings are from -1e12 to 1e12, and settings from 1e-12 to 1e12, so that the arithmetic can't overflow. The tolerance has to be less than the allowed distance.
-- A route needs one waypoint or more. One that's within the tolerance of the next corner is merged into it, and is reported with it. That can move the route by up to the tolerance.
+- A route needs one waypoint or more. One that's within the tolerance of the next corner is merged into it, and is reported with it. The vehicle is steered along the merged route, but the allowed distance is measured to the lines between the caller's own waypoints.
+- If merging moves the route anywhere, the vehicle has that much less room to swing and cut corners, all along it. One that's further out than that drives straight back before it goes on.
 - A waypoint is passed when progress draws level with it, even if its corner was cut. The first is reported by the first update on the route.
 - A corner of up to about 137 degrees may be rounded. At a sharper one, the vehicle drives until it's level with the corner, to within the tolerance, and then turns around.
 - The first measurement may be anywhere beside the route's opening stretch, which lasts until the route has turned by 137 degrees. Waypoints before that place are reported at once.

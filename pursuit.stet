@@ -269,7 +269,11 @@ fn Follower.route_speed(self, position: Point, fix: Fix, seconds: F64) -> F64 {
   for_bends = @plan.speed_at(fix.along, reaction, limits)
   to_go = max(@route_length() - fix.along, @goal_distance(position))
   for_goal = approach_speed(to_go, 0.0, seconds, limits)
-  min(min(for_bends, for_goal), straying_speed(fix.offset, limits))
+  speed = min(min(for_bends, for_goal), straying_speed(fix.offset, limits))
+  if not fix.is_outlying(@tracker.route, limits) { return speed }
+
+  // It's heading straight at its leg, and mustn't shoot across.
+  min(speed, approach_speed(fix.offset, 0.0, seconds, limits))
 }
 
 // These define terms for the claims above.

@@ -42,12 +42,14 @@ pub data Aim {
 // closer until there's room to drive straight at it. This doesn't look at the heading, so the aim
 // holds still while a vehicle turns on the spot to face it.
 pub fn Aim.new(route: Route, position: Point, fix: Fix, lookahead: F64, limits: Limits) -> Aim {
+  widest = limits.narrowed_by(route.shift).widest_swing(fix.offset)
   var reach = lookahead
+  if fix.is_outlying(route, limits) { reach = min(reach, fix.offset / 4.0) }
   loop {
     along = route.stretch_end(fix.along, fix.along + reach) else (fix.along + reach)
     aim = route.point_at(along)
     miss = route.widest_miss(position, aim, fix.along, along)
-    if miss <= limits.widest_swing(fix.offset) { return Aim { position: aim, along, miss } }
+    if miss <= widest { return Aim { position: aim, along, miss } }
     reach *= 0.9
   }
 }

@@ -1,7 +1,8 @@
 // Looks at where steering would take the vehicle, so that it's kept within the allowed distance.
+import arrays
 import math { pi }
 import ./aim { Aim }
-import ./geometry { Pose, distance }
+import ./geometry { Point, Pose, distance }
 import ./route { Route }
 import ./settings { Limits }
 import ./steering { Course }
@@ -18,7 +19,8 @@ pub fn is_cramped(
   step: F64,
   limits: Limits,
 ) -> Bool {
-  widest = limits.widest_swing(fix.offset)
+  if fix.is_outlying(route, limits) and course.bearing.abs() > 0.1 { return true }
+  widest = limits.narrowed_by(route.shift).widest_swing(fix.offset)
 
   // This is the usual case, in which the arc can't get far enough from the straight line to matter.
   swing = distance(pose.position, aim.position) * course.bearing.abs()
@@ -46,13 +48,26 @@ pub fn must_brake_first(
   // Each speed is held until the next update, which is like beginning to brake half of one sooner.
   braking = limits.max_acceleration
   length = (speed + braking * seconds / 2.0).powi(2) / (2.0 * braking)
-  straight = tracker.widest_offset(pose.position, pose.ahead(length))
-  if straight + 2.0 * limits.min_turn_radius > limits.allowed_distance { return false }
+  room = limits.allowed_distance - 2.0 * limits.min_turn_radius
+  straight = places_ahead(pose, length)
+  if not straight.all(place => tracker.is_near(place, room)) { return false }
+
+  narrowed = limits.narrowed_by(tracker.route.shift)
+  widest = min(narrowed.widest_swing(tracker.widest_offset(straight)), narrowed.allowed_distance)
 
   // It moves while it turns, so the heading halfway through the turn counts too.
   [pose.turned(turn / 2.0), pose.turned(turn)].any(turned => {
-    tracker.widest_offset(pose.position, turned.ahead(length)) > limits.widest_swing(straight)
+    tracker.widest_offset(places_ahead(turned, length)) > widest
   })
+}
+
+// Returns places along a straight run, leaving aside where it starts.
+fn places_ahead(pose: Pose, length: F64) -> [Point; 8] {
+  end = pose.ahead(length)
+  arrays.map(
+    [1.0, 2.0, 3.0, 4.0, 5.0, 6.0, 7.0, 8.0],
+    eighths => pose.position.mix(end, eighths / 8.0),
+  )
 }
 
 // Whether a cart with its aim behind it only has room to turn around the long way.
@@ -66,5 +81,5 @@ pub fn must_turn_away(tracker: Tracker, pose: Pose, course: Course, limits: Limi
 // grazes the edge doesn't count, since no cart holds its circle that exactly.
 fn circle_fits(tracker: Tracker, pose: Pose, side: F64, limits: Limits) -> Bool {
   center = pose.turned(side * pi / 2.0).ahead(limits.min_turn_radius)
-  tracker.nearest(center).offset + limits.min_turn_radius <= 0.98 * limits.allowed_distance
+  tracker.is_near(center, 0.98 * limits.allowed_distance - limits.min_turn_radius)
 }

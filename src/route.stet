@@ -43,6 +43,8 @@ pub type Route {
   pub readonly waypoints: List<Point>,
   // How far along the route each waypoint is.
   pub readonly marks: List<F64>,
+  // No point on a leg is further than this from the segments that the leg stands for.
+  pub readonly shift: F64,
 }
   claim @marks.size == @waypoints.size > 0
   claim @legs.size > 0 and are_joined(@legs)
@@ -93,7 +95,7 @@ pub fn Route.new(waypoints: [Point], tolerance: F64) -> Route {
     legs.push(leg_after(none, waypoints[waypoints.size - 1], waypoints[waypoints.size - 1]))
   }
 
-  Route { legs, waypoints, marks }
+  Route { legs, waypoints, marks, shift: widest_shift(waypoints, is_corner) }
 }
 
 // This works back from the last waypoint, so that the route ends exactly there, and a waypoint
@@ -115,6 +117,24 @@ fn choose_corners(waypoints: [Point], tolerance: F64) -> List<Bool> {
   }
 
   is_corner
+}
+
+// Returns the most by which a leg misses a waypoint that was merged into its end.
+fn widest_shift(waypoints: [Point], is_corner: [Bool]) -> F64 {
+  var widest = 0.0, last_corner: Int? = none
+  for index, end in waypoints {
+    if not is_corner[index] { continue }
+    if last_corner is some(first) {
+      start = waypoints[first]
+      for merged in waypoints[first + 1..index] {
+        widest = max(widest, distance(merged, start.mix(end, nearest_share(merged, start, end))))
+      }
+    }
+
+    last_corner = index
+  }
+
+  widest
 }
 
 fn leg_after(previous: Leg?, from: Point, to: Point) -> Leg {

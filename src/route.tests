@@ -22,6 +22,11 @@ test "waypoints within the tolerance share the last one's corner" {
   expect route.legs.size == 2 and route.marks == [0.0, 0.0, 2.0, 2.0, 4.0, 4.0]
 }
 
+test "the shift is how far merging takes a leg from the caller's line" {
+  expect route_through([(0.0, 0.0), (4.0, 0.06), (4.0, 0.0), (9.0, 0.02), (9.0, 0.0)]).shift == 0.06
+  expect route_through([(0.0, 0.0), (3.95, 0.0), (4.0, 0.0), (4.0, 4.0)]).shift < 1e-12
+}
+
 test "closely spaced waypoints still make a route" {
   route = Route.new(List.filled_by(1001, i => point(F64(i) / 100.0, 0.0)), 0.1)
   expect route.length() >= 9.89 and route.marks.size == 1001

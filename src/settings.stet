@@ -90,6 +90,11 @@ pub fn Limits.speed_for(self, curvature: F64) -> F64 {
   min(@max_speed, min(0.8 * @max_turn_rate * radius, (@max_acceleration * radius).sqrt()))
 }
 
+// Returns the limits for steering along legs that are up to `shift` from the caller's own line.
+pub fn Limits.narrowed_by(self, shift: F64) -> Limits {
+  Limits { ..self, allowed_distance: max(@allowed_distance - shift, 0.0) }
+}
+
 // How far the line to the aim may stray from the route. The rest of the allowed distance is left
 // for slipping and drift.
 pub fn Limits.deepest_cut(self) -> F64 { @allowed_distance / 2.0 }

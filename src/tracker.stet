@@ -11,6 +11,13 @@ pub data Fix {
   offset: F64,
 }
 
+// Whether the vehicle is so far from the legs that whether it's on the route depends on where the
+// merged waypoints are. Out there the edge needn't run alongside the leg, so the only safe way is
+// straight back.
+pub fn Fix.is_outlying(self, route: Route, limits: Limits) -> Bool {
+  @offset > limits.narrowed_by(route.shift).allowed_distance
+}
+
 pub type Tracker {
   pub readonly route: Route,
   pub readonly progress: F64 = 0.0,
@@ -60,22 +67,28 @@ pub fn Tracker.locate(edit self, position: Point, seconds: F64, limits: Limits) 
   fix
 }
 
-// Returns the nearest place to a position, on the stretches ahead and behind.
-pub fn Tracker.nearest(self, position: Point) -> Fix {
-  search = @search_for(position)
-  from = @route.stretch_start(@progress - search, @progress)
-  to = @route.stretch_end(@progress, @progress + search) else (@progress + search)
-  @fix_between(position, from, to)
+// Whether a position is within a distance of the segments, on the stretches ahead and behind.
+pub fn Tracker.is_near(self, position: Point, within: F64) -> Bool {
+  (from, to) = @stretches_near(position)
+  @route.is_near(position, from, to, within)
 }
 
-// Returns how far from the route a straight line leads, leaving aside where it starts.
-pub fn Tracker.widest_offset(self, start: Point, end: Point) -> F64 {
+// Returns how far the furthest of some positions is from the legs of those stretches.
+pub fn Tracker.widest_offset(self, positions: [Point]) -> F64 {
   var widest = 0.0
-  for eighth in 1..=8 {
-    widest = max(widest, @nearest(start.mix(end, F64(eighth) / 8.0)).offset)
+  for position in positions {
+    (from, to) = @stretches_near(position)
+    widest = max(widest, @route.offset_of(position, from, to))
   }
 
   widest
+}
+
+// Returns the ends of the part of the stretches ahead and behind that a position could be near.
+fn Tracker.stretches_near(self, position: Point) -> (F64, F64) {
+  search = @search_for(position)
+  from = @route.stretch_start(@progress - search, @progress)
+  (from, @route.stretch_end(@progress, @progress + search) else (@progress + search))
 }
 
 // Returns how far from the progress to look for the place that's nearest to a position. A stretch

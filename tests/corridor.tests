@@ -2,6 +2,7 @@
 import math { pi, tau }
 import pursuit { Limits, Point, Pose, point }
 import ../demo/vehicle { Faults }
+import ../src/helpers { runner }
 import ./trips { Trip, distance_from }
 
 // A place in a range, from its low end to its high one.
@@ -184,4 +185,82 @@ test "a cart whose circle barely fits still turns around" {
   limits = Limits { ..build.limits(), min_turn_radius: 0.48 }
   route = bent_route(0)
   expect drive_from(start.pose(), 0.0, route, limits, build.interval()).is_complete(route)
+}
+
+// A waypoint that's within the tolerance of another, and so is merged into it.
+data Stray { corner: Dial, heading: Dial, distance: Dial }
+type Strays = List<Stray> where 1 <= it.size <= 6
+
+fn with_strays(route: [Point], strays: Strays, tolerance: F64) -> List<Point> {
+  var rough = List<Point>()
+  for index, corner in route {
+    for stray in strays.filter(stray => stray.corner % route.size == index) {
+      rough.push(
+        corner
+          + toward(evenly(stray.heading, 0.0, tau)) * evenly(stray.distance, 0.99 * tolerance, 0.0)
+      )
+    }
+
+    rough.push(corner)
+  }
+
+  rough
+}
+
+// The legs that it's steered along can be nearly the allowed distance from the caller's line.
+test "it arrives from any start, however far merging moves the route" (
+  build: Build,
+  tolerance: Dial,
+  start: Start,
+  bend: Dial,
+  strays: Strays,
+) {
+  limits = Limits { ..build.limits(), tolerance: by_ratio(tolerance, 0.95, 0.05) }
+  route = with_strays(bent_route(bend), strays, limits.tolerance)
+  if distance_from(route, start.pose().position) > 0.9999 { return }
+  trip = drive_from(start.pose(), 0.0, route, limits, build.interval())
+  expect trip.is_complete(route) and trip.stays_within(route, limits) and trip.keeps_to(limits)
+}
+
+test "a vehicle that's only on the route thanks to a merged waypoint finds its way in" {
+  limits = Limits { ..runner, allowed_distance: 1.0, tolerance: 0.5 }
+  route = [point(-0.25, -0.4), point(0.0, 0.0), point(20.0, 0.0)]
+  position = route[0] + toward(-evenly(8 * each(0..=12), 0.0, pi)) * 0.9999
+  pose = Pose { position, heading: evenly(8 * each(0..12), 0.0, tau) }
+  trip = drive_from(pose, 0.0, route, limits, 16ms)
+  expect trip.is_complete(route) and trip.stays_within(route, limits)
+}
+
+test "a fast vehicle that's heading in from there doesn't shoot across" {
+  limits = Limits {
+    ..runner,
+    max_speed: 34.0,
+    max_turn_rate: 1.5,
+    allowed_distance: 1.0,
+    tolerance: 0.58,
+  }
+
+  route = [
+    point(0.0, 0.0),
+    point(11.87, 0.12),
+    point(12.0, -0.55),
+    point(12.0, 0.0),
+    point(40.0, 0.0),
+  ]
+  pose = Pose { position: point(5.5, 0.98), heading: 4.96 }
+  expect drive_from(pose, brakable_speed(pose, route, 1.0, limits), route, limits, 13ms)
+    .is_complete(route)
+}
+
+// The leg runs from (0, 0) to (40, 0), but the caller's line is 0.4 to its left by the far end.
+test "a fast vehicle has the room to brake that the caller's line gives it" {
+  limits = Limits { ..runner, max_acceleration: 10.0, allowed_distance: 1.0, tolerance: 0.5 }
+  route = [point(0.0, 0.0), point(40.0, 0.4), point(40.0, 0.0)]
+  pose = Pose {
+    position: point(30.0, each(-0.6, 0.3, 1.2)),
+    heading: evenly(each(0..96), 0.0, tau),
+  }
+
+  trip = drive_from(pose, brakable_speed(pose, route, 1.0, limits), route, limits, 16ms)
+  expect trip.is_complete(route) and trip.stays_within(route, limits)
 }
