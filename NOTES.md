@@ -18,6 +18,7 @@ None.
 - A route needs one waypoint or more. One that's within the tolerance of the next corner is merged into it, and is reported with it. The vehicle is steered along the merged route, but the allowed distance is measured to the lines between the caller's own waypoints.
 - If merging moves the route anywhere, the vehicle has that much less room to swing and cut corners, all along it. One that's further out than that drives straight back before it goes on.
 - A waypoint is passed when progress draws level with it, even if its corner was cut. The first is reported by the first update on the route.
+- While the vehicle is still within the allowed distance of the route that leads to a waypoint, progress waits until it's near that waypoint, even if a later leg is nearer. Near is the allowed distance, plus the tolerance, plus how far it is from where it was last on the route. One that has left that part for a later part of its stretch carries on from there.
 - A corner of up to about 137 degrees may be rounded. At a sharper one, the vehicle drives until it's level with the corner, to within the tolerance, and then turns around.
 - The first measurement may be anywhere beside the route's opening stretch, which lasts until the route has turned by 137 degrees. Waypoints before that place are reported at once.
 - After that, progress gains no more than twice what the top speed would have covered since the vehicle was last on the route, plus 5 allowed distances. So one wild measurement is `off_route`, and a vehicle that rejoins further along its stretch after a detour carries on.

@@ -261,6 +261,29 @@ pub fn Route.is_near(self, position: Point, from: F64, to: F64, within: F64) -> 
   false
 }
 
+// Returns the first place between `from` and `to` whose waypoint is further than `near` from a
+// position, although the position is within `beside` of the segments that lead there.
+pub fn Route.first_missed(
+  self,
+  position: Point,
+  from: F64,
+  to: F64,
+  beside: F64,
+  near: F64,
+) -> F64? {
+  var is_beside = false
+  for index in @marks.partition_point(mark => mark < from)..@marks.size {
+    segment = @segment(index)
+    if segment.end >= to { break }
+    is_beside = is_beside or segment.offset_of(position, from, segment.end) <= beside
+    if is_beside and segment.end > from and distance(position, segment.to) > near {
+      return segment.end
+    }
+  }
+
+  none
+}
+
 pub spec fn Route.is_beside(self, position: Point, within: F64) -> Bool {
   any index in 0..@marks.size {
     any from: F64 {

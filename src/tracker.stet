@@ -25,6 +25,8 @@ pub type Tracker {
   // How far the vehicle could have gone since it was last seen on the route. At first, that's
   // unknown.
   unseen_travel: F64 = F64.infinity(),
+  // Where it was then.
+  last_seen: Point? = none,
 }
   claim 0.0 <= @progress <= @route.length() and @passed_count <= @route.marks.size
 
@@ -49,21 +51,38 @@ pub fn Tracker.locate(edit self, position: Point, seconds: F64, limits: Limits) 
   // A stray measurement mustn't carry the progress off, but a cut corner does skip some route.
   reach = @progress + min(search, @unseen_travel + 5.0 * limits.allowed_distance)
   turn = @route.stretch_end(@progress, reach)
-  var from = @progress, to = turn else reach
-  is_ahead = @route.is_near(position, from, to, limits.allowed_distance)
-  if not is_ahead {
+  fix = if @route.is_near(position, @progress, turn else reach, limits.allowed_distance) {
+    @advance(position, turn else reach, turn is not none, limits)
+  } else {
     from = @route.stretch_start(@progress - search, @progress)
-    to = @progress
-    if not @route.is_near(position, from, to, limits.allowed_distance) { return none }
-  }
-
-  fix = @fix_between(position, from, to)
-  if is_ahead {
-    // A vehicle slows as it comes to a sharp turn, and may never draw quite level with it.
-    @progress = if turn is not none and to - fix.along <= limits.tolerance { to } else { fix.along }
+    if not @route.is_near(position, from, @progress, limits.allowed_distance) { return none }
+    @fix_between(position, from, @progress)
   }
 
   @unseen_travel = 0.0
+  @last_seen = position
+  fix
+}
+
+// Moves the progress up to a vehicle that's beside the route between there and `to`.
+fn Tracker.advance(edit self, position: Point, to: F64, is_turn: Bool, limits: Limits) -> Fix {
+  fix = @fix_between(position, @progress, to)
+
+  // A vehicle slows as it comes to a sharp turn, and may never draw quite level with it.
+  next = if is_turn and to - fix.along <= limits.tolerance { to } else { fix.along }
+
+  // One that swings wide can be nearer to a later leg while it's still beside its own, and mustn't
+  // skip the waypoints between them. It may have gone by one since it was last seen, though.
+  if @last_seen is some(last) {
+    near = limits.allowed_distance + limits.tolerance + distance(last, position)
+    if @route.first_missed(position, @progress, next, limits.allowed_distance, near) is some(mark) {
+      held = @fix_between(position, @progress, mark)
+      @progress = held.along
+      return held
+    }
+  }
+
+  @progress = next
   fix
 }
 

@@ -36,6 +36,27 @@ test "a vehicle that drifts toward the next row stays on its own" {
   expect tracker.see(7.0, 0.5) == Fix { along: 7.0, offset: 0.5 }
 }
 
+test "progress waits for a vehicle that swings wide, until it's near the corner" {
+  var tracker = tracker_on([(0.0, 0.0), (9.0, 0.0), (4.0, 5.0)])
+  for y in [0.0, 0.3, 0.6, 0.9] {
+    expect tracker.see(7.5, y) is not none and tracker.progress == 7.5
+  }
+
+  expect tracker.see(8.25, 0.6) is not none and tracker.progress > 9.0
+}
+
+test "a vehicle that has left its leg for the next carries on from there" {
+  var tracker = tracker_on([(0.0, 0.0), (9.0, 0.0), (4.0, 5.0)])
+  for y in [0.0, 0.3, 0.6, 0.9, 1.2] { expect tracker.see(7.5, y) is not none }
+  expect tracker.progress > 10.0
+}
+
+test "a long step across a corner isn't a swing" {
+  var tracker = tracker_on([(0.0, 0.0), (9.0, 0.0), (4.0, 5.0)])
+  _ = tracker.see(8.5, 0.0)
+  expect tracker.see(8.0, 0.9) is not none and tracker.progress > 10.0
+}
+
 test "a closed route isn't finished as soon as it starts" {
   var tracker = tracker_on([(0.0, 0.0), (1.0, 0.0), (1.0, 1.0), (0.0, 1.0), (0.0, 0.0)])
   for _ in 0..100 {

@@ -52,6 +52,28 @@ test "rows that are closer than the allowed distance are all mown" {
   expect trip.is_complete(rows) and trip.visits_in_order(rows, 0.2)
 }
 
+// After the fourth waypoint, its turn takes it nearer to the last leg than to its own.
+test "a cart that swings wide still goes on to its next waypoint" {
+  route = points([(4.5, 8.9), (6.7, 2.2), (8.9, 8.9), (4.5, 2.2), (4.5, 8.9), (0.0, 4.5)])
+  limits = Limits {
+    max_speed: 3.9,
+    max_turn_rate: 7.4,
+    max_acceleration: 3.6,
+    min_turn_radius: 1.35,
+    allowed_distance: 3.5,
+    tolerance: 0.18,
+  }
+
+  var trip = Trip.new(route, limits)
+  trip.vehicle.pose.heading = (route[1].y - route[0].y).atan2(route[1].x - route[0].x)
+  trip.run()
+  expect trip.is_complete(route) and trip.visits_in_order(route, 1.0)
+  expect trip.reports_within(route, 1.0)
+  for i in 1..trip.ticks.size {
+    expect trip.ticks[i].progress - trip.ticks[i - 1].progress < 2.0
+  }
+}
+
 test "a recorded track is followed briskly, despite its jitter and a pause" {
   var rng = random.new(each(0..5)), route = List<Point>()
   for i in 0..1000 {

@@ -85,6 +85,20 @@ pub fn Trip.keeps_to(self, limits: Limits) -> Bool {
   true
 }
 
+// Whether each waypoint after the start was reported with the vehicle this near to it, give or take
+// the step that it had just made.
+pub fn Trip.reports_within(self, route: [Point], within: F64) -> Bool {
+  for i in 1..@ticks.size {
+    here = @ticks[i].pose.position
+    step = (here - @ticks[i - 1].pose.position).length()
+    if @ticks[i].command.passed.any(index => (route[index] - here).length() > within + step) {
+      return false
+    }
+  }
+
+  true
+}
+
 // Returns the largest value of a measure, over the ticks whose progress is in a range.
 pub fn Trip.most(self, from: F64, to: F64, measure: fn(Tick) -> F64) -> F64 {
   @ticks.filter(tick => from <= tick.progress <= to).map(measure).max()
