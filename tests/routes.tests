@@ -9,6 +9,8 @@ import ./trips { Cells, Spacing, Trip, distance_from, drive, grid_route }
 const worn = Faults { pull: 0.15, slip_angle: 0.08, grip: 0.85, lag: 0.15, noise: 0.01 }
 const cart = Limits { ..mower, min_turn_radius: 0.5, allowed_distance: 2.0 }
 
+type Degrees = Int where 0 <= it < 360
+
 // Whether the vehicle really came near each waypoint, in order. A skipped loop would fail this,
 // whatever the follower reported.
 fn Trip.visits_in_order(self, route: [Point], within: F64) -> Bool {
@@ -117,6 +119,8 @@ test "a mower completes any route" (cells: Cells, spacing: Spacing, is_worn: Boo
   trip = drive(route, mower, if is_worn { worn } else { Faults {} })
   expect trip.is_complete(route) and trip.visits_in_order(route, 0.6)
   expect trip.ticks.all(tick => distance_from(route, tick.pose.position) < 0.5)
+  expect trip.reports_within(route, mower.allowed_distance + mower.tolerance)
+    and trip.keeps_to(mower)
 }
 
 test "a cart with room to turn gets to the end of any route" (
@@ -126,7 +130,37 @@ test "a cart with room to turn gets to the end of any route" (
 ) {
   route = grid_route(cells, spacing)
   trip = drive(route, cart, if is_worn { worn } else { Faults {} })
-  expect trip.last_command().status.is_final()
+  expect trip.reported_all(route) and trip.keeps_to(cart)
+  expect trip.reports_within(route, cart.allowed_distance + cart.tolerance)
+
+  // It may only miss a goal that comes too soon after a turn for it to line up.
+  last_leg = (route[route.size - 1] - route[max(route.size - 2, 0)]).length()
+  if trip.last_command().status is not :arrived {
+    expect trip.last_command().status == :missed_goal and last_leg < 6.0 * cart.min_turn_radius
+  }
+}
+
+test "a cart arrives on any route that ends in a straight" (
+  cells: Cells,
+  spacing: Spacing,
+  degrees: Degrees,
+  is_worn: Bool,
+) {
+  var route = grid_route(cells, spacing)
+  heading = F64(degrees).to_radians()
+  route.push(
+    route[route.size - 1] + point(heading.cos(), heading.sin()) * (6.0 * cart.min_turn_radius)
+  )
+  trip = drive(route, cart, if is_worn { worn } else { Faults {} })
+  expect trip.is_complete(route)
+    and trip.reports_within(route, cart.allowed_distance + cart.tolerance)
+}
+
+// On shorter legs, it can still be turning from one corner when it's near enough to the next.
+test "a cart with time to line up comes close to each waypoint" (cells: Cells, is_worn: Bool) {
+  route = grid_route(cells, 20).map(waypoint => waypoint * 6.0)
+  trip = drive(route, cart, if is_worn { worn } else { Faults {} })
+  expect trip.is_complete(route) and trip.visits_in_order(route, 1.5 * cart.min_turn_radius)
 }
 
 // At full speed its aim would be too far off to bring it back in time.

@@ -2,8 +2,8 @@
 import pursuit { Command, Follower, Limits, Point, Pose, point }
 import ../demo/vehicle { Faults, Vehicle }
 
-// Where the vehicle really was, and what it was told there.
-pub data Tick { pose: Pose, command: Command, progress: F64, scale: F64 }
+// Where the vehicle really was, where it was measured, and what it was told there.
+pub data Tick { pose: Pose, measured: Pose, command: Command, progress: F64, scale: F64 }
 
 pub data Trip {
   follower: Follower,
@@ -28,9 +28,11 @@ pub fn Trip.new(
 // Drives until the vehicle is told to stop, or the time is up.
 pub fn Trip.run(edit self, time: Duration = 20m) {
   for _ in 0..time.ms() / @period.ms() {
-    command = @follower.update(@vehicle.measure(), @period)
+    measured = @vehicle.measure()
+    command = @follower.update(measured, @period)
     @ticks.push(Tick {
       pose: @vehicle.pose,
+      measured,
       command,
       progress: @follower.progress(),
       scale: @follower.lookahead_scale(),
@@ -61,10 +63,13 @@ pub fn drive(
 
 pub fn Trip.last_command(self) -> Command { @ticks[@ticks.size - 1].command }
 
-// Whether it arrived, and was told of each waypoint once and in order.
+// Whether it was told of each waypoint once and in order.
+pub fn Trip.reported_all(self, route: [Point]) -> Bool {
+  @ticks.flat_map(tick => tick.command.passed) == List.filled_by(route.size, index => index)
+}
+
 pub fn Trip.is_complete(self, route: [Point]) -> Bool {
-  reported = @ticks.flat_map(tick => tick.command.passed)
-  @last_command().status is :arrived and reported == List.filled_by(route.size, index => index)
+  @last_command().status is :arrived and @reported_all(route)
 }
 
 // Whether each command to drive kept to the speed, turning and acceleration limits.
@@ -85,12 +90,12 @@ pub fn Trip.keeps_to(self, limits: Limits) -> Bool {
   true
 }
 
-// Whether each waypoint after the start was reported with the vehicle this near to it, give or take
-// the step that it had just made.
+// Whether each waypoint after the start was reported with the vehicle measured this near to it,
+// give or take the step that it had just made.
 pub fn Trip.reports_within(self, route: [Point], within: F64) -> Bool {
   for i in 1..@ticks.size {
-    here = @ticks[i].pose.position
-    step = (here - @ticks[i - 1].pose.position).length()
+    here = @ticks[i].measured.position
+    step = (here - @ticks[i - 1].measured.position).length()
     if @ticks[i].command.passed.any(index => (route[index] - here).length() > within + step) {
       return false
     }
