@@ -63,13 +63,27 @@ fn corner_speed(route: Route, corner: F64, settings: Settings) -> F64 {
   var speed = limits.max_speed
   loop {
     lookahead = settings.lookahead_at(speed)
-    holds_turn = limits.speed_for(route.bend_at(corner, lookahead) / lookahead)
-    if lookahead <= settings.min_lookahead { return min(speed, holds_turn) }
+    if lookahead <= settings.min_lookahead { break }
+    if speed <= turning_speed(route, corner, lookahead, limits)
+        and not cuts_too_deep(route, corner, lookahead, limits) {
+      return speed
+    }
 
-    gap = route.shortcut_gap(corner - lookahead / 2.0, corner + lookahead / 2.0)
-    if speed <= holds_turn and gap <= limits.deepest_cut() { return speed }
     speed *= 0.9
   }
+
+  // However long the tuning's minimum is, the aim is brought closer where there's no room for it.
+  var closest = settings.min_lookahead
+  while cuts_too_deep(route, corner, closest, limits) { closest *= 0.9 }
+  min(speed, turning_speed(route, corner, closest, limits))
+}
+
+fn turning_speed(route: Route, corner: F64, lookahead: F64, limits: Limits) -> F64 {
+  limits.speed_for(route.bend_at(corner, lookahead) / lookahead)
+}
+
+fn cuts_too_deep(route: Route, corner: F64, lookahead: F64, limits: Limits) -> Bool {
+  route.shortcut_gap(corner - lookahead / 2.0, corner + lookahead / 2.0) > limits.deepest_cut()
 }
 
 // From a long way off, a zigzag or a short step back can look straight. This looks at a corner from

@@ -1,6 +1,6 @@
 // A vehicle that obeys exactly, and has the room that it needs, is never steered off its route.
 import math { pi, tau }
-import pursuit { Limits, Point, Pose, point }
+import pursuit { Limits, Point, Pose, Tuning, point }
 import ../demo/vehicle { Faults }
 import ../src/helpers { runner }
 import ./trips { Trip, distance_from }
@@ -30,9 +30,16 @@ fn Build.limits(self) -> Limits {
 fn Build.interval(self) -> Duration { 10ms + 3ms * @period }
 
 // Drives a vehicle that's going at a speed when it gets its route.
-fn drive_from(pose: Pose, speed: F64, route: [Point], limits: Limits, period: Duration) -> Trip {
+fn drive_from(
+  pose: Pose,
+  speed: F64,
+  route: [Point],
+  limits: Limits,
+  period: Duration,
+  tuning: Tuning = Tuning {},
+) -> Trip {
   run_up = [pose.position, pose.position + toward(pose.heading) * 1e6]
-  var trip = Trip.new(run_up, limits, Faults {}, period)
+  var trip = Trip.new(run_up, limits, Faults {}, period, tuning)
   trip.vehicle.pose = pose
   time = Duration.from_ms((1000.0 * speed / limits.max_acceleration).to_int_clamped(0, 1_000_000))
   trip.speed_before = trip.follower.update(pose, time).speed
@@ -127,12 +134,7 @@ type Jogs = List<Jog> where 1 <= it.size <= 4
 type Repeats = Int where 1 <= it <= 8
 
 // Repeating the jogs makes zigzags, stairs and loops, which can look straight from afar.
-test "it arrives whatever turns lie between two straights" (
-  build: Build,
-  start: Start,
-  jogs: Jogs,
-  repeats: Repeats,
-) {
+fn jogging_route(jogs: Jogs, repeats: Repeats) -> List<Point> {
   var route = bent_route(0)
   for _ in 0..repeats {
     for jog in jogs {
@@ -141,7 +143,16 @@ test "it arrives whatever turns lie between two straights" (
     }
   }
 
-  route.push(route[route.size - 1] + point(20.0, 0.0))
+  route + [route[route.size - 1] + point(20.0, 0.0)]
+}
+
+test "it arrives whatever turns lie between two straights" (
+  build: Build,
+  start: Start,
+  jogs: Jogs,
+  repeats: Repeats,
+) {
+  route = jogging_route(jogs, repeats)
   limits = build.limits()
   trip = drive_from(start.pose(), 0.0, route, limits, build.interval())
   expect trip.is_complete(route) and trip.stays_within(route, limits) and trip.keeps_to(limits)
@@ -263,4 +274,56 @@ test "a fast vehicle has the room to brake that the caller's line gives it" {
 
   trip = drive_from(pose, brakable_speed(pose, route, 1.0, limits), route, limits, 16ms)
   expect trip.is_complete(route) and trip.stays_within(route, limits)
+}
+
+data Knobs { lookahead_time: Dial, min_lookahead: Dial? }
+
+fn Knobs.tuning(self) -> Tuning {
+  Tuning {
+    lookahead_time: by_ratio(@lookahead_time, 0.05, 10.0),
+    min_lookahead: @min_lookahead.map(dial => by_ratio(dial, 10.0, 0.02)),
+  }
+}
+
+test "it arrives with any tuning, from any start where it has room to brake" (
+  build: Build,
+  knobs: Knobs,
+  start: Start,
+  pace: Dial,
+  jogs: Jogs,
+) {
+  limits = build.limits()
+  route = jogging_route(jogs, 2)
+  speed = brakable_speed(start.pose(), route, 1.0, limits) * evenly(pace, 1.0, 0.0)
+  trip = drive_from(start.pose(), speed, route, limits, build.interval(), knobs.tuning())
+  expect trip.is_complete(route) and trip.stays_within(route, limits) and trip.keeps_to(limits)
+}
+
+test "a cart whose circle fits arrives with any tuning" (
+  build: Build,
+  knobs: Knobs,
+  radius: Dial,
+  heading: Dial,
+  bend: Dial,
+) {
+  limits = Limits { ..build.limits(), min_turn_radius: evenly(radius, 0.4, 0.02) }
+  route = bent_route(bend) + [point(40.0, 0.0)]
+  pose = Pose { position: route[0], heading: evenly(heading, 0.0, tau) }
+  trip = drive_from(pose, 0.0, route, limits, build.interval(), knobs.tuning())
+  expect trip.is_complete(route) and trip.stays_within(route, limits) and trip.keeps_to(limits)
+}
+
+test "a long minimum lookahead doesn't hide a sidestep from the speed plan" {
+  build = Build { speed: 6, turn_rate: 14, acceleration: 30, tolerance: 0, period: 26 }
+  start = Start { along: 0, offset: 22, side: 11, heading: 15 }
+  jogs: Jogs = [
+    Jog { heading: 7, length: 4 },
+    Jog { heading: 4, length: 93 },
+    Jog { heading: 24, length: 1 },
+  ]
+  route = jogging_route(jogs, 2)
+  speed = brakable_speed(start.pose(), route, 1.0, build.limits()) * evenly(5, 1.0, 0.0)
+  tuning = Tuning { lookahead_time: 0.05, min_lookahead: 10.0 }
+  expect drive_from(start.pose(), speed, route, build.limits(), build.interval(), tuning)
+    .is_complete(route)
 }

@@ -1,4 +1,4 @@
-import pursuit { Limits, Point, point }
+import pursuit { Limits, Point, Tuning, point }
 import ../demo/vehicle { Faults }
 import ../src/helpers { mower, points }
 import ./trips { Trip, distance_from, drive }
@@ -17,6 +17,29 @@ test "a faster vehicle aims further ahead" {
   trip = drive(line, Limits { ..mower, max_speed: speed })
   ahead = trip.most(40.0, 60.0, tick => (tick.command.aim?.x else 0.0) - tick.pose.position.x)
   expect ahead.is_near(speed, 1e-9)
+}
+
+test "the tuning sets how far ahead it aims, on a new route too" {
+  (tuning, expected) = each(
+    (Tuning { lookahead_time: 2.5 }, 2.5),
+    (Tuning { lookahead_time: 0.1 }, 0.4),
+    (Tuning { lookahead_time: 0.2, min_lookahead: 0.15 }, 0.2),
+    (Tuning { min_lookahead: 3.0 }, 3.0),
+  )
+  var trip = Trip.new(line, mower, tuning: tuning)
+  for _ in 0..2 {
+    trip.run(10s)
+    tick = trip.ticks[trip.ticks.size - 1]
+    expect ((tick.command.aim?.x else 0.0) - tick.pose.position.x).is_near(expected, 1e-9)
+    trip.switch_route(line)
+  }
+}
+
+test "a longer lookahead time keeps a slow vehicle from weaving in the first place" {
+  var trip = Trip.new(line, mower, Faults { lag: 1.2 }, tuning: Tuning { lookahead_time: 4.0 })
+  trip.vehicle.pose.position.y = 0.3
+  trip.run()
+  expect trip.is_complete(line) and trip.most(0.0, 100.0, tick => tick.scale) == 1.0
 }
 
 // With a lag of a second or more, the weaving would grow if the lookahead stayed as it was.

@@ -1,6 +1,6 @@
 // Whole trips, on routes that are awkward to follow.
 import math { tau }
-import pursuit { Limits, Point, point }
+import pursuit { Limits, Point, Tuning, point }
 import random
 import ../demo/vehicle { Faults }
 import ../src/helpers { mower, points }
@@ -121,6 +121,14 @@ test "a mower completes any route" (cells: Cells, spacing: Spacing, is_worn: Boo
   expect trip.ticks.all(tick => distance_from(route, tick.pose.position) < 0.5)
   expect trip.reports_within(route, mower.allowed_distance + mower.tolerance)
     and trip.keeps_to(mower)
+}
+
+test "a worn mower completes a winding route with other tunings" {
+  route = points([(0.0, 0.0), (8.0, 0.0), (8.0, 3.0), (4.0, 3.0), (4.0, -3.0), (5.0, 2.0)])
+  tuning = Tuning { lookahead_time: each(0.5, 2.0, 5.0), min_lookahead: each(0.2, 1.0, 3.0) }
+  trip = drive(route, mower, worn, tuning: tuning)
+  expect trip.is_complete(route) and trip.keeps_to(mower)
+  expect trip.reports_within(route, mower.allowed_distance + mower.tolerance)
 }
 
 test "a cart with room to turn gets to the end of any route" (

@@ -1,5 +1,5 @@
 // Drives a pretend vehicle with a follower, as a user of the package would.
-import pursuit { Command, Follower, Limits, Point, Pose, point }
+import pursuit { Command, Follower, Limits, Point, Pose, Tuning, point }
 import ../demo/vehicle { Faults, Vehicle }
 
 // Where the vehicle really was, where it was measured, and what it was told there.
@@ -20,9 +20,10 @@ pub fn Trip.new(
   limits: Limits,
   faults: Faults = Faults {},
   period: Duration = 50ms,
+  tuning: Tuning = Tuning {},
 ) -> Trip {
   vehicle = Vehicle.new(Pose { position: route[0], heading: 0.0 }, faults)
-  Trip { follower: Follower.new(route, limits), vehicle, period }
+  Trip { follower: Follower.new(route, limits, tuning), vehicle, period }
 }
 
 // Drives until the vehicle is told to stop, or the time is up.
@@ -55,8 +56,9 @@ pub fn drive(
   limits: Limits,
   faults: Faults = Faults {},
   period: Duration = 50ms,
+  tuning: Tuning = Tuning {},
 ) -> Trip {
-  var trip = Trip.new(route, limits, faults, period)
+  var trip = Trip.new(route, limits, faults, period, tuning)
   trip.run()
   trip
 }
