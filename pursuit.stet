@@ -74,6 +74,7 @@ pub type Follower {
   turn_rate: F64 = 0.0,
 }
   claim if @status.is_final() { @passed_count() == @waypoint_count() }
+  claim 0.0 <= @speed <= @limits().max_speed
 
 // The vehicle should start at rest, near the route's first stretch.
 pub fn Follower.new(waypoints: [Point], limits: Limits, tuning: Tuning = Tuning {}) -> Follower
@@ -82,7 +83,7 @@ pub fn Follower.new(waypoints: [Point], limits: Limits, tuning: Tuning = Tuning 
     result.waypoint_count() == waypoints.size and result.passed_count() == 0
   }
 
-  claim if succeeds { identical(result.limits(), limits) }
+  claim if succeeds { identical(result.limits(), limits) and result.speed == 0.0 }
 
   checked = Settings.new(limits, tuning)
   path = Route.new(waypoints, limits.tolerance)
@@ -94,6 +95,7 @@ pub fn Follower.new(waypoints: [Point], limits: Limits, tuning: Tuning = Tuning 
 pub fn Follower.switch_route(edit self, waypoints: [Point]) fails BadRoute {
   claim if fails { identical(self, old self) }
   claim if succeeds { @waypoint_count() == waypoints.size and @passed_count() == 0 }
+  claim identical(@limits(), (old self).limits()) and @speed == old @speed
 
   path = Route.new(waypoints, @limits().tolerance)
   @plan = SpeedPlan.new(path, @settings)
@@ -156,6 +158,12 @@ pub fn Follower.update(edit self, pose: Pose, elapsed: Duration) -> Command fail
   }
 
   claim if succeeds { is_within(@limits(), result.speed, result.turn_rate) }
+
+  // Only a stop may be sudden.
+  claim if succeeds { @speed == result.speed }
+  claim if succeeds and result.status is :following {
+    can_reach(@limits(), before.speed, result.speed, elapsed)
+  }
 
   claim if succeeds and result.status is :arrived and not before.status.is_final() {
     geometry.distance(pose.position, @tracker.route.goal()) <= @limits().tolerance
@@ -286,4 +294,9 @@ spec fn is_within(limits: Limits, speed: F64, turn_rate: F64) -> Bool {
   0.0 <= speed <= limits.max_speed
     and turn_rate.abs() <= limits.max_turn_rate
     and (limits.min_turn_radius == 0.0 or turn_rate.abs() <= speed / limits.min_turn_radius)
+}
+
+spec fn can_reach(limits: Limits, before: F64, after: F64, elapsed: Duration) -> Bool {
+  change = limits.max_acceleration * elapsed.float_seconds()
+  before - change <= after <= before + change
 }

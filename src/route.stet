@@ -271,10 +271,12 @@ pub fn Route.first_missed(
   beside: F64,
   near: F64,
 ) -> F64? {
+  claim if result is some(mark) { from < mark < to }
+
   var is_beside = false
   for index in @marks.partition_point(mark => mark < from)..@marks.size {
     segment = @segment(index)
-    if segment.end >= to { break }
+    if not (segment.end < to) { break }
     is_beside = is_beside or segment.offset_of(position, from, segment.end) <= beside
     if is_beside and segment.end > from and distance(position, segment.to) > near {
       return segment.end

@@ -58,6 +58,10 @@ pub fn next_speed(current: F64, wanted: F64, seconds: F64, limits: Limits) -> F6
   require 0.0 <= current <= limits.max_speed
 
   claim 0.0 <= result <= limits.max_speed
+  claim if limits.max_acceleration.is_finite() and limits.max_speed.is_finite() {
+    most = limits.max_acceleration * seconds
+    current - most <= result <= current + most
+  }
 
   change = limits.max_acceleration * seconds
   wanted.clamp(current - change, current + change).clamp(0.0, limits.max_speed)

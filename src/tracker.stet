@@ -66,6 +66,11 @@ pub fn Tracker.locate(edit self, position: Point, seconds: F64, limits: Limits) 
 
 // Moves the progress up to a vehicle that's beside the route between there and `to`.
 fn Tracker.advance(edit self, position: Point, to: F64, is_turn: Bool, limits: Limits) -> Fix {
+  proved require @progress <= to <= @route.length()
+
+  claim identical(self, Tracker { ..old self, progress: @progress })
+  claim old @progress <= @progress <= to
+
   fix = @fix_between(position, @progress, to)
 
   // A vehicle slows as it comes to a sharp turn, and may never draw quite level with it.
