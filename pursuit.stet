@@ -80,7 +80,7 @@ pub type Follower {
 pub fn Follower.new(waypoints: [Point], limits: Limits, tuning: Tuning = Tuning {}) -> Follower
     fails route.BadRoute | settings.BadSetting {
   claim if succeeds {
-    result.waypoint_count() == waypoints.size and result.passed_count() == 0
+    result.has_waypoints(waypoints) and result.passed_count() == 0
   }
 
   claim if succeeds { identical(result.limits(), limits) and result.speed == 0.0 }
@@ -94,7 +94,7 @@ pub fn Follower.new(waypoints: [Point], limits: Limits, tuning: Tuning = Tuning 
 // learned about it.
 pub fn Follower.switch_route(edit self, waypoints: [Point]) fails BadRoute {
   claim if fails { identical(self, old self) }
-  claim if succeeds { @waypoint_count() == waypoints.size and @passed_count() == 0 }
+  claim if succeeds { @has_waypoints(waypoints) and @passed_count() == 0 }
   claim identical(@limits(), (old self).limits()) and @speed == old @speed
 
   path = Route.new(waypoints, @limits().tolerance)
@@ -129,6 +129,7 @@ pub fn Follower.lookahead_scale(self) -> F64 { @scale.value }
 // Takes a measurement, and the time since the last one. The next is expected after about as long.
 pub fn Follower.update(edit self, pose: Pose, elapsed: Duration) -> Command fails BadMeasurement {
   spec before = old self
+  spec travel = before.tracker.travel_after(elapsed.float_seconds(), before.limits())
 
   // Only a bad measurement is refused, and that changes nothing.
   claim succeeds
@@ -143,16 +144,35 @@ pub fn Follower.update(edit self, pose: Pose, elapsed: Duration) -> Command fail
   claim @progress() >= before.progress()
   claim @tracker.route.is_one_stretch(before.progress(), @progress())
 
+  // It only gains what the vehicle could have driven since it was last on the route, and a cut
+  // corner. It doesn't go beyond a waypoint that the vehicle has yet to come near.
+  claim if succeeds {
+    @progress() <= before.progress() + (travel + 5.0 * @limits().allowed_distance)
+  }
+
+  claim not before.tracker.skips_waypoint(pose.position, @progress(), @limits())
+  claim if succeeds and result.status is :following { @tracker.has_just_seen(pose.position) }
+  claim if succeeds and result.status is :off_route {
+    identical(@tracker, before.tracker.with_travel(travel))
+  }
+
   // The waypoints that are reported are the next ones in order, and none is left out at the end.
   claim @passed_count() >= before.passed_count()
   claim if succeeds {
     result.passed == range_list(before.passed_count(), @passed_count())
   }
 
+  claim if succeeds and result.status is :following {
+    every i, mark in @tracker.route.marks { (i < @passed_count()) == (mark <= @progress()) }
+  }
+
   claim if succeeds and result.status.is_final() { @passed_count() == @waypoint_count() }
 
   // The vehicle only moves while it's near the route, and only as it's able to.
-  claim if succeeds and result.status is :following { @is_near_route(pose.position) }
+  claim if succeeds and result.status is :following {
+    before.tracker.is_on_route(pose.position, travel, @limits())
+  }
+
   claim if succeeds and result.status is not :following {
     result.speed == 0.0 and result.turn_rate == 0.0
   }
@@ -162,7 +182,7 @@ pub fn Follower.update(edit self, pose: Pose, elapsed: Duration) -> Command fail
   // Only a stop may be sudden.
   claim if succeeds { @speed == result.speed }
   claim if succeeds and result.status is :following {
-    can_reach(@limits(), before.speed, result.speed, elapsed)
+    can_reach(@limits(), before.speed, result.speed, elapsed.float_seconds())
   }
 
   claim if succeeds and result.status is :arrived and not before.status.is_final() {
@@ -172,12 +192,30 @@ pub fn Follower.update(edit self, pose: Pose, elapsed: Duration) -> Command fail
   if not geometry.is_in_range(pose.position) { fail :position }
   if not (pose.heading.abs() <= geometry.largest) { fail :heading }
   if elapsed < 0s { fail :elapsed }
+  prove 0.0 <= elapsed.float_seconds()
+  prove 0.0 < @limits().max_speed <= 1e12
+  prove 2.0 * @limits().max_speed * elapsed.float_seconds() >= 0.0
+  prove travel >= 0.0
+  prove travel + 5.0 * @limits().allowed_distance >= 0.0
+  prove @progress() <= @progress() + (travel + 5.0 * @limits().allowed_distance)
   if @status.is_final() { return @stop(@status, []) }
 
   seconds = elapsed.float_seconds()
   fix = @tracker.locate(pose.position, seconds, @settings.limits) else return @stop(:off_route, [])
   passed = @tracker.pass_waypoints()
   if @ending(pose) is some(status) { return @stop(status, passed) }
+
+  aim = @drive(pose, fix, seconds)
+  Command { status: @status, speed: @speed, turn_rate: @turn_rate, passed, aim }
+}
+
+// Sets the speed and the turn rate for a vehicle that's on its route, and returns the aim.
+fn Follower.drive(edit self, pose: Pose, fix: Fix, seconds: F64) -> Point {
+  proved require seconds >= 0.0
+
+  claim identical(@tracker, old @tracker) and identical(@settings, old @settings)
+  claim @status is :following and is_within(@limits(), @speed, @turn_rate)
+  claim can_reach(@limits(), old @speed, @speed, seconds)
 
   @learn(pose, fix, seconds)
 
@@ -187,7 +225,7 @@ pub fn Follower.update(edit self, pose: Pose, elapsed: Duration) -> Command fail
   aim = Aim.new(@tracker.route, pose.position, fix, lookahead, @settings.limits)
   steady = steady_speed(geometry.distance(pose.position, aim.position), seconds)
   @steer(pose.turned(@bias().slip_angle), fix, aim, min(route_speed, steady), seconds)
-  Command { status: @status, speed: @speed, turn_rate: @turn_rate, passed, aim: aim.position }
+  aim.position
 }
 
 // Learns from how the last command turned out.
@@ -286,8 +324,8 @@ fn Follower.route_speed(self, position: Point, fix: Fix, seconds: F64) -> F64 {
 
 // These define terms for the claims above.
 
-spec fn Follower.is_near_route(self, position: Point) -> Bool {
-  @tracker.route.is_beside(position, @limits().allowed_distance)
+spec fn Follower.has_waypoints(self, waypoints: [Point]) -> Bool {
+  identical(@tracker.route.waypoints[..], waypoints) and @waypoint_count() == waypoints.size
 }
 
 spec fn is_within(limits: Limits, speed: F64, turn_rate: F64) -> Bool {
@@ -296,7 +334,7 @@ spec fn is_within(limits: Limits, speed: F64, turn_rate: F64) -> Bool {
     and (limits.min_turn_radius == 0.0 or turn_rate.abs() <= speed / limits.min_turn_radius)
 }
 
-spec fn can_reach(limits: Limits, before: F64, after: F64, elapsed: Duration) -> Bool {
-  change = limits.max_acceleration * elapsed.float_seconds()
+spec fn can_reach(limits: Limits, before: F64, after: F64, seconds: F64) -> Bool {
+  change = limits.max_acceleration * seconds
   before - change <= after <= before + change
 }

@@ -48,6 +48,7 @@ pub type Route {
 }
   claim @marks.size == @waypoints.size > 0
   claim @legs.size > 0 and are_joined(@legs)
+  claim @legs[@legs.size - 1].end <= 1e40
   claim are_in_order(@marks, @legs[@legs.size - 1].end)
 
 // The legs cover each distance from 0 to the last one's end, without overlapping.
@@ -70,7 +71,7 @@ spec fn are_in_order(marks: [F64], length: F64) -> Bool {
 // recorded track would become tiny legs that point in every direction.
 pub fn Route.new(waypoints: [Point], tolerance: F64) -> Route {
   claim fails == (waypoints.is_empty() or not waypoints.all(is_in_range))
-  claim if succeeds { result.marks.size == waypoints.size }
+  claim if succeeds { identical(result.waypoints[..], waypoints) }
 
   if waypoints.is_empty() { fail BadRoute.no_waypoints }
   if waypoints.find_where(waypoint => not is_in_range(waypoint)) is some(index) {
@@ -82,6 +83,7 @@ pub fn Route.new(waypoints: [Point], tolerance: F64) -> Route {
   for index, waypoint in waypoints {
     invariant are_joined(legs) and are_in_order(marks, legs.last()?.end else 0.0)
     invariant marks.size <= index and if index > 0 and is_corner[index - 1] { marks.size == index }
+    invariant (legs.last()?.end else 0.0) <= 1e40
     invariant if corner is some(last) { is_in_range(last) }
 
     if not is_corner[index] { continue }
@@ -142,11 +144,18 @@ fn leg_after(previous: Leg?, from: Point, to: Point) -> Leg {
     result.end >= result.start
   }
 
+  // Once a route was this long, adding a leg would make no difference.
+  claim if is_in_range(from) and is_in_range(to) and 0.0 <= result.start <= 1e40 {
+    result.end <= 1e40
+  }
+
   claim identical(result.start, previous?.end else 0.0)
 
   start = previous?.end else 0.0
   heading_before = previous?.heading else 0.0
   length = distance(from, to)
+  prove if is_in_range(from) and is_in_range(to) { 0.0 <= length <= 3e12 }
+  prove if 0.0 <= start <= 1e40 and 0.0 <= length <= 3e12 { start + length <= 1e40 + 3e12 }
   Leg {
     from,
     direction: if length > 0.0 { (to - from) / length } else { direction_of(0.0) },
@@ -214,13 +223,19 @@ pub fn Route.stretch_end(self, from: F64, to: F64) -> F64? {
 
 // Returns where the stretch that leads up to `to` begins, or `from` if it begins before that.
 pub fn Route.stretch_start(self, from: F64, to: F64) -> F64 {
+  claim if from <= to and to >= 0.0 { result <= to and @is_one_stretch(result, to) }
+
   var low = F64.infinity(), high = -F64.infinity()
-  for index in reverse 0..@legs.partition_point(leg => leg.start < to) {
+  count = @legs.partition_point(leg => leg.start < to)
+  for index in reverse 0..count {
+    invariant every i in index..count { not (@legs[i].heading < low or @legs[i].heading > high) }
+    invariant index == count or high <= low + widest_stretch
+
     leg = @legs[index]
     if leg.end < from { break }
     low = min(low, leg.heading)
     high = max(high, leg.heading)
-    if high > low + widest_stretch { return leg.end }
+    if not (high <= low + widest_stretch) { return min(leg.end, to) }
   }
 
   max(from, 0.0)
@@ -252,6 +267,8 @@ pub fn Route.offset_of(self, position: Point, from: F64, to: F64) -> F64 {
 
 // Whether a position is within a distance of the segments between two places.
 pub fn Route.is_near(self, position: Point, from: F64, to: F64, within: F64) -> Bool {
+  claim if from <= to { result == @is_beside(position, from, to, within) }
+
   for index in @marks.partition_point(mark => mark < from)..@marks.size {
     segment = @segment(index)
     if segment.start > to { break }
@@ -272,9 +289,20 @@ pub fn Route.first_missed(
   near: F64,
 ) -> F64? {
   claim if result is some(mark) { from < mark < to }
+  claim if from <= to {
+    every i in 0..@marks.size {
+      if @marks[i] < (result else to) { not @is_missed(i, position, from, beside, near) }
+    }
+  }
 
   var is_beside = false
-  for index in @marks.partition_point(mark => mark < from)..@marks.size {
+  first = @marks.partition_point(mark => mark < from)
+  prove every i in 0..first { not (@segment(i).end >= from) }
+  for index in first..@marks.size {
+    invariant is_beside
+      or every i in 0..index { not @segment(i).is_beside(position, from, @marks[i], beside) }
+    invariant every i in 0..index { not @is_missed(i, position, from, beside, near) }
+
     segment = @segment(index)
     if not (segment.end < to) { break }
     is_beside = is_beside or segment.offset_of(position, from, segment.end) <= beside
@@ -286,12 +314,28 @@ pub fn Route.first_missed(
   none
 }
 
-pub spec fn Route.is_beside(self, position: Point, within: F64) -> Bool {
-  any index in 0..@marks.size {
-    any from: F64 {
-      any to: F64 { @segment(index).offset_of(position, from, to) <= within }
-    }
-  }
+pub spec fn Route.is_beside(self, position: Point, from: F64, to: F64, within: F64) -> Bool {
+  any i in 0..@marks.size { @segment(i).is_beside(position, from, to, within) }
+}
+
+// Whether a waypoint that's after `from` is further than `near` from a position, although the
+// position is within `beside` of the segments that lead there.
+pub spec fn Route.is_missed(
+  self,
+  index: Int,
+  position: Point,
+  from: F64,
+  beside: F64,
+  near: F64,
+) -> Bool {
+  0 <= index < @marks.size
+    and @marks[index] > from
+    and distance(position, @waypoints[index]) > near
+    and any i in 0..=index { @segment(i).is_beside(position, from, @marks[i], beside) }
+}
+
+pub spec fn Segment.is_beside(self, position: Point, from: F64, to: F64, within: F64) -> Bool {
+  @end >= from and @start <= to and @offset_of(position, from, to) <= within
 }
 
 // The line between two of the caller's waypoints, and the places that they're at. Those are the

@@ -49,7 +49,7 @@ pub BadSetting is Shown {
 // Settings are divided by, so they can't be too small either.
 fn is_positive(number: F64) -> Bool { 1e-12 <= number <= largest }
 
-fn Limits.bad_setting(self) -> BadSetting? {
+pub fn Limits.bad_setting(self) -> BadSetting? {
   if not is_positive(@max_speed) { return :max_speed }
   if not is_positive(@max_turn_rate) { return :max_turn_rate }
   if not is_positive(@max_acceleration) { return :max_acceleration }

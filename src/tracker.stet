@@ -29,6 +29,7 @@ pub type Tracker {
   last_seen: Point? = none,
 }
   claim 0.0 <= @progress <= @route.length() and @passed_count <= @route.marks.size
+  claim @unseen_travel >= 0.0
 
   // No waypoint is passed before the progress reaches it.
   claim every i in 0..@passed_count { @route.marks[i] <= @progress }
@@ -38,10 +39,20 @@ pub fn Tracker.new(take route: Route) -> Tracker { Tracker { route } }
 // Finds a vehicle on the route, and moves the progress up to it. Returns none, and leaves the
 // progress alone, if it's beyond the allowed distance from the stretches ahead and behind.
 pub fn Tracker.locate(edit self, position: Point, seconds: F64, limits: Limits) -> Fix? {
+  proved require seconds >= 0.0 and limits.bad_setting() is none
+
+  spec before = old self
+  spec travel = before.travel_after(seconds, limits)
+
   claim identical(@route, old @route) and @passed_count == old @passed_count
   claim @progress >= old @progress and @route.is_one_stretch(old @progress, @progress)
-  claim if result is none { identical(@progress, old @progress) }
-  claim if result is not none { @route.is_beside(position, limits.allowed_distance) }
+  claim @progress <= old @progress + (travel + 5.0 * limits.allowed_distance)
+  claim not before.skips_waypoint(position, @progress, limits)
+  claim if result is none {
+    identical(self, before.with_travel(travel))
+  } else {
+    before.is_on_route(position, travel, limits) and @has_just_seen(position)
+  }
 
   // A slope or a push may take a vehicle faster than it was asked to go.
   @unseen_travel += 2.0 * limits.max_speed * seconds
@@ -51,11 +62,20 @@ pub fn Tracker.locate(edit self, position: Point, seconds: F64, limits: Limits) 
   // A stray measurement mustn't carry the progress off, but a cut corner does skip some route.
   reach = @progress + min(search, @unseen_travel + 5.0 * limits.allowed_distance)
   turn = @route.stretch_end(@progress, reach)
+  prove reach <= @progress + (travel + 5.0 * limits.allowed_distance)
   fix = if @route.is_near(position, @progress, turn else reach, limits.allowed_distance) {
+    prove @route.is_beside(position, @progress, turn else reach, limits.allowed_distance)
+    prove before.is_on_route(position, travel, limits)
     @advance(position, turn else reach, turn is not none, limits)
   } else {
+    prove not search.is_nan()
+    prove search >= 0.0
+    prove @progress - search <= @progress
     from = @route.stretch_start(@progress - search, @progress)
     if not @route.is_near(position, from, @progress, limits.allowed_distance) { return none }
+    prove from <= @progress and @route.is_one_stretch(from, @progress)
+    prove @route.is_beside(position, from, @progress, limits.allowed_distance)
+    prove before.is_on_route(position, travel, limits)
     @fix_between(position, from, @progress)
   }
 
@@ -70,6 +90,7 @@ fn Tracker.advance(edit self, position: Point, to: F64, is_turn: Bool, limits: L
 
   claim identical(self, Tracker { ..old self, progress: @progress })
   claim old @progress <= @progress <= to
+  claim not (old self).skips_waypoint(position, @progress, limits)
 
   fix = @fix_between(position, @progress, to)
 
@@ -129,7 +150,7 @@ fn Tracker.fix_between(self, position: Point, from: F64, to: F64) -> Fix {
 
 // Returns the indexes of the waypoints that the progress has reached since the last call.
 pub fn Tracker.pass_waypoints(edit self) -> List<Int> {
-  claim identical(@route, old @route) and identical(@progress, old @progress)
+  claim identical(self, Tracker { ..old self, passed_count: @passed_count })
   claim @passed_count >= old @passed_count
     and result == range_list(old @passed_count, @passed_count)
   claim every i, mark in @route.marks { (i < @passed_count) == (mark <= @progress) }
@@ -141,4 +162,42 @@ pub fn Tracker.pass_waypoints(edit self) -> List<Int> {
   }
 
   passed
+}
+
+// These define terms for claims.
+
+// Twice what the top speed would have covered since the vehicle was last on the route.
+pub spec fn Tracker.travel_after(self, seconds: F64, limits: Limits) -> F64 {
+  @unseen_travel + 2.0 * limits.max_speed * seconds
+}
+
+pub spec fn Tracker.with_travel(self, travel: F64) -> Tracker {
+  Tracker { ..self, unseen_travel: if travel >= 0.0 { travel } else { 0.0 } }
+}
+
+pub spec fn Tracker.has_just_seen(self, position: Point) -> Bool {
+  @unseen_travel == 0.0 and @last_seen is some(last) and identical(last, position)
+}
+
+// Whether a position is within the allowed distance of a part of the route that the vehicle has
+// reached. That's one stretch which has the progress in it, and doesn't go too far ahead.
+pub spec fn Tracker.is_on_route(self, position: Point, travel: F64, limits: Limits) -> Bool {
+  any from: F64 {
+    any to: F64 {
+      from <= @progress <= to <= @progress + (travel + 5.0 * limits.allowed_distance)
+        and @route.is_one_stretch(from, to)
+        and @route.is_beside(position, from, to, limits.allowed_distance)
+    }
+  }
+}
+
+// Whether moving the progress to `next` would take it beyond a waypoint that's far from the
+// vehicle, while the vehicle is still beside the route that leads to that waypoint.
+pub spec fn Tracker.skips_waypoint(self, position: Point, next: F64, limits: Limits) -> Bool {
+  last = @last_seen else return false
+  near = limits.allowed_distance + limits.tolerance + distance(last, position)
+  any i in 0..@route.marks.size {
+    @route.marks[i] < next
+      and @route.is_missed(i, position, @progress, limits.allowed_distance, near)
+  }
 }
