@@ -173,6 +173,10 @@ pub fn Follower.update(edit self, pose: Pose, elapsed: Duration) -> Command fail
     before.tracker.is_on_route(pose.position, travel, @limits())
   }
 
+  claim if succeeds and before.tracker.is_beside_reach(pose.position, travel, @limits()) {
+    result.status is not :off_route
+  }
+
   claim if succeeds and result.status is not :following {
     result.speed == 0.0 and result.turn_rate == 0.0
   }

@@ -4,6 +4,8 @@
 // Waypoints that are close together share one corner, so the legs can be up to the tolerance from
 // the lines between the caller's waypoints, which are called segments. A vehicle is steered along
 // the legs, but the segments say whether it's within the allowed distance.
+part proofs/route
+
 import math { pi }
 import ./geometry {
   Point, direction_of, distance, heading_of, is_in_range, nearest_share, turn_between,
@@ -38,6 +40,34 @@ pub data Leg {
 
 pub fn Leg.point_at(self, along: F64) -> Point { @from + @direction * (along - @start) }
 
+// Whether the heading is within a tenth of a degree of the way that the leg really runs.
+spec fn Leg.has_true_heading(self) -> Bool {
+  not @heading.is_nan() and is_aligned(@heading, @direction)
+}
+
+spec fn is_aligned(heading: F64, direction: Point) -> Bool {
+  opaque
+
+  direction_of(heading).dot(direction) >= 0.999999
+}
+
+// Keeping to one branch rests on the headings, and the prover can't follow the trigonometry that
+// gives them. So each is checked.
+fn Leg.checked(self) -> Leg {
+  claim identical(result, self) and result.has_true_heading()
+
+  if @heading.is_nan() or not (direction_of(@heading).dot(@direction) >= 0.999999) {
+    panic("a leg's heading was worked out wrongly")
+  }
+
+  self
+}
+
+// Returns the place on the leg that's level with a position, or the nearer end.
+pub fn Leg.level_with(self, position: Point) -> F64 {
+  (@start + (position - @from).dot(@direction)).clamp(@start, @end)
+}
+
 pub type Route {
   pub readonly legs: List<Leg>,
   pub readonly waypoints: List<Point>,
@@ -49,6 +79,7 @@ pub type Route {
   claim @marks.size == @waypoints.size > 0
   claim @legs.size > 0 and are_joined(@legs)
   claim @legs[@legs.size - 1].end <= 1e40
+  claim every leg in @legs { leg.has_true_heading() }
   claim are_in_order(@marks, @legs[@legs.size - 1].end)
 
 // The legs cover each distance from 0 to the last one's end, without overlapping.
@@ -84,17 +115,19 @@ pub fn Route.new(waypoints: [Point], tolerance: F64) -> Route {
     invariant are_joined(legs) and are_in_order(marks, legs.last()?.end else 0.0)
     invariant marks.size <= index and if index > 0 and is_corner[index - 1] { marks.size == index }
     invariant (legs.last()?.end else 0.0) <= 1e40
+    invariant every leg in legs { leg.has_true_heading() }
     invariant if corner is some(last) { is_in_range(last) }
 
     if not is_corner[index] { continue }
-    if corner is some(from) { legs.push(leg_after(legs.last(), from, waypoint)) }
+    if corner is some(from) { legs.push(leg_after(legs.last(), from, waypoint).checked()) }
     corner = waypoint
     marks.grow_to(index + 1, legs.last()?.end else 0.0)
   }
 
   // A route with just one corner is a leg of no length.
   if legs.is_empty() {
-    legs.push(leg_after(none, waypoints[waypoints.size - 1], waypoints[waypoints.size - 1]))
+    goal = waypoints[waypoints.size - 1]
+    legs.push(leg_after(none, goal, goal).checked())
   }
 
   Route { legs, waypoints, marks, shift: widest_shift(waypoints, is_corner) }
@@ -176,6 +209,10 @@ pub fn Route.leg_at(self, along: F64) -> Int {
     @legs[result].start <= along and every i in 0..result { @legs[i].end <= along }
   }
 
+  claim if along >= 0.0 {
+    every i in result + 1..@legs.size { along < @legs[i].start }
+  }
+
   max(@legs.partition_point(leg => leg.start <= along) - 1, 0)
 }
 
@@ -205,19 +242,38 @@ pub fn Route.stretch_end(self, from: F64, to: F64) -> F64? {
   claim from <= (result else to) <= min(to, @length())
   claim @is_one_stretch(from, result else to)
 
-  first = @leg_at(from)
-  var low = @legs[first].heading, high = low
-  for index in first + 1..@legs.size {
-    invariant every i in first..index { not (@legs[i].heading < low or @legs[i].heading > high) }
-    invariant index == first + 1 or high <= low + widest_stretch
-
-    leg = @legs[index]
-    if leg.start > to { return none }
-    low = min(low, leg.heading)
-    high = max(high, leg.heading)
-    if not (high <= low + widest_stretch) { return leg.start }
+  // It doesn't end a stretch early.
+  claim if result is some(end) {
+    every further: F64 {
+      if end < further <= @length() { not @is_one_stretch(from, further) }
+    }
   }
 
+  first = @leg_at(from)
+  var low = @legs[first].heading, high = low
+  spec var lowest = first
+  spec var highest = first
+  for index in first + 1..@legs.size {
+    invariant every i in first..index { low <= @legs[i].heading <= high }
+    invariant index == first + 1 or high <= low + widest_stretch
+    invariant first <= lowest < index and @legs[lowest].heading == low
+    invariant first <= highest < index and @legs[highest].heading == high
+
+    leg = @legs[index]
+    proof close_headings_make_a_stretch(self, from, min(to, leg.start), first, index, low, high)
+    if leg.start > to { return none }
+    spec lowest = if leg.heading < low { index } else { lowest }
+    spec highest = if leg.heading > high { index } else { highest }
+    low = min(low, leg.heading)
+    high = max(high, leg.heading)
+    if not (high <= low + widest_stretch) {
+      prove every i in first..=index { @legs[i].end > from and @legs[i].start <= leg.start }
+      proof distant_headings_end_a_stretch(self, from, leg.start, lowest, highest)
+      return leg.start
+    }
+  }
+
+  proof close_headings_make_a_stretch(self, from, min(to, @length()), first, @legs.size, low, high)
   if @length() <= to { @length() } else { none }
 }
 
@@ -248,8 +304,7 @@ pub fn Route.nearest(self, position: Point, from: F64, to: F64) -> F64 {
   var best = from, best_distance = F64.infinity()
   for leg in @legs[@leg_at(from)..] {
     if leg.start > to { break }
-    level = leg.start + (position - leg.from).dot(leg.direction)
-    along = level.clamp(leg.start, leg.end).clamp(from, to)
+    along = leg.level_with(position).clamp(from, to)
     apart = distance(position, leg.point_at(along))
     if apart < best_distance {
       best = along
@@ -353,12 +408,21 @@ pub fn Route.segment(self, index: Int) -> Segment {
   }
 }
 
+// Returns the place on the segment that's level with a position, or the nearer end.
+pub fn Segment.level_with(self, position: Point) -> F64 {
+  (@start + nearest_share(position, @from, @to) * (@end - @start)).clamp(@start, @end)
+}
+
+// Returns how far a position is from the whole segment.
+pub fn Segment.distance_to(self, position: Point) -> F64 {
+  distance(position, @from.mix(@to, nearest_share(position, @from, @to)))
+}
+
 // Returns how far a position is from the part of the segment that's between two places.
 pub fn Segment.offset_of(self, position: Point, from: F64, to: F64) -> F64 {
-  var share = nearest_share(position, @from, @to)
-  if @start < from { share = max(share, (from - @start) / (@end - @start)) }
-  if @end > to { share = min(share, (to - @start) / (@end - @start)) }
-  distance(position, @from.mix(@to, share))
+  level = @level_with(position)
+  if from <= level <= to { return @distance_to(position) }
+  distance(position, @from.mix(@to, (level.clamp(from, to) - @start) / (@end - @start)))
 }
 
 // Returns how far the route turns at a place, as seen from `span` before it to `span` after it.

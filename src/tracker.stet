@@ -48,6 +48,7 @@ pub fn Tracker.locate(edit self, position: Point, seconds: F64, limits: Limits) 
   claim @progress >= old @progress and @route.is_one_stretch(old @progress, @progress)
   claim @progress <= old @progress + (travel + 5.0 * limits.allowed_distance)
   claim not before.skips_waypoint(position, @progress, limits)
+  claim if before.is_beside_reach(position, travel, limits) { result is not none }
   claim if result is none {
     identical(self, before.with_travel(travel))
   } else {
@@ -188,6 +189,30 @@ pub spec fn Tracker.is_on_route(self, position: Point, travel: F64, limits: Limi
         and @route.is_one_stretch(from, to)
         and @route.is_beside(position, from, to, limits.allowed_distance)
     }
+  }
+}
+
+// Whether a place is on the stretch ahead, and near enough for the progress to get to in one
+// update.
+pub spec fn Tracker.can_reach(
+  self,
+  along: F64,
+  position: Point,
+  travel: F64,
+  limits: Limits,
+) -> Bool {
+  @progress <= along
+    and @route.is_one_stretch(@progress, along)
+    and along <= @progress + (travel + 5.0 * limits.allowed_distance)
+    and along
+      <= @progress + (6.0 * distance(position, @route.point_at(@progress)) + limits.tolerance)
+}
+
+// Whether a position is within the allowed distance of a segment, level with such a place.
+pub spec fn Tracker.is_beside_reach(self, position: Point, travel: F64, limits: Limits) -> Bool {
+  any i in 0..@route.marks.size {
+    @route.segment(i).distance_to(position) <= limits.allowed_distance
+      and @can_reach(@route.segment(i).level_with(position), position, travel, limits)
   }
 }
 
