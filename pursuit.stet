@@ -129,6 +129,7 @@ pub fn Follower.lookahead_scale(self) -> F64 { @scale.value }
 // Takes a measurement, and the time since the last one. The next is expected after about as long.
 pub fn Follower.update(edit self, pose: Pose, elapsed: Duration) -> Command fails BadMeasurement {
   spec before = old self
+  spec is_under_way = not before.status.is_final()
   spec travel = before.tracker.travel_after(elapsed.float_seconds(), before.limits())
 
   // Only a bad measurement is refused, and that changes nothing.
@@ -156,6 +157,14 @@ pub fn Follower.update(edit self, pose: Pose, elapsed: Duration) -> Command fail
     identical(@tracker, before.tracker.with_travel(travel))
   }
 
+  // A vehicle that's beside the stretch ahead is on the route, and progress keeps up with it.
+  claim if succeeds
+      and is_under_way
+      and before.tracker.is_beside_reach(pose.position, travel, @limits()) {
+    result.status is not :off_route
+      and before.tracker.keeps_up(pose.position, @progress(), travel, @limits())
+  }
+
   // The waypoints that are reported are the next ones in order, and none is left out at the end.
   claim @passed_count() >= before.passed_count()
   claim if succeeds {
@@ -173,10 +182,6 @@ pub fn Follower.update(edit self, pose: Pose, elapsed: Duration) -> Command fail
     before.tracker.is_on_route(pose.position, travel, @limits())
   }
 
-  claim if succeeds and before.tracker.is_beside_reach(pose.position, travel, @limits()) {
-    result.status is not :off_route
-  }
-
   claim if succeeds and result.status is not :following {
     result.speed == 0.0 and result.turn_rate == 0.0
   }
@@ -189,9 +194,18 @@ pub fn Follower.update(edit self, pose: Pose, elapsed: Duration) -> Command fail
     can_reach(@limits(), before.speed, result.speed, elapsed.float_seconds())
   }
 
-  claim if succeeds and result.status is :arrived and not before.status.is_final() {
-    geometry.distance(pose.position, @tracker.route.goal()) <= @limits().tolerance
+  // A trip ends once the progress is at the end and the vehicle is at the goal. Only a cart can
+  // miss that, and either ending is final.
+  claim if succeeds and is_under_way and result.status is not :off_route {
+    (result.status is :arrived) == (@progress() == @route_length() and @is_at_goal(pose.position))
   }
+
+  claim if succeeds and is_under_way and result.status is :missed_goal {
+    @progress() == @route_length() and @limits().min_turn_radius > 0.0
+  }
+
+  claim if succeeds { @status == result.status }
+  claim if not is_under_way { @status == before.status }
 
   if not geometry.is_in_range(pose.position) { fail :position }
   if not (pose.heading.abs() <= geometry.largest) { fail :heading }
@@ -330,6 +344,11 @@ fn Follower.route_speed(self, position: Point, fix: Fix, seconds: F64) -> F64 {
 
 spec fn Follower.has_waypoints(self, waypoints: [Point]) -> Bool {
   identical(@tracker.route.waypoints[..], waypoints) and @waypoint_count() == waypoints.size
+}
+
+spec fn Follower.is_at_goal(self, position: Point) -> Bool {
+  waypoints = @tracker.route.waypoints
+  geometry.distance(position, waypoints[waypoints.size - 1]) <= @limits().tolerance
 }
 
 spec fn is_within(limits: Limits, speed: F64, turn_rate: F64) -> Bool {

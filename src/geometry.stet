@@ -15,6 +15,15 @@ pub fn point(x: F64, y: F64) -> Point { Point { x, y } }
 // This is false for a NaN.
 pub fn is_in_range(place: Point) -> Bool { place.x.abs() <= largest and place.y.abs() <= largest }
 
+// The limits on a caller's numbers are meant to rule a NaN out, but the prover can't follow the
+// trigonometry. So a number is checked before it can pass for a command or a place.
+pub fn not_nan(number: F64) -> F64 {
+  claim identical(result, number) and not result.is_nan()
+
+  if number.is_nan() { panic("the steering came out as NaN") }
+  number
+}
+
 pub fn distance(a: Point, b: Point) -> F64 { (b - a).length() }
 
 // Returns how far along the line from `start` to `end` its nearest point to a position is, from 0

@@ -68,6 +68,10 @@ pub fn Leg.level_with(self, position: Point) -> F64 {
   (@start + (position - @from).dot(@direction)).clamp(@start, @end)
 }
 
+pub spec fn Leg.distance_to(self, position: Point) -> F64 {
+  distance(position, @point_at(@level_with(position)))
+}
+
 pub type Route {
   pub readonly legs: List<Leg>,
   pub readonly waypoints: List<Point>,
@@ -300,9 +304,30 @@ pub fn Route.stretch_start(self, from: F64, to: F64) -> F64 {
 // Returns the place from `from` to `to` that's nearest to a position. A tie goes to the earlier.
 pub fn Route.nearest(self, position: Point, from: F64, to: F64) -> F64 {
   claim if from <= to { from <= result <= to }
+  claim if 0.0 <= from <= to <= @length() {
+    every leg in @legs {
+      if from < leg.level_with(position) <= to and leg.distance_to(position) < F64.infinity() {
+        @is_within(result, position, leg.distance_to(position))
+      }
+    }
+  }
 
   var best = from, best_distance = F64.infinity()
-  for leg in @legs[@leg_at(from)..] {
+  first = @leg_at(from)
+  for index in first..@legs.size {
+    invariant if from <= to { from <= best <= to }
+    invariant not best_distance.is_nan()
+    invariant if 0.0 <= from <= to <= @length() and best_distance < F64.infinity() {
+      @is_within(best, position, best_distance)
+    }
+
+    invariant every i in first..index {
+      if from < @legs[i].level_with(position) <= to {
+        not (@legs[i].distance_to(position) < best_distance)
+      }
+    }
+
+    leg = @legs[index]
     if leg.start > to { break }
     along = leg.level_with(position).clamp(from, to)
     apart = distance(position, leg.point_at(along))
@@ -313,6 +338,13 @@ pub fn Route.nearest(self, position: Point, from: F64, to: F64) -> F64 {
   }
 
   best
+}
+
+// Whether a place is within a distance of a position.
+pub spec fn Route.is_within(self, along: F64, position: Point, within: F64) -> Bool {
+  any leg in @legs {
+    leg.start <= along <= leg.end and distance(position, leg.point_at(along)) <= within
+  }
 }
 
 // Returns how far a position is from the legs between two places.
@@ -344,6 +376,12 @@ pub fn Route.first_missed(
   near: F64,
 ) -> F64? {
   claim if result is some(mark) { from < mark < to }
+  claim if from <= to and result is some(mark) {
+    any i in 0..@marks.size {
+      @marks[i] == mark and @is_missed(i, position, from, beside, near)
+    }
+  }
+
   claim if from <= to {
     every i in 0..@marks.size {
       if @marks[i] < (result else to) { not @is_missed(i, position, from, beside, near) }
@@ -356,6 +394,10 @@ pub fn Route.first_missed(
   for index in first..@marks.size {
     invariant is_beside
       or every i in 0..index { not @segment(i).is_beside(position, from, @marks[i], beside) }
+    invariant if is_beside and from <= to {
+      any i in 0..index { @segment(i).is_beside(position, from, @marks[i], beside) }
+    }
+
     invariant every i in 0..index { not @is_missed(i, position, from, beside, near) }
 
     segment = @segment(index)

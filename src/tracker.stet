@@ -1,6 +1,6 @@
 // Works out how far along its route a vehicle has got, and which waypoints it has passed.
-import ./geometry { Point, distance }
-import ./route { Route }
+import ./geometry { Point, distance, not_nan }
+import ./route { Leg, Route }
 import ./settings { Limits }
 
 // Where a vehicle is in relation to the route.
@@ -48,7 +48,10 @@ pub fn Tracker.locate(edit self, position: Point, seconds: F64, limits: Limits) 
   claim @progress >= old @progress and @route.is_one_stretch(old @progress, @progress)
   claim @progress <= old @progress + (travel + 5.0 * limits.allowed_distance)
   claim not before.skips_waypoint(position, @progress, limits)
-  claim if before.is_beside_reach(position, travel, limits) { result is not none }
+  claim if before.is_beside_reach(position, travel, limits) {
+    result is not none and before.keeps_up(position, @progress, travel, limits)
+  }
+
   claim if result is none {
     identical(self, before.with_travel(travel))
   } else {
@@ -58,23 +61,38 @@ pub fn Tracker.locate(edit self, position: Point, seconds: F64, limits: Limits) 
   // A slope or a push may take a vehicle faster than it was asked to go.
   @unseen_travel += 2.0 * limits.max_speed * seconds
 
-  search = @search_for(position) + limits.tolerance
+  (to, is_turn) = @reach(position, limits)
+  prove every along: F64 {
+    before.can_reach(along, position, travel, limits)
+      == @can_reach(along, position, @unseen_travel, limits)
+  }
 
-  // A stray measurement mustn't carry the progress off, but a cut corner does skip some route.
-  reach = @progress + min(search, @unseen_travel + 5.0 * limits.allowed_distance)
-  turn = @route.stretch_end(@progress, reach)
-  prove reach <= @progress + (travel + 5.0 * limits.allowed_distance)
-  fix = if @route.is_near(position, @progress, turn else reach, limits.allowed_distance) {
-    prove @route.is_beside(position, @progress, turn else reach, limits.allowed_distance)
+  fix = if @route.is_near(position, @progress, to, limits.allowed_distance) {
+    prove @route.is_beside(position, @progress, to, limits.allowed_distance)
     prove before.is_on_route(position, travel, limits)
-    @advance(position, turn else reach, turn is not none, limits)
+    spec waiting = self
+    ahead = @advance(position, to, is_turn, limits)
+    prove before.keeps_up(position, @progress, travel, limits) by {
+      prove every leg in @route.legs {
+        if before.can_reach(leg.level_with(position), position, travel, limits) {
+          not before.lags_behind(leg, position, @progress, limits)
+        }
+      } by {
+        prove leg.level_with(position) <= @route.length()
+        prove leg.level_with(position) <= to
+        prove not waiting.lags_behind(leg, position, @progress, limits)
+      }
+    }
+
+    ahead
   } else {
-    prove not search.is_nan()
+    prove not before.is_beside_reach(position, travel, limits)
+    search = @search_for(position) + limits.tolerance
     prove search >= 0.0
     prove @progress - search <= @progress
     from = @route.stretch_start(@progress - search, @progress)
-    if not @route.is_near(position, from, @progress, limits.allowed_distance) { return none }
     prove from <= @progress and @route.is_one_stretch(from, @progress)
+    if not @route.is_near(position, from, @progress, limits.allowed_distance) { return none }
     prove @route.is_beside(position, from, @progress, limits.allowed_distance)
     prove before.is_on_route(position, travel, limits)
     @fix_between(position, from, @progress)
@@ -85,6 +103,33 @@ pub fn Tracker.locate(edit self, position: Point, seconds: F64, limits: Limits) 
   fix
 }
 
+// Returns the furthest that the progress may go in this update, and whether its stretch ends there.
+fn Tracker.reach(self, position: Point, limits: Limits) -> (F64, Bool) {
+  proved require limits.bad_setting() is none
+
+  claim @progress <= result.0 <= @route.length() and @route.is_one_stretch(@progress, result.0)
+  claim result.0 <= @progress + (@unseen_travel + 5.0 * limits.allowed_distance)
+  claim every along: F64 {
+    if along <= @route.length() and @can_reach(along, position, @unseen_travel, limits) {
+      along <= result.0
+    }
+  }
+
+  // A stray measurement mustn't carry the progress off, but a cut corner does skip some route.
+  most = @unseen_travel + 5.0 * limits.allowed_distance
+  search = @search_for(position) + limits.tolerance
+  prove most >= 0.0 and search >= 0.0
+  reach = min(@progress + search, @progress + most)
+  prove @progress <= reach <= @progress + most
+  prove search == 6.0 * distance(position, @route.point_at(@progress)) + limits.tolerance
+  prove every along: F64 {
+    if @can_reach(along, position, @unseen_travel, limits) { along <= reach }
+  }
+
+  turn = @route.stretch_end(@progress, reach)
+  (turn else reach, turn is not none)
+}
+
 // Moves the progress up to a vehicle that's beside the route between there and `to`.
 fn Tracker.advance(edit self, position: Point, to: F64, is_turn: Bool, limits: Limits) -> Fix {
   proved require @progress <= to <= @route.length()
@@ -92,6 +137,11 @@ fn Tracker.advance(edit self, position: Point, to: F64, is_turn: Bool, limits: L
   claim identical(self, Tracker { ..old self, progress: @progress })
   claim old @progress <= @progress <= to
   claim not (old self).skips_waypoint(position, @progress, limits)
+  claim every leg in @route.legs {
+    if leg.level_with(position) <= to {
+      not (old self).lags_behind(leg, position, @progress, limits)
+    }
+  }
 
   fix = @fix_between(position, @progress, to)
 
@@ -141,7 +191,9 @@ fn Tracker.stretches_near(self, position: Point) -> (F64, F64) {
 // is under 3 times as long as the line between its ends, and a place that's nearer than the current
 // one is under twice as far from it as the position is. So this hides no place.
 fn Tracker.search_for(self, position: Point) -> F64 {
-  6.0 * distance(position, @route.point_at(@progress))
+  claim result >= 0.0 and identical(result, 6.0 * distance(position, @route.point_at(@progress)))
+
+  not_nan(6.0 * distance(position, @route.point_at(@progress)))
 }
 
 fn Tracker.fix_between(self, position: Point, from: F64, to: F64) -> Fix {
@@ -225,4 +277,34 @@ pub spec fn Tracker.skips_waypoint(self, position: Point, next: F64, limits: Lim
     @route.marks[i] < next
       and @route.is_missed(i, position, @progress, limits.allowed_distance, near)
   }
+}
+
+// Whether progress that stopped at `next` would have gone as far as it should.
+pub spec fn Tracker.keeps_up(
+  self,
+  position: Point,
+  next: F64,
+  travel: F64,
+  limits: Limits,
+) -> Bool {
+  every leg in @route.legs {
+    if @can_reach(leg.level_with(position), position, travel, limits) {
+      not @lags_behind(leg, position, next, limits)
+    }
+  }
+}
+
+// Whether the vehicle is nearer to a place on a leg that's beyond `next`, with no waypoint to wait
+// for on the way.
+pub spec fn Tracker.lags_behind(
+  self,
+  leg: Leg,
+  position: Point,
+  next: F64,
+  limits: Limits,
+) -> Bool {
+  leg.level_with(position) > next
+    and leg.distance_to(position) < F64.infinity()
+    and not @route.is_within(next, position, leg.distance_to(position))
+    and not @skips_waypoint(position, leg.level_with(position), limits)
 }
