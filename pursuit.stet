@@ -79,6 +79,7 @@ pub type Follower {
 // The vehicle should start at rest, near the route's first stretch.
 pub fn Follower.new(waypoints: [Point], limits: Limits, tuning: Tuning = Tuning {}) -> Follower
     fails route.BadRoute | settings.BadSetting {
+  claim never panics except [route.Leg.checked]
   claim if succeeds {
     result.has_waypoints(waypoints) and result.passed_count() == 0
   }
@@ -93,6 +94,7 @@ pub fn Follower.new(waypoints: [Point], limits: Limits, tuning: Tuning = Tuning 
 // Starts on another route, as after replanning. The vehicle keeps its speed, and what has been
 // learned about it.
 pub fn Follower.switch_route(edit self, waypoints: [Point]) fails BadRoute {
+  claim never panics except [route.Leg.checked]
   claim if fails { identical(self, old self) }
   claim if succeeds { @has_waypoints(waypoints) and @passed_count() == 0 }
   claim identical(@limits(), (old self).limits()) and @speed == old @speed
@@ -131,6 +133,8 @@ pub fn Follower.update(edit self, pose: Pose, elapsed: Duration) -> Command fail
   spec before = old self
   spec is_under_way = not before.status.is_final()
   spec travel = before.tracker.travel_after(elapsed.float_seconds(), before.limits())
+
+  claim never panics except [geometry.not_nan]
 
   // Only a bad measurement is refused, and that changes nothing.
   claim succeeds
@@ -229,7 +233,8 @@ pub fn Follower.update(edit self, pose: Pose, elapsed: Duration) -> Command fail
 
 // Sets the speed and the turn rate for a vehicle that's on its route, and returns the aim.
 fn Follower.drive(edit self, pose: Pose, fix: Fix, seconds: F64) -> Point {
-  proved require seconds >= 0.0
+  proved require seconds >= 0.0 and 0.0 <= fix.along <= @route_length()
+  proved require not (fix.offset < 0.0)
 
   claim identical(@tracker, old @tracker) and identical(@settings, old @settings)
   claim @status is :following and is_within(@limits(), @speed, @turn_rate)
@@ -259,6 +264,8 @@ fn Follower.learn(edit self, pose: Pose, fix: Fix, seconds: F64) {
 
 // The pose's heading is the way that the vehicle really moves.
 fn Follower.steer(edit self, pose: Pose, fix: Fix, aim: Aim, top_speed: F64, seconds: F64) {
+  proved require seconds >= 0.0
+
   limits = @settings.limits
   course = @course(pose, fix, aim, top_speed, seconds)
   var wanted = min(course.top_speed(limits), top_speed)
@@ -286,6 +293,8 @@ fn Follower.steer(edit self, pose: Pose, fix: Fix, aim: Aim, top_speed: F64, sec
 
 // Returns the way to the aim, given the room that there is.
 fn Follower.course(self, pose: Pose, fix: Fix, aim: Aim, top_speed: F64, seconds: F64) -> Course {
+  proved require seconds >= 0.0
+
   limits = @settings.limits
   course = Course.new(pose.position, pose.heading, aim.position)
   if must_turn_away(@tracker, pose, course, limits) { return course.turned_away() }

@@ -1,5 +1,5 @@
 // Chooses the point on the route that a vehicle steers toward.
-import ./geometry { Point }
+import ./geometry { Point, not_nan }
 import ./route { Route }
 import ./settings { Limits, Settings }
 import ./tracker { Fix }
@@ -9,14 +9,20 @@ const updates_per_lookahead = 2.5
 
 // Returns how far to look at a speed, with the given time between updates.
 pub fn open_lookahead(speed: F64, scale: F64, seconds: F64, settings: Settings) -> F64 {
+  claim if speed >= 0.0 and seconds >= 0.0 { not (result < 0.0) }
+
   max(scale * settings.lookahead_at(speed), updates_per_lookahead * speed * seconds)
 }
 
 // Shortens a lookahead near a corner. However much a vehicle weaves, it needs a close aim there.
 pub fn fit_lookahead(route: Route, along: F64, wanted: F64, settings: Settings) -> F64 {
+  claim if not (wanted < 0.0) { not (result < 0.0) }
+
   var lookahead = wanted
   while lookahead > settings.min_lookahead
       and deepest_gap(route, along, lookahead) > settings.limits.deepest_cut() {
+    invariant if not (wanted < 0.0) { not (lookahead < 0.0) }
+
     lookahead *= 0.9
   }
 
@@ -42,11 +48,18 @@ pub data Aim {
 // closer until there's room to drive straight at it. This doesn't look at the heading, so the aim
 // holds still while a vehicle turns on the spot to face it.
 pub fn Aim.new(route: Route, position: Point, fix: Fix, lookahead: F64, limits: Limits) -> Aim {
+  proved require 0.0 <= fix.along <= route.length() and not (fix.offset < 0.0 or lookahead < 0.0)
+
+  claim never panics except [geometry.not_nan]
+
   widest = limits.narrowed_by(route.shift).widest_swing(fix.offset)
   var reach = lookahead
   if fix.is_outlying(route, limits) { reach = min(reach, fix.offset / 4.0) }
   loop {
-    along = route.stretch_end(fix.along, fix.along + reach) else (fix.along + reach)
+    invariant not (reach < 0.0)
+
+    furthest = fix.along + not_nan(reach)
+    along = route.stretch_end(fix.along, furthest) else furthest
     aim = route.point_at(along)
     miss = route.widest_miss(position, aim, fix.along, along)
     if miss <= widest { return Aim { position: aim, along, miss } }

@@ -53,7 +53,7 @@ spec fn is_aligned(heading: F64, direction: Point) -> Bool {
 
 // Keeping to one branch rests on the headings, and the prover can't follow the trigonometry that
 // gives them. So each is checked.
-fn Leg.checked(self) -> Leg {
+pub fn Leg.checked(self) -> Leg {
   claim identical(result, self) and result.has_true_heading()
 
   if @heading.is_nan() or not (direction_of(@heading).dot(@direction) >= 0.999999) {
@@ -283,19 +283,28 @@ pub fn Route.stretch_end(self, from: F64, to: F64) -> F64? {
 
 // Returns where the stretch that leads up to `to` begins, or `from` if it begins before that.
 pub fn Route.stretch_start(self, from: F64, to: F64) -> F64 {
-  claim if from <= to and to >= 0.0 { result <= to and @is_one_stretch(result, to) }
+  claim if from <= to and to >= 0.0 { 0.0 <= result <= to and @is_one_stretch(result, to) }
 
   var low = F64.infinity(), high = -F64.infinity()
   count = @legs.partition_point(leg => leg.start < to)
   for index in reverse 0..count {
-    invariant every i in index..count { not (@legs[i].heading < low or @legs[i].heading > high) }
+    invariant every i in index..count { low <= @legs[i].heading <= high }
     invariant index == count or high <= low + widest_stretch
+    invariant not low.is_nan() and not high.is_nan()
 
     leg = @legs[index]
-    if leg.end < from { break }
+    proof if from <= to and to >= 0.0 {
+      close_headings_make_a_stretch(self, max(from, leg.end), to, index + 1, count, low, high)
+    }
+
+    if leg.end < from { return max(from, 0.0) }
     low = min(low, leg.heading)
     high = max(high, leg.heading)
     if not (high <= low + widest_stretch) { return min(leg.end, to) }
+  }
+
+  proof if from <= to and to >= 0.0 {
+    close_headings_make_a_stretch(self, max(from, 0.0), to, 0, count, low, high)
   }
 
   max(from, 0.0)

@@ -1,6 +1,6 @@
 // Turns the point that a vehicle aims at into a speed and a turn rate that are within its limits.
 import math { pi }
-import ./geometry { Point, Pose, distance, heading_of, turn_between }
+import ./geometry { Point, Pose, distance, heading_of, not_nan, turn_between }
 import ./settings { Limits }
 
 // The way to the aim.
@@ -54,7 +54,7 @@ pub fn Course.turn_rate(self, speed: F64, pivot_time: F64) -> F64 {
 
 // Returns the speed that's nearest to the wanted one, of those that can be reached in the time.
 pub fn next_speed(current: F64, wanted: F64, seconds: F64, limits: Limits) -> F64 {
-  require not wanted.is_nan(), seconds >= 0.0, limits.max_acceleration > 0.0
+  require seconds >= 0.0, limits.max_acceleration > 0.0
   require 0.0 <= current <= limits.max_speed
 
   claim 0.0 <= result <= limits.max_speed
@@ -64,14 +64,12 @@ pub fn next_speed(current: F64, wanted: F64, seconds: F64, limits: Limits) -> F6
   }
 
   change = limits.max_acceleration * seconds
-  wanted.clamp(current - change, current + change).clamp(0.0, limits.max_speed)
+  not_nan(wanted).clamp(current - change, current + change).clamp(0.0, limits.max_speed)
 }
 
 // Returns the turn rate that's nearest to the wanted one, of those that the vehicle can manage.
 pub fn possible_turn_rate(wanted: F64, speed: F64, limits: Limits) -> F64 {
-  require not wanted.is_nan()
-
   var most = limits.max_turn_rate
   if limits.min_turn_radius > 0.0 { most = min(most, speed / limits.min_turn_radius) }
-  wanted.clamp(-most, most)
+  not_nan(wanted).clamp(-most, most)
 }

@@ -52,6 +52,10 @@ pub fn Tracker.locate(edit self, position: Point, seconds: F64, limits: Limits) 
     result is not none and before.keeps_up(position, @progress, travel, limits)
   }
 
+  claim if result is some(fix) {
+    0.0 <= fix.along <= @route.length() and not (fix.offset < 0.0)
+  }
+
   claim if result is none {
     identical(self, before.with_travel(travel))
   } else {
@@ -136,6 +140,7 @@ fn Tracker.advance(edit self, position: Point, to: F64, is_turn: Bool, limits: L
 
   claim identical(self, Tracker { ..old self, progress: @progress })
   claim old @progress <= @progress <= to
+  claim old @progress <= result.along <= to and not (result.offset < 0.0)
   claim not (old self).skips_waypoint(position, @progress, limits)
   claim every leg in @route.legs {
     if leg.level_with(position) <= to {
