@@ -71,6 +71,38 @@ test "the nearest place is only looked for in the given part" {
   expect route.nearest(point(3.0, 1.0), 0.0, 8.0) == 3.0
 }
 
+test "only the segments between two places count as near" {
+  route = route_through([(0.0, 0.0), (8.0, 0.05), (8.0, -0.05), (8.0, 0.0), (8.0, 8.0)])
+  expect route.is_near(point(4.0, 0.0), 0.0, 3.1, 1.0)
+    and not route.is_near(point(4.0, 0.0), 0.0, 2.9, 1.0)
+  expect route.is_near(point(4.0, 0.0), 4.9, 9.0, 1.0)
+    and not route.is_near(point(4.0, 0.0), 5.1, 9.0, 1.0)
+
+  // The merged waypoints count at their corner, and the leg after it doesn't.
+  expect route.is_near(point(8.0, -1.04), 8.0, 8.0, 1.0)
+    and not route.is_near(point(8.0, -1.04), 8.01, 9.0, 1.0)
+  expect not route.is_near(point(8.0, 1.06), 0.0, 8.0, 1.0)
+}
+
+type Small = Int where 0 <= it <= 12
+
+test "each waypoint's place is within the tolerance of it, and a leg's is within the shift" (
+  first: (Small, Small),
+  others: List<(Small, Small)>,
+) {
+  waypoints = ([first] + others).map(((x, y)) => point(F64(x), F64(y)) * 0.03)
+  route = Route.new(waypoints, 0.1)
+  for index, mark in route.marks {
+    expect distance(route.point_at(mark), waypoints[index]) <= 0.1 + 1e-9
+  }
+
+  expect route.shift <= 0.1 + 1e-9
+  for step in 0..=50 {
+    place = route.point_at(route.length() * F64(step) / 50.0)
+    expect route.is_near(place, 0.0, route.length(), route.shift + 1e-9)
+  }
+}
+
 test "a bend is measured across a span" {
   route = route_through([(0.0, 0.0), (-4.0, 0.0), (-4.0, 4.0)])
   expect route.bend_at(4.0, 1.0).is_near(-pi / 2.0, 1e-12) and route.bend_at(2.0, 1.0) == 0.0

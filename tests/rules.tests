@@ -1,5 +1,5 @@
 // The rules in NOTES.md, checked against plain geometry that shares nothing with the package.
-import pursuit { Follower, Limits, Pose, Tuning, point }
+import pursuit { Follower, Limits, Point, Pose, Tuning, point }
 import random
 import ../src/helpers { mower, points }
 import ./trips { Cells, Spacing, distance_from, grid_route }
@@ -94,6 +94,97 @@ test "the edge is where the caller's waypoints put it, even if some are merged" 
       status = follower.update(Pose { position, heading: 0.0 }, 0s).status
       expect beyond.abs() < 1e-9 or (status == :off_route) == (beyond > 0.0)
     }
+  }
+}
+
+// Returns the points at the ends of a part of a route, and the waypoints between them.
+fn part_of(route: [Point], from: F64, to: F64) -> List<Point> {
+  var part = List<Point>(), start = 0.0
+  for i in 1..route.size {
+    length = (route[i] - route[i - 1]).length()
+    if length > 0.0 and start + length > from + 1e-9 and start < to - 1e-9 {
+      if part.is_empty() {
+        part.push(route[i - 1].mix(route[i], max(from - start, 0.0) / length))
+      }
+
+      part.push(route[i - 1].mix(route[i], min((to - start) / length, 1.0)))
+    }
+
+    start += length
+  }
+
+  part
+}
+
+// A line that crosses itself or doubles back has two points that are far closer than the way
+// between them is long. Around the sharpest corner that may be cut, they're 0.37 of it apart.
+fn is_direct(line: [Point]) -> Bool {
+  for first in 0..line.size {
+    var length = 0.0
+    for last in first + 1..line.size {
+      length += (line[last] - line[last - 1]).length()
+      if (line[last] - line[first]).length() < 0.36 * length { return false }
+    }
+  }
+
+  true
+}
+
+type Place = Int where 0 <= it <= 200
+
+// The vehicle is put near the route, in any order, since anywhere else it would just be stopped.
+test "wherever a vehicle is put, progress skips no loop and no far waypoint" (
+  cells: Cells,
+  places: List<(Place, Place, Coordinate)>,
+) {
+  route = grid_route(cells, 40)
+  limits = Limits { ..mower, allowed_distance: 0.5 }
+  var follower = Follower.new(route, limits), unseen_seconds = 0.0
+  _ = follower.update(Pose { position: route[0], heading: 0.0 }, 0s)
+  for (index, share, aside) in places {
+    on_route = route[index % route.size].mix(route[(index + 1) % route.size], F64(share) / 200.0)
+    position = on_route + point(F64(aside).cos(), F64(aside).sin()) * (F64(aside) / 150.0)
+    before = follower.progress()
+    command = follower.update(Pose { position, heading: 0.0 }, 100ms)
+    expect is_direct(part_of(route, before, follower.progress()))
+
+    unseen_seconds += 0.1
+    most = 2.0 * limits.max_speed * unseen_seconds + 5.0 * limits.allowed_distance + 1e-9
+    expect follower.progress() - before <= most
+    for passed in command.passed {
+      expect (route[passed] - position).length() <= most + limits.allowed_distance
+    }
+
+    if command.status is not :off_route { unseen_seconds = 0.0 }
+  }
+}
+
+type Slant = Int where -68 <= it <= 68
+type Slants = List<(Slant, Spacing)> where 1 <= it.size <= 12
+
+// These routes are each one stretch, however much they zigzag. The tracker only searches part of
+// one, and this shows that it searches enough.
+test "a vehicle is found at the nearest place, however roundabout the way there is" (
+  slants: Slants,
+  index: Place,
+  x: Coordinate,
+  y: Coordinate,
+) {
+  var route: List<Point> = [point(0.0, 0.0)]
+  for (slant, spacing) in slants {
+    heading = F64(slant).to_radians()
+    route.push(route[route.size - 1] + point(heading.cos(), heading.sin()) * (F64(spacing) / 4.0))
+  }
+
+  position = route[index % route.size] + point(F64(x - 40), F64(y - 40)) / 50.0
+  offset = distance_from(route, position)
+  var follower = Follower.new(route, mower)
+  status = follower.update(Pose { position, heading: 0.0 }, 0s).status
+  expect offset.is_near(1.0, 1e-9) or (status == :off_route) == (offset > 1.0)
+
+  // Within the tolerance of the end, the progress goes to the end.
+  if status is not :off_route and follower.progress() < follower.route_length() {
+    expect (follower.point_at(follower.progress()) - position).length().is_near(offset, 1e-9)
   }
 }
 
