@@ -80,9 +80,7 @@ pub type Follower {
 pub fn Follower.new(waypoints: [Point], limits: Limits, tuning: Tuning = Tuning {}) -> Follower
     fails route.BadRoute | settings.BadSetting {
   claim never panics except [route.Leg.checked]
-  claim if succeeds {
-    result.has_waypoints(waypoints) and result.passed_count() == 0
-  }
+  claim if succeeds { result.has_waypoints(waypoints) and result.is_at_start() }
 
   claim if succeeds { identical(result.limits(), limits) and result.speed == 0.0 }
 
@@ -95,8 +93,9 @@ pub fn Follower.new(waypoints: [Point], limits: Limits, tuning: Tuning = Tuning 
 // learned about it.
 pub fn Follower.switch_route(edit self, waypoints: [Point]) fails BadRoute {
   claim never panics except [route.Leg.checked]
+  claim fails == (waypoints.is_empty() or not waypoints.all(geometry.is_in_range))
   claim if fails { identical(self, old self) }
-  claim if succeeds { @has_waypoints(waypoints) and @passed_count() == 0 }
+  claim if succeeds { @has_waypoints(waypoints) and @is_at_start() }
   claim identical(@limits(), (old self).limits()) and @speed == old @speed
 
   path = Route.new(waypoints, @limits().tolerance)
@@ -353,6 +352,10 @@ fn Follower.route_speed(self, position: Point, fix: Fix, seconds: F64) -> F64 {
 
 spec fn Follower.has_waypoints(self, waypoints: [Point]) -> Bool {
   identical(@tracker.route.waypoints[..], waypoints) and @waypoint_count() == waypoints.size
+}
+
+spec fn Follower.is_at_start(self) -> Bool {
+  @progress() == 0.0 and @passed_count() == 0 and not @status.is_final()
 }
 
 spec fn Follower.is_at_goal(self, position: Point) -> Bool {

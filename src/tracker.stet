@@ -7,7 +7,7 @@ import ./settings { Limits }
 pub data Fix {
   // The nearest place on its stretch. This is behind its progress if it has been pushed back.
   along: F64,
-  // Its distance from that place.
+  // Its distance from that place. Since that's on a leg, this can be over the allowed distance.
   offset: F64,
 }
 
