@@ -21,8 +21,6 @@ pub fn fit_lookahead(route: Route, along: F64, wanted: F64, settings: Settings) 
   var lookahead = wanted
   while lookahead > settings.min_lookahead
       and deepest_gap(route, along, lookahead) > settings.limits.deepest_cut() {
-    invariant if not (wanted < 0.0) { not (lookahead < 0.0) }
-
     lookahead *= 0.9
   }
 

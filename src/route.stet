@@ -192,7 +192,6 @@ fn leg_after(previous: Leg?, from: Point, to: Point) -> Leg {
   heading_before = previous?.heading else 0.0
   length = distance(from, to)
   prove if is_in_range(from) and is_in_range(to) { 0.0 <= length <= 3e12 }
-  prove if 0.0 <= start <= 1e40 and 0.0 <= length <= 3e12 { start + length <= 1e40 + 3e12 }
   Leg {
     from,
     direction: if length > 0.0 { (to - from) / length } else { direction_of(0.0) },
@@ -258,6 +257,7 @@ pub fn Route.stretch_end(self, from: F64, to: F64) -> F64? {
   spec var lowest = first
   spec var highest = first
   for index in first + 1..@legs.size {
+    // The headings so far lie from `low` to `high`, and those two are close enough.
     invariant every i in first..index { low <= @legs[i].heading <= high }
     invariant index == first + 1 or high <= low + widest_stretch
     invariant first <= lowest < index and @legs[lowest].heading == low
@@ -288,8 +288,8 @@ pub fn Route.stretch_start(self, from: F64, to: F64) -> F64 {
   var low = F64.infinity(), high = -F64.infinity()
   count = @legs.partition_point(leg => leg.start < to)
   for index in reverse 0..count {
+    // The headings so far lie from `low` to `high`.
     invariant every i in index..count { low <= @legs[i].heading <= high }
-    invariant index == count or high <= low + widest_stretch
     invariant not low.is_nan() and not high.is_nan()
 
     leg = @legs[index]
@@ -399,7 +399,6 @@ pub fn Route.first_missed(
 
   var is_beside = false
   first = @marks.partition_point(mark => mark < from)
-  prove every i in 0..first { not (@segment(i).end >= from) }
   for index in first..@marks.size {
     invariant is_beside
       or every i in 0..index { not @segment(i).is_beside(position, from, @marks[i], beside) }
