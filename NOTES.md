@@ -1,14 +1,14 @@
 # Notes
 
 ## Open questions
-None.
+- A vehicle can cut a corner so widely that it's beyond the allowed distance of its own leg, but within that of a later leg of the same stretch. Should it be stopped? For now it carries on, and is told of the waypoint that it cut, since it never left the route.
 
 ## Rules that must always hold
 1. My progress along the route never goes backward.
 2. My progress never jumps to another branch where the route crosses itself or doubles back.
 3. I'm told of each waypoint once, in order, and of all of them by the time I arrive.
-4. If I'm beyond the allowed distance from the part of the route that I've reached, I'm told to stop, even if I'm on another branch.
-5. I'm never told to go faster, or to turn harder, than my limits allow.
+4. If I'm beyond the allowed distance from the part of my route that I've reached, I'm told to stop, even if I'm on another branch. If I'm within it, I'm not told that I'm off the route.
+5. I'm never told to go faster, to turn harder or, short of a stop, to change speed more sharply than my limits allow.
 6. A bad measurement is refused, and changes nothing.
 7. If my vehicle can drive the route, it gets to the end and stops there, even if it slips or pulls to one side.
 8. If my vehicle turns on the spot, obeys exactly, is updated steadily and has room to brake, it's never steered beyond the allowed distance, whichever way it faces when it gets a route. It arrives.

@@ -44,7 +44,7 @@ Distances may be in any one unit. Angles are in radians, and grow from the x axi
 | `max_acceleration` | How fast the speed may rise or fall. Bends are planned to pull sideways no harder. |
 | `min_turn_radius` | The tightest circle. The default, 0, is a vehicle that can turn on the spot. |
 | `allowed_distance` | Further than this from the part of the route that it has reached, the vehicle is told to stop. A cart needs about 2.5 times its turning radius to turn around. |
-| `tolerance` | How near is near enough, to the goal or a corner. Make it larger than the noise in your positions and waypoints. |
+| `tolerance` | How near is near enough, to the goal or a corner. Make it larger than the noise in your positions and waypoints, and well under the allowed distance. Waypoints this close together are merged, and the vehicle loses as much room as that moves the route. |
 
 | Status | Meaning |
 |-|-|
@@ -60,20 +60,39 @@ A vehicle may face any way when it gets a route, and the default tuning will do.
 - **It's too fast to stop in the room that's left.** Braking takes a straight run of speed² / (2 × `max_acceleration`), which has to stay within the allowed distance. A part of the route that's behind a sharp turn the vehicle has passed doesn't count as room. At speed 8 with an acceleration of 100 that's 0.32, so an allowed distance of 0.5 lets you switch to a route in any direction from where the vehicle is. With an acceleration of 50 it's 0.64, so slow down before a sharp switch.
 - **Its turning circle doesn't fit.** Once it has braked, a cart needs room for its tightest circle on one side or the other, with a little to spare.
 
-A vehicle that lags, slips or is measured with noise needs more room than that.
+A vehicle that lags, slips or is measured with noise needs more room than that, and a tuning that suits it. It weaves if `lookahead_time` is shorter than its lag, and a long `min_lookahead` lets it drift further before its pull has been learned. An exact vehicle is tested with a `lookahead_time` from 0.05 to 10, and a `min_lookahead` from a fiftieth of the allowed distance to 10 times it. With a `min_lookahead` far below that, it crawls around corners.
 
 ## What's proved
-These hold for any route and any measurements. "The route" is the one that's left once waypoints within the tolerance of each other have been merged.
-- Progress never goes backward, unless you switch routes.
-- In one update, progress only covers legs whose headings differ by less than a half turn. That's what keeps it from jumping to another branch, since a route has to turn further to meet itself. Working out the legs' headings is only tested.
-- Waypoints are reported in order and once each, and all have been by the time that the status is final.
-- The vehicle is only told to move or turn while it's within the allowed distance of a point on the route, and first hears `arrived` only within the tolerance of the route's end. Placing those points and measuring the distance are only tested.
+These hold for any route, settings and measurements. A *stretch* is a part of the route whose directions are all within 137 degrees of each other. A route has to turn further than that to meet itself, so a stretch never holds two branches. Progress and stretches are measured along the route that's left once waypoints within the tolerance of each other have been merged.
+
+**Progress**
+- It never goes backward, unless you switch routes, and in one update it stays on one stretch.
+- After the first measurement on the route, an update gains no more than 5 allowed distances, plus twice what the top speed would have covered since the vehicle was last on the route. Call that its *reach*.
+- After that measurement, it doesn't go beyond a waypoint that's far from the vehicle, while the vehicle is still within the allowed distance of the route that leads there. Far is more than the allowed distance, plus the tolerance, plus how far the vehicle is from where it was last on the route.
+- It keeps up. If the vehicle is beside the stretch ahead, it isn't left nearer to a later place within reach than to its progress, unless there's such a waypoint on the way.
+
+**The allowed distance,** which is measured to the lines between your own waypoints
+- The vehicle is only told to move or turn while it's within that distance of a stretch that its progress is on, no further ahead than its reach.
+- It isn't told `off_route` while it's within that distance of the stretch ahead, beside a place that's within reach.
+
+"Within reach" there also means no further along than 6 times the vehicle's distance from its progress, plus the tolerance, since the search stops there.
+
+**Waypoints and the end**
+- Waypoints are reported in order and once each, when progress gets to them, and all have been by the time that the status is final.
+- A vehicle that's on the route first hears `arrived` exactly when its progress is at the end and it's within the tolerance of your last waypoint. Only a cart hears `missed_goal`, and only with its progress at the end. Both are final.
+
+**Commands**
 - No command exceeds the top speed, the turn rate or the turning radius, or asks for reverse.
+- While the status is `following`, the speed differs from the last command's by no more than the acceleration allows, even across a switch of routes.
 - A measurement is refused exactly when it's out of range, and then nothing changes.
 
+**Where the proofs stop.** The prover can't follow trigonometry, so two things are checked at run time: that each leg's heading matches its direction, as a route is planned, and that the steering hasn't come out as NaN, in each update. It's proved that `Follower.new`, `switch_route` and `update` can't panic in any other way. The claims also share the code's plain geometry, which is only tested: building the legs from the waypoints, and measuring the distance to a point or a line.
+
 ## What's only tested
-- That the vehicle gets anywhere: it's driven when it's on the route, progress keeps up with it, and it reaches the goal. The tests simulate mowers and carts on generated routes, with slip, lag and noise. No real vehicle has been tried.
-- That a vehicle with room isn't steered off its route. The tests draw its limits, update period, starting place, heading and speed, and routes with short, sharp turns. They use the default tuning.
-- Slowing for bends and the goal, the acceleration limit, adapting the lookahead, and learning the bias.
-- That `update` doesn't panic. Indexes, and that the steering hasn't come out as NaN, are checked at run time.
-- Size. A route of a million waypoints takes under a second to plan and under 100 MB, and an update on it takes about 3 microseconds.
+- That the vehicle gets anywhere. The tests simulate mowers and carts on generated routes, with slip, lag and noise, and check that they come near each waypoint. A cart may miss the goal only if its last leg is under 6 turning radii. No real vehicle has been tried.
+- That a vehicle with room isn't steered off its route. The tests draw its limits, tuning, update period, starting place, heading and speed, and routes with short, sharp turns or merged waypoints.
+- That progress doesn't run ahead of the vehicle, that the search goes far enough, and that a vehicle that's pushed back is still on the route.
+- How far off a waypoint can be when a vehicle that has left the route before it is told of it: no more than its reach plus the allowed distance.
+- Slowing for bends and the goal, adapting the lookahead, and learning the bias.
+- That those two run-time checks never fail, and that every call ends. The tests draw trips with each setting, step and wait from the smallest to the largest.
+- Size. A route of a million waypoints takes about a second to plan and about 100 MB, and an update on it takes about 3 microseconds.
