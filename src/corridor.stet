@@ -1,5 +1,4 @@
 // Looks at where steering would take the vehicle, so that it's kept within the allowed distance.
-import arrays
 import math { pi }
 import ./aim { Aim }
 import ./geometry { Point, Pose, distance }
@@ -62,12 +61,9 @@ pub fn must_brake_first(
 }
 
 // Returns places along a straight run, leaving aside where it starts.
-fn places_ahead(pose: Pose, length: F64) -> [Point; 8] {
+fn places_ahead(pose: Pose, length: F64) -> List<Point> {
   end = pose.ahead(length)
-  arrays.map(
-    [1.0, 2.0, 3.0, 4.0, 5.0, 6.0, 7.0, 8.0],
-    eighths => pose.position.mix(end, eighths / 8.0),
-  )
+  List.filled_by(8, i => pose.position.mix(end, F64(i + 1) / 8.0))
 }
 
 // Whether a cart with its aim behind it only has room to turn around the long way.
