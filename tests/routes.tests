@@ -191,3 +191,11 @@ test "a fast vehicle slows for a zigzag that looks straight from afar" {
   route = [point(0.0, 0.0)] + teeth
   expect drive(route, sprinter, period: 16ms).is_complete(route)
 }
+
+// The way along these teeth is 2.7 times as long as the way across them.
+test "a fast vehicle that drives across a zigzag slows in time for the goal or a turn" {
+  teeth = List.filled_by(2401, i => point(0.1 * F64(i), 0.25 * F64(i % 2)))
+  route = teeth + points(each<List<(F64, F64)>>([], [(240.0, -20.0)]))
+  trip = drive(route, Limits { ..sprinter, max_acceleration: 3.0 }, period: 16ms)
+  expect trip.is_complete(route) and trip.ticks[trip.ticks.size - 2].command.speed < 1.0
+}
