@@ -327,3 +327,45 @@ test "a long minimum lookahead doesn't hide a sidestep from the speed plan" {
   expect drive_from(start.pose(), speed, route, build.limits(), build.interval(), tuning)
     .is_complete(route)
 }
+
+// A straight, and then a zigzag that's shallow enough to be driven across. The straight lets a
+// vehicle come to it at speed.
+data Zigzag { run_up: Dial, slant: Dial, leg: Dial, length: Dial }
+
+fn Zigzag.route(self, tolerance: F64) -> List<Point> {
+  tooth = toward(evenly(@slant, 68.0, 45.0).to_radians()) * by_ratio(@leg, 1.01 * tolerance, 1.0)
+  count = (by_ratio(@length, 200.0, 5.0) / tooth.x).to_int_clamped(2, 2000)
+  [point(-by_ratio(@run_up, 1.0, 200.0), 0.0)]
+    + List.filled_by(count, i => point(tooth.x * F64(i), tooth.y * F64(i % 2)))
+}
+
+// No way to the goal is shorter than the straight line, and this one never turns away from it.
+test "on a zigzag, it's never too fast to stop at the goal" (
+  build: Build,
+  knobs: Knobs,
+  zigzag: Zigzag,
+) {
+  limits = build.limits()
+  route = zigzag.route(limits.tolerance)
+  start = Pose { position: route[0], heading: 0.0 }
+  trip = drive_from(start, 0.0, route, limits, build.interval(), knobs.tuning())
+  expect trip.is_complete(route)
+  for tick in trip.ticks {
+    to_go = (route[route.size - 1] - tick.pose.position).length()
+    expect tick.command.speed.powi(2) / (2.0 * limits.max_acceleration) <= to_go
+  }
+}
+
+test "it makes any turn that comes after a zigzag" (
+  build: Build,
+  knobs: Knobs,
+  zigzag: Zigzag,
+  bend: Dial,
+) {
+  limits = build.limits()
+  var route = zigzag.route(limits.tolerance)
+  route.push(route[route.size - 1] + toward(pi + evenly(bend, 0.0, tau)) * 20.0)
+  start = Pose { position: route[0], heading: 0.0 }
+  trip = drive_from(start, 0.0, route, limits, build.interval(), knobs.tuning())
+  expect trip.is_complete(route) and trip.keeps_to(limits)
+}
