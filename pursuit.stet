@@ -13,7 +13,7 @@ import ./src/geometry
 import ./src/lookahead { LookaheadScale, Step }
 import ./src/route { Route }
 import ./src/settings { Settings }
-import ./src/speed_plan { SpeedPlan, approach_speed, straying_speed }
+import ./src/speed_plan { SpeedPlan, approach_speed, room_before, straying_speed }
 import ./src/steering { Course, next_speed, possible_turn_rate }
 import ./src/tracker { Fix, Tracker }
 
@@ -338,8 +338,9 @@ fn Follower.route_speed(self, position: Point, fix: Fix, seconds: F64) -> F64 {
 
   // A vehicle that needs a longer lookahead is slow to obey, so it has to brake sooner too.
   reaction = seconds + @scale.value * @settings.lookahead_time / 4.0
-  for_bends = @plan.speed_at(fix.along, reaction, limits)
-  to_go = max(@route_length() - fix.along, @goal_distance(position))
+  for_bends = @plan.speed_at(position, fix.along, reaction, limits)
+  room = room_before(@tracker.route.goal(), @route_length() - fix.along, position)
+  to_go = max(room, @goal_distance(position))
   for_goal = approach_speed(to_go, 0.0, seconds, limits)
   speed = min(min(for_bends, for_goal), straying_speed(fix.offset, limits))
   if not fix.is_outlying(@tracker.route, limits) { return speed }

@@ -1,10 +1,11 @@
 // How fast a vehicle may go at each place on a route, so that it slows in time for what's ahead.
+import ./geometry { Point, distance }
 import ./route { Route }
 import ./settings { Limits, Settings }
 
 // The turn begins when the aim reaches the corner, and takes as long again after it. So the speed
 // holds for `span` on each side.
-data Corner { along: F64, speed: F64, span: F64 }
+data Corner { along: F64, position: Point, speed: F64, span: F64 }
 
 // This has the corners that can't be taken at full speed, in order along the route.
 pub type SpeedPlan { corners: List<Corner>, longest_span: F64 }
@@ -16,7 +17,7 @@ pub fn SpeedPlan.new(route: Route, settings: Settings) -> SpeedPlan {
       min(corner_speed(route, leg.start, settings), close_up_speed(route, leg.start, settings))
     if speed == settings.limits.max_speed { continue }
     span = settings.lookahead_at(speed)
-    corners.push(Corner { along: leg.start, speed, span })
+    corners.push(Corner { along: leg.start, position: leg.from, speed, span })
     longest_span = max(longest_span, span)
   }
 
@@ -24,7 +25,7 @@ pub fn SpeedPlan.new(route: Route, settings: Settings) -> SpeedPlan {
 }
 
 // Returns the fastest speed that the corners allow, if it will be held for the given time.
-pub fn SpeedPlan.speed_at(self, along: F64, seconds: F64, limits: Limits) -> F64 {
+pub fn SpeedPlan.speed_at(self, position: Point, along: F64, seconds: F64, limits: Limits) -> F64 {
   var speed = limits.max_speed
   first = @corners.partition_point(corner => corner.along < along - @longest_span)
   for corner in @corners[first..] {
@@ -32,11 +33,22 @@ pub fn SpeedPlan.speed_at(self, along: F64, seconds: F64, limits: Limits) -> F64
     if ahead < -corner.span { continue }
 
     // If there's room to stop before this corner, neither it nor any later one matters yet.
-    if approach_speed(ahead - @longest_span, 0.0, seconds, limits) >= speed { break }
-    speed = min(speed, approach_speed(ahead - corner.span, corner.speed, seconds, limits))
+    if approach_speed(ahead / most_winding - @longest_span, 0.0, seconds, limits) >= speed { break }
+    room = room_before(corner.position, ahead, position) - corner.span
+    speed = min(speed, approach_speed(room, corner.speed, seconds, limits))
   }
 
   speed
+}
+
+// A stretch is under this many times as long as the line between its ends.
+const most_winding = 3.0
+
+// Returns how far a vehicle has to brake in, before a place that's `ahead` of it along the route.
+// That can be much less than `ahead`, since it may drive straight across a zigzag. A place that's
+// closer still is on a later stretch, and the vehicle has to go around to it.
+pub fn room_before(place: Point, ahead: F64, position: Point) -> F64 {
+  min(ahead, max(distance(position, place), ahead / most_winding))
 }
 
 // Returns the fastest speed that can be held for the given time, and then brought down to

@@ -4,8 +4,8 @@ import ./helpers { mower, points }
 const fast = Limits { ..mower, max_speed: 4.0 }
 
 fn planned_speed(waypoints: [Point], along: F64, limits: Limits = fast) -> F64 {
-  settings = Settings.new(limits)
-  SpeedPlan.new(Route.new(waypoints, limits.tolerance), settings).speed_at(along, 0.0, limits)
+  route = Route.new(waypoints, limits.tolerance)
+  SpeedPlan.new(route, Settings.new(limits)).speed_at(route.point_at(along), along, 0.0, limits)
 }
 
 // A route that turns by an angle, 50 from its start.

@@ -37,6 +37,7 @@ fn drive_from(
   limits: Limits,
   period: Duration,
   tuning: Tuning = Tuning {},
+  time_limit: Duration = 20m,
 ) -> Trip {
   run_up = [pose.position, pose.position + toward(pose.heading) * 1e6]
   var trip = Trip.new(run_up, limits, Faults {}, period, tuning)
@@ -44,7 +45,7 @@ fn drive_from(
   time = Duration.from_ms((1000.0 * speed / limits.max_acceleration).to_int_clamped(0, 1_000_000))
   trip.speed_before = trip.follower.update(pose, time).speed
   trip.follower.switch_route(route)
-  trip.run()
+  trip.run(time_limit)
   trip
 }
 
@@ -339,6 +340,12 @@ fn Zigzag.route(self, tolerance: F64) -> List<Point> {
     + List.filled_by(count, i => point(tooth.x * F64(i), tooth.y * F64(i % 2)))
 }
 
+// With a close aim, a sluggish vehicle stops to turn at each of hundreds of corners.
+fn drive_along(route: [Point], build: Build, knobs: Knobs) -> Trip {
+  start = Pose { position: route[0], heading: 0.0 }
+  drive_from(start, 0.0, route, build.limits(), build.interval(), knobs.tuning(), 3h)
+}
+
 // No way to the goal is shorter than the straight line, and this one never turns away from it.
 test "on a zigzag, it's never too fast to stop at the goal" (
   build: Build,
@@ -347,8 +354,7 @@ test "on a zigzag, it's never too fast to stop at the goal" (
 ) {
   limits = build.limits()
   route = zigzag.route(limits.tolerance)
-  start = Pose { position: route[0], heading: 0.0 }
-  trip = drive_from(start, 0.0, route, limits, build.interval(), knobs.tuning())
+  trip = drive_along(route, build, knobs)
   expect trip.is_complete(route)
   for tick in trip.ticks {
     to_go = (route[route.size - 1] - tick.pose.position).length()
@@ -365,7 +371,6 @@ test "it makes any turn that comes after a zigzag" (
   limits = build.limits()
   var route = zigzag.route(limits.tolerance)
   route.push(route[route.size - 1] + toward(pi + evenly(bend, 0.0, tau)) * 20.0)
-  start = Pose { position: route[0], heading: 0.0 }
-  trip = drive_from(start, 0.0, route, limits, build.interval(), knobs.tuning())
+  trip = drive_along(route, build, knobs)
   expect trip.is_complete(route) and trip.keeps_to(limits)
 }
