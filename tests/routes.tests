@@ -199,3 +199,18 @@ test "a fast vehicle that drives across a zigzag slows in time for the goal or a
   trip = drive(route, Limits { ..sprinter, max_acceleration: 3.0 }, period: 16ms)
   expect trip.is_complete(route) and trip.ticks[trip.ticks.size - 2].command.speed < 1.0
 }
+
+// Up one side of the bump and down the other is a turn of 180 degrees, which ends a stretch.
+test "a vehicle that could clear a bump between two updates isn't told that it's off the route" {
+  x = 200.0 + F64(each(0..10)) / 2.0
+  route = points([(0.0, 0.0), (x, 0.0), (x, 0.2), (x + 1.5, 0.2), (x + 1.5, 0.0), (400.0, 0.0)])
+  limits = Limits { ..sprinter, max_acceleration: 3.0 }
+  expect drive(route, limits, period: each(250ms, 500ms)).is_complete(route)
+}
+
+test "a vehicle that takes long steps across a zigzag isn't told that it's off the route" {
+  teeth = List.filled_by(4001, i => point(0.1 * F64(i), 0.25 * F64(i % 2)))
+  limits = Limits { ..sprinter, max_speed: 60.0, max_acceleration: 400.0 }
+  trip = drive(teeth, limits, period: 250ms, tuning: Tuning { lookahead_time: 3.0 })
+  expect trip.is_complete(teeth)
+}
