@@ -374,3 +374,46 @@ test "it makes any turn that comes after a zigzag" (
   trip = drive_along(route, build, knobs)
   expect trip.is_complete(route) and trip.keeps_to(limits)
 }
+
+// A step to the side and a step back, each of which is shallow enough to be driven across.
+data Bump { slant: Dial, depth: Dial, width: Dial, gap: Dial }
+type Bumps = List<Bump> where 1 <= it.size <= 4
+
+// The first straight is long enough for a vehicle with weak brakes to get up to speed.
+fn bumpy_route(bumps: Bumps, repeats: Repeats, tolerance: F64) -> List<Point> {
+  var route: List<Point> = [point(0.0, 0.0), point(300.0, 0.0)]
+  for _ in 0..repeats {
+    for bump in bumps {
+      slant = evenly(bump.slant, 70.0, 130.0).to_radians()
+      depth = by_ratio(bump.depth, 1.01 * tolerance, 1.0)
+      for leg in [
+        toward(slant) * depth,
+        point(by_ratio(bump.width, 1.1, 10.0), 0.0),
+        toward(-slant) * depth,
+        point(by_ratio(bump.gap, 30.0, 0.55), 0.0),
+      ] {
+        route.push(route[route.size - 1] + leg)
+      }
+    }
+  }
+
+  route + [route[route.size - 1] + point(300.0, 0.0)]
+}
+
+test "however long its steps are, its progress keeps up with it" (
+  build: Build,
+  knobs: Knobs,
+  period: Dial,
+  bumps: Bumps,
+  repeats: Repeats,
+) {
+  limits = Limits { ..build.limits(), max_acceleration: by_ratio(build.acceleration, 2.0, 400.0) }
+  route = bumpy_route(bumps, repeats, limits.tolerance)
+  start = Pose { position: route[0], heading: 0.0 }
+  trip = drive_from(start, 0.0, route, limits, 1s - 10ms * period, knobs.tuning(), 3h)
+  expect trip.is_complete(route) and trip.stays_within(route, limits)
+  for tick in trip.ticks {
+    behind = (tick.pose.position - trip.follower.point_at(tick.progress)).length()
+    expect behind <= limits.allowed_distance + limits.tolerance
+  }
+}
