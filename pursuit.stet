@@ -15,6 +15,7 @@ import ./src/route { Route }
 import ./src/settings { Settings }
 import ./src/speed_plan { SpeedPlan, approach_speed, room_before, straying_speed }
 import ./src/steering { Course, next_speed, possible_turn_rate }
+import ./src/step_plan { StepPlan }
 import ./src/tracker { Fix, Tracker }
 
 pub type Point = geometry.Point
@@ -66,6 +67,7 @@ pub type Follower {
   settings: Settings,
   tracker: Tracker,
   plan: SpeedPlan,
+  step_plan: StepPlan,
   learner: BiasLearner = BiasLearner.new(),
   scale: LookaheadScale = LookaheadScale.new(),
   // These are from the last command.
@@ -86,7 +88,12 @@ pub fn Follower.new(waypoints: [Point], limits: Limits, tuning: Tuning = Tuning 
 
   checked = Settings.new(limits, tuning)
   path = Route.new(waypoints, limits.tolerance)
-  Follower { plan: SpeedPlan.new(path, checked), tracker: Tracker.new(path), settings: checked }
+  Follower {
+    plan: SpeedPlan.new(path, checked),
+    step_plan: StepPlan.new(path, limits),
+    tracker: Tracker.new(path),
+    settings: checked,
+  }
 }
 
 // Starts on another route, as after replanning. The vehicle keeps its speed, and what has been
@@ -100,6 +107,7 @@ pub fn Follower.switch_route(edit self, waypoints: [Point]) fails BadRoute {
 
   path = Route.new(waypoints, @limits().tolerance)
   @plan = SpeedPlan.new(path, @settings)
+  @step_plan = StepPlan.new(path, @limits())
   @tracker = Tracker.new(path)
   @status = :following
   @scale.interrupt()
@@ -332,17 +340,18 @@ fn Follower.lookahead(self, fix: Fix, speed: F64, seconds: F64) -> F64 {
   fit_lookahead(@tracker.route, fix.along, wanted, @settings)
 }
 
-// Returns the fastest speed that the bends ahead, the final stop and the room to the side allow.
+// Returns the fastest speed that the route ahead, the final stop and the room to the side allow.
 fn Follower.route_speed(self, position: Point, fix: Fix, seconds: F64) -> F64 {
   limits = @settings.limits
 
   // A vehicle that needs a longer lookahead is slow to obey, so it has to brake sooner too.
   reaction = seconds + @scale.value * @settings.lookahead_time / 4.0
   for_bends = @plan.speed_at(position, fix.along, reaction, limits)
+  for_steps = @step_plan.speed_at(position, fix.along, seconds, limits)
   room = room_before(@tracker.route.goal(), @route_length() - fix.along, position)
   to_go = max(room, @goal_distance(position))
   for_goal = approach_speed(to_go, 0.0, seconds, limits)
-  speed = min(min(for_bends, for_goal), straying_speed(fix.offset, limits))
+  speed = min(min(for_bends, for_steps), min(for_goal, straying_speed(fix.offset, limits)))
   if not fix.is_outlying(@tracker.route, limits) { return speed }
 
   // It's heading straight at its leg, and mustn't shoot across.

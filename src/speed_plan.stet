@@ -42,7 +42,7 @@ pub fn SpeedPlan.speed_at(self, position: Point, along: F64, seconds: F64, limit
 }
 
 // A stretch is under this many times as long as the line between its ends.
-const most_winding = 3.0
+pub const most_winding = 3.0
 
 // Returns how far a vehicle has to brake in, before a place that's `ahead` of it along the route.
 // That can be much less than `ahead`, since it may drive straight across a zigzag. A place that's
