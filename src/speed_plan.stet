@@ -2,6 +2,7 @@
 import ./geometry { Point, distance }
 import ./route { Route }
 import ./settings { Limits, Settings }
+import ./turnarounds { Turnaround, find_turnarounds }
 
 // The turn begins when the aim reaches the corner, and takes as long again after it. So the speed
 // holds for `span` on each side.
@@ -12,9 +13,10 @@ pub type SpeedPlan { corners: List<Corner>, longest_span: F64 }
 
 pub fn SpeedPlan.new(route: Route, settings: Settings) -> SpeedPlan {
   var corners = List<Corner>(), longest_span = 0.0
+  turnarounds = find_turnarounds(route)
   for leg in route.legs[1..] {
-    speed =
-      min(corner_speed(route, leg.start, settings), close_up_speed(route, leg.start, settings))
+    close_up = close_up_speed(route, turnarounds, leg.start, settings)
+    speed = min(corner_speed(route, leg.start, settings), close_up)
     if speed == settings.limits.max_speed { continue }
     span = settings.lookahead_at(speed)
     corners.push(Corner { along: leg.start, position: leg.from, speed, span })
@@ -100,12 +102,13 @@ fn cuts_too_deep(route: Route, corner: F64, lookahead: F64, limits: Limits) -> B
 
 // From a long way off, a zigzag or a short step back can look straight. This looks at a corner from
 // close by, and returns the fastest speed for what's too sharp or too deep to be driven across.
-fn close_up_speed(route: Route, corner: F64, settings: Settings) -> F64 {
+fn close_up_speed(route: Route, turnarounds: [Turnaround], corner: F64, settings: Settings) -> F64 {
   limits = settings.limits
   allowed = limits.allowed_distance
 
   // The vehicle turns around where a stretch ends, so it has to be able to stop there.
-  if route.stretch_end(max(corner - allowed, 0.0), corner) is not none {
+  so_far = turnarounds[..turnarounds.partition_point(turnaround => turnaround.to <= corner)]
+  if so_far.last() is some(latest) and latest.from > corner - allowed {
     return approach_speed(allowed, 0.0, 0.0, limits)
   }
 

@@ -3,11 +3,6 @@
 import math { tau }
 import pursuit { Follower, Limits, Point, Tuning, point }
 
-const waypoint_count = 200_000
-
-// Each takes a second or so at most, which leaves room for a slow machine.
-const time_limit = 15s
-
 const usual = Limits {
   max_speed: 3.0,
   max_turn_rate: 2.0,
@@ -18,13 +13,13 @@ const usual = Limits {
 
 type Shape = wave | circle | rows
 
-fn Shape.waypoint(self, index: Int) -> Point {
+fn Shape.waypoint(self, index: Int, count: Int) -> Point {
   x = F64(index)
   match self {
     :wave => point(x / 8.0, 3.0 * (x / 40.0).sin())
     :circle => {
-      angle = tau * x / F64(waypoint_count)
-      point(angle.cos(), angle.sin()) * 5000.0
+      angle = tau * x / F64(count)
+      point(angle.cos(), angle.sin()) * (F64(count) / 40.0)
     }
     :rows => point(F64((index + 1) / 2 % 2) * 8.0, F64(index / 2))
   }
@@ -41,16 +36,23 @@ fn Wide.settings(self) -> (Limits, Tuning) {
   }
 }
 
+fn planning_time(shape: Shape, count: Size, wide: Wide) -> Duration {
+  route = List.filled_by(count, index => shape.waypoint(index, count))
+  (limits, tuning) = wide.settings()
+  start = Clock.monotonic()
+  _ = Follower.new(route, limits, tuning)
+  Clock.monotonic() - start
+}
+
 fn main() -> u8 {
   for shape in Shape.all {
-    route = List.filled_by(waypoint_count, index => shape.waypoint(index))
     for wide in Wide.all {
-      (limits, tuning) = wide.settings()
-      start = Clock.monotonic()
-      _ = Follower.new(route, limits, tuning)
-      time = Clock.monotonic() - start
-      Console.print("{shape.name}, with a large {wide.name}: {time}")
-      if time > time_limit { return 1 }
+      short = planning_time(shape, 20_000, wide)
+      long = planning_time(shape, 100_000, wide)
+      Console.print("{shape.name}, with a large {wide.name}: {short}, and then {long}")
+
+      // That should be about 5 times as long, and would be 25 if it grew by the square.
+      if long > short * 12 + 4s { return 1 }
     }
   }
 
