@@ -94,3 +94,11 @@ test "a new route keeps the vehicle's speed and what was learned" {
   trip.run()
   expect trip.is_complete(back)
 }
+
+test "a vehicle that has waited after a stop sets off gently" {
+  route = points([(0.0, 0.0), (1000.0, 0.0)])
+  var follower = Follower.new(route, Limits { ..mower, max_speed: 5.0 })
+  expect follower.update(pose(0.0, 2.0), 100ms).status == :off_route
+  expect follower.update(pose(0.0, 0.0), 1m).speed == 0.1
+  expect follower.update(pose(0.01, 0.0), 100ms).speed == 0.2
+}
