@@ -224,3 +224,36 @@ test "numbers at the ends of their ranges give a command, and no NaN" (
     expect follower.bias().pull.is_finite() and 0.5 <= follower.lookahead_scale() <= 4.0
   }
 }
+
+type Stop = off_route | arrived | missed_goal
+type Millis = Int where 1 <= it <= 1000
+
+// A vehicle doesn't gain speed while it stands, so only the time since it set off counts.
+test "however long a vehicle stands after a stop, it speeds up within its limit" (
+  period: Millis,
+  waits: List<(Stop, u16)>,
+) {
+  limits = Limits { ..mower, max_speed: 50.0, min_turn_radius: 0.1 }
+  route = points([(0.0, 0.0), (1e6, 0.0)])
+  step = Duration.from_ms(period)
+  start = Pose { position: route[0], heading: 0.0 }
+  var follower = Follower.new(route, limits)
+  for (stop, wait) in waits {
+    position = match stop {
+      :off_route => point(0.0, 2.0)
+      :arrived => route[1]
+      :missed_goal => route[1] + point(0.5, 0.0)
+    }
+
+    follower.switch_route(route)
+    status = follower.update(Pose { position, heading: 0.0 }, step).status
+    expect status.name == stop.name
+    if status.is_final() { follower.switch_route(route) }
+
+    for count in 1..=3 {
+      elapsed = if count == 1 { step + 100ms * Int(wait) } else { step }
+      speed = follower.update(start, elapsed).speed
+      expect speed.is_near(limits.max_acceleration * (step * count).float_seconds(), 1e-9)
+    }
+  }
+}
