@@ -74,6 +74,9 @@ pub type Follower {
   status: Status = :following,
   speed: F64 = 0.0,
   turn_rate: F64 = 0.0,
+  // If that was a stop, this is what one more update like it would let the vehicle speed up to. The
+  // next may come after a long wait, and a vehicle gains no speed while it stands.
+  restart_speed: F64? = none,
 }
   claim if @status.is_final() { @passed_count() == @waypoint_count() }
   claim 0.0 <= @speed <= @limits().max_speed
@@ -227,12 +230,13 @@ pub fn Follower.update(edit self, pose: Pose, elapsed: Duration) -> Command fail
   prove travel >= 0.0
   prove travel + 5.0 * @limits().allowed_distance >= 0.0
   prove @progress() <= @progress() + (travel + 5.0 * @limits().allowed_distance)
-  if @status.is_final() { return @stop(@status, []) }
-
   seconds = elapsed.float_seconds()
-  fix = @tracker.locate(pose.position, seconds, @settings.limits) else return @stop(:off_route, [])
+  if @status.is_final() { return @stop(@status, [], seconds) }
+
+  fix = @tracker.locate(pose.position, seconds, @settings.limits)
+    else return @stop(:off_route, [], seconds)
   passed = @tracker.pass_waypoints()
-  if @ending(pose) is some(status) { return @stop(status, passed) }
+  if @ending(pose) is some(status) { return @stop(status, passed, seconds) }
 
   aim = @drive(pose, fix, seconds)
   Command { status: @status, speed: @speed, turn_rate: @turn_rate, passed, aim }
@@ -250,7 +254,8 @@ fn Follower.drive(edit self, pose: Pose, fix: Fix, seconds: F64) -> Point {
   @learn(pose, fix, seconds)
 
   // The aim has to suit the speed that's about to be asked for, which may be well above the last.
-  route_speed = @route_speed(pose.position, fix, seconds)
+  var route_speed = @route_speed(pose.position, fix, seconds)
+  if @restart_speed.take() is some(most) { route_speed = min(route_speed, most) }
   lookahead = @lookahead(fix, next_speed(@speed, route_speed, seconds, @settings.limits), seconds)
   aim = Aim.new(@tracker.route, pose.position, fix, lookahead, @settings.limits)
   steady = steady_speed(geometry.distance(pose.position, aim.position), seconds)
@@ -309,12 +314,13 @@ fn Follower.course(self, pose: Pose, fix: Fix, aim: Aim, top_speed: F64, seconds
   Course { ..course, is_cramped: is_cramped(@tracker.route, pose, fix, aim, course, step, limits) }
 }
 
-fn Follower.stop(edit self, status: Status, take passed: List<Int>) -> Command {
+fn Follower.stop(edit self, status: Status, take passed: List<Int>, seconds: F64) -> Command {
   proved require not status.is_final() or @passed_count() == @waypoint_count()
 
   @status = status
   @speed = 0.0
   @turn_rate = 0.0
+  @restart_speed = @limits().max_acceleration * seconds
   @learner.interrupt()
   @scale.interrupt()
   Command { status, speed: 0.0, turn_rate: 0.0, passed, aim: none }
