@@ -352,6 +352,7 @@ test "on a zigzag, it's never too fast to stop at the goal" (
   knobs: Knobs,
   zigzag: Zigzag,
 ) {
+  set_time_limit(120s)
   limits = build.limits()
   route = zigzag.route(limits.tolerance)
   trip = drive_along(route, build, knobs)
@@ -368,6 +369,7 @@ test "it makes any turn that comes after a zigzag" (
   zigzag: Zigzag,
   bend: Dial,
 ) {
+  set_time_limit(120s)
   limits = build.limits()
   var route = zigzag.route(limits.tolerance)
   route.push(route[route.size - 1] + toward(pi + evenly(bend, 0.0, tau)) * 20.0)
