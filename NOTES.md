@@ -2,6 +2,12 @@
 
 ## Open questions
 - A vehicle can cut a corner so widely that it's beyond the allowed distance of its own leg, but within that of a later leg of the same stretch. Should it be stopped? For now it carries on, and is told of the waypoint that it cut, since it never left the route.
+- One wrong measurement that lands within reach on the stretch ahead is believed. It can end the trip, or pass the far end of an out-and-back route so that the rest of the way out is skipped. Should a jump need a second measurement to confirm it? For now it doesn't, and the caller has to filter out such jumps.
+- Does the spec's "drift" include a current, which moves a vehicle even while it stands? For now only slip and pull that come from driving are learned. A current of 0.3 holds README.md's mower short of a sharp corner for good, with the status `following`. Driving harder would get it there, but would also spin the wheels of one that's stuck.
+- Should the final stop allow for lag, as bends do? For now it doesn't, which keeps exact vehicles brisk. With a top speed of 5, an acceleration of 10 and a lag of 0.3 s, a vehicle hears `arrived` while it's still going at 3.
+- Should a cart that starts level with its goal or beyond it, facing away, turn around if it has room? For now it hears `missed_goal` at once, as on a route of one waypoint that's 4 behind it with an allowed distance of 5.
+- Should a measurement that comes late, or a first one with a long elapsed time, allow a jump in speed? For now it does, since it looks like a slow update rate. Only a wait after a stop is left out.
+- Where rows are shorter than a vehicle's distance from its own row, its progress moves on a row in each update until it's on the nearest, even if the vehicle stands still. Should it wait, as rule 2 suggests? For now it doesn't, since the vehicle is within the allowed distance of each waypoint that it's told of.
 
 ## Rules that must always hold
 1. My progress along the route never goes backward.
@@ -21,13 +27,14 @@
 - While the vehicle is still within the allowed distance of the route that leads to a waypoint, progress waits until it's near that waypoint, even if a later leg is nearer. Near is the allowed distance, plus the tolerance, plus how far it is from where it was last on the route. One that has left that part for a later part of its stretch carries on from there.
 - A corner of up to about 137 degrees may be rounded. At a sharper one, the vehicle drives until it's level with the corner, to within the tolerance, and then turns around.
 - The first measurement may be anywhere beside the route's opening stretch, which lasts until the route has turned by 137 degrees. Waypoints before that place are reported at once.
-- After that, progress gains no more than twice what the top speed would have covered since the vehicle was last on the route, plus 5 allowed distances. So one wild measurement is `off_route`, and a vehicle that rejoins further along its stretch after a detour carries on.
+- After that, progress gains no more than twice what the top speed would have covered since the vehicle was last on the route, plus 5 allowed distances. So a wild measurement that's further ahead than that is `off_route`, and a vehicle that rejoins further along its stretch after a detour carries on.
 - A vehicle that's pushed back along its stretch drives on from there, and its progress waits for it.
 - A stop for straying isn't final. The vehicle sets off again once it's measured within the allowed distance, so a caller who wants a person to confirm has to stop calling.
-- A stop is asked for at once, whatever the acceleration limit. The vehicle is taken to be at rest after a stop, and at the start.
+- A stop is asked for at once, whatever the acceleration limit. The vehicle is taken to be at rest after a stop, and at the start. However long it then waits, it sets off no faster than it could speed up in the elapsed time of the update that last told it to stop.
 - A vehicle slows once it's a quarter of the allowed distance from the route, to a fifth of its top speed at the edge.
 - If its course would take a vehicle beyond four fifths of the allowed distance, and further out than it already is, it brakes and turns as tightly as it can until there's room.
 - A vehicle that's too fast for its turn brakes straight ahead first, if there's room for that and turning would use it up.
 - A cart with its aim behind it turns around the long way, if its circle only fits on that side.
-- A fast vehicle may drive straight across a zigzag or a sidestep that's no deeper than the allowed distance. It slows for a deeper one, and wherever it has to turn around.
+- A fast vehicle may drive straight across a zigzag or a sidestep that's no deeper than the allowed distance. It slows for a deeper one, and wherever it has to turn around. It brakes as if it would drive straight to a corner or the goal.
+- A vehicle that goes more than 0.4 allowed distances between updates slows where its progress couldn't keep up: at a narrow bump or U-turn, and on a steep zigzag.
 - A final status lasts until the route is switched, wherever the vehicle is moved.

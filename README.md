@@ -36,7 +36,7 @@ fn main() {
 }
 ```
 
-Distances may be in any one unit. Angles are in radians, and grow from the x axis toward the y axis. `update` takes the time since the last measurement. demo/main.stet drives a mower that slips, lags and pulls to one side.
+Distances may be in any one unit. Angles are in radians, and grow from the x axis toward the y axis. `update` takes the time since the last measurement, and expects the next after about as long. So if one comes late while the vehicle is moving, the speed may jump by all that the acceleration allows in that time. demo/main.stet drives a mower that slips, lags and pulls to one side.
 
 | Limit | Meaning |
 |-|-|
@@ -51,7 +51,7 @@ Distances may be in any one unit. Angles are in radians, and grow from the x axi
 | `following` | Drive as the command says. With any other status, the command is to stop. |
 | `off_route` | The vehicle is beyond the allowed distance. It carries on if it's brought back. |
 | `arrived` | It came within the tolerance of the last waypoint. This is final. |
-| `missed_goal` | It went by the last waypoint too far to the side, and can't turn on the spot. This is final too. |
+| `missed_goal` | It's level with the last waypoint or beyond it, outside the tolerance and facing away, and can't turn on the spot. This is final too. |
 
 `Follower.new` also takes a `Tuning`, with `lookahead_time` (1 second by default) and `min_lookahead`. `switch_route` starts another route and keeps what was learned. `progress`, `route_length`, `bias` and `lookahead_scale` say how it's going. A number that's out of range is refused with `BadSetting`, `BadRoute` or `BadMeasurement`.
 
@@ -62,11 +62,15 @@ A vehicle may face any way when it gets a route, and the default tuning will do.
 
 A vehicle that lags, slips or is measured with noise needs more room than that, and a tuning that suits it. It weaves if `lookahead_time` is shorter than its lag, and a long `min_lookahead` lets it drift further before its pull has been learned. An exact vehicle is tested with a `lookahead_time` from 0.05 to 10, and a `min_lookahead` from a fiftieth of the allowed distance to 10 times it. With a `min_lookahead` far below that, it crawls around corners.
 
+Two faults aren't made up for:
+- **Lag at the goal.** A vehicle that lags is still moving when it hears `arrived`, and a cart may roll through a small tolerance and hear `missed_goal`. A lower `max_acceleration` brings it in more slowly.
+- **A current,** or anything else that moves the vehicle while it's told to stand. That can hold it short of a sharp corner, where it's told to go slowly, and the status stays `following`.
+
 ## What's proved
 These hold for any route, settings and measurements. A *stretch* is a part of the route whose directions are all within 137 degrees of each other. A route has to turn further than that to meet itself, so a stretch never holds two branches. Progress and stretches are measured along the route that's left once waypoints within the tolerance of each other have been merged.
 
 **Progress**
-- It never goes backward, unless you switch routes, and in one update it stays on one stretch.
+- It never goes backward, unless you switch routes, and in one update it stays on one stretch. Several updates can take it further. Where rows are shorter than the vehicle's distance from its own, it moves on row by row to the nearest.
 - After the first measurement on the route, an update gains no more than 5 allowed distances, plus twice what the top speed would have covered since the vehicle was last on the route. Call that its *reach*.
 - After that measurement, it doesn't go beyond a waypoint that's far from the vehicle, while the vehicle is still within the allowed distance of the route that leads there. Far is more than the allowed distance, plus the tolerance, plus how far the vehicle is from where it was last on the route.
 - It keeps up. If the vehicle is beside the stretch ahead, it isn't left nearer to a later place within reach than to its progress, unless there's such a waypoint on the way.
@@ -83,16 +87,16 @@ These hold for any route, settings and measurements. A *stretch* is a part of th
 
 **Commands**
 - No command exceeds the top speed, the turn rate or the turning radius, or asks for reverse.
-- While the status is `following`, the speed differs from the last command's by no more than the acceleration allows, even across a switch of routes.
+- While the status is `following`, the speed differs from the last command's by no more than the acceleration allows in the elapsed time, even across a switch of routes.
 - A measurement is refused exactly when it's out of range, and then nothing changes.
 
 **Where the proofs stop.** The prover can't follow trigonometry, so two things are checked at run time: that each leg's heading matches its direction, as a route is planned, and that the steering hasn't come out as NaN, in each update. It's proved that `Follower.new`, `switch_route` and `update` can't panic in any other way. The claims also share the code's plain geometry, which is only tested: building the legs from the waypoints, and measuring the distance to a point or a line.
 
 ## What's only tested
-- That the vehicle gets anywhere. The tests simulate mowers and carts on generated routes, with slip, lag and noise, and check that they come near each waypoint. A cart may miss the goal only if its last leg is under 6 turning radii. No real vehicle has been tried.
-- That a vehicle with room isn't steered off its route. The tests draw its limits, tuning, update period, starting place, heading and speed, and routes with short, sharp turns or merged waypoints.
-- That progress doesn't run ahead of the vehicle, that the search goes far enough, and that a vehicle that's pushed back is still on the route.
+- That the vehicle gets anywhere. The tests simulate mowers and carts on generated routes, with slip, lag and noise, and check that they come near each waypoint. In those, a cart may miss the goal only if its last leg is under 6 turning radii. No real vehicle has been tried.
+- That a vehicle with room isn't steered off its route. The tests draw its limits, tuning, update period, starting place, heading and speed, and routes with short, sharp turns, long zigzags, bumps or merged waypoints.
+- That a vehicle isn't sent further in one update than its progress can follow, that progress doesn't run ahead of it, that the search goes far enough, and that a vehicle that's pushed back is still on the route.
 - How far off a waypoint can be when a vehicle that has left the route before it is told of it: no more than its reach plus the allowed distance.
-- Slowing for bends and the goal, adapting the lookahead, and learning the bias.
+- Slowing for bends and the goal, setting off gently after a wait, adapting the lookahead, and learning the bias.
 - That those two run-time checks never fail, and that every call ends. The tests draw trips with each setting, step and wait from the smallest to the largest.
-- Size. A route of a million waypoints takes about a second to plan and about 100 MB, and an update on it takes about 3 microseconds.
+- Size. A route of a million waypoints takes about a second to plan and about 100 MB, and an update on it takes about 3 microseconds. Planning takes longer if the lookahead spans hundreds of waypoints.
