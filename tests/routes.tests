@@ -214,3 +214,20 @@ test "a vehicle that takes long steps across a zigzag isn't told that it's off t
   trip = drive(teeth, limits, period: 250ms, tuning: Tuning { lookahead_time: 3.0 })
   expect trip.is_complete(teeth)
 }
+
+// A tooth pulls its aim in to less than one step away, when it's going at 17.
+test "a fast vehicle doesn't swerve off a zigzag when its aim comes close" {
+  teeth = List.filled_by(300, i => point(1.31863 * F64(i), 0.6603 * F64(i % 2)))
+  limits = Limits {
+    max_speed: 39.654,
+    max_turn_rate: 13.367,
+    max_acceleration: 19.668,
+    allowed_distance: 1.0,
+    tolerance: 0.1158,
+  }
+
+  var trip = Trip.new(teeth, limits, period: 140ms)
+  trip.vehicle.pose.heading = 4.6843
+  trip.run()
+  expect trip.is_complete(teeth)
+}
