@@ -419,3 +419,23 @@ test "however long its steps are, its progress keeps up with it" (
     expect behind <= limits.allowed_distance + limits.tolerance
   }
 }
+
+// Teeth this deep keep pulling the aim in, faster than the vehicle can slow down for it.
+test "one update never swings a vehicle far past its aim" (
+  build: Build,
+  knobs: Knobs,
+  width: Dial,
+  depth: Dial,
+) {
+  tooth = point(evenly(width, 0.5, 2.0), evenly(depth, 0.6, 1.0))
+  route = List.filled_by(100, i => point(tooth.x * F64(i), tooth.y * F64(i % 2)))
+  trip = drive_along(route, build, knobs)
+  expect trip.is_complete(route) and trip.stays_within(route, build.limits())
+  for tick in trip.ticks {
+    to_aim = (tick.command.aim else continue) - tick.pose.position
+    forward = toward(tick.pose.heading)
+    bearing = forward.cross(to_aim).atan2(forward.dot(to_aim))
+    turn = tick.command.turn_rate * build.interval().float_seconds()
+    expect turn.abs() <= 1.5 * bearing.abs() + 0.02
+  }
+}
