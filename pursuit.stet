@@ -258,8 +258,7 @@ fn Follower.drive(edit self, pose: Pose, fix: Fix, seconds: F64) -> Point {
   if @restart_speed.take() is some(most) { route_speed = min(route_speed, most) }
   lookahead = @lookahead(fix, next_speed(@speed, route_speed, seconds, @settings.limits), seconds)
   aim = Aim.new(@tracker.route, pose.position, fix, lookahead, @settings.limits)
-  steady = steady_speed(geometry.distance(pose.position, aim.position), seconds)
-  @steer(pose.turned(@bias().slip_angle), fix, aim, min(route_speed, steady), seconds)
+  @steer(pose.turned(@bias().slip_angle), fix, aim, route_speed, seconds)
   aim.position
 }
 
@@ -275,10 +274,12 @@ fn Follower.learn(edit self, pose: Pose, fix: Fix, seconds: F64) {
 }
 
 // The pose's heading is the way that the vehicle really moves.
-fn Follower.steer(edit self, pose: Pose, fix: Fix, aim: Aim, top_speed: F64, seconds: F64) {
+fn Follower.steer(edit self, pose: Pose, fix: Fix, aim: Aim, route_speed: F64, seconds: F64) {
   proved require seconds >= 0.0
 
   limits = @settings.limits
+  steady = steady_speed(geometry.distance(pose.position, aim.position), seconds)
+  top_speed = min(route_speed, steady)
   course = @course(pose, fix, aim, top_speed, seconds)
   var wanted = min(course.top_speed(limits), top_speed)
   var pivot_time = max(@scale.value * @settings.lookahead_time / 2.0, 2.0 * seconds)
@@ -293,6 +294,11 @@ fn Follower.steer(edit self, pose: Pose, fix: Fix, aim: Aim, top_speed: F64, sec
 
   speed = next_speed(@speed, wanted, seconds, limits)
   var turn_rate = course.turn_rate(speed, pivot_time)
+
+  // An aim can come close faster than the vehicle can slow down, and the arc to it would then swing
+  // the vehicle far around in one step. So it steers as if the aim were as far ahead as its speed
+  // needs, and no further to the side.
+  if speed > steady { turn_rate *= (steady / speed).powi(2) }
   turn = possible_turn_rate(turn_rate, speed, limits) * seconds
   if speed > wanted and must_brake_first(@tracker, pose, speed, turn, seconds, limits) {
     turn_rate = 0.0
