@@ -229,7 +229,10 @@ test "it arrives from any start, however far merging moves the route" (
 ) {
   limits = Limits { ..build.limits(), tolerance: by_ratio(tolerance, 0.95, 0.05) }
   route = with_strays(bent_route(bend), strays, limits.tolerance)
-  if distance_from(route, start.pose().position) > 0.9999 { return }
+
+  // A start that's only beside the way back is on another branch, and is rightly stopped.
+  corner = route.find(bent_route(bend)[1]) else panic("the corner is kept")
+  if distance_from(route[..corner + 1], start.pose().position) > 0.9999 { return }
   trip = drive_from(start.pose(), 0.0, route, limits, build.interval())
   expect trip.is_complete(route) and trip.stays_within(route, limits) and trip.keeps_to(limits)
 }
