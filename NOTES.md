@@ -8,6 +8,7 @@
 - Should a cart that starts level with its goal or beyond it, facing away, turn around if it has room? For now it hears `missed_goal` at once, as on a route of one waypoint that's 4 behind it with an allowed distance of 5.
 - Should a measurement that comes late, or a first one with a long elapsed time, allow a jump in speed? For now it does, since it looks like a slow update rate. Only a wait after a stop is left out.
 - Where rows are shorter than a vehicle's distance from its own row, its progress moves on a row in each update until it's on the nearest, even if the vehicle stands still. Should it wait, as rule 2 suggests? For now it doesn't, since the vehicle is within the allowed distance of each waypoint that it's told of.
+- Should a vehicle slow for a bump or a zigzag that's nearly as deep as the allowed distance? For now it doesn't, which keeps it brisk and leaves it little room. One fast, exact cart in 30,000 such trips swung off the route, at a bump 0.96 allowed distances deep.
 
 ## Rules that must always hold
 1. My progress along the route never goes backward.
@@ -34,6 +35,7 @@
 - A vehicle slows once it's a quarter of the allowed distance from the route, to a fifth of its top speed at the edge.
 - If its course would take a vehicle beyond four fifths of the allowed distance, and further out than it already is, it brakes and turns as tightly as it can until there's room.
 - A vehicle that's too fast for its turn brakes straight ahead first, if there's room for that and turning would use it up.
+- A vehicle that's too fast to be updated 2.5 times on the way to its aim turns gently until it has slowed.
 - A cart with its aim behind it turns around the long way, if its circle only fits on that side.
 - A fast vehicle may drive straight across a zigzag or a sidestep that's no deeper than the allowed distance. It slows for a deeper one, and wherever it has to turn around. It brakes as if it would drive straight to a corner or the goal.
 - A vehicle that goes more than 0.4 allowed distances between updates slows where its progress couldn't keep up: at a narrow bump or U-turn, and on a steep zigzag.

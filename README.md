@@ -58,7 +58,7 @@ Distances may be in any one unit. Angles are in radians, and grow from the x axi
 ## The room that a vehicle needs
 A vehicle may face any way when it gets a route, and the default tuning will do. If it turns on the spot, obeys exactly, is updated steadily and has room to brake, it's kept within the allowed distance, and arrives. It can still end up `off_route` if:
 - **It's too fast to stop in the room that's left.** Braking takes a straight run of speed² / (2 × `max_acceleration`), which has to stay within the allowed distance. A part of the route that's behind a sharp turn the vehicle has passed doesn't count as room. At speed 8 with an acceleration of 100 that's 0.32, so an allowed distance of 0.5 lets you switch to a route in any direction from where the vehicle is. With an acceleration of 50 it's 0.64, so slow down before a sharp switch.
-- **Its turning circle doesn't fit.** Once it has braked, a cart needs room for its tightest circle on one side or the other, with a little to spare.
+- **Its turning circle doesn't fit.** Once it has braked, a cart needs room for its tightest circle on one side or the other, with a little to spare. A fast one can also swing off at a bump in the route that's nearly as deep as the allowed distance.
 
 A vehicle that lags, slips or is measured with noise needs more room than that, and a tuning that suits it. It weaves if `lookahead_time` is shorter than its lag, and a long `min_lookahead` lets it drift further before its pull has been learned. An exact vehicle is tested with a `lookahead_time` from 0.05 to 10, and a `min_lookahead` from a fiftieth of the allowed distance to 10 times it. With a `min_lookahead` far below that, it crawls around corners.
 
