@@ -29,19 +29,23 @@ pub fn Trip.new(
 // Drives until the vehicle is told to stop, or the time is up.
 pub fn Trip.run(edit self, time: Duration = 20m) {
   for _ in 0..time.ms() / @period.ms() {
-    measured = @vehicle.measure()
-    command = @follower.update(measured, @period)
-    @ticks.push(Tick {
-      pose: @vehicle.pose,
-      measured,
-      command,
-      progress: @follower.progress(),
-      scale: @follower.lookahead_scale(),
-    })
-
-    if command.status is not :following { return }
-    @vehicle.drive(command, @period)
+    if @step(@vehicle.measure()).status is not :following { return }
   }
+}
+
+// Makes one update, and drives until the next unless the answer is to stop.
+pub fn Trip.step(edit self, measured: Pose) -> Command {
+  command = @follower.update(measured, @period)
+  @ticks.push(Tick {
+    pose: @vehicle.pose,
+    measured,
+    command,
+    progress: @follower.progress(),
+    scale: @follower.lookahead_scale(),
+  })
+
+  if command.status is :following { @vehicle.drive(command, @period) }
+  command
 }
 
 // Only the ticks on the new route are kept.
