@@ -70,6 +70,8 @@ pub type Follower {
   step_plan: StepPlan,
   learner: BiasLearner = BiasLearner.new(),
   scale: LookaheadScale = LookaheadScale.new(),
+  // Where the vehicle was last measured since it got this route, whether or not that was believed.
+  last_measured: Point? = none,
   // These are from the last command.
   status: Status = :following,
   speed: F64 = 0.0,
@@ -112,6 +114,7 @@ pub fn Follower.switch_route(edit self, waypoints: [Point]) fails BadRoute {
   @plan = SpeedPlan.new(path, @settings)
   @step_plan = StepPlan.new(path, @limits())
   @tracker = Tracker.new(path)
+  @last_measured = none
   @status = :following
   @scale.interrupt()
 }
@@ -143,6 +146,9 @@ pub fn Follower.update(edit self, pose: Pose, elapsed: Duration) -> Command fail
   spec before = old self
   spec is_under_way = not before.status.is_final()
   spec travel = before.tracker.travel_after(elapsed.float_seconds(), before.limits())
+  spec jumps = before.last_measured is some(last)
+    and geometry.distance(last, pose.position)
+      > before.limits().allowed_distance + 2.0 * before.limits().max_speed * elapsed.float_seconds()
 
   claim never panics except [geometry.not_nan]
 
@@ -170,6 +176,18 @@ pub fn Follower.update(edit self, pose: Pose, elapsed: Duration) -> Command fail
   claim if succeeds and result.status is :off_route {
     identical(@tracker, before.tracker.with_travel(travel))
   }
+
+  // A jump moves no progress, passes no waypoint, ends no trip and teaches nothing. Any measurement
+  // that isn't refused is the one that the next is compared with.
+  claim if succeeds and jumps {
+    @progress() == before.progress()
+      and result.passed.is_empty()
+      and result.status.is_final() == before.status.is_final()
+      and identical(@bias(), before.bias())
+      and identical(@lookahead_scale(), before.lookahead_scale())
+  }
+
+  claim if succeeds { @last_measured is some(last) and identical(last, pose.position) }
 
   // A vehicle that's beside the stretch ahead is on the route, and progress keeps up with it.
   claim if succeeds
@@ -231,6 +249,7 @@ pub fn Follower.update(edit self, pose: Pose, elapsed: Duration) -> Command fail
   prove travel + 5.0 * @limits().allowed_distance >= 0.0
   prove @progress() <= @progress() + (travel + 5.0 * @limits().allowed_distance)
   seconds = elapsed.float_seconds()
+  @last_measured = pose.position
   if @status.is_final() { return @stop(@status, [], seconds) }
 
   fix = @tracker.locate(pose.position, seconds, @settings.limits)
@@ -377,7 +396,7 @@ spec fn Follower.has_waypoints(self, waypoints: [Point]) -> Bool {
 }
 
 spec fn Follower.is_at_start(self) -> Bool {
-  @progress() == 0.0 and @passed_count() == 0 and not @status.is_final()
+  @progress() == 0.0 and @passed_count() == 0 and not @status.is_final() and @last_measured is none
 }
 
 spec fn Follower.is_at_goal(self, position: Point) -> Bool {

@@ -11,17 +11,6 @@ const cart = Limits { ..mower, min_turn_radius: 0.5, allowed_distance: 2.0 }
 
 type Degrees = Int where 0 <= it < 360
 
-// Whether the vehicle really came near each waypoint, in order. A skipped loop would fail this,
-// whatever the follower reported.
-fn Trip.visits_in_order(self, route: [Point], within: F64) -> Bool {
-  var next = 0
-  for tick in @ticks {
-    while next < route.size and (tick.pose.position - route[next]).length() <= within { next += 1 }
-  }
-
-  next == route.size
-}
-
 test "two laps of a figure of eight are both driven" {
   route = List.filled_by(201, i => {
     angle = tau * F64(i) / 100.0

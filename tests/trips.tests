@@ -78,6 +78,17 @@ pub fn Trip.is_complete(self, route: [Point]) -> Bool {
   @last_command().status is :arrived and @reported_all(route)
 }
 
+// Whether the vehicle really came near each waypoint, in order. A skipped loop would fail this,
+// whatever the follower reported.
+pub fn Trip.visits_in_order(self, route: [Point], within: F64) -> Bool {
+  var next = 0
+  for tick in @ticks {
+    while next < route.size and (tick.pose.position - route[next]).length() <= within { next += 1 }
+  }
+
+  next == route.size
+}
+
 // Whether each command to drive kept to the speed, turning and acceleration limits.
 pub fn Trip.keeps_to(self, limits: Limits) -> Bool {
   change = limits.max_acceleration * @period.float_seconds() * (1.0 + 1e-9)
