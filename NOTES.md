@@ -2,7 +2,6 @@
 
 ## Open questions
 - A vehicle can cut a corner so widely that it's beyond the allowed distance of its own leg, but within that of a later leg of the same stretch. Should it be stopped? For now it carries on, and is told of the waypoint that it cut, since it never left the route.
-- One wrong measurement that lands within reach on the stretch ahead is believed. It can end the trip, or pass the far end of an out-and-back route so that the rest of the way out is skipped. Should a jump need a second measurement to confirm it? For now it doesn't, and the caller has to filter out such jumps.
 - Does the spec's "drift" include a current, which moves a vehicle even while it stands? For now only slip and pull that come from driving are learned. A current of 0.3 holds README.md's mower short of a sharp corner for good, with the status `following`. Driving harder would get it there, but would also spin the wheels of one that's stuck.
 - Should the final stop allow for lag, as bends do? For now it doesn't, which keeps exact vehicles brisk. With a top speed of 5, an acceleration of 10 and a lag of 0.3 s, a vehicle hears `arrived` while it's still going at 3.
 - Should a cart that starts level with its goal or beyond it, facing away, turn around if it has room? For now it hears `missed_goal` at once, as on a route of one waypoint that's 4 behind it with an allowed distance of 5.
@@ -19,16 +18,18 @@
 6. A bad measurement is refused, and changes nothing.
 7. If my vehicle can drive the route, it gets to the end and stops there, even if it slips or pulls to one side.
 8. If my vehicle turns on the spot, obeys exactly, is updated steadily and has room to brake, it's never steered beyond the allowed distance, whichever way it faces when it gets a route. It arrives.
+9. A jump never moves my progress, passes a waypoint or ends my trip. That's a measurement whose distance from the one before it is more than the allowed distance plus twice what the top speed covers in the elapsed time.
 
 ## Other rules
 - Coordinates and headings are from -1e12 to 1e12, and settings from 1e-12 to 1e12, so that the arithmetic can't overflow. The tolerance has to be less than the allowed distance.
 - A route needs one waypoint or more. One that's within the tolerance of the next corner is merged into it, and is reported with it. The vehicle is steered along the merged route, but the allowed distance is measured to the lines between the caller's own waypoints.
 - If merging moves the route anywhere, the vehicle has that much less room to swing and cut corners, all along it. One that's further out than that drives straight back before it goes on.
-- A waypoint is passed when progress draws level with it, even if its corner was cut. The first is reported by the first update on the route.
+- A waypoint is passed when progress draws level with it, even if its corner was cut. The first is reported by the first update on the route that isn't a jump.
 - While the vehicle is still within the allowed distance of the route that leads to a waypoint, progress waits until it's near that waypoint, even if a later leg is nearer. Near is the allowed distance, plus the tolerance, plus how far it is from where it was last on the route. One that has left that part for a later part of its stretch carries on from there.
 - A corner of up to about 137 degrees may be rounded. At a sharper one, the vehicle drives until it's level with the corner, to within the tolerance, and then turns around.
 - The first measurement may be anywhere beside the route's opening stretch, which lasts until the route has turned by 137 degrees. Waypoints before that place are reported at once.
 - After that, progress gains no more than twice what the top speed would have covered since the vehicle was last on the route, plus 5 allowed distances. So a wild measurement that's further ahead than that is `off_route`, and a vehicle that rejoins further along its stretch after a detour carries on.
+- A jump that's answered with `following` is steered from where it was measured. It doesn't count as having been on the route, so that the next measurement can still reach the same place.
 - A vehicle that's pushed back along its stretch drives on from there, and its progress waits for it.
 - A stop for straying isn't final. The vehicle sets off again once it's measured within the allowed distance, so a caller who wants a person to confirm has to stop calling.
 - A stop is asked for at once, whatever the acceleration limit. The vehicle is taken to be at rest after a stop, and at the start. However long it then waits, it sets off no faster than it could speed up in the elapsed time of the update that last told it to stop.

@@ -55,6 +55,11 @@ Distances may be in any one unit. Angles are in radians, and grow from the x axi
 
 `Follower.new` also takes a `Tuning`, with `lookahead_time` (1 second by default) and `min_lookahead`. `switch_route` starts another route and keeps what was learned. `progress`, `route_length`, `bias` and `lookahead_scale` say how it's going. A number that's out of range is refused with `BadSetting`, `BadRoute` or `BadMeasurement`.
 
+## Wild measurements
+A measurement is a *jump* if its distance from the one before it is more than the allowed distance plus twice what the top speed covers in the elapsed time. An off-route measurement counts as the one before, and a refused one doesn't. A jump is answered with `following` or `off_route` like any other, but it moves no progress, passes no waypoint, ends no trip and teaches nothing. So a real move is believed one update later.
+
+The first measurement on a route, also after a switch, is never a jump. **A wild first measurement, or two wild ones that agree, are still believed.**
+
 ## The room that a vehicle needs
 A vehicle may face any way when it gets a route, and the default tuning will do. If it turns on the spot, obeys exactly, is updated steadily and has room to brake, it's kept within the allowed distance, and arrives. It can still end up `off_route` if:
 - **It's too fast to stop in the room that's left.** Braking takes a straight run of speed² / (2 × `max_acceleration`), which has to stay within the allowed distance. A part of the route that's behind a sharp turn the vehicle has passed doesn't count as room. At speed 8 with an acceleration of 100 that's 0.32, so an allowed distance of 0.5 lets you switch to a route in any direction from where the vehicle is. With an acceleration of 50 it's 0.64, so slow down before a sharp switch.
@@ -71,9 +76,10 @@ These hold for any route, settings and measurements. A *stretch* is a part of th
 
 **Progress**
 - It never goes backward, unless you switch routes, and in one update it stays on one stretch. Several updates can take it further. Where rows are shorter than the vehicle's distance from its own, it moves on row by row to the nearest.
-- After the first measurement on the route, an update gains no more than 5 allowed distances, plus twice what the top speed would have covered since the vehicle was last on the route. Call that its *reach*.
+- After the first measurement on the route, an update gains no more than 5 allowed distances, plus twice what the top speed would have covered since the vehicle was last on the route. Call that its *reach*. A jump doesn't count as being on the route, here or in the next rule.
 - After that measurement, it doesn't go beyond a waypoint that's far from the vehicle, while the vehicle is still within the allowed distance of the route that leads there. Far is more than the allowed distance, plus the tolerance, plus how far the vehicle is from where it was last on the route.
-- It keeps up. If the vehicle is beside the stretch ahead, it isn't left nearer to a later place within reach than to its progress, unless there's such a waypoint on the way.
+- It keeps up. If the vehicle is beside the stretch ahead, it isn't left nearer to a later place within reach than to its progress, unless there's such a waypoint on the way or the measurement is a jump.
+- A jump leaves the progress, the waypoints, the bias and the lookahead scale as they were, and doesn't end the trip.
 
 **The allowed distance,** which is measured to the lines between your own waypoints
 - The vehicle is only told to move or turn while it's within that distance of a stretch that its progress is on, no further ahead than its reach.
@@ -82,8 +88,8 @@ These hold for any route, settings and measurements. A *stretch* is a part of th
 "Within reach" there also means no further along than 6 times the vehicle's distance from its progress, plus the tolerance, since the search stops there.
 
 **Waypoints and the end**
-- Waypoints are reported in order and once each, when progress gets to them, and all have been by the time that the status is final.
-- A vehicle that's on the route first hears `arrived` exactly when its progress is at the end and it's within the tolerance of your last waypoint. Only a cart hears `missed_goal`, and only with its progress at the end. Both are final.
+- Waypoints are reported in order and once each, when progress gets to them, except that the first waits for a measurement that isn't a jump, and all have been by the time that the status is final.
+- A vehicle that's on the route first hears `arrived` exactly when its progress is at the end and it's measured within the tolerance of your last waypoint, other than by a jump. Only a cart hears `missed_goal`, and only with its progress at the end. Both are final.
 
 **Commands**
 - No command exceeds the top speed, the turn rate or the turning radius, or asks for reverse.

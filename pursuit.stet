@@ -172,8 +172,11 @@ pub fn Follower.update(edit self, pose: Pose, elapsed: Duration) -> Command fail
   }
 
   claim not before.tracker.skips_waypoint(pose.position, @progress(), @limits())
-  claim if succeeds and result.status is :following { @tracker.has_just_seen(pose.position) }
-  claim if succeeds and result.status is :off_route {
+  claim if succeeds and result.status is :following and not jumps {
+    @tracker.has_just_seen(pose.position)
+  }
+
+  claim if succeeds and is_under_way and (result.status is :off_route or jumps) {
     identical(@tracker, before.tracker.with_travel(travel))
   }
 
@@ -187,14 +190,17 @@ pub fn Follower.update(edit self, pose: Pose, elapsed: Duration) -> Command fail
       and identical(@lookahead_scale(), before.lookahead_scale())
   }
 
-  claim if succeeds { @last_measured is some(last) and identical(last, pose.position) }
+  claim if succeeds {
+    @last_measured is some(last) and identical(last, pose.position)
+  }
 
-  // A vehicle that's beside the stretch ahead is on the route, and progress keeps up with it.
+  // A vehicle that's beside the stretch ahead is on the route, and progress keeps up with it
+  // unless it jumps.
   claim if succeeds
       and is_under_way
       and before.tracker.is_beside_reach(pose.position, travel, @limits()) {
     result.status is not :off_route
-      and before.tracker.keeps_up(pose.position, @progress(), travel, @limits())
+      and (jumps or before.tracker.keeps_up(pose.position, @progress(), travel, @limits()))
   }
 
   // The waypoints that are reported are the next ones in order, and none is left out at the end.
@@ -203,7 +209,7 @@ pub fn Follower.update(edit self, pose: Pose, elapsed: Duration) -> Command fail
     result.passed == range_list(before.passed_count(), @passed_count())
   }
 
-  claim if succeeds and result.status is :following {
+  claim if succeeds and result.status is :following and not jumps {
     every i, mark in @tracker.route.marks { (i < @passed_count()) == (mark <= @progress()) }
   }
 
@@ -228,7 +234,7 @@ pub fn Follower.update(edit self, pose: Pose, elapsed: Duration) -> Command fail
 
   // A trip ends once the progress is at the end and the vehicle is at the goal. Only a cart can
   // miss that, and either ending is final.
-  claim if succeeds and is_under_way and result.status is not :off_route {
+  claim if succeeds and is_under_way and result.status is not :off_route and not jumps {
     (result.status is :arrived) == (@progress() == @route_length() and @is_at_goal(pose.position))
   }
 
@@ -249,16 +255,30 @@ pub fn Follower.update(edit self, pose: Pose, elapsed: Duration) -> Command fail
   prove travel + 5.0 * @limits().allowed_distance >= 0.0
   prove @progress() <= @progress() + (travel + 5.0 * @limits().allowed_distance)
   seconds = elapsed.float_seconds()
+  is_jump = @is_jump(pose.position, seconds)
   @last_measured = pose.position
   if @status.is_final() { return @stop(@status, [], seconds) }
 
-  fix = @tracker.locate(pose.position, seconds, @settings.limits)
+  fix = @tracker.locate(pose.position, is_jump, seconds, @settings.limits)
     else return @stop(:off_route, [], seconds)
-  passed = @tracker.pass_waypoints()
-  if @ending(pose) is some(status) { return @stop(status, passed, seconds) }
+  var passed = List<Int>()
+  if is_jump {
+    @interrupt_learning()
+  } else {
+    passed = @tracker.pass_waypoints()
+    if @ending(pose) is some(status) { return @stop(status, passed, seconds) }
+    @learn(pose, fix, seconds)
+  }
 
   aim = @drive(pose, fix, seconds)
   Command { status: @status, speed: @speed, turn_rate: @turn_rate, passed, aim }
+}
+
+// Whether a measurement is too far from the one before it to be believed until another agrees.
+fn Follower.is_jump(self, position: Point, seconds: F64) -> Bool {
+  last = @last_measured else return false
+  limits = @settings.limits
+  geometry.distance(last, position) > limits.allowed_distance + 2.0 * limits.max_speed * seconds
 }
 
 // Sets the speed and the turn rate for a vehicle that's on its route, and returns the aim.
@@ -269,8 +289,6 @@ fn Follower.drive(edit self, pose: Pose, fix: Fix, seconds: F64) -> Point {
   claim identical(@tracker, old @tracker) and identical(@settings, old @settings)
   claim @status is :following and is_within(@limits(), @speed, @turn_rate)
   claim can_reach(@limits(), old @speed, @speed, seconds)
-
-  @learn(pose, fix, seconds)
 
   // The aim has to suit the speed that's about to be asked for, which may be well above the last.
   var route_speed = @route_speed(pose.position, fix, seconds)
@@ -290,6 +308,12 @@ fn Follower.learn(edit self, pose: Pose, fix: Fix, seconds: F64) {
   step = Step { side, bend: path.bend_at(fix.along, lookahead), lookahead, distance }
   @scale.observe(step, @settings.limits.tolerance)
   @learner.observe(pose, distance, @turn_rate * seconds, @settings.lookahead_at(@speed))
+}
+
+// Keeps the learners from comparing where the vehicle is next measured with where it was before.
+fn Follower.interrupt_learning(edit self) {
+  @learner.interrupt()
+  @scale.interrupt()
 }
 
 // The pose's heading is the way that the vehicle really moves.
@@ -346,8 +370,7 @@ fn Follower.stop(edit self, status: Status, take passed: List<Int>, seconds: F64
   @speed = 0.0
   @turn_rate = 0.0
   @restart_speed = @limits().max_acceleration * seconds
-  @learner.interrupt()
-  @scale.interrupt()
+  @interrupt_learning()
   Command { status, speed: 0.0, turn_rate: 0.0, passed, aim: none }
 }
 

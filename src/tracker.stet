@@ -38,7 +38,16 @@ pub fn Tracker.new(take route: Route) -> Tracker { Tracker { route } }
 
 // Finds a vehicle on the route, and moves the progress up to it. Returns none, and leaves the
 // progress alone, if it's beyond the allowed distance from the stretches ahead and behind.
-pub fn Tracker.locate(edit self, position: Point, seconds: F64, limits: Limits) -> Fix? {
+//
+// A jump is looked for in the same way, but doesn't count as having seen the vehicle. So if the
+// next measurement confirms it, the place is still within reach.
+pub fn Tracker.locate(
+  edit self,
+  position: Point,
+  is_jump: Bool,
+  seconds: F64,
+  limits: Limits,
+) -> Fix? {
   proved require seconds >= 0.0 and limits.bad_setting() is none
 
   spec before = old self
@@ -49,17 +58,18 @@ pub fn Tracker.locate(edit self, position: Point, seconds: F64, limits: Limits) 
   claim @progress <= old @progress + (travel + 5.0 * limits.allowed_distance)
   claim not before.skips_waypoint(position, @progress, limits)
   claim if before.is_beside_reach(position, travel, limits) {
-    result is not none and before.keeps_up(position, @progress, travel, limits)
+    result is not none and (is_jump or before.keeps_up(position, @progress, travel, limits))
   }
 
   claim if result is some(fix) {
     0.0 <= fix.along <= @route.length() and not (fix.offset < 0.0)
   }
 
-  claim if result is none {
+  claim if result is not none { before.is_on_route(position, travel, limits) }
+  claim if result is none or is_jump {
     identical(self, before.with_travel(travel))
   } else {
-    before.is_on_route(position, travel, limits) and @has_just_seen(position)
+    @has_just_seen(position)
   }
 
   // A slope or a push may take a vehicle faster than it was asked to go.
@@ -74,6 +84,7 @@ pub fn Tracker.locate(edit self, position: Point, seconds: F64, limits: Limits) 
   fix = if @route.is_near(position, @progress, to, limits.allowed_distance) {
     prove @route.is_beside(position, @progress, to, limits.allowed_distance)
     prove before.is_on_route(position, travel, limits)
+    if is_jump { return @fix_between(position, @progress, to) }
     spec waiting = self
     ahead = @advance(position, to, is_turn, limits)
     prove before.keeps_up(position, @progress, travel, limits) by {
@@ -102,6 +113,7 @@ pub fn Tracker.locate(edit self, position: Point, seconds: F64, limits: Limits) 
     @fix_between(position, from, @progress)
   }
 
+  if is_jump { return fix }
   @unseen_travel = 0.0
   @last_seen = position
   fix

@@ -6,7 +6,7 @@ fn tracker_on(places: [(F64, F64)]) -> Tracker {
 }
 
 // Shows the tracker a vehicle, a second after the last time.
-fn Tracker.see(edit self, x: F64, y: F64) -> Fix? { @locate(point(x, y), 1.0, mower) }
+fn Tracker.see(edit self, x: F64, y: F64) -> Fix? { @locate(point(x, y), false, 1.0, mower) }
 
 test "progress follows the vehicle forward, and holds when it's pushed back" {
   var tracker = tracker_on([(0.0, 0.0), (20.0, 0.0)])

@@ -139,7 +139,7 @@ test "wherever a vehicle is put, progress skips no loop and no far waypoint" (
 ) {
   route = grid_route(cells, 40)
   limits = Limits { ..mower, allowed_distance: 0.5 }
-  var follower = Follower.new(route, limits), unseen_seconds = 0.0
+  var follower = Follower.new(route, limits), unseen_seconds = 0.0, last = route[0]
   _ = follower.update(Pose { position: route[0], heading: 0.0 }, 0s)
   for (index, share, aside) in places {
     on_route = route[index % route.size].mix(route[(index + 1) % route.size], F64(share) / 200.0)
@@ -155,7 +155,9 @@ test "wherever a vehicle is put, progress skips no loop and no far waypoint" (
       expect (route[passed] - position).length() <= most + limits.allowed_distance
     }
 
-    if command.status is not :off_route { unseen_seconds = 0.0 }
+    is_jump = (position - last).length() > limits.allowed_distance + 2.0 * limits.max_speed * 0.1
+    if command.status is not :off_route and not is_jump { unseen_seconds = 0.0 }
+    last = position
   }
 }
 
