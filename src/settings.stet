@@ -14,6 +14,9 @@ pub data Limits {
   // How near is near enough, to the goal or to a corner. It should be larger than the noise in the
   // measured positions and the waypoints, and has to be less than the allowed distance.
   tolerance: F64,
+  // How slow the vehicle is to obey. Its speed and turn rate close on those that are asked for, at
+  // a rate of the gap divided by this. The final stop allows for it.
+  lag: F64 = 0.0,
 }
 
 // Where the lookahead starts from, before it's adapted to weaving and cut corners.
@@ -33,13 +36,14 @@ pub type BadSetting =
   | min_turn_radius
   | allowed_distance
   | tolerance
+  | lag
   | lookahead_time
   | min_lookahead
 
 pub BadSetting is Shown {
   fn text(self) -> Text {
     match self {
-      :min_turn_radius => "min_turn_radius must be 0, or from 1e-12 to 1e12"
+      :min_turn_radius | :lag => "{@name} must be 0, or from 1e-12 to 1e12"
       :tolerance => "tolerance must be at least 1e-12, and less than allowed_distance"
       else => "{@name} must be from 1e-12 to 1e12"
     }
@@ -56,6 +60,7 @@ pub fn Limits.bad_setting(self) -> BadSetting? {
   if not (@min_turn_radius == 0.0 or is_positive(@min_turn_radius)) { return :min_turn_radius }
   if not is_positive(@allowed_distance) { return :allowed_distance }
   if not (is_positive(@tolerance) and @tolerance < @allowed_distance) { return :tolerance }
+  if not (@lag == 0.0 or is_positive(@lag)) { return :lag }
   none
 }
 

@@ -8,12 +8,13 @@ test "each limit that's out of range is named" {
   expect Settings.new(Limits { ..mower, min_turn_radius: bad }) fails :min_turn_radius
   expect Settings.new(Limits { ..mower, allowed_distance: bad }) fails :allowed_distance
   expect Settings.new(Limits { ..mower, tolerance: bad }) fails :tolerance
+  expect Settings.new(Limits { ..mower, lag: bad }) fails :lag
   expect Settings.new(mower, Tuning { lookahead_time: bad }) fails :lookahead_time
   expect Settings.new(mower, Tuning { min_lookahead: bad }) fails :min_lookahead
 }
 
-test "only the turning radius may be 0" {
-  expect Settings.new(mower).limits.min_turn_radius == 0.0
+test "only the turning radius and the lag may be 0" {
+  expect Settings.new(mower).limits.min_turn_radius == 0.0 and Settings.new(mower).limits.lag == 0.0
   expect Settings.new(Limits { ..mower, max_speed: 0.0 }) fails :max_speed
 }
 
@@ -22,6 +23,7 @@ test "the tolerance has to be less than the allowed distance" {
 }
 
 expect "{BadSetting.max_speed}" == "max_speed must be from 1e-12 to 1e12"
+expect "{BadSetting.lag}" == "lag must be 0, or from 1e-12 to 1e12"
 
 test "the lookahead grows with speed, from a floor that suits the vehicle" {
   expect Settings.new(mower).lookahead_at(0.0) == 0.4
