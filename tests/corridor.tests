@@ -3,31 +3,8 @@ import math { pi, tau }
 import pursuit { Limits, Point, Pose, Tuning, point }
 import ../demo/vehicle { Faults }
 import ../src/helpers { runner }
+import ./dials { Build, Dial, Knobs, by_ratio, evenly, toward }
 import ./trips { Trip, distance_from }
-
-// A place in a range, from its low end to its high one.
-type Dial = Int where 0 <= it <= 96
-
-fn evenly(dial: Dial, low: F64, high: F64) -> F64 { low + (high - low) * F64(dial) / 96.0 }
-
-fn by_ratio(dial: Dial, low: F64, high: F64) -> F64 { low * (high / low).pow(F64(dial) / 96.0) }
-
-fn toward(heading: F64) -> Point { point(heading.cos(), heading.sin()) }
-
-// The allowed distance is 1, so this runs from a sluggish mower to a sprite in a tight corridor.
-data Build { speed: Dial, turn_rate: Dial, acceleration: Dial, tolerance: Dial, period: Dial }
-
-fn Build.limits(self) -> Limits {
-  Limits {
-    max_speed: by_ratio(@speed, 60.0, 1.0),
-    max_turn_rate: by_ratio(@turn_rate, 1.0, 30.0),
-    max_acceleration: by_ratio(@acceleration, 400.0, 0.5),
-    allowed_distance: 1.0,
-    tolerance: by_ratio(@tolerance, 0.05, 0.5),
-  }
-}
-
-fn Build.interval(self) -> Duration { 10ms + 3ms * @period }
 
 // Drives a vehicle that's going at a speed when it gets its route.
 fn drive_from(
@@ -278,15 +255,6 @@ test "a fast vehicle has the room to brake that the caller's line gives it" {
 
   trip = drive_from(pose, brakable_speed(pose, route, 1.0, limits), route, limits, 16ms)
   expect trip.is_complete(route) and trip.stays_within(route, limits)
-}
-
-data Knobs { lookahead_time: Dial, min_lookahead: Dial? }
-
-fn Knobs.tuning(self) -> Tuning {
-  Tuning {
-    lookahead_time: by_ratio(@lookahead_time, 0.05, 10.0),
-    min_lookahead: @min_lookahead.map(dial => by_ratio(dial, 10.0, 0.02)),
-  }
 }
 
 test "it arrives with any tuning, from any start where it has room to brake" (

@@ -13,6 +13,7 @@ data Sizes {
   radius: Power?,
   allowed: Power,
   tolerance: Power,
+  lag: Power?,
   lookahead_time: Power,
   min_lookahead: Power?,
 }
@@ -26,6 +27,7 @@ fn Sizes.follower(self, route: [Point]) -> Follower {
     min_turn_radius: @radius.map(size) else 0.0,
     allowed_distance,
     tolerance: min(size(@tolerance), allowed_distance.nextafter(0.0)),
+    lag: @lag.map(size) else 0.0,
   }
 
   tuning = Tuning { lookahead_time: size(@lookahead_time), min_lookahead: @min_lookahead.map(size) }

@@ -1,7 +1,9 @@
 // A vehicle whose lag has been stated comes to rest at its goal.
-import pursuit { Follower, Limits, Point }
+import math { tau }
+import pursuit { Follower, Limits, Point, point }
 import ../demo/vehicle { Faults }
 import ../src/helpers { mower, points }
+import ./dials { Build, Dial, Knobs, by_ratio, evenly, toward }
 import ./trips { Trip }
 
 const line: List<Point> = points([(0.0, 0.0), (30.0, 0.0)])
@@ -37,4 +39,54 @@ test "a mower with no lag is as brisk as ever, and arrives later if one is state
 
 test "a lag that's negative or isn't a number is refused" {
   expect Follower.new(line, Limits { ..mower, lag: each(-1.0, F64.nan()) }) fails :lag
+}
+
+test "a vehicle that comes straight at its goal rests there, if it lags no more than is stated" (
+  build: Build,
+  knobs: Knobs,
+  radius: Dial?,
+  lag: Dial,
+  true_share: Dial,
+  length: Dial,
+) {
+  limits = Limits {
+    ..build.limits(),
+    min_turn_radius: radius.map(dial => evenly(dial, 0.02, 3.0)) else 0.0,
+    lag: by_ratio(lag, 0.01, 5.0),
+  }
+
+  faults = Faults { lag: limits.lag * evenly(true_share, 1.0, 0.0) }
+  route = [point(0.0, 0.0), point(by_ratio(length, 0.6, 100.0), 0.0)]
+  var trip = Trip.new(route, limits, faults, build.interval(), knobs.tuning())
+  trip.run()
+  expect trip.is_complete(route) and trip.keeps_to(limits)
+  expect trip.roll_out(route[1], faults.lag) <= limits.tolerance
+}
+
+test "a mower or a cart rests at a goal that's on a straight after any corner" (
+  is_cart: Bool,
+  lag: Dial,
+  bend: Dial,
+) {
+  limits = Limits {
+    ..mower,
+    min_turn_radius: if is_cart { 0.5 } else { 0.0 },
+    allowed_distance: 2.0,
+    lag: evenly(lag, 1.0, 0.05),
+  }
+
+  route = [line[0], line[1], line[1] + toward(evenly(bend, 0.0, tau)) * 30.0]
+  var trip = Trip.new(route, limits, Faults { lag: limits.lag })
+  trip.run()
+  expect trip.is_complete(route) and trip.roll_out(route[2], limits.lag) <= limits.tolerance
+}
+
+test "the speed that a vehicle had on its last route counts too" {
+  limits = Limits { ..mower, lag: 1.0 }
+  var trip = Trip.new(line, limits, Faults { lag: 1.0 })
+  trip.run(10s)
+  route = [trip.vehicle.pose.position, trip.vehicle.pose.ahead(2.0)]
+  trip.switch_route(route)
+  trip.run()
+  expect trip.is_complete(route) and trip.roll_out(route[1], 1.0) <= limits.tolerance
 }
