@@ -3,7 +3,6 @@
 ## Open questions
 - A vehicle can cut a corner so widely that it's beyond the allowed distance of its own leg, but within that of a later leg of the same stretch. Should it be stopped? For now it carries on, and is told of the waypoint that it cut, since it never left the route.
 - Does the spec's "drift" include a current, which moves a vehicle even while it stands? For now only slip and pull that come from driving are learned. A current of 0.3 holds README.md's mower short of a sharp corner for good, with the status `following`. Driving harder would get it there, but would also spin the wheels of one that's stuck.
-- Should the final stop allow for lag, as bends do? For now it doesn't, which keeps exact vehicles brisk. With a top speed of 5, an acceleration of 10 and a lag of 0.3 s, a vehicle hears `arrived` while it's still going at 3.
 - Should a cart that starts level with its goal or beyond it, facing away, turn around if it has room? For now it hears `missed_goal` at once, as on a route of one waypoint that's 4 behind it with an allowed distance of 5.
 - Should a measurement that comes late, or a first one with a long elapsed time, allow a jump in speed? For now it does, since it looks like a slow update rate. Only a wait after a stop is left out.
 - Where rows are shorter than a vehicle's distance from its own row, its progress moves on a row in each update until it's on the nearest, even if the vehicle stands still. Should it wait, as rule 2 suggests? For now it doesn't, since the vehicle is within the allowed distance of each waypoint that it's told of.
@@ -19,9 +18,10 @@
 7. If my vehicle can drive the route, it gets to the end and stops there, even if it slips or pulls to one side.
 8. If my vehicle turns on the spot, obeys exactly, is updated steadily and has room to brake, it's never steered beyond the allowed distance, whichever way it faces when it gets a route. It arrives.
 9. A jump never moves my progress, passes a waypoint or ends my trip. That's a measurement whose distance from the one before it is more than the allowed distance plus twice what the top speed covers in the elapsed time.
+10. A vehicle whose lag I've stated, and that comes straight at its goal, comes to rest within the tolerance.
 
 ## Other rules
-- Coordinates and headings are from -1e12 to 1e12, and settings from 1e-12 to 1e12, so that the arithmetic can't overflow. The tolerance has to be less than the allowed distance.
+- Coordinates and headings are from -1e12 to 1e12, and settings from 1e-12 to 1e12, so that the arithmetic can't overflow. The turning radius and the lag may also be 0. The tolerance has to be less than the allowed distance.
 - A route needs one waypoint or more. One that's within the tolerance of the next corner is merged into it, and is reported with it. The vehicle is steered along the merged route, but the allowed distance is measured to the lines between the caller's own waypoints.
 - If merging moves the route anywhere, the vehicle has that much less room to swing and cut corners, all along it. One that's further out than that drives straight back before it goes on.
 - A waypoint is passed when progress draws level with it, even if its corner was cut. The first is reported by the first update on the route that isn't a jump.

@@ -45,6 +45,7 @@ Distances may be in any one unit. Angles are in radians, and grow from the x axi
 | `min_turn_radius` | The tightest circle. The default, 0, is a vehicle that can turn on the spot. |
 | `allowed_distance` | Further than this from the part of the route that it has reached, the vehicle is told to stop. A cart needs about 2.5 times its turning radius to turn around. |
 | `tolerance` | How near is near enough, to the goal or a corner. Make it larger than the noise in your positions and waypoints, and well under the allowed distance. Waypoints this close together are merged, and the vehicle loses as much room as that moves the route. |
+| `lag` | How slow the vehicle is to obey, in seconds. Its speed and turn rate close on those asked for, at a rate of the gap divided by the lag. The default is 0. |
 
 | Status | Meaning |
 |-|-|
@@ -60,6 +61,11 @@ A measurement is a *jump* if its distance from the one before it is more than th
 
 The first measurement on a route, also after a switch, is never a jump. **A wild first measurement, or two wild ones that agree, are still believed.**
 
+## Lag
+A vehicle that lags is still moving when it hears `arrived`. State its `lag`, and one that comes straight at its goal comes to rest within the tolerance, give or take the noise in its last position. It needs room to brake, plus its speed times its lag. Without that setting it may roll through the goal, and a cart may hear `missed_goal`.
+
+If you're unsure of the lag, overstate it. The vehicle still arrives, but later: each second too many costs up to about 2 × ln(the route's length / `tolerance`) seconds. The setting doesn't change the lookahead, so a vehicle that lags by over a second needs a longer `lookahead_time` too.
+
 ## The room that a vehicle needs
 A vehicle may face any way when it gets a route, and the default tuning will do. If it turns on the spot, obeys exactly, is updated steadily and has room to brake, it's kept within the allowed distance, and arrives. It can still end up `off_route` if:
 - **It's too fast to stop in the room that's left.** Braking takes a straight run of speed² / (2 × `max_acceleration`), which has to stay within the allowed distance. A part of the route that's behind a sharp turn the vehicle has passed doesn't count as room. At speed 8 with an acceleration of 100 that's 0.32, so an allowed distance of 0.5 lets you switch to a route in any direction from where the vehicle is. With an acceleration of 50 it's 0.64, so slow down before a sharp switch.
@@ -67,9 +73,7 @@ A vehicle may face any way when it gets a route, and the default tuning will do.
 
 A vehicle that lags, slips or is measured with noise needs more room than that, and a tuning that suits it. It weaves if `lookahead_time` is shorter than its lag, and a long `min_lookahead` lets it drift further before its pull has been learned. An exact vehicle is tested with a `lookahead_time` from 0.05 to 10, and a `min_lookahead` from a fiftieth of the allowed distance to 10 times it. With a `min_lookahead` far below that, it crawls around corners.
 
-Two faults aren't made up for:
-- **Lag at the goal.** A vehicle that lags is still moving when it hears `arrived`, and a cart may roll through a small tolerance and hear `missed_goal`. A lower `max_acceleration` brings it in more slowly.
-- **A current,** or anything else that moves the vehicle while it's told to stand. That can hold it short of a sharp corner, where it's told to go slowly, and the status stays `following`.
+One fault isn't made up for: a current, or anything else that moves the vehicle while it's told to stand. That can hold it short of a sharp corner, where it's told to go slowly, and the status stays `following`.
 
 ## What's proved
 These hold for any route, settings and measurements. A *stretch* is a part of the route whose directions are all within 137 degrees of each other. A route has to turn further than that to meet itself, so a stretch never holds two branches. Progress and stretches are measured along the route that's left once waypoints within the tolerance of each other have been merged.
@@ -103,6 +107,7 @@ These hold for any route, settings and measurements. A *stretch* is a part of th
 - That a vehicle with room isn't steered off its route. The tests draw its limits, tuning, update period, starting place, heading and speed, and routes with short, sharp turns, long zigzags, bumps or merged waypoints.
 - That a vehicle isn't sent further in one update than its progress can follow, that progress doesn't run ahead of it, that the search goes far enough, and that a vehicle that's pushed back is still on the route.
 - How far off a waypoint can be when a vehicle that has left the route before it is told of it: no more than its reach plus the allowed distance.
+- That a vehicle whose lag is stated comes to rest at its goal. The tests draw lags of up to 5 seconds, stated exactly or overstated.
 - Slowing for bends and the goal, setting off gently after a wait, adapting the lookahead, and learning the bias.
 - That those two run-time checks never fail, and that every call ends. The tests draw trips with each setting, step and wait from the smallest to the largest.
 - Size. A route of a million waypoints takes about a second to plan and about 100 MB, and an update on it takes about 3 microseconds. Planning takes longer if the lookahead spans hundreds of waypoints.

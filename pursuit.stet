@@ -10,6 +10,7 @@ import ./src/aim { Aim, fit_lookahead, open_lookahead, steady_speed }
 import ./src/bias { BiasLearner }
 import ./src/corridor { is_cramped, must_brake_first, must_turn_away }
 import ./src/geometry
+import ./src/lag { coasting_after }
 import ./src/lookahead { LookaheadScale, Step }
 import ./src/route { Route }
 import ./src/settings { Settings }
@@ -72,6 +73,8 @@ pub type Follower {
   scale: LookaheadScale = LookaheadScale.new(),
   // Where the vehicle was last measured since it got this route, whether or not that was believed.
   last_measured: Point? = none,
+  // How far its stated lag would carry it if it were told to stop now.
+  coasting: F64 = 0.0,
   // These are from the last command.
   status: Status = :following,
   speed: F64 = 0.0,
@@ -257,6 +260,7 @@ pub fn Follower.update(edit self, pose: Pose, elapsed: Duration) -> Command fail
   seconds = elapsed.float_seconds()
   is_jump = @is_jump(pose.position, seconds)
   @last_measured = pose.position
+  @coasting = coasting_after(@coasting, @speed, seconds, @limits().lag)
   if @status.is_final() { return @stop(@status, [], seconds) }
 
   fix = @tracker.locate(pose.position, is_jump, seconds, @settings.limits)
@@ -402,8 +406,11 @@ fn Follower.route_speed(self, position: Point, fix: Fix, seconds: F64) -> F64 {
   reaction = seconds + @scale.value * @settings.lookahead_time / 4.0
   for_bends = @plan.speed_at(position, fix.along, reaction, limits)
   for_steps = @step_plan.speed_at(position, fix.along, seconds, limits)
+
+  // The place where a vehicle would come to rest moves at just the speed that's asked for, however
+  // much it lags. So that place is what's brought to the goal.
   room = room_before(@tracker.route.goal(), @route_length() - fix.along, position)
-  to_go = max(room, @goal_distance(position))
+  to_go = max(room, @goal_distance(position)) - @coasting
   for_goal = approach_speed(to_go, 0.0, seconds, limits)
   speed = min(min(for_bends, for_steps), min(for_goal, straying_speed(fix.offset, limits)))
   if not fix.is_outlying(@tracker.route, limits) { return speed }
