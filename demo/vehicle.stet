@@ -1,5 +1,5 @@
 // A pretend vehicle with the faults of a real one, for the demo and the tests.
-import pursuit { Command, Pose, point }
+import pursuit { Command, Point, Pose, point }
 import random
 
 pub data Faults {
@@ -13,6 +13,8 @@ pub data Faults {
   lag: F64 = 0.0,
   // The standard deviation of each measured coordinate, and of the measured heading.
   noise: F64 = 0.0,
+  // The velocity at which wind, a slope or a conveyor moves it, whatever it's told.
+  current: Point = Point { x: 0.0, y: 0.0 },
 }
 
 pub type Vehicle {
@@ -41,6 +43,7 @@ pub fn Vehicle.drive(edit self, command: Command, time: Duration) {
     turn = (@turn_rate + @faults.pull * @speed) * @faults.grip * step
     direction = @pose.heading + turn / 2.0 + @faults.slip_angle
     @pose.position += point(direction.cos(), direction.sin()) * (@speed * @faults.grip * step)
+    @pose.position += @faults.current * step
     @pose.heading += turn
   }
 }
