@@ -19,7 +19,7 @@ pub data Faults {
 
 pub type Vehicle {
   pub pose: Pose,
-  faults: Faults,
+  pub faults: Faults,
   speed: F64 = 0.0,
   turn_rate: F64 = 0.0,
   rng: random.Rng,

@@ -1,9 +1,10 @@
 // Something moves the vehicle even while it's told to stand, and nobody has stated it.
-import pursuit { Limits, Point }
+import math { tau }
+import pursuit { Limits, Point, Pose, point }
 import ../demo/vehicle { Faults }
 import ../src/helpers { mower, points }
-import ./dials { toward }
-import ./trips { Trip }
+import ./dials { Build, Dial, Knobs, by_ratio, evenly, toward }
+import ./trips { Cells, Spacing, Trip, distance_from, grid_route }
 
 const character = Limits {
   max_speed: 5.0,
@@ -39,4 +40,126 @@ test "a current doesn't strand a mower at the end of a row" {
 
 test "a current doesn't carry a character off as it turns around" {
   expect arrives(out_and_back, character, Faults { current: flowing(1.0, each(0..24)) }, 20s)
+}
+
+// A current of up to 0.3 of the top speed. A faint one can hold a vehicle short of its goal too.
+data Flow { strength: Dial, direction: Dial }
+
+fn Flow.current(self, limits: Limits) -> Point {
+  toward(evenly(@direction, 0.0, tau)) * (by_ratio(@strength, 0.3, 0.003) * limits.max_speed)
+}
+
+// This is what README.md says is enough.
+fn room_for_current(limits: Limits, period: Duration) -> F64 {
+  current = 0.3 * limits.max_speed
+  turning = 4.0 / limits.max_turn_rate + 10.0 * period.float_seconds()
+  current * (turning + 2.0 * current / limits.max_acceleration) + limits.tolerance
+}
+
+test "a vehicle that turns on the spot and has room arrives, on any route and in any current" (
+  build: Build,
+  knobs: Knobs,
+  flow: Flow,
+  heading: Dial,
+  cells: Cells,
+  spacing: Spacing,
+) {
+  set_time_limit(120s)
+  room = room_for_current(build.limits(), build.interval())
+  limits = Limits { ..build.limits(), allowed_distance: room }
+  route = grid_route(cells, spacing).map(waypoint => waypoint * room)
+  faults = Faults { current: flow.current(limits) }
+  var trip = Trip.new(route, limits, faults, build.interval(), knobs.tuning())
+  trip.vehicle.pose.heading = evenly(heading, 0.0, tau)
+  trip.run(3h)
+  expect trip.is_complete(route) and trip.keeps_to(limits)
+}
+
+const worn = Faults { pull: 0.15, slip_angle: 0.08, grip: 0.85, lag: 0.15, noise: 0.01 }
+
+test "a mower completes any route in a current, even if it's worn" (
+  flow: Flow,
+  cells: Cells,
+  spacing: Spacing,
+  is_worn: Bool,
+) {
+  route = grid_route(cells, spacing)
+  faults = if is_worn { worn } else { Faults {} }
+  var trip = Trip.new(route, mower, Faults { ..faults, current: flow.current(mower) })
+  trip.run()
+  expect trip.is_complete(route) and trip.keeps_to(mower)
+  expect trip.reports_within(route, mower.allowed_distance + mower.tolerance)
+}
+
+test "a cart with room for its circle makes up for a current" {
+  cart = Limits { ..mower, min_turn_radius: 0.5, allowed_distance: 2.0 }
+  faults = Faults { ..each(Faults {}, worn), current: flowing(0.3, each(0..24)) }
+  expect arrives(each(line, out_and_back, rows), cart, faults, 90s)
+}
+
+test "a mower that lags arrives in a current, whatever lag is stated" {
+  faults = Faults { lag: 0.5, current: flowing(0.3, each(0..24)) }
+  expect arrives(each(line, rows), Limits { ..mower, lag: each(0.0, 0.5, 2.0) }, faults, 90s)
+}
+
+test "a mower arrives when a current begins or ends on the way" {
+  current = flowing(0.3, each(0..24))
+  (first, second) = each((point(0.0, 0.0), current), (current, point(0.0, 0.0)))
+  var trip = Trip.new(rows, mower, Faults { ..each(Faults {}, worn), current: first })
+  trip.run(each(5s, 20s))
+  trip.vehicle.faults.current = second
+  trip.run(90s)
+  expect trip.is_complete(rows)
+}
+
+test "a mower that gets a new route in every update arrives in a current" {
+  var trip = Trip.new(line, mower, Faults { current: flowing(0.3, each(0..24)) })
+  for _ in 0..600 {
+    trip.run(50ms)
+    if trip.last_command().status is not :following { break }
+    trip.switch_route([trip.vehicle.pose.position, line[1]])
+  }
+
+  expect trip.ticks.last()?.command.status == :arrived
+}
+
+test "a wild measurement doesn't put a mower off its line in a current" {
+  var trip = Trip.new(line, mower, Faults { current: flowing(0.3, each(0..24)) })
+  trip.run(4s)
+  _ = trip.step(Pose { ..trip.vehicle.pose, position: line[1] })
+  trip.run()
+  expect trip.is_complete(line) and trip.most(6.0, 10.0, tick => tick.pose.position.y.abs()) < 0.05
+}
+
+test "a mower in a current is still told to stop, and sets off gently after it has waited" {
+  var trip = Trip.new(line, mower, Faults { current: point(-0.3, 0.0) })
+  trip.run(5s)
+  stop = trip.follower.update(Pose { position: point(3.0, 2.0), heading: 0.0 }, 50ms)
+  expect stop.status == :off_route and stop.speed == 0.0 and stop.turn_rate == 0.0
+  expect 0.0 < trip.follower.update(trip.vehicle.pose, 1m).speed <= 0.05
+}
+
+test "a stuck mower is driven within its limits, and carries on once it's free" {
+  var trip = Trip.new(rows, mower, each(Faults {}, worn))
+  trip.run(each(0s, 5s, 11s, 13s))
+  grip = replace(edit trip.vehicle.faults.grip, 0.0)
+  trip.run(each(2s, 1m))
+  trip.vehicle.faults.grip = grip
+  trip.run(90s)
+  expect trip.is_complete(rows) and trip.keeps_to(mower)
+}
+
+// These times and distances are a twentieth over what they were before a current was made up for.
+test "with no current, a mower is as quick and as close to its route as ever" {
+  (faults, time, offset) = each(
+    (Faults {}, 37400ms, 0.103),
+    (worn, 44200ms, 0.143),
+    (Faults { slip_angle: -0.3, noise: 0.03 }, 37600ms, 0.312),
+    (Faults { pull: 0.3, grip: 0.7 }, 53100ms, 0.129),
+    (Faults { lag: 1.0 }, 42600ms, 0.263),
+  )
+  var trip = Trip.new(rows, mower, faults)
+  trip.run(time)
+  expect trip.is_complete(rows)
+  expect trip.ticks.all(tick => distance_from(rows, tick.pose.position) <= offset)
 }
