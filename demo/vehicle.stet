@@ -35,11 +35,15 @@ pub fn Vehicle.measure(edit self) -> Pose {
 }
 
 pub fn Vehicle.drive(edit self, command: Command, time: Duration) {
+  @drive_at(command.speed, command.turn_rate, time)
+}
+
+pub fn Vehicle.drive_at(edit self, speed: F64, turn_rate: F64, time: Duration) {
   step = time.float_seconds() / 5.0
   response = if @faults.lag > 0.0 { 1.0 - (-step / @faults.lag).exp() } else { 1.0 }
   for _ in 0..5 {
-    @speed += response * (command.speed - @speed)
-    @turn_rate += response * (command.turn_rate - @turn_rate)
+    @speed += response * (speed - @speed)
+    @turn_rate += response * (turn_rate - @turn_rate)
     turn = (@turn_rate + @faults.pull * @speed) * @faults.grip * step
     direction = @pose.heading + turn / 2.0 + @faults.slip_angle
     @pose.position += point(direction.cos(), direction.sin()) * (@speed * @faults.grip * step)

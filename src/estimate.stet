@@ -1,7 +1,7 @@
 // A Kalman filter: the best guess at some unknown numbers, and how far each could be from it.
 import ./geometry { Point, point }
 
-// What's unknown about how a vehicle moves.
+// What's unknown about how a vehicle moves. The vehicle's own faults come last, for `see_zero`.
 pub type Unknown =
   // Where it is, from where it was last measured.
   | x

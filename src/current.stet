@@ -1,0 +1,213 @@
+// Learns the current, which is whatever moves a vehicle even while it's told to stand.
+//
+// At a steady speed and heading, a current looks just like slip or poor grip, and while the speed
+// changes it looks like lag. So they're all estimated together, and a current is only believed once
+// the others can't explain how the vehicle has moved. Until then, nothing is made up for.
+import ./estimate { Estimate, Unknown, current_axes, position_axes }
+import ./geometry { Point, Pose, direction_of, point, turn_between }
+import ./lag { coasting_after }
+import ./settings { Limits }
+
+// A current is believed once it's this many standard deviations from none, and until it's back
+// within the second number.
+const sure = 4.5
+const unsure = 3.0
+
+// A vehicle may lag by this much even if that hasn't been stated.
+const usual_lag = 1.0
+
+fn allowed_lag(limits: Limits) -> F64 { max(limits.lag, usual_lag) }
+
+// A vehicle that seems to have less grip than this is taken to be in a head current, even if it's
+// really stuck.
+const least_grip = 0.5
+
+// Making up for no more than this share of the top speed always leaves a way to make headway.
+const strongest = 0.8
+
+// Returns how far an unknown is likely to be from its first guess. The grip's has to be under
+// `least_grip` / `sure`, or a current that holds a vehicle still might never be believed.
+fn first_doubt(unknown: Unknown, limits: Limits) -> F64 {
+  match unknown {
+    :x | :y => limits.tolerance
+    :current_x | :current_y => 0.2 * limits.max_speed
+    :grip => 0.1
+    :slip_angle => 0.15
+    :lag_share => 0.5
+  }
+}
+
+pub type CurrentLearner {
+  // The velocity to make up for. A vehicle with poor grip has to be asked for more than the current
+  // really is, and this includes that.
+  pub readonly current: Point = Point { x: 0.0, y: 0.0 },
+  estimate: Estimate,
+  noise: Noise = Noise {},
+  response: Response = Response {},
+  cruise: Cruise = Cruise {},
+  last_pose: Pose? = none,
+}
+
+pub fn CurrentLearner.new(limits: Limits) -> CurrentLearner {
+  var estimate = Estimate.new()
+  estimate.shift(:grip, 1.0)
+  for unknown in Unknown.all { estimate.blur(unknown, first_doubt(unknown, limits).powi(2)) }
+  CurrentLearner { estimate }
+}
+
+// Takes the speed that has been asked for since the last measurement. It needs this in every
+// update, including those that it isn't to learn from.
+pub fn CurrentLearner.follow(edit self, speed: F64, seconds: F64, limits: Limits) {
+  @response = @response.after(speed, seconds, allowed_lag(limits))
+}
+
+// Takes the pose that the vehicle reached in the step that `follow` was just told of.
+pub fn CurrentLearner.observe(edit self, pose: Pose, seconds: F64, limits: Limits) {
+  last = replace(edit @last_pose, pose)
+  if last is some(start) and seconds > 0.0 {
+    @cruise = @cruise.after(pose.heading, @response.speed, seconds)
+    @predict(start, pose, seconds, limits)
+    @correct(seconds, limits)
+    @decide(limits)
+  } else {
+    for axis in [Unknown.x, :y] { @estimate.reset(axis, @noise.variance(limits)) }
+  }
+}
+
+pub fn CurrentLearner.slip_angle(self) -> F64 { @estimate.mean(:slip_angle) }
+
+// Forgets where the vehicle was, but not what has been learned.
+pub fn CurrentLearner.interrupt(edit self) {
+  @last_pose = none
+  @noise.last_extra = none
+}
+
+// Moves the estimated position on by one step, less the step that was measured.
+fn CurrentLearner.predict(edit self, start: Pose, end: Pose, seconds: F64, limits: Limits) {
+  moved = end.position - start.position
+  half_turn = turn_between(start.heading, end.heading) / 2.0
+  chord_share = if half_turn == 0.0 { 1.0 } else { half_turn.sin() / half_turn }
+  asked = @response.speed * seconds * chord_share
+  @noise.observe(moved - direction_of(start.heading + half_turn) * asked, limits)
+
+  // The ground and the weather change. Going by the vehicle's own pace lets a slow one be sure of a
+  // current that's far below its top speed, which could still hold it short of its goal.
+  edit estimate = @estimate
+  pace = max(@response.speed, min(moved.length() / seconds, limits.max_speed))
+  for axis in [Unknown.current_x, :current_y] { estimate.blur(axis, 1e-3 * pace * pace * seconds) }
+
+  // The slip that's known so far is part of `forward`, and the rest moves the vehicle to the left.
+  // That goes by how far it really drove, so that lag can't pass for a current from the side.
+  slip_angle = estimate.mean(:slip_angle)
+  forward = direction_of(start.heading + half_turn + slip_angle)
+  left = point(-forward.y, forward.x)
+  driven = (moved - estimate.vector(current_axes) * seconds).dot(forward)
+  estimate.move_by(point(seconds, 0.0), :current_x)
+  estimate.move_by(point(0.0, seconds), :current_y)
+  estimate.move_by(forward * asked, :grip)
+  estimate.move_by(forward * -@response.shortfall, :lag_share)
+  estimate.move_by(left * driven, :slip_angle)
+  known = moved + left * (driven * slip_angle)
+  estimate.shift(:x, -known.x)
+  estimate.shift(:y, -known.y)
+
+  // A share of one lag only roughly stands for a shorter one, whose effect all comes sooner. That's
+  // why the doubt goes by the root of the share. A turn needn't have been an even arc, either.
+  estimate.blur_along(forward * (estimate.mean(:lag_share).abs().sqrt() * @response.doubt))
+  estimate.blur_along(left * (half_turn * asked))
+}
+
+// Learns from how far that position is from the measured one.
+fn CurrentLearner.correct(edit self, seconds: F64, limits: Limits) {
+  edit estimate = @estimate
+  noise = @noise.variance(limits)
+  miss = estimate.vector(position_axes).length_squared()
+
+  // After a surprise, the next steps tell whether it was a shove or something has changed.
+  if miss > 25.0 * (estimate.variance(:x) + estimate.variance(:y) + 2.0 * noise) {
+    @cruise.seconds = 0.0
+    for axis in [Unknown.x, :y] { estimate.blur(axis, miss) }
+    share = min(miss / (first_doubt(:current_x, limits) * seconds).powi(2), 1.0)
+    for cause in [Unknown.current_x, :current_y, :grip, :slip_angle] {
+      learned = first_doubt(cause, limits).powi(2) - estimate.variance(cause)
+      estimate.blur(cause, share * max(learned, 0.0))
+    }
+  }
+
+  // A long cruise can't tell the faults from a current, and noise would slowly lead them astray.
+  is_long_cruise = @cruise.seconds > 20.0 * allowed_lag(limits)
+  last: Unknown = if is_long_cruise { :current_y } else { :lag_share }
+  for axis in [Unknown.x, :y] { estimate.see_zero(axis, noise, last) }
+  estimate.keep_above(:lag_share, 0.0)
+  estimate.keep_above(:grip, least_grip)
+}
+
+fn CurrentLearner.decide(edit self, limits: Limits) {
+  significance = @estimate.significance(current_axes)
+  current = @estimate.vector(current_axes) / @estimate.mean(:grip)
+
+  // Steps of wildly different sizes can round the estimate to nonsense, and then it starts again.
+  if not (significance.is_finite() and current.length().is_finite()) {
+    self = CurrentLearner { ..CurrentLearner.new(limits), response: @response }
+    return
+  }
+
+  needed = if @current.length() > 0.0 { unsure } else { sure }
+  share = min(strongest * limits.max_speed / current.length(), 1.0)
+  @current = if significance > needed { current * share } else { point(0.0, 0.0) }
+}
+
+// What the allowed lag would have done to the last step.
+data Response {
+  // This is the speed that was asked for.
+  speed: F64 = 0.0,
+  coasting: F64 = 0.0,
+  // How much shorter the step would have been than was asked for.
+  shortfall: F64 = 0.0,
+  // With that lag or any less, the real speed is within this of the one that was asked for.
+  unsettled: F64 = 0.0,
+  // How far that could have put the step out.
+  doubt: F64 = 0.0,
+}
+
+fn Response.after(self, speed: F64, seconds: F64, lag: F64) -> Response {
+  coasting = coasting_after(@coasting, speed, seconds, lag)
+  gap = @unsettled + (speed - @speed).abs()
+  unsettled = gap * (-seconds / lag).exp()
+
+  // The filter takes each step's error to be unrelated to the others, but this one lasts for a lag.
+  steps = if 0.0 < seconds < lag { lag / seconds } else { 1.0 }
+  doubt = (gap - unsettled) * lag * steps.sqrt()
+  Response { speed, coasting, shortfall: coasting - @coasting, unsettled, doubt }
+}
+
+// How long a vehicle has kept to about one heading and speed.
+data Cruise { heading: F64 = 0.0, speed: F64 = 0.0, seconds: F64 = 0.0 }
+
+fn Cruise.after(self, heading: F64, speed: F64, seconds: F64) -> Cruise {
+  if turn_between(@heading, heading).abs() > 0.3 or (speed - @speed).abs() > 0.2 * @speed {
+    return Cruise { heading, speed }
+  }
+
+  Cruise { ..self, seconds: @seconds + seconds }
+}
+
+// Measures the noise in the positions. What a vehicle moves beyond what it was asked to hardly
+// changes from one step to the next, so any jitter in that is noise.
+data Noise { last_extra: Point? = none, mean: F64 = 0.0, samples: F64 = 0.0 }
+
+fn Noise.observe(edit self, extra: Point, limits: Limits) {
+  last = replace(edit @last_extra, extra) else return
+
+  // On each of two axes, the jitter is made of three measurements with weights of 1, -2 and 1. More
+  // than the tolerance isn't noise, and none at all would make rounding a surprise.
+  most = limits.tolerance.powi(2)
+  sample = ((extra - last).length_squared() / 12.0).clamp(1e-6 * most, most)
+  @samples += 1.0
+  @mean += max(1.0 / @samples, 0.02) * (sample - @mean)
+}
+
+// This errs on the high side while there have been few samples.
+fn Noise.variance(self, limits: Limits) -> F64 {
+  @mean * (1.0 + 8.0 / max(@samples, 1.0)) + limits.tolerance.powi(2) * (-2.0 * @samples).exp2()
+}

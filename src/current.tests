@@ -1,0 +1,77 @@
+import ../demo/vehicle { Faults, Vehicle }
+import ./helpers { mower }
+
+// A vehicle that's driven without a route, and what has been learned from it.
+data Trial { vehicle: Vehicle, learner: CurrentLearner, most_believed: F64 = 0.0 }
+
+fn Trial.new(faults: Faults) -> Trial {
+  vehicle = Vehicle.new(Pose { position: point(0.0, 0.0), heading: 0.0 }, faults)
+  Trial { vehicle, learner: CurrentLearner.new(mower) }
+}
+
+fn Trial.drive(edit self, speed: F64, turn_rate: F64, time: Duration) {
+  for _ in 0..time.ms() / 50 {
+    @vehicle.drive_at(speed, turn_rate, 50ms)
+    @learner.follow(speed, 0.05, mower)
+    @learner.observe(@vehicle.measure(), 0.05, mower)
+    @most_believed = max(@most_believed, @learner.current.length())
+  }
+}
+
+fn Trial.drive_square(edit self) {
+  for _ in 0..4 {
+    @drive(1.0, 0.0, 5s)
+    @drive(0.3, 1.5, 1s)
+  }
+}
+
+const worn = Faults { pull: 0.15, slip_angle: 0.2, grip: 0.8, lag: 0.3, noise: 0.02 }
+
+test "a vehicle that drifts as it stands shows its current within half a second" {
+  current = direction_of(F64(each(0..6))) * 0.3
+  var trial = Trial.new(Faults { current })
+  trial.drive(0.0, 0.0, 500ms)
+  expect (trial.learner.current - current).length() < 0.01
+}
+
+test "a current is told apart from slip, and is scaled up for poor grip" {
+  current = direction_of(F64(each(0..6))) * 0.2
+  var trial = Trial.new(Faults { ..worn, current })
+  trial.drive_square()
+  expect (trial.learner.current - current / worn.grip).length() < 0.06
+  expect trial.learner.slip_angle().is_near(worn.slip_angle, 0.05)
+}
+
+test "no other fault is taken for a current" {
+  var trial = Trial.new(each(Faults {}, worn, Faults { lag: 1.0 }, Faults { noise: 0.1 }))
+  trial.drive_square()
+  expect trial.most_believed == 0.0
+}
+
+test "an hour on a straight line doesn't turn noise into a current" {
+  var trial = Trial.new(Faults { ..worn, pull: 0.0 })
+  trial.drive(1.0, 0.0, 1h)
+  expect trial.most_believed == 0.0
+}
+
+test "a shove isn't a current" {
+  var trial = Trial.new(Faults {})
+  trial.drive(1.0, 0.0, 5s)
+  trial.vehicle.pose.position += direction_of(F64(each(0..6))) * 0.5
+  trial.drive_square()
+  expect trial.most_believed == 0.0
+}
+
+test "a current that has ended is forgotten" {
+  var trial = Trial.new(Faults { current: point(0.0, 0.3) })
+  trial.drive_square()
+  trial.vehicle.faults.current = point(0.0, 0.0)
+  trial.drive_square()
+  expect trial.most_believed > 0.29 and trial.learner.current == point(0.0, 0.0)
+}
+
+test "a stuck vehicle is taken to be in a head current that it could still beat" {
+  var trial = Trial.new(Faults { grip: 0.0 })
+  trial.drive(1.0, 0.0, 20s)
+  expect (trial.learner.current - point(-0.8, 0.0)).length() < 1e-9
+}
