@@ -2,7 +2,6 @@
 
 ## Open questions
 - A vehicle can cut a corner so widely that it's beyond the allowed distance of its own leg, but within that of a later leg of the same stretch. Should it be stopped? For now it carries on, and is told of the waypoint that it cut, since it never left the route.
-- Does the spec's "drift" include a current, which moves a vehicle even while it stands? For now only slip and pull that come from driving are learned. A current of 0.3 holds README.md's mower short of a sharp corner for good, with the status `following`. Driving harder would get it there, but would also spin the wheels of one that's stuck.
 - Should a cart that starts level with its goal or beyond it, facing away, turn around if it has room? For now it hears `missed_goal` at once, as on a route of one waypoint that's 4 behind it with an allowed distance of 5.
 - Should a measurement that comes late, or a first one with a long elapsed time, allow a jump in speed? For now it does, since it looks like a slow update rate. Only a wait after a stop is left out.
 - Where rows are shorter than a vehicle's distance from its own row, its progress moves on a row in each update until it's on the nearest, even if the vehicle stands still. Should it wait, as rule 2 suggests? For now it doesn't, since the vehicle is within the allowed distance of each waypoint that it's told of.
@@ -19,6 +18,7 @@
 8. If my vehicle turns on the spot, obeys exactly, is updated steadily and has room to brake, it's never steered beyond the allowed distance, whichever way it faces when it gets a route. It arrives.
 9. A jump never moves my progress, passes a waypoint or ends my trip. That's a measurement whose distance from the one before it is more than the allowed distance plus twice what the top speed covers in the elapsed time.
 10. A vehicle whose lag I've stated, and that comes straight at its goal, comes to rest within the tolerance.
+11. If my vehicle turns on the spot and has room, it arrives, despite a steady current of up to 0.3 of its top speed.
 
 ## Other rules
 - Coordinates and headings are from -1e12 to 1e12, and settings from 1e-12 to 1e12, so that the arithmetic can't overflow. The turning radius and the lag may also be 0. The tolerance has to be less than the allowed distance.
@@ -41,3 +41,6 @@
 - A fast vehicle may drive straight across a zigzag or a sidestep that's no deeper than the allowed distance. It slows for a deeper one, and wherever it has to turn around. It brakes as if it would drive straight to a corner or the goal.
 - A vehicle that goes more than 0.4 allowed distances between updates slows where its progress couldn't keep up: at a narrow bump or U-turn, and on a steep zigzag.
 - A final status lasts until the route is switched, wherever the vehicle is moved.
+- A current is only made up for once slip, poor grip and lag can't explain how the vehicle has moved. It's remembered across stops and routes. No more than half the top speed is made up for.
+- In a current, the planned speeds are over the ground. But a vehicle doesn't turn around to go slower than a current from behind, so it may reach a corner or the goal at 1.5 times the current's speed. It may also be told to drive while it turns on the spot.
+- A vehicle that a current has carried wide of its goal faces into the current, and closes in slowly.

@@ -1,7 +1,7 @@
 # pursuit
 A Stet package that steers a mower, a cart or a game character along a route of waypoints. You give it each measured position and heading, and it gives you a speed and a turn rate.
 
-It aims at a point further along the route. It looks further ahead when the vehicle is fast or weaves, and closer when it cuts corners. It slows for bends and for the final stop, turns before it drives when there's no room to do both, and learns to make up for steering that pulls to one side and for sideways slip.
+It aims at a point further along the route. It looks further ahead when the vehicle is fast or weaves, and closer when it cuts corners. It slows for bends and for the final stop, turns before it drives when there's no room to do both, and learns to make up for steering that pulls to one side, for sideways slip and for a current.
 
 ## Using it
 Add it to your project with `stet add PATH/TO/THIS/FOLDER nav/pursuit`.
@@ -73,7 +73,18 @@ A vehicle may face any way when it gets a route, and the default tuning will do.
 
 A vehicle that lags, slips or is measured with noise needs more room than that, and a tuning that suits it. It weaves if `lookahead_time` is shorter than its lag, and a long `min_lookahead` lets it drift further before its pull has been learned. An exact vehicle is tested with a `lookahead_time` from 0.05 to 10, and a `min_lookahead` from a fiftieth of the allowed distance to 10 times it. With a `min_lookahead` far below that, it crawls around corners.
 
-One fault isn't made up for: a current, or anything else that moves the vehicle while it's told to stand. That can hold it short of a sharp corner, where it's told to go slowly, and the status stays `following`.
+## Currents
+Wind, a slope or a conveyor may move a vehicle even while it's told to stand. You needn't state that. The follower learns it, points the vehicle into it, and drives harder against it.
+
+A vehicle that turns on the spot arrives in a steady current of up to 0.3 of its top speed, from any direction, if it has room. It drifts while the current is learned, and while it turns and changes speed. With c as 0.3 × `max_speed`, this much `allowed_distance` is enough for one that starts at rest on its route and obeys exactly:
+
+c × (4 / `max_turn_rate` + 10 × the time between updates + 2 × c / `max_acceleration`) + `tolerance`
+
+That's 1.03 for the mower above, which in practice manages with 1. A vehicle that lags, slips or is measured with noise needs more, and so does a current that changes suddenly.
+
+- **A cart** makes up for a current as far as its circle allows. It needs that room as well as its circle's, and a straight to line up on before the goal.
+- **A stuck vehicle** looks like one in a head current, so it may be driven harder, within its limits. So may one with under half its grip. A sudden change in slip or grip can also pass for a current, until the next turns show what it was.
+- **Nothing holds a vehicle in place after a stop,** so a current carries it off once it has heard `arrived` or `off_route`.
 
 ## What's proved
 These hold for any route, settings and measurements. A *stretch* is a part of the route whose directions are all within 137 degrees of each other. A route has to turn further than that to meet itself, so a stretch never holds two branches. Progress and stretches are measured along the route that's left once waypoints within the tolerance of each other have been merged.
@@ -83,7 +94,7 @@ These hold for any route, settings and measurements. A *stretch* is a part of th
 - After the first measurement on the route, an update gains no more than 5 allowed distances, plus twice what the top speed would have covered since the vehicle was last on the route. Call that its *reach*. A jump doesn't count as being on the route, here or in the next rule.
 - After that measurement, it doesn't go beyond a waypoint that's far from the vehicle, while the vehicle is still within the allowed distance of the route that leads there. Far is more than the allowed distance, plus the tolerance, plus how far the vehicle is from where it was last on the route.
 - It keeps up. If the vehicle is beside the stretch ahead, it isn't left nearer to a later place within reach than to its progress, unless there's such a waypoint on the way or the measurement is a jump.
-- A jump leaves the progress, the waypoints, the bias and the lookahead scale as they were, and doesn't end the trip.
+- A jump leaves the progress, the waypoints, the bias, the learned current and the lookahead scale as they were, and doesn't end the trip.
 
 **The allowed distance,** which is measured to the lines between your own waypoints
 - The vehicle is only told to move or turn while it's within that distance of a stretch that its progress is on, no further ahead than its reach.
@@ -107,7 +118,8 @@ These hold for any route, settings and measurements. A *stretch* is a part of th
 - That a vehicle with room isn't steered off its route. The tests draw its limits, tuning, update period, starting place, heading and speed, and routes with short, sharp turns, long zigzags, bumps or merged waypoints.
 - That a vehicle isn't sent further in one update than its progress can follow, that progress doesn't run ahead of it, that the search goes far enough, and that a vehicle that's pushed back is still on the route.
 - How far off a waypoint can be when a vehicle that has left the route before it is told of it: no more than its reach plus the allowed distance.
+- That a vehicle arrives in a current, and the room that takes. The tests draw its limits, tuning, update period, heading and route, and the current's strength and direction. Carts, lag, and currents that begin or end are tried with one mower's limits.
 - That a vehicle whose lag is stated comes to rest at its goal. The tests draw lags of up to 5 seconds, stated exactly or overstated.
-- Slowing for bends and the goal, setting off gently after a wait, adapting the lookahead, and learning the bias.
+- Slowing for bends and the goal, setting off gently after a wait, adapting the lookahead, and learning the bias and the current.
 - That those two run-time checks never fail, and that every call ends. The tests draw trips with each setting, step and wait from the smallest to the largest.
 - Size. A route of a million waypoints takes about a second to plan and about 100 MB, and an update on it takes about 3 microseconds. Planning takes longer if the lookahead spans hundreds of waypoints.

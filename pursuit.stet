@@ -9,6 +9,8 @@ pub module
 import ./src/aim { Aim, fit_lookahead, open_lookahead, steady_speed }
 import ./src/bias { BiasLearner }
 import ./src/corridor { is_cramped, must_brake_first, must_turn_away }
+import ./src/crab { Crab, carried, holding_speed }
+import ./src/current { CurrentLearner }
 import ./src/geometry
 import ./src/lag { coasting_after }
 import ./src/lookahead { LookaheadScale, Step }
@@ -70,6 +72,7 @@ pub type Follower {
   plan: SpeedPlan,
   step_plan: StepPlan,
   learner: BiasLearner = BiasLearner.new(),
+  current_learner: CurrentLearner,
   scale: LookaheadScale = LookaheadScale.new(),
   // Where the vehicle was last measured since it got this route, whether or not that was believed.
   last_measured: Point? = none,
@@ -100,6 +103,7 @@ pub fn Follower.new(waypoints: [Point], limits: Limits, tuning: Tuning = Tuning 
     plan: SpeedPlan.new(path, checked),
     step_plan: StepPlan.new(path, limits),
     tracker: Tracker.new(path),
+    current_learner: CurrentLearner.new(limits),
     settings: checked,
   }
 }
@@ -139,6 +143,13 @@ pub fn Follower.limits(self) -> Limits { @settings.limits }
 
 // What has been learned so far. Commands already make up for it.
 pub fn Follower.bias(self) -> Bias { @learner.bias }
+
+fn Follower.current(self) -> Point { @current_learner.current }
+
+// A current is only right together with the slip that it was told apart from.
+fn Follower.slip_angle(self) -> F64 {
+  if @current().length() > 0.0 { @current_learner.slip_angle() } else { @bias().slip_angle }
+}
 
 // What the lookahead for the speed is multiplied by. Weaving takes this from 1 up to as much as 4,
 // and cut corners down to 0.5.
@@ -190,6 +201,7 @@ pub fn Follower.update(edit self, pose: Pose, elapsed: Duration) -> Command fail
       and result.passed.is_empty()
       and result.status.is_final() == before.status.is_final()
       and identical(@bias(), before.bias())
+      and identical(@current(), before.current())
       and identical(@lookahead_scale(), before.lookahead_scale())
   }
 
@@ -261,6 +273,7 @@ pub fn Follower.update(edit self, pose: Pose, elapsed: Duration) -> Command fail
   is_jump = @is_jump(pose.position, seconds)
   @last_measured = pose.position
   @coasting = coasting_after(@coasting, @speed, seconds, @limits().lag)
+  @current_learner.follow(@speed, seconds, @limits())
   if @status.is_final() { return @stop(@status, [], seconds) }
 
   fix = @tracker.locate(pose.position, is_jump, seconds, @settings.limits)
@@ -295,11 +308,11 @@ fn Follower.drive(edit self, pose: Pose, fix: Fix, seconds: F64) -> Point {
   claim can_reach(@limits(), old @speed, @speed, seconds)
 
   // The aim has to suit the speed that's about to be asked for, which may be well above the last.
-  var route_speed = @route_speed(pose.position, fix, seconds)
-  if @restart_speed.take() is some(most) { route_speed = min(route_speed, most) }
+  var route_speed = @route_speed(pose, fix, seconds)
+  if @restart_speed is some(most) { route_speed = min(route_speed, most) }
   lookahead = @lookahead(fix, next_speed(@speed, route_speed, seconds, @settings.limits), seconds)
   aim = Aim.new(@tracker.route, pose.position, fix, lookahead, @settings.limits)
-  @steer(pose.turned(@bias().slip_angle), fix, aim, route_speed, seconds)
+  @steer(pose.turned(@slip_angle()), fix, aim, route_speed, seconds)
   aim.position
 }
 
@@ -311,25 +324,32 @@ fn Follower.learn(edit self, pose: Pose, fix: Fix, seconds: F64) {
   side = path.side_of(pose.position, fix.along)
   step = Step { side, bend: path.bend_at(fix.along, lookahead), lookahead, distance }
   @scale.observe(step, @settings.limits.tolerance)
-  @learner.observe(pose, distance, @turn_rate * seconds, @settings.lookahead_at(@speed))
+  @current_learner.observe(pose, seconds, @settings.limits)
+
+  // Once the drift was taken off, a stuck vehicle would seem to drive but not to steer.
+  if @current_learner.seems_stuck { @learner.interrupt() }
+  drift = @current() * seconds
+  @learner.observe(pose, distance, @turn_rate * seconds, drift, @settings.lookahead_at(@speed))
 }
 
 // Keeps the learners from comparing where the vehicle is next measured with where it was before.
 fn Follower.interrupt_learning(edit self) {
   @learner.interrupt()
+  @current_learner.interrupt()
   @scale.interrupt()
 }
 
-// The pose's heading is the way that the vehicle really moves.
+// The pose's heading is the way that the vehicle really drives, leaving aside any current.
 fn Follower.steer(edit self, pose: Pose, fix: Fix, aim: Aim, route_speed: F64, seconds: F64) {
   proved require seconds >= 0.0
 
   limits = @settings.limits
-  steady = steady_speed(geometry.distance(pose.position, aim.position), seconds)
-  top_speed = min(route_speed, steady)
-  course = @course(pose, fix, aim, top_speed, seconds)
-  var wanted = min(course.top_speed(limits), top_speed)
-  var pivot_time = max(@scale.value * @settings.lookahead_time / 2.0, 2.0 * seconds)
+  way = aim.position - pose.position
+  steady = steady_speed(way.length(), seconds)
+  crab = @crab(way, min(route_speed, steady))
+  course = @course(pose, fix, aim, crab, seconds)
+  var wanted = min(course.top_speed(limits), crab.speed)
+  var pivot_time = max(@pivot_time(), 2.0 * seconds)
 
   // With no room to ease into the turn, it's as quick as the updates allow. A cart goes slowly
   // enough that this keeps it on its tightest circle to the end of the turn.
@@ -339,15 +359,21 @@ fn Follower.steer(edit self, pose: Pose, fix: Fix, aim: Aim, route_speed: F64, s
     pivot_time = 2.0 * seconds
   }
 
+  // Standing still to turn is only safe where there's no current.
+  wanted = max(wanted, min(holding_speed(pose.heading, way, @current()), crab.speed))
+  if @restart_speed.take() is some(most) { wanted = min(wanted, most) }
+
   speed = next_speed(@speed, wanted, seconds, limits)
   var turn_rate = course.turn_rate(speed, pivot_time)
 
   // An aim can come close faster than the vehicle can slow down, and the arc to it would then swing
   // the vehicle far around in one step. So it steers as if the aim were as far ahead as its speed
   // needs, and no further to the side.
-  if speed > steady { turn_rate *= (steady / speed).powi(2) }
+  ground_speed = speed * crab.headway
+  if ground_speed > steady { turn_rate *= (steady / ground_speed).powi(2) }
   turn = possible_turn_rate(turn_rate, speed, limits) * seconds
-  if speed > wanted and must_brake_first(@tracker, pose, speed, turn, seconds, limits) {
+  moving = carried(pose, speed, @current())
+  if speed > wanted and must_brake_first(@tracker, moving, speed, turn, seconds, limits) {
     turn_rate = 0.0
   }
 
@@ -356,15 +382,38 @@ fn Follower.steer(edit self, pose: Pose, fix: Fix, aim: Aim, route_speed: F64, s
   @turn_rate = possible_turn_rate(turn_rate - @bias().pull * speed, speed, limits)
 }
 
+// Returns how to go along a way at a speed over the ground.
+fn Follower.crab(self, way: Point, speed: F64) -> Crab {
+  if @progress() < @route_length() or @current().length() == 0.0 {
+    return Crab.new(way, speed, @current(), false, @settings.limits)
+  }
+
+  // A vehicle that has been carried wide of its goal could dash past it again and again. So it
+  // faces into the current, and closes in slowly enough for its steering to keep up.
+  time = max(@scale.value * @settings.lookahead_time, 2.0 * @settings.limits.lag)
+  Crab.new(way, min(speed, way.length() / time), @current(), true, @settings.limits)
+}
+
+// Returns how long a turn on the spot should take. A current mustn't carry the vehicle far in that.
+fn Follower.pivot_time(self) -> F64 {
+  for_drift = 0.1 * @settings.limits.allowed_distance / @current().length()
+  @scale.value * min(@settings.lookahead_time / 2.0, for_drift)
+}
+
 // Returns the way to the aim, given the room that there is.
-fn Follower.course(self, pose: Pose, fix: Fix, aim: Aim, top_speed: F64, seconds: F64) -> Course {
+fn Follower.course(self, pose: Pose, fix: Fix, aim: Aim, crab: Crab, seconds: F64) -> Course {
   proved require seconds >= 0.0
 
   limits = @settings.limits
-  course = Course.new(pose.position, pose.heading, aim.position)
+  var course = Course.new(pose.position, pose.heading - crab.angle, aim.position)
+  course.curvature *= crab.headway
   if must_turn_away(@tracker, pose, course, limits) { return course.turned_away() }
-  step = next_speed(@speed, min(course.top_speed(limits), top_speed), seconds, limits) * seconds
-  Course { ..course, is_cramped: is_cramped(@tracker.route, pose, fix, aim, course, step, limits) }
+  step = next_speed(@speed, min(course.top_speed(limits), crab.speed), seconds, limits) * seconds
+
+  // It's the arc over the ground that needs the room.
+  moving = carried(pose, crab.speed, @current())
+  arc = Course.new(moving.position, moving.heading, aim.position)
+  Course { ..course, is_cramped: is_cramped(@tracker.route, moving, fix, aim, arc, step, limits) }
 }
 
 fn Follower.stop(edit self, status: Status, take passed: List<Int>, seconds: F64) -> Command {
@@ -388,7 +437,7 @@ fn Follower.ending(self, pose: Pose) -> Status? {
   if @goal_distance(pose.position) <= @settings.limits.tolerance { return :arrived }
 
   // Circling back to the goal could take the vehicle off the route, or go on forever.
-  forward = geometry.direction_of(pose.heading + @bias().slip_angle)
+  forward = geometry.direction_of(pose.heading + @slip_angle())
   is_behind = (@tracker.route.goal() - pose.position).dot(forward) <= 0.0
   if is_behind and @settings.limits.min_turn_radius > 0.0 { :missed_goal } else { none }
 }
@@ -398,19 +447,27 @@ fn Follower.lookahead(self, fix: Fix, speed: F64, seconds: F64) -> F64 {
   fit_lookahead(@tracker.route, fix.along, wanted, @settings)
 }
 
-// Returns the fastest speed that the route ahead, the final stop and the room to the side allow.
-fn Follower.route_speed(self, position: Point, fix: Fix, seconds: F64) -> F64 {
+// Returns the fastest speed over the ground that the route ahead, the final stop and the room to
+// the side allow.
+fn Follower.route_speed(self, pose: Pose, fix: Fix, seconds: F64) -> F64 {
+  position = pose.position
   limits = @settings.limits
 
   // A vehicle that needs a longer lookahead is slow to obey, so it has to brake sooner too.
   reaction = seconds + @scale.value * @settings.lookahead_time / 4.0
-  for_bends = @plan.speed_at(position, fix.along, reaction, limits)
+  planned = @plan.speed_at(position, fix.along, reaction, limits)
+
+  // There's no use in creeping around a corner while a current carries the vehicle away from it.
+  for_bends = max(planned, @current().length() / 2.0)
   for_steps = @step_plan.speed_at(position, fix.along, seconds, limits)
 
   // The place where a vehicle would come to rest moves at just the speed that's asked for, however
-  // much it lags. So that place is what's brought to the goal.
+  // much it lags. So that place is what's brought to the goal. Speed that only goes to hold the
+  // vehicle against a current doesn't carry it on.
+  tail_current = @current().dot(geometry.direction_of(pose.heading + @slip_angle()))
+  coasting = max(@coasting + limits.lag * tail_current, 0.0)
   room = room_before(@tracker.route.goal(), @route_length() - fix.along, position)
-  to_go = max(room, @goal_distance(position)) - @coasting
+  to_go = max(room, @goal_distance(position)) - coasting
   for_goal = approach_speed(to_go, 0.0, seconds, limits)
   speed = min(min(for_bends, for_steps), min(for_goal, straying_speed(fix.offset, limits)))
   if not fix.is_outlying(@tracker.route, limits) { return speed }

@@ -30,6 +30,7 @@ data Drive {
   turned: F64 = 0.0,
   // Where the asked speeds and the measured headings would have led, from the start.
   expected: Point = Point { x: 0.0, y: 0.0 },
+  drift: Point = Point { x: 0.0, y: 0.0 },
 }
 
 fn Drive.new(pose: Pose) -> Drive { Drive { start: pose.position, heading: pose.heading } }
@@ -39,7 +40,15 @@ pub type BiasLearner { pub readonly bias: Bias = Bias {}, drive: Drive? = none }
 pub fn BiasLearner.new() -> BiasLearner { BiasLearner {} }
 
 // Takes the pose that the vehicle reached after it was asked to go a distance and make a turn.
-pub fn BiasLearner.observe(edit self, pose: Pose, distance: F64, turn: F64, drive_length: F64) {
+// `drift` is how far a current carried it meanwhile.
+pub fn BiasLearner.observe(
+  edit self,
+  pose: Pose,
+  distance: F64,
+  turn: F64,
+  drift: Point,
+  drive_length: F64,
+) {
   var drive = @drive else {
     @drive = Drive.new(pose)
     return
@@ -47,12 +56,13 @@ pub fn BiasLearner.observe(edit self, pose: Pose, distance: F64, turn: F64, driv
 
   turned = turn_between(drive.heading, pose.heading)
   drive.expected += direction_of(drive.heading + turned / 2.0) * distance
+  drive.drift += drift
   drive.heading = pose.heading
   drive.turned += turned
   drive.asked_distance += distance
   drive.asked_turn += turn
   if drive.asked_distance >= drive_length {
-    @learn(drive, pose.position - drive.start)
+    @learn(drive, pose.position - drive.start - drive.drift)
     drive = Drive.new(pose)
   }
 

@@ -22,8 +22,9 @@ fn allowed_lag(limits: Limits) -> F64 { max(limits.lag, usual_lag) }
 // really stuck.
 const least_grip = 0.5
 
-// Making up for no more than this share of the top speed always leaves a way to make headway.
-const strongest = 0.8
+// Making up for no more than this share of the top speed leaves the rest to make headway and steer
+// with, even for a vehicle that was only stuck.
+const strongest = 0.5
 
 // Returns how far an unknown is likely to be from its first guess. The grip's has to be under
 // `least_grip` / `sure`, or a current that holds a vehicle still might never be believed.
@@ -41,6 +42,8 @@ pub type CurrentLearner {
   // The velocity to make up for. A vehicle with poor grip has to be asked for more than the current
   // really is, and this includes that.
   pub readonly current: Point = Point { x: 0.0, y: 0.0 },
+  // Whether the current seems stronger than any that's made up for.
+  pub readonly seems_stuck: Bool = false,
   estimate: Estimate,
   noise: Noise = Noise {},
   response: Response = Response {},
@@ -152,9 +155,10 @@ fn CurrentLearner.decide(edit self, limits: Limits) {
     return
   }
 
-  needed = if @current.length() > 0.0 { unsure } else { sure }
+  is_believed = significance > if @current.length() > 0.0 { unsure } else { sure }
   share = min(strongest * limits.max_speed / current.length(), 1.0)
-  @current = if significance > needed { current * share } else { point(0.0, 0.0) }
+  @current = if is_believed { current * share } else { point(0.0, 0.0) }
+  @seems_stuck = is_believed and share < 1.0
 }
 
 // What the allowed lag would have done to the last step.

@@ -73,5 +73,5 @@ test "a current that has ended is forgotten" {
 test "a stuck vehicle is taken to be in a head current that it could still beat" {
   var trial = Trial.new(Faults { grip: 0.0 })
   trial.drive(1.0, 0.0, 20s)
-  expect (trial.learner.current - point(-0.8, 0.0)).length() < 1e-9
+  expect (trial.learner.current - point(-0.5, 0.0)).length() < 1e-9 and trial.learner.seems_stuck
 }

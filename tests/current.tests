@@ -102,6 +102,15 @@ test "a mower that lags arrives in a current, whatever lag is stated" {
   expect arrives(each(line, rows), Limits { ..mower, lag: each(0.0, 0.5, 2.0) }, faults, 90s)
 }
 
+// Its lag in the turns teaches it a slight pull, which it has to unlearn as it hovers by its goal.
+test "a character that lags doesn't hover beside its goal for good" {
+  cells =
+    points([(0.0, 0.0), (4.0, 4.0), (3.0, 4.0), (2.0, 3.0), (1.0, 3.0), (4.0, 2.0), (2.0, 2.0)])
+  faults = Faults { lag: 0.09, current: flowing(1.5, each(0..24)) }
+  limits = Limits { ..character, allowed_distance: 1.6, tolerance: 0.02 }
+  expect arrives(cells.map(cell => cell * 1.085), limits, faults, 60s)
+}
+
 test "a mower arrives when a current begins or ends on the way" {
   current = flowing(0.3, each(0..24))
   (first, second) = each((point(0.0, 0.0), current), (current, point(0.0, 0.0)))
