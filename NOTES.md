@@ -1,11 +1,7 @@
 # Notes
 
 ## Open questions
-- A vehicle can cut a corner so widely that it's beyond the allowed distance of its own leg, but within that of a later leg of the same stretch. Should it be stopped? For now it carries on, and is told of the waypoint that it cut, since it never left the route.
-- Should a cart that starts level with its goal or beyond it, facing away, turn around if it has room? For now it hears `missed_goal` at once, as on a route of one waypoint that's 4 behind it with an allowed distance of 5.
-- Should a measurement that comes late, or a first one with a long elapsed time, allow a jump in speed? For now it does, since it looks like a slow update rate. Only a wait after a stop is left out.
-- Where rows are shorter than a vehicle's distance from its own row, its progress moves on a row in each update until it's on the nearest, even if the vehicle stands still. Should it wait, as rule 2 suggests? For now it doesn't, since the vehicle is within the allowed distance of each waypoint that it's told of.
-- Should a vehicle slow for a bump or a zigzag that's nearly as deep as the allowed distance? For now it doesn't, which keeps it brisk and leaves it little room. One fast, exact cart in 30,000 such trips swung off the route, at a bump 0.96 allowed distances deep.
+- Does a jump that's answered with `following` count as having been on the route, for how far progress may go next? For now it doesn't. Otherwise a vehicle that rejoined far ahead, after a detour or a wait, would be `off_route` in the next update and not believed.
 
 ## Rules that must always hold
 1. My progress along the route never goes backward.
@@ -29,7 +25,7 @@
 - A corner of up to about 137 degrees may be rounded. At a sharper one, the vehicle drives until it's level with the corner, to within the tolerance, and then turns around.
 - The first measurement may be anywhere beside the route's opening stretch, which lasts until the route has turned by 137 degrees. Waypoints before that place are reported at once.
 - After that, progress gains no more than twice what the top speed would have covered since the vehicle was last on the route, plus 5 allowed distances. So a wild measurement that's further ahead than that is `off_route`, and a vehicle that rejoins further along its stretch after a detour carries on.
-- A jump that's answered with `following` is steered from where it was measured. It doesn't count as having been on the route, so that the next measurement can still reach the same place.
+- A jump that's answered with `following` is steered from where it was measured.
 - A vehicle that's pushed back along its stretch drives on from there, and its progress waits for it.
 - A stop for straying isn't final. The vehicle sets off again once it's measured within the allowed distance, so a caller who wants a person to confirm has to stop calling.
 - A stop is asked for at once, whatever the acceleration limit. The vehicle is taken to be at rest after a stop, and at the start. However long it then waits, it sets off no faster than it could speed up in the elapsed time of the update that last told it to stop.
@@ -44,3 +40,8 @@
 - A current is only made up for once slip, poor grip and lag can't explain how the vehicle has moved. It's remembered across stops and routes. No more than half the top speed is made up for.
 - In a current, the planned speeds are over the ground. But a vehicle doesn't turn around to go slower than a current from behind, so it may reach a corner or the goal at 1.5 times the current's speed. It may also be told to drive while it turns on the spot.
 - A vehicle that a current has carried wide of its goal faces into the current, and closes in slowly.
+- A vehicle that cuts a corner so widely that it's beyond the allowed distance of its own leg, but within that of a later leg of the same stretch, carries on. It's told of the waypoint that it cut.
+- A cart that starts level with its goal or beyond it, facing away, hears `missed_goal` at once, even if it has room to turn around.
+- A measurement that comes late while the vehicle is moving, or a first one with a long elapsed time, lets the speed change by all that the acceleration allows in that time.
+- Where rows are shorter than a vehicle's distance from its own row, its progress moves on a row in each update until it's on the nearest, even if the vehicle stands still.
+- A vehicle doesn't slow for a bump or a zigzag that's nearly as deep as the allowed distance. That leaves it little room, and a fast cart can swing off the route there.
