@@ -3,6 +3,7 @@
 // At a steady speed and heading, a current looks just like slip or poor grip, and while the speed
 // changes it looks like lag. So they're all estimated together, and a current is only believed once
 // the others can't explain how the vehicle has moved. Until then, nothing is made up for.
+import math { pi }
 import ./estimate { Estimate, Unknown, current_axes, position_axes }
 import ./geometry { Point, Pose, direction_of, point, turn_between }
 import ./lag { coasting_after }
@@ -150,7 +151,7 @@ fn CurrentLearner.decide(edit self, limits: Limits) {
   current = @estimate.vector(current_axes) / @estimate.mean(:grip)
 
   // Steps of wildly different sizes can round the estimate to nonsense, and then it starts again.
-  if not (significance.is_finite() and current.length().is_finite()) {
+  if not (significance.is_finite() and current.length().is_finite() and @slip_angle().abs() <= pi) {
     self = CurrentLearner { ..CurrentLearner.new(limits), response: @response }
     return
   }

@@ -90,12 +90,7 @@ fn is_sound(follower: Follower, command: Command) -> Bool {
     and 0.0 <= follower.progress() <= follower.route_length()
 }
 
-test "a vehicle that stays near its route is steered, whatever the sizes" (
-  sizes: Sizes,
-  start: Step,
-  steps: Steps,
-  actions: List<Action>,
-) {
+fn check_trip(sizes: Sizes, start: Step, steps: Steps, actions: [Action]) {
   var route = route_from(start.after(point(0.0, 0.0)), steps)
   var follower = sizes.follower(route), pose = Pose { position: route[0], heading: 0.0 }
   var command = follower.update(pose, 50ms)
@@ -132,4 +127,53 @@ test "a vehicle that stays near its route is steered, whatever the sizes" (
     command = follower.update(pose, wait.time)
     expect is_sound(follower, command)
   }
+}
+
+test "a vehicle that stays near its route is steered, whatever the sizes" (
+  sizes: Sizes,
+  start: Step,
+  steps: Steps,
+  actions: List<Action>,
+) {
+  check_trip(sizes, start, steps, actions)
+}
+
+fn Step.new(x: Count, y: Count, length: Length) -> Step { Step { x, y, length } }
+
+test "wild steps don't teach a slip angle that's too large to steer by" {
+  sizes = Sizes {
+    speed: 4,
+    turn_rate: 0,
+    acceleration: 5,
+    radius: 4,
+    allowed: 4,
+    tolerance: -6,
+    lag: 1,
+    lookahead_time: 0,
+    min_lookahead: none,
+  }
+
+  still = Step(0, 0, :one)
+  steps: Steps = [Step(0, -1, :large), Step(1, -1, :large), Step(2, 1, :large), Step(1, 0, :large)]
+  actions: List<Action> = [
+    :face(1, :large),
+    :nudge(Step(-1, 0, :huge), :long),
+    :face(1, :tiny),
+    :nudge(still, :longest),
+    :switch_route([Step(1, 0, :huge)]),
+    :face(0, :one),
+    :nudge(Step(2, -1, :large), :long),
+    :face(0, :one),
+    :go_to_waypoint(1, still, :long),
+    :face(2, :one),
+    :nudge(still, :usual),
+    :switch_route([]),
+    :switch_route([Step(1, 1, :one)]),
+    :go_to_waypoint(0, still, :usual),
+    :switch_route([Step(0, 1, :large)]),
+    :nudge(still, :no_time),
+    :switch_route([Step(0, 1, :one)]),
+    :nudge(still, :usual),
+  ]
+  check_trip(sizes, still, steps, actions)
 }
