@@ -116,8 +116,12 @@ fn CurrentLearner.predict(edit self, start: Pose, end: Pose, seconds: F64, limit
   estimate.shift(:y, -known.y)
 
   // A share of one lag only roughly stands for a shorter one, whose effect all comes sooner. That's
-  // why the doubt goes by the root of the share. A turn needn't have been an even arc, either.
-  estimate.blur_along(forward * (estimate.mean(:lag_share).abs().sqrt() * @response.doubt))
+  // why the doubt goes by the root of the share. A stated lag is doubted in full, since a false
+  // current would spoil the final stop.
+  doubted = if limits.lag > 0.0 { 1.0 } else { estimate.mean(:lag_share).abs().sqrt() }
+  estimate.blur_along(forward * (doubted * @response.doubt))
+
+  // A turn needn't have been an even arc.
   estimate.blur_along(left * (half_turn * asked))
 }
 

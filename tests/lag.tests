@@ -90,3 +90,14 @@ test "the speed that a vehicle had on its last route counts too" {
   trip.run()
   expect trip.is_complete(route) and trip.roll_out(route[1], 1.0) <= limits.tolerance
 }
+
+test "a lag that's a hundredth of the stated one isn't taken for a current" {
+  build = Build { speed: 0, turn_rate: 0, acceleration: 0, tolerance: 0, period: 1 }
+  limits = Limits { ..build.limits(), lag: 5.0 }
+  faults = Faults { lag: 5.0 / 96.0 }
+  route = [point(0.0, 0.0), point(by_ratio(95, 0.6, 100.0), 0.0)]
+  tuning = Knobs { lookahead_time: 0, min_lookahead: none }.tuning()
+  var trip = Trip.new(route, limits, faults, build.interval(), tuning)
+  trip.run()
+  expect trip.is_complete(route) and trip.roll_out(route[1], faults.lag) <= limits.tolerance
+}
