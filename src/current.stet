@@ -98,7 +98,7 @@ fn CurrentLearner.predict(edit self, start: Pose, end: Pose, seconds: F64, limit
   // current that's far below its top speed, which could still hold it short of its goal.
   edit estimate = @estimate
   pace = max(@response.speed, min(moved.length() / seconds, limits.max_speed))
-  for axis in [Unknown.current_x, :current_y] { estimate.blur(axis, 1e-3 * pace * pace * seconds) }
+  for axis in [Unknown.current_x, :current_y] { estimate.blur(axis, 3e-4 * pace * pace * seconds) }
 
   // The slip that's known so far is part of `forward`, and the rest moves the vehicle to the left.
   // That goes by how far it really drove, so that lag can't pass for a current from the side.
