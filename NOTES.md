@@ -38,7 +38,7 @@
 - A vehicle that goes more than 0.4 allowed distances between updates slows where its progress couldn't keep up: at a narrow bump or U-turn, and on a steep zigzag.
 - A final status lasts until the route is switched, wherever the vehicle is moved.
 - A current is only made up for once slip, poor grip and lag can't explain how the vehicle has moved. It's remembered across stops and routes. No more than half the top speed is made up for.
-- In a current, the planned speeds are over the ground. But a vehicle doesn't turn around to go slower than a current from behind, so it may reach a corner or the goal at 1.5 times the current's speed. It may also be told to drive while it turns on the spot.
+- In a current, the planned speeds are over the ground. But a vehicle keeps going at half the current's speed or more, both over the ground and through the current. So one from behind can bring it to a corner or the goal at 1.5 times the current's speed. It may also be told to drive while it turns on the spot.
 - A vehicle that a current has carried wide of its goal faces into the current, and closes in slowly.
 - A vehicle that cuts a corner so widely that it's beyond the allowed distance of its own leg, but within that of a later leg of the same stretch, carries on. It's told of the waypoint that it cut.
 - A cart that starts level with its goal or beyond it, facing away, hears `missed_goal` at once, even if it has room to turn around.

@@ -455,10 +455,7 @@ fn Follower.route_speed(self, pose: Pose, fix: Fix, seconds: F64) -> F64 {
 
   // A vehicle that needs a longer lookahead is slow to obey, so it has to brake sooner too.
   reaction = seconds + @scale.value * @settings.lookahead_time / 4.0
-  planned = @plan.speed_at(position, fix.along, reaction, limits)
-
-  // There's no use in creeping around a corner while a current carries the vehicle away from it.
-  for_bends = max(planned, @current().length() / 2.0)
+  for_bends = @plan.speed_at(position, fix.along, reaction, limits)
   for_steps = @step_plan.speed_at(position, fix.along, seconds, limits)
 
   // The place where a vehicle would come to rest moves at just the speed that's asked for, however

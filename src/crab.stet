@@ -11,8 +11,9 @@ pub data Crab {
   headway: F64,
 }
 
-// `way` leads to the aim, and `ground_speed` is how fast the vehicle should near it. To go slower
-// than a current from behind, it would have to turn around, which it only does if it may hover.
+// `way` leads to the aim, and `ground_speed` is how fast the vehicle should near it. Unless it may
+// hover, it keeps going at half the current's speed or more, both over the ground and through the
+// current. Any slower, it would be hard to steer, or would have to turn around.
 pub fn Crab.new(
   way: Point,
   ground_speed: F64,
@@ -29,7 +30,7 @@ pub fn Crab.new(
   across = direction.cross(current)
   least = current.length() / 2.0
   var forward = min(ground_speed - along, (limits.max_speed.powi(2) - across * across).sqrt())
-  if not may_hover { forward = max(forward, least) }
+  if not may_hover { forward = max(forward, max(least, least - along)) }
   speed = forward.hypot(across)
   Crab { angle: (-across).atan2(forward), speed, headway: (forward + along) / max(speed, least) }
 }

@@ -102,6 +102,15 @@ test "a mower that lags arrives in a current, whatever lag is stated" {
   expect arrives(each(line, rows), Limits { ..mower, lag: each(0.0, 0.5, 2.0) }, faults, 90s)
 }
 
+test "a mower whose lag is far overstated doesn't weave short of its goal for good" {
+  route = points([(0.0, 0.0), (2.4, 2.89), (2.4, 1.46)])
+  faults = Faults { lag: each(0.93, 1.0), current: point(0.065, 0.293) }
+  var trip = Trip.new(route, Limits { ..mower, lag: 9.15 }, faults)
+  trip.vehicle.pose.heading = (2.89).atan2(2.4)
+  trip.run(2m)
+  expect trip.is_complete(route)
+}
+
 // Its lag in the turns teaches it a slight pull, which it has to unlearn as it hovers by its goal.
 test "a character that lags doesn't hover beside its goal for good" {
   cells =
