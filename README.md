@@ -67,7 +67,7 @@ A vehicle that lags is still moving when it hears `arrived`. State its `lag`, an
 If you're unsure of the lag, overstate it. The vehicle still arrives, but later: each second too many costs up to about 2 × ln(the route's length / `tolerance`) seconds. The setting doesn't change the lookahead, so a vehicle that lags by over a second needs a longer `lookahead_time` too.
 
 ## The room that a vehicle needs
-A vehicle may face any way when it gets a route, and the default tuning will do. If it turns on the spot, obeys exactly, is updated steadily and has room to brake, it's kept within the allowed distance, and arrives. It can still end up `off_route` if:
+A vehicle may face any way when it gets a route, and the default tuning will do. If it turns on the spot, obeys exactly, is updated steadily, meets no current and has room to brake, it's kept within the allowed distance, and arrives. It can still end up `off_route` if:
 - **It's too fast to stop in the room that's left.** Braking takes a straight run of speed² / (2 × `max_acceleration`), which has to stay within the allowed distance. A part of the route that's behind a sharp turn the vehicle has passed doesn't count as room. At speed 8 with an acceleration of 100 that's 0.32, so an allowed distance of 0.5 lets you switch to a route in any direction from where the vehicle is. With an acceleration of 50 it's 0.64, so slow down before a sharp switch.
 - **Its turning circle doesn't fit.** Once it has braked, a cart needs room for its tightest circle on one side or the other, with a little to spare. A fast one can also swing off at a bump in the route that's nearly as deep as the allowed distance.
 
@@ -103,7 +103,7 @@ These hold for any route, settings and measurements. A *stretch* is a part of th
 "Within reach" there also means no further along than 6 times the vehicle's distance from its progress, plus the tolerance, since the search stops there.
 
 **Waypoints and the end**
-- Waypoints are reported in order and once each, when progress gets to them, except that the first waits for a measurement that isn't a jump, and all have been by the time that the status is final.
+- Waypoints are reported in order and once each, when progress gets to them, and all have been by the time that the status is final. A jump reports none, not even the first.
 - A vehicle that's on the route first hears `arrived` exactly when its progress is at the end and it's measured within the tolerance of your last waypoint, other than by a jump. Only a cart hears `missed_goal`, and only with its progress at the end. Both are final.
 
 **Commands**
@@ -118,7 +118,7 @@ These hold for any route, settings and measurements. A *stretch* is a part of th
 - That a vehicle with room isn't steered off its route. The tests draw its limits, tuning, update period, starting place, heading and speed, and routes with short, sharp turns, long zigzags, bumps or merged waypoints.
 - That a vehicle isn't sent further in one update than its progress can follow, that progress doesn't run ahead of it, that the search goes far enough, and that a vehicle that's pushed back is still on the route.
 - How far off a waypoint can be when a vehicle that has left the route before it is told of it: no more than its reach plus the allowed distance.
-- That a vehicle arrives in a current, and the room that takes. The tests draw its limits, tuning, update period, heading and route, and the current's strength and direction. Carts, lag, and currents that begin or end are tried with one mower's limits.
+- That a vehicle arrives in a current, and the room that takes. The tests draw its limits, tuning, update period, heading and route, and the current's strength and direction. Carts, lag, and currents that begin or end are only tried on a few chosen vehicles.
 - That a vehicle whose lag is stated comes to rest at its goal. The tests draw lags of up to 5 seconds, stated exactly or overstated.
 - Slowing for bends and the goal, setting off gently after a wait, adapting the lookahead, and learning the bias and the current.
 - That those two run-time checks never fail, and that every call ends. The tests draw trips with each setting, step and wait from the smallest to the largest.
