@@ -50,6 +50,7 @@ pub type CurrentLearner {
   response: Response = Response {},
   cruise: Cruise = Cruise {},
   last_pose: Pose? = none,
+  is_next_step_suspect: Bool = false,
 }
 
 pub fn CurrentLearner.new(limits: Limits) -> CurrentLearner {
@@ -68,15 +69,23 @@ pub fn CurrentLearner.follow(edit self, speed: F64, seconds: F64, limits: Limits
 // Takes the pose that the vehicle reached in the step that `follow` was just told of.
 pub fn CurrentLearner.observe(edit self, pose: Pose, seconds: F64, limits: Limits) {
   last = replace(edit @last_pose, pose)
+  is_suspect = replace(edit @is_next_step_suspect, false)
   if last is some(start) and seconds > 0.0 {
     @cruise = @cruise.after(pose.heading, @response.speed, seconds)
     @predict(start, pose, seconds, limits)
-    @correct(seconds, limits)
-    @decide(limits)
-  } else {
-    for axis in [Unknown.x, :y] { @estimate.reset(axis, @noise.variance(limits)) }
+    if not is_suspect {
+      @correct(seconds, limits)
+      return @decide(limits)
+    }
   }
+
+  // There's no step to learn from, so the next is measured from here.
+  for axis in [Unknown.x, :y] { @estimate.reset(axis, @noise.variance(limits)) }
 }
+
+// The first measurement on a route may be anywhere. A wild step to it comes as a surprise if there
+// was one just before it, but otherwise it could pass for a current.
+pub fn CurrentLearner.switch_route(edit self) { @is_next_step_suspect = @noise.last_extra is none }
 
 pub fn CurrentLearner.slip_angle(self) -> F64 { @estimate.mean(:slip_angle) }
 

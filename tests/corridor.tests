@@ -81,6 +81,15 @@ test "on the move, it arrives from any start where it has room to brake" (
   expect trip.is_complete(route) and trip.stays_within(route, limits) and trip.keeps_to(limits)
 }
 
+// It's measured in the same place before and after it gets its route, though it was told to drive.
+test "a vehicle that gets its route on the move isn't taken to be in a head current" {
+  build = Build { speed: 0, turn_rate: 0, acceleration: 58, tolerance: 0, period: 75 }
+  pose = Start { along: 0, offset: 0, side: 0, heading: 5 }.pose()
+  route = bent_route(0)
+  speed = brakable_speed(pose, route, 1.0, build.limits()) * evenly(34, 1.0, 0.3)
+  expect drive_from(pose, speed, route, build.limits(), build.interval()).is_complete(route)
+}
+
 // Turning at once would take it through the wall.
 test "a vehicle that's going fast the wrong way along its route arrives" (
   build: Build,
