@@ -123,7 +123,6 @@ pub fn Follower.switch_route(edit self, waypoints: [Point]) fails BadRoute {
   @tracker = Tracker.new(path)
   @last_measured = none
   @status = :following
-  @current_learner.switch_route()
   @scale.interrupt()
 }
 

@@ -50,7 +50,6 @@ pub type CurrentLearner {
   response: Response = Response {},
   cruise: Cruise = Cruise {},
   last_pose: Pose? = none,
-  is_next_step_suspect: Bool = false,
 }
 
 pub fn CurrentLearner.new(limits: Limits) -> CurrentLearner {
@@ -69,11 +68,11 @@ pub fn CurrentLearner.follow(edit self, speed: F64, seconds: F64, limits: Limits
 // Takes the pose that the vehicle reached in the step that `follow` was just told of.
 pub fn CurrentLearner.observe(edit self, pose: Pose, seconds: F64, limits: Limits) {
   last = replace(edit @last_pose, pose)
-  is_suspect = replace(edit @is_next_step_suspect, false)
   if last is some(start) and seconds > 0.0 {
+    step = Step.new(start, pose, @response.speed * seconds)
     @cruise = @cruise.after(pose.heading, @response.speed, seconds)
-    @predict(start, pose, seconds, limits)
-    if not is_suspect {
+    if @noise.accepts(step, limits) {
+      @predict(step, seconds, limits)
       @correct(seconds, limits)
       return @decide(limits)
     }
@@ -82,10 +81,6 @@ pub fn CurrentLearner.observe(edit self, pose: Pose, seconds: F64, limits: Limit
   // There's no step to learn from, so the next is measured from here.
   for axis in [Unknown.x, :y] { @estimate.reset(axis, @noise.variance(limits)) }
 }
-
-// The first measurement on a route may be anywhere. A wild step to it comes as a surprise if there
-// was one just before it, but otherwise it could pass for a current.
-pub fn CurrentLearner.switch_route(edit self) { @is_next_step_suspect = @noise.last_extra is none }
 
 pub fn CurrentLearner.slip_angle(self) -> F64 { @estimate.mean(:slip_angle) }
 
@@ -96,12 +91,8 @@ pub fn CurrentLearner.interrupt(edit self) {
 }
 
 // Moves the estimated position on by one step, less the step that was measured.
-fn CurrentLearner.predict(edit self, start: Pose, end: Pose, seconds: F64, limits: Limits) {
-  moved = end.position - start.position
-  half_turn = turn_between(start.heading, end.heading) / 2.0
-  chord_share = if half_turn == 0.0 { 1.0 } else { half_turn.sin() / half_turn }
-  asked = @response.speed * seconds * chord_share
-  @noise.observe(moved - direction_of(start.heading + half_turn) * asked, limits)
+fn CurrentLearner.predict(edit self, step: Step, seconds: F64, limits: Limits) {
+  Step { moved, heading, half_turn, asked } = step
 
   // The ground and the weather change. Going by the vehicle's own pace lets a slow one be sure of a
   // current that's far below its top speed, which could still hold it short of its goal.
@@ -112,7 +103,7 @@ fn CurrentLearner.predict(edit self, start: Pose, end: Pose, seconds: F64, limit
   // The slip that's known so far is part of `forward`, and the rest moves the vehicle to the left.
   // That goes by how far it really drove, so that lag can't pass for a current from the side.
   slip_angle = estimate.mean(:slip_angle)
-  forward = direction_of(start.heading + half_turn + slip_angle)
+  forward = direction_of(heading + slip_angle)
   left = point(-forward.y, forward.x)
   driven = (moved - estimate.vector(current_axes) * seconds).dot(forward)
   estimate.move_by(point(seconds, 0.0), :current_x)
@@ -140,7 +131,7 @@ fn CurrentLearner.correct(edit self, seconds: F64, limits: Limits) {
   noise = @noise.variance(limits)
   miss = estimate.vector(position_axes).length_squared()
 
-  // After a surprise, the next steps tell whether it was a shove or something has changed.
+  // After a surprise, the next steps tell whether something has changed, and what.
   if miss > 25.0 * (estimate.variance(:x) + estimate.variance(:y) + 2.0 * noise) {
     @cruise.seconds = 0.0
     for axis in [Unknown.x, :y] { estimate.blur(axis, miss) }
@@ -173,6 +164,27 @@ fn CurrentLearner.decide(edit self, limits: Limits) {
   share = min(strongest * limits.max_speed / current.length(), 1.0)
   @current = if is_believed { current * share } else { point(0.0, 0.0) }
   @seems_stuck = is_believed and share < 1.0
+}
+
+// The way from one measurement to the next.
+data Step {
+  moved: Point,
+  // This is from halfway through the turn.
+  heading: F64,
+  half_turn: F64,
+  // How far it should have moved, in a straight line.
+  asked: F64,
+}
+
+fn Step.new(start: Pose, end: Pose, asked_distance: F64) -> Step {
+  half_turn = turn_between(start.heading, end.heading) / 2.0
+  chord_share = if half_turn == 0.0 { 1.0 } else { half_turn.sin() / half_turn }
+  Step {
+    moved: end.position - start.position,
+    heading: start.heading + half_turn,
+    half_turn,
+    asked: asked_distance * chord_share,
+  }
 }
 
 // What the allowed lag would have done to the last step.
@@ -214,15 +226,19 @@ fn Cruise.after(self, heading: F64, speed: F64, seconds: F64) -> Cruise {
 // changes from one step to the next, so any jitter in that is noise.
 data Noise { last_extra: Point? = none, mean: F64 = 0.0, samples: F64 = 0.0 }
 
-fn Noise.observe(edit self, extra: Point, limits: Limits) {
-  last = replace(edit @last_extra, extra) else return
+// Counts a step's jitter, and returns whether the step is enough like the one before to learn from.
+fn Noise.accepts(edit self, step: Step, limits: Limits) -> Bool {
+  extra = step.moved - direction_of(step.heading) * step.asked
+  last = replace(edit @last_extra, extra) else return false
 
-  // On each of two axes, the jitter is made of three measurements with weights of 1, -2 and 1. More
-  // than the tolerance isn't noise, and none at all would make rounding a surprise.
-  most = limits.tolerance.powi(2)
-  sample = ((extra - last).length_squared() / 12.0).clamp(1e-6 * most, most)
+  // On each of two axes, the jitter is made of three measurements with weights of 1, -2 and 1. A
+  // wild one only counts for so much, and no noise at all would make rounding a surprise.
+  sample = (extra - last).length_squared() / 12.0
+  most = max(16.0 * @variance(limits), limits.tolerance.powi(2) / 12.0)
+  least = (limits.tolerance / 1000.0).powi(2)
   @samples += 1.0
-  @mean += max(1.0 / @samples, 0.02) * (sample - @mean)
+  @mean += max(1.0 / @samples, 0.02) * (sample.clamp(least, most) - @mean)
+  sample <= most
 }
 
 // This errs on the high side while there have been few samples.

@@ -62,6 +62,19 @@ test "a shove isn't a current" {
   expect trial.most_believed == 0.0
 }
 
+test "one measurement that's well out isn't a current, however early it comes" {
+  var trial = Trial.new(Faults {})
+  trial.drive(0.5, 0.0, 50ms * each(0..30))
+  error = direction_of(F64(each(0..6))) * each(0.3, 0.9)
+  for shift in [error, -error] {
+    trial.vehicle.pose.position += shift
+    trial.drive(0.5, 0.0, 50ms)
+  }
+
+  trial.drive_square()
+  expect trial.most_believed == 0.0
+}
+
 test "a current that has ended is forgotten" {
   var trial = Trial.new(Faults { current: point(0.0, 0.3) })
   trial.drive_square()

@@ -1,6 +1,7 @@
 // Something moves the vehicle even while it's told to stand, and nobody has stated it.
 import math { tau }
 import pursuit { Limits, Point, Pose, point }
+import random
 import ../demo/vehicle { Faults }
 import ../src/helpers { mower, points }
 import ./dials { Build, Dial, Knobs, by_ratio, evenly, toward }
@@ -139,6 +140,19 @@ test "a mower that gets a new route in every update arrives in a current" {
   }
 
   expect trip.ticks.last()?.command.status == :arrived
+}
+
+test "a mower that's updated unevenly arrives in a current" {
+  var trip = Trip.new(out_and_back, mower, Faults { current: flowing(0.3, each(0..24)) })
+  var rng = random.new(1), elapsed = 50ms
+  for _ in 0..600 {
+    command = trip.follower.update(trip.vehicle.pose, elapsed)
+    expect command.status is :following | :arrived
+    elapsed = 10ms + 1ms * rng.below(200)
+    if command.status is :following { trip.vehicle.drive(command, elapsed) }
+  }
+
+  expect trip.follower.update(trip.vehicle.pose, elapsed).status == :arrived
 }
 
 test "a wild measurement doesn't put a mower off its line in a current" {
