@@ -307,10 +307,13 @@ fn Follower.drive(edit self, pose: Pose, fix: Fix, seconds: F64) -> Point {
   claim @status is :following and is_within(@limits(), @speed, @turn_rate)
   claim can_reach(@limits(), old @speed, @speed, seconds)
 
-  // The aim has to suit the speed that's about to be asked for, which may be well above the last.
+  // The aim has to suit the speed that's about to be asked for, which may be well above the last,
+  // and what a current may add to that.
   var route_speed = @route_speed(pose, fix, seconds)
   if @restart_speed is some(most) { route_speed = min(route_speed, most) }
-  lookahead = @lookahead(fix, next_speed(@speed, route_speed, seconds, @settings.limits), seconds)
+  speed = next_speed(@speed, route_speed, seconds, @settings.limits)
+  with_current = min(speed + @current().length(), route_speed)
+  lookahead = @lookahead(fix, if with_current > speed { with_current } else { speed }, seconds)
   aim = Aim.new(@tracker.route, pose.position, fix, lookahead, @settings.limits)
   @steer(pose.turned(@slip_angle()), fix, aim, route_speed, seconds)
   aim.position
@@ -342,6 +345,10 @@ fn Follower.interrupt_learning(edit self) {
 // The pose's heading is the way that the vehicle really drives, leaving aside any current.
 fn Follower.steer(edit self, pose: Pose, fix: Fix, aim: Aim, route_speed: F64, seconds: F64) {
   proved require seconds >= 0.0
+
+  claim identical(@tracker, old @tracker) and identical(@settings, old @settings)
+  claim @status is :following and is_within(@limits(), @speed, @turn_rate)
+  claim can_reach(@limits(), old @speed, @speed, seconds)
 
   limits = @settings.limits
   way = aim.position - pose.position

@@ -1,6 +1,6 @@
 // Something moves the vehicle even while it's told to stand, and nobody has stated it.
 import math { tau }
-import pursuit { Limits, Point, Pose, point }
+import pursuit { Limits, Point, Pose, Tuning, point }
 import random
 import ../demo/vehicle { Faults }
 import ../src/helpers { mower, points }
@@ -74,6 +74,16 @@ test "a vehicle that turns on the spot and has room arrives, on any route and in
   trip.vehicle.pose.heading = evenly(heading, 0.0, tau)
   trip.run(3h)
   expect trip.is_complete(route) and trip.keeps_to(limits)
+}
+
+// It may only go as fast as its aim is far, so the aim has to allow for the current's speed too.
+test "a current from behind doesn't keep a vehicle that aims close from speeding up" {
+  route = points([(0.0, 0.0), (500.0, 0.0)])
+  limits = Limits { ..mower, max_speed: 10.0, allowed_distance: 10.0, tolerance: 0.05 }
+  faults = Faults { current: point(0.5, 0.0) }
+  var trip = Trip.new(route, limits, faults, 100ms, Tuning { lookahead_time: 0.05 })
+  trip.run(90s)
+  expect trip.is_complete(route)
 }
 
 const worn = Faults { pull: 0.15, slip_angle: 0.08, grip: 0.85, lag: 0.15, noise: 0.01 }
