@@ -12,10 +12,12 @@ import ./src/corridor { is_cramped, must_brake_first, must_turn_away }
 import ./src/crab { Crab, carried, holding_speed }
 import ./src/current { CurrentLearner }
 import ./src/geometry
+import ./src/itinerary { Itinerary }
 import ./src/lag { coasting_after }
 import ./src/lookahead { LookaheadScale, Step }
 import ./src/route { Route }
 import ./src/settings { Settings }
+import ./src/slow_legs
 import ./src/speed_plan { SpeedPlan, approach_speed, room_before, straying_speed }
 import ./src/steering { Course, next_speed, possible_turn_rate }
 import ./src/step_plan { StepPlan }
@@ -23,6 +25,7 @@ import ./src/tracker { Fix, Tracker }
 
 pub type Point = geometry.Point
 pub type Pose = geometry.Pose
+pub type Waypoint = itinerary.Waypoint
 pub type Limits = settings.Limits
 pub type Tuning = settings.Tuning
 pub type Bias = bias.Bias
@@ -68,6 +71,7 @@ pub BadMeasurement is Shown {
 
 pub type Follower {
   settings: Settings,
+  itinerary: Itinerary,
   tracker: Tracker,
   plan: SpeedPlan,
   step_plan: StepPlan,
@@ -97,15 +101,32 @@ pub fn Follower.new(waypoints: [Point], limits: Limits, tuning: Tuning = Tuning 
 
   claim if succeeds { identical(result.limits(), limits) and result.speed == 0.0 }
 
-  checked = Settings.new(limits, tuning)
-  path = Route.new(waypoints, limits.tolerance)
+  Follower.start(Settings.new(limits, tuning), waypoints, Itinerary.plain())
+}
+
+// This is `new` for waypoints that may have speed limits.
+pub fn Follower.from_waypoints(
+  waypoints: [Waypoint],
+  limits: Limits,
+  tuning: Tuning = Tuning {},
+) -> Follower fails route.BadRoute | settings.BadSetting {
+  Follower.start(Settings.new(limits, tuning), positions_of(waypoints), Itinerary.new(waypoints))
+}
+
+fn Follower.start(checked: Settings, positions: [Point], take asked: Itinerary) -> Follower {
+  path = Route.new(positions, checked.limits.tolerance)
   Follower {
     plan: SpeedPlan.new(path, checked),
-    step_plan: StepPlan.new(path, limits),
+    step_plan: StepPlan.new(path, checked.limits),
     tracker: Tracker.new(path),
-    current_learner: CurrentLearner.new(limits),
+    itinerary: asked,
+    current_learner: CurrentLearner.new(checked.limits),
     settings: checked,
   }
+}
+
+fn positions_of(waypoints: [Waypoint]) -> List<Point> {
+  waypoints.map(waypoint => waypoint.position)
 }
 
 // Starts on another route, as after replanning. The vehicle keeps its speed, and what has been
@@ -117,10 +138,20 @@ pub fn Follower.switch_route(edit self, waypoints: [Point]) fails BadRoute {
   claim if succeeds { @has_waypoints(waypoints) and @is_at_start() }
   claim identical(@limits(), (old self).limits()) and @speed == old @speed
 
-  path = Route.new(waypoints, @limits().tolerance)
+  @switch_to(waypoints, Itinerary.plain())
+}
+
+// This is `switch_route` for waypoints that may have speed limits.
+pub fn Follower.switch_to_waypoints(edit self, waypoints: [Waypoint]) fails BadRoute {
+  @switch_to(positions_of(waypoints), Itinerary.new(waypoints))
+}
+
+fn Follower.switch_to(edit self, positions: [Point], take asked: Itinerary) {
+  path = Route.new(positions, @limits().tolerance)
   @plan = SpeedPlan.new(path, @settings)
   @step_plan = StepPlan.new(path, @limits())
   @tracker = Tracker.new(path)
+  @itinerary = asked
   @last_measured = none
   @status = :following
   @scale.interrupt()
@@ -307,15 +338,17 @@ fn Follower.drive(edit self, pose: Pose, fix: Fix, seconds: F64) -> Point {
   claim @status is :following and is_within(@limits(), @speed, @turn_rate)
   claim can_reach(@limits(), old @speed, @speed, seconds)
 
+  top_speed = slow_legs.top_speed(@itinerary, @tracker, @settings.limits)
+
   // The aim has to suit the speed that's about to be asked for, which may be well above the last,
   // and what a current may add to that.
-  var route_speed = @route_speed(pose, fix, seconds)
+  var route_speed = min(@route_speed(pose, fix, seconds), top_speed)
   if @restart_speed is some(most) { route_speed = min(route_speed, most) }
   speed = next_speed(@speed, route_speed, seconds, @settings.limits)
   with_current = min(speed + @current().length(), route_speed)
   lookahead = @lookahead(fix, if with_current > speed { with_current } else { speed }, seconds)
   aim = Aim.new(@tracker.route, pose.position, fix, lookahead, @settings.limits)
-  @steer(pose.turned(@slip_angle()), fix, aim, route_speed, seconds)
+  @steer(pose.turned(@slip_angle()), fix, aim, route_speed, top_speed, seconds)
   aim.position
 }
 
@@ -343,7 +376,16 @@ fn Follower.interrupt_learning(edit self) {
 }
 
 // The pose's heading is the way that the vehicle really drives, leaving aside any current.
-fn Follower.steer(edit self, pose: Pose, fix: Fix, aim: Aim, route_speed: F64, seconds: F64) {
+// `route_speed` is over the ground, and `top_speed` is the most that may be asked for.
+fn Follower.steer(
+  edit self,
+  pose: Pose,
+  fix: Fix,
+  aim: Aim,
+  route_speed: F64,
+  top_speed: F64,
+  seconds: F64,
+) {
   proved require seconds >= 0.0
 
   claim identical(@tracker, old @tracker) and identical(@settings, old @settings)
@@ -369,6 +411,7 @@ fn Follower.steer(edit self, pose: Pose, fix: Fix, aim: Aim, route_speed: F64, s
   // Standing still to turn is only safe where there's no current.
   wanted = max(wanted, min(holding_speed(pose.heading, way, @current()), crab.speed))
   if @restart_speed.take() is some(most) { wanted = min(wanted, most) }
+  wanted = min(wanted, top_speed)
 
   speed = next_speed(@speed, wanted, seconds, limits)
   var turn_rate = course.turn_rate(speed, pivot_time)

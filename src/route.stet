@@ -17,13 +17,14 @@ pub const widest_stretch = 0.76 * pi
 
 claim widest_stretch < pi
 
-pub type BadRoute = no_waypoints | bad_waypoint(Int)
+pub type BadRoute = no_waypoints | bad_waypoint(Int) | bad_speed_limit(Int)
 
 pub BadRoute is Shown {
   fn text(self) -> Text {
     match self {
       :no_waypoints => "a route needs at least one waypoint"
       :bad_waypoint(index) => "waypoint {index} must have coordinates from -1e12 to 1e12"
+      :bad_speed_limit(index) => "waypoint {index} must have a speed limit from 1e-12 to 1e12"
     }
   }
 }

@@ -51,7 +51,7 @@ pub BadSetting is Shown {
 }
 
 // Settings are divided by, so they can't be too small either.
-fn is_positive(number: F64) -> Bool { 1e-12 <= number <= largest }
+pub fn is_positive(number: F64) -> Bool { 1e-12 <= number <= largest }
 
 pub fn Limits.bad_setting(self) -> BadSetting? {
   if not is_positive(@max_speed) { return :max_speed }

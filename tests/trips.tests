@@ -1,5 +1,5 @@
 // Drives a pretend vehicle with a follower, as a user of the package would.
-import pursuit { Command, Follower, Limits, Point, Pose, Tuning, point }
+import pursuit { Command, Follower, Limits, Point, Pose, Tuning, Waypoint, point }
 import ../demo/vehicle { Faults, Vehicle }
 
 // Where the vehicle really was, where it was measured, and what it was told there.
@@ -25,6 +25,25 @@ pub fn Trip.new(
   vehicle = Vehicle.new(Pose { position: route[0], heading: 0.0 }, faults)
   Trip { follower: Follower.new(route, limits, tuning), vehicle, period }
 }
+
+pub fn Trip.from_waypoints(
+  route: [Waypoint],
+  limits: Limits,
+  faults: Faults = Faults {},
+  period: Duration = 50ms,
+  tuning: Tuning = Tuning {},
+) -> Trip {
+  vehicle = Vehicle.new(Pose { position: route[0].position, heading: 0.0 }, faults)
+  Trip { follower: Follower.from_waypoints(route, limits, tuning), vehicle, period }
+}
+
+pub fn plain(x: F64, y: F64) -> Waypoint { Waypoint { position: point(x, y) } }
+
+pub fn slow(x: F64, y: F64, speed_limit: F64) -> Waypoint {
+  Waypoint { position: point(x, y), speed_limit }
+}
+
+pub fn positions(route: [Waypoint]) -> List<Point> { route.map(waypoint => waypoint.position) }
 
 // Drives until the vehicle is told to stop, or the time is up.
 pub fn Trip.run(edit self, time: Duration = 20m) {

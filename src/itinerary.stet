@@ -1,0 +1,31 @@
+// What a caller's waypoints ask for, besides where to go.
+import ./geometry { Point, is_in_range }
+import ./route { BadRoute }
+import ./settings { is_positive }
+
+pub data Waypoint {
+  position: Point,
+  // The fastest speed that's asked for from here to the next waypoint.
+  speed_limit: F64? = none,
+}
+
+// A route of plain points has no entries here, so that it costs nothing.
+pub type Itinerary { pub readonly waypoints: List<Waypoint> = [] }
+
+pub fn Itinerary.plain() -> Itinerary { Itinerary {} }
+
+pub fn Itinerary.new(waypoints: [Waypoint]) -> Itinerary {
+  for index, waypoint in waypoints {
+    if not is_in_range(waypoint.position) { fail BadRoute.bad_waypoint(index) }
+    if waypoint.speed_limit is some(limit) and not is_positive(limit) {
+      fail BadRoute.bad_speed_limit(index)
+    }
+  }
+
+  Itinerary { waypoints }
+}
+
+pub fn Itinerary.is_plain(self) -> Bool { @waypoints.is_empty() }
+
+// Returns the limit on the leg that begins at a waypoint.
+pub fn Itinerary.speed_limit(self, index: Int) -> F64? { (try @waypoints.get(index)).speed_limit }
