@@ -9,6 +9,15 @@ pub const mower = Limits {
   tolerance: 0.1,
 }
 
+pub const cart = Limits {
+  max_speed: 1.5,
+  max_turn_rate: 1.5,
+  max_acceleration: 0.8,
+  min_turn_radius: 0.8,
+  allowed_distance: 0.6,
+  tolerance: 0.1,
+}
+
 // A game character, whose lookahead at top speed is 16 times its allowed distance.
 pub const runner = Limits {
   max_speed: 8.0,

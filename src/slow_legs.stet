@@ -1,13 +1,48 @@
 // How fast a vehicle may be asked to go, given the speed limits on its route.
+import ./geometry { Point }
 import ./itinerary { Itinerary }
 import ./route { Route }
 import ./settings { Limits }
-import ./tracker { Tracker }
+import ./speed_plan { approach_speed, most_winding }
+import ./tracker { Fix, Tracker }
 
 // Returns the most that may be asked for in this update.
-pub fn top_speed(itinerary: Itinerary, tracker: Tracker, limits: Limits) -> F64 {
+pub fn top_speed(
+  itinerary: Itinerary,
+  tracker: Tracker,
+  position: Point,
+  fix: Fix,
+  seconds: F64,
+  limits: Limits,
+) -> F64 {
   if itinerary.is_plain() { return limits.max_speed }
-  limit_at(itinerary, tracker.route, tracker.progress, limits.max_speed)
+  route = tracker.route
+  var speed = limits.max_speed, lowest = speed
+  for index in first_leg_at(route, fix.along)..route.marks.size - 1 {
+    // Progress moves to a leg as soon as that's the nearest. At a cut corner that's early, so what
+    // counts is how much further away the leg is than the vehicle's own. However the route winds,
+    // that's no less than this.
+    ahead = route.marks[index] - fix.along
+    least_gap = ahead / most_winding - 2.0 * fix.offset
+
+    // If there's room to stop before this leg, neither it nor any later one matters yet.
+    if entry_speed(least_gap, 0.0, seconds, limits) >= speed { break }
+
+    // Cutting a corner can take the vehicle across a short leg, so the ones on the way count too.
+    if itinerary.speed_limit(index) is some(limit) { lowest = min(lowest, limit) }
+    if lowest >= speed { continue }
+    gap = max(route.segment(index + 1).distance_to(position) - fix.offset, least_gap)
+    speed = min(speed, entry_speed(min(gap, ahead), lowest, seconds, limits))
+  }
+
+  limit_at(itinerary, route, tracker.progress, speed)
+}
+
+// Returns the fastest speed from which a vehicle can be down to a limit before a gap has closed.
+fn entry_speed(gap: F64, limit: F64, seconds: F64, limits: Limits) -> F64 {
+  // Noise or merging can bring a leg closer by the tolerance. A gap can close twice as fast as the
+  // vehicle moves, which the spare half of its braking and a second update allow for.
+  approach_speed(gap - limits.tolerance, limit, 2.0 * seconds, limits)
 }
 
 // Returns the lowest of a speed and the limits at a place. A limit holds at both ends of its leg,

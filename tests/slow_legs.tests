@@ -1,8 +1,10 @@
 // A waypoint may limit the speed from there to the next.
-import pursuit { Follower, Limits, Waypoint }
+import math { tau }
+import pursuit { Follower, Limits, Point, Waypoint }
 import ../demo/vehicle { Faults }
-import ../src/helpers { mower }
-import ./trips { Cells, Spacing, Trip, drive, grid_route, plain, positions, slow }
+import ../src/helpers { cart, mower }
+import ./dials { Build, Dial, Knobs, by_ratio, evenly }
+import ./trips { Cells, Spacing, Trip, distance_from, drive, grid_route, plain, positions, slow }
 
 test "a speed limit that's out of range is refused, even on the last waypoint" {
   bad = slow(5.0, 0.0, each(0.0, F64.nan(), -1.0, 9e-13, 1.1e12, F64.infinity()))
@@ -60,4 +62,120 @@ test "a switch drops the old limits, unless it's refused" {
   trip.switch_route(positions([plain(0.0, 0.0), plain(20.0, 0.0)]))
   trip.run(3s)
   expect trip.last_command().speed == 1.0
+}
+
+const doorway: List<Waypoint> = [
+  plain(0.0, 0.0),
+  slow(10.0, 0.0, 0.25),
+  plain(15.0, 0.0),
+  plain(25.0, 0.0),
+]
+
+// Returns the speeds that were asked for while x was from one value up to another.
+fn Trip.speeds_between(self, from: F64, to: F64) -> List<F64> {
+  speeds = @ticks.filter(tick => from <= tick.pose.position.x < to).map(tick => tick.command.speed)
+  expect not speeds.is_empty()
+  speeds
+}
+
+test "a mower brakes before a slow leg, and speeds up after it" {
+  var trip = Trip.from_waypoints(doorway, mower)
+  trip.run(45s)
+  expect trip.is_complete(positions(doorway)) and trip.keeps_to(mower)
+  expect trip.speeds_between(10.0, 15.0).all(speed => speed == 0.25)
+  expect (trip.speeds_between(6.9, 7.1) + trip.speeds_between(16.9, 17.1)).all(
+    speed => speed == 1.0
+  )
+}
+
+test "a cart is steered for the speed that it's limited to" {
+  route = [
+    plain(0.0, 0.0),
+    slow(10.0, 0.0, 0.3),
+    slow(14.0, 0.0, 0.3),
+    slow(14.0, 4.0, 0.3),
+    plain(20.0, 4.0),
+  ]
+  var trip = Trip.from_waypoints(route, cart)
+  trip.run(60s)
+  expect trip.is_complete(positions(route)) and trip.keeps_to(cart)
+  entry = trip.ticks.find_where(tick => tick.command.passed.has(1)) else panic("it's complete")
+  expect trip.ticks[entry..].all(tick => tick.command.speed <= 0.3)
+  expect trip.ticks.all(tick => distance_from(positions(route), tick.pose.position) <= 0.35)
+}
+
+test "a slow leg that's merged away slows a mower there, and not all along its neighbors" {
+  route = [plain(0.0, 0.0), slow(10.0, 0.0, 0.2), plain(10.05, 0.0), plain(20.0, 0.0)]
+  var trip = Trip.from_waypoints(route, mower)
+  trip.run(26s)
+  expect trip.is_complete(positions(route))
+  expect trip.speeds_between(10.0, 10.05).all(speed => speed <= 0.2)
+  expect (trip.speeds_between(8.0, 8.5) + trip.speeds_between(11.0, 12.0)).all(
+    speed => speed == 1.0
+  )
+}
+
+test "a mower that cuts a corner still slows for a short leg there" {
+  route = [plain(0.0, 0.0), slow(10.0, 0.0, 0.05), plain(10.0, 0.05), plain(5.0, 7.0)]
+  var trip = Trip.from_waypoints(route, Limits { ..mower, max_turn_rate: 10.0, tolerance: 0.06 })
+  trip.run(30s)
+  expect trip.is_complete(positions(route))
+  expect trip.keeps_to_legs(route, index => trip.ticks[index].command.speed)
+}
+
+test "a slow leg in the next row doesn't slow a mower in its own" {
+  route = [plain(0.0, 0.0), plain(20.0, 0.0), slow(20.0, 0.2, 0.1), plain(0.0, 0.2)]
+  var trip = Trip.from_waypoints(route, mower)
+  trip.run(20s)
+  expect trip.speeds_between(1.0, 15.0).all(speed => speed == 1.0)
+}
+
+// The limits that a route's waypoints take in turn, from a twentieth of the top speed to over it.
+type Shares = List<Dial?> where 1 <= it.size <= 5
+
+fn limited(route: [Point], shares: Shares, limits: Limits) -> List<Waypoint> {
+  List.filled_by(route.size, index => {
+    share = shares[index % shares.size].map(dial => by_ratio(dial, 0.05, 1.2))
+    Waypoint { position: route[index], speed_limit: share.map(value => value * limits.max_speed) }
+  })
+}
+
+// Whether a speed was within the limit of each leg that the vehicle was on. This goes by the
+// waypoints that it heard of, and so includes a leg that it crossed between two updates.
+fn Trip.keeps_to_legs(self, route: [Waypoint], speed_of: fn(Int) -> F64) -> Bool {
+  var leg = 0
+  for index, tick in @ticks {
+    for passed in tick.command.passed {
+      leg = passed
+      if index > 0 and is_over(route, leg, speed_of(index - 1)) { return false }
+    }
+
+    if is_over(route, leg, speed_of(index)) { return false }
+  }
+
+  true
+}
+
+fn is_over(route: [Waypoint], leg: Int, speed: F64) -> Bool {
+  leg < route.size - 1 and route[leg].speed_limit is some(limit) and speed > limit
+}
+
+test "a vehicle that starts at rest enters each leg within its limit, and arrives" (
+  build: Build,
+  knobs: Knobs,
+  heading: Dial,
+  cells: Cells,
+  spacing: Spacing,
+  scale: Dial,
+  shares: Shares,
+) {
+  set_time_limit(120s)
+  limits = build.limits()
+  points = grid_route(cells, spacing).map(place => place * by_ratio(scale, 1.0, 8.0))
+  route = limited(points, shares, limits)
+  var trip = Trip.from_waypoints(route, limits, Faults {}, build.interval(), knobs.tuning())
+  trip.vehicle.pose.heading = evenly(heading, 0.0, tau)
+  trip.run(10h)
+  expect trip.is_complete(points) and trip.keeps_to(limits)
+  expect trip.keeps_to_legs(route, index => trip.ticks[index].command.speed)
 }
