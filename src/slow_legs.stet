@@ -11,12 +11,13 @@ pub fn top_speed(
   itinerary: Itinerary,
   tracker: Tracker,
   position: Point,
-  fix: Fix,
+  located: Fix,
   seconds: F64,
   limits: Limits,
 ) -> F64 {
   if itinerary.is_plain() { return limits.max_speed }
   route = tracker.route
+  fix = tracker.looking_back(position, located)
   var speed = limits.max_speed, lowest = speed
   for index in first_leg_at(route, fix.along)..route.marks.size - 1 {
     // Progress moves to a leg as soon as that's the nearest. At a cut corner that's early, so what

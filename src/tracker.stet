@@ -180,6 +180,14 @@ fn Tracker.advance(edit self, position: Point, to: F64, is_turn: Bool, limits: L
   fix
 }
 
+// A vehicle that's only a little behind its progress is located there. This returns where it really
+// is.
+pub fn Tracker.looking_back(self, position: Point, fix: Fix) -> Fix {
+  if fix.along != @progress { return fix }
+  from = @route.stretch_start(@progress - @search_for(position), @progress)
+  @fix_between(position, from, @progress)
+}
+
 // Whether a position is within a distance of the segments, on the stretches ahead and behind.
 pub fn Tracker.is_near(self, position: Point, within: F64) -> Bool {
   (from, to) = @stretches_near(position)

@@ -1,6 +1,6 @@
 // A waypoint may limit the speed from there to the next.
 import math { tau }
-import pursuit { Follower, Limits, Point, Waypoint }
+import pursuit { Follower, Limits, Point, Pose, Waypoint, point }
 import ../demo/vehicle { Faults }
 import ../src/helpers { cart, mower }
 import ./dials { Build, Dial, Knobs, by_ratio, evenly }
@@ -86,6 +86,36 @@ test "a mower brakes before a slow leg, and speeds up after it" {
   expect (trip.speeds_between(6.9, 7.1) + trip.speeds_between(16.9, 17.1)).all(
     speed => speed == 1.0
   )
+}
+
+test "a mower that's pushed back onto a slow leg, or to before it, keeps to its limit again" {
+  var trip = Trip.from_waypoints(doorway, mower)
+  while trip.vehicle.pose.position.x < 15.5 { trip.run(50ms) }
+  (x, slowed_by) = each((13.0, 14.0), (5.0, 10.0))
+  trip.vehicle.pose.position = point(x, 0.0)
+  pushed = trip.ticks.size
+  trip.run()
+  expect trip.is_complete(positions(doorway)) and trip.keeps_to(mower)
+  trip.ticks.remove_range(0, pushed)
+  expect trip.speeds_between(slowed_by, 15.0).all(speed => speed <= 0.25)
+}
+
+test "a mower that's pushed back from a slow leg keeps to the limit that its progress is on" {
+  var trip = Trip.from_waypoints(doorway, mower)
+  while trip.vehicle.pose.position.x < 11.0 { trip.run(50ms) }
+  trip.vehicle.pose.position = point(5.0, 0.0)
+  trip.ticks.clear()
+  trip.run()
+  expect trip.speeds_between(5.0, 15.0).all(speed => speed <= 0.25)
+}
+
+test "a limit doesn't make a long step into a jump" {
+  var follower = Follower.from_waypoints([slow(0.0, 0.0, 0.01), plain(9.0, 0.0)], mower)
+  for x in [0.0, 2.9] {
+    _ = follower.update(Pose { position: point(x, 0.0), heading: 0.0 }, 1s)
+  }
+
+  expect follower.progress() == 2.9
 }
 
 test "a cart is steered for the speed that it's limited to" {
