@@ -338,8 +338,9 @@ fn Follower.drive(edit self, pose: Pose, fix: Fix, seconds: F64) -> Point {
   claim @status is :following and is_within(@limits(), @speed, @turn_rate)
   claim can_reach(@limits(), old @speed, @speed, seconds)
 
-  top_speed =
-    slow_legs.top_speed(@itinerary, @tracker, pose.position, fix, seconds, @settings.limits)
+  top_speed = slow_legs.top_speed(
+    @itinerary, @tracker, pose.position, fix, @coasting, seconds, @settings.limits,
+  )
 
   // The aim has to suit the speed that's about to be asked for, which may be well above the last,
   // and what a current may add to that.

@@ -20,7 +20,7 @@ pub data Faults {
 pub type Vehicle {
   pub pose: Pose,
   pub faults: Faults,
-  speed: F64 = 0.0,
+  pub readonly speed: F64 = 0.0,
   turn_rate: F64 = 0.0,
   rng: random.Rng,
 }

@@ -10,3 +10,10 @@ pub fn coasting_after(coasting: F64, asked_speed: F64, seconds: F64, lag: F64) -
 
 expect coasting_after(0.0, 3.0, 100.0, 0.5) == 1.5
 expect coasting_after(1.5, 0.0, 0.5, 0.5).is_near(1.5 / (1.0).exp(), 1e-12)
+
+// Returns how long a speed has to be asked for, until a vehicle that was going as fast as `from` is
+// no more than a tenth over it.
+pub fn settling_time(from: F64, asked_speed: F64, lag: F64) -> F64 {
+  if lag == 0.0 { return 0.0 }
+  lag * (10.0 * from / asked_speed).ln()
+}

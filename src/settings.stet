@@ -15,7 +15,7 @@ pub data Limits {
   // measured positions and the waypoints, and has to be less than the allowed distance.
   tolerance: F64,
   // How slow the vehicle is to obey. Its speed and turn rate close on those that are asked for, at
-  // a rate of the gap divided by this. The final stop allows for it.
+  // a rate of the gap divided by this. Stops and slow legs allow for it.
   lag: F64 = 0.0,
 }
 

@@ -1,17 +1,20 @@
 // How fast a vehicle may be asked to go, given the speed limits on its route.
 import ./geometry { Point }
 import ./itinerary { Itinerary }
+import ./lag { settling_time }
 import ./route { Route }
 import ./settings { Limits }
 import ./speed_plan { approach_speed, most_winding }
 import ./tracker { Fix, Tracker }
 
-// Returns the most that may be asked for in this update.
+// Returns the most that may be asked for in this update. `coasting` is how far the vehicle's lag
+// would carry it if it were told to stop.
 pub fn top_speed(
   itinerary: Itinerary,
   tracker: Tracker,
   position: Point,
   located: Fix,
+  coasting: F64,
   seconds: F64,
   limits: Limits,
 ) -> F64 {
@@ -27,23 +30,30 @@ pub fn top_speed(
     least_gap = ahead / most_winding - 2.0 * fix.offset
 
     // If there's room to stop before this leg, neither it nor any later one matters yet.
-    if entry_speed(least_gap, 0.0, seconds, limits) >= speed { break }
+    least_room = least_gap - lead(speed, coasting, limits)
+    if entry_speed(least_room, 0.0, seconds, limits) >= speed { break }
 
     // Cutting a corner can take the vehicle across a short leg, so the ones on the way count too.
     if itinerary.speed_limit(index) is some(limit) { lowest = min(lowest, limit) }
     if lowest >= speed { continue }
     gap = max(route.segment(index + 1).distance_to(position) - fix.offset, least_gap)
-    speed = min(speed, entry_speed(min(gap, ahead), lowest, seconds, limits))
+    room = min(gap, ahead) - lead(lowest, coasting, limits)
+    speed = min(speed, entry_speed(room, lowest, seconds, limits))
   }
 
   limit_at(itinerary, route, tracker.progress, speed)
 }
 
-// Returns the fastest speed from which a vehicle can be down to a limit before a gap has closed.
-fn entry_speed(gap: F64, limit: F64, seconds: F64, limits: Limits) -> F64 {
-  // Noise or merging can bring a leg closer by the tolerance. A gap can close twice as fast as the
-  // vehicle moves, which the spare half of its braking and a second update allow for.
-  approach_speed(gap - limits.tolerance, limit, 2.0 * seconds, limits)
+// Returns how far before a leg its limit has to be asked for. Noise or merging can bring the leg
+// closer by the tolerance, and a vehicle that lags needs time to settle.
+fn lead(limit: F64, coasting: F64, limits: Limits) -> F64 {
+  limits.tolerance + coasting + limit * settling_time(limits.max_speed, limit, limits.lag)
+}
+
+// A gap can close twice as fast as the vehicle moves. The spare half of its braking allows for
+// that, along with a second update.
+fn entry_speed(room: F64, limit: F64, seconds: F64, limits: Limits) -> F64 {
+  approach_speed(room, limit, 2.0 * seconds, limits)
 }
 
 // Returns the lowest of a speed and the limits at a place. A limit holds at both ends of its leg,

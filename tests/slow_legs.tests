@@ -3,7 +3,7 @@ import math { tau }
 import pursuit { Follower, Limits, Point, Pose, Waypoint, point }
 import ../demo/vehicle { Faults }
 import ../src/helpers { cart, mower }
-import ./dials { Build, Dial, Knobs, by_ratio, evenly }
+import ./dials { Build, Dial, Knobs, by_ratio, evenly, toward }
 import ./trips { Cells, Spacing, Trip, distance_from, drive, grid_route, plain, positions, slow }
 
 test "a speed limit that's out of range is refused, even on the last waypoint" {
@@ -208,4 +208,51 @@ test "a vehicle that starts at rest enters each leg within its limit, and arrive
   trip.run(10h)
   expect trip.is_complete(points) and trip.keeps_to(limits)
   expect trip.keeps_to_legs(route, index => trip.ticks[index].command.speed)
+}
+
+test "a mower whose lag is stated has really slowed by the time that it's on a slow leg" {
+  var trip = Trip.from_waypoints(doorway, Limits { ..mower, lag: 1.0 }, Faults { lag: 1.0 })
+  trip.run(55s)
+  expect trip.is_complete(positions(doorway))
+  expect trip.ticks.all(
+    tick => tick.real_speed <= 0.275 or not (10.0 <= tick.pose.position.x < 15.0)
+  )
+}
+
+test "a vehicle that lags no more than is stated is at most a tenth over each limit" (
+  build: Build,
+  knobs: Knobs,
+  lag: Dial,
+  true_share: Dial,
+  lengths: List<Dial>,
+  shares: Shares,
+) {
+  set_time_limit(120s)
+  limits = Limits { ..build.limits(), lag: by_ratio(lag, 0.01, 5.0) }
+  faults = Faults { lag: limits.lag * evenly(true_share, 1.0, 0.0) }
+  var points: List<Point> = [point(0.0, 0.0)]
+  for length in lengths.first_items(6) {
+    points.push(points[points.size - 1] + point(by_ratio(length, 0.02, 100.0), 0.0))
+  }
+
+  route = limited(points, shares, limits)
+  var trip = Trip.from_waypoints(route, limits, faults, build.interval(), knobs.tuning())
+  trip.run(10h)
+  expect trip.is_complete(points) and trip.keeps_to(limits)
+  expect trip.keeps_to_legs(route, index => trip.ticks[index].real_speed / 1.1)
+}
+
+test "a mower whose lag is stated is at most a tenth over a limit that begins at any corner" (
+  lag: Dial,
+  bend: Dial,
+  limit: Dial,
+) {
+  limits = Limits { ..mower, allowed_distance: 2.0, lag: evenly(lag, 1.0, 0.05) }
+  corner = slow(15.0, 0.0, by_ratio(limit, 0.05, 1.0))
+  end = Waypoint { position: corner.position + toward(evenly(bend, 0.0, tau)) * 5.0 }
+  route = [plain(0.0, 0.0), corner, end]
+  var trip = Trip.from_waypoints(route, limits, Faults { lag: limits.lag })
+  trip.run()
+  expect trip.is_complete(positions(route))
+  expect trip.keeps_to_legs(route, index => trip.ticks[index].real_speed / 1.1)
 }

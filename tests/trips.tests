@@ -3,7 +3,14 @@ import pursuit { Command, Follower, Limits, Point, Pose, Tuning, Waypoint, point
 import ../demo/vehicle { Faults, Vehicle }
 
 // Where the vehicle really was, where it was measured, and what it was told there.
-pub data Tick { pose: Pose, measured: Pose, command: Command, progress: F64, scale: F64 }
+pub data Tick {
+  pose: Pose,
+  real_speed: F64,
+  measured: Pose,
+  command: Command,
+  progress: F64,
+  scale: F64,
+}
 
 pub data Trip {
   follower: Follower,
@@ -57,6 +64,7 @@ pub fn Trip.step(edit self, measured: Pose) -> Command {
   command = @follower.update(measured, @period)
   @ticks.push(Tick {
     pose: @vehicle.pose,
+    real_speed: @vehicle.speed,
     measured,
     command,
     progress: @follower.progress(),
