@@ -10,7 +10,7 @@ import ./src/aim { Aim, fit_lookahead, open_lookahead, steady_speed }
 import ./src/bias { BiasLearner }
 import ./src/corridor { is_cramped, must_brake_first, must_turn_away }
 import ./src/crab { Crab, carried, holding_speed }
-import ./src/current { CurrentLearner }
+import ./src/current { CurrentLearner, share_made_up }
 import ./src/geometry
 import ./src/itinerary { Itinerary }
 import ./src/lag { coasting_after }
@@ -397,7 +397,7 @@ fn Follower.steer(
   limits = @settings.limits
   way = aim.position - pose.position
   steady = steady_speed(way.length(), seconds)
-  crab = @crab(way, min(route_speed, steady))
+  crab = @crab(way, min(route_speed, steady), top_speed)
   course = @course(pose, fix, aim, crab, seconds)
   var wanted = min(course.top_speed(limits), crab.speed)
   var pivot_time = max(@pivot_time(), 2.0 * seconds)
@@ -435,15 +435,19 @@ fn Follower.steer(
 }
 
 // Returns how to go along a way at a speed over the ground.
-fn Follower.crab(self, way: Point, speed: F64) -> Crab {
-  if @progress() < @route_length() or @current().length() == 0.0 {
-    return Crab.new(way, speed, @current(), false, @settings.limits)
+fn Follower.crab(self, way: Point, speed: F64, top_speed: F64) -> Crab {
+  // On a slow leg, the vehicle points into the current as a slower one would.
+  limits = Limits { ..@settings.limits, max_speed: top_speed }
+  var current = @current()
+  if top_speed < @limits().max_speed { current *= share_made_up(current, top_speed) }
+  if @progress() < @route_length() or current.length() == 0.0 {
+    return Crab.new(way, speed, current, false, limits)
   }
 
   // A vehicle that has been carried wide of its goal could dash past it again and again. So it
   // faces into the current, and closes in slowly enough for its steering to keep up.
-  time = max(@scale.value * @settings.lookahead_time, 2.0 * @settings.limits.lag)
-  Crab.new(way, min(speed, way.length() / time), @current(), true, @settings.limits)
+  time = max(@scale.value * @settings.lookahead_time, 2.0 * limits.lag)
+  Crab.new(way, min(speed, way.length() / time), current, true, limits)
 }
 
 // Returns how long a turn on the spot should take. A current mustn't carry the vehicle far in that.

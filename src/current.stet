@@ -27,6 +27,11 @@ const least_grip = 0.5
 // with, even for a vehicle that was only stuck.
 const strongest = 0.5
 
+// Returns the share of a current that's made up for at a top speed.
+pub fn share_made_up(current: Point, top_speed: F64) -> F64 {
+  min(strongest * top_speed / current.length(), 1.0)
+}
+
 // Returns how far an unknown is likely to be from its first guess. The grip's has to be under
 // `least_grip` / `sure`, or a current that holds a vehicle still might never be believed.
 fn first_doubt(unknown: Unknown, limits: Limits) -> F64 {
@@ -161,7 +166,7 @@ fn CurrentLearner.decide(edit self, limits: Limits) {
   }
 
   is_believed = significance > if @current.length() > 0.0 { unsure } else { sure }
-  share = min(strongest * limits.max_speed / current.length(), 1.0)
+  share = share_made_up(current, limits.max_speed)
   @current = if is_believed { current * share } else { point(0.0, 0.0) }
   @seems_stuck = is_believed and share < 1.0
 }

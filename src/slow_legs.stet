@@ -13,14 +13,31 @@ pub fn top_speed(
   itinerary: Itinerary,
   tracker: Tracker,
   position: Point,
-  located: Fix,
+  fix: Fix,
   coasting: F64,
   seconds: F64,
   limits: Limits,
 ) -> F64 {
   if itinerary.is_plain() { return limits.max_speed }
   route = tracker.route
-  fix = tracker.looking_back(position, located)
+  var speed = braking_speed(itinerary, route, position, fix, coasting, seconds, limits)
+  if tracker.look_back(position, fix) is some(behind) {
+    speed = min(speed, braking_speed(itinerary, route, position, behind, coasting, seconds, limits))
+  }
+
+  limit_at(itinerary, route, tracker.progress, speed)
+}
+
+// Returns the fastest speed that the limits at a fix, and those ahead of it, allow.
+fn braking_speed(
+  itinerary: Itinerary,
+  route: Route,
+  position: Point,
+  fix: Fix,
+  coasting: F64,
+  seconds: F64,
+  limits: Limits,
+) -> F64 {
   var speed = limits.max_speed, lowest = speed
   for index in first_leg_at(route, fix.along)..route.marks.size - 1 {
     // Progress moves to a leg as soon as that's the nearest. At a cut corner that's early, so what
@@ -41,7 +58,7 @@ pub fn top_speed(
     speed = min(speed, entry_speed(room, lowest, seconds, limits))
   }
 
-  limit_at(itinerary, route, tracker.progress, speed)
+  speed
 }
 
 // Returns how far before a leg its limit has to be asked for. Noise or merging can bring the leg

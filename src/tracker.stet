@@ -180,12 +180,13 @@ fn Tracker.advance(edit self, position: Point, to: F64, is_turn: Bool, limits: L
   fix
 }
 
-// A vehicle that's only a little behind its progress is located there. This returns where it really
-// is.
-pub fn Tracker.looking_back(self, position: Point, fix: Fix) -> Fix {
-  if fix.along != @progress { return fix }
+// A vehicle that's only a little behind its progress is located there. This returns the place
+// behind that it's nearer to, if there is one.
+pub fn Tracker.look_back(self, position: Point, fix: Fix) -> Fix? {
+  if fix.along != @progress { return none }
   from = @route.stretch_start(@progress - @search_for(position), @progress)
-  @fix_between(position, from, @progress)
+  behind = @fix_between(position, from, @progress)
+  if behind.offset < fix.offset { behind } else { none }
 }
 
 // Whether a position is within a distance of the segments, on the stretches ahead and behind.

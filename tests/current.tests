@@ -4,7 +4,7 @@ import pursuit { Limits, Point, Pose, Tuning, point }
 import random
 import ../demo/vehicle { Faults }
 import ../src/helpers { mower, points }
-import ./dials { Build, Dial, Knobs, by_ratio, evenly, toward }
+import ./dials { Build, Dial, Flow, Knobs, evenly, flowing, room_for_current }
 import ./trips { Cells, Spacing, Trip, distance_from, grid_route }
 
 const character = Limits {
@@ -20,9 +20,6 @@ const out_and_back: List<Point> = points([(0.0, 0.0), (10.0, 0.0), (0.0, 0.0)])
 
 const rows: List<Point> =
   points([(0.0, 0.0), (10.0, 0.0), (10.0, 0.5), (0.0, 0.5), (0.0, 1.0), (10.0, 1.0)])
-
-// The direction is in steps of 15 degrees.
-fn flowing(speed: F64, direction: Int) -> Point { toward(F64(15 * direction).to_radians()) * speed }
 
 fn arrives(route: [Point], limits: Limits, faults: Faults, time: Duration) -> Bool {
   var trip = Trip.new(route, limits, faults)
@@ -41,20 +38,6 @@ test "a current doesn't strand a mower at the end of a row" {
 
 test "a current doesn't carry a character off as it turns around" {
   expect arrives(out_and_back, character, Faults { current: flowing(1.0, each(0..24)) }, 20s)
-}
-
-// A current of up to 0.3 of the top speed. A faint one can hold a vehicle short of its goal too.
-data Flow { strength: Dial, direction: Dial }
-
-fn Flow.current(self, limits: Limits) -> Point {
-  toward(evenly(@direction, 0.0, tau)) * (by_ratio(@strength, 0.3, 0.003) * limits.max_speed)
-}
-
-// This is what README.md says is enough.
-fn room_for_current(limits: Limits, period: Duration) -> F64 {
-  current = 0.3 * limits.max_speed
-  turning = 4.0 / limits.max_turn_rate + 10.0 * period.float_seconds()
-  current * (turning + 2.0 * current / limits.max_acceleration) + limits.tolerance
 }
 
 test "a vehicle that turns on the spot and has room arrives, on any route and in any current" (

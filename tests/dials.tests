@@ -1,5 +1,6 @@
-// Vehicles and tunings for tests to draw.
-import pursuit { Limits, Point, Tuning, point }
+// Vehicles, tunings, currents and speed limits for tests to draw.
+import math { tau }
+import pursuit { Limits, Point, Tuning, Waypoint, point }
 
 // A place in a range, from its low end to its high one.
 pub type Dial = Int where 0 <= it <= 96
@@ -32,4 +33,40 @@ pub fn Knobs.tuning(self) -> Tuning {
     lookahead_time: by_ratio(@lookahead_time, 0.05, 10.0),
     min_lookahead: @min_lookahead.map(dial => by_ratio(dial, 10.0, 0.02)),
   }
+}
+
+// The direction is in steps of 15 degrees.
+pub fn flowing(speed: F64, direction: Int) -> Point {
+  toward(F64(15 * direction).to_radians()) * speed
+}
+
+// A current of up to 0.3 of the top speed. A faint one can hold a vehicle short of its goal too.
+pub data Flow { strength: Dial, direction: Dial }
+
+pub fn Flow.current(self, limits: Limits) -> Point {
+  toward(evenly(@direction, 0.0, tau)) * (by_ratio(@strength, 0.3, 0.003) * limits.max_speed)
+}
+
+// This is what README.md says is enough.
+pub fn room_for_current(limits: Limits, period: Duration) -> F64 {
+  current = 0.3 * limits.max_speed
+  turning = 4.0 / limits.max_turn_rate + 10.0 * period.float_seconds()
+  current * (turning + 2.0 * current / limits.max_acceleration) + limits.tolerance
+}
+
+// The limits that a route's waypoints take in turn, from a twentieth of the top speed to over it.
+pub type Shares = List<Dial?> where 1 <= it.size <= 5
+
+pub fn limited(route: [Point], shares: Shares, limits: Limits) -> List<Waypoint> {
+  List.filled_by(route.size, index => {
+    share = shares[index % shares.size].map(dial => by_ratio(dial, 0.05, 1.2))
+    Waypoint { position: route[index], speed_limit: share.map(value => value * limits.max_speed) }
+  })
+}
+
+pub fn lowest_limit(route: [Waypoint], limits: Limits) -> F64 {
+  min(
+    route.filter_map(waypoint => waypoint.speed_limit).min() else limits.max_speed,
+    limits.max_speed,
+  )
 }

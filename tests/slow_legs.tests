@@ -1,9 +1,12 @@
 // A waypoint may limit the speed from there to the next.
 import math { tau }
-import pursuit { Follower, Limits, Point, Pose, Waypoint, point }
+import pursuit { Follower, Limits, Point, Pose, Tuning, Waypoint, point }
 import ../demo/vehicle { Faults }
 import ../src/helpers { cart, mower }
-import ./dials { Build, Dial, Knobs, by_ratio, evenly, toward }
+import ./dials {
+  Build, Dial, Flow, Knobs, Shares, by_ratio, evenly, flowing, limited, lowest_limit,
+  room_for_current, toward,
+}
 import ./trips { Cells, Spacing, Trip, distance_from, drive, grid_route, plain, positions, slow }
 
 test "a speed limit that's out of range is refused, even on the last waypoint" {
@@ -160,16 +163,6 @@ test "a slow leg in the next row doesn't slow a mower in its own" {
   expect trip.speeds_between(1.0, 15.0).all(speed => speed == 1.0)
 }
 
-// The limits that a route's waypoints take in turn, from a twentieth of the top speed to over it.
-type Shares = List<Dial?> where 1 <= it.size <= 5
-
-fn limited(route: [Point], shares: Shares, limits: Limits) -> List<Waypoint> {
-  List.filled_by(route.size, index => {
-    share = shares[index % shares.size].map(dial => by_ratio(dial, 0.05, 1.2))
-    Waypoint { position: route[index], speed_limit: share.map(value => value * limits.max_speed) }
-  })
-}
-
 // Whether a speed was within the limit of each leg that the vehicle was on. This goes by the
 // waypoints that it heard of, and so includes a leg that it crossed between two updates.
 fn Trip.keeps_to_legs(self, route: [Waypoint], speed_of: fn(Int) -> F64) -> Bool {
@@ -255,4 +248,67 @@ test "a mower whose lag is stated is at most a tenth over a limit that begins at
   trip.run()
   expect trip.is_complete(positions(route))
   expect trip.keeps_to_legs(route, index => trip.ticks[index].real_speed / 1.1)
+}
+
+test "a limit caps the speed that's asked for, even in a current that's stronger" {
+  route = [slow(0.0, 0.0, 0.25), plain(10.0, 0.0)]
+  var trip = Trip.from_waypoints(route, mower, Faults { current: flowing(0.3, each(0..24)) })
+  trip.run(1m)
+  expect trip.ticks.all(tick => tick.command.speed <= 0.25)
+}
+
+test "a mower gets through a doorway in a current of 0.3 of its limit" {
+  var trip = Trip.from_waypoints(doorway, mower, Faults { current: flowing(0.075, each(0..24)) })
+  trip.run(1m)
+  expect trip.is_complete(positions(doorway))
+  expect trip.speeds_between(10.0, 15.0).all(speed => speed <= 0.25)
+}
+
+test "a vehicle that's nearest to a leg that it has left still brakes for the one ahead" {
+  limits = Limits {
+    ..mower,
+    max_speed: 60.0,
+    max_turn_rate: 1.0,
+    max_acceleration: 400.0,
+    allowed_distance: 75.47,
+    tolerance: 0.05,
+  }
+
+  route = [
+    plain(0.0, 0.0),
+    plain(7.547, 15.094),
+    plain(0.0, 0.0),
+    slow(15.094, 0.0, 3.0),
+    plain(15.094, 22.641),
+  ]
+  faults = Faults { current: flowing(0.9, 5) }
+  var trip = Trip.from_waypoints(route, limits, faults, 10ms, Tuning { lookahead_time: 6.085 })
+  trip.run()
+  expect trip.is_complete(positions(route))
+  expect trip.keeps_to_legs(route, index => trip.ticks[index].command.speed)
+}
+
+test "a vehicle that turns on the spot and has room arrives, in 0.3 of its lowest limit" (
+  build: Build,
+  knobs: Knobs,
+  flow: Flow,
+  heading: Dial,
+  cells: Cells,
+  spacing: Spacing,
+  shares: Shares,
+) {
+  set_time_limit(120s)
+  room = room_for_current(build.limits(), build.interval())
+  limits = Limits { ..build.limits(), allowed_distance: room }
+  points = grid_route(cells, spacing).map(waypoint => waypoint * room)
+  route = limited(points, shares, limits)
+  faults = Faults {
+    current: flow.current(Limits { ..limits, max_speed: lowest_limit(route, limits) }),
+  }
+
+  var trip = Trip.from_waypoints(route, limits, faults, build.interval(), knobs.tuning())
+  trip.vehicle.pose.heading = evenly(heading, 0.0, tau)
+  trip.run(10h)
+  expect trip.is_complete(points) and trip.keeps_to(limits)
+  expect trip.keeps_to_legs(route, index => trip.ticks[index].command.speed)
 }
