@@ -6,6 +6,9 @@ import vectors { Vec2 }
 // them can overflow.
 pub const largest = 1e12
 
+// No setting may be smaller than this, since settings are divided by.
+pub const smallest = 1e-12
+
 pub type Point = Vec2<F64>
 
 pub data Pose { position: Point, heading: F64 }

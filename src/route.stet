@@ -8,7 +8,7 @@ part proofs/route
 
 import math { pi }
 import ./geometry {
-  Point, direction_of, distance, heading_of, is_in_range, nearest_share, turn_between,
+  Point, direction_of, distance, heading_of, is_in_range, nearest_share, smallest, turn_between,
 }
 
 // A stretch is a part of the route whose legs' headings are all within this angle of each other. A
@@ -104,8 +104,9 @@ spec fn are_in_order(marks: [F64], length: F64) -> Bool {
 }
 
 // Waypoints that are within `tolerance` of each other share one corner. Otherwise the jitter in a
-// recorded track would become tiny legs that point in every direction.
-pub fn Route.new(waypoints: [Point], tolerance: F64) -> Route {
+// recorded track would become tiny legs that point in every direction. A station is always a
+// corner. `is_station` may be empty if there are none.
+pub fn Route.new(waypoints: [Point], tolerance: F64, is_station: [Bool] = []) -> Route {
   claim fails == (waypoints.is_empty() or not waypoints.all(is_in_range))
   claim if succeeds { identical(result.waypoints[..], waypoints) }
 
@@ -114,7 +115,7 @@ pub fn Route.new(waypoints: [Point], tolerance: F64) -> Route {
     fail BadRoute.bad_waypoint(index)
   }
 
-  is_corner = choose_corners(waypoints, tolerance)
+  is_corner = choose_corners(waypoints, tolerance, is_station)
   var legs = List<Leg>(), marks = List<F64>(), corner: Point? = none
   for index, waypoint in waypoints {
     invariant are_joined(legs) and are_in_order(marks, legs.last()?.end else 0.0)
@@ -124,8 +125,17 @@ pub fn Route.new(waypoints: [Point], tolerance: F64) -> Route {
     invariant if corner is some(last) { is_in_range(last) }
 
     if not is_corner[index] { continue }
-    if corner is some(from) { legs.push(leg_after(legs.last(), from, waypoint).checked()) }
-    corner = waypoint
+    match corner {
+      none => corner = waypoint
+
+      // Stations can be in one place, and a leg between them would have no direction.
+      some(from) if distance(from, waypoint) <= smallest => {}
+      some(from) => {
+        legs.push(leg_after(legs.last(), from, waypoint).checked())
+        corner = waypoint
+      }
+    }
+
     marks.grow_to(index + 1, legs.last()?.end else 0.0)
   }
 
@@ -140,7 +150,7 @@ pub fn Route.new(waypoints: [Point], tolerance: F64) -> Route {
 
 // This works back from the last waypoint, so that the route ends exactly there, and a waypoint
 // that's merged is never passed early.
-fn choose_corners(waypoints: [Point], tolerance: F64) -> List<Bool> {
+fn choose_corners(waypoints: [Point], tolerance: F64, is_station: [Bool]) -> List<Bool> {
   claim result.size == waypoints.size and (result.is_empty() or result[result.size - 1])
 
   var is_corner = List.filled(waypoints.size, false), next_corner: Point? = none
@@ -151,7 +161,8 @@ fn choose_corners(waypoints: [Point], tolerance: F64) -> List<Bool> {
       is_corner[waypoints.size - 1]
     }
 
-    if next_corner is some(corner) and distance(waypoint, corner) <= tolerance { continue }
+    is_close = next_corner is some(corner) and distance(waypoint, corner) <= tolerance
+    if is_close and is_station.get(index) != true { continue }
     is_corner[index] = true
     next_corner = waypoint
   }

@@ -22,6 +22,18 @@ test "waypoints within the tolerance share the last one's corner" {
   expect route.legs.size == 2 and route.marks == [0.0, 0.0, 2.0, 2.0, 4.0, 4.0]
 }
 
+test "a station stays where it is, and takes in the waypoints just before it" {
+  places = points([(0.0, 0.0), (1.9375, 0.0), (2.0, 0.0), (2.0625, 0.0), (4.0, 0.0)])
+  route = Route.new(places, 0.1, [false, false, true, false, false])
+  expect route.marks == [0.0, 2.0, 2.0, 2.0625, 4.0]
+}
+
+test "stations in one place have no leg between them" {
+  places = points([(0.0, 2.0), (0.0, 0.0), (each(0.0, 2e-162, 1e-12), 0.0), (0.0, -2.0)])
+  route = Route.new(places, 0.1, [false, true, true, false])
+  expect route.legs.size == 2 and route.marks == [0.0, 2.0, 2.0, 4.0]
+}
+
 test "the shift is how far merging takes a leg from the caller's line" {
   expect route_through([(0.0, 0.0), (4.0, 0.06), (4.0, 0.0), (9.0, 0.02), (9.0, 0.0)]).shift == 0.06
   expect route_through([(0.0, 0.0), (3.95, 0.0), (4.0, 0.0), (4.0, 4.0)]).shift < 1e-12

@@ -1,5 +1,5 @@
 // What the caller says about the vehicle, and the checked form of it that the other modules use.
-import ./geometry { largest }
+import ./geometry { largest, smallest }
 
 // Distances may be in any one unit. Times are in seconds, and angles are in radians.
 pub data Limits {
@@ -50,8 +50,7 @@ pub BadSetting is Shown {
   }
 }
 
-// Settings are divided by, so they can't be too small either.
-pub fn is_positive(number: F64) -> Bool { 1e-12 <= number <= largest }
+pub fn is_positive(number: F64) -> Bool { smallest <= number <= largest }
 
 pub fn Limits.bad_setting(self) -> BadSetting? {
   if not is_positive(@max_speed) { return :max_speed }
