@@ -331,7 +331,7 @@ fn Follower.is_jump(self, position: Point, seconds: F64) -> Bool {
 
 // Sets the speed and the turn rate for a vehicle that's on its route, and returns the aim.
 fn Follower.drive(edit self, pose: Pose, fix: Fix, seconds: F64) -> Point {
-  proved require seconds >= 0.0 and 0.0 <= fix.along <= @route_length()
+  proved require seconds >= 0.0 and 0.0 <= fix.along <= @tracker.end()
   proved require not (fix.offset < 0.0)
 
   claim identical(@tracker, old @tracker) and identical(@settings, old @settings)
@@ -349,7 +349,7 @@ fn Follower.drive(edit self, pose: Pose, fix: Fix, seconds: F64) -> Point {
   speed = next_speed(@speed, route_speed, seconds, @settings.limits)
   with_current = min(speed + @current().length(), route_speed)
   lookahead = @lookahead(fix, if with_current > speed { with_current } else { speed }, seconds)
-  aim = Aim.new(@tracker.route, pose.position, fix, lookahead, @settings.limits)
+  aim = Aim.new(@tracker, pose.position, fix, lookahead, @settings.limits)
   @steer(pose.turned(@slip_angle()), fix, aim, route_speed, top_speed, seconds)
   aim.position
 }
@@ -440,7 +440,7 @@ fn Follower.crab(self, way: Point, speed: F64, top_speed: F64) -> Crab {
   limits = Limits { ..@settings.limits, max_speed: top_speed }
   var current = @current()
   if top_speed < @limits().max_speed { current *= share_made_up(current, top_speed) }
-  if @progress() < @route_length() or current.length() == 0.0 {
+  if @progress() < @tracker.end() or current.length() == 0.0 {
     return Crab.new(way, speed, current, false, limits)
   }
 
@@ -484,17 +484,17 @@ fn Follower.stop(edit self, status: Status, take passed: List<Int>, seconds: F64
 }
 
 fn Follower.goal_distance(self, position: Point) -> F64 {
-  geometry.distance(position, @tracker.route.goal())
+  geometry.distance(position, @tracker.goal())
 }
 
 // Returns how the run has ended, if it has.
 fn Follower.ending(self, pose: Pose) -> Status? {
-  if @progress() < @route_length() { return none }
+  if @progress() < @tracker.end() { return none }
   if @goal_distance(pose.position) <= @settings.limits.tolerance { return :arrived }
 
   // Circling back to the goal could take the vehicle off the route, or go on forever.
   forward = geometry.direction_of(pose.heading + @slip_angle())
-  is_behind = (@tracker.route.goal() - pose.position).dot(forward) <= 0.0
+  is_behind = (@tracker.goal() - pose.position).dot(forward) <= 0.0
   if is_behind and @settings.limits.min_turn_radius > 0.0 { :missed_goal } else { none }
 }
 
@@ -519,7 +519,7 @@ fn Follower.route_speed(self, pose: Pose, fix: Fix, seconds: F64) -> F64 {
   // vehicle against a current doesn't carry it on.
   tail_current = @current().dot(geometry.direction_of(pose.heading + @slip_angle()))
   coasting = max(@coasting + limits.lag * tail_current, 0.0)
-  room = room_before(@tracker.route.goal(), @route_length() - fix.along, position)
+  room = room_before(@tracker.goal(), @tracker.end() - fix.along, position)
   to_go = max(room, @goal_distance(position)) - coasting
   for_goal = approach_speed(to_go, 0.0, seconds, limits)
   speed = min(min(for_bends, for_steps), min(for_goal, straying_speed(fix.offset, limits)))

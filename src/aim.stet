@@ -2,7 +2,7 @@
 import ./geometry { Point, not_nan }
 import ./route { Route }
 import ./settings { Limits, Settings }
-import ./tracker { Fix }
+import ./tracker { Fix, Tracker }
 
 // Steering is unstable if a vehicle gets most of the way to its aim between two updates.
 const updates_per_lookahead = 2.5
@@ -42,14 +42,15 @@ pub data Aim {
   miss: F64,
 }
 
-// The aim waits at a sharp turn, or the vehicle would turn back before it got there. It's brought
-// closer until there's room to drive straight at it. This doesn't look at the heading, so the aim
-// holds still while a vehicle turns on the spot to face it.
-pub fn Aim.new(route: Route, position: Point, fix: Fix, lookahead: F64, limits: Limits) -> Aim {
-  proved require 0.0 <= fix.along <= route.length() and not (fix.offset < 0.0 or lookahead < 0.0)
+// The aim waits at a station or a sharp turn, or the vehicle would turn back before it got there.
+// It's brought closer until there's room to drive straight at it. This doesn't look at the heading,
+// so the aim holds still while a vehicle turns on the spot to face it.
+pub fn Aim.new(tracker: Tracker, position: Point, fix: Fix, lookahead: F64, limits: Limits) -> Aim {
+  proved require 0.0 <= fix.along <= tracker.end() and not (fix.offset < 0.0 or lookahead < 0.0)
 
   claim never panics except [geometry.not_nan]
 
+  route = tracker.route
   widest = limits.narrowed_by(route.shift).widest_swing(fix.offset)
   var reach = lookahead
   if fix.is_outlying(route, limits) { reach = min(reach, fix.offset / 4.0) }
@@ -57,7 +58,7 @@ pub fn Aim.new(route: Route, position: Point, fix: Fix, lookahead: F64, limits: 
     invariant not (reach < 0.0)
 
     furthest = fix.along + not_nan(reach)
-    along = route.stretch_end(fix.along, furthest) else furthest
+    along = tracker.stretch_end(fix.along, furthest) else furthest
     aim = route.point_at(along)
     miss = route.widest_miss(position, aim, fix.along, along)
     if miss <= widest { return Aim { position: aim, along, miss } }

@@ -215,8 +215,6 @@ fn leg_after(previous: Leg?, from: Point, to: Point) -> Leg {
 
 pub fn Route.length(self) -> F64 { @legs[@legs.size - 1].end }
 
-pub fn Route.goal(self) -> Point { @waypoints[@waypoints.size - 1] }
-
 // Returns the index of the leg that a place is on. A corner belongs to the leg that starts there.
 pub fn Route.leg_at(self, along: F64) -> Int {
   claim 0 <= result < @legs.size
@@ -373,13 +371,21 @@ pub fn Route.offset_of(self, position: Point, from: F64, to: F64) -> F64 {
   distance(position, @point_at(@nearest(position, from, to)))
 }
 
-// Whether a position is within a distance of the segments between two places.
-pub fn Route.is_near(self, position: Point, from: F64, to: F64, within: F64) -> Bool {
-  claim if from <= to { result == @is_beside(position, from, to, within) }
+// Whether a position is within a distance of the segments between two places. Those after waypoint
+// `last` don't count, even if they share its place.
+pub fn Route.is_near(
+  self,
+  position: Point,
+  from: F64,
+  to: F64,
+  within: F64,
+  last: Int = Int.max_value(),
+) -> Bool {
+  claim if from <= to { result == @is_beside(position, from, to, within, last) }
 
   for index in @marks.partition_point(mark => mark < from)..@marks.size {
     segment = @segment(index)
-    if segment.start > to { break }
+    if segment.start > to or index > last { break }
     if segment.offset_of(position, from, to) <= within { return true }
   }
 
@@ -431,8 +437,17 @@ pub fn Route.first_missed(
   none
 }
 
-pub spec fn Route.is_beside(self, position: Point, from: F64, to: F64, within: F64) -> Bool {
-  any i in 0..@marks.size { @segment(i).is_beside(position, from, to, within) }
+pub spec fn Route.is_beside(
+  self,
+  position: Point,
+  from: F64,
+  to: F64,
+  within: F64,
+  last: Int,
+) -> Bool {
+  any i in 0..@marks.size {
+    i <= last and @segment(i).is_beside(position, from, to, within)
+  }
 }
 
 // Whether a waypoint that's after `from` is further than `near` from a position, although the

@@ -20,6 +20,8 @@ pub fn Fix.is_outlying(self, route: Route, limits: Limits) -> Bool {
 
 pub type Tracker {
   pub readonly route: Route,
+  // The next station whose wait isn't over. Until it is, the route counts as ending there.
+  pub readonly station: Int?,
   pub readonly progress: F64 = 0.0,
   pub readonly passed_count: Size = 0,
   // How far the vehicle could have gone since it was last seen on the route. At first, that's
@@ -34,7 +36,35 @@ pub type Tracker {
   // No waypoint is passed before the progress reaches it.
   claim every i in 0..@passed_count { @route.marks[i] <= @progress }
 
-pub fn Tracker.new(take route: Route) -> Tracker { Tracker { route } }
+  // Nothing goes beyond the station.
+  claim if @station is some(index) {
+    0 <= index < @route.marks.size
+      and @progress <= @route.marks[index]
+      and @passed_count <= index + 1
+  }
+
+pub fn Tracker.new(take route: Route, station: Int? = none) -> Tracker {
+  proved require if station is some(index) { 0 <= index < route.marks.size }
+
+  Tracker { route, station }
+}
+
+// Lets the route run on to a later station, or to its end.
+pub fn Tracker.open_to(edit self, station: Int?) {
+  proved require if station is some(index) { @last() < index < @route.marks.size }
+
+  @station = station
+}
+
+// Returns the index of the waypoint that the route counts as ending at.
+pub fn Tracker.last(self) -> Int { @station else (@route.marks.size - 1) }
+
+// Returns how far along the route that is.
+pub fn Tracker.end(self) -> F64 {
+  if @station is some(index) { @route.marks[index] } else { @route.length() }
+}
+
+pub fn Tracker.goal(self) -> Point { @route.waypoints[@last()] }
 
 // Finds a vehicle on the route, and moves the progress up to it. Returns none, and leaves the
 // progress alone, if it's beyond the allowed distance from the stretches ahead and behind.
@@ -54,6 +84,7 @@ pub fn Tracker.locate(
   spec travel = before.travel_after(seconds, limits)
 
   claim identical(@route, old @route) and @passed_count == old @passed_count
+  claim @station == old @station
   claim @progress >= old @progress and @route.is_one_stretch(old @progress, @progress)
   claim @progress <= old @progress + (travel + 5.0 * limits.allowed_distance)
   claim not before.skips_waypoint(position, @progress, limits)
@@ -61,9 +92,7 @@ pub fn Tracker.locate(
     result is not none and (is_jump or before.keeps_up(position, @progress, travel, limits))
   }
 
-  claim if result is some(fix) {
-    0.0 <= fix.along <= @route.length() and not (fix.offset < 0.0)
-  }
+  claim if result is some(fix) { 0.0 <= fix.along <= @end() and not (fix.offset < 0.0) }
 
   claim if result is not none { before.is_on_route(position, travel, limits) }
   claim if result is none or is_jump {
@@ -81,8 +110,8 @@ pub fn Tracker.locate(
       == @can_reach(along, position, @unseen_travel, limits)
   }
 
-  fix = if @route.is_near(position, @progress, to, limits.allowed_distance) {
-    prove @route.is_beside(position, @progress, to, limits.allowed_distance)
+  fix = if @route.is_near(position, @progress, to, limits.allowed_distance, @last()) {
+    prove @route.is_beside(position, @progress, to, limits.allowed_distance, @last())
     prove before.is_on_route(position, travel, limits)
     if is_jump { return @fix_between(position, @progress, to) }
     spec waiting = self
@@ -107,8 +136,11 @@ pub fn Tracker.locate(
     prove @progress - search <= @progress
     from = @route.stretch_start(@progress - search, @progress)
     prove from <= @progress and @route.is_one_stretch(from, @progress)
-    if not @route.is_near(position, from, @progress, limits.allowed_distance) { return none }
-    prove @route.is_beside(position, from, @progress, limits.allowed_distance)
+    if not @route.is_near(position, from, @progress, limits.allowed_distance, @last()) {
+      return none
+    }
+
+    prove @route.is_beside(position, from, @progress, limits.allowed_distance, @last())
     prove before.is_on_route(position, travel, limits)
     @fix_between(position, from, @progress)
   }
@@ -123,7 +155,7 @@ pub fn Tracker.locate(
 fn Tracker.reach(self, position: Point, limits: Limits) -> (F64, Bool) {
   proved require limits.bad_setting() is none
 
-  claim @progress <= result.0 <= @route.length() and @route.is_one_stretch(@progress, result.0)
+  claim @progress <= result.0 <= @end() and @route.is_one_stretch(@progress, result.0)
   claim result.0 <= @progress + (@unseen_travel + 5.0 * limits.allowed_distance)
   claim every along: F64 {
     if along <= @route.length() and @can_reach(along, position, @unseen_travel, limits) {
@@ -142,13 +174,21 @@ fn Tracker.reach(self, position: Point, limits: Limits) -> (F64, Bool) {
     if @can_reach(along, position, @unseen_travel, limits) { along <= reach }
   }
 
-  turn = @route.stretch_end(@progress, reach)
+  turn = @stretch_end(@progress, reach)
   (turn else reach, turn is not none)
+}
+
+// This is `Route.stretch_end` for a route that ends at the station.
+pub fn Tracker.stretch_end(self, from: F64, to: F64) -> F64? {
+  proved require 0.0 <= from <= to and from <= @end()
+
+  if to < @end() { return @route.stretch_end(from, to) }
+  @route.stretch_end(from, @end()) else @end()
 }
 
 // Moves the progress up to a vehicle that's beside the route between there and `to`.
 fn Tracker.advance(edit self, position: Point, to: F64, is_turn: Bool, limits: Limits) -> Fix {
-  proved require @progress <= to <= @route.length()
+  proved require @progress <= to <= @end()
 
   claim identical(self, Tracker { ..old self, progress: @progress })
   claim old @progress <= @progress <= to
@@ -192,7 +232,7 @@ pub fn Tracker.look_back(self, position: Point, fix: Fix) -> Fix? {
 // Whether a position is within a distance of the segments, on the stretches ahead and behind.
 pub fn Tracker.is_near(self, position: Point, within: F64) -> Bool {
   (from, to) = @stretches_near(position)
-  @route.is_near(position, from, to, within)
+  @route.is_near(position, from, to, within, @last())
 }
 
 // Returns how far the furthest of some positions is from the legs of those stretches.
@@ -210,7 +250,7 @@ pub fn Tracker.widest_offset(self, positions: [Point]) -> F64 {
 fn Tracker.stretches_near(self, position: Point) -> (F64, F64) {
   search = @search_for(position)
   from = @route.stretch_start(@progress - search, @progress)
-  (from, @route.stretch_end(@progress, @progress + search) else (@progress + search))
+  (from, @stretch_end(@progress, @progress + search) else (@progress + search))
 }
 
 // Returns how far from the progress to look for the place that's nearest to a position. A stretch
@@ -232,10 +272,12 @@ pub fn Tracker.pass_waypoints(edit self) -> List<Int> {
   claim identical(self, Tracker { ..old self, passed_count: @passed_count })
   claim @passed_count >= old @passed_count
     and result == range_list(old @passed_count, @passed_count)
-  claim every i, mark in @route.marks { (i < @passed_count) == (mark <= @progress) }
+  claim every i, mark in @route.marks {
+    (i < @passed_count) == (mark <= @progress and i <= @last())
+  }
 
   var passed = List<Int>()
-  while @route.marks.get(@passed_count) is some(mark) and mark <= @progress {
+  while @passed_count <= @last() and @route.marks[@passed_count] <= @progress {
     passed.push(@passed_count)
     @passed_count += 1
   }
@@ -264,8 +306,9 @@ pub spec fn Tracker.is_on_route(self, position: Point, travel: F64, limits: Limi
   any from: F64 {
     any to: F64 {
       from <= @progress <= to <= @progress + (travel + 5.0 * limits.allowed_distance)
+        and to <= @end()
         and @route.is_one_stretch(from, to)
-        and @route.is_beside(position, from, to, limits.allowed_distance)
+        and @route.is_beside(position, from, to, limits.allowed_distance, @last())
     }
   }
 }
@@ -280,6 +323,7 @@ pub spec fn Tracker.can_reach(
   limits: Limits,
 ) -> Bool {
   @progress <= along
+    and (@station is none or along <= @end())
     and @route.is_one_stretch(@progress, along)
     and along <= @progress + (travel + 5.0 * limits.allowed_distance)
     and along
@@ -289,7 +333,8 @@ pub spec fn Tracker.can_reach(
 // Whether a position is within the allowed distance of a segment, level with such a place.
 pub spec fn Tracker.is_beside_reach(self, position: Point, travel: F64, limits: Limits) -> Bool {
   any i in 0..@route.marks.size {
-    @route.segment(i).distance_to(position) <= limits.allowed_distance
+    i <= @last()
+      and @route.segment(i).distance_to(position) <= limits.allowed_distance
       and @can_reach(@route.segment(i).level_with(position), position, travel, limits)
   }
 }

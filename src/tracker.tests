@@ -98,3 +98,15 @@ test "waypoints are passed once each and in order, even at a cut corner" {
 
   expect reports == [[0], [1, 2], [], [], [3], [4], []]
 }
+
+test "until it's opened, the route ends at a station, even for waypoints in the same place" {
+  places = points([(0.0, 0.0), (2.0, 0.0), (2.09, 0.0), (2.0, 0.0), (9.0, 0.0)])
+  var tracker = Tracker.new(Route.new(places, mower.tolerance, [false, true]), 1)
+  expect tracker.see(3.05, 0.0) is none and not tracker.is_near(point(3.05, 0.0), 1.0)
+  expect tracker.see(2.5, 0.0) == Fix { along: 2.0, offset: 0.5 } and tracker.progress == 2.0
+  expect tracker.pass_waypoints() == [0, 1]
+
+  tracker.open_to(none)
+  expect tracker.see(3.5, 0.0) is not none and tracker.progress == 3.5
+  expect tracker.pass_waypoints() == [2, 3]
+}
