@@ -12,10 +12,11 @@ import ./src/corridor { is_cramped, must_brake_first, must_turn_away }
 import ./src/crab { Crab, carried, holding_speed }
 import ./src/current { CurrentLearner, share_made_up }
 import ./src/geometry
+import ./src/halt { Halt }
 import ./src/itinerary { Itinerary }
 import ./src/lag { coasting_after }
 import ./src/lookahead { LookaheadScale, Step }
-import ./src/route { Route }
+import ./src/route
 import ./src/settings { Settings }
 import ./src/slow_legs
 import ./src/speed_plan { SpeedPlan, approach_speed, room_before, straying_speed }
@@ -26,6 +27,7 @@ import ./src/tracker { Fix, Tracker }
 pub type Point = geometry.Point
 pub type Pose = geometry.Pose
 pub type Waypoint = itinerary.Waypoint
+pub type Wait = halt.Wait
 pub type Limits = settings.Limits
 pub type Tuning = settings.Tuning
 pub type Bias = bias.Bias
@@ -43,6 +45,8 @@ pub type Status =
   // It went by the last waypoint too far to the side, and can't turn on the spot. This is final
   // too.
   | missed_goal
+  // It came within the tolerance of a station, whose wait isn't over.
+  | waiting
 
 pub fn Status.is_final(self) -> Bool { self is :arrived | :missed_goal }
 
@@ -55,6 +59,8 @@ pub data Command {
   passed: List<Int>,
   // The point on the route that the vehicle is steering toward.
   aim: Point?,
+  // The index of the station, if the status is `waiting`.
+  station: Int? = none,
 }
 
 pub type BadMeasurement = position | heading | elapsed
@@ -73,6 +79,8 @@ pub type Follower {
   settings: Settings,
   itinerary: Itinerary,
   tracker: Tracker,
+  // This is none until the vehicle has got to the tracker's station.
+  halt: Halt? = none,
   plan: SpeedPlan,
   step_plan: StepPlan,
   learner: BiasLearner = BiasLearner.new(),
@@ -104,7 +112,7 @@ pub fn Follower.new(waypoints: [Point], limits: Limits, tuning: Tuning = Tuning 
   Follower.start(Settings.new(limits, tuning), waypoints, Itinerary.plain())
 }
 
-// This is `new` for waypoints that may have speed limits.
+// This is `new` for waypoints that may have speed limits, or be stations.
 pub fn Follower.from_waypoints(
   waypoints: [Waypoint],
   limits: Limits,
@@ -114,11 +122,11 @@ pub fn Follower.from_waypoints(
 }
 
 fn Follower.start(checked: Settings, positions: [Point], take asked: Itinerary) -> Follower {
-  path = Route.new(positions, checked.limits.tolerance)
+  path = asked.route(positions, checked.limits.tolerance)
   Follower {
     plan: SpeedPlan.new(path, checked),
     step_plan: StepPlan.new(path, checked.limits),
-    tracker: Tracker.new(path),
+    tracker: Tracker.new(path, asked.next_station(0)),
     itinerary: asked,
     current_learner: CurrentLearner.new(checked.limits),
     settings: checked,
@@ -141,20 +149,28 @@ pub fn Follower.switch_route(edit self, waypoints: [Point]) fails BadRoute {
   @switch_to(waypoints, Itinerary.plain())
 }
 
-// This is `switch_route` for waypoints that may have speed limits.
+// This is `switch_route` for waypoints that may have speed limits, or be stations.
 pub fn Follower.switch_to_waypoints(edit self, waypoints: [Waypoint]) fails BadRoute {
   @switch_to(positions_of(waypoints), Itinerary.new(waypoints))
 }
 
 fn Follower.switch_to(edit self, positions: [Point], take asked: Itinerary) {
-  path = Route.new(positions, @limits().tolerance)
+  path = asked.route(positions, @limits().tolerance)
   @plan = SpeedPlan.new(path, @settings)
   @step_plan = StepPlan.new(path, @limits())
-  @tracker = Tracker.new(path)
+  @tracker = Tracker.new(path, asked.next_station(0))
+  @halt = none
   @itinerary = asked
   @last_measured = none
   @status = :following
   @scale.interrupt()
+}
+
+// Ends the wait at a station, even a timed one. If the vehicle isn't waiting, this does nothing.
+pub fn Follower.release(edit self) {
+  if @halt is none { return }
+  @halt = none
+  @tracker.open_to(@itinerary.next_station(@tracker.last() + 1))
 }
 
 // How far along the route the vehicle has got.
@@ -307,19 +323,38 @@ pub fn Follower.update(edit self, pose: Pose, elapsed: Duration) -> Command fail
   @current_learner.follow(@speed, seconds, @limits())
   if @status.is_final() { return @stop(@status, [], seconds) }
 
+  @count_wait(elapsed, is_jump)
   fix = @tracker.locate(pose.position, is_jump, seconds, @settings.limits)
     else return @stop(:off_route, [], seconds)
   var passed = List<Int>()
-  if is_jump {
-    @interrupt_learning()
-  } else {
+  if not is_jump {
     passed = @tracker.pass_waypoints()
-    if @ending(pose) is some(status) { return @stop(status, passed, seconds) }
-    @learn(pose, fix, seconds)
+    if @ending(pose) is some(status) {
+      if @tracker.station is none { return @stop(status, passed, seconds) }
+      @halt_at_station(status)
+    }
   }
 
+  if @halt is not none {
+    return Command { ..@stop(:waiting, passed, seconds), station: @tracker.station }
+  }
+
+  if is_jump { @interrupt_learning() } else { @learn(pose, fix, seconds) }
   aim = @drive(pose, fix, seconds)
   Command { status: @status, speed: @speed, turn_rate: @turn_rate, passed, aim }
+}
+
+// Counts time toward a timed wait. A jump's time counts, but it takes a later update to end it.
+fn Follower.count_wait(edit self, elapsed: Duration, is_jump: Bool) {
+  later = (@halt else return).after(elapsed)
+  @halt = later
+  if later.is_over() and not is_jump { @release() }
+}
+
+// Takes the status that the trip would have ended with, if the station were its goal.
+fn Follower.halt_at_station(edit self, ending: Status) {
+  if @halt is some(:waiting(_)) or ending is not :arrived { return }
+  @halt = @itinerary.wait(@tracker.last()).map(wait => Halt.waiting(wait))
 }
 
 // Whether a measurement is too far from the one before it to be believed until another agrees.
@@ -487,7 +522,7 @@ fn Follower.goal_distance(self, position: Point) -> F64 {
   geometry.distance(position, @tracker.goal())
 }
 
-// Returns how the run has ended, if it has.
+// Returns how the run to the goal or the next station has ended, if it has.
 fn Follower.ending(self, pose: Pose) -> Status? {
   if @progress() < @tracker.end() { return none }
   if @goal_distance(pose.position) <= @settings.limits.tolerance { return :arrived }

@@ -18,6 +18,14 @@ pub const cart = Limits {
   tolerance: 0.1,
 }
 
+pub const character = Limits {
+  max_speed: 5.0,
+  max_turn_rate: 10.0,
+  max_acceleration: 20.0,
+  allowed_distance: 1.0,
+  tolerance: 0.05,
+}
+
 // A game character, whose lookahead at top speed is 16 times its allowed distance.
 pub const runner = Limits {
   max_speed: 8.0,

@@ -1,12 +1,15 @@
 // What a caller's waypoints ask for, besides where to go.
 import ./geometry { Point, is_in_range }
-import ./route { BadRoute }
+import ./halt { Wait }
+import ./route { BadRoute, Route }
 import ./settings { is_positive }
 
 pub data Waypoint {
   position: Point,
   // The fastest speed that's asked for from here to the next waypoint.
   speed_limit: F64? = none,
+  // This makes the waypoint a station, where the vehicle stands until the wait is over.
+  wait: Wait? = none,
 }
 
 // A route of plain points has no entries here, so that it costs nothing.
@@ -20,6 +23,8 @@ pub fn Itinerary.new(waypoints: [Waypoint]) -> Itinerary {
     if waypoint.speed_limit is some(limit) and not is_positive(limit) {
       fail BadRoute.bad_speed_limit(index)
     }
+
+    if waypoint.wait is some(:timed(time)) and time < 0s { fail BadRoute.bad_wait(index) }
   }
 
   Itinerary { waypoints }
@@ -29,3 +34,19 @@ pub fn Itinerary.is_plain(self) -> Bool { @waypoints.is_empty() }
 
 // Returns the limit on the leg that begins at a waypoint.
 pub fn Itinerary.speed_limit(self, index: Int) -> F64? { (try @waypoints.get(index)).speed_limit }
+
+pub fn Itinerary.wait(self, index: Int) -> Wait? { (try @waypoints.get(index)).wait }
+
+// Returns the first station from a waypoint on.
+pub fn Itinerary.next_station(self, from: Size) -> Int? {
+  for index in from..@waypoints.size {
+    if @waypoints[index].wait is not none { return index }
+  }
+
+  none
+}
+
+// Returns the route through the waypoints' positions.
+pub fn Itinerary.route(self, positions: [Point], tolerance: F64) -> Route {
+  Route.new(positions, tolerance, @waypoints.map(waypoint => waypoint.wait is not none))
+}

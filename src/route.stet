@@ -17,7 +17,7 @@ pub const widest_stretch = 0.76 * pi
 
 claim widest_stretch < pi
 
-pub type BadRoute = no_waypoints | bad_waypoint(Int) | bad_speed_limit(Int)
+pub type BadRoute = no_waypoints | bad_waypoint(Int) | bad_speed_limit(Int) | bad_wait(Int)
 
 pub BadRoute is Shown {
   fn text(self) -> Text {
@@ -25,6 +25,7 @@ pub BadRoute is Shown {
       :no_waypoints => "a route needs at least one waypoint"
       :bad_waypoint(index) => "waypoint {index} must have coordinates from -1e12 to 1e12"
       :bad_speed_limit(index) => "waypoint {index} must have a speed limit from 1e-12 to 1e12"
+      :bad_wait(index) => "waypoint {index} can't have a negative wait"
     }
   }
 }

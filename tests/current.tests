@@ -3,17 +3,9 @@ import math { tau }
 import pursuit { Limits, Point, Pose, Tuning, point }
 import random
 import ../demo/vehicle { Faults }
-import ../src/helpers { mower, points }
+import ../src/helpers { character, mower, points }
 import ./dials { Build, Dial, Flow, Knobs, evenly, flowing, room_for_current }
 import ./trips { Cells, Spacing, Trip, distance_from, grid_route }
-
-const character = Limits {
-  max_speed: 5.0,
-  max_turn_rate: 10.0,
-  max_acceleration: 20.0,
-  allowed_distance: 1.0,
-  tolerance: 0.05,
-}
 
 const line: List<Point> = points([(0.0, 0.0), (10.0, 0.0)])
 const out_and_back: List<Point> = points([(0.0, 0.0), (10.0, 0.0), (0.0, 0.0)])

@@ -50,6 +50,14 @@ pub fn slow(x: F64, y: F64, speed_limit: F64) -> Waypoint {
   Waypoint { position: point(x, y), speed_limit }
 }
 
+// With no time, the wait lasts until it's released.
+pub fn station(x: F64, y: F64, time: Duration?) -> Waypoint {
+  Waypoint {
+    position: point(x, y),
+    wait: if time is some(given) { :timed(given) } else { :until_released },
+  }
+}
+
 pub fn positions(route: [Waypoint]) -> List<Point> { route.map(waypoint => waypoint.position) }
 
 // Drives until the vehicle is told to stop, or the time is up.
@@ -57,6 +65,23 @@ pub fn Trip.run(edit self, time: Duration = 20m) {
   for _ in 0..time.ms() / @period.ms() {
     if @step(@vehicle.measure()).status is not :following { return }
   }
+}
+
+// Obeys every command, including those to wait, until there's another stop or the time is up.
+pub fn Trip.run_round(edit self, time: Duration = 20m) {
+  for _ in 0..time.ms() / @period.ms() {
+    command = @step(@vehicle.measure())
+    if command.status is :waiting {
+      @vehicle.drive(command, @period)
+    } else if command.status is not :following {
+      return
+    }
+  }
+}
+
+// Returns the station that each `waiting` named.
+pub fn Trip.waits(self) -> List<Int> {
+  @ticks.filter(tick => tick.command.status is :waiting).filter_map(tick => tick.command.station)
 }
 
 // Makes one update, and drives until the next unless the answer is to stop.
@@ -122,6 +147,7 @@ pub fn Trip.keeps_to(self, limits: Limits) -> Bool {
   var speed = @speed_before
   for tick in @ticks {
     command = tick.command
+    if command.status is :waiting { speed = 0.0 }
     if command.status is not :following { continue }
     if not (0.0 <= command.speed <= limits.max_speed and (command.speed - speed).abs() <= change) {
       return false

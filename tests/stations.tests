@@ -1,0 +1,144 @@
+// A vehicle stands at a station until its wait is over.
+import pursuit { BadRoute, Command, Follower, Limits, Pose, Status, Waypoint, point }
+import ../demo/vehicle { Faults }
+import ../src/helpers { character, mower, points }
+import ./dials { flowing }
+import ./trips { Trip, plain, positions, slow, station }
+
+const bay: List<Waypoint> = [plain(0.0, 0.0), station(2.0, 0.0, none), plain(10.0, 0.0)]
+
+fn Follower.see(edit self, x: F64, elapsed: Duration = 50ms) -> Command {
+  @update(Pose { position: point(x, 0.0), heading: 0.0 }, elapsed)
+}
+
+// Returns the status, the progress and the waypoints that were passed.
+fn Follower.answer(edit self, x: F64, elapsed: Duration = 50ms) -> (Status, F64, List<Int>) {
+  command = @see(x, elapsed)
+  (command.status, @progress(), command.passed)
+}
+
+test "a mower stands at a station for its time, and then sets off gently" {
+  route = [plain(0.0, 0.0), station(10.0, 0.0, 2s), plain(20.0, 0.0)]
+  var trip = Trip.from_waypoints(route, mower)
+  trip.run_round(26s)
+  expect trip.is_complete(positions(route)) and trip.waits() == List.filled(40, 1)
+  first = trip.ticks.find_where(tick => tick.command.status is :waiting) else panic("it waited")
+  for tick in trip.ticks[first..first + 40] {
+    expect tick.command.status == :waiting
+      and tick.command.speed == 0.0
+      and tick.command.turn_rate == 0.0
+    expect (tick.pose.position - route[1].position).length() <= 0.1
+  }
+
+  next = trip.ticks[first + 40].command
+  expect next.status == :following and 0.0 < next.speed <= 0.05 and next.station is none
+}
+
+test "a mower whose lag is stated comes to rest at a station" {
+  route = [plain(0.0, 0.0), station(10.0, 0.0, 10s), plain(20.0, 0.0)]
+  var trip = Trip.from_waypoints(route, Limits { ..mower, lag: 1.0 }, Faults { lag: 1.0 })
+  trip.run_round()
+  last = trip.ticks.find_last_where(tick => tick.command.status is :waiting) else panic("it waited")
+  expect (trip.ticks[last + 1].pose.position - route[1].position).length() <= 0.1
+  expect trip.is_complete(positions(route))
+}
+
+test "a station with no time to wait keeps a character from cutting its corner" {
+  route = [plain(0.0, 0.0), station(10.0, 0.0, 0s), plain(10.0, 10.0)]
+  var trip = Trip.from_waypoints(route, character)
+  trip.run(7s)
+  expect trip.waits() == [1] and (trip.vehicle.pose.position - route[1].position).length() <= 0.05
+  trip.run_round(7s - 50ms * trip.ticks.size)
+  expect trip.is_complete(positions(route)) and trip.waits() == [1]
+}
+
+test "the route ends at a station until it's released" {
+  var follower = Follower.from_waypoints(bay, mower)
+  expect follower.answer(0.0) == (:following, 0.0, [0])
+  follower.release()
+  expect follower.answer(0.5) == (:following, 0.5, [])
+  expect follower.answer(2.0) == (:following, 0.5, [])
+  expect follower.answer(2.0) == (:waiting, 2.0, [1])
+  expect follower.answer(2.8, 1h) == (:waiting, 2.0, [])
+  expect follower.answer(3.5) == (:off_route, 2.0, [])
+  follower.release()
+  expect follower.answer(3.5) == (:following, 3.5, [])
+}
+
+test "a first measurement can't be beyond a station" {
+  var follower = Follower.from_waypoints(bay, mower)
+  expect follower.answer(5.0) == (:off_route, 0.0, [])
+}
+
+test "a mower that starts just beyond a station drives back to it" {
+  var trip = Trip.from_waypoints(bay, mower)
+  trip.vehicle.pose.position = point(2.5, 0.0)
+  trip.run()
+  expect trip.waits() == [1] and (trip.vehicle.pose.position - bay[1].position).length() <= 0.1
+  trip.follower.release()
+  trip.run()
+  expect trip.is_complete(positions(bay))
+}
+
+test "stations are waited at in turn, even at the ends of the route or in one place" {
+  route = List.filled_by(5, index => station([0.0, 5.0, 5.0, 5.05, 10.0][index], 0.0, 1s))
+  var trip = Trip.from_waypoints(route, mower)
+  trip.run_round()
+  expect trip.is_complete(positions(route)) and trip.waits() == List.filled_by(100, i => i / 20)
+  var waited = 0
+  for tick in trip.ticks {
+    expect tick.command.passed.all(index => waited == 20 * index)
+    if tick.command.status is :waiting { waited += 1 }
+  }
+}
+
+test "a wait's time counts off the route and in a jump, but a jump doesn't end it" {
+  var follower = Follower.from_waypoints([bay[0], station(2.0, 0.0, 200ms), bay[2]], mower)
+  for x in [2.0, 2.9] { expect follower.see(x).status == :waiting }
+  expect follower.see(3.1).status == :off_route
+  for x in [0.0, 2.0, 0.0] { expect follower.see(x).station == 1 }
+  expect follower.see(0.0, 0s).status == :following
+}
+
+test "a release ends a timed wait, and only that one" {
+  var follower = Follower.from_waypoints([station(0.0, 0.0, 1h), station(0.0, 0.0, 1h)], mower)
+  expect follower.see(0.0).station == 0
+  for _ in 0..2 { follower.release() }
+  expect follower.see(0.0).station == 1
+  follower.release()
+  expect follower.see(0.0).status == :arrived
+}
+
+test "a mower waits and arrives in a current" {
+  route = [slow(0.0, 0.0, 0.5), station(10.0, 0.0, 1s), plain(10.0, 5.0)]
+  var trip = Trip.from_waypoints(route, mower, Faults { current: flowing(0.15, each(0..24)) })
+  trip.run_round(50s)
+  expect trip.is_complete(positions(route)) and trip.waits() == List.filled(20, 1)
+  first = trip.ticks.find_where(tick => tick.command.status is :waiting) else panic("it waited")
+  expect trip.ticks[..first].all(tick => tick.command.speed <= 0.5)
+}
+
+test "a bad route is refused, and a wait only ends with a switch to a good one" {
+  (waypoint, refusal) = each<(Waypoint, BadRoute)>(
+    (slow(5.0, 0.0, 0.0), :bad_speed_limit(1)),
+    (slow(5.0, 0.0, F64.nan()), :bad_speed_limit(1)),
+    (station(5.0, 0.0, -1s), :bad_wait(1)),
+  )
+  var trip = Trip.from_waypoints(bay, mower)
+  trip.run()
+  trip.follower.switch_to_waypoints([bay[0], waypoint, bay[2]]) catch e {
+    expect e == refusal and "{e}".starts_with("waypoint 1 ")
+  }
+
+  trip.run()
+  expect trip.waits() == [1, 1]
+
+  onward = points([(2.0, 0.0), (2.0, 5.0)])
+  trip.switch_route(onward)
+  trip.run()
+  expect trip.is_complete(onward)
+}
+
+test "a negative wait is refused" {
+  expect Follower.from_waypoints([bay[0], station(5.0, 0.0, -1s)], mower) fails :bad_wait(1)
+}
