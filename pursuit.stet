@@ -47,6 +47,9 @@ pub type Status =
   | missed_goal
   // It came within the tolerance of a station, whose wait isn't over.
   | waiting
+  // It went by a station as it might miss a goal. This lasts until it's released, or is measured
+  // within the tolerance, which begins the wait.
+  | missed_station
 
 pub fn Status.is_final(self) -> Bool { self is :arrived | :missed_goal }
 
@@ -59,7 +62,7 @@ pub data Command {
   passed: List<Int>,
   // The point on the route that the vehicle is steering toward.
   aim: Point?,
-  // The index of the station, if the status is `waiting`.
+  // The index of the station, if the status is `waiting` or `missed_station`.
   station: Int? = none,
 }
 
@@ -166,7 +169,7 @@ fn Follower.switch_to(edit self, positions: [Point], take asked: Itinerary) {
   @scale.interrupt()
 }
 
-// Ends the wait at a station, even a timed one. If the vehicle isn't waiting, this does nothing.
+// Ends a wait, even a timed one, or a missed station. At other times it does nothing.
 pub fn Follower.release(edit self) {
   if @halt is none { return }
   @halt = none
@@ -335,8 +338,9 @@ pub fn Follower.update(edit self, pose: Pose, elapsed: Duration) -> Command fail
     }
   }
 
-  if @halt is not none {
-    return Command { ..@stop(:waiting, passed, seconds), station: @tracker.station }
+  if @halt is some(reason) {
+    status: Status = if reason is :missed { :missed_station } else { :waiting }
+    return Command { ..@stop(status, passed, seconds), station: @tracker.station }
   }
 
   if is_jump { @interrupt_learning() } else { @learn(pose, fix, seconds) }
@@ -353,8 +357,9 @@ fn Follower.count_wait(edit self, elapsed: Duration, is_jump: Bool) {
 
 // Takes the status that the trip would have ended with, if the station were its goal.
 fn Follower.halt_at_station(edit self, ending: Status) {
-  if @halt is some(:waiting(_)) or ending is not :arrived { return }
-  @halt = @itinerary.wait(@tracker.last()).map(wait => Halt.waiting(wait))
+  if @halt is some(:waiting(_)) { return }
+  wait = @itinerary.wait(@tracker.last()) else panic("a station has a wait")
+  @halt = if ending is :arrived { Halt.waiting(wait) } else { Halt.missed }
 }
 
 // Whether a measurement is too far from the one before it to be believed until another agrees.

@@ -3,7 +3,7 @@
 pub type Wait = timed(Duration) | until_released
 
 // A timed wait holds the time that's left.
-pub type Halt = waiting(Wait)
+pub type Halt = waiting(Wait) | missed
 
 pub fn Halt.after(self, elapsed: Duration) -> Halt {
   :waiting(:timed(left)) = self else return self

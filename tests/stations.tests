@@ -1,7 +1,7 @@
 // A vehicle stands at a station until its wait is over.
 import pursuit { BadRoute, Command, Follower, Limits, Pose, Status, Waypoint, point }
 import ../demo/vehicle { Faults }
-import ../src/helpers { character, mower, points }
+import ../src/helpers { cart, character, mower, points }
 import ./dials { flowing }
 import ./trips { Trip, plain, positions, slow, station }
 
@@ -141,4 +141,50 @@ test "a bad route is refused, and a wait only ends with a switch to a good one" 
 
 test "a negative wait is refused" {
   expect Follower.from_waypoints([bay[0], station(5.0, 0.0, -1s)], mower) fails :bad_wait(1)
+}
+
+fn cart_beyond(route: [Waypoint]) -> Trip {
+  var trip = Trip.from_waypoints(route, cart)
+  trip.vehicle.pose.position = point(2.4, 0.0)
+  for _ in 0..50 {
+    trip.run()
+    stop = trip.last_command()
+    expect stop.status == :missed_station and stop.station == 1 and stop.speed == 0.0
+  }
+
+  expect trip.follower.passed_count() == 2
+  trip
+}
+
+test "a cart that has missed a station stands until it's released" {
+  var trip = cart_beyond(bay)
+  trip.follower.release()
+  trip.run()
+  expect trip.is_complete(positions(bay)) and trip.waits() == []
+}
+
+test "a cart that has missed a station waits there once it's been put right" {
+  var follower = cart_beyond([bay[0], station(2.0, 0.0, 100ms), bay[2]]).follower
+  for (x, status) in [(2.05, Status.waiting), (2.4, :waiting), (2.4, :following)] {
+    expect follower.see(x).status == status
+  }
+}
+
+test "a miss outlasts being off the route, being behind the station, and a jump to it" {
+  var follower = cart_beyond(bay).follower
+  expect follower.see(2.7).status == :off_route
+  for x in [2.4, 1.8, 1.2, 2.0] { expect follower.see(x).status == :missed_station }
+  expect follower.see(2.0).status == :waiting
+}
+
+test "a jump doesn't begin a miss" {
+  var follower = Follower.from_waypoints(bay, cart)
+  for x in [0.0, 2.4] { expect follower.see(x).status == :following }
+  expect follower.see(2.4).status == :missed_station
+}
+
+test "a cart that's released from missing its last waypoint has missed its goal" {
+  var follower = cart_beyond(bay[..2]).follower
+  follower.release()
+  expect follower.see(2.4).status == :missed_goal
 }
