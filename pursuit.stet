@@ -551,8 +551,11 @@ fn Follower.route_speed(self, pose: Pose, fix: Fix, seconds: F64) -> F64 {
 
   // A vehicle that needs a longer lookahead is slow to obey, so it has to brake sooner too.
   reaction = seconds + @scale.value * @settings.lookahead_time / 4.0
-  for_bends = @plan.speed_at(position, fix.along, reaction, limits)
-  for_steps = @step_plan.speed_at(position, fix.along, seconds, limits)
+
+  // The vehicle stops at a station, so it needn't also slow for the turns there or beyond.
+  horizon = if @tracker.station is none { F64.infinity() } else { @tracker.end() }
+  for_bends = @plan.speed_at(position, fix.along, reaction, limits, horizon)
+  for_steps = @step_plan.speed_at(position, fix.along, seconds, limits, horizon)
 
   // The place where a vehicle would come to rest moves at just the speed that's asked for, however
   // much it lags. So that place is what's brought to the goal. Speed that only goes to hold the

@@ -19,27 +19,30 @@ pub fn top_speed(
   limits: Limits,
 ) -> F64 {
   if itinerary.is_plain() { return limits.max_speed }
-  route = tracker.route
-  var speed = braking_speed(itinerary, route, position, fix, coasting, seconds, limits)
+  var speed = braking_speed(itinerary, tracker, position, fix, coasting, seconds, limits)
   if tracker.look_back(position, fix) is some(behind) {
-    speed = min(speed, braking_speed(itinerary, route, position, behind, coasting, seconds, limits))
+    speed =
+      min(speed, braking_speed(itinerary, tracker, position, behind, coasting, seconds, limits))
   }
 
-  limit_at(itinerary, route, tracker.progress, speed)
+  limit_at(itinerary, tracker.route, tracker.progress, speed)
 }
 
 // Returns the fastest speed that the limits at a fix, and those ahead of it, allow.
 fn braking_speed(
   itinerary: Itinerary,
-  route: Route,
+  tracker: Tracker,
   position: Point,
   fix: Fix,
   coasting: F64,
   seconds: F64,
   limits: Limits,
 ) -> F64 {
+  // Only a vehicle that lags can still be rolling when its wait at a station is over.
+  route = tracker.route
+  last = if limits.lag > 0.0 { route.marks.size - 1 } else { tracker.last() }
   var speed = limits.max_speed, lowest = speed
-  for index in first_leg_at(route, fix.along)..route.marks.size - 1 {
+  for index in first_leg_at(route, fix.along)..last {
     // Progress moves to a leg as soon as that's the nearest. At a cut corner that's early, so what
     // counts is how much further away the leg is than the vehicle's own. However the route winds,
     // that's no less than this.

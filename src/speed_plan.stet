@@ -26,11 +26,20 @@ pub fn SpeedPlan.new(route: Route, settings: Settings) -> SpeedPlan {
   SpeedPlan { corners, longest_span }
 }
 
-// Returns the fastest speed that the corners allow, if it will be held for the given time.
-pub fn SpeedPlan.speed_at(self, position: Point, along: F64, seconds: F64, limits: Limits) -> F64 {
+// Returns the fastest speed that the corners allow, if it will be held for the given time. Those
+// from `horizon` on don't count.
+pub fn SpeedPlan.speed_at(
+  self,
+  position: Point,
+  along: F64,
+  seconds: F64,
+  limits: Limits,
+  horizon: F64 = F64.infinity(),
+) -> F64 {
   var speed = limits.max_speed
   first = @corners.partition_point(corner => corner.along < along - @longest_span)
   for corner in @corners[first..] {
+    if corner.along >= horizon { break }
     ahead = corner.along - along
     if ahead < -corner.span { continue }
 

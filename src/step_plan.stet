@@ -38,13 +38,22 @@ pub fn StepPlan.new(route: Route, limits: Limits) -> StepPlan {
 }
 
 // Returns the fastest speed that the hurdles ahead allow, with the given time between updates.
-pub fn StepPlan.speed_at(self, position: Point, along: F64, seconds: F64, limits: Limits) -> F64 {
+// Those from `horizon` on don't count.
+pub fn StepPlan.speed_at(
+  self,
+  position: Point,
+  along: F64,
+  seconds: F64,
+  limits: Limits,
+  horizon: F64,
+) -> F64 {
   var speed = limits.max_speed
 
   // A vehicle that's this slow needn't look at them.
   if speed <= Reason.turnaround(0.0).top_speed(seconds, limits) { return speed }
 
   for hurdle in @hurdles[@hurdles.partition_point(hurdle => hurdle.along <= along)..] {
+    if hurdle.along >= horizon { break }
     ahead = hurdle.along - along
     if approach_speed(ahead / most_winding, 0.0, seconds, limits) >= speed { break }
     room = room_before(hurdle.position, ahead, position)

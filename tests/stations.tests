@@ -3,7 +3,7 @@ import pursuit { BadRoute, Command, Follower, Limits, Pose, Status, Waypoint, po
 import ../demo/vehicle { Faults }
 import ../src/helpers { cart, character, mower, points }
 import ./dials { flowing }
-import ./trips { Trip, plain, positions, slow, station }
+import ./trips { Trip, drive, plain, positions, slow, station }
 
 const bay: List<Waypoint> = [plain(0.0, 0.0), station(2.0, 0.0, none), plain(10.0, 0.0)]
 
@@ -187,4 +187,27 @@ test "a cart that's released from missing its last waypoint has missed its goal"
   var follower = cart_beyond(bay[..2]).follower
   follower.release()
   expect follower.see(2.4).status == :missed_goal
+}
+
+test "a vehicle brakes for a station as it would for a goal, whatever comes after" {
+  bay_end = Waypoint { ..station(10.0, 0.0, none), speed_limit: 0.01 }
+  route = [plain(0.0, 0.0), bay_end, each(plain(20.0, 0.0), plain(10.0, 5.0), plain(0.0, 0.0))]
+  (limits, period) = each((mower, 50ms), (character, 200ms))
+  var trip = Trip.from_waypoints(route, limits, Faults {}, period)
+  trip.run()
+  to_goal = drive(positions(route[..2]), limits, Faults {}, period)
+  expect trip.ticks.map(tick => tick.command.speed) == to_goal.ticks.map(tick => tick.command.speed)
+}
+
+test "a mower that lags doesn't roll through a short wait onto a slow leg too fast" {
+  route = [
+    plain(0.0, 0.0),
+    Waypoint { ..station(10.0, 0.0, 0s), speed_limit: 0.05 },
+    plain(11.0, 0.0),
+  ]
+  lag = each(0.1, 0.3, 1.0)
+  var trip = Trip.from_waypoints(route, Limits { ..mower, lag }, Faults { lag })
+  trip.run_round()
+  expect trip.is_complete(positions(route))
+  expect trip.ticks.all(tick => tick.progress < 10.0 or tick.real_speed <= 0.055)
 }
