@@ -1,0 +1,157 @@
+// Drawn routes with stations and slow legs, and the room that README.md says they need.
+import math { tau }
+import pursuit { Limits, Point, Pose, Waypoint, point }
+import ../demo/vehicle { Faults }
+import ../src/helpers { cart, mower }
+import ./dials {
+  Build, Dial, Flow, Knobs, Shares, by_ratio, evenly, limited, lowest_limit, room_for_current,
+  toward,
+}
+import ./trips { Cells, Spacing, Trip, distance_from, grid_route, plain, positions, station }
+
+// The waits that a route's waypoints take in turn, in hundredths of a second.
+type Waits = List<Dial?> where 1 <= it.size <= 4
+
+fn with_stations(route: [Waypoint], waits: Waits) -> List<Waypoint> {
+  List.filled_by(route.size, index => {
+    var waypoint = route[index]
+    if waits[index % waits.size] is some(dial) { waypoint.wait = :timed(10ms * dial) }
+    waypoint
+  })
+}
+
+// Whether it arrived, after it had stood at each station in turn for just as long as it should.
+fn Trip.made_round(self, route: [Waypoint], limits: Limits) -> Bool {
+  var expected = List<Int>()
+  for index, waypoint in route {
+    some(:timed(time)) = waypoint.wait else continue
+    expected.grow_by(max(time.ms().ceil_div(@period.ms()), 1), index)
+    first = @ticks.first_where(tick => tick.command.station == index) else return false
+    if (first.measured.position - waypoint.position).length() > limits.tolerance { return false }
+  }
+
+  @waits() == expected and @is_complete(positions(route)) and @keeps_to(limits)
+}
+
+// It moves a waypoint by up to twice the tolerance, as in a recorded track.
+data Jitter { heading: Dial, distance: Dial }
+
+fn jittered(route: [Point], jitters: [Jitter], tolerance: F64) -> List<Point> {
+  List.filled_by(route.size, index => {
+    jitter = jitters.get(index) else return route[index]
+    route[index]
+      + toward(evenly(jitter.heading, 0.0, tau)) * evenly(jitter.distance, 0.0, 2.0 * tolerance)
+  })
+}
+
+test "a vehicle that turns on the spot makes any round, however close its stations are" (
+  build: Build,
+  knobs: Knobs,
+  heading: Dial,
+  cells: Cells,
+  spacing: Spacing,
+  jitters: List<Jitter>,
+  shares: Shares,
+  waits: Waits,
+) {
+  set_time_limit(120s)
+  limits = build.limits()
+  points = jittered(grid_route(cells, spacing), jitters, limits.tolerance)
+  route = with_stations(limited(points, shares, limits), waits)
+  var trip = Trip.from_waypoints(route, limits, Faults {}, build.interval(), knobs.tuning())
+  trip.vehicle.pose.heading = evenly(heading, 0.0, tau)
+  trip.run_round(10h)
+  expect trip.made_round(route, limits)
+  expect trip.ticks.all(
+    tick => distance_from(points, tick.pose.position) <= limits.allowed_distance
+  )
+}
+
+test "a worn mower makes any round" (cells: Cells, spacing: Spacing, shares: Shares, waits: Waits) {
+  worn = Faults { pull: 0.15, slip_angle: 0.08, grip: 0.85, lag: 0.15, noise: 0.01 }
+  route = with_stations(limited(grid_route(cells, spacing), shares, mower), waits)
+  var trip = Trip.from_waypoints(route, mower, worn)
+  trip.run_round(2h)
+  expect trip.made_round(route, mower)
+}
+
+test "in a current, a vehicle makes any round if it also has room to drift while it waits" (
+  build: Build,
+  knobs: Knobs,
+  flow: Flow,
+  heading: Dial,
+  cells: Cells,
+  spacing: Spacing,
+  shares: Shares,
+  waits: Waits,
+) {
+  set_time_limit(120s)
+  points = grid_route(cells, spacing)
+  lowest = lowest_limit(limited(points, shares, build.limits()), build.limits())
+  slowest = Limits { ..build.limits(), max_speed: lowest }
+  longest_wait = 10ms * (waits.filter_map(wait => wait).max() else 0)
+  drift = flow.current(slowest).length() * (longest_wait + build.interval()).float_seconds()
+  room = room_for_current(build.limits(), build.interval()) + drift
+
+  limits = Limits { ..build.limits(), allowed_distance: room }
+  route = with_stations(limited(points.map(place => place * room), shares, limits), waits)
+  faults = Faults { current: flow.current(slowest) }
+  var trip = Trip.from_waypoints(route, limits, faults, build.interval(), knobs.tuning())
+  trip.vehicle.pose.heading = evenly(heading, 0.0, tau)
+  trip.run_round(10h)
+  expect trip.made_round(route, limits)
+}
+
+test "a cart with a straight before each station, and room for its circle, makes the round" (
+  build: Build,
+  radius: Dial,
+  bends: [Dial; 2],
+  shares: Shares,
+  waits: Waits,
+) {
+  set_time_limit(120s)
+  min_turn_radius = by_ratio(radius, 3.0, 0.1)
+  allowed_distance = 2.5 * min_turn_radius + build.limits().tolerance
+  limits = Limits { ..build.limits(), min_turn_radius, allowed_distance }
+  var points: List<Point> = [point(0.0, 0.0)]
+  for bend in [0, bends[0], bends[1]] {
+    straight = toward(evenly(bend, 0.0, tau)) * (6.0 * allowed_distance)
+    points.push(points[points.size - 1] + straight)
+  }
+
+  route = with_stations(limited(points, shares, limits), waits)
+  var trip = Trip.from_waypoints(route, limits, Faults {}, build.interval())
+  trip.run_round(10h)
+  expect trip.made_round(route, limits)
+}
+
+test "a cart drives straight on from a station, despite jitter in the waypoints around it" (
+  jitters: [Jitter; 4],
+) {
+  near = jittered(List.filled(4, point(8.0, 0.0)), jitters, cart.tolerance / 4.0)
+  var route = [plain(0.0, 0.0)] + near.map(position => Waypoint { position }) + [plain(16.0, 0.0)]
+  route[2].wait = :timed(1s)
+  var trip = Trip.from_waypoints(route, cart)
+  trip.run_round(20s)
+  expect trip.made_round(route, cart)
+}
+
+test "the mower makes any round in a current of 0.3 of a limit that's far below its top speed" (
+  direction: Dial,
+  limit: Dial,
+  cells: Cells,
+  is_slow: List<Bool>,
+  waits: Waits,
+) {
+  set_time_limit(120s)
+  speed_limit = by_ratio(limit, 0.01, 0.5)
+  var route = with_stations(grid_route(cells, 20).map(position => Waypoint { position }), waits)
+  for index, edit waypoint in route {
+    if is_slow.get(index) != false { waypoint.speed_limit = speed_limit }
+  }
+
+  faults = Faults { current: toward(evenly(direction, 0.0, tau)) * (0.3 * speed_limit) }
+  var trip = Trip.from_waypoints(route, mower, faults)
+  trip.run_round(10h)
+  expect trip.made_round(route, mower)
+}
