@@ -1,5 +1,5 @@
 // Tries to make the package panic, hang or give a NaN, with numbers that it says it accepts.
-import pursuit { Command, Follower, Limits, Point, Pose, Tuning, point }
+import pursuit { Command, Follower, Limits, Point, Pose, Tuning, Waypoint, point }
 
 // Sizes run from the smallest setting to the largest, by powers of 100.
 type Power = Int where -6 <= it <= 6
@@ -18,7 +18,7 @@ data Sizes {
   min_lookahead: Power?,
 }
 
-fn Sizes.follower(self, route: [Point]) -> Follower {
+fn Sizes.follower(self, route: [Point], extras: [Extra]) -> Follower {
   allowed_distance = max(size(@allowed), 2e-12)
   limits = Limits {
     max_speed: size(@speed),
@@ -31,7 +31,8 @@ fn Sizes.follower(self, route: [Point]) -> Follower {
   }
 
   tuning = Tuning { lookahead_time: size(@lookahead_time), min_lookahead: @min_lookahead.map(size) }
-  Follower.new(route, limits, tuning)
+  if extras.is_empty() { return Follower.new(route, limits, tuning) }
+  Follower.from_waypoints(with_extras(route, extras), limits, tuning)
 }
 
 // Squaring one of the first two gives 0, or a number with hardly any digits.
@@ -70,6 +71,21 @@ table Wait | time: Duration {
   longest  | Duration.from_ms(Int.max_value())
 }
 
+// What a route's waypoints carry, in turn.
+data Extra { limit: Power?, wait: Wait?, needs_release: Bool }
+
+fn with_extras(route: [Point], extras: [Extra]) -> List<Waypoint> {
+  List.filled_by(route.size, index => {
+    extra = extras[index % extras.size]
+    var waypoint = Waypoint { position: route[index], speed_limit: extra.limit.map(size) }
+    if extra.wait is some(wait) {
+      waypoint.wait = if extra.needs_release { :until_released } else { :timed(wait.time) }
+    }
+
+    waypoint
+  })
+}
+
 // A vehicle that's put just anywhere is nearly always off the route, and is then never steered. So
 // these keep it near.
 type Action =
@@ -79,6 +95,7 @@ type Action =
   | go_to_waypoint(u8, Step, Wait)
   | face(Count, Length)
   | switch_route(Steps)
+  | release
 
 fn is_sound(follower: Follower, command: Command) -> Bool {
   aim = command.aim else point(0.0, 0.0)
@@ -90,9 +107,9 @@ fn is_sound(follower: Follower, command: Command) -> Bool {
     and 0.0 <= follower.progress() <= follower.route_length()
 }
 
-fn check_trip(sizes: Sizes, start: Step, steps: Steps, actions: [Action]) {
+fn check_trip(sizes: Sizes, start: Step, steps: Steps, actions: [Action], extras: [Extra] = []) {
   var route = route_from(start.after(point(0.0, 0.0)), steps)
-  var follower = sizes.follower(route), pose = Pose { position: route[0], heading: 0.0 }
+  var follower = sizes.follower(route, extras), pose = Pose { position: route[0], heading: 0.0 }
   var command = follower.update(pose, 50ms)
   expect command.status != :off_route and is_sound(follower, command)
   for action in actions {
@@ -120,8 +137,13 @@ fn check_trip(sizes: Sizes, start: Step, steps: Steps, actions: [Action]) {
       :face(count, length) => pose.heading = (F64(count) * length.value).clamp(-1e12, 1e12)
       :switch_route(others) => {
         route = route_from(pose.position, others)
-        follower.switch_route(route)
+        if extras.is_empty() {
+          follower.switch_route(route)
+        } else {
+          follower.switch_to_waypoints(with_extras(route, extras))
+        }
       }
+      :release => follower.release()
     }
 
     command = follower.update(pose, wait.time)
@@ -136,6 +158,16 @@ test "a vehicle that stays near its route is steered, whatever the sizes" (
   actions: List<Action>,
 ) {
   check_trip(sizes, start, steps, actions)
+}
+
+test "it's steered whatever the sizes of its limits and waits, too" (
+  sizes: Sizes,
+  start: Step,
+  steps: Steps,
+  actions: List<Action>,
+  extras: List<Extra>,
+) {
+  check_trip(sizes, start, steps, actions, extras)
 }
 
 fn Step.new(x: Count, y: Count, length: Length) -> Step { Step { x, y, length } }

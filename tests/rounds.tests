@@ -67,6 +67,37 @@ test "a vehicle that turns on the spot makes any round, however close its statio
   )
 }
 
+test "on a straight, a vehicle whose lag is stated stays at each station and keeps to each limit" (
+  build: Build,
+  lag: Dial,
+  lengths: List<Dial>,
+  shares: Shares,
+  waits: Waits,
+) {
+  set_time_limit(120s)
+  limits = Limits { ..build.limits(), lag: by_ratio(lag, 0.01, 3.0) }
+  var points: List<Point> = [point(0.0, 0.0)]
+  for length in lengths.first_items(5) {
+    points.push(points[points.size - 1] + point(by_ratio(length, 0.02, 30.0), 0.0))
+  }
+
+  route = with_stations(limited(points, shares, limits), waits)
+  var trip = Trip.from_waypoints(route, limits, Faults { lag: limits.lag }, build.interval())
+  trip.run_round(10h)
+  expect trip.made_round(route, limits)
+  expect trip.keeps_to_legs(route, index => trip.ticks[index].command.speed)
+  for tick in trip.ticks {
+    // This goes by where it is, since a station is reported up to the tolerance early.
+    leg = points[..points.size - 1].find_last_where(start => start.x <= tick.pose.position.x)
+    if leg is some(index) and route[index].speed_limit is some(limit) {
+      expect tick.real_speed <= 1.1 * limit
+    }
+
+    index = tick.command.station else continue
+    expect (tick.pose.position - points[index]).length() <= limits.tolerance
+  }
+}
+
 test "a worn mower makes any round" (cells: Cells, spacing: Spacing, shares: Shares, waits: Waits) {
   worn = Faults { pull: 0.15, slip_angle: 0.08, grip: 0.85, lag: 0.15, noise: 0.01 }
   route = with_stations(limited(grid_route(cells, spacing), shares, mower), waits)

@@ -163,26 +163,6 @@ test "a slow leg in the next row doesn't slow a mower in its own" {
   expect trip.speeds_between(1.0, 15.0).all(speed => speed == 1.0)
 }
 
-// Whether a speed was within the limit of each leg that the vehicle was on. This goes by the
-// waypoints that it heard of, and so includes a leg that it crossed between two updates.
-fn Trip.keeps_to_legs(self, route: [Waypoint], speed_of: fn(Int) -> F64) -> Bool {
-  var leg = 0
-  for index, tick in @ticks {
-    for passed in tick.command.passed {
-      leg = passed
-      if index > 0 and is_over(route, leg, speed_of(index - 1)) { return false }
-    }
-
-    if is_over(route, leg, speed_of(index)) { return false }
-  }
-
-  true
-}
-
-fn is_over(route: [Waypoint], leg: Int, speed: F64) -> Bool {
-  leg < route.size - 1 and route[leg].speed_limit is some(limit) and speed > limit
-}
-
 test "a vehicle that starts at rest enters each leg within its limit, and arrives" (
   build: Build,
   knobs: Knobs,

@@ -160,6 +160,26 @@ pub fn Trip.keeps_to(self, limits: Limits) -> Bool {
   true
 }
 
+// Whether a speed was within the limit of each leg that the vehicle was on. This goes by the
+// waypoints that it heard of, and so includes a leg that it crossed between two updates.
+pub fn Trip.keeps_to_legs(self, route: [Waypoint], speed_of: fn(Int) -> F64) -> Bool {
+  var leg = 0
+  for index, tick in @ticks {
+    for passed in tick.command.passed {
+      leg = passed
+      if index > 0 and is_over(route, leg, speed_of(index - 1)) { return false }
+    }
+
+    if is_over(route, leg, speed_of(index)) { return false }
+  }
+
+  true
+}
+
+fn is_over(route: [Waypoint], leg: Int, speed: F64) -> Bool {
+  leg < route.size - 1 and route[leg].speed_limit is some(limit) and speed > limit
+}
+
 // Whether each waypoint after the start was reported with the vehicle measured this near to it,
 // give or take the step that it had just made.
 pub fn Trip.reports_within(self, route: [Point], within: F64) -> Bool {
