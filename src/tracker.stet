@@ -223,7 +223,7 @@ fn Tracker.advance(edit self, position: Point, to: F64, is_turn: Bool, limits: L
 // A vehicle that's only a little behind its progress is located there. This returns the place
 // behind that it's nearer to, if there is one.
 pub fn Tracker.look_back(self, position: Point, fix: Fix) -> Fix? {
-  if fix.along != @progress { return none }
+  if fix.along > @progress { return none }
   from = @route.stretch_start(@progress - @search_for(position), @progress)
   behind = @fix_between(position, from, @progress)
   if behind.offset < fix.offset { behind } else { none }

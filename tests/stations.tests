@@ -211,3 +211,18 @@ test "a mower that lags doesn't roll through a short wait onto a slow leg too fa
   expect trip.is_complete(positions(route))
   expect trip.ticks.all(tick => tick.progress < 10.0 or tick.real_speed <= 0.055)
 }
+
+test "a mower that's still on a slow leg keeps to its limit, with its progress some stations on" {
+  first = Waypoint { ..station(0.0, 0.0, 0s), speed_limit: 0.01 }
+  route = [
+    first,
+    station(0.04, 0.0, 0s),
+    station(0.08, 0.0, 0s),
+    station(0.12, 0.0, 0s),
+    plain(5.0, 0.0),
+  ]
+  var trip = Trip.from_waypoints(route, mower)
+  trip.run_round()
+  expect trip.is_complete(positions(route))
+  expect trip.ticks.all(tick => tick.pose.position.x >= 0.04 or tick.command.speed <= 0.01)
+}
