@@ -101,7 +101,12 @@ pub type Follower {
   // next may come after a long wait, and a vehicle gains no speed while it stands.
   restart_speed: F64? = none,
 }
-  claim if @status.is_final() { @passed_count() == @waypoint_count() }
+  claim if @status.is_final() {
+    @passed_count() == @waypoint_count() and @tracker.station is none
+  }
+  claim @itinerary.is_plain() or @itinerary.waypoints.size == @waypoint_count()
+  claim if @tracker.station is some(index) { @itinerary.wait(index) is not none }
+  claim if @halt is not none { @tracker.station is not none }
   claim 0.0 <= @speed <= @limits().max_speed
 
 // The vehicle should start at rest, near the route's first stretch.
@@ -125,6 +130,8 @@ pub fn Follower.from_waypoints(
 }
 
 fn Follower.start(checked: Settings, positions: [Point], take asked: Itinerary) -> Follower {
+  proved require asked.is_plain() or asked.waypoints.size == positions.size
+
   path = asked.route(positions, checked.limits.tolerance)
   Follower {
     plan: SpeedPlan.new(path, checked),
@@ -158,6 +165,8 @@ pub fn Follower.switch_to_waypoints(edit self, waypoints: [Waypoint]) fails BadR
 }
 
 fn Follower.switch_to(edit self, positions: [Point], take asked: Itinerary) {
+  proved require asked.is_plain() or asked.waypoints.size == positions.size
+
   path = asked.route(positions, @limits().tolerance)
   @plan = SpeedPlan.new(path, @settings)
   @step_plan = StepPlan.new(path, @limits())
@@ -214,6 +223,14 @@ pub fn Follower.update(edit self, pose: Pose, elapsed: Duration) -> Command fail
     and geometry.distance(last, pose.position)
       > before.limits().allowed_distance + 2.0 * before.limits().max_speed * elapsed.float_seconds()
 
+  // The route counts as ending at the next station whose wait isn't over, and a wait may end now.
+  spec ends_wait = not jumps and before.halt is some(:waiting(:timed(left))) and left <= elapsed
+  spec opened = if ends_wait {
+    before.tracker.with_station(before.station_after())
+  } else {
+    before.tracker
+  }
+
   claim never panics except [geometry.not_nan]
 
   // Only a bad measurement is refused, and that changes nothing.
@@ -236,12 +253,12 @@ pub fn Follower.update(edit self, pose: Pose, elapsed: Duration) -> Command fail
   }
 
   claim not before.tracker.skips_waypoint(pose.position, @progress(), @limits())
-  claim if succeeds and result.status is :following and not jumps {
+  claim if succeeds and result.status is :following | :waiting | :missed_station and not jumps {
     @tracker.has_just_seen(pose.position)
   }
 
   claim if succeeds and is_under_way and (result.status is :off_route or jumps) {
-    identical(@tracker, before.tracker.with_travel(travel))
+    identical(@tracker, opened.with_travel(travel))
   }
 
   // A jump moves no progress, passes no waypoint, ends no trip and teaches nothing. Any measurement
@@ -261,11 +278,9 @@ pub fn Follower.update(edit self, pose: Pose, elapsed: Duration) -> Command fail
 
   // A vehicle that's beside the stretch ahead is on the route, and progress keeps up with it
   // unless it jumps.
-  claim if succeeds
-      and is_under_way
-      and before.tracker.is_beside_reach(pose.position, travel, @limits()) {
+  claim if succeeds and is_under_way and opened.is_beside_reach(pose.position, travel, @limits()) {
     result.status is not :off_route
-      and (jumps or before.tracker.keeps_up(pose.position, @progress(), travel, @limits()))
+      and (jumps or opened.keeps_up(pose.position, @progress(), travel, @limits()))
   }
 
   // The waypoints that are reported are the next ones in order, and none is left out at the end.
@@ -274,15 +289,17 @@ pub fn Follower.update(edit self, pose: Pose, elapsed: Duration) -> Command fail
     result.passed == range_list(before.passed_count(), @passed_count())
   }
 
-  claim if succeeds and result.status is :following and not jumps {
-    every i, mark in @tracker.route.marks { (i < @passed_count()) == (mark <= @progress()) }
+  claim if succeeds and result.status is :following | :waiting | :missed_station and not jumps {
+    every i, mark in @tracker.route.marks {
+      (i < @passed_count()) == (mark <= @progress() and i <= @tracker.last())
+    }
   }
 
   claim if succeeds and result.status.is_final() { @passed_count() == @waypoint_count() }
 
   // The vehicle only moves while it's near the route, and only as it's able to.
-  claim if succeeds and result.status is :following {
-    before.tracker.is_on_route(pose.position, travel, @limits())
+  claim if succeeds and result.status is :following | :waiting | :missed_station {
+    opened.is_on_route(pose.position, travel, @limits())
   }
 
   claim if succeeds and result.status is not :following {
@@ -300,7 +317,10 @@ pub fn Follower.update(edit self, pose: Pose, elapsed: Duration) -> Command fail
   // A trip ends once the progress is at the end and the vehicle is at the goal. Only a cart can
   // miss that, and either ending is final.
   claim if succeeds and is_under_way and result.status is not :off_route and not jumps {
-    (result.status is :arrived) == (@progress() == @route_length() and @is_at_goal(pose.position))
+    (result.status is :arrived)
+      == (@tracker.station is none
+        and @progress() == @route_length()
+        and @is_at_goal(pose.position))
   }
 
   claim if succeeds and is_under_way and result.status is :missed_goal {
@@ -357,6 +377,8 @@ fn Follower.count_wait(edit self, elapsed: Duration, is_jump: Bool) {
 
 // Takes the status that the trip would have ended with, if the station were its goal.
 fn Follower.halt_at_station(edit self, ending: Status) {
+  proved require @tracker.station is not none
+
   if @halt is some(:waiting(_)) { return }
   wait = @itinerary.wait(@tracker.last()) else panic("a station has a wait")
   @halt = if ending is :arrived { Halt.waiting(wait) } else { Halt.missed }
@@ -513,7 +535,9 @@ fn Follower.course(self, pose: Pose, fix: Fix, aim: Aim, crab: Crab, seconds: F6
 }
 
 fn Follower.stop(edit self, status: Status, take passed: List<Int>, seconds: F64) -> Command {
-  proved require not status.is_final() or @passed_count() == @waypoint_count()
+  proved require if status.is_final() {
+    @passed_count() == @waypoint_count() and @tracker.station is none
+  }
 
   @status = status
   @speed = 0.0
@@ -581,6 +605,8 @@ spec fn Follower.has_waypoints(self, waypoints: [Point]) -> Bool {
 spec fn Follower.is_at_start(self) -> Bool {
   @progress() == 0.0 and @passed_count() == 0 and not @status.is_final() and @last_measured is none
 }
+
+spec fn Follower.station_after(self) -> Int? { @itinerary.next_station(@tracker.last() + 1) }
 
 spec fn Follower.is_at_goal(self, position: Point) -> Bool {
   waypoints = @tracker.route.waypoints

@@ -12,12 +12,21 @@ pub data Waypoint {
   wait: Wait? = none,
 }
 
+pub spec fn Waypoint.is_valid(self) -> Bool {
+  is_in_range(@position)
+    and (if @speed_limit is some(limit) { 1e-12 <= limit <= 1e12 } else { true })
+    and not (@wait is some(:timed(time)) and time < 0s)
+}
+
 // A route of plain points has no entries here, so that it costs nothing.
 pub type Itinerary { pub readonly waypoints: List<Waypoint> = [] }
 
 pub fn Itinerary.plain() -> Itinerary { Itinerary {} }
 
 pub fn Itinerary.new(waypoints: [Waypoint]) -> Itinerary {
+  claim succeeds == waypoints.all(waypoint => waypoint.is_valid())
+  claim if succeeds { identical(result.waypoints[..], waypoints) }
+
   for index, waypoint in waypoints {
     if not is_in_range(waypoint.position) { fail BadRoute.bad_waypoint(index) }
     if waypoint.speed_limit is some(limit) and not is_positive(limit) {
@@ -39,6 +48,9 @@ pub fn Itinerary.wait(self, index: Int) -> Wait? { (try @waypoints.get(index)).w
 
 // Returns the first station from a waypoint on.
 pub fn Itinerary.next_station(self, from: Size) -> Int? {
+  claim if result is some(index) { from <= index < @waypoints.size and @wait(index) is not none }
+  claim every index in from..(result else @waypoints.size) { @wait(index) is none }
+
   for index in from..@waypoints.size {
     if @waypoints[index].wait is not none { return index }
   }

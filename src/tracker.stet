@@ -296,6 +296,17 @@ pub spec fn Tracker.with_travel(self, travel: F64) -> Tracker {
   Tracker { ..self, unseen_travel: if travel >= 0.0 { travel } else { 0.0 } }
 }
 
+pub spec fn Tracker.with_station(self, station: Int?) -> Tracker {
+  Tracker {
+    ..self,
+    station: if station is some(index) and not (@last() < index < @route.marks.size) {
+      @station
+    } else {
+      station
+    },
+  }
+}
+
 pub spec fn Tracker.has_just_seen(self, position: Point) -> Bool {
   @unseen_travel == 0.0 and @last_seen is some(last) and identical(last, position)
 }
