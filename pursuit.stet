@@ -107,6 +107,14 @@ pub type Follower {
   claim @itinerary.is_plain() or @itinerary.waypoints.size == @waypoint_count()
   claim if @tracker.station is some(index) { @itinerary.wait(index) is not none }
   claim if @halt is not none { @tracker.station is not none }
+
+  // Progress doesn't go beyond a station whose wait isn't over, and no later waypoint is reported.
+  claim every index in 0..@waypoint_count() {
+    if @is_pending(index) {
+      @progress() <= @tracker.route.marks[index] and @passed_count() <= index + 1
+    }
+  }
+
   claim 0.0 <= @speed <= @limits().max_speed
 
 // The vehicle should start at rest, near the route's first stretch.
@@ -114,6 +122,9 @@ pub fn Follower.new(waypoints: [Point], limits: Limits, tuning: Tuning = Tuning 
     fails route.BadRoute | settings.BadSetting {
   claim never panics except [route.Leg.checked]
   claim if succeeds { result.has_waypoints(waypoints) and result.is_at_start() }
+  claim if succeeds {
+    result.itinerary.is_plain() and result.tracker.station is none
+  }
 
   claim if succeeds { identical(result.limits(), limits) and result.speed == 0.0 }
 
@@ -126,6 +137,11 @@ pub fn Follower.from_waypoints(
   limits: Limits,
   tuning: Tuning = Tuning {},
 ) -> Follower fails route.BadRoute | settings.BadSetting {
+  claim never panics except [route.Leg.checked]
+  claim if succeeds { result.has_itinerary(waypoints) and result.is_at_start() }
+  claim if succeeds { identical(result.limits(), limits) and result.speed == 0.0 }
+  claim if succeeds { waypoints.all(waypoint => waypoint.is_valid()) }
+
   Follower.start(Settings.new(limits, tuning), positions_of(waypoints), Itinerary.new(waypoints))
 }
 
@@ -154,6 +170,7 @@ pub fn Follower.switch_route(edit self, waypoints: [Point]) fails BadRoute {
   claim fails == (waypoints.is_empty() or not waypoints.all(geometry.is_in_range))
   claim if fails { identical(self, old self) }
   claim if succeeds { @has_waypoints(waypoints) and @is_at_start() }
+  claim if succeeds { @itinerary.is_plain() and @tracker.station is none }
   claim identical(@limits(), (old self).limits()) and @speed == old @speed
 
   @switch_to(waypoints, Itinerary.plain())
@@ -161,6 +178,12 @@ pub fn Follower.switch_route(edit self, waypoints: [Point]) fails BadRoute {
 
 // This is `switch_route` for waypoints that may have speed limits, or be stations.
 pub fn Follower.switch_to_waypoints(edit self, waypoints: [Waypoint]) fails BadRoute {
+  claim never panics except [route.Leg.checked]
+  claim fails == (waypoints.is_empty() or not waypoints.all(waypoint => waypoint.is_valid()))
+  claim if fails { identical(self, old self) }
+  claim if succeeds { @has_itinerary(waypoints) and @is_at_start() }
+  claim identical(@limits(), (old self).limits()) and @speed == old @speed
+
   @switch_to(positions_of(waypoints), Itinerary.new(waypoints))
 }
 
@@ -180,6 +203,25 @@ fn Follower.switch_to(edit self, positions: [Point], take asked: Itinerary) {
 
 // Ends a wait, even a timed one, or a missed station. At other times it does nothing.
 pub fn Follower.release(edit self) {
+  spec before = old self
+
+  claim never panics
+  claim if before.halt is none { identical(self, before) }
+  claim if before.halt is not none {
+    identical(self, Follower {
+      ..before,
+      halt: none,
+      tracker: before.tracker.with_station(before.station_after()),
+    })
+  }
+
+  // It ends one wait, and skips no other station.
+  claim every index in 0..@waypoint_count() {
+    @is_pending(index)
+      == (before.is_pending(index)
+        and not (before.halt is not none and before.tracker.station == index))
+  }
+
   if @halt is none { return }
   @halt = none
   @tracker.open_to(@itinerary.next_station(@tracker.last() + 1))
@@ -325,6 +367,47 @@ pub fn Follower.update(edit self, pose: Pose, elapsed: Duration) -> Command fail
 
   claim if succeeds and is_under_way and result.status is :missed_goal {
     @progress() == @route_length() and @limits().min_turn_radius > 0.0
+  }
+
+  // An update only ends a wait whose time is up, and skips no station.
+  claim identical(@itinerary, before.itinerary)
+  claim if succeeds {
+    every index in 0..@waypoint_count() {
+      @is_pending(index)
+        == (before.is_pending(index) and not (ends_wait and before.tracker.station == index))
+    }
+  }
+
+  // A wait goes on wherever the vehicle is, and all the time counts.
+  claim if succeeds and not ends_wait and before.halt is some(:waiting(wait)) {
+    @halt is some(:waiting(left)) and left == wait.less(elapsed)
+  }
+
+  // A wait begins, in full, exactly where the vehicle would have arrived. Only a cart can miss a
+  // station, and that lasts until then. A jump begins neither.
+  claim if succeeds and (ends_wait or before.halt is not some(:waiting(_))) {
+    if result.status is not :off_route and not jumps and @is_at_station(pose.position) {
+      @halt is some(:waiting(wait)) and @itinerary.wait(@tracker.last()) == wait
+    } else if before.halt is some(:missed) {
+      @halt is some(:missed)
+    } else {
+      @halt is none
+        or (@halt is some(:missed)
+          and not jumps
+          and @progress() == @tracker.end()
+          and @limits().min_turn_radius > 0.0)
+    }
+  }
+
+  // On the route, the vehicle hears of either, and which station it is.
+  claim if succeeds and result.status is not :off_route {
+    (result.status is :waiting) == (@halt is some(:waiting(_)))
+      and (result.status is :missed_station) == (@halt is some(:missed))
+  }
+
+  claim if succeeds {
+    result.station
+      == if result.status is :waiting | :missed_station { @tracker.station } else { none }
   }
 
   claim if succeeds { @status == result.status }
@@ -602,8 +685,33 @@ spec fn Follower.has_waypoints(self, waypoints: [Point]) -> Bool {
   identical(@tracker.route.waypoints[..], waypoints) and @waypoint_count() == waypoints.size
 }
 
+// It has just those waypoints, and each of their stations is still to be waited at.
+spec fn Follower.has_itinerary(self, waypoints: [Waypoint]) -> Bool {
+  identical(@itinerary.waypoints[..], waypoints)
+    and @waypoint_count() == waypoints.size
+    and every index, waypoint in waypoints {
+      identical(@tracker.route.waypoints[index], waypoint.position)
+        and @is_pending(index) == (waypoint.wait is not none)
+    }
+}
+
+// Whether a waypoint is a station whose wait isn't over.
+pub spec fn Follower.is_pending(self, index: Int) -> Bool {
+  @itinerary.wait(index) is not none and @tracker.station is some(next) and next <= index
+}
+
+spec fn Follower.is_at_station(self, position: Point) -> Bool {
+  @tracker.station is some(index)
+    and @progress() == @tracker.route.marks[index]
+    and geometry.distance(position, @tracker.route.waypoints[index]) <= @limits().tolerance
+}
+
 spec fn Follower.is_at_start(self) -> Bool {
-  @progress() == 0.0 and @passed_count() == 0 and not @status.is_final() and @last_measured is none
+  @progress() == 0.0
+    and @passed_count() == 0
+    and not @status.is_final()
+    and @last_measured is none
+    and @halt is none
 }
 
 spec fn Follower.station_after(self) -> Int? { @itinerary.next_station(@tracker.last() + 1) }

@@ -11,3 +11,10 @@ pub fn Halt.after(self, elapsed: Duration) -> Halt {
 }
 
 pub fn Halt.is_over(self) -> Bool { self is :waiting(:timed(left)) and left <= 0s }
+
+pub spec fn Wait.less(self, elapsed: Duration) -> Wait {
+  match self {
+    :timed(left) => :timed(if elapsed < left { left - elapsed } else { 0s })
+    :until_released => :until_released
+  }
+}
