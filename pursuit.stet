@@ -356,6 +356,12 @@ pub fn Follower.update(edit self, pose: Pose, elapsed: Duration) -> Command fail
     can_reach(@limits(), before.speed, result.speed, elapsed.float_seconds())
   }
 
+  // The limit of the leg that the progress is on holds, unless the vehicle is braking all it can.
+  claim if succeeds {
+    @is_within_leg_limit(result.speed)
+      or is_full_braking(@limits(), before.speed, result.speed, elapsed.float_seconds())
+  }
+
   // A trip ends once the progress is at the end and the vehicle is at the goal. Only a cart can
   // miss that, and either ending is final.
   claim if succeeds and is_under_way and result.status is not :off_route and not jumps {
@@ -482,6 +488,7 @@ fn Follower.drive(edit self, pose: Pose, fix: Fix, seconds: F64) -> Point {
   claim identical(@tracker, old @tracker) and identical(@settings, old @settings)
   claim @status is :following and is_within(@limits(), @speed, @turn_rate)
   claim can_reach(@limits(), old @speed, @speed, seconds)
+  claim @is_within_leg_limit(@speed) or is_full_braking(@limits(), old @speed, @speed, seconds)
 
   top_speed = slow_legs.top_speed(
     @itinerary, @tracker, pose.position, fix, @coasting, seconds, @settings.limits,
@@ -538,6 +545,7 @@ fn Follower.steer(
   claim identical(@tracker, old @tracker) and identical(@settings, old @settings)
   claim @status is :following and is_within(@limits(), @speed, @turn_rate)
   claim can_reach(@limits(), old @speed, @speed, seconds)
+  claim @speed <= max(top_speed, 0.0) or is_full_braking(@limits(), old @speed, @speed, seconds)
 
   limits = @settings.limits
   way = aim.position - pose.position
@@ -725,6 +733,14 @@ spec fn is_within(limits: Limits, speed: F64, turn_rate: F64) -> Bool {
   0.0 <= speed <= limits.max_speed
     and turn_rate.abs() <= limits.max_turn_rate
     and (limits.min_turn_radius == 0.0 or turn_rate.abs() <= speed / limits.min_turn_radius)
+}
+
+spec fn Follower.is_within_leg_limit(self, speed: F64) -> Bool {
+  slow_legs.allows(@itinerary, @tracker.route, @progress(), speed)
+}
+
+spec fn is_full_braking(limits: Limits, before: F64, after: F64, seconds: F64) -> Bool {
+  after == before - limits.max_acceleration * seconds
 }
 
 spec fn can_reach(limits: Limits, before: F64, after: F64, seconds: F64) -> Bool {

@@ -20,6 +20,7 @@ pub spec fn Waypoint.is_valid(self) -> Bool {
 
 // A route of plain points has no entries here, so that it costs nothing.
 pub type Itinerary { pub readonly waypoints: List<Waypoint> = [] }
+  claim every waypoint in @waypoints { waypoint.is_valid() }
 
 pub fn Itinerary.plain() -> Itinerary { Itinerary {} }
 

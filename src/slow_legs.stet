@@ -18,6 +18,8 @@ pub fn top_speed(
   seconds: F64,
   limits: Limits,
 ) -> F64 {
+  claim allows(itinerary, tracker.route, tracker.progress, result)
+
   if itinerary.is_plain() { return limits.max_speed }
   var speed = braking_speed(itinerary, tracker, position, fix, coasting, seconds, limits)
   if tracker.look_back(position, fix) is some(behind) {
@@ -79,6 +81,8 @@ fn entry_speed(room: F64, limit: F64, seconds: F64, limits: Limits) -> F64 {
 // Returns the lowest of a speed and the limits at a place. A limit holds at both ends of its leg,
 // which are one place if the leg was merged away.
 fn limit_at(itinerary: Itinerary, route: Route, along: F64, speed: F64) -> F64 {
+  claim allows(itinerary, route, along, result)
+
   var lowest = speed
   for index in first_leg_at(route, along)..route.marks.size - 1 {
     if route.marks[index] > along { break }
@@ -91,4 +95,14 @@ fn limit_at(itinerary: Itinerary, route: Route, along: F64, speed: F64) -> F64 {
 // Returns the first waypoint whose leg doesn't end before a place.
 fn first_leg_at(route: Route, along: F64) -> Int {
   max(route.marks.partition_point(mark => mark < along) - 1, 0)
+}
+
+// Whether a speed is within the limit of each leg that a place is on.
+pub spec fn allows(itinerary: Itinerary, route: Route, along: F64, speed: F64) -> Bool {
+  every index in 0..route.marks.size - 1 {
+    if route.marks[index] <= along <= route.marks[index + 1]
+        and itinerary.speed_limit(index) is some(limit) {
+      not (speed > limit)
+    }
+  }
 }
