@@ -1,7 +1,7 @@
 # pursuit
 A Stet package that steers a mower, a cart or a game character along a route of waypoints. You give it each measured position and heading, and it gives you a speed and a turn rate.
 
-It aims at a point further along the route. It looks further ahead when the vehicle is fast or weaves, and closer when it cuts corners. It slows for bends and for the final stop, turns before it drives when there's no room to do both, and learns to make up for steering that pulls to one side, for sideways slip and for a current.
+It aims at a point further along the route. It looks further ahead when the vehicle is fast or weaves, and closer when it cuts corners. It slows for bends and for the final stop, turns before it drives when there's no room to do both, and learns to make up for steering that pulls to one side, for sideways slip and for a current. A route may have slow legs, and stations to stand at.
 
 ## Using it
 Add it to your project with `stet add PATH/TO/THIS/FOLDER nav/pursuit`.
@@ -53,16 +53,79 @@ Distances may be in any one unit. Angles are in radians, and grow from the x axi
 | `off_route` | The vehicle is beyond the allowed distance. It carries on if it's brought back. |
 | `arrived` | It came within the tolerance of the last waypoint. This is final. |
 | `missed_goal` | It's level with the last waypoint or beyond it, outside the tolerance and facing away, and can't turn on the spot. This is final too. |
+| `waiting` | It came within the tolerance of a station, whose wait isn't over. `command.station` is that waypoint's index. |
+| `missed_station` | It missed a station as it might miss a goal, and `command.station` says which. This isn't final. |
 
 `Follower.new` also takes a `Tuning`, with `lookahead_time` (1 second by default) and `min_lookahead`. `switch_route` starts another route and keeps what was learned. `progress`, `route_length`, `bias` and `lookahead_scale` say how it's going. A number that's out of range is refused with `BadSetting`, `BadRoute` or `BadMeasurement`.
 
+## Slow legs and stations
+A `Waypoint` may have a speed limit, be a station, or both. Give a list of them to `Follower.from_waypoints` or `switch_to_waypoints`. This cart makes a delivery round:
+
+```stet
+import nav/pursuit { Follower, Limits, Pose, Waypoint, point }
+
+fn main() {
+  round = [
+    Waypoint { position: point(0.0, 0.0), wait: :until_released },  // Load at the depot.
+    Waypoint { position: point(8.0, 0.0), speed_limit: 0.3 },  // Creep through the doorway.
+    Waypoint { position: point(10.0, 0.0) },
+    Waypoint { position: point(16.0, 0.0), wait: :timed(20s) },  // Unload at two bays.
+    Waypoint { position: point(16.0, 8.0), wait: :timed(20s) },
+    Waypoint { position: point(0.0, 8.0) },
+  ]
+  limits = Limits {
+    max_speed: 1.5,
+    max_turn_rate: 1.5,
+    max_acceleration: 0.8,
+    min_turn_radius: 0.8,
+    allowed_distance: 2.1,
+    tolerance: 0.1,
+  }
+
+  var follower = Follower.from_waypoints(round, limits)
+  var pose = Pose { position: round[0].position, heading: 0.0 }
+  loop {
+    command = follower.update(pose, 50ms)
+    for index in command.passed { Console.print("got to waypoint {index}") }
+
+    // Keep updating while it waits, since that's how the time is counted.
+    pose.heading += command.turn_rate * 0.05
+    pose.position += point(pose.heading.cos(), pose.heading.sin()) * (command.speed * 0.05)
+    match command.status {
+      :following => {}
+
+      // A real cart would be released once it had been loaded.
+      :waiting => if command.station == 0 { follower.release() }
+      :missed_station | :off_route | :arrived | :missed_goal => {
+        Console.print(command.status.name)
+        return
+      }
+    }
+  }
+}
+```
+
+**A speed limit** holds from its waypoint to the next, so one on the last waypoint does nothing. The vehicle brakes beforehand, and is steered for the speed that it's given. If its `lag` is stated, its real speed is at most a tenth over by then. One that's already too fast slows as hard as it can, and one that's pushed back onto a slow leg keeps to its limit. A slow leg that's shorter than the tolerance still slows the vehicle at that spot.
+
+**A station** is never merged away. Until its wait is over, the route counts as ending there.
+- The vehicle hears `waiting` where it would have arrived, and goes on hearing that if it drifts. Beyond the allowed distance it hears `off_route`, and the time still counts.
+- A timed wait ends at the first later update by which the elapsed times add up to it. That update is answered as usual.
+- A cart that hears `missed_station` stands until it's released, or is measured within the tolerance, which begins the wait.
+- `release` ends any wait or miss. At other times it does nothing, so you can't release a station ahead of time.
+
+A switch drops the old route's limits, stations and any wait. A limit outside 1e-12 to 1e12, or a negative wait, is refused with a `BadRoute` that names the waypoint.
+
+**The room at a station**
+- **A cart** needs a straight to line up on, of 6 turning radii plus twice the tolerance, or it may miss the station. It can't cut the corner there, and only begins to turn once it sets off. So where the route turns at a station, an `allowed_distance` of 2.5 turning radii plus the tolerance is enough for any turn.
+- **A current** carries the vehicle off while it waits, since nothing holds it in place. Add the current's speed × (the longest wait + the time between updates) to the room that's given under Currents. For the mower above, a wait of 1 second in a current of 0.15 adds 0.16. No room is enough for a wait with no end, so use a brake there.
+
 ## Wild measurements
-A measurement is a *jump* if its distance from the one before it is more than the allowed distance plus twice what the top speed covers in the elapsed time. An off-route measurement counts as the one before, and a refused one doesn't. A jump is answered with `following` or `off_route` like any other, but it moves no progress, passes no waypoint, ends no trip and teaches nothing. So a real move is believed one update later.
+A measurement is a *jump* if its distance from the one before it is more than the allowed distance plus twice what the top speed covers in the elapsed time. An off-route measurement counts as the one before, and a refused one doesn't. A jump is answered with `following` or `off_route` like any other, but it moves no progress, passes no waypoint, ends no trip and teaches nothing. So a real move is believed one update later. It neither begins nor ends a wait or a missed station, so it may also be answered with those, and its time counts toward a wait. Speed limits don't change what's a jump.
 
 The first measurement on a route, also after a switch, is never a jump. **A wild first measurement, or two wild ones that agree, are still believed.**
 
 ## Lag
-A vehicle that lags is still moving when it hears `arrived`. State its `lag`, and one that comes straight at its goal comes to rest within the tolerance, give or take the noise in its last position. It needs room to brake, plus its speed times its lag. Without that setting it may roll through the goal, and a cart may hear `missed_goal`.
+A vehicle that lags is still moving when it hears `arrived`. State its `lag`, and one that comes straight at its goal or a station comes to rest within the tolerance, give or take the noise in its last position. It needs room to brake, plus its speed times its lag. Without that setting it may roll through the goal, and a cart may hear `missed_goal`.
 
 If you're unsure of the lag, overstate it. The vehicle still arrives, but later: each second too many costs up to about 2 × ln(the route's length / `tolerance`) seconds. The setting doesn't change the lookahead, so a vehicle that lags by over a second needs a longer `lookahead_time` too.
 
@@ -82,12 +145,13 @@ c × (4 / `max_turn_rate` + 10 × the time between updates + 2 × c / `max_accel
 
 That's 1.03 for the mower above, which in practice manages with 1. A vehicle that lags, slips or is measured with noise needs more, and so does a current that changes suddenly.
 
+- **A speed limit** caps the speed that's asked for, even in a current. So on a route with limits, the current may only be 0.3 of the lowest. Work out the room from `max_speed` all the same.
 - **A cart** makes up for a current as far as its circle allows. It needs that room as well as its circle's, and a straight to line up on before the goal.
 - **A stuck vehicle** looks like one in a head current, so it may be driven harder, within its limits. So may one with under half its grip. A sudden change in slip or grip can also pass for a current, until the next turns show what it was.
-- **Nothing holds a vehicle in place after a stop,** so a current carries it off once it has heard `arrived` or `off_route`.
+- **Nothing holds a vehicle in place after a stop,** so a current carries it off once it has heard any status but `following`.
 
 ## What's proved
-These hold for any route, settings and measurements. A *stretch* is a part of the route whose directions are all within 137 degrees of each other. A route has to turn further than that to meet itself, so a stretch never holds two branches. Progress and stretches are measured along the route that's left once waypoints within the tolerance of each other have been merged.
+These hold for any route, settings and measurements. A *stretch* is a part of the route whose directions are all within 137 degrees of each other. A route has to turn further than that to meet itself, so a stretch never holds two branches. Progress and stretches are measured along the route that's left once waypoints within the tolerance of each other have been merged. Until a station's wait is over, the route counts as ending there.
 
 **Progress**
 - It never goes backward, unless you switch routes, and in one update it stays on one stretch. Several updates can take it further. Where rows are shorter than the vehicle's distance from its own, it moves on row by row to the nearest.
@@ -104,14 +168,20 @@ These hold for any route, settings and measurements. A *stretch* is a part of th
 
 **Waypoints and the end**
 - Waypoints are reported in order and once each, when progress gets to them, and all have been by the time that the status is final. A jump reports none, not even the first.
-- A vehicle that's on the route first hears `arrived` exactly when its progress is at the end and it's measured within the tolerance of your last waypoint, other than by a jump. Only a cart hears `missed_goal`, and only with its progress at the end. Both are final.
+- A vehicle that's on the route first hears `arrived` exactly when its progress is at the end and it's measured within the tolerance of your last waypoint, other than by a jump, with no station left to wait at. Only a cart hears `missed_goal`, and only with its progress at the end. Both are final.
+
+**Stations**
+- Progress doesn't go beyond a station, and no later waypoint is reported, until its wait is over. Every station of a new route starts out that way, and none of an old route's is kept.
+- A wait is only ended by a release, or by the first update that isn't a jump once the elapsed times add up to it. Either ends just that one, and for good. A release does nothing unless there's a wait or a miss.
+- A wait begins exactly when the vehicle is on the route, with its progress at the station, and is measured within the tolerance of it, other than by a jump. Only a cart misses a station, and that lasts until the wait begins or it's released. During either, the vehicle is told to stand, and hears which station it's at unless it's off the route.
 
 **Commands**
+- No command exceeds the limit of a leg that the progress is on, unless its speed is below the last command's by all that the acceleration allows.
 - No command exceeds the top speed, the turn rate or the turning radius, or asks for reverse.
 - While the status is `following`, the speed differs from the last command's by no more than the acceleration allows in the elapsed time, even across a switch of routes.
-- A measurement is refused exactly when it's out of range, and then nothing changes.
+- A measurement is refused exactly when it's out of range, and then nothing changes. So is a switch, if its route is empty or has a position, limit or wait that's out of range.
 
-**Where the proofs stop.** The prover can't follow trigonometry, so two things are checked at run time: that each leg's heading matches its direction, as a route is planned, and that the steering hasn't come out as NaN, in each update. It's proved that `Follower.new`, `switch_route` and `update` can't panic in any other way. The claims also share the code's plain geometry, which is only tested: building the legs from the waypoints, and measuring the distance to a point or a line.
+**Where the proofs stop.** The prover can't follow trigonometry, so two things are checked at run time: that each leg's heading matches its direction, as a route is planned, and that the steering hasn't come out as NaN, in each update. It's proved that making a follower, switching its route, `release` and `update` can't panic in any other way. The claims also share the code's plain geometry, which is only tested: building the legs from the waypoints, and measuring the distance to a point or a line.
 
 ## What's only tested
 - That the vehicle gets anywhere. The tests simulate mowers and carts on generated routes, with slip, lag and noise, and check that they come near each waypoint. In those, a cart may miss the goal only if its last leg is under 6 turning radii. No real vehicle has been tried.
@@ -120,6 +190,9 @@ These hold for any route, settings and measurements. A *stretch* is a part of th
 - How far off a waypoint can be when a vehicle that has left the route before it is told of it: no more than its reach plus the allowed distance.
 - That a vehicle arrives in a current, and the room that takes. The tests draw its limits, tuning, update period, heading and route, and the current's strength and direction. Carts, lag, and currents that begin or end are only tried on a few chosen vehicles.
 - That a vehicle whose lag is stated comes to rest at its goal. The tests draw lags of up to 5 seconds, stated exactly or overstated.
+- That a vehicle brakes in time for a slow leg, also one that's merged away or that it's pushed back onto, and speeds up after it. That its real speed is at most a tenth over is tested with no current, on straights with lags of up to 5 seconds, and for the mower at any corner.
+- That a vehicle gets to each station, and the room that takes. The tests draw rounds with limits and waits, for exact and worn vehicles, in currents and for carts. Just when a cart has missed a station is checked against a plain version of the rules, on straight routes.
+- That plain points get the answers that they did before there were limits and stations. That was compared once, bit for bit, over 20,000 drawn trips.
 - Slowing for bends and the goal, setting off gently after a wait, adapting the lookahead, and learning the bias and the current.
 - That those two run-time checks never fail, and that every call ends. The tests draw trips with each setting, step and wait from the smallest to the largest.
-- Size. A route of a million waypoints takes about a second to plan and about 100 MB, and an update on it takes about 3 microseconds. Planning takes longer if the lookahead spans hundreds of waypoints.
+- Size. A route of a million waypoints takes about a second to plan and about 100 MB, and an update on it takes about 3 microseconds. With a limit on every waypoint and a thousand stations, that's about 180 MB and 6 microseconds. Planning takes longer if the lookahead spans hundreds of waypoints.

@@ -137,6 +137,7 @@ test "a cart with a straight before each station, and room for its circle, makes
   build: Build,
   radius: Dial,
   bends: [Dial; 2],
+  length: Dial,
   shares: Shares,
   waits: Waits,
 ) {
@@ -144,9 +145,10 @@ test "a cart with a straight before each station, and room for its circle, makes
   min_turn_radius = by_ratio(radius, 3.0, 0.1)
   allowed_distance = 2.5 * min_turn_radius + build.limits().tolerance
   limits = Limits { ..build.limits(), min_turn_radius, allowed_distance }
+  shortest = 6.0 * min_turn_radius + 2.0 * limits.tolerance
   var points: List<Point> = [point(0.0, 0.0)]
   for bend in [0, bends[0], bends[1]] {
-    straight = toward(evenly(bend, 0.0, tau)) * (6.0 * allowed_distance)
+    straight = toward(evenly(bend, 0.0, tau)) * (shortest * by_ratio(length, 1.0, 4.0))
     points.push(points[points.size - 1] + straight)
   }
 
