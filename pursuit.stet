@@ -109,6 +109,7 @@ pub type Follower {
   claim if @halt is not none { @tracker.station is not none }
 
   // Progress doesn't go beyond a station whose wait isn't over, and no later waypoint is reported.
+  // This follows from the tracker's claim. The methods claim when a station stops being pending.
   claim every index in 0..@waypoint_count() {
     if @is_pending(index) {
       @progress() <= @tracker.route.marks[index] and @passed_count() <= index + 1

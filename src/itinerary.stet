@@ -43,9 +43,17 @@ pub fn Itinerary.new(waypoints: [Waypoint]) -> Itinerary {
 pub fn Itinerary.is_plain(self) -> Bool { @waypoints.is_empty() }
 
 // Returns the limit on the leg that begins at a waypoint.
-pub fn Itinerary.speed_limit(self, index: Int) -> F64? { (try @waypoints.get(index)).speed_limit }
+pub fn Itinerary.speed_limit(self, index: Int) -> F64? {
+  claim if 0 <= index < @waypoints.size { identical(result, @waypoints[index].speed_limit) }
 
-pub fn Itinerary.wait(self, index: Int) -> Wait? { (try @waypoints.get(index)).wait }
+  (try @waypoints.get(index)).speed_limit
+}
+
+pub fn Itinerary.wait(self, index: Int) -> Wait? {
+  claim if 0 <= index < @waypoints.size { result == @waypoints[index].wait }
+
+  (try @waypoints.get(index)).wait
+}
 
 // Returns the first station from a waypoint on.
 pub fn Itinerary.next_station(self, from: Size) -> Int? {

@@ -296,6 +296,7 @@ pub spec fn Tracker.with_travel(self, travel: F64) -> Tracker {
   Tracker { ..self, unseen_travel: if travel >= 0.0 { travel } else { 0.0 } }
 }
 
+// A station that isn't further on changes nothing, so that the tracker's claims hold for any.
 pub spec fn Tracker.with_station(self, station: Int?) -> Tracker {
   Tracker {
     ..self,
