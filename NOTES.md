@@ -1,7 +1,7 @@
 # Notes
 
 ## Open questions
-- If a timed wait's time runs out during a jump, does that update end it? For now it doesn't, since a jump ends no wait. The next update that isn't a jump does.
+None.
 
 ## Rules that must always hold
 1. My progress along the route never goes backward.
@@ -18,6 +18,9 @@
 12. My progress never goes beyond a station, and I hear of no later waypoint, until its wait is over or I've released it.
 13. I'm never told to go faster than the limit of the leg that my progress is on, unless I'm being slowed as hard as my acceleration allows.
 14. I can give a route as plain points, and limits and stations then change neither its answers nor how quickly they come.
+15. I only hear `arrived` at the last waypoint that I've given so far.
+16. A refused addition changes nothing.
+17. A route that I never add to gets the same answers as it did before I could add to one, as quickly.
 
 ## Other rules
 - Coordinates and headings are from -1e12 to 1e12, and settings from 1e-12 to 1e12, so that the arithmetic can't overflow. The turning radius and the lag may also be 0. The tolerance has to be less than the allowed distance.
@@ -39,7 +42,7 @@
 - A cart with its aim behind it turns around the long way, if its circle only fits on that side.
 - A fast vehicle may drive straight across a zigzag or a sidestep that's no deeper than the allowed distance. It slows for a deeper one, and wherever it has to turn around. It brakes as if it would drive straight to a corner or the goal.
 - A vehicle that goes more than 0.4 allowed distances between updates slows where its progress couldn't keep up: at a narrow bump or U-turn, and on a steep zigzag.
-- A final status lasts until the route is switched, wherever the vehicle is moved.
+- A final status lasts until the route is switched or added to, wherever the vehicle is moved.
 - A current is only made up for once slip, poor grip and lag can't explain how the vehicle has moved. It's remembered across stops and routes. No more than half the top speed is made up for, or half the limit on a slow leg.
 - In a current, the planned speeds are over the ground. But a vehicle keeps going at half the current's speed or more, both over the ground and through the current. So one from behind can bring it to a corner or the goal at 1.5 times the current's speed. It may also be told to drive while it turns on the spot.
 - A vehicle that a current has carried wide of its goal faces into the current, and closes in slowly.
@@ -54,3 +57,10 @@
 - A vehicle whose lag is stated brakes for a slow leg that's just beyond a station, since it may still be rolling when a short wait ends.
 - A missed station lasts while the cart is off the route, or is turned to face the station. A release ends a wait or a miss even while the vehicle is off the route.
 - Once the wait at the last waypoint is over, the trip ends as on any route. So a vehicle that has drifted drives back first, and a cart may hear `missed_goal`.
+- If a timed wait's time runs out during a jump, the next update that isn't a jump ends it.
+- Waypoints may be added to the end of any route at any time, with or without limits and waits, and are numbered on from the last. The old last waypoint becomes one like any other, so its limit holds. A wait or a miss that's under way goes on.
+- Adding one waypoint or more reopens a trip that has ended, and the vehicle sets off as after any stop. Adding none does nothing.
+- An addition with a bad position, limit or wait is refused whole, and names the waypoint by the number that it would have had.
+- An addition doesn't move the route up to the end of the leg that progress is on. Beyond that corner, waypoints are merged afresh. Those that come straight after it and are within the tolerance of it make no corner, unless they're a station or the goal, and are passed when progress draws level with them.
+- An addition doesn't bring back a station whose wait is over, and the next measurement may be a jump.
+- While a trip has ended, the vehicle only counts as on the route within the allowed distance of its goal. That sets how far progress may go once the trip is reopened.
