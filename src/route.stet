@@ -111,14 +111,58 @@ pub fn Route.new(waypoints: [Point], tolerance: F64, is_station: [Bool] = []) ->
   claim fails == (waypoints.is_empty() or not waypoints.all(is_in_range))
   claim if succeeds { identical(result.waypoints[..], waypoints) }
 
+  check_positions(waypoints)
+  is_corner = choose_corners(waypoints, tolerance, is_station)
+  Draft {}.finish(waypoints, is_corner, widest_shift(waypoints, is_corner))
+}
+
+// Returns the route with more waypoints at its end. `is_station` is for the old ones too.
+//
+// Merging works back from the last waypoint, so a new one can move every corner. That would move
+// the place that `progress` stands for, so the route is kept up to the end of the leg there.
+pub fn Route.extended(
+  self,
+  added: [Point],
+  progress: F64,
+  tolerance: F64,
+  is_station: [Bool] = [],
+) -> Route {
+  waypoints = @waypoints + added
+  check_positions(waypoints)
+
+  kept = @draft_through(progress)
+  first = kept.marks.size
+  start = kept.corner else panic("a route has a corner")
+  is_corner = choose_corners(waypoints, tolerance, is_station)
+  shift = widest_shift([start] + waypoints[first..], [true] + is_corner[first..])
+  kept.finish(waypoints, is_corner, max(@shift, shift))
+}
+
+fn check_positions(waypoints: [Point]) {
   if waypoints.is_empty() { fail BadRoute.no_waypoints }
   if waypoints.find_where(waypoint => not is_in_range(waypoint)) is some(index) {
     fail BadRoute.bad_waypoint(index)
   }
+}
 
-  is_corner = choose_corners(waypoints, tolerance, is_station)
-  var legs = List<Leg>(), marks = List<F64>(), corner: Point? = none
-  for index, waypoint in waypoints {
+// The first part of a route: its legs, the corner that they end at, and its waypoints' places.
+type Draft { legs: List<Leg> = [], corner: Point? = none, marks: List<F64> = [] }
+
+// Returns the part of the route up to the first corner that isn't before a place.
+fn Route.draft_through(self, along: F64) -> Draft {
+  legs = @legs[..@legs.partition_point(leg => leg.start < along)]
+  end = legs.last()?.end else 0.0
+  Draft {
+    legs,
+    corner: @legs.get(legs.size)?.from else @waypoints[@waypoints.size - 1],
+    marks: @marks[..@marks.partition_point(mark => mark <= end)],
+  }
+}
+
+// Lays legs through the waypoints that have no place yet.
+fn Draft.finish(take self, take waypoints: List<Point>, is_corner: [Bool], shift: F64) -> Route {
+  var legs = take @legs, marks = take @marks, corner = @corner
+  for index in marks.size..waypoints.size {
     invariant are_joined(legs) and are_in_order(marks, legs.last()?.end else 0.0)
     invariant marks.size <= index and if index > 0 and is_corner[index - 1] { marks.size == index }
     invariant (legs.last()?.end else 0.0) <= 1e40
@@ -126,6 +170,7 @@ pub fn Route.new(waypoints: [Point], tolerance: F64, is_station: [Bool] = []) ->
     invariant if corner is some(last) { is_in_range(last) }
 
     if not is_corner[index] { continue }
+    waypoint = waypoints[index]
     match corner {
       none => corner = waypoint
 
@@ -146,7 +191,7 @@ pub fn Route.new(waypoints: [Point], tolerance: F64, is_station: [Bool] = []) ->
     legs.push(leg_after(none, goal, goal).checked())
   }
 
-  Route { legs, waypoints, marks, shift: widest_shift(waypoints, is_corner) }
+  Route { legs, waypoints, marks, shift }
 }
 
 // This works back from the last waypoint, so that the route ends exactly there, and a waypoint

@@ -115,6 +115,54 @@ test "each waypoint's place is within the tolerance of it, and a leg's is within
   }
 }
 
+test "a longer route is the one that all its waypoints would make, if none is merged" {
+  all = points([(0.0, 0.0), (0.0, 3.0), (-4.0, 3.0), (-4.0, 0.0), (2.0, 0.0)])
+  whole = Route.new(all, 0.1)
+  count = each(1..all.size)
+  route = Route.new(all[..count], 0.1)
+  longer = route.extended(all[count..], route.length() * each(0.0, 0.5, 1.0), 0.1)
+  expect longer == whole
+}
+
+test "an addition keeps the leg that progress is on, and merges what's beyond it afresh" {
+  route = route_through([(0.0, 0.0), (2.0, 0.0), (4.0, 0.0)])
+  added = points([(4.0625, 0.0)])
+  expect route.extended(added, 2.0, 0.1).marks == [0.0, 2.0, 4.0625, 4.0625]
+  expect route.extended(added, 2.5, 0.1).marks == [0.0, 2.0, 4.0, 4.0625]
+}
+
+test "a bad addition is named by its place in the whole route" {
+  route = route_through([(0.0, 0.0), (2.0, 0.0)])
+  expect route.extended(points([(3.0, 0.0), (F64.nan(), 0.0)]), 1.0, 0.1) fails :bad_waypoint(3)
+}
+
+test "however a route grows, it stays put behind the progress, and as close to its waypoints" (
+  first: (Small, Small),
+  pieces: List<(Small, (Small, Small), List<(Small, Small)>)>,
+) {
+  var route = Route.new([point(F64(first.0), F64(first.1)) * 0.03], 0.1), progress = 0.0
+  for (share, next, others) in pieces.first_items(10) {
+    progress = min(progress + (route.length() - progress) * F64(share) / 12.0, route.length())
+    added = ([next] + others).map(((x, y)) => point(F64(x), F64(y)) * 0.03)
+    longer = route.extended(added, progress, 0.1)
+    for along in [progress / 2.0, progress] {
+      expect distance(longer.point_at(along), route.point_at(along)) <= 1e-9
+    }
+
+    route = longer
+  }
+
+  for index, mark in route.marks {
+    expect distance(route.point_at(mark), route.waypoints[index]) <= 0.1 + 1e-9
+  }
+
+  expect route.shift <= 0.1 + 1e-9
+  for step in 0..=50 {
+    place = route.point_at(route.length() * F64(step) / 50.0)
+    expect route.is_near(place, 0.0, route.length(), route.shift + 1e-9)
+  }
+}
+
 test "a bend is measured across a span" {
   route = route_through([(0.0, 0.0), (-4.0, 0.0), (-4.0, 4.0)])
   expect route.bend_at(4.0, 1.0).is_near(-pi / 2.0, 1e-12) and route.bend_at(2.0, 1.0) == 0.0
