@@ -13,7 +13,7 @@ import ./src/crab { Crab, carried, holding_speed }
 import ./src/current { CurrentLearner, share_made_up }
 import ./src/geometry
 import ./src/halt { Halt }
-import ./src/itinerary { Itinerary }
+import ./src/itinerary { Itinerary, as_waypoints }
 import ./src/lag { coasting_after }
 import ./src/lookahead { LookaheadScale, Step }
 import ./src/route
@@ -40,7 +40,7 @@ pub type Status =
   | following
   // The vehicle is beyond the allowed distance. It carries on if it's brought back.
   | off_route
-  // It came within the tolerance of the last waypoint. This is final.
+  // It came within the tolerance of the last waypoint. This is final, unless more are added.
   | arrived
   // It went by the last waypoint too far to the side, and can't turn on the spot. This is final
   // too.
@@ -200,6 +200,34 @@ fn Follower.switch_to(edit self, positions: [Point], take asked: Itinerary) {
   @last_measured = none
   @status = :following
   @scale.interrupt()
+}
+
+// Adds waypoints to the end of the route, numbered on from its last. Unless there are none, that
+// reopens a trip that has ended. It takes about as long as a switch to the whole route.
+pub fn Follower.add_points(edit self, added: [Point]) fails BadRoute {
+  if added.is_empty() { return }
+  if @itinerary.is_plain() {
+    @extend(added, Itinerary.plain())
+  } else {
+    @add_waypoints(as_waypoints(added))
+  }
+}
+
+// This is `add_points` for waypoints that may have speed limits, or be stations.
+pub fn Follower.add_waypoints(edit self, added: [Waypoint]) fails BadRoute {
+  if added.is_empty() { return }
+  @extend(positions_of(added), @itinerary.extended(@tracker.route.waypoints, added))
+}
+
+// `asked` is for the old waypoints too.
+fn Follower.extend(edit self, added: [Point], take asked: Itinerary) {
+  path = @tracker.route.extended(added, @progress(), @limits().tolerance, asked.stations())
+  added_station = asked.next_station(@waypoint_count())
+  @plan = SpeedPlan.new(path, @settings)
+  @step_plan = StepPlan.new(path, @limits())
+  @tracker.extend(path, added_station)
+  @itinerary = asked
+  if @status.is_final() { @status = :following }
 }
 
 // Ends a wait, even a timed one, or a missed station. At other times it does nothing.

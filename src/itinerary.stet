@@ -40,6 +40,15 @@ pub fn Itinerary.new(waypoints: [Waypoint]) -> Itinerary {
   Itinerary { waypoints }
 }
 
+// Returns the itinerary with more waypoints at its end. `positions` are those of the old ones.
+pub fn Itinerary.extended(self, positions: [Point], added: [Waypoint]) -> Itinerary {
+  Itinerary.new(if @is_plain() { as_waypoints(positions) + added } else { @waypoints + added })
+}
+
+pub fn as_waypoints(positions: [Point]) -> List<Waypoint> {
+  positions.map(position => Waypoint { position })
+}
+
 pub fn Itinerary.is_plain(self) -> Bool { @waypoints.is_empty() }
 
 // Returns the limit on the leg that begins at a waypoint.
@@ -69,5 +78,10 @@ pub fn Itinerary.next_station(self, from: Size) -> Int? {
 
 // Returns the route through the waypoints' positions.
 pub fn Itinerary.route(self, positions: [Point], tolerance: F64) -> Route {
-  Route.new(positions, tolerance, @waypoints.map(waypoint => waypoint.wait is not none))
+  Route.new(positions, tolerance, @stations())
+}
+
+// Returns whether each waypoint is a station.
+pub fn Itinerary.stations(self) -> List<Bool> {
+  @waypoints.map(waypoint => waypoint.wait is not none)
 }

@@ -56,6 +56,11 @@ pub fn Tracker.open_to(edit self, station: Int?) {
   @station = station
 }
 
+// Takes a route that goes on from this one, and the first station that was added to it.
+pub fn Tracker.extend(edit self, take longer: Route, added_station: Int?) {
+  self = Tracker { ..self, route: longer, station: @station else added_station }
+}
+
 // Returns the index of the waypoint that the route counts as ending at.
 pub fn Tracker.last(self) -> Int { @station else (@route.marks.size - 1) }
 

@@ -79,6 +79,16 @@ pub fn Trip.run_round(edit self, time: Duration = 20m) {
   }
 }
 
+// Updates, whatever the answers are, until something is so.
+pub fn Trip.run_until(edit self, is_done: fn(Trip) -> Bool) {
+  for _ in 0..(20m).ms() / @period.ms() {
+    if is_done(self) { return }
+    _ = @step(@vehicle.measure())
+  }
+
+  panic("it never got there")
+}
+
 // Returns the station that each `waiting` named.
 pub fn Trip.waits(self) -> List<Int> {
   @ticks.filter(tick => tick.command.status is :waiting).filter_map(tick => tick.command.station)

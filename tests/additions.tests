@@ -1,0 +1,165 @@
+// Waypoints are added to the end of the route that a vehicle is on.
+import pursuit { BadRoute, Follower, Limits, Point, Pose, Waypoint, point }
+import ../demo/vehicle { Faults }
+import ../src/helpers { cart, mower, points }
+import ./trips { Trip, plain, positions, slow, station }
+
+const line: List<Point> = points([(0.0, 0.0), (10.0, 0.0)])
+
+fn Trip.run_to_middle(edit self) { @run_until(trip => trip.vehicle.pose.position.x >= 5.0) }
+
+// Whether it heard of each waypoint, and ended at the last within a time from the start.
+fn Trip.arrives(self, route: [Point], time: Duration = 20m) -> Bool {
+  @is_complete(route)
+    and @ticks.all(tick => tick.command.status is not :off_route)
+    and (@vehicle.pose.position - route[route.size - 1]).length() <= 0.1
+    and @period * @ticks.size <= time
+}
+
+test "a mower drives on through its old goal at full speed" {
+  var trip = Trip.new(line, mower)
+  trip.run_to_middle()
+  trip.follower.add_points([point(20.0, 0.0)])
+  expect trip.follower.route_length() == 20.0 and trip.follower.waypoint_count() == 3
+  trip.run()
+  expect trip.arrives(line + [point(20.0, 0.0)], 22s)
+  for tick in trip.ticks {
+    if 5.0 <= tick.pose.position.x <= 15.0 { expect tick.command.speed == 1.0 }
+  }
+}
+
+test "a lawn is mown a row at a time" {
+  lawn = List.filled_by(8, i => point(F64((i + 1) / 2 % 2) * 10.0, F64(i / 2)))
+  var trip = Trip.new(lawn[..4], mower)
+  for heard in [2, 4] {
+    trip.run_until(so_far => so_far.follower.passed_count() > heard)
+    trip.follower.add_points(lawn[heard + 2..heard + 4])
+  }
+
+  trip.run()
+  expect trip.arrives(lawn, 50s)
+  expect trip.ticks.count(tick => tick.command.status is not :following) == 1
+}
+
+test "a limit on the old goal holds, up to a station that's added" {
+  route = [plain(0.0, 0.0), slow(10.0, 0.0, 0.25), station(12.0, 0.0, 1s), plain(15.0, 0.0)]
+  var trip = Trip.from_waypoints(route[..2], mower)
+  trip.run_to_middle()
+  trip.follower.add_waypoints(route[2..])
+  trip.run_round()
+  expect trip.arrives(positions(route), 26s) and trip.waits() == List.filled(20, 2)
+  for tick in trip.ticks {
+    if 10.0 <= tick.pose.position.x <= 12.0 { expect tick.command.speed <= 0.25 }
+  }
+}
+
+test "a station may be added to plain points" {
+  added = [station(12.0, 0.0, 1s), plain(15.0, 0.0)]
+  var trip = Trip.new(line, mower)
+  trip.run_to_middle()
+  trip.follower.add_waypoints(added)
+  trip.run_round()
+  expect trip.arrives(line + positions(added)) and trip.waits() == List.filled(20, 2)
+}
+
+test "a wait goes on as it was" {
+  var trip = Trip.from_waypoints([plain(0.0, 0.0), station(10.0, 0.0, 2s)], mower)
+  trip.run_until(so_far => so_far.waits().size == 10)
+  added_at = trip.ticks.size
+  trip.follower.add_points([point(20.0, 0.0)])
+  trip.run_round()
+  expect trip.arrives(line + [point(20.0, 0.0)], 26s) and trip.waits() == List.filled(40, 1)
+  expect trip.ticks[added_at..added_at + 30].all(tick => tick.command.status is :waiting)
+  expect trip.ticks[added_at + 30].command.status == :following
+}
+
+test "a missed station goes on as it was" {
+  route = [plain(0.0, 0.0), station(2.0, 0.0, 1s), plain(10.0, 0.0)]
+  var trip = Trip.from_waypoints(route[..2], cart)
+  trip.vehicle.pose.position = point(2.4, 0.0)
+  trip.run()
+  trip.follower.add_waypoints(route[2..])
+  trip.run()
+  expect trip.ticks.map(tick => tick.command.status) == [:missed_station, :missed_station]
+  trip.follower.release()
+  trip.run()
+  expect trip.arrives(positions(route))
+}
+
+test "a station whose wait is over doesn't come back" {
+  route = [station(0.0, 0.0, 100ms), plain(10.0, 0.0), station(12.0, 0.0, 100ms)]
+  var trip = Trip.from_waypoints(route[..2], mower)
+  trip.run_to_middle()
+  trip.follower.add_waypoints(route[2..])
+  trip.run_round()
+  expect trip.arrives(positions(route)) and trip.waits() == [0, 0, 2, 2]
+}
+
+test "a bad addition is refused whole, by the number that its waypoint would have had" {
+  route = points([(0.0, 0.0), (5.0, 0.0), (10.0, 0.0)])
+  var trip = if each(true, false) {
+    Trip.new(route, mower)
+  } else {
+    Trip.from_waypoints(route.map(position => Waypoint { position }), mower)
+  }
+
+  trip.run(2s)
+  nowhere = [plain(20.0, 0.0), plain(F64.nan(), 0.0)]
+  expect trip.follower.add_points(positions(nowhere)) fails :bad_waypoint(4)
+  expect trip.follower.add_waypoints(nowhere) fails :bad_waypoint(4)
+  expect trip.follower.add_waypoints([slow(20.0, 0.0, 0.0)]) fails :bad_speed_limit(3)
+  expect trip.follower.add_waypoints([station(20.0, 0.0, -1s)]) fails :bad_wait(3)
+  expect trip.follower.route_length() == 10.0 and trip.follower.waypoint_count() == 3
+  trip.run()
+  expect trip.arrives(route)
+}
+
+test "the measurement after an addition may be a jump" {
+  var trip = Trip.new(line, mower)
+  trip.run_to_middle()
+  progress = trip.follower.progress()
+  trip.follower.add_points([point(20.0, 0.0)])
+  _ = trip.step(Pose { position: point(8.0, 0.0), heading: 0.0 })
+  expect trip.follower.progress() == progress
+}
+
+test "a piece that comes late reopens the trip, and an empty one doesn't" {
+  var trip = Trip.new(line, mower)
+  trip.run()
+  for _ in 0..200 { trip.run() }
+  trip.follower.add_points([])
+  trip.follower.add_waypoints([])
+  expect trip.step(trip.vehicle.pose).status == :arrived
+
+  trip.follower.add_points([point(10.0, 5.0)])
+  next = trip.step(trip.vehicle.pose)
+  expect next.status == :following and next.speed <= 0.05
+  trip.run()
+  expect trip.arrives(line + [point(10.0, 5.0)], 30s)
+}
+
+test "a cart that has missed its goal drives on to a new one" {
+  route = points([(0.0, 0.0), (2.0, 0.0), (10.0, 0.0)])
+  var trip = Trip.new(route[..2], cart)
+  trip.vehicle.pose.position = point(2.4, 0.0)
+  expect trip.step(trip.vehicle.pose).status == :missed_goal
+  trip.follower.add_points(route[2..])
+  trip.run()
+  expect trip.arrives(route, 9s)
+}
+
+test "a piece that ends where the vehicle has arrived is still driven" {
+  lap = points([(12.0, 0.0), (12.0, 2.0), (10.0, 2.0), (10.0, 0.0)])
+  var trip = Trip.new(line, mower)
+  trip.run()
+  trip.follower.add_points(lap)
+  trip.run()
+  expect trip.arrives(line + lap) and trip.visits_in_order(line + lap, 0.5)
+}
+
+test "a mower sets off gently, even if it got no updates while its piece was late" {
+  var trip = Trip.new(line, mower)
+  trip.run()
+  trip.follower.add_points([point(20.0, 0.0)])
+  expect trip.follower.update(trip.vehicle.pose, 2s).speed == 0.05
+}
