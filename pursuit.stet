@@ -462,7 +462,10 @@ pub fn Follower.update(edit self, pose: Pose, elapsed: Duration) -> Command fail
   @last_measured = pose.position
   @coasting = coasting_after(@coasting, @speed, seconds, @limits().lag)
   @current_learner.follow(@speed, seconds, @limits())
-  if @status.is_final() { return @stop(@status, [], seconds) }
+  if @status.is_final() {
+    @tracker.watch_goal(pose.position, is_jump, seconds, @settings.limits)
+    return @stop(@status, [], seconds)
+  }
 
   @count_wait(elapsed, is_jump)
   fix = @tracker.locate(pose.position, is_jump, seconds, @settings.limits)

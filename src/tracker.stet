@@ -156,6 +156,19 @@ pub fn Tracker.locate(
   fix
 }
 
+// Takes the place of `locate` once the trip has ended, so that the reach is right if it's reopened.
+// This only looks at the goal, since the vehicle may have been taken far away.
+pub fn Tracker.watch_goal(edit self, position: Point, is_jump: Bool, seconds: F64, limits: Limits) {
+  proved require seconds >= 0.0 and limits.bad_setting() is none
+
+  if not is_jump and distance(position, @goal()) <= limits.allowed_distance {
+    @unseen_travel = 0.0
+    @last_seen = position
+  } else {
+    @unseen_travel += 2.0 * limits.max_speed * seconds
+  }
+}
+
 // Returns the furthest that the progress may go in this update, and whether its stretch ends there.
 fn Tracker.reach(self, position: Point, limits: Limits) -> (F64, Bool) {
   proved require limits.bad_setting() is none

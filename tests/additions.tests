@@ -163,3 +163,26 @@ test "a mower sets off gently, even if it got no updates while its piece was lat
   trip.follower.add_points([point(20.0, 0.0)])
   expect trip.follower.update(trip.vehicle.pose, 2s).speed == 0.05
 }
+
+test "a mower that was carried away after it arrived is found along its new piece" {
+  var trip = Trip.new(line, mower)
+  trip.run()
+  for _ in 0..600 {
+    trip.vehicle.pose.position.x += 0.015
+    expect trip.step(trip.vehicle.pose).status == :arrived
+  }
+
+  trip.follower.add_points([point(30.0, 0.0)])
+  trip.run()
+  expect trip.arrives(line + [point(30.0, 0.0)])
+}
+
+test "a long stand at the goal doesn't bring wild measurements within reach" {
+  var trip = Trip.new(line, mower)
+  trip.run()
+  for _ in 0..600 { trip.run() }
+  trip.follower.add_points([point(30.0, 0.0)])
+  for _ in 0..2 {
+    expect trip.step(Pose { position: point(19.0, 0.0), heading: 0.0 }).status == :off_route
+  }
+}
