@@ -133,9 +133,32 @@ pub fn Route.extended(
   kept = @draft_through(progress)
   first = kept.marks.size
   start = kept.corner else panic("a route has a corner")
-  is_corner = choose_corners(waypoints, tolerance, is_station)
+  var is_corner = choose_corners(waypoints, tolerance, is_station)
+
+  // That corner can't be merged into the waypoints that are close after it, so they give way.
+  var after_close = first
+  while after_close < waypoints.size - 1
+      and distance(start, waypoints[after_close]) <= tolerance
+      and is_station.get(after_close) != true {
+    is_corner[after_close] = false
+    after_close += 1
+  }
+
   shift = widest_shift([start] + waypoints[first..], [true] + is_corner[first..])
-  kept.finish(waypoints, is_corner, max(@shift, shift))
+  var longer = kept.finish(waypoints, is_corner, max(@shift, shift))
+  longer.draw_back(first, after_close)
+  longer
+}
+
+// Moves the places of some waypoints from the end of the leg that they're beside, back to where
+// it's level with them, or with a later one that's further back.
+fn Route.draw_back(edit self, first: Int, after_last: Int) {
+  corner = @marks[first - 1]
+  leg = @legs[@leg_at(corner)]
+  for index in reverse first..after_last {
+    level = leg.level_with(@waypoints[index])
+    @marks[index] = if level < @marks[index + 1] { max(corner, level) } else { @marks[index + 1] }
+  }
 }
 
 fn check_positions(waypoints: [Point]) {

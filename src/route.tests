@@ -131,6 +131,23 @@ test "an addition keeps the leg that progress is on, and merges what's beyond it
   expect route.extended(added, 2.5, 0.1).marks == [0.0, 2.0, 4.0, 4.0625]
 }
 
+test "waypoints just after the corner that's kept make no corner, unless they're a station" {
+  route = route_through([(0.0, 0.0), (4.0, 0.0)])
+  added = points([(3.9375, 0.0), (4.0625, 0.0), (4.03125, 0.0), (8.0, 0.0)])
+  longer = route.extended(added, 1.0, 0.1)
+  expect longer.legs.size == 2 and longer.marks == [0.0, 4.0, 4.0, 4.03125, 4.03125, 8.0]
+  expect longer.shift == 0.0625
+
+  with_station = route.extended(added, 1.0, 0.1, [false, false, false, false, true])
+  expect with_station.legs.size == 3 and with_station.marks[2..] == [4.0, 4.03125, 4.03125, 8.0]
+}
+
+test "such a waypoint's place is within the tolerance of it, whichever side the others are on" {
+  route = route_through([(0.0, 0.0), (4.0, 0.0)])
+  longer = route.extended(points([(4.09, 0.0), (3.91, 0.0), (8.0, 0.0)]), 1.0, 0.1)
+  expect longer.marks == [0.0, 4.0, 4.0, 4.0, 8.0]
+}
+
 test "a bad addition is named by its place in the whole route" {
   route = route_through([(0.0, 0.0), (2.0, 0.0)])
   expect route.extended(points([(3.0, 0.0), (F64.nan(), 0.0)]), 1.0, 0.1) fails :bad_waypoint(3)
