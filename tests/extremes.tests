@@ -95,6 +95,7 @@ type Action =
   | go_to_waypoint(u8, Step, Wait)
   | face(Count, Length)
   | switch_route(Steps)
+  | add(Steps, List<Extra>)
   | release
 
 fn is_sound(follower: Follower, command: Command) -> Bool {
@@ -141,6 +142,15 @@ fn check_trip(sizes: Sizes, start: Step, steps: Steps, actions: [Action], extras
           follower.switch_route(route)
         } else {
           follower.switch_to_waypoints(with_extras(route, extras))
+        }
+      }
+      :add(more, carried) => {
+        added = route_from(route[route.size - 1], more)[1..]
+        route.extend(added)
+        if carried.is_empty() {
+          follower.add_points(added)
+        } else {
+          follower.add_waypoints(with_extras(added, carried))
         }
       }
       :release => follower.release()

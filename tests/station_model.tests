@@ -1,7 +1,7 @@
-// The rules for stations, checked with measurements that no vehicle would give.
+// The rules for stations and additions, checked with measurements that no vehicle would give.
 import pursuit { Follower, Limits, Pose, Status, Wait, Waypoint, point }
 import ../src/helpers { mower }
-import ./trips { Cells, Spacing, grid_route }
+import ./trips { Cells, Spacing, grid_route, plain, positions }
 
 type Tenths = Int where 0 <= it <= 4
 type Stop = pass | stand(Tenths) | stand_until_released
@@ -13,6 +13,9 @@ fn Stop.wait(self) -> Wait? {
     :stand_until_released => :until_released
   }
 }
+
+// Every place on a route this long is within reach, which the model knows nothing of.
+const longest = 5.0
 
 // A plain version of the rules, for a short route along the x axis and a vehicle that faces along
 // it. It has the mower's top speed, allowed distance and tolerance.
@@ -39,6 +42,19 @@ fn Model.release(edit self) {
   @finished.add(@station() else panic("it's at a station"))
   @waited = none
   @has_missed = false
+}
+
+// Adds waypoints, each some halves beyond the one before, and returns them.
+fn Model.add(edit self, stops: [(Stop, Halves)]) -> List<Waypoint> {
+  count = @route.size
+  for (stop, halves) in stops {
+    position = @route[@route.size - 1].position + point(F64(halves) / 2.0, 0.0)
+    if position.x > longest { break }
+    @route.push(Waypoint { position, wait: stop.wait() })
+    @ending = none
+  }
+
+  @route[count..]
 }
 
 fn Model.update(edit self, x: F64, elapsed: Duration) -> Status {
@@ -76,7 +92,14 @@ type Stops = List<(Stop, Halves)> where 1 <= it.size <= 5
 type Sixteenths = Int where -24 <= it <= 24
 
 // Each place is given from a waypoint, so that many are at one.
-type Event = at(u8, Tenths) | near(u8, Sixteenths, Tenths) | stay(Tenths) | release | switch_route
+type Event =
+  | at(u8, Tenths)
+  | near(u8, Sixteenths, Tenths)
+  | stay(Tenths)
+  | release
+  | switch_route
+  | add(List<(Stop, Halves)>)
+  | add_with_a_bad_one(Stop)
 
 test "wherever a vehicle is put, it hears what a plain version of the rules says" (
   stops: Stops,
@@ -104,6 +127,24 @@ test "wherever a vehicle is put, it hears what a plain version of the rules says
       :switch_route => {
         follower.switch_to_waypoints(route)
         model = Model { route, is_cart }
+        continue
+      }
+      :add(more) => {
+        added = model.add(more.first_items(2))
+        if added.all(waypoint => waypoint.wait is none) {
+          follower.add_points(positions(added))
+        } else {
+          follower.add_waypoints(added)
+        }
+
+        route = model.route
+        expect follower.waypoint_count() == route.size
+        expect follower.route_length() == route[route.size - 1].position.x
+        continue
+      }
+      :add_with_a_bad_one(stop) => {
+        added = [Waypoint { position: point(9.0, 0.0), wait: stop.wait() }, plain(2e12, 0.0)]
+        expect follower.add_waypoints(added) fails :bad_waypoint(index) and index == route.size + 1
         continue
       }
     }
