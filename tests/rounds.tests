@@ -133,15 +133,8 @@ test "in a current, a vehicle makes any round if it also has room to drift while
   expect trip.made_round(route, limits)
 }
 
-test "a cart with a straight before each station, and room for its circle, makes the round" (
-  build: Build,
-  radius: Dial,
-  bends: [Dial; 2],
-  length: Dial,
-  shares: Shares,
-  waits: Waits,
-) {
-  set_time_limit(120s)
+// Returns a cart with room for its circle, and three straights that are long enough for it.
+fn cart_round(build: Build, radius: Dial, bends: [Dial; 2], length: Dial) -> (Limits, List<Point>) {
   min_turn_radius = by_ratio(radius, 3.0, 0.1)
   allowed_distance = 2.5 * min_turn_radius + build.limits().tolerance
   limits = Limits { ..build.limits(), min_turn_radius, allowed_distance }
@@ -152,6 +145,19 @@ test "a cart with a straight before each station, and room for its circle, makes
     points.push(points[points.size - 1] + straight)
   }
 
+  (limits, points)
+}
+
+test "a cart with a straight before each station, and room for its circle, makes the round" (
+  build: Build,
+  radius: Dial,
+  bends: [Dial; 2],
+  length: Dial,
+  shares: Shares,
+  waits: Waits,
+) {
+  set_time_limit(120s)
+  (limits, points) = cart_round(build, radius, bends, length)
   route = with_stations(limited(points, shares, limits), waits)
   var trip = Trip.from_waypoints(route, limits, Faults {}, build.interval())
   trip.run_round(10h)
@@ -187,4 +193,132 @@ test "the mower makes any round in a current of 0.3 of a limit that's far below 
   var trip = Trip.from_waypoints(route, mower, faults)
   trip.run_round(10h)
   expect trip.made_round(route, mower)
+}
+
+// A piece is added once the route has this little left, or else once the trip has ended.
+data Piece { size: Int where 1 <= it <= 3, left: Dial? }
+type Pieces = List<Piece> where 1 <= it.size <= 4
+
+// The trip has the route's first waypoint, and gets the rest in pieces, which are taken in turn.
+fn Trip.run_in_pieces(edit self, route: [Waypoint], pieces: Pieces) {
+  var given = 1, turn = 0
+  while given < route.size {
+    piece = pieces[turn % pieces.size]
+    left = piece.left.map(dial => by_ratio(dial, 0.01, 20.0)) else -1.0
+    while @follower.route_length() - @follower.progress() > left {
+      measured = @vehicle.measure()
+      command = @step(measured)
+      expect command.status is not :off_route | :missed_station | :missed_goal
+      expect @period * @ticks.size < 10h
+      if command.status is not :following { @vehicle.drive(command, @period) }
+      if command.status is :arrived {
+        expect (measured.position - route[given - 1].position).length()
+          <= @follower.limits().tolerance
+        break
+      }
+    }
+
+    added = route[given..].first_items(piece.size)
+    @follower.add_waypoints(added)
+    given += added.size
+    turn += 1
+  }
+
+  @run_round(10h)
+}
+
+test "a vehicle that turns on the spot makes any round, however late its pieces come" (
+  build: Build,
+  knobs: Knobs,
+  heading: Dial,
+  cells: Cells,
+  spacing: Spacing,
+  jitters: List<Jitter>,
+  shares: Shares,
+  waits: Waits,
+  pieces: Pieces,
+) {
+  set_time_limit(120s)
+  limits = build.limits()
+  points = jittered(grid_route(cells, spacing), jitters, limits.tolerance)
+  route = with_stations(limited(points, shares, limits), waits)
+  var trip = Trip.from_waypoints(route[..1], limits, Faults {}, build.interval(), knobs.tuning())
+  trip.vehicle.pose.heading = evenly(heading, 0.0, tau)
+  trip.run_in_pieces(route, pieces)
+  expect trip.made_round(route, limits)
+  expect trip.ticks.map(tick => tick.progress).is_sorted()
+  expect trip.ticks.all(
+    tick => distance_from(points, tick.pose.position) <= limits.allowed_distance
+  )
+}
+
+test "a worn mower makes any round that comes in pieces" (
+  cells: Cells,
+  spacing: Spacing,
+  jitters: List<Jitter>,
+  shares: Shares,
+  waits: Waits,
+  pieces: Pieces,
+) {
+  worn = Faults { pull: 0.15, slip_angle: 0.08, grip: 0.85, lag: 0.15, noise: 0.01 }
+  points = jittered(grid_route(cells, spacing), jitters, mower.tolerance)
+  route = with_stations(limited(points, shares, mower), waits)
+  var trip = Trip.from_waypoints(route[..1], mower, worn)
+  trip.run_in_pieces(route, pieces)
+  expect trip.made_round(route, mower)
+}
+
+test "a cart with the room that a station needs makes a round whose pieces come late" (
+  build: Build,
+  radius: Dial,
+  bends: [Dial; 2],
+  length: Dial,
+  shares: Shares,
+  waits: Waits,
+  pieces: Pieces,
+) {
+  set_time_limit(120s)
+  (limits, points) = cart_round(build, radius, bends, length)
+  route = with_stations(limited(points, shares, limits), waits)
+  var trip = Trip.from_waypoints(route[..1], limits, Faults {}, build.interval())
+  trip.run_in_pieces(route, pieces)
+  expect trip.made_round(route, limits)
+}
+
+test "a cart gets to a station or a goal that's added within the tolerance of its old goal" (
+  jitter: Jitter,
+  wait: Dial?,
+  left: Dial,
+) {
+  goal = point(8.0, 0.0)
+  near = jittered([goal], [jitter], cart.tolerance / 2.0)[0]
+  var route = [point(0.0, 0.0), goal, near].map(position => Waypoint { position })
+  if wait is some(dial) {
+    route[2].wait = :timed(10ms * dial)
+    route.push(plain(16.0, 0.0))
+  }
+
+  var trip = Trip.from_waypoints(route[..2], cart)
+  trip.run_until(so_far => so_far.follower.progress() >= evenly(left, 7.8, 0.0))
+  trip.follower.add_waypoints(route[2..])
+  trip.run_round(30s)
+  expect trip.made_round(route, cart)
+}
+
+test "pieces that come before the start give the whole route's answers, if nothing is merged" (
+  cells: Cells,
+  shares: Shares,
+  waits: Waits,
+  sizes: List<Dial>,
+) {
+  route = with_stations(limited(grid_route(cells, 20), shares, mower), waits)
+  var whole = Trip.from_waypoints(route, mower), pieced = Trip.from_waypoints(route[..1], mower)
+  for size in sizes {
+    pieced.follower.add_waypoints(route[pieced.follower.waypoint_count()..].first_items(size % 4))
+  }
+
+  pieced.follower.add_waypoints(route[pieced.follower.waypoint_count()..])
+  whole.run_round(1m)
+  pieced.run_round(1m)
+  expect pieced.ticks == whole.ticks
 }

@@ -157,7 +157,7 @@ pub fn Trip.keeps_to(self, limits: Limits) -> Bool {
   var speed = @speed_before
   for tick in @ticks {
     command = tick.command
-    if command.status is :waiting { speed = 0.0 }
+    if command.status is :waiting | :arrived | :missed_goal { speed = 0.0 }
     if command.status is not :following { continue }
     if not (0.0 <= command.speed <= limits.max_speed and (command.speed - speed).abs() <= change) {
       return false
