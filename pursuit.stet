@@ -205,6 +205,22 @@ fn Follower.switch_to(edit self, positions: [Point], take asked: Itinerary) {
 // Adds waypoints to the end of the route, numbered on from its last. Unless there are none, that
 // reopens a trip that has ended. It takes about as long as a switch to the whole route.
 pub fn Follower.add_points(edit self, added: [Point]) fails BadRoute {
+  claim never panics except [route.Leg.checked]
+  claim fails == not added.all(geometry.is_in_range)
+  claim if fails refusal {
+    names_one_of(refusal, as_waypoints(added), @waypoint_count())
+  }
+
+  claim if fails or added.is_empty() { identical(self, old self) }
+  claim if succeeds and not added.is_empty() {
+    @goes_on_from(old self, added.size) and every index, position in added {
+      @has_new_waypoint((old self).waypoint_count() + index, Waypoint { position })
+    }
+  }
+
+  // Plain points stay as cheap as they were.
+  claim @itinerary.is_plain() == (old self).itinerary.is_plain()
+
   if added.is_empty() { return }
   if @itinerary.is_plain() {
     @extend(added, Itinerary.plain())
@@ -215,12 +231,26 @@ pub fn Follower.add_points(edit self, added: [Point]) fails BadRoute {
 
 // This is `add_points` for waypoints that may have speed limits, or be stations.
 pub fn Follower.add_waypoints(edit self, added: [Waypoint]) fails BadRoute {
+  claim never panics except [route.Leg.checked]
+  claim fails == not added.all(waypoint => waypoint.is_valid())
+  claim if fails refusal { names_one_of(refusal, added, @waypoint_count()) }
+  claim if fails or added.is_empty() { identical(self, old self) }
+  claim if succeeds and not added.is_empty() {
+    @goes_on_from(old self, added.size) and every index, waypoint in added {
+      @has_new_waypoint((old self).waypoint_count() + index, waypoint)
+    }
+  }
+
   if added.is_empty() { return }
   @extend(positions_of(added), @itinerary.extended(@tracker.route.waypoints, added))
 }
 
 // `asked` is for the old waypoints too.
 fn Follower.extend(edit self, added: [Point], take asked: Itinerary) {
+  proved require not added.is_empty()
+  proved require asked.is_plain() or asked.waypoints.size == @waypoint_count() + added.size
+  proved require every index in 0..@waypoint_count() { asked.wait(index) == @itinerary.wait(index) }
+
   path = @tracker.route.extended(added, @progress(), @limits().tolerance, asked.stations())
   added_station = asked.next_station(@waypoint_count())
   @plan = SpeedPlan.new(path, @settings)
@@ -330,6 +360,15 @@ pub fn Follower.update(edit self, pose: Pose, elapsed: Duration) -> Command fail
 
   claim if succeeds and is_under_way and (result.status is :off_route or jumps) {
     identical(@tracker, opened.with_travel(travel))
+  }
+
+  // Once the trip has ended, the vehicle is only seen near its goal.
+  claim if succeeds and not is_under_way {
+    if not jumps and before.goal_distance(pose.position) <= @limits().allowed_distance {
+      @tracker.has_just_seen(pose.position)
+    } else {
+      identical(@tracker, before.tracker.with_travel(travel))
+    }
   }
 
   // A jump moves no progress, passes no waypoint, ends no trip and teaches nothing. Any measurement
@@ -735,10 +774,57 @@ spec fn Follower.has_itinerary(self, waypoints: [Waypoint]) -> Bool {
     }
 }
 
+// The route has more waypoints, and the trip is open. The old waypoints, the way so far, any wait
+// and the vehicle's speed are as they were.
+spec fn Follower.goes_on_from(self, before: Follower, added_count: Int) -> Bool {
+  @waypoint_count() == before.waypoint_count() + added_count
+    and not @status.is_final()
+    and @progress() == before.progress()
+    and @passed_count() == before.passed_count()
+    and @tracker.route.goes_on_from(before.tracker.route, @progress())
+    and @tracker.has_seen_the_same_as(before.tracker)
+    and @halt == before.halt
+    and (before.tracker.station is none or @tracker.station == before.tracker.station)
+    and identical(@limits(), before.limits())
+    and @speed == before.speed
+    and identical(@restart_speed, before.restart_speed)
+    and identical(@last_measured, before.last_measured)
+    and every index, position in before.tracker.route.waypoints {
+      identical(@tracker.route.waypoints[index], position)
+        and identical(@itinerary.speed_limit(index), before.itinerary.speed_limit(index))
+        and @itinerary.wait(index) == before.itinerary.wait(index)
+        and @is_pending(index) == before.is_pending(index)
+    }
+}
+
+// It has a waypoint at an index, which is still to be waited at if it's a station.
+spec fn Follower.has_new_waypoint(self, index: Int, waypoint: Waypoint) -> Bool {
+  0 <= index < @waypoint_count()
+    and identical(@tracker.route.waypoints[index], waypoint.position)
+    and identical(@itinerary.speed_limit(index), waypoint.speed_limit)
+    and @itinerary.wait(index) == waypoint.wait
+    and @is_pending(index) == (waypoint.wait is not none)
+}
+
+// Whether a refusal names a bad one of some waypoints, which are numbered from `first`.
+spec fn names_one_of(refusal: BadRoute, waypoints: [Waypoint], first: Int) -> Bool {
+  match refusal {
+    :no_waypoints => false
+    :bad_waypoint(index) | :bad_speed_limit(index) | :bad_wait(index) =>
+      first <= index < first + waypoints.size and not waypoints[index - first].is_valid()
+  }
+}
+
 // Whether a waypoint is a station whose wait isn't over.
 pub spec fn Follower.is_pending(self, index: Int) -> Bool {
   @itinerary.wait(index) is not none and @tracker.station is some(next) and next <= index
 }
+
+pub spec fn Follower.has_goal(self, goal: Point) -> Bool {
+  identical(@tracker.route.waypoints[@waypoint_count() - 1], goal)
+}
+
+pub spec fn Follower.has_arrived(self) -> Bool { @status is :arrived }
 
 spec fn Follower.is_at_station(self, position: Point) -> Bool {
   @tracker.station is some(index)

@@ -85,7 +85,8 @@ pub type Route {
   claim @marks.size == @waypoints.size > 0
   claim @legs.size > 0 and are_joined(@legs)
   claim @legs[@legs.size - 1].end <= 1e40
-  claim every leg in @legs { leg.has_true_heading() }
+  claim @waypoints.all(is_in_range)
+  claim every leg in @legs { leg.has_true_heading() and is_in_range(leg.from) }
   claim are_in_order(@marks, @legs[@legs.size - 1].end)
 
 // The legs cover each distance from 0 to the last one's end, without overlapping.
@@ -127,11 +128,19 @@ pub fn Route.extended(
   tolerance: F64,
   is_station: [Bool] = [],
 ) -> Route {
+  proved require 0.0 <= progress <= @length() and not added.is_empty()
+
+  claim fails == not added.all(is_in_range)
+  claim if succeeds {
+    identical(result.waypoints, @waypoints + added) and result.goes_on_from(self, progress)
+  }
+
   waypoints = @waypoints + added
   check_positions(waypoints)
 
   kept = @draft_through(progress)
   first = kept.marks.size
+  start_mark = kept.length()
   start = kept.corner else panic("a route has a corner")
   var is_corner = choose_corners(waypoints, tolerance, is_station)
 
@@ -140,24 +149,62 @@ pub fn Route.extended(
   while after_close < waypoints.size - 1
       and distance(start, waypoints[after_close]) <= tolerance
       and is_station.get(after_close) != true {
+    invariant first <= after_close < waypoints.size and is_corner.size == waypoints.size
+    invariant is_corner[waypoints.size - 1]
+
     is_corner[after_close] = false
     after_close += 1
   }
 
   shift = widest_shift([start] + waypoints[first..], [true] + is_corner[first..])
   var longer = kept.finish(waypoints, is_corner, max(@shift, shift))
-  longer.draw_back(first, after_close)
+  longer.draw_back(first, after_close, start_mark)
   longer
 }
 
-// Moves the places of some waypoints from the end of the leg that they're beside, back to where
+// Whether the route is the same as a shorter one up to a place, with the same waypoints before it.
+pub spec fn Route.goes_on_from(self, shorter: Route, along: F64) -> Bool {
+  along <= @length()
+    and shorter.marks.size <= @marks.size
+    and (every i, leg in shorter.legs {
+      if leg.start < along { i < @legs.size and identical(@legs[i], leg) }
+    })
+    and every i, mark in @marks {
+      if i < shorter.marks.size and shorter.marks[i] <= along {
+        identical(mark, shorter.marks[i])
+      } else {
+        mark >= along
+      }
+    }
+}
+
+// Moves the places of some waypoints from the end of the leg that begins at `corner`, back to where
 // it's level with them, or with a later one that's further back.
-fn Route.draw_back(edit self, first: Int, after_last: Int) {
-  corner = @marks[first - 1]
+fn Route.draw_back(edit self, first: Int, after_last: Int, corner: F64) {
+  proved require 0 <= first <= after_last < @marks.size and corner >= 0.0
+  proved require are_parted_at(@marks, first, corner)
+
+  claim identical(@legs, old @legs) and identical(@waypoints, old @waypoints)
+  claim are_parted_at(@marks, first, corner)
+  claim every i in 0..first { identical(@marks[i], (old @marks)[i]) }
+
   leg = @legs[@leg_at(corner)]
   for index in reverse first..after_last {
+    invariant @marks.size == (old @marks).size and are_parted_at(@marks, first, corner)
+    invariant every mark in @marks { 0.0 <= mark <= @legs[@legs.size - 1].end }
+    invariant every i in 0..index { identical(@marks[i], (old @marks)[i]) }
+    invariant every j in index..@marks.size {
+      every i in index..j { @marks[i] <= @marks[j] }
+    }
+
     level = leg.level_with(@waypoints[index])
     @marks[index] = if level < @marks[index + 1] { max(corner, level) } else { @marks[index + 1] }
+  }
+}
+
+spec fn are_parted_at(marks: [F64], first: Int, along: F64) -> Bool {
+  every i, mark in marks {
+    if i < first { mark <= along } else { mark >= along }
   }
 }
 
@@ -170,9 +217,27 @@ fn check_positions(waypoints: [Point]) {
 
 // The first part of a route: its legs, the corner that they end at, and its waypoints' places.
 type Draft { legs: List<Leg> = [], corner: Point? = none, marks: List<F64> = [] }
+  claim are_joined(@legs) and are_in_order(@marks, @legs.last()?.end else 0.0)
+  claim (@legs.last()?.end else 0.0) <= 1e40
+  claim every leg in @legs { leg.has_true_heading() and is_in_range(leg.from) }
+  claim if @corner is some(last) { is_in_range(last) }
+
+fn Draft.length(self) -> F64 { @legs.last()?.end else 0.0 }
 
 // Returns the part of the route up to the first corner that isn't before a place.
 fn Route.draft_through(self, along: F64) -> Draft {
+  proved require 0.0 <= along <= @length()
+
+  claim result.corner is not none and along <= result.length()
+  claim result.legs.size <= @legs.size and result.marks.size <= @marks.size
+  claim every i, leg in @legs {
+    if leg.start < along { i < result.legs.size and identical(result.legs[i], leg) }
+  }
+
+  claim every i, mark in @marks {
+    if i < result.marks.size { identical(result.marks[i], mark) } else { mark > along }
+  }
+
   legs = @legs[..@legs.partition_point(leg => leg.start < along)]
   end = legs.last()?.end else 0.0
   Draft {
@@ -182,14 +247,33 @@ fn Route.draft_through(self, along: F64) -> Draft {
   }
 }
 
+spec fn Draft.is_start_of(self, legs: [Leg], marks: [F64]) -> Bool {
+  @legs.size <= legs.size
+    and @marks.size <= marks.size
+    and (every i, leg in @legs { identical(legs[i], leg) })
+    and every i, mark in marks {
+      if i < @marks.size { identical(mark, @marks[i]) } else { mark >= @length() }
+    }
+}
+
 // Lays legs through the waypoints that have no place yet.
 fn Draft.finish(take self, take waypoints: List<Point>, is_corner: [Bool], shift: F64) -> Route {
+  proved require @marks.size < waypoints.size and waypoints.all(is_in_range)
+  proved require is_corner.size == waypoints.size and is_corner[is_corner.size - 1]
+
+  spec kept = old self
+
+  claim identical(result.waypoints, old waypoints)
+  claim kept.is_start_of(result.legs, result.marks) and kept.length() <= result.length()
+
   var legs = take @legs, marks = take @marks, corner = @corner
   for index in marks.size..waypoints.size {
+    invariant kept.is_start_of(legs, marks) and kept.length() <= (legs.last()?.end else 0.0)
     invariant are_joined(legs) and are_in_order(marks, legs.last()?.end else 0.0)
-    invariant marks.size <= index and if index > 0 and is_corner[index - 1] { marks.size == index }
+    invariant marks.size <= index
+    invariant if index > kept.marks.size and is_corner[index - 1] { marks.size == index }
     invariant (legs.last()?.end else 0.0) <= 1e40
-    invariant every leg in legs { leg.has_true_heading() }
+    invariant every leg in legs { leg.has_true_heading() and is_in_range(leg.from) }
     invariant if corner is some(last) { is_in_range(last) }
 
     if not is_corner[index] { continue }

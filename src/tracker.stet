@@ -58,6 +58,9 @@ pub fn Tracker.open_to(edit self, station: Int?) {
 
 // Takes a route that goes on from this one, and the first station that was added to it.
 pub fn Tracker.extend(edit self, take longer: Route, added_station: Int?) {
+  proved require longer.goes_on_from(@route, @progress)
+  proved require if added_station is some(index) { @route.marks.size <= index < longer.marks.size }
+
   self = Tracker { ..self, route: longer, station: @station else added_station }
 }
 
@@ -160,6 +163,12 @@ pub fn Tracker.locate(
 // This only looks at the goal, since the vehicle may have been taken far away.
 pub fn Tracker.watch_goal(edit self, position: Point, is_jump: Bool, seconds: F64, limits: Limits) {
   proved require seconds >= 0.0 and limits.bad_setting() is none
+
+  claim if not is_jump and distance(position, @goal()) <= limits.allowed_distance {
+    @has_just_seen(position)
+  } else {
+    identical(self, (old self).with_travel((old self).travel_after(seconds, limits)))
+  }
 
   if not is_jump and distance(position, @goal()) <= limits.allowed_distance {
     @unseen_travel = 0.0
@@ -328,6 +337,10 @@ pub spec fn Tracker.with_station(self, station: Int?) -> Tracker {
 
 pub spec fn Tracker.has_just_seen(self, position: Point) -> Bool {
   @unseen_travel == 0.0 and @last_seen is some(last) and identical(last, position)
+}
+
+pub spec fn Tracker.has_seen_the_same_as(self, other: Tracker) -> Bool {
+  @unseen_travel == other.unseen_travel and identical(@last_seen, other.last_seen)
 }
 
 // Whether a position is within the allowed distance of a part of the route that the vehicle has
