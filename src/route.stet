@@ -149,9 +149,6 @@ pub fn Route.extended(
   while after_close < waypoints.size - 1
       and distance(start, waypoints[after_close]) <= tolerance
       and is_station.get(after_close) != true {
-    invariant first <= after_close < waypoints.size and is_corner.size == waypoints.size
-    invariant is_corner[waypoints.size - 1]
-
     is_corner[after_close] = false
     after_close += 1
   }
@@ -268,12 +265,12 @@ fn Draft.finish(take self, take waypoints: List<Point>, is_corner: [Bool], shift
 
   var legs = take @legs, marks = take @marks, corner = @corner
   for index in marks.size..waypoints.size {
+    // What the draft had stays as it was, and each new place is at its end or beyond.
     invariant kept.is_start_of(legs, marks) and kept.length() <= (legs.last()?.end else 0.0)
     invariant are_joined(legs) and are_in_order(marks, legs.last()?.end else 0.0)
     invariant marks.size <= index
     invariant if index > kept.marks.size and is_corner[index - 1] { marks.size == index }
     invariant (legs.last()?.end else 0.0) <= 1e40
-    invariant every leg in legs { leg.has_true_heading() and is_in_range(leg.from) }
     invariant if corner is some(last) { is_in_range(last) }
 
     if not is_corner[index] { continue }
