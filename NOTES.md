@@ -58,9 +58,6 @@ None.
 - A missed station lasts while the cart is off the route, or is turned to face the station. A release ends a wait or a miss even while the vehicle is off the route.
 - Once the wait at the last waypoint is over, the trip ends as on any route. So a vehicle that has drifted drives back first, and a cart may hear `missed_goal`.
 - If a timed wait's time runs out during a jump, the next update that isn't a jump ends it.
-- Waypoints may be added to the end of any route at any time, with or without limits and waits, and are numbered on from the last. The old last waypoint becomes one like any other, so its limit holds. A wait or a miss that's under way goes on.
-- Adding one waypoint or more reopens a trip that has ended, and the vehicle sets off as after any stop. Adding none does nothing.
-- An addition with a bad position, limit or wait is refused whole, and names the waypoint by the number that it would have had.
+- A vehicle whose trip is reopened sets off as after any stop.
 - An addition doesn't move the route up to the end of the leg that progress is on. Beyond that corner, waypoints are merged afresh. Those that come straight after it and are within the tolerance of it make no corner, unless they're a station or the goal, and are passed when progress draws level with them.
-- An addition doesn't bring back a station whose wait is over, and the next measurement may be a jump.
-- While a trip has ended, the vehicle only counts as on the route within the allowed distance of its goal. That sets how far progress may go once the trip is reopened.
+- The first measurement after an addition may be a jump, unlike the first after a switch.

@@ -1,7 +1,7 @@
 # pursuit
 A Stet package that steers a mower, a cart or a game character along a route of waypoints. You give it each measured position and heading, and it gives you a speed and a turn rate.
 
-It aims at a point further along the route. It looks further ahead when the vehicle is fast or weaves, and closer when it cuts corners. It slows for bends and for the final stop, turns before it drives when there's no room to do both, and learns to make up for steering that pulls to one side, for sideways slip and for a current. A route may have slow legs, and stations to stand at.
+It aims at a point further along the route. It looks further ahead when the vehicle is fast or weaves, and closer when it cuts corners. It slows for bends and for the final stop, turns before it drives when there's no room to do both, and learns to make up for steering that pulls to one side, for sideways slip and for a current. A route may have slow legs, and stations to stand at, and you can add to it while driving.
 
 ## Using it
 Add it to your project with `stet add PATH/TO/THIS/FOLDER nav/pursuit`.
@@ -51,7 +51,7 @@ Distances may be in any one unit. Angles are in radians, and grow from the x axi
 |-|-|
 | `following` | Drive as the command says. With any other status, the command is to stop. |
 | `off_route` | The vehicle is beyond the allowed distance. It carries on if it's brought back. |
-| `arrived` | It came within the tolerance of the last waypoint. This is final. |
+| `arrived` | It came within the tolerance of the last waypoint. This is final, unless you add waypoints or switch routes. |
 | `missed_goal` | It's level with the last waypoint or beyond it, outside the tolerance and facing away, and can't turn on the spot. This is final too. |
 | `waiting` | It came within the tolerance of a station, whose wait isn't over. `command.station` is that waypoint's index. |
 | `missed_station` | It missed a station as it might miss a goal, and `command.station` says which. This isn't final. |
@@ -105,7 +105,7 @@ fn main() {
 }
 ```
 
-**A speed limit** holds from its waypoint to the next, so one on the last waypoint does nothing. The vehicle brakes beforehand, and is steered for the speed that it's given. If its `lag` is stated, its real speed is at most a tenth over by then. One that's already too fast slows as hard as it can, and one that's pushed back onto a slow leg keeps to its limit. A slow leg that's shorter than the tolerance still slows the vehicle at that spot.
+**A speed limit** holds from its waypoint to the next, so one on the last waypoint does nothing until you add another. The vehicle brakes beforehand, and is steered for the speed that it's given. If its `lag` is stated, its real speed is at most a tenth over by then. One that's already too fast slows as hard as it can, and one that's pushed back onto a slow leg keeps to its limit. A slow leg that's shorter than the tolerance still slows the vehicle at that spot.
 
 **A station** is never merged away. Until its wait is over, the route counts as ending there.
 - The vehicle hears `waiting` where it would have arrived, and goes on hearing that if it drifts. Beyond the allowed distance it hears `off_route`, and the time still counts.
@@ -118,6 +118,20 @@ A switch drops the old route's limits, stations and any wait. A limit outside 1e
 **The room at a station**
 - **A cart** needs a straight to line up on, of 6 turning radii plus twice the tolerance, or it may miss the station. It can't cut the corner there, and only begins to turn once it sets off. So where the route turns at a station, an `allowed_distance` of 2.5 turning radii plus the tolerance is enough for any turn.
 - **A current** carries the vehicle off while it waits, since nothing holds it in place. Add the current's speed × (the longest wait + the time between updates) to the room that's given under Currents. For the mower above, a wait of 1 second in a current of 0.15 adds 0.16. No room is enough for a wait with no end, so use a brake there.
+
+## Adding to the route
+`add_points` puts plain points on the end of the route, and `add_waypoints` takes ones with limits and waits. Either works on any route, at any time. In the first example's loop, this gives the mower another row when it hears of waypoint 1:
+
+```stet
+if command.passed.has(1) {
+  follower.add_points([point(0.0, 5.0), point(0.0, 6.0)])  // These are waypoints 3 and 4.
+}
+```
+
+The vehicle drives on through the old last waypoint, unless that's a station, and any wait goes on as it was. If the trip has ended, adding a waypoint reopens it. A bad waypoint is refused with a `BadRoute` that names the number it would have had, and then none is added.
+
+- **Add a piece early if you can.** Until it comes, the vehicle brakes for the old goal, and not for a limit there or beyond. So after a late piece it may be too fast for a slow leg, and a cart needs the room that it would at a station.
+- **Each addition takes about as long as a switch to the whole route,** so add many waypoints in one call.
 
 ## Wild measurements
 A measurement is a *jump* if its distance from the one before it is more than the allowed distance plus twice what the top speed covers in the elapsed time. An off-route measurement counts as the one before, and a refused one doesn't. A jump is answered with `following` or `off_route` like any other, but it moves no progress, passes no waypoint, ends no trip and teaches nothing. So a real move is believed one update later. It neither begins nor ends a wait or a missed station, so it may also be answered with those, and its time counts toward a wait. Speed limits don't change what's a jump.
@@ -155,7 +169,7 @@ These hold for any route, settings and measurements. A *stretch* is a part of th
 
 **Progress**
 - It never goes backward, unless you switch routes, and in one update it stays on one stretch. Several updates can take it further. Where rows are shorter than the vehicle's distance from its own, it moves on row by row to the nearest.
-- After the first measurement on the route, an update gains no more than 5 allowed distances, plus twice what the top speed would have covered since the vehicle was last on the route. Call that its *reach*. A jump doesn't count as being on the route, here or in the next rule.
+- After the first measurement on the route, an update gains no more than 5 allowed distances, plus twice what the top speed would have covered since the vehicle was last on the route. Call that its *reach*. A jump doesn't count as being on the route, here or in the next rule. Nor does being beyond the allowed distance of the goal, while the trip has ended.
 - After that measurement, it doesn't go beyond a waypoint that's far from the vehicle, while the vehicle is still within the allowed distance of the route that leads there. Far is more than the allowed distance, plus the tolerance, plus how far the vehicle is from where it was last on the route.
 - It keeps up. If the vehicle is beside the stretch ahead, it isn't left nearer to a later place within reach than to its progress, unless there's such a waypoint on the way or the measurement is a jump.
 - A jump leaves the progress, the waypoints, the bias, the learned current and the lookahead scale as they were, and doesn't end the trip.
@@ -168,7 +182,13 @@ These hold for any route, settings and measurements. A *stretch* is a part of th
 
 **Waypoints and the end**
 - Waypoints are reported in order and once each, when progress gets to them, and all have been by the time that the status is final. A jump reports none, not even the first.
-- A vehicle that's on the route first hears `arrived` exactly when its progress is at the end and it's measured within the tolerance of your last waypoint, other than by a jump, with no station left to wait at. Only a cart hears `missed_goal`, and only with its progress at the end. Both are final.
+- A vehicle that's on the route first hears `arrived` exactly when its progress is at the end and it's measured within the tolerance of your last waypoint, other than by a jump, with no station left to wait at. Only a cart hears `missed_goal`, and only with its progress at the end. Both are final, until you add waypoints or switch routes.
+
+**Additions**
+- Added waypoints are numbered on from the last, with the positions, limits and waits that you gave. Adding one or more reopens a trip that has ended, and adding none changes nothing.
+- An addition leaves the old waypoints, the progress, the route behind it, the speed and any wait or miss as they were. It neither skips a station nor brings one back.
+- However you add to a route, its waypoints are reported in order and once each. You only hear `arrived` once the vehicle has been measured within the tolerance of the last one so far, since you gave it.
+- An addition is refused exactly when it has a position, limit or wait that's out of range, and then nothing changes. The refusal names such a waypoint by the number that it would have had.
 
 **Stations**
 - Progress doesn't go beyond a station, and no later waypoint is reported, until its wait is over. Every station of a new route starts out that way, and none of an old route's is kept.
@@ -181,7 +201,7 @@ These hold for any route, settings and measurements. A *stretch* is a part of th
 - While the status is `following`, the speed differs from the last command's by no more than the acceleration allows in the elapsed time, even across a switch of routes.
 - A measurement is refused exactly when it's out of range, and then nothing changes. So is a switch, if its route is empty or has a position, limit or wait that's out of range.
 
-**Where the proofs stop.** The prover can't follow trigonometry, so two things are checked at run time: that each leg's heading matches its direction, as a route is planned, and that the steering hasn't come out as NaN, in each update. It's proved that making a follower, switching its route, `release` and `update` can't panic in any other way. The claims also share the code's plain geometry, which is only tested: building the legs from the waypoints, and measuring the distance to a point or a line.
+**Where the proofs stop.** The prover can't follow trigonometry, so two things are checked at run time: that each leg's heading matches its direction, as a route is planned, and that the steering hasn't come out as NaN, in each update. It's proved that making a follower, switching or adding to its route, `release` and `update` can't panic in any other way. The claims also share the code's plain geometry, which is only tested: building the legs from the waypoints, and measuring the distance to a point or a line.
 
 ## What's only tested
 - That the vehicle gets anywhere. The tests simulate mowers and carts on generated routes, with slip, lag and noise, and check that they come near each waypoint. In those, a cart may miss the goal only if its last leg is under 6 turning radii. No real vehicle has been tried.
@@ -192,7 +212,9 @@ These hold for any route, settings and measurements. A *stretch* is a part of th
 - That a vehicle whose lag is stated comes to rest at its goal. The tests draw lags of up to 5 seconds, stated exactly or overstated.
 - That a vehicle brakes in time for a slow leg, also one that's merged away or that it's pushed back onto, and speeds up after it. That its real speed is at most a tenth over is tested with no current, on straights with lags of up to 5 seconds, and for the mower at any corner.
 - That a vehicle gets to each station, and the room that takes. The tests draw rounds with limits and waits, for exact and worn vehicles, in currents and for carts. Just when a cart has missed a station is checked against a plain version of the rules, on straight routes.
+- That a vehicle drives on through an old goal, and gets to the new one. The tests draw rounds whose pieces come early, late or after arrival, for exact and worn vehicles and for carts, with no current. The new length, and merging where pieces join, are only tested too.
+- That a route that's never added to gets the answers that it did before there were additions. That was compared once, bit for bit, over 20,000 drawn trips.
 - That plain points get the answers that they did before there were limits and stations. That was compared once, bit for bit, over 20,000 drawn trips.
 - Slowing for bends and the goal, setting off gently after a wait, adapting the lookahead, and learning the bias and the current.
 - That those two run-time checks never fail, and that every call ends. The tests draw trips with each setting, step and wait from the smallest to the largest.
-- Size. A route of a million waypoints takes about a second to plan and about 100 MB, and an update on it takes about 3 microseconds. With a limit on every waypoint and a thousand stations, that's about 180 MB and 6 microseconds. Planning takes longer if the lookahead spans hundreds of waypoints.
+- Size. A route of a million waypoints takes about a second to plan and about 100 MB, and an update on it takes about 3 microseconds. With a limit on every waypoint and a thousand stations, that's about 180 MB and 6 microseconds. Adding to a million waypoints takes about as long as planning them, and about 240 MB. Planning takes longer if the lookahead spans hundreds of waypoints.
