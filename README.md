@@ -165,24 +165,33 @@ That's 1.03 for the mower above, which in practice manages with 1. A vehicle tha
 - **Nothing holds a vehicle in place after a stop,** so a current carries it off once it has heard any status but `following`.
 
 ## What's proved
-These hold for any route, settings and measurements. A *stretch* is a part of the route whose directions are all within 137 degrees of each other. A route has to turn further than that to meet itself, so a stretch never holds two branches. Progress and stretches are measured along the route that's left once waypoints within the tolerance of each other have been merged. Until a station's wait is over, the route counts as ending there.
+These hold for any route, settings and measurements. They use a few terms:
+- *Progress* is how far along the route the follower takes the vehicle to be. It's measured once waypoints within the tolerance of each other have been merged. Until a station's wait is over, the route counts as ending there.
+- A *stretch* is a part of the route whose directions are all within 137 degrees of each other. A route has to turn further than that to meet itself, so a stretch never holds two branches.
+- A vehicle is *seen* when it's measured on the route, other than by a jump. Once the trip has ended, it has to be within the allowed distance of the goal.
+- Its *reach* is 5 allowed distances, plus twice what the top speed would have covered since it was last seen. Until it's first seen on a route, its reach has no limit.
+- A *cart* is a vehicle whose `min_turn_radius` is above 0.
+
+**It isn't proved that the vehicle has been where its progress has.** The rules only limit what one update can do, so over several, progress can pass waypoints or a small loop while the vehicle stands still. That happens where rows are shorter than the vehicle's distance from its own row, and when points within the tolerance of each other are added one at a time (bug 2 in REVIEWS.md). If the vehicle has to visit a waypoint, make it a station.
 
 **Progress**
-- It never goes backward, unless you switch routes, and in one update it stays on one stretch. Several updates can take it further. Where rows are shorter than the vehicle's distance from its own, it moves on row by row to the nearest.
-- After the first measurement on the route, an update gains no more than 5 allowed distances, plus twice what the top speed would have covered since the vehicle was last on the route. Call that its *reach*. A jump doesn't count as being on the route, here or in the next rule. Nor does being beyond the allowed distance of the goal, while the trip has ended.
-- After that measurement, it doesn't go beyond a waypoint that's far from the vehicle, while the vehicle is still within the allowed distance of the route that leads there. Far is more than the allowed distance, plus the tolerance, plus how far the vehicle is from where it was last on the route.
-- It keeps up. If the vehicle is beside the stretch ahead, it isn't left nearer to a later place within reach than to its progress, unless there's such a waypoint on the way or the measurement is a jump.
-- A jump leaves the progress, the waypoints, the bias, the learned current and the lookahead scale as they were, and doesn't end the trip.
+- It never goes backward, unless you switch routes.
+- In one update, it stays on one stretch, and gains no more than the reach.
+- Once the vehicle has been seen, progress doesn't go beyond a waypoint that's far from it, while it's still within the allowed distance of the route that leads there. Far is more than the allowed distance, plus the tolerance, plus how far the vehicle is from where it was last seen.
+- It keeps up with a vehicle that's beside the stretch ahead. After an update, no later place on that stretch and within reach is nearer to the vehicle than its progress is. The exceptions are a jump, and a far waypoint on the way.
+- A jump doesn't move it or end the trip. Nor does it change the bias, the learned current or the lookahead scale.
 
 **The allowed distance,** which is measured to the lines between your own waypoints
-- The vehicle is only told to move or turn while it's within that distance of a stretch that its progress is on, no further ahead than its reach.
-- It isn't told `off_route` while it's within that distance of the stretch ahead, beside a place that's within reach.
+- The vehicle is only told to move or turn while it's measured within that distance of a stretch that its progress is on, no further ahead than its reach.
+- It isn't told `off_route` while it's measured within that distance of the stretch ahead, beside a place that's within reach.
 
-"Within reach" there also means no further along than 6 times the vehicle's distance from its progress, plus the tolerance, since the search stops there.
+Where those rules say "within reach", the place also has to be where the follower searches. That goes as far ahead as 6 times the vehicle's distance from its progress, plus the tolerance.
 
 **Waypoints and the end**
 - Waypoints are reported in order and once each, when progress gets to them, and all have been by the time that the status is final. A jump reports none, not even the first.
-- A vehicle that's on the route first hears `arrived` exactly when its progress is at the end and it's measured within the tolerance of your last waypoint, other than by a jump, with no station left to wait at. Only a cart hears `missed_goal`, and only with its progress at the end. Both are final, until you add waypoints or switch routes.
+- The vehicle first hears `arrived` exactly when it's seen within the tolerance of your last waypoint, with its progress at the end and no station left to wait at.
+- Only a cart hears `missed_goal`, and only with its progress at the end. That it really has gone by the goal is only tested.
+- Both are final, until you add waypoints or switch routes.
 
 **Additions**
 - Added waypoints are numbered on from the last, with the positions, limits and waits that you gave. Adding one or more reopens a trip that has ended, and adding none changes nothing.
@@ -191,17 +200,19 @@ These hold for any route, settings and measurements. A *stretch* is a part of th
 - An addition is refused exactly when it has a position, limit or wait that's out of range, and then nothing changes. The refusal names such a waypoint by the number that it would have had.
 
 **Stations**
-- Progress doesn't go beyond a station, and no later waypoint is reported, until its wait is over. Every station of a new route starts out that way, and none of an old route's is kept.
-- A wait is only ended by a release, or by the first update that isn't a jump once the elapsed times add up to it. Either ends just that one, and for good. A release does nothing unless there's a wait or a miss.
-- A wait begins exactly when the vehicle is on the route, with its progress at the station, and is measured within the tolerance of it, other than by a jump. Only a cart misses a station, and that lasts until the wait begins or it's released. During either, the vehicle is told to stand, and hears which station it's at unless it's off the route.
+- Progress doesn't go beyond a station, and no later waypoint is reported, until its wait is over. That holds for every station of a new route, and a switch drops the old route's stations and any wait.
+- Otherwise a wait is only ended by a release, or by the first update that isn't a jump once the elapsed times add up to it. Either ends just that one, and for good. A release does nothing unless there's a wait or a miss.
+- A wait begins exactly when the vehicle is seen within the tolerance of the station, with its progress there.
+- Only a cart misses a station, and that lasts until the wait begins or it's released.
+- During a wait or a miss, the vehicle is told to stand, and hears which station it's at unless it's off the route.
 
 **Commands**
-- No command exceeds the limit of a leg that the progress is on, unless its speed is below the last command's by all that the acceleration allows.
+- No command exceeds the speed limit of a leg that the progress is on, unless it's braking as hard as the acceleration allows. That the vehicle has slowed by the time it gets there is only tested.
 - No command exceeds the top speed, the turn rate or the turning radius, or asks for reverse.
 - While the status is `following`, the speed differs from the last command's by no more than the acceleration allows in the elapsed time, even across a switch of routes.
 - A measurement is refused exactly when it's out of range, and then nothing changes. So is a switch, if its route is empty or has a position, limit or wait that's out of range.
 
-**Where the proofs stop.** The prover can't follow trigonometry, so two things are checked at run time: that each leg's heading matches its direction, as a route is planned, and that the steering hasn't come out as NaN, in each update. It's proved that making a follower, switching or adding to its route, `release` and `update` can't panic in any other way. The claims also share the code's plain geometry, which is only tested: building the legs from the waypoints, and measuring the distance to a point or a line.
+**Where the proofs stop.** The prover can't follow trigonometry, so two things are checked at run time: that each leg's heading matches its direction, as a route is planned, and that the steering hasn't come out as NaN, in each update. A failed check is a panic. It's proved that making a follower, switching or adding to its route, `release` and `update` can't panic in any other way. The claims also share the code's plain geometry, which is only tested: building the legs from the waypoints, and measuring the distance to a point or a line.
 
 ## What's only tested
 - That the vehicle gets anywhere. The tests simulate mowers and carts on generated routes, with slip, lag and noise, and check that they come near each waypoint. In those, a cart may miss the goal only if its last leg is under 6 turning radii. No real vehicle has been tried.
