@@ -36,3 +36,40 @@ I drove 100,000 drawn trips through a caller that isn't committed. The routes we
 - **Adding a point at a time is slow on a long route,** as the ticket allows. 20,000 single additions took 83 s in all.
 
 Two other gaps did no harm when I tried them: a late piece just before a slow leg, with the exact mower, and 243 fast carts at square bumps.
+
+## 2027-01-09 again, at 18baeb9
+I looked where the review above didn't, with callers that aren't committed: measurement errors that are smooth or only in the heading, one-off pushes, gusts, and pauses in recorded tracks. Those gave four bugs.
+
+The README's mower arrived in all of these: switching routes in every update, after arrival and with a teleport; mirrored and far-off routes; repeated updates with no time elapsed; pauses of up to a day; being stuck, in mud or briefly unmeasured; motors that are weak, strong, late or deaf to small commands; and an antenna that's off center. Dense routes of 100,000 points took under half a second to plan, and under a millisecond an update. Nothing panicked. The claim that `stet prove` calls empty (pursuit.stet:113) follows from the tracker's, as its comment says.
+
+"The mower" and "the cart" are README.md's. Each is demo/vehicle.stet with no faults but those given, has the default tuning, starts at rest at (0, 0) facing along the x axis, and is updated every 50 ms. The first update is at t = 0.
+
+### Bugs, worst first
+**4. A measured position that sways by a centimeter or two steers the vehicle off a straight line.** An antenna on a mast does that, and so does a character's walk.
+- Input: the route (0, 0), (60, 0). Add 0.02 sin(2π t / 0.5) to each measured y. The vehicle itself doesn't sway.
+- Right: it arrives (NOTES.md rule 7). The error is a fifth of the tolerance, and with `noise: 0.05` in its place, both vehicles stay within 0.05 of the line and arrive.
+- Seen: the cart hears `off_route` after 3.7 s, at (2.25, −2.13). The mower hears it after 84 s, at (60.64, 0.80), having gone by its goal. With a period of 0.7 s for 0.5, the mower hears it after 3.7 s. It failed at 14 of the 15 periods 0.3, 0.35, … 1.
+- A sway of 0.005 is enough for the mower, and 0.01 for the cart. More room doesn't help: with an allowed distance of 10, the cart is steered 10 off the line in 10.2 s.
+- Smoothed noise does it too, as from a receiver with a filter. I passed normal noise of 0.04 twice through `e += 0.3 * (input - e)`, which leaves 0.012, and added it to the positions. The mower heard `off_route` on 14 of 20 runs over 10 rows that are 30 long and 1 apart.
+- This may share a cause with bug 1, so try a cure for either on both.
+
+**5. One brief push can spoil the rest of the trip, if the measurements have a little noise.**
+- Input: the route (0, 0), (300, 0), with `noise: 0.01`. Set `faults.current` for the 10 steps from t = T, and then back to none. That's a push of 0.4 in half a second.
+- Right: it returns to the line and arrives. With no noise it does so for every T below, is never more than 0.33 off the line, and loses under a second. It also arrives with the noise and no push.
+- Seen, for the cart with (0.4, 0.7) and T = 5: it hears `missed_goal` at 213.8 s, at (300.31, 0.53). That's three and a half minutes of straight line after the push. It missed for 9 of the 27 whole T from 3 to 29, and more room doesn't help. At T = 4 it arrives, but in 319 s and not 202.
+- Seen, for the mower with (0, 0.8) and T = 4: it's pushed to the left, is steered off to the right, and hears `off_route` at 7.3 s, at (5.77, −1.01). That happened for 7 of the 27. At T = 3 it arrives, but in 415 s and not 301.
+
+**6. A pause in a recorded track makes the vehicle circle there for minutes.**
+- Input: the route is (0, 0), then 6,000 points at (5 + 0.03 a, 0.03 b), then (20, 0). For each point, a and then b are `rng.normal()` from `random.new(1)`. That's a recorder that stood for 5 minutes at 20 fixes a second.
+- Right: it drives by, as it does with 0.02 for 0.03: the cart in 15.5 s, and the mower in 20.9 s. README.md only asks for a tolerance that's larger than the noise in the waypoints, and this one is over three times it. tests/routes.tests has a track followed "briskly, despite its jitter and a pause".
+- Seen: the cart drives 36 circles, and arrives after 414 s. The mower spins, and takes 78 s. With 0.04 they take 2,032 s and 388 s. A pause of one minute at 0.03 costs the cart 7 circles.
+
+**7. A noisy compass halves the speed on a straight, if the positions are good.**
+- Input: the route (0, 0), (300, 0), with exact positions. Add 0.05 × `rng.normal()` from `random.new(1)` to each measured heading, which is about 3 degrees.
+- Right: about 301 s for the mower and 202 s for the cart, which is what they take when `noise: 0.01` is added as well. Better positions shouldn't make a trip slower.
+- Seen: 590 s and 395 s, though neither is ever more than 0.02 off the line. With 0.02 for 0.05, the mower takes 426 s. With 0.1, it takes 484 s even with `noise: 0.01`.
+
+### A known gap, for the owner to decide
+- **In gusts, the mower may spin near its goal for an hour.** README.md only promises a steady current, and says that a changing one needs more room. Take `noise: 0.01`, a current of (0, 0.2 sin(2π t / 4)), and the route (0, 0), (47, 0). With an allowed distance of 1.03, the mower goes by its goal and hears `off_route`. With 3, it turns around 298 times, and arrives after 4,094 s. Of the 40 whole lengths from 20 to 59, 4 failed the first way, and 3 took over 9 minutes the second way.
+
+Two other changes of current did the mower no harm: crossing a conveyor of 0.3, and a current of 0.3 that ended or reversed during a stop.
