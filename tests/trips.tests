@@ -67,6 +67,15 @@ pub fn Trip.run(edit self, time: Duration = 20m) {
   }
 }
 
+// This is `run` with errors in the measurements. `measure` takes the real pose and the seconds so far.
+pub fn Trip.run_measured(edit self, time: Duration, measure: fn(Pose, F64) -> Pose) {
+  for _ in 0..time.ms() / @period.ms() {
+    if @step(measure(@vehicle.pose, @seconds())).status is not :following { return }
+  }
+}
+
+pub fn Trip.seconds(self) -> F64 { (@period * @ticks.size).float_seconds() }
+
 // Obeys every command, including those to wait, until there's another stop or the time is up.
 pub fn Trip.run_round(edit self, time: Duration = 20m) {
   for _ in 0..time.ms() / @period.ms() {
