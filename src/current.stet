@@ -74,10 +74,10 @@ pub fn CurrentLearner.follow(edit self, speed: F64, seconds: F64, limits: Limits
 pub fn CurrentLearner.observe(edit self, pose: Pose, seconds: F64, limits: Limits) {
   last = replace(edit @last_pose, pose)
   if last is some(start) and seconds > 0.0 {
-    step = Step.new(start, pose, @response.speed * seconds)
+    step = Step.new(start, pose, @response.speed, seconds)
     @cruise = @cruise.after(pose.heading, @response.speed, seconds)
     if @noise.accepts(step, limits) {
-      @predict(step, seconds, limits)
+      @predict(step, limits)
       @correct(seconds, limits)
       return @decide(limits)
     }
@@ -92,12 +92,12 @@ pub fn CurrentLearner.slip_angle(self) -> F64 { @estimate.mean(:slip_angle) }
 // Forgets where the vehicle was, but not what has been learned.
 pub fn CurrentLearner.interrupt(edit self) {
   @last_pose = none
-  @noise.last_extra = none
+  @noise.last_step = none
 }
 
 // Moves the estimated position on by one step, less the step that was measured.
-fn CurrentLearner.predict(edit self, step: Step, seconds: F64, limits: Limits) {
-  Step { moved, heading, half_turn, asked } = step
+fn CurrentLearner.predict(edit self, step: Step, limits: Limits) {
+  Step { seconds, moved, heading, half_turn, asked, .. } = step
 
   // The ground and the weather change. Going by the vehicle's own pace lets a slow one be sure of a
   // current that's far below its top speed, which could still hold it short of its goal.
@@ -128,6 +128,12 @@ fn CurrentLearner.predict(edit self, step: Step, seconds: F64, limits: Limits) {
 
   // A turn needn't have been an even arc.
   estimate.blur_along(left * (half_turn * asked))
+
+  // Nor need it have happened. A vehicle that doesn't follow the noise in its measured heading
+  // would seem to have no grip, and to be carried along by a current.
+  if not @noise.is_exact {
+    estimate.blur_along(left * (3.0 * @noise.turn_variance.sqrt() * asked))
+  }
 }
 
 // Learns from how far that position is from the measured one.
@@ -173,23 +179,36 @@ fn CurrentLearner.decide(edit self, limits: Limits) {
 
 // The way from one measurement to the next.
 data Step {
+  seconds: F64,
   moved: Point,
   // This is from halfway through the turn.
   heading: F64,
   half_turn: F64,
   // How far it should have moved, in a straight line.
   asked: F64,
+  // What it moved beyond that.
+  extra: Point,
 }
 
-fn Step.new(start: Pose, end: Pose, asked_distance: F64) -> Step {
+fn Step.new(start: Pose, end: Pose, speed: F64, seconds: F64) -> Step {
   half_turn = turn_between(start.heading, end.heading) / 2.0
   chord_share = if half_turn == 0.0 { 1.0 } else { half_turn.sin() / half_turn }
-  Step {
-    moved: end.position - start.position,
-    heading: start.heading + half_turn,
-    half_turn,
-    asked: asked_distance * chord_share,
-  }
+  moved = end.position - start.position
+  heading = start.heading + half_turn
+  asked = speed * seconds * chord_share
+  Step { seconds, moved, heading, half_turn, asked, extra: moved - direction_of(heading) * asked }
+}
+
+// Whether an obedient vehicle, exactly measured in a steady current, could have made both steps.
+fn Step.follows_exactly(self, last: Step, limits: Limits) -> Bool {
+  // It may do its turning at either end of a step, and not in an even arc.
+  swerve = direction_of(@heading) * (@half_turn * @asked)
+  last_swerve = direction_of(last.heading) * (last.half_turn * last.asked)
+  pace = @seconds / last.seconds
+  unexplained = (@extra - last.extra * pace).length() - 2.0 * (swerve - last_swerve * pace).length()
+
+  // Even a sway that takes half a minute bends the path by more than this.
+  unexplained <= 0.01 * limits.tolerance * @seconds.powi(2)
 }
 
 // What the allowed lag would have done to the last step.
@@ -227,18 +246,27 @@ fn Cruise.after(self, heading: F64, speed: F64, seconds: F64) -> Cruise {
   Cruise { ..self, seconds: @seconds + seconds }
 }
 
-// Measures the noise in the positions. What a vehicle moves beyond what it was asked to hardly
-// changes from one step to the next, so any jitter in that is noise.
-data Noise { last_extra: Point? = none, mean: F64 = 0.0, samples: F64 = 0.0 }
+// Measures the noise in the poses. How far a vehicle turns, and what it moves beyond what it was
+// asked to, hardly change from one step to the next. So any jitter in those is noise.
+data Noise {
+  last_step: Step? = none,
+  mean: F64 = 0.0,
+  samples: F64 = 0.0,
+  turn_variance: F64 = 0.0,
+  // Whether each step so far has followed exactly from the last. This never comes back, since
+  // rounded positions can look exact for a whole row.
+  is_exact: Bool = true,
+}
 
 // Counts a step's jitter, and returns whether the step is enough like the one before to learn from.
 fn Noise.accepts(edit self, step: Step, limits: Limits) -> Bool {
-  extra = step.moved - direction_of(step.heading) * step.asked
-  last = replace(edit @last_extra, extra) else return false
+  last = replace(edit @last_step, step) else return false
+  @turn_variance += 0.1 * ((step.half_turn - last.half_turn).powi(2) - @turn_variance)
+  @is_exact = @is_exact and step.follows_exactly(last, limits)
 
   // On each of two axes, the jitter is made of three measurements with weights of 1, -2 and 1. A
   // wild one only counts for so much, and no noise at all would make rounding a surprise.
-  sample = (extra - last).length_squared() / 12.0
+  sample = (step.extra - last.extra).length_squared() / 12.0
   most = max(16.0 * @variance(limits), limits.tolerance.powi(2) / 12.0)
   least = (limits.tolerance / 1000.0).powi(2)
   @samples += 1.0

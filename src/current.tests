@@ -1,3 +1,4 @@
+import random
 import ../demo/vehicle { Faults, Vehicle }
 import ./helpers { mower }
 
@@ -87,4 +88,25 @@ test "a stuck vehicle is taken to be in a head current that it could still beat"
   var trial = Trial.new(Faults { grip: 0.0 })
   trial.drive(1.0, 0.0, 20s)
   expect (trial.learner.current - point(-0.5, 0.0)).length() < 1e-9 and trial.learner.seems_stuck
+}
+
+// The vehicle does all its turning at the start of a step, in the middle or at the end.
+test "a current, turns and uneven updates aren't taken for errors, and a faint sway is" {
+  share_before = each(0.0, 0.5, 1.0)
+  sway = each(0.0, 0.002)
+  var learner = CurrentLearner.new(mower), rng = random.new(1), time = 0.0
+  var pose = Pose { position: point(0.0, 0.0), heading: 0.0 }
+  for i in 0..200 {
+    (seconds, speed) = (0.01 + 0.1 * rng.float(), min(time, 1.0))
+    turn = F64(i / 20 % 3) * seconds
+    pose.position = pose.turned(share_before * turn).ahead(speed * seconds)
+    pose.position += point(0.2, 0.1) * seconds
+    pose.heading += turn
+    time += seconds
+    learner.follow(speed, seconds, mower)
+    measured = Pose { ..pose, position: pose.position + point(0.0, sway * (3.0 * time).sin()) }
+    learner.observe(measured, seconds, mower)
+  }
+
+  expect learner.noise.is_exact == (sway == 0.0)
 }

@@ -67,7 +67,8 @@ pub fn Trip.run(edit self, time: Duration = 20m) {
   }
 }
 
-// This is `run` with errors in the measurements. `measure` takes the real pose and the seconds so far.
+// This is `run` with errors in the measurements. `measure` takes the real pose and the seconds so
+// far.
 pub fn Trip.run_measured(edit self, time: Duration, measure: fn(Pose, F64) -> Pose) {
   for _ in 0..time.ms() / @period.ms() {
     if @step(measure(@vehicle.pose, @seconds())).status is not :following { return }
