@@ -1,10 +1,48 @@
 // Small errors in the measurements don't spoil a trip.
-import pursuit { Pose, point }
+import math { tau }
+import pursuit { Point, Pose, point }
 import random
 import ../src/helpers { mower }
 import ./dials { Dial, by_ratio }
-import ./outings { Outing, line, roomy_cart }
+import ./outings { Outing, lawn, line, roomy_cart }
 import ./trips { Trip }
+
+fn shifted(pose: Pose, error: Point) -> Pose { Pose { ..pose, position: pose.position + error } }
+
+// Noise that has been through a receiver's filter twice over.
+data Smoother {
+  share: F64,
+  once: Point = Point { x: 0.0, y: 0.0 },
+  twice: Point = Point { x: 0.0, y: 0.0 },
+}
+
+fn Smoother.next(edit self, noise: Point) -> Point {
+  @once = @once.mix(noise, @share)
+  @twice = @twice.mix(@once, @share)
+  @twice
+}
+
+test "a position that sways isn't steered off a straight line" {
+  (limits, time) = each((mower, 64s), (roomy_cart, 45s))
+  sway = each(0.02, 0.005)
+  period = 0.3 + 0.05 * F64(each(0..15))
+  var trip = Trip.new(line(60.0), limits)
+  trip.run_measured(time, (pose, t) => shifted(pose, point(0.0, sway * (tau * t / period).sin())))
+  expect trip.is_complete(line(60.0))
+  expect trip.ticks.all(tick => tick.pose.position.y.abs() <= 0.1)
+}
+
+test "a lawn is mown despite a receiver that smooths its noise" {
+  set_time_limit(120s)
+  route = lawn(10, 30.0, 1.0)
+  var trip = Trip.new(route, mower), rng = random.new(each(0..20))
+  var smoother = Smoother { share: 0.3 }
+  trip.run_measured(340s, (pose, _) => {
+    shifted(pose, smoother.next(point(rng.normal(), rng.normal()) * 0.04))
+  })
+
+  expect trip.is_complete(route)
+}
 
 test "a noisy compass doesn't slow a vehicle whose positions are exact" {
   (limits, time) = each((mower, 315s), (roomy_cart, 212s))
