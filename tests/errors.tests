@@ -1,13 +1,18 @@
 // Small errors in the measurements don't spoil a trip.
 import math { tau }
-import pursuit { Point, Pose, point }
+import pursuit { Follower, Point, Pose, point }
 import random
 import ../src/helpers { mower }
-import ./dials { Dial, by_ratio }
-import ./outings { Outing, lawn, line, roomy_cart }
+import ./dials { Dial, by_ratio, toward }
+import ./outings { Outing, lawn, line, roomy_cart, sprite }
 import ./trips { Trip }
 
 fn shifted(pose: Pose, error: Point) -> Pose { Pose { ..pose, position: pose.position + error } }
+
+fn rounded(pose: Pose, per_unit: F64) -> Pose {
+  Point { x, y } = pose.position * per_unit
+  Pose { ..pose, position: point(x.round(), y.round()) / per_unit }
+}
 
 // Noise that has been through a receiver's filter twice over.
 data Smoother {
@@ -41,6 +46,35 @@ test "a lawn is mown despite a receiver that smooths its noise" {
     shifted(pose, smoother.next(point(rng.normal(), rng.normal()) * 0.04))
   })
 
+  expect trip.is_complete(route)
+}
+
+// The mower moves as in README.md's first example, and is updated every 10 ms.
+fn arrives_by_centimeters(route: [Point], time: Duration) -> Bool {
+  var follower = Follower.new(route, mower), pose = Pose { position: route[0], heading: 0.0 }
+  for _ in 0..time.ms() / 10 {
+    command = follower.update(rounded(pose, 100.0), 10ms)
+    if command.status is not :following { return command.status is :arrived }
+    pose.heading += command.turn_rate * 0.01
+    pose.position += toward(pose.heading) * (command.speed * 0.01)
+  }
+
+  false
+}
+
+test "positions in whole centimeters aren't steered off a row" {
+  expect arrives_by_centimeters(lawn(2, 40.0, 1.0), 87s)
+}
+
+test "a large lawn is mown by positions in whole centimeters" {
+  set_time_limit(120s)
+  expect arrives_by_centimeters(lawn(20, 5.0 * F64(each(2..=10)), 0.5), 20m)
+}
+
+test "positions in whole pixels aren't steered off a row" {
+  route = lawn(2, F64(each(730..=750)), 64.0)
+  var trip = Trip.new(route, sprite, period: 16ms)
+  trip.run_measured(31s, (pose, _) => rounded(pose, 1.0))
   expect trip.is_complete(route)
 }
 
