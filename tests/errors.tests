@@ -1,11 +1,11 @@
 // Small errors in the measurements don't spoil a trip.
-import math { tau }
-import pursuit { Follower, Point, Pose, point }
+import math { pi, tau }
+import pursuit { Follower, Limits, Point, Pose, Tuning, point }
 import random
 import ../src/helpers { mower }
-import ./dials { Dial, by_ratio, toward }
+import ./dials { Build, Dial, by_ratio, evenly, toward }
 import ./outings { Outing, lawn, line, roomy_cart, sprite }
-import ./trips { Trip }
+import ./trips { Cells, Spacing, Trip, grid_route }
 
 fn shifted(pose: Pose, error: Point) -> Pose { Pose { ..pose, position: pose.position + error } }
 
@@ -76,6 +76,62 @@ test "positions in whole pixels aren't steered off a row" {
   var trip = Trip.new(route, sprite, period: 16ms)
   trip.run_measured(31s, (pose, _) => rounded(pose, 1.0))
   expect trip.is_complete(route)
+}
+
+type Pattern = sway(Sway) | smoothed(Dial, u16) | rounding
+
+// The antenna swings along a line, or around an ellipse.
+data Sway { period: Dial, phase: Dial, direction: Dial, roundness: Dial }
+
+// An error in the positions, of up to half the tolerance.
+data Flaw { pattern: Pattern, size: Dial }
+
+fn Trip.run_flawed(edit self, flaw: Flaw, time: Duration) {
+  size = by_ratio(flaw.size, 0.5, 0.02) * @follower.limits().tolerance
+  match flaw.pattern {
+    :sway(Sway { period, phase, direction, roundness }) => {
+      heading = evenly(direction, pi / 2.0, pi / 2.0 + tau)
+      across = toward(heading + pi / 2.0) * evenly(roundness, 0.0, 1.0)
+      @run_measured(time, (pose, t) => {
+        angle = tau * t / by_ratio(period, 0.15, 20.0) + evenly(phase, 0.0, tau)
+        shifted(pose, (toward(heading) * angle.sin() + across * angle.cos()) * size)
+      })
+    }
+    :smoothed(share, seed) => {
+      var smoother = Smoother { share: by_ratio(share, 0.6, 0.02) }, rng = random.new(seed)
+      spread = size / smoother.share.sqrt()
+      @run_measured(time, (pose, _) => {
+        error = smoother.next(point(rng.normal(), rng.normal()) * spread)
+        shifted(pose, error * min(size / error.length(), 1.0))
+      })
+    }
+    :rounding => @run_measured(time, (pose, _) => rounded(pose, 0.5 / size))
+  }
+}
+
+test "errors of up to half the tolerance cost next to no time" (outing: Outing, flaw: Flaw) {
+  set_time_limit(120s)
+  var trip = outing.trip()
+  trip.run_flawed(flaw, outing.time_allowed())
+  expect trip.is_complete(outing.route())
+}
+
+test "errors of up to half the tolerance never steer a vehicle with room to spare off its route" (
+  build: Build,
+  lookahead_time: Dial,
+  flaw: Flaw,
+  heading: Dial,
+  cells: Cells,
+  spacing: Spacing,
+) {
+  set_time_limit(120s)
+  limits = Limits { ..build.limits(), allowed_distance: max(5.0 * build.limits().tolerance, 1.0) }
+  route = grid_route(cells, spacing).map(waypoint => waypoint * (3.0 * limits.allowed_distance))
+  tuning = Tuning { lookahead_time: by_ratio(lookahead_time, 0.05, 10.0) }
+  var trip = Trip.new(route, limits, period: build.interval(), tuning: tuning)
+  trip.vehicle.pose.heading = evenly(heading, 0.0, tau)
+  trip.run_flawed(flaw, 3h)
+  expect trip.is_complete(route) and trip.keeps_to(limits)
 }
 
 test "a noisy compass doesn't slow a vehicle whose positions are exact" {
