@@ -1,21 +1,25 @@
 // A push that's over doesn't spoil the rest of the trip.
+import math { tau }
 import pursuit { Point, Pose, point }
 import random
 import ../src/helpers { mower }
-import ./outings { line, roomy_cart }
+import ./dials { Dial, by_ratio, evenly, toward }
+import ./outings { Outing, line, roomy_cart }
 import ./trips { Trip }
 
 data Push { start: Duration, time: Duration, velocity: Point }
 
-// Drives until the time is up or there's a stop, with noise in each coordinate and the heading.
+// Drives until the time is up or there's a stop. The noise in each coordinate is a share of the
+// tolerance, and that in the heading is a tenth as many radians.
 fn Trip.run_pushed(edit self, push: Push, noise: F64, seed: Int, time: Duration) {
   var rng = random.new(seed)
+  in_position = noise * @follower.limits().tolerance
   for tick in 0..time.ms() / @period.ms() {
     is_pushed = push.start <= @period * tick < push.start + push.time
     @vehicle.faults.current = if is_pushed { push.velocity } else { point(0.0, 0.0) }
     measured = Pose {
-      position: @vehicle.pose.position + point(rng.normal(), rng.normal()) * noise,
-      heading: @vehicle.pose.heading + rng.normal() * noise,
+      position: @vehicle.pose.position + point(rng.normal(), rng.normal()) * in_position,
+      heading: @vehicle.pose.heading + rng.normal() * noise / 10.0,
     }
 
     if @step(measured).status is not :following { return }
@@ -28,6 +32,32 @@ test "a vehicle that's pushed aside returns to its line, and arrives in good tim
     each((mower, point(0.0, 0.8), 315s), (roomy_cart, point(0.4, 0.7), 220s))
   second = each(3..=29)
   var trip = Trip.new(line(300.0), limits)
-  trip.run_pushed(Push { start: 1s * second, time: 500ms, velocity }, 0.01, second, time)
+  trip.run_pushed(Push { start: 1s * second, time: 500ms, velocity }, 0.1, second, time)
   expect trip.is_complete(line(300.0))
+}
+
+// It comes in the first half of the trip, so a cart has room to line up on its goal again.
+test "a push from any side costs no more than a few seconds" (
+  outing: Outing,
+  start: Dial,
+  time: Dial,
+  direction: Dial,
+  length: Dial,
+  noise: Dial?,
+  seed: u16,
+) {
+  set_time_limit(120s)
+  limits = outing.limits()
+  time_allowed = outing.time_allowed()
+  push_time = 1ms * evenly(time, 200.0, 1000.0).to_int_clamped(200, 1000)
+  moved = toward(evenly(direction, 0.0, tau)) * (by_ratio(length, 4.0, 1.0) * limits.tolerance)
+  push = Push {
+    start: (time_allowed - 3s) * start / 192,
+    time: push_time,
+    velocity: moved / push_time.float_seconds(),
+  }
+
+  var trip = outing.trip()
+  trip.run_pushed(push, noise.map(dial => by_ratio(dial, 0.1, 0.01)) else 0.0, seed, time_allowed)
+  expect trip.is_complete(outing.route())
 }
