@@ -3,9 +3,8 @@
 // At a steady speed and heading, a current looks just like slip or poor grip, and while the speed
 // changes it looks like lag. So they're all estimated together, and a current is only believed once
 // the others can't explain how the vehicle has moved. Until then, nothing is made up for.
-import math { pi }
-import ./estimate { Estimate, Unknown, current_axes, position_axes }
-import ./geometry { Point, Pose, direction_of, point, turn_between }
+import ./estimate { Estimate, Unknown, current_axes, drive_axes, position_axes }
+import ./geometry { Point, Pose, direction_of, heading_of, point, turn_between }
 import ./lag { coasting_after }
 import ./settings { Limits }
 
@@ -39,7 +38,7 @@ fn first_doubt(unknown: Unknown, limits: Limits) -> F64 {
     :x | :y => limits.tolerance
     :current_x | :current_y => 0.2 * limits.max_speed
     :grip => 0.1
-    :slip_angle => 0.15
+    :slip => 0.15
     :lag_share => 0.5
   }
 }
@@ -87,7 +86,7 @@ pub fn CurrentLearner.observe(edit self, pose: Pose, seconds: F64, limits: Limit
   for axis in [Unknown.x, :y] { @estimate.reset(axis, @noise.variance(limits)) }
 }
 
-pub fn CurrentLearner.slip_angle(self) -> F64 { @estimate.mean(:slip_angle) }
+pub fn CurrentLearner.slip_angle(self) -> F64 { heading_of(@estimate.vector(drive_axes)) }
 
 // Forgets where the vehicle was, but not what has been learned.
 pub fn CurrentLearner.interrupt(edit self) {
@@ -99,26 +98,26 @@ pub fn CurrentLearner.interrupt(edit self) {
 fn CurrentLearner.predict(edit self, step: Step, limits: Limits) {
   Step { seconds, moved, heading, half_turn, asked, .. } = step
 
+  // Lag acts along the way that it really drives, and so can't pass for a current from the side.
+  forward = direction_of(heading + @slip_angle())
+
   // The ground and the weather change. Going by the vehicle's own pace lets a slow one be sure of a
   // current that's far below its top speed, which could still hold it short of its goal.
   edit estimate = @estimate
   pace = max(@response.speed, min(moved.length() / seconds, limits.max_speed))
   for axis in [Unknown.current_x, :current_y] { estimate.blur(axis, 3e-4 * pace * pace * seconds) }
 
-  // The slip that's known so far is part of `forward`, and the rest moves the vehicle to the left.
-  // That goes by how far it really drove, so that lag can't pass for a current from the side.
-  slip_angle = estimate.mean(:slip_angle)
-  forward = direction_of(heading + slip_angle)
-  left = point(-forward.y, forward.x)
-  driven = (moved - estimate.vector(current_axes) * seconds).dot(forward)
+  // What each cause does to the step mustn't depend on what's been guessed of it. Otherwise a
+  // change of guess would seem to tell it from a current, even on a straight line.
+  ahead = direction_of(heading)
+  left = point(-ahead.y, ahead.x)
   estimate.move_by(point(seconds, 0.0), :current_x)
   estimate.move_by(point(0.0, seconds), :current_y)
-  estimate.move_by(forward * asked, :grip)
+  estimate.move_by(ahead * asked, :grip)
+  estimate.move_by(left * asked, :slip)
   estimate.move_by(forward * -@response.shortfall, :lag_share)
-  estimate.move_by(left * driven, :slip_angle)
-  known = moved + left * (driven * slip_angle)
-  estimate.shift(:x, -known.x)
-  estimate.shift(:y, -known.y)
+  estimate.shift(:x, -moved.x)
+  estimate.shift(:y, -moved.y)
 
   // A share of one lag only roughly stands for a shorter one, whose effect all comes sooner. That's
   // why the doubt goes by the root of the share. A stated lag is doubted in full, since a false
@@ -147,7 +146,7 @@ fn CurrentLearner.correct(edit self, seconds: F64, limits: Limits) {
     @cruise.seconds = 0.0
     for axis in [Unknown.x, :y] { estimate.blur(axis, miss) }
     share = min(miss / (first_doubt(:current_x, limits) * seconds).powi(2), 1.0)
-    for cause in [Unknown.current_x, :current_y, :grip, :slip_angle] {
+    for cause in [Unknown.current_x, :current_y, :grip, :slip] {
       learned = first_doubt(cause, limits).powi(2) - estimate.variance(cause)
       estimate.blur(cause, share * max(learned, 0.0))
     }
@@ -163,10 +162,10 @@ fn CurrentLearner.correct(edit self, seconds: F64, limits: Limits) {
 
 fn CurrentLearner.decide(edit self, limits: Limits) {
   significance = @estimate.significance(current_axes)
-  current = @estimate.vector(current_axes) / @estimate.mean(:grip)
+  current = @estimate.vector(current_axes) / @estimate.vector(drive_axes).length()
 
   // Steps of wildly different sizes can round the estimate to nonsense, and then it starts again.
-  if not (significance.is_finite() and current.length().is_finite() and @slip_angle().abs() <= pi) {
+  if not (significance.is_finite() and current.length().is_finite() and @slip_angle().is_finite()) {
     self = CurrentLearner { ..CurrentLearner.new(limits), response: @response }
     return
   }

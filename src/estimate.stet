@@ -8,9 +8,9 @@ pub type Unknown =
   | y
   | current_x
   | current_y
-  // The share of the speed that's asked for that moves it.
+  // The shares of the speed that's asked for that move it ahead, and to its left.
   | grip
-  | slip_angle
+  | slip
   // How much it lags, as a share of the lag that's allowed for.
   | lag_share
 
@@ -23,6 +23,7 @@ pub data Axes { x: Unknown, y: Unknown }
 
 pub const position_axes = Axes { x: :x, y: :y }
 pub const current_axes = Axes { x: :current_x, y: :current_y }
+pub const drive_axes = Axes { x: :grip, y: :slip }
 
 pub type Estimate { means: [F64; count], covariances: [[F64; count]; count] }
 
