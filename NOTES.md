@@ -20,7 +20,8 @@ None.
 14. I can give a route as plain points, and limits and stations then change neither its answers nor how quickly they come.
 15. I only hear `arrived` at the last waypoint that I've given so far.
 16. A refused addition changes nothing.
-17. A route that I never add to gets the same answers as it did before I could add to one, as quickly.
+17. Being able to add to a route changes neither the answers on one that I never add to, nor how quickly they come. Like rule 14, this doesn't stop a fault from being cured.
+18. Errors of up to half the tolerance in my positions never steer a vehicle with room to spare off its route, whether they sway, are smoothed or come from rounding.
 
 ## Other rules
 - Coordinates and headings are from -1e12 to 1e12, and settings from 1e-12 to 1e12, so that the arithmetic can't overflow. The turning radius and the lag may also be 0. The tolerance has to be less than the allowed distance.
@@ -43,7 +44,7 @@ None.
 - A fast vehicle may drive straight across a zigzag or a sidestep that's no deeper than the allowed distance. It slows for a deeper one, and wherever it has to turn around. It brakes as if it would drive straight to a corner or the goal.
 - A vehicle that goes more than 0.4 allowed distances between updates slows where its progress couldn't keep up: at a narrow bump or U-turn, and on a steep zigzag.
 - A final status lasts until the route is switched or added to, wherever the vehicle is moved.
-- A current is only made up for once slip, poor grip and lag can't explain how the vehicle has moved. It's remembered across stops and routes. No more than half the top speed is made up for, or half the limit on a slow leg.
+- A current is only made up for once slip, poor grip and lag can't explain how the vehicle has moved. Unless the vehicle has obeyed and been measured exactly so far, it also has to have drifted by more than the tolerance from where its commands would have put it, and to keep drifting at a quarter of the current's speed. A current is remembered across stops and routes. No more than half the top speed is made up for, or half the limit on a slow leg.
 - In a current, the planned speeds are over the ground. But a vehicle keeps going at half the current's speed or more, both over the ground and through the current. So one from behind can bring it to a corner or the goal at 1.5 times the current's speed. It may also be told to drive while it turns on the spot.
 - A vehicle that a current has carried wide of its goal faces into the current, and closes in slowly.
 - A vehicle that cuts a corner so widely that it's beyond the allowed distance of its own leg, but within that of a later leg of the same stretch, carries on. It's told of the waypoint that it cut.

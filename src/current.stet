@@ -3,6 +3,7 @@
 // At a steady speed and heading, a current looks just like slip or poor grip, and while the speed
 // changes it looks like lag. So they're all estimated together, and a current is only believed once
 // the others can't explain how the vehicle has moved. Until then, nothing is made up for.
+// Errors in the positions can look like a current too, but can't seem to carry a vehicle far.
 import ./estimate { Estimate, Unknown, current_axes, drive_axes, position_axes }
 import ./geometry { Point, Pose, direction_of, heading_of, point, turn_between }
 import ./lag { coasting_after }
@@ -54,6 +55,8 @@ pub type CurrentLearner {
   response: Response = Response {},
   cruise: Cruise = Cruise {},
   last_pose: Pose? = none,
+  // How far the vehicle has lately been carried from where its commands would have put it.
+  drift: Point = Point { x: 0.0, y: 0.0 },
 }
 
 pub fn CurrentLearner.new(limits: Limits) -> CurrentLearner {
@@ -75,6 +78,7 @@ pub fn CurrentLearner.observe(edit self, pose: Pose, seconds: F64, limits: Limit
   if last is some(start) and seconds > 0.0 {
     step = Step.new(start, pose, @response.speed, seconds)
     @cruise = @cruise.after(pose.heading, @response.speed, seconds)
+    @add_drift(step, limits)
     if @noise.accepts(step, limits) {
       @predict(step, limits)
       @correct(seconds, limits)
@@ -92,6 +96,15 @@ pub fn CurrentLearner.slip_angle(self) -> F64 { heading_of(@estimate.vector(driv
 pub fn CurrentLearner.interrupt(edit self) {
   @last_pose = none
   @noise.last_step = none
+}
+
+// Errors of up to half the tolerance never add up to a drift beyond it. A drift also has to keep up
+// with a fair share of the estimated current, so one that's over is soon worn away.
+fn CurrentLearner.add_drift(edit self, step: Step, limits: Limits) {
+  drift = @drift + step.extra
+  worn_away = 0.25 * @estimate.vector(current_axes).length() * step.seconds
+  length = (drift.length() - worn_away).clamp(0.0, limits.allowed_distance)
+  @drift = drift.normalize_or_zero() * length
 }
 
 // Moves the estimated position on by one step, less the step that was measured.
@@ -170,7 +183,9 @@ fn CurrentLearner.decide(edit self, limits: Limits) {
     return
   }
 
-  is_believed = significance > if @current.length() > 0.0 { unsure } else { sure }
+  // Exact positions are believed at once, since a vehicle may have no room to drift in.
+  has_drifted = @noise.is_exact or @drift.length() > limits.tolerance
+  is_believed = has_drifted and significance > if @current.length() > 0.0 { unsure } else { sure }
   share = share_made_up(current, limits.max_speed)
   @current = if is_believed { current * share } else { point(0.0, 0.0) }
   @seems_stuck = is_believed and share < 1.0

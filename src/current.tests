@@ -1,3 +1,4 @@
+import math { tau }
 import random
 import ../demo/vehicle { Faults, Vehicle }
 import ./helpers { mower }
@@ -73,6 +74,19 @@ test "one measurement that's well out isn't a current, however early it comes" {
   }
 
   trial.drive_square()
+  expect trial.most_believed == 0.0
+}
+
+test "a sway of half the tolerance is never taken for a current, however slow it is" {
+  period = each(0.3, 1.0, 3.0, 10.0)
+  sway = direction_of(F64(each(0..3))) * (mower.tolerance / 2.0)
+  var trial = Trial.new(Faults {}), last_error = point(0.0, 0.0)
+  for tick in 0..600 {
+    error = sway * (tau * 0.05 * F64(tick) / period).sin()
+    trial.vehicle.pose.position += error - replace(edit last_error, error)
+    trial.drive(min(0.05 * F64(tick), 1.0), 0.0, 50ms)
+  }
+
   expect trial.most_believed == 0.0
 }
 
