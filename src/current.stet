@@ -270,6 +270,8 @@ data Noise {
   // Whether each step so far has followed exactly from the last. This never comes back, since
   // rounded positions can look exact for a whole row.
   is_exact: Bool = true,
+  // What errors that are too smooth to jitter are taken to be worth, as a variance.
+  hidden: F64 = 0.0,
 }
 
 // Counts a step's jitter, and returns whether the step is enough like the one before to learn from.
@@ -277,6 +279,7 @@ fn Noise.accepts(edit self, step: Step, limits: Limits) -> Bool {
   last = replace(edit @last_step, step) else return false
   @turn_variance += 0.1 * ((step.half_turn - last.half_turn).powi(2) - @turn_variance)
   @is_exact = @is_exact and step.follows_exactly(last, limits)
+  if not @is_exact { @hidden = hidden_variance(step.seconds, limits) }
 
   // On each of two axes, the jitter is made of three measurements with weights of 1, -2 and 1. A
   // wild one only counts for so much, and no noise at all would make rounding a surprise.
@@ -290,5 +293,12 @@ fn Noise.accepts(edit self, step: Step, limits: Limits) -> Bool {
 
 // This errs on the high side while there have been few samples.
 fn Noise.variance(self, limits: Limits) -> F64 {
-  @mean * (1.0 + 8.0 / max(@samples, 1.0)) + limits.tolerance.powi(2) * (-2.0 * @samples).exp2()
+  first_guess = limits.tolerance.powi(2) * (-2.0 * @samples).exp2()
+  max(@mean * (1.0 + 8.0 / max(@samples, 1.0)) + first_guess, @hidden)
+}
+
+// Allowing for more would keep a real current from being believed in time, above all where there's
+// little room. Smooth errors don't average out, so more than 20 measurements a second tell no more.
+fn hidden_variance(seconds: F64, limits: Limits) -> F64 {
+  min(limits.tolerance / 6.0, limits.allowed_distance / 60.0).powi(2) * max(0.05 / seconds, 1.0)
 }

@@ -116,6 +116,17 @@ test "errors of up to half the tolerance cost next to no time" (outing: Outing, 
   expect trip.is_complete(outing.route())
 }
 
+// Its faults carry it from where its commands would have put it, as a current would.
+test "errors of up to half the tolerance don't spoil a worn vehicle's trip" (
+  outing: Outing,
+  flaw: Flaw,
+) {
+  set_time_limit(120s)
+  var trip = outing.trip(is_worn: true)
+  trip.run_flawed(flaw, outing.time_allowed(is_worn: true))
+  expect trip.is_complete(outing.route())
+}
+
 test "errors of up to half the tolerance never steer a vehicle with room to spare off its route" (
   build: Build,
   lookahead_time: Dial,
