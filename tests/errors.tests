@@ -172,3 +172,10 @@ test "noise in the heading costs next to no time, however good the positions are
 
   expect trip.is_complete(outing.route())
 }
+
+test "a position that shakes from side to side doesn't keep a vehicle from turning around" {
+  route = [point(0.0, 0.0), point(10.0, 0.0), point(0.0, 0.0)]
+  var trip = Trip.new(route, each(mower, roomy_cart))
+  trip.run_measured(40s, (pose, t) => shifted(pose, point(0.0, 0.05 * (tau * t / 0.1).cos())))
+  expect trip.is_complete(route)
+}
