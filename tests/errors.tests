@@ -179,3 +179,24 @@ test "a position that shakes from side to side doesn't keep a vehicle from turni
   trip.run_measured(40s, (pose, t) => shifted(pose, point(0.0, 0.05 * (tau * t / 0.1).cos())))
   expect trip.is_complete(route)
 }
+
+type Cycle = List<Dial> where 2 <= it.size <= 4
+
+test "a vehicle turns around despite errors that repeat every few updates" (
+  outing: Outing,
+  cycle: Cycle,
+  heading: Dial,
+  starts_backward: Bool,
+) {
+  set_time_limit(120s)
+  limits = outing.limits()
+  route = line(4.0 * limits.allowed_distance) + [point(0.0, 0.0)]
+  var trip = Trip.new(route, limits, period: outing.trip().period), tick = 0
+  if starts_backward { trip.vehicle.pose.heading = pi + evenly(heading, 0.0, 0.2) }
+  trip.run_measured(1m, (pose, _) => {
+    tick += 1
+    shifted(pose, point(0.0, evenly(cycle[tick % cycle.size], -0.5, 0.5) * limits.tolerance))
+  })
+
+  expect trip.is_complete(route)
+}
