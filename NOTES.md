@@ -40,6 +40,7 @@ None.
 - If its course would take a vehicle beyond four fifths of the allowed distance, and further out than it already is, it brakes and turns as tightly as it can until there's room.
 - A vehicle that's too fast for its turn brakes straight ahead first, if there's room for that and turning would use it up.
 - A vehicle that's too fast to be updated 2.5 times on the way to its aim turns gently until it has slowed.
+- A vehicle that has begun to turn around keeps to that side while its aim is within 30 degrees of straight behind.
 - A cart with its aim behind it turns around the long way, if its circle only fits on that side.
 - A fast vehicle may drive straight across a zigzag or a sidestep that's no deeper than the allowed distance. It slows for a deeper one, and wherever it has to turn around. It brakes as if it would drive straight to a corner or the goal.
 - A vehicle that goes more than 0.4 allowed distances between updates slows where its progress couldn't keep up: at a narrow bump or U-turn, and on a steep zigzag.

@@ -97,6 +97,7 @@ pub type Follower {
   status: Status = :following,
   speed: F64 = 0.0,
   turn_rate: F64 = 0.0,
+  bearing: F64 = 0.0,
   // If that was a stop, this is what one more update like it would let the vehicle speed up to. The
   // next may come after a long wait, and a vehicle gains no speed while it stands.
   restart_speed: F64? = none,
@@ -654,6 +655,7 @@ fn Follower.steer(
   }
 
   @status = :following
+  @bearing = course.bearing
   @speed = speed
   @turn_rate = possible_turn_rate(turn_rate - @bias().pull * speed, speed, limits)
 }
@@ -685,7 +687,7 @@ fn Follower.course(self, pose: Pose, fix: Fix, aim: Aim, crab: Crab, seconds: F6
   proved require seconds >= 0.0
 
   limits = @settings.limits
-  var course = Course.new(pose.position, pose.heading - crab.angle, aim.position)
+  var course = Course.new(pose.position, pose.heading - crab.angle, aim.position).kept_to(@bearing)
   course.curvature *= crab.headway
   if must_turn_away(@tracker, pose, course, limits) { return course.turned_away() }
   step = next_speed(@speed, min(course.top_speed(limits), crab.speed), seconds, limits) * seconds
@@ -704,6 +706,7 @@ fn Follower.stop(edit self, status: Status, take passed: List<Int>, seconds: F64
   @status = status
   @speed = 0.0
   @turn_rate = 0.0
+  @bearing = 0.0
   @restart_speed = @limits().max_acceleration * seconds
   @interrupt_learning()
   Command { status, speed: 0.0, turn_rate: 0.0, passed, aim: none }

@@ -28,6 +28,14 @@ pub fn Course.place_at(self, pose: Pose, share: F64) -> Point {
   pose.turned(turn).ahead(2.0 * turn.sin() / @curvature)
 }
 
+// With the aim about straight behind, an error in the position can put it on either side in turn.
+// So a vehicle that has begun to turn around keeps to that way. `last` is its last bearing.
+pub fn Course.kept_to(self, last: F64) -> Course {
+  is_behind = min(@bearing.abs(), last.abs()) > (150.0).to_radians()
+  if not is_behind or @bearing * last > 0.0 { return self }
+  Course { ..self, bearing: -@bearing, curvature: -@curvature }
+}
+
 // Returns the course that turns the other way, as tightly as it can.
 pub fn Course.turned_away(self) -> Course {
   Course { bearing: -@bearing, curvature: -@curvature, is_cramped: true }
