@@ -1,7 +1,12 @@
 // A leader's trail is added a few points at a time, and progress waits for the vehicle.
+import math { pi, tau }
 import pursuit { Point, point }
+import random
+import ../demo/vehicle { Faults }
 import ../src/helpers { mower }
-import ./trips { Trip }
+import ./dials { Dial, by_ratio, evenly, toward }
+import ./outings { roomy_cart }
+import ./trips { Trip, drive }
 
 // The trip has the trail's first point, and gets some more before each update. The vehicle stays
 // where it is unless it may drive.
@@ -42,4 +47,77 @@ test "a vehicle that stands still doesn't follow a trail until it drives" {
   trip.run()
   expect trip.is_complete(trail)
   expect (trip.vehicle.pose.position - trail[21]).length() <= mower.tolerance
+}
+
+// A leader takes steps of up to twice the tolerance, and may curve, zigzag and be measured roughly.
+data Leader {
+  step: Dial,
+  heading: Dial,
+  curvature: Dial?,
+  zigzag: Dial?,
+  noise: Dial?,
+  seed: u16,
+  at_a_time: Int where 1 <= it <= 3,
+}
+
+fn Leader.trail(self, tightest_radius: F64) -> List<Point> {
+  step = by_ratio(@step, 0.2, 0.002)
+  turn = step * (@curvature.map(dial => by_ratio(dial, 1.0 / tightest_radius, 0.1)) else 0.0)
+  zigzag = @zigzag.map(dial => by_ratio(dial, 0.045, 0.005)) else 0.0
+  noise = @noise.map(dial => by_ratio(dial, 0.02, 0.002)) else 0.0
+  var rng = random.new(@seed), place = point(0.0, 0.0), trail: List<Point> = [point(0.0, 0.0)]
+  for index in 1..200 {
+    heading = evenly(@heading, 0.0, tau) + turn * F64(index)
+    place += toward(heading) * step
+    aside = toward(heading + pi / 2.0) * (if index % 2 == 0 { zigzag } else { -zigzag })
+    trail.push(place + aside + point(rng.normal(), rng.normal()) * noise)
+  }
+
+  trail
+}
+
+test "no trail leads the progress away from a vehicle that stands still" (
+  leader: Leader,
+  offset: Dial,
+  side: Dial,
+) {
+  trail = leader.trail(0.2)
+  position = toward(evenly(side, 0.0, tau)) * evenly(offset, 0.0, 0.9)
+  var trip = Trip.new(trail[..1], mower)
+  trip.vehicle.pose.position = position
+  trip.trail(trail, leader.at_a_time, may_drive: false)
+  var nearest = (trail[0] - position).length()
+  for tick in trip.ticks {
+    apart = (trip.follower.point_at(tick.progress) - position).length()
+    nearest = min(nearest, apart)
+    expect apart <= nearest + mower.tolerance + 1e-9
+  }
+}
+
+test "a vehicle on a trail hears of each waypoint about as near as on the whole route" (
+  leader: Leader,
+  is_worn: Bool,
+) {
+  set_time_limit(120s)
+  trail = leader.trail(0.2)
+  worn = Faults { pull: 0.15, slip_angle: 0.08, grip: 0.85, lag: 0.15, noise: 0.01 }
+  faults = if is_worn { worn } else { Faults {} }
+  var trip = Trip.new(trail[..1], mower, faults)
+  trip.trail(trail, leader.at_a_time, may_drive: true)
+  trip.run()
+  expect trip.is_complete(trail) and trip.ticks.all(tick => tick.command.status is not :off_route)
+  on_whole = drive(trail, mower, faults).furthest_heard(trail)
+  expect trip.furthest_heard(trail) <= on_whole + 2.0 * mower.tolerance
+}
+
+// It may miss a goal that comes with no straight to line up on.
+test "a cart follows a trail to its end" (leader: Leader) {
+  set_time_limit(120s)
+  trail = Leader { ..leader, heading: 0 }.trail(2.0)
+  var trip = Trip.new(trail[..1], roomy_cart)
+  trip.trail(trail, leader.at_a_time, may_drive: true)
+  trip.run()
+  expect trip.reported_all(trail) and trip.last_command().status.is_final()
+  expect trip.ticks.all(tick => tick.command.status is not :off_route)
+  expect trip.furthest_heard(trail) <= roomy_cart.min_turn_radius
 }
