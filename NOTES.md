@@ -22,6 +22,7 @@ None.
 16. A refused addition changes nothing.
 17. Being able to add to a route changes neither the answers on one that I never add to, nor how quickly they come. Like rule 14, this doesn't stop a fault from being cured.
 18. Errors of up to half the tolerance in my positions never steer a vehicle with room to spare off its route, whether they sway, are smoothed or come from rounding.
+19. Adding points, however few at a time and however close together, doesn't let my progress run ahead of the vehicle.
 
 ## Other rules
 - Coordinates and headings are from -1e12 to 1e12, and settings from 1e-12 to 1e12, so that the arithmetic can't overflow. The turning radius and the lag may also be 0. The tolerance has to be less than the allowed distance.
@@ -30,6 +31,7 @@ None.
 - A waypoint is passed when progress draws level with it, even if its corner was cut. The first is reported by the first update on the route that isn't a jump.
 - While the vehicle is still within the allowed distance of the route that leads to a waypoint, progress waits until it's near that waypoint, even if a later leg is nearer. Near is the allowed distance, plus the tolerance, plus how far it is from where it was last on the route. One that has left that part for a later part of its stretch carries on from there.
 - A corner of up to about 137 degrees may be rounded. At a sharper one, the vehicle drives until it's level with the corner, to within the tolerance, and then turns around.
+- Progress only skips the last of the way to such a corner, a station or the goal if that's within the tolerance of the vehicle, or of the place on the route that it has really got to.
 - The first measurement may be anywhere beside the route's opening stretch, which lasts until the route has turned by 137 degrees. Waypoints before that place are reported at once.
 - After that, progress gains no more than twice what the top speed would have covered since the vehicle was last on the route, plus 5 allowed distances. So a wild measurement that's further ahead than that is `off_route`, and a vehicle that rejoins further along its stretch after a detour carries on.
 - A jump that's answered with `following` is steered from where it was measured. It doesn't count as having been on the route, for how far progress may go next.
@@ -62,4 +64,5 @@ None.
 - If a timed wait's time runs out during a jump, the next update that isn't a jump ends it.
 - A vehicle whose trip is reopened sets off as after any stop.
 - An addition doesn't move the route up to the end of the leg that progress is on. Beyond that corner, waypoints are merged afresh. Those that come straight after it and are within the tolerance of it make no corner, unless they're a station or the goal, and are passed when progress draws level with them.
+- Each last waypoint that progress gets to stays a corner. So a trail that's added at the vehicle's heels keeps its jitter, which counts in its length and in the progress.
 - The first measurement after an addition may be a jump, unlike the first after a switch.

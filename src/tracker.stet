@@ -29,6 +29,8 @@ pub type Tracker {
   unseen_travel: F64 = F64.infinity(),
   // Where it was then.
   last_seen: Point? = none,
+  // The place that it has really got to, which its progress may be a little beyond.
+  reached: Point? = none,
 }
   claim 0.0 <= @progress <= @route.length() and @passed_count <= @route.marks.size
   claim @unseen_travel >= 0.0
@@ -217,7 +219,7 @@ pub fn Tracker.stretch_end(self, from: F64, to: F64) -> F64? {
 fn Tracker.advance(edit self, position: Point, to: F64, is_turn: Bool, limits: Limits) -> Fix {
   proved require @progress <= to <= @end()
 
-  claim identical(self, Tracker { ..old self, progress: @progress })
+  claim identical(self, Tracker { ..old self, progress: @progress, reached: @reached })
   claim old @progress <= @progress <= to
   claim old @progress <= result.along <= to and not (result.offset < 0.0)
   claim not (old self).skips_waypoint(position, @progress, limits)
@@ -228,9 +230,13 @@ fn Tracker.advance(edit self, position: Point, to: F64, is_turn: Bool, limits: L
   }
 
   fix = @fix_between(position, @progress, to)
+  if not (@reached is some(place) and distance(position, place) < fix.offset) {
+    @reached = @route.point_at(fix.along)
+  }
 
-  // A vehicle slows as it comes to a sharp turn, and may never draw quite level with it.
-  next = if is_turn and to - fix.along <= limits.tolerance { to } else { fix.along }
+  // A vehicle slows as it comes to a sharp turn or the end, and may never draw quite level with it.
+  is_almost_level = is_turn and to - fix.along <= limits.tolerance
+  next = if is_almost_level and @has_come_to(to, position, limits) { to } else { fix.along }
 
   // One that swings wide can be nearer to a later leg while it's still beside its own, and mustn't
   // skip the waypoints between them. It may have gone by one since it was last seen, though.
@@ -245,6 +251,14 @@ fn Tracker.advance(edit self, position: Point, to: F64, is_turn: Bool, limits: L
 
   @progress = next
   fix
+}
+
+// Whether the vehicle, or the place that it has really got to, is within the tolerance of a place.
+// Progress is no guide to that. Turns and ends can be close together, and it would skip from each
+// to the next while the vehicle stood still.
+fn Tracker.has_come_to(self, along: F64, position: Point, limits: Limits) -> Bool {
+  place = @route.point_at(along)
+  min(distance(position, place), distance(@reached else position, place)) <= limits.tolerance
 }
 
 // A vehicle that's only a little behind its progress is located there. This returns the place

@@ -110,7 +110,21 @@ test "a vehicle on a trail hears of each waypoint about as near as on the whole 
   expect trip.furthest_heard(trail) <= on_whole + 2.0 * mower.tolerance
 }
 
-// It may miss a goal that comes with no straight to line up on.
+// Returns the furthest that the vehicle had stayed from a waypoint, up to when it heard of it.
+fn Trip.widest_miss(self, trail: [Point]) -> F64 {
+  var widest = 0.0
+  for now, tick in @ticks {
+    for index in tick.command.passed {
+      distances = @ticks[..=now].map(earlier => (trail[index] - earlier.pose.position).length())
+      widest = max(widest, distances.min() else panic("there's a tick"))
+    }
+  }
+
+  widest
+}
+
+// It may miss a goal that comes with no straight to line up on. It may also hear of a waypoint well
+// after it has gone by, where jitter makes the route double back.
 test "a cart follows a trail to its end" (leader: Leader) {
   set_time_limit(120s)
   trail = Leader { ..leader, heading: 0 }.trail(2.0)
@@ -119,5 +133,10 @@ test "a cart follows a trail to its end" (leader: Leader) {
   trip.run()
   expect trip.reported_all(trail) and trip.last_command().status.is_final()
   expect trip.ticks.all(tick => tick.command.status is not :off_route)
-  expect trip.furthest_heard(trail) <= roomy_cart.min_turn_radius
+
+  // Together, these can scatter the points beyond the tolerance. A cart then circles, as README.md
+  // says, at places that depend on how the points were merged.
+  if leader.zigzag is not none and leader.noise is not none { return }
+  on_whole = drive(trail, roomy_cart).widest_miss(trail)
+  expect trip.widest_miss(trail) <= on_whole + 2.0 * roomy_cart.tolerance
 }
