@@ -44,7 +44,7 @@ Distances may be in any one unit. Angles are in radians, and grow from the x axi
 | `max_acceleration` | How fast the speed may rise or fall. Bends are planned to pull sideways no harder. |
 | `min_turn_radius` | The tightest circle. The default, 0, is a vehicle that can turn on the spot. |
 | `allowed_distance` | Further than this from the part of the route that it has reached, the vehicle is told to stop. A cart needs about 2.5 times its turning radius to turn around. |
-| `tolerance` | How near is near enough, to the goal or a corner. Make it larger than the noise in your positions and waypoints, and well under the allowed distance. Waypoints this close together are merged, and the vehicle loses as much room as that moves the route. |
+| `tolerance` | How near is near enough, to the goal or a corner. Make it at least twice the errors in your positions, wide enough to cover the scatter in your waypoints, and well under the allowed distance. Waypoints this close together are merged, and the vehicle loses as much room as that moves the route. |
 | `lag` | How slow the vehicle is to obey, in seconds. Its speed and turn rate close on those asked for, at a rate of the gap divided by the lag. The default is 0. |
 
 | Status | Meaning |
@@ -131,7 +131,13 @@ if command.passed.has(1) {
 The vehicle drives on through the old last waypoint, unless that's a station, and any wait goes on as it was. If the trip has ended, adding a waypoint reopens it. A bad waypoint is refused with a `BadRoute` that names the number it would have had, and then none is added.
 
 - **Add a piece early if you can.** Until it comes, the vehicle brakes for the old goal, and not for a limit there or beyond. So after a late piece it may be too fast for a slow leg, and a cart needs the room that it would at a station.
+- **You can follow a leader's trail** by adding its position before each update. Progress waits for the vehicle, however close together the points are. One that catches up hears `arrived`, so go on updating.
 - **Each addition takes about as long as a switch to the whole route,** so add many waypoints in one call.
+
+## Small errors and pushes
+Errors of up to half the tolerance in your positions don't steer a vehicle with room to spare off its route, whether they sway, are smoothed or come from rounding. Room to spare is an allowed distance of 5 tolerances or more, beyond what the vehicle needs to brake and turn, with a `min_lookahead` that's well above the errors, as the default is. A few degrees of noise in the heading cost next to no time, and a push that's over costs a few seconds at most.
+
+A vehicle that also slips or has poor grip is harder to tell from one in a current. Rarely, a slow sway of half the tolerance makes such a cart miss its goal, and a push as it sets off slows such a vehicle along its first straight. A wider tolerance helps with the first.
 
 ## Wild measurements
 A measurement is a *jump* if its distance from the one before it is more than the allowed distance plus twice what the top speed covers in the elapsed time. An off-route measurement counts as the one before, and a refused one doesn't. A jump is answered with `following` or `off_route` like any other, but it moves no progress, passes no waypoint, ends no trip and teaches nothing. So a real move is believed one update later. It neither begins nor ends a wait or a missed station, so it may also be answered with those, and its time counts toward a wait. Speed limits don't change what's a jump.
@@ -157,12 +163,17 @@ A vehicle that turns on the spot arrives in a steady current of up to 0.3 of its
 
 c × (4 / `max_turn_rate` + 10 × the time between updates + 2 × c / `max_acceleration`) + `tolerance`
 
-That's 1.03 for the mower above, which in practice manages with 1. A vehicle that lags, slips or is measured with noise needs more, and so does a current that changes suddenly.
+That's 1.03 for the mower above, which in practice manages with 1. A vehicle that lags, slips or is measured with any error needs more, since it has to drift by over the tolerance before a current is believed. So does a current that changes suddenly.
 
 - **A speed limit** caps the speed that's asked for, even in a current. So on a route with limits, the current may only be 0.3 of the lowest. Work out the room from `max_speed` all the same.
 - **A cart** makes up for a current as far as its circle allows. It needs that room as well as its circle's, and a straight to line up on before the goal.
 - **A stuck vehicle** looks like one in a head current, so it may be driven harder, within its limits. So may one with under half its grip. A sudden change in slip or grip can also pass for a current, until the next turns show what it was.
 - **Nothing holds a vehicle in place after a stop,** so a current carries it off once it has heard any status but `following`.
+
+## Known limits
+- **A long pause in a recorded track makes the vehicle circle there,** unless the tolerance covers the whole scatter of its points. It has to be several times their standard deviation, and not merely larger. After a pause of 6,000 points, 5 times was enough, and at 4 times the cart lost minutes. So widen the tolerance, or drop the points that were recorded while standing.
+- **In a current, a tiny last leg can make a vehicle that turns slowly take minutes to arrive.** That's a leg that's hardly longer than the tolerance, or no longer. Leave out the waypoint before the goal, or make the leg 5 tolerances long or more.
+- **In gusts, a vehicle may go by its goal, or take very long to settle on it.** Only a steady current is learned. Make the tolerance wider than a gust carries the vehicle, or end the trip yourself once it's near enough. More room alone doesn't cure it.
 
 ## What's proved
 These hold for any route, settings and measurements. They use a few terms:
@@ -172,7 +183,7 @@ These hold for any route, settings and measurements. They use a few terms:
 - Its *reach* is 5 allowed distances, plus twice what the top speed would have covered since it was last seen. Until it's first seen on a route, its reach has no limit.
 - A *cart* is a vehicle whose `min_turn_radius` is above 0.
 
-**It isn't proved that the vehicle has been where its progress has.** The rules only limit what one update can do, so over several, progress can pass waypoints or a small loop while the vehicle stands still. That happens where rows are shorter than the vehicle's distance from its own row, and when points within the tolerance of each other are added one at a time (bug 2 in REVIEWS.md). If the vehicle has to visit a waypoint, make it a station.
+**It isn't proved that the vehicle has been where its progress has.** The rules only limit what one update can do, so over several, progress can pass waypoints or a small loop while the vehicle stands still. That happens where rows are shorter than the vehicle's distance from its own row. That adding points doesn't do it is only tested. If the vehicle has to visit a waypoint, make it a station.
 
 **Progress**
 - It never goes backward, unless you switch routes.
@@ -220,12 +231,13 @@ Where those rules say "within reach", the place also has to be where the followe
 - That a vehicle isn't sent further in one update than its progress can follow, that progress doesn't run ahead of it, that the search goes far enough, and that a vehicle that's pushed back is still on the route.
 - How far off a waypoint can be when a vehicle that has left the route before it is told of it: no more than its reach plus the allowed distance.
 - That a vehicle arrives in a current, and the room that takes. The tests draw its limits, tuning, update period, heading and route, and the current's strength and direction. Carts, lag, and currents that begin or end are only tried on a few chosen vehicles.
+- That small errors and pushes don't spoil a trip. The tests draw sways, smoothed noise and rounding, for vehicles of many builds with room to spare, and for four everyday ones, exact and worn. For those four they also draw noise in the heading, and pushes of up to 4 tolerances while they obey exactly.
+- That progress waits for a vehicle on a trail. The tests draw trails that curve, zigzag and jitter, for a vehicle that stands, a mower and a cart.
 - That a vehicle whose lag is stated comes to rest at its goal. The tests draw lags of up to 5 seconds, stated exactly or overstated.
 - That a vehicle brakes in time for a slow leg, also one that's merged away or that it's pushed back onto, and speeds up after it. That its real speed is at most a tenth over is tested with no current, on straights with lags of up to 5 seconds, and for the mower at any corner.
 - That a vehicle gets to each station, and the room that takes. The tests draw rounds with limits and waits, for exact and worn vehicles, in currents and for carts. Just when a cart has missed a station is checked against a plain version of the rules, on straight routes.
 - That a vehicle drives on through an old goal, and gets to the new one. The tests draw rounds whose pieces come early, late or after arrival, for exact and worn vehicles and for carts, with no current. The new length, and merging where pieces join, are only tested too.
-- That a route that's never added to gets the answers that it did before there were additions. That was compared once, bit for bit, over 20,000 drawn trips.
-- That plain points get the answers that they did before there were limits and stations. That was compared once, bit for bit, over 20,000 drawn trips.
+- That limits, stations and additions change no answers on a route that doesn't use them. That was compared once as each was brought in, bit for bit, over 20,000 drawn trips.
 - Slowing for bends and the goal, setting off gently after a wait, adapting the lookahead, and learning the bias and the current.
 - That those two run-time checks never fail, and that every call ends. The tests draw trips with each setting, step and wait from the smallest to the largest.
 - Size. A route of a million waypoints takes about a second to plan and about 100 MB, and an update on it takes about 3 microseconds. With a limit on every waypoint and a thousand stations, that's about 180 MB and 6 microseconds. Adding to a million waypoints takes about as long as planning them, and about 240 MB. Planning takes longer if the lookahead spans hundreds of waypoints.

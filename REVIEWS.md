@@ -1,4 +1,5 @@
 # Reviews
+Bugs 1, 2, 4, 5 and 7 below are fixed. The owner has settled the other findings as built, and README.md gives bugs 3 and 6 and the gusts under Known limits.
 
 ## 2027-01-09, at ccbbe57
 I drove 100,000 drawn trips through a caller that isn't committed. The routes were polylines, lawns, curves, jittered tracks, grid paths and near-duplicates, with limits and stations, given whole or in pieces. The vehicles were exact, worn, lagging, carts and in currents. The measurements were noisy, rounded, stale, uneven and wild. I also tried settings of 1e12, and the gaps that README.md and NOTES.md name. Nothing panicked. With exact measurements and no current, every exact vehicle that turns on the spot stayed on its route and arrived.

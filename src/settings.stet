@@ -11,8 +11,8 @@ pub data Limits {
   min_turn_radius: F64 = 0.0,
   // Further than this from the route, the vehicle is told to stop.
   allowed_distance: F64,
-  // How near is near enough, to the goal or to a corner. It should be larger than the noise in the
-  // measured positions and the waypoints, and has to be less than the allowed distance.
+  // How near is near enough, to the goal or to a corner. It should be twice the errors in the
+  // measured positions and cover the waypoints' scatter, and has to be under the allowed distance.
   tolerance: F64,
   // How slow the vehicle is to obey. Its speed and turn rate close on those that are asked for, at
   // a rate of the gap divided by this. Stops and slow legs allow for it.
