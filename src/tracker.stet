@@ -258,7 +258,10 @@ fn Tracker.advance(edit self, position: Point, to: F64, is_turn: Bool, limits: L
 // to the next while the vehicle stood still.
 fn Tracker.has_come_to(self, along: F64, position: Point, limits: Limits) -> Bool {
   place = @route.point_at(along)
-  min(distance(position, place), distance(@reached else position, place)) <= limits.tolerance
+
+  // On a grid, two corners may be just the tolerance apart, and rounding mustn't decide.
+  within = 1.000001 * limits.tolerance
+  distance(position, place) <= within or distance(@reached else position, place) <= within
 }
 
 // A vehicle that's only a little behind its progress is located there. This returns the place

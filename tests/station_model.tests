@@ -183,3 +183,15 @@ test "until it gets to a station, a vehicle hears what it would on a route that 
     if command.status is :waiting { return }
   }
 }
+
+test "a last leg that's as long as the tolerance is passed alike, to a station or to a goal" {
+  cut = grid_route([(3, 3), (1, 2), (3, 1), (1, 1)], 1)
+  var route = (cut + [point(0.0, 0.0)]).map(position => Waypoint { position })
+  route[3].wait = :until_released
+  var follower = each(Follower.from_waypoints(route, mower), Follower.new(cut, mower))
+  for position in [cut[2] + point(0.044, 0.001), cut[0] + point(0.001, 0.001)] {
+    _ = follower.update(Pose { position, heading: 0.0 }, 1s)
+  }
+
+  expect follower.passed_count() == 4
+}
