@@ -357,7 +357,9 @@ pub spec fn Tracker.has_just_seen(self, position: Point) -> Bool {
 }
 
 pub spec fn Tracker.has_seen_the_same_as(self, other: Tracker) -> Bool {
-  @unseen_travel == other.unseen_travel and identical(@last_seen, other.last_seen)
+  @unseen_travel == other.unseen_travel
+    and identical(@last_seen, other.last_seen)
+    and identical(@reached, other.reached)
 }
 
 // Whether a position is within the allowed distance of a part of the route that the vehicle has
