@@ -53,6 +53,43 @@ test "a limit on the old goal holds, up to a station that's added" {
   }
 }
 
+test "a limit on the old goal holds up to plain points that are added, and no further" {
+  added = points([(12.0, 0.0), (20.0, 0.0)])
+  var trip = Trip.from_waypoints([plain(0.0, 0.0), slow(10.0, 0.0, 0.25)], mower)
+  trip.run(3s)
+  trip.follower.add_points(added)
+  trip.run()
+  expect trip.arrives(line + added, 30s)
+  expect trip.ticks.any(tick => 12.0 < tick.pose.position.x < 16.0 and tick.command.speed == 1.0)
+  for tick in trip.ticks {
+    if 10.0 <= tick.pose.position.x <= 12.0 { expect tick.command.speed <= 0.25 }
+  }
+}
+
+test "a switch drops the limits and stations that were added" {
+  var follower = Follower.new(line, mower)
+  _ = follower.update(Pose { position: point(0.0, 0.0), heading: 0.0 }, 50ms)
+  bay = Waypoint { ..station(12.0, 0.0, none), speed_limit: 0.25 }
+  follower.add_waypoints([bay, plain(20.0, 0.0)])
+  follower.switch_route(points([(0.0, 0.0), (20.0, 0.0)]))
+  command = follower.update(Pose { position: point(15.0, 0.0), heading: 0.0 }, 50ms)
+  expect command.status == :following and command.speed == 0.1 and command.passed == [0]
+  expect follower.progress() == 15.0
+}
+
+test "a route's length and its points go on past a station, and take in what's added" {
+  route = [plain(0.0, 0.0), station(10.0, 0.0, none), plain(10.0, 5.0)]
+  var follower = Follower.from_waypoints(route, mower)
+  expect follower.route_length() == 15.0
+  expect [-1.0, 12.0, 99.0].map(along => follower.point_at(along))
+    == points([(0.0, 0.0), (10.0, 2.0), (10.0, 5.0)])
+
+  follower.add_points([point(0.0, 5.0)])
+  expect follower.route_length() == 25.0
+  expect [12.0, 20.0, 99.0].map(along => follower.point_at(along))
+    == points([(10.0, 2.0), (5.0, 5.0), (0.0, 5.0)])
+}
+
 test "a station may be added to plain points" {
   added = [station(12.0, 0.0, 1s), plain(15.0, 0.0)]
   var trip = Trip.new(line, mower)

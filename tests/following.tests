@@ -1,9 +1,22 @@
-import pursuit { Follower, Limits, Pose, point }
+import pursuit { Follower, Limits, Pose, Waypoint, point }
 import ../demo/vehicle { Faults }
 import ../src/helpers { mower, points }
+import ./outings { roomy_cart }
 import ./trips { Trip, distance_from, drive }
 
 fn pose(x: F64, y: F64) -> Pose { Pose { position: point(x, y), heading: 0.0 } }
+
+test "a vehicle sets off from rest, aiming its least lookahead along the route" {
+  (limits, aim, speed) = each((mower, 0.4, 0.05), (roomy_cart, 1.2, 0.04))
+  var follower = Follower.new(points([(0.0, 0.0), (20.0, 0.0)]), limits)
+  first = follower.update(pose(0.0, 0.0), 0s)
+  expect first.status == :following and first.speed == 0.0 and first.turn_rate == 0.0
+  expect first.passed == [0]
+  expect first.aim is some(place) and (place - point(aim, 0.0)).length() < 1e-12
+
+  second = follower.update(pose(0.0, 0.0), 50ms)
+  expect second.speed.is_near(speed, 1e-12) and second.passed == []
+}
 
 test "a mower slows for a corner, and comes gently to the goal" {
   route = points([(0.0, 0.0), (10.0, 0.0), (10.0, 10.0)])
@@ -66,6 +79,30 @@ test "a bad measurement is refused" {
   expect follower.update(Pose { position: point(1.0, 0.0), heading: bad }, 1s) fails :heading
   expect follower.update(pose(1.0, 0.0), -1ms) fails :elapsed
   expect follower.progress() == 0.0
+}
+
+test "a bad measurement is still refused after arriving, for the first thing that's wrong with it" {
+  var follower = Follower.new([point(0.0, 0.0)], mower)
+  expect follower.update(pose(0.0, 0.0), 50ms).status == :arrived
+  for (x, heading, message) in [
+    (F64.nan(), F64.nan(), "a position must have coordinates from -1e12 to 1e12"),
+    (0.0, F64.nan(), "a heading must be from -1e12 to 1e12"),
+    (0.0, 0.0, "the elapsed time can't be negative"),
+  ] {
+    measured = Pose { position: point(x, 0.0), heading }
+    expect follower.update(measured, -1s) fails refusal and "{refusal}" == message
+  }
+
+  next = follower.update(pose(0.0, 0.0), 50ms)
+  expect next.status == :arrived and next.passed == []
+}
+
+test "a bad setting is refused before a bad route" {
+  route = points(each<List<(F64, F64)>>([], [(F64.nan(), 0.0)]))
+  limits = Limits { ..mower, max_speed: 0.0 }
+  waypoints = route.map(position => Waypoint { position })
+  expect Follower.new(route, limits) fails :max_speed
+  expect Follower.from_waypoints(waypoints, limits) fails :max_speed
 }
 
 test "a cart that will pass within the tolerance of the goal hasn't missed it" {

@@ -1,6 +1,6 @@
 // A waypoint may limit the speed from there to the next.
 import math { tau }
-import pursuit { Follower, Limits, Point, Pose, Tuning, Waypoint, point }
+import pursuit { BadRoute, Follower, Limits, Point, Pose, Tuning, Waypoint, point }
 import ../demo/vehicle { Faults }
 import ../src/helpers { cart, mower }
 import ./dials {
@@ -19,6 +19,15 @@ test "waypoints are refused as plain points are, and the first bad one is named"
   expect Follower.from_waypoints([], mower) fails :no_waypoints
   route = [plain(0.0, 0.0), plain(F64.nan(), 0.0), slow(5.0, 0.0, 0.0)]
   expect Follower.from_waypoints(route, mower) fails :bad_waypoint(1)
+}
+
+test "a waypoint is refused for its position before its limit, and for its limit before its wait" {
+  (x, message) = each(
+    (F64.nan(), "waypoint 1 must have coordinates from -1e12 to 1e12"),
+    (5.0, "waypoint 1 must have a speed limit from 1e-12 to 1e12"),
+  )
+  route = [plain(0.0, 0.0), Waypoint { ..slow(x, 0.0, 0.0), wait: :timed(-1s) }]
+  expect Follower.from_waypoints(route, mower) fails BadRoute(refusal) and "{refusal}" == message
 }
 
 test "a limit on the last waypoint, or above the top speed, has no effect" (

@@ -3,6 +3,7 @@ import pursuit { BadRoute, Command, Follower, Limits, Pose, Status, Waypoint, po
 import ../demo/vehicle { Faults }
 import ../src/helpers { cart, character, mower, points }
 import ./dials { flowing }
+import ./outings { roomy_cart }
 import ./trips { Trip, drive, plain, positions, slow, station }
 
 const bay: List<Waypoint> = [plain(0.0, 0.0), station(2.0, 0.0, none), plain(10.0, 0.0)]
@@ -187,6 +188,15 @@ test "a cart that's released from missing its last waypoint has missed its goal"
   var follower = cart_beyond(bay[..2]).follower
   follower.release()
   expect follower.see(2.4).status == :missed_goal
+}
+
+test "a vehicle that drifts as it waits at its last waypoint drives back, unless it's a cart" {
+  (limits, statuses) = each<(Limits, List<Status>)>(
+    (mower, [:waiting, :waiting, :following, :arrived]),
+    (roomy_cart, [:waiting, :waiting, :missed_goal, :missed_goal]),
+  )
+  var follower = Follower.from_waypoints([plain(0.0, 0.0), station(2.0, 0.0, 100ms)], limits)
+  for index, x in [2.0, 2.5, 2.5, 2.05] { expect follower.see(x).status == statuses[index] }
 }
 
 test "a vehicle brakes for a station as it would for a goal, whatever comes after" {

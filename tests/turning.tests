@@ -1,5 +1,5 @@
 // Quick vehicles that don't face along their route when they get it.
-import pursuit { Limits, Point, Pose, point }
+import pursuit { Follower, Limits, Point, Pose, point }
 import ../demo/vehicle { Faults }
 import ../src/helpers { mower, points, runner }
 import ./trips { Trip }
@@ -79,4 +79,19 @@ test "a cart beside the wall turns around on the side where there's room" {
   limits = Limits { ..runner, min_turn_radius: 0.2 }
   trip = run_from(facing(140, 5.0, 0.3), corridor, limits, 6s)
   expect trip.is_complete(corridor) and trip.keeps_to(limits)
+}
+
+test "a mower keeps turning the same way while its aim is about straight behind" {
+  var follower = Follower.new(corridor, mower)
+  for (degrees, turn_rate) in [(170, -2.0), (190, -2.0), (220, 2.0)] {
+    command = follower.update(facing(degrees), 50ms)
+    expect command.status == :following and command.speed == 0.0 and command.turn_rate == turn_rate
+  }
+}
+
+test "a stop makes a mower forget which way it was turning" {
+  var follower = Follower.new(corridor, mower)
+  expect follower.update(facing(170), 50ms).turn_rate == -2.0
+  expect follower.update(facing(170, 0.0, 1.05), 50ms).status == :off_route
+  expect follower.update(facing(190), 50ms).turn_rate == 2.0
 }
