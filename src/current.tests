@@ -27,7 +27,7 @@ fn Trial.drive_square(edit self) {
   }
 }
 
-const worn = Faults { pull: 0.15, slip_angle: 0.2, grip: 0.8, lag: 0.3, noise: 0.02 }
+const badly_worn = Faults { pull: 0.15, slip_angle: 0.2, grip: 0.8, lag: 0.3, noise: 0.02 }
 
 test "a vehicle that drifts as it stands shows its current within half a second" {
   current = direction_of(F64(each(0..6))) * 0.3
@@ -38,20 +38,20 @@ test "a vehicle that drifts as it stands shows its current within half a second"
 
 test "a current is told apart from slip, and is scaled up for poor grip" {
   current = direction_of(F64(each(0..6))) * 0.2
-  var trial = Trial.new(Faults { ..worn, current })
+  var trial = Trial.new(Faults { ..badly_worn, current })
   trial.drive_square()
-  expect (trial.learner.current - current / worn.grip).length() < 0.06
-  expect trial.learner.slip_angle().is_near(worn.slip_angle, 0.05)
+  expect (trial.learner.current - current / badly_worn.grip).length() < 0.06
+  expect trial.learner.slip_angle().is_near(badly_worn.slip_angle, 0.05)
 }
 
 test "no other fault is taken for a current" {
-  var trial = Trial.new(each(Faults {}, worn, Faults { lag: 1.0 }, Faults { noise: 0.1 }))
+  var trial = Trial.new(each(Faults {}, badly_worn, Faults { lag: 1.0 }, Faults { noise: 0.1 }))
   trial.drive_square()
   expect trial.most_believed == 0.0
 }
 
 test "an hour on a straight line doesn't turn noise into a current" {
-  var trial = Trial.new(Faults { ..worn, pull: 0.0 })
+  var trial = Trial.new(Faults { ..badly_worn, pull: 0.0 })
   trial.drive(1.0, 0.0, 1h)
   expect trial.most_believed == 0.0
 }

@@ -1,7 +1,7 @@
 import ./geometry { point }
 import ./helpers { mower }
 
-const cart = Limits { ..mower, min_turn_radius: 2.0 }
+const wide_cart = Limits { ..mower, min_turn_radius: 2.0 }
 
 fn course_to(x: F64, y: F64) -> Course { Course.new(point(0.0, 0.0), 0.0, point(x, y)) }
 
@@ -16,8 +16,8 @@ test "with the aim behind, a mower turns on the spot and a cart drives around" {
   course = course_to(-1.0, -0.01)
   expect course.top_speed(mower) == 0.0
   expect possible_turn_rate(course.turn_rate(0.0, 1.0), 0.0, mower) == -2.0
-  expect course.top_speed(cart) == 1.0
-  expect possible_turn_rate(course.turn_rate(1.0, 1.0), 1.0, cart) == -0.5
+  expect course.top_speed(wide_cart) == 1.0
+  expect possible_turn_rate(course.turn_rate(1.0, 1.0), 1.0, wide_cart) == -0.5
 }
 
 test "standing on the aim is no reason to turn" {

@@ -1,10 +1,9 @@
 // Waypoints are added to the end of the route that a vehicle is on.
-import pursuit { BadRoute, Follower, Limits, Point, Pose, Waypoint, point }
-import ../demo/vehicle { Faults }
-import ../src/helpers { cart, mower, points }
+import pursuit { Follower, Point, Waypoint, point }
+import ../src/helpers { cramped_cart, lawn, line, mower, points, pose }
 import ./trips { Trip, plain, positions, slow, station }
 
-const line: List<Point> = points([(0.0, 0.0), (10.0, 0.0)])
+const straight = line(10.0)
 
 fn Trip.run_to_middle(edit self) { @run_until(trip => trip.vehicle.pose.position.x >= 5.0) }
 
@@ -17,27 +16,27 @@ fn Trip.arrives(self, route: [Point], time: Duration = 20m) -> Bool {
 }
 
 test "a mower drives on through its old goal at full speed" {
-  var trip = Trip.new(line, mower)
+  var trip = Trip.new(straight, mower)
   trip.run_to_middle()
   trip.follower.add_points([point(20.0, 0.0)])
   expect trip.follower.route_length() == 20.0 and trip.follower.waypoint_count() == 3
   trip.run()
-  expect trip.arrives(line + [point(20.0, 0.0)], 22s)
+  expect trip.arrives(straight + [point(20.0, 0.0)], 22s)
   for tick in trip.ticks {
     if 5.0 <= tick.pose.position.x <= 15.0 { expect tick.command.speed == 1.0 }
   }
 }
 
 test "a lawn is mown a row at a time" {
-  lawn = List.filled_by(8, i => point(F64((i + 1) / 2 % 2) * 10.0, F64(i / 2)))
-  var trip = Trip.new(lawn[..4], mower)
+  rows = lawn(4, 10.0, 1.0)
+  var trip = Trip.new(rows[..4], mower)
   for heard in [2, 4] {
     trip.run_until(so_far => so_far.follower.passed_count() > heard)
-    trip.follower.add_points(lawn[heard + 2..heard + 4])
+    trip.follower.add_points(rows[heard + 2..heard + 4])
   }
 
   trip.run()
-  expect trip.arrives(lawn, 50s)
+  expect trip.arrives(rows, 50s)
   expect trip.ticks.count(tick => tick.command.status is not :following) == 1
 }
 
@@ -59,7 +58,7 @@ test "a limit on the old goal holds up to plain points that are added, and no fu
   trip.run(3s)
   trip.follower.add_points(added)
   trip.run()
-  expect trip.arrives(line + added, 30s)
+  expect trip.arrives(straight + added, 30s)
   expect trip.ticks.any(tick => 12.0 < tick.pose.position.x < 16.0 and tick.command.speed == 1.0)
   for tick in trip.ticks {
     if 10.0 <= tick.pose.position.x <= 12.0 { expect tick.command.speed <= 0.25 }
@@ -67,12 +66,12 @@ test "a limit on the old goal holds up to plain points that are added, and no fu
 }
 
 test "a switch drops the limits and stations that were added" {
-  var follower = Follower.new(line, mower)
-  _ = follower.update(Pose { position: point(0.0, 0.0), heading: 0.0 }, 50ms)
+  var follower = Follower.new(straight, mower)
+  _ = follower.update(pose(0.0, 0.0), 50ms)
   bay = Waypoint { ..station(12.0, 0.0, none), speed_limit: 0.25 }
   follower.add_waypoints([bay, plain(20.0, 0.0)])
-  follower.switch_route(points([(0.0, 0.0), (20.0, 0.0)]))
-  command = follower.update(Pose { position: point(15.0, 0.0), heading: 0.0 }, 50ms)
+  follower.switch_route(line(20.0))
+  command = follower.update(pose(15.0, 0.0), 50ms)
   expect command.status == :following and command.speed == 0.1 and command.passed == [0]
   expect follower.progress() == 15.0
 }
@@ -92,11 +91,11 @@ test "a route's length and its points go on past a station, and take in what's a
 
 test "a station may be added to plain points" {
   added = [station(12.0, 0.0, 1s), plain(15.0, 0.0)]
-  var trip = Trip.new(line, mower)
+  var trip = Trip.new(straight, mower)
   trip.run_to_middle()
   trip.follower.add_waypoints(added)
   trip.run_round()
-  expect trip.arrives(line + positions(added)) and trip.waits() == List.filled(20, 2)
+  expect trip.arrives(straight + positions(added)) and trip.waits() == List.filled(20, 2)
 }
 
 test "a wait goes on as it was" {
@@ -105,14 +104,14 @@ test "a wait goes on as it was" {
   added_at = trip.ticks.size
   trip.follower.add_points([point(20.0, 0.0)])
   trip.run_round()
-  expect trip.arrives(line + [point(20.0, 0.0)], 26s) and trip.waits() == List.filled(40, 1)
+  expect trip.arrives(straight + [point(20.0, 0.0)], 26s) and trip.waits() == List.filled(40, 1)
   expect trip.ticks[added_at..added_at + 30].all(tick => tick.command.status is :waiting)
   expect trip.ticks[added_at + 30].command.status == :following
 }
 
 test "a missed station goes on as it was" {
   route = [plain(0.0, 0.0), station(2.0, 0.0, 1s), plain(10.0, 0.0)]
-  var trip = Trip.from_waypoints(route[..2], cart)
+  var trip = Trip.from_waypoints(route[..2], cramped_cart)
   trip.vehicle.pose.position = point(2.4, 0.0)
   trip.run()
   trip.follower.add_waypoints(route[2..])
@@ -152,16 +151,16 @@ test "a bad addition is refused whole, by the number that its waypoint would hav
 }
 
 test "the measurement after an addition may be a jump" {
-  var trip = Trip.new(line, mower)
+  var trip = Trip.new(straight, mower)
   trip.run_to_middle()
   progress = trip.follower.progress()
   trip.follower.add_points([point(20.0, 0.0)])
-  _ = trip.step(Pose { position: point(8.0, 0.0), heading: 0.0 })
+  _ = trip.step(pose(8.0, 0.0))
   expect trip.follower.progress() == progress
 }
 
 test "a piece that comes late reopens the trip, and an empty one doesn't" {
-  var trip = Trip.new(line, mower)
+  var trip = Trip.new(straight, mower)
   trip.run()
   for _ in 0..200 { trip.run() }
   trip.follower.add_points([])
@@ -172,12 +171,12 @@ test "a piece that comes late reopens the trip, and an empty one doesn't" {
   next = trip.step(trip.vehicle.pose)
   expect next.status == :following and next.speed <= 0.05
   trip.run()
-  expect trip.arrives(line + [point(10.0, 5.0)], 30s)
+  expect trip.arrives(straight + [point(10.0, 5.0)], 30s)
 }
 
 test "a cart that has missed its goal drives on to a new one" {
   route = points([(0.0, 0.0), (2.0, 0.0), (10.0, 0.0)])
-  var trip = Trip.new(route[..2], cart)
+  var trip = Trip.new(route[..2], cramped_cart)
   trip.vehicle.pose.position = point(2.4, 0.0)
   expect trip.step(trip.vehicle.pose).status == :missed_goal
   trip.follower.add_points(route[2..])
@@ -187,22 +186,22 @@ test "a cart that has missed its goal drives on to a new one" {
 
 test "a piece that ends where the vehicle has arrived is still driven" {
   lap = points([(12.0, 0.0), (12.0, 2.0), (10.0, 2.0), (10.0, 0.0)])
-  var trip = Trip.new(line, mower)
+  var trip = Trip.new(straight, mower)
   trip.run()
   trip.follower.add_points(lap)
   trip.run()
-  expect trip.arrives(line + lap) and trip.visits_in_order(line + lap, 0.5)
+  expect trip.arrives(straight + lap) and trip.visits_in_order(straight + lap, 0.5)
 }
 
 test "a mower sets off gently, even if it got no updates while its piece was late" {
-  var trip = Trip.new(line, mower)
+  var trip = Trip.new(straight, mower)
   trip.run()
   trip.follower.add_points([point(20.0, 0.0)])
   expect trip.follower.update(trip.vehicle.pose, 2s).speed == 0.05
 }
 
 test "a mower that was carried away after it arrived is found along its new piece" {
-  var trip = Trip.new(line, mower)
+  var trip = Trip.new(straight, mower)
   trip.run()
   for _ in 0..600 {
     trip.vehicle.pose.position.x += 0.015
@@ -211,15 +210,13 @@ test "a mower that was carried away after it arrived is found along its new piec
 
   trip.follower.add_points([point(30.0, 0.0)])
   trip.run()
-  expect trip.arrives(line + [point(30.0, 0.0)])
+  expect trip.arrives(straight + [point(30.0, 0.0)])
 }
 
 test "a long stand at the goal doesn't bring wild measurements within reach" {
-  var trip = Trip.new(line, mower)
+  var trip = Trip.new(straight, mower)
   trip.run()
   for _ in 0..600 { trip.run() }
   trip.follower.add_points([point(30.0, 0.0)])
-  for _ in 0..2 {
-    expect trip.step(Pose { position: point(19.0, 0.0), heading: 0.0 }).status == :off_route
-  }
+  for _ in 0..2 { expect trip.step(pose(19.0, 0.0)).status == :off_route }
 }

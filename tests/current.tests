@@ -3,15 +3,13 @@ import math { tau }
 import pursuit { Limits, Point, Pose, Tuning, point }
 import random
 import ../demo/vehicle { Faults }
-import ../src/helpers { character, mower, points }
+import ../src/helpers { character, lawn, line, mower, points, pose, small_cart, worn }
 import ./dials { Build, Dial, Flow, Knobs, evenly, flowing, room_for_current }
 import ./trips { Cells, Spacing, Trip, distance_from, grid_route }
 
-const line: List<Point> = points([(0.0, 0.0), (10.0, 0.0)])
+const straight = line(10.0)
 const out_and_back: List<Point> = points([(0.0, 0.0), (10.0, 0.0), (0.0, 0.0)])
-
-const rows: List<Point> =
-  points([(0.0, 0.0), (10.0, 0.0), (10.0, 0.5), (0.0, 0.5), (0.0, 1.0), (10.0, 1.0)])
+const rows = lawn(3, 10.0, 0.5)
 
 fn arrives(route: [Point], limits: Limits, faults: Faults, time: Duration) -> Bool {
   var trip = Trip.new(route, limits, faults)
@@ -20,7 +18,7 @@ fn arrives(route: [Point], limits: Limits, faults: Faults, time: Duration) -> Bo
 }
 
 test "a current doesn't hold a mower short of its goal" {
-  expect arrives(line, mower, Faults { current: flowing(0.3, each(0..24)) }, 30s)
+  expect arrives(straight, mower, Faults { current: flowing(0.3, each(0..24)) }, 30s)
 }
 
 test "a current doesn't strand a mower at the end of a row" {
@@ -53,15 +51,13 @@ test "a vehicle that turns on the spot and has room arrives, on any route and in
 
 // It may only go as fast as its aim is far, so the aim has to allow for the current's speed too.
 test "a current from behind doesn't keep a vehicle that aims close from speeding up" {
-  route = points([(0.0, 0.0), (500.0, 0.0)])
+  route = line(500.0)
   limits = Limits { ..mower, max_speed: 10.0, allowed_distance: 10.0, tolerance: 0.05 }
   faults = Faults { current: point(0.5, 0.0) }
   var trip = Trip.new(route, limits, faults, 100ms, Tuning { lookahead_time: 0.05 })
   trip.run(90s)
   expect trip.is_complete(route)
 }
-
-const worn = Faults { pull: 0.15, slip_angle: 0.08, grip: 0.85, lag: 0.15, noise: 0.01 }
 
 test "a mower completes any route in a current, even if it's worn" (
   flow: Flow,
@@ -78,14 +74,13 @@ test "a mower completes any route in a current, even if it's worn" (
 }
 
 test "a cart with room for its circle makes up for a current" {
-  cart = Limits { ..mower, min_turn_radius: 0.5, allowed_distance: 2.0 }
   faults = Faults { ..each(Faults {}, worn), current: flowing(0.3, each(0..24)) }
-  expect arrives(each(line, out_and_back, rows), cart, faults, 90s)
+  expect arrives(each(straight, out_and_back, rows), small_cart, faults, 90s)
 }
 
 test "a mower that lags arrives in a current, whatever lag is stated" {
   faults = Faults { lag: 0.5, current: flowing(0.3, each(0..24)) }
-  expect arrives(each(line, rows), Limits { ..mower, lag: each(0.0, 0.5, 2.0) }, faults, 90s)
+  expect arrives(each(straight, rows), Limits { ..mower, lag: each(0.0, 0.5, 2.0) }, faults, 90s)
 }
 
 test "a mower whose lag is far overstated doesn't weave short of its goal for good" {
@@ -117,11 +112,11 @@ test "a mower arrives when a current begins or ends on the way" {
 }
 
 test "a mower that gets a new route in every update arrives in a current" {
-  var trip = Trip.new(line, mower, Faults { current: flowing(0.3, each(0..24)) })
+  var trip = Trip.new(straight, mower, Faults { current: flowing(0.3, each(0..24)) })
   for _ in 0..600 {
     trip.run(50ms)
     if trip.last_command().status is not :following { break }
-    trip.switch_route([trip.vehicle.pose.position, line[1]])
+    trip.switch_route([trip.vehicle.pose.position, straight[1]])
   }
 
   expect trip.ticks.last()?.command.status == :arrived
@@ -141,17 +136,18 @@ test "a mower that's updated unevenly arrives in a current" {
 }
 
 test "a wild measurement doesn't put a mower off its line in a current" {
-  var trip = Trip.new(line, mower, Faults { current: flowing(0.3, each(0..24)) })
+  var trip = Trip.new(straight, mower, Faults { current: flowing(0.3, each(0..24)) })
   trip.run(4s)
-  _ = trip.step(Pose { ..trip.vehicle.pose, position: line[1] })
+  _ = trip.step(Pose { ..trip.vehicle.pose, position: straight[1] })
   trip.run()
-  expect trip.is_complete(line) and trip.most(6.0, 10.0, tick => tick.pose.position.y.abs()) < 0.05
+  expect trip.is_complete(straight)
+    and trip.most(6.0, 10.0, tick => tick.pose.position.y.abs()) < 0.05
 }
 
 test "a mower in a current is still told to stop, and sets off gently after it has waited" {
-  var trip = Trip.new(line, mower, Faults { current: point(-0.3, 0.0) })
+  var trip = Trip.new(straight, mower, Faults { current: point(-0.3, 0.0) })
   trip.run(5s)
-  stop = trip.follower.update(Pose { position: point(3.0, 2.0), heading: 0.0 }, 50ms)
+  stop = trip.follower.update(pose(3.0, 2.0), 50ms)
   expect stop.status == :off_route and stop.speed == 0.0 and stop.turn_rate == 0.0
   expect 0.0 < trip.follower.update(trip.vehicle.pose, 1m).speed <= 0.05
 }

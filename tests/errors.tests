@@ -2,9 +2,9 @@
 import math { pi, tau }
 import pursuit { Follower, Limits, Point, Pose, Tuning, point }
 import random
-import ../src/helpers { mower }
+import ../src/helpers { cart, lawn, line, mower, sprite }
 import ./dials { Build, Dial, by_ratio, evenly, toward }
-import ./outings { Outing, lawn, line, roomy_cart, sprite }
+import ./outings { Outing }
 import ./trips { Cells, Spacing, Trip, grid_route }
 
 fn shifted(pose: Pose, error: Point) -> Pose { Pose { ..pose, position: pose.position + error } }
@@ -28,7 +28,7 @@ fn Smoother.next(edit self, noise: Point) -> Point {
 }
 
 test "a position that sways isn't steered off a straight line" {
-  (limits, time) = each((mower, 64s), (roomy_cart, 45s))
+  (limits, time) = each((mower, 64s), (cart, 45s))
   sway = each(0.02, 0.005)
   period = 0.3 + 0.05 * F64(each(0..15))
   var trip = Trip.new(line(60.0), limits)
@@ -146,7 +146,7 @@ test "errors of up to half the tolerance never steer a vehicle with room to spar
 }
 
 test "a noisy compass doesn't slow a vehicle whose positions are exact" {
-  (limits, time) = each((mower, 315s), (roomy_cart, 212s))
+  (limits, time) = each((mower, 315s), (cart, 212s))
   noise = each(0.02, 0.05)
   var trip = Trip.new(line(300.0), limits), rng = random.new(each(1..=2))
   trip.run_measured(time, (pose, _) => pose.turned(noise * rng.normal()))
@@ -175,7 +175,7 @@ test "noise in the heading costs next to no time, however good the positions are
 
 test "a position that shakes from side to side doesn't keep a vehicle from turning around" {
   route = [point(0.0, 0.0), point(10.0, 0.0), point(0.0, 0.0)]
-  var trip = Trip.new(route, each(mower, roomy_cart))
+  var trip = Trip.new(route, each(mower, cart))
   trip.run_measured(40s, (pose, t) => shifted(pose, point(0.0, 0.05 * (tau * t / 0.1).cos())))
   expect trip.is_complete(route)
 }

@@ -1,14 +1,11 @@
 import pursuit { Follower, Limits, Pose, Waypoint, point }
 import ../demo/vehicle { Faults }
-import ../src/helpers { mower, points }
-import ./outings { roomy_cart }
+import ../src/helpers { cart, line, mower, points, pose }
 import ./trips { Trip, distance_from, drive }
 
-fn pose(x: F64, y: F64) -> Pose { Pose { position: point(x, y), heading: 0.0 } }
-
 test "a vehicle sets off from rest, aiming its least lookahead along the route" {
-  (limits, aim, speed) = each((mower, 0.4, 0.05), (roomy_cart, 1.2, 0.04))
-  var follower = Follower.new(points([(0.0, 0.0), (20.0, 0.0)]), limits)
+  (limits, aim, speed) = each((mower, 0.4, 0.05), (cart, 1.2, 0.04))
+  var follower = Follower.new(line(20.0), limits)
   first = follower.update(pose(0.0, 0.0), 0s)
   expect first.status == :following and first.speed == 0.0 and first.turn_rate == 0.0
   expect first.passed == [0]
@@ -64,7 +61,7 @@ test "arriving is final" {
 }
 
 test "a mower that draws level with the goal turns to it, and a cart reports the miss" {
-  route = points([(0.0, 0.0), (5.0, 0.0)])
+  route = line(5.0)
   radius = each(0.0, 1.0)
   var trip = Trip.new(route, Limits { ..mower, min_turn_radius: radius })
   trip.vehicle.pose = pose(5.0, 0.8)
@@ -73,7 +70,7 @@ test "a mower that draws level with the goal turns to it, and a cart reports the
 }
 
 test "a bad measurement is refused" {
-  var follower = Follower.new(points([(0.0, 0.0), (5.0, 0.0)]), mower)
+  var follower = Follower.new(line(5.0), mower)
   bad = each(F64.nan(), F64.infinity(), -2e12)
   expect follower.update(pose(1.0, bad), 1s) fails :position
   expect follower.update(Pose { position: point(1.0, 0.0), heading: bad }, 1s) fails :heading
@@ -106,14 +103,13 @@ test "a bad setting is refused before a bad route" {
 }
 
 test "a cart that will pass within the tolerance of the goal hasn't missed it" {
-  var follower =
-    Follower.new(points([(0.0, 0.0), (5.0, 0.0)]), Limits { ..mower, min_turn_radius: 1.0 })
+  var follower = Follower.new(line(5.0), Limits { ..mower, min_turn_radius: 1.0 })
   expect follower.update(pose(4.92, 0.08), 50ms).status == :following
   expect follower.update(pose(4.96, 0.08), 50ms).status == :arrived
 }
 
 test "a new route keeps the vehicle's speed and what was learned" {
-  var trip = Trip.new(points([(0.0, 0.0), (99.0, 0.0)]), mower, Faults { pull: 0.3 })
+  var trip = Trip.new(line(99.0), mower, Faults { pull: 0.3 })
   trip.run(30s)
   route = [trip.vehicle.pose.position, point(40.0, 0.0), point(40.0, 5.0)]
   expect trip.follower.switch_route([]) fails :no_waypoints
@@ -133,7 +129,7 @@ test "a new route keeps the vehicle's speed and what was learned" {
 }
 
 test "a vehicle that has waited after a stop sets off gently" {
-  route = points([(0.0, 0.0), (1000.0, 0.0)])
+  route = line(1000.0)
   var follower = Follower.new(route, Limits { ..mower, max_speed: 5.0 })
   expect follower.update(pose(0.0, 2.0), 100ms).status == :off_route
   expect follower.update(pose(0.0, 0.0), 1m).speed == 0.1

@@ -1,29 +1,27 @@
 // A measurement that's further from the one before it than the vehicle could have gone.
 import pursuit { Follower, Point, Pose, point }
-import ../src/helpers { mower, points }
+import ../src/helpers { line, mower, points, pose }
 import ./trips { Cells, Trip, grid_route }
 
-const line: List<Point> = points([(0.0, 0.0), (10.0, 0.0)])
-
-fn pose(x: F64, y: F64) -> Pose { Pose { position: point(x, y), heading: 0.0 } }
+const straight = line(10.0)
 
 test "one wild measurement at the end of a row neither skips the row nor ends the trip" {
-  route = line + points(each<List<(F64, F64)>>([(0.0, 0.0)], []))
+  route = straight + points(each<List<(F64, F64)>>([(0.0, 0.0)], []))
   var trip = Trip.new(route, mower)
   while trip.vehicle.pose.position.x < 6.0 { trip.run(50ms) }
   progress = trip.follower.progress()
-  answer = trip.step(Pose { ..trip.vehicle.pose, position: line[1] })
+  answer = trip.step(Pose { ..trip.vehicle.pose, position: straight[1] })
   expect answer.status == :following and answer.passed == []
   expect trip.follower.progress() == progress
 
   trip.run()
   expect trip.is_complete(route)
-  expect trip.ticks.any(tick => (tick.pose.position - line[1]).length() <= 0.15)
+  expect trip.ticks.any(tick => (tick.pose.position - straight[1]).length() <= 0.15)
   expect (trip.vehicle.pose.position - route[route.size - 1]).length() <= 0.1
 }
 
 test "a real move is believed one update later, and a jump can still be off the route" {
-  var follower = Follower.new(line, mower)
+  var follower = Follower.new(straight, mower)
   for (x, y, progress) in [(0.0, 0.0, 0.0), (1.0, 0.0, 1.0), (4.0, 0.0, 1.0), (4.0, 0.0, 4.0)] {
     expect follower.update(pose(x, y), 50ms).status == :following
     expect follower.progress() == progress
@@ -106,13 +104,13 @@ test "a mower drives all of any route, wherever one wild measurement puts it" (
 
 test "a move that's exactly as far as it may be isn't a jump" {
   (x, progress) = each((3.0, 3.0), ((3.0).nextafter(4.0), 0.0))
-  var follower = Follower.new(line, mower)
+  var follower = Follower.new(straight, mower)
   _ = follower.update(pose(0.0, 0.0), 1s)
   expect follower.update(pose(x, 0.0), 1s).status == :following and follower.progress() == progress
 }
 
 test "an off-route measurement counts as the one before, and a refused one doesn't" {
-  var follower = Follower.new(line, mower)
+  var follower = Follower.new(straight, mower)
   expect follower.update(pose(0.0, 5.0), 50ms).status == :off_route
   back = follower.update(pose(0.5, 0.0), 50ms)
   expect back.status == :following and back.passed == [] and follower.progress() == 0.0
@@ -122,15 +120,15 @@ test "an off-route measurement counts as the one before, and a refused one doesn
 }
 
 test "the first measurement after a switch is believed" {
-  var follower = Follower.new(line, mower)
+  var follower = Follower.new(straight, mower)
   _ = follower.update(pose(0.0, 0.0), 50ms)
-  follower.switch_route(line)
+  follower.switch_route(straight)
   expect follower.update(pose(10.0, 0.0), 50ms).status == :arrived
 }
 
 // Its new place is only within reach because of the time that went by before the jump.
 test "a move that comes after a long wait is believed one update later too" {
-  var follower = Follower.new(points([(0.0, 0.0), (99.0, 0.0)]), mower)
+  var follower = Follower.new(line(99.0), mower)
   _ = follower.update(pose(0.0, 0.0), 50ms)
   expect follower.update(pose(23.0, 0.0), 10s).status == :following and follower.progress() == 0.0
   expect follower.update(pose(23.0, 0.0), 50ms).status == :following and follower.progress() == 23.0

@@ -2,11 +2,11 @@
 import math { tau }
 import pursuit { Follower, Limits, Point, point }
 import ../demo/vehicle { Faults }
-import ../src/helpers { mower, points }
+import ../src/helpers { line, mower }
 import ./dials { Build, Dial, Knobs, by_ratio, evenly, toward }
 import ./trips { Trip }
 
-const line: List<Point> = points([(0.0, 0.0), (30.0, 0.0)])
+const straight = line(30.0)
 
 // Obeys the stop until there's no speed left to speak of, and returns how far the goal is then.
 fn Trip.roll_out(edit self, goal: Point, lag: F64) -> F64 {
@@ -24,21 +24,21 @@ test "a vehicle that lags doesn't roll through its goal" {
       21s,
     ),
   )
-  var trip = Trip.new(line, limits, Faults { lag: limits.lag })
+  var trip = Trip.new(straight, limits, Faults { lag: limits.lag })
   trip.run(time)
-  expect trip.is_complete(line) and trip.keeps_to(limits)
-  expect trip.roll_out(line[1], limits.lag) <= 0.1
+  expect trip.is_complete(straight) and trip.keeps_to(limits)
+  expect trip.roll_out(straight[1], limits.lag) <= 0.1
 }
 
 test "a mower with no lag is as brisk as ever, and arrives later if one is stated" {
   (lag, time) = each((0.0, 31500ms), (1.0, 45s))
-  var trip = Trip.new(line, Limits { ..mower, lag })
+  var trip = Trip.new(straight, Limits { ..mower, lag })
   trip.run(time)
-  expect trip.is_complete(line)
+  expect trip.is_complete(straight)
 }
 
 test "a lag that's negative or isn't a number is refused" {
-  expect Follower.new(line, Limits { ..mower, lag: each(-1.0, F64.nan()) }) fails :lag
+  expect Follower.new(straight, Limits { ..mower, lag: each(-1.0, F64.nan()) }) fails :lag
 }
 
 test "a vehicle that comes straight at its goal rests there, if it lags no more than is stated" (
@@ -75,7 +75,7 @@ test "a mower or a cart rests at a goal that's on a straight after any corner" (
     lag: evenly(lag, 1.0, 0.05),
   }
 
-  route = [line[0], line[1], line[1] + toward(evenly(bend, 0.0, tau)) * 30.0]
+  route = [straight[0], straight[1], straight[1] + toward(evenly(bend, 0.0, tau)) * 30.0]
   var trip = Trip.new(route, limits, Faults { lag: limits.lag })
   trip.run()
   expect trip.is_complete(route) and trip.roll_out(route[2], limits.lag) <= limits.tolerance
@@ -83,7 +83,7 @@ test "a mower or a cart rests at a goal that's on a straight after any corner" (
 
 test "the speed that a vehicle had on its last route counts too" {
   limits = Limits { ..mower, lag: 1.0 }
-  var trip = Trip.new(line, limits, Faults { lag: 1.0 })
+  var trip = Trip.new(straight, limits, Faults { lag: 1.0 })
   trip.run(10s)
   route = [trip.vehicle.pose.position, trip.vehicle.pose.ahead(2.0)]
   trip.switch_route(route)

@@ -1,20 +1,20 @@
 import pursuit { Limits, Point, Tuning, point }
 import ../demo/vehicle { Faults }
-import ../src/helpers { mower, points }
+import ../src/helpers { line, mower }
 import ./trips { Trip, distance_from, drive }
 
-const line: List<Point> = points([(0.0, 0.0), (100.0, 0.0)])
+const straight = line(100.0)
 const stairs: List<Point> = List.filled_by(20, i => point(F64((i + 1) / 2), F64(i / 2)) * 6.0)
 
 fn start_beside_line(faults: Faults) -> Trip {
-  var trip = Trip.new(line, mower, faults)
+  var trip = Trip.new(straight, mower, faults)
   trip.vehicle.pose.position.y = 0.3
   trip
 }
 
 test "a faster vehicle aims further ahead" {
   speed = each(0.5, 1.0, 3.0)
-  trip = drive(line, Limits { ..mower, max_speed: speed })
+  trip = drive(straight, Limits { ..mower, max_speed: speed })
   ahead = trip.most(40.0, 60.0, tick => (tick.command.aim?.x else 0.0) - tick.pose.position.x)
   expect ahead.is_near(speed, 1e-9)
 }
@@ -26,27 +26,27 @@ test "the tuning sets how far ahead it aims, on a new route too" {
     (Tuning { lookahead_time: 0.2, min_lookahead: 0.15 }, 0.2),
     (Tuning { min_lookahead: 3.0 }, 3.0),
   )
-  var trip = Trip.new(line, mower, tuning: tuning)
+  var trip = Trip.new(straight, mower, tuning: tuning)
   for _ in 0..2 {
     trip.run(10s)
     tick = trip.ticks[trip.ticks.size - 1]
     expect ((tick.command.aim?.x else 0.0) - tick.pose.position.x).is_near(expected, 1e-9)
-    trip.switch_route(line)
+    trip.switch_route(straight)
   }
 }
 
 test "a longer lookahead time keeps a slow vehicle from weaving in the first place" {
-  var trip = Trip.new(line, mower, Faults { lag: 1.2 }, tuning: Tuning { lookahead_time: 4.0 })
+  var trip = Trip.new(straight, mower, Faults { lag: 1.2 }, tuning: Tuning { lookahead_time: 4.0 })
   trip.vehicle.pose.position.y = 0.3
   trip.run()
-  expect trip.is_complete(line) and trip.most(0.0, 100.0, tick => tick.scale) == 1.0
+  expect trip.is_complete(straight) and trip.most(0.0, 100.0, tick => tick.scale) == 1.0
 }
 
 // With a lag of a second or more, the weaving would grow if the lookahead stayed as it was.
 test "a vehicle that weaves looks further ahead, and settles" {
   var trip = start_beside_line(Faults { lag: each(0.7, 1.0, 1.2) })
   trip.run()
-  expect trip.is_complete(line) and trip.follower.lookahead_scale() > 1.5
+  expect trip.is_complete(straight) and trip.follower.lookahead_scale() > 1.5
   expect trip.most(70.0, 99.0, tick => tick.pose.position.y.abs()) < 0.01
 }
 

@@ -1,31 +1,13 @@
 // Everyday trips for tests to draw, and to compare with the same trip undisturbed.
-import pursuit { Limits, Point, point }
+import pursuit { Limits, Point }
 import ../demo/vehicle { Faults }
-import ../src/helpers { cart, character, mower }
+import ../src/helpers { cart, character, lawn, mower, sprite, worn }
 import ./dials { Dial, by_ratio }
 import ./trips { Trip }
 
-// This is README.md's cart, which has room to turn around.
-pub const roomy_cart = Limits { ..cart, allowed_distance: 2.1 }
-
-// A game character whose distances are in pixels.
-pub const sprite = Limits {
-  max_speed: 60.0,
-  max_turn_rate: 6.0,
-  max_acceleration: 240.0,
-  allowed_distance: 16.0,
-  tolerance: 2.0,
-}
-
-pub fn line(length: F64) -> List<Point> { [point(0.0, 0.0), point(length, 0.0)] }
-
-pub fn lawn(rows: Size, length: F64, gap: F64) -> List<Point> {
-  List.filled_by(2 * rows, i => point(F64((i + 1) / 2 % 2) * length, F64(i / 2) * gap))
-}
-
 table Model | limits: Limits | longest_period: F64 {
   mower     | mower          | 200.0
-  cart      | roomy_cart     | 200.0
+  cart      | cart           | 200.0
   character | character      | 50.0
   sprite    | sprite         | 50.0
 }
@@ -49,15 +31,15 @@ pub fn Outing.route(self) -> List<Point> {
 // A worn vehicle is measured exactly, unless the test says otherwise.
 pub fn Outing.trip(self, is_worn: Bool = false) -> Trip {
   Limits { max_speed, allowed_distance, .. } = @limits()
-  worn = Faults {
+  worn_to_scale = Faults {
+    ..worn,
     pull: 0.1 / allowed_distance,
-    slip_angle: 0.08,
-    grip: 0.85,
-    lag: 0.15 * min(allowed_distance / max_speed, 1.0),
+    lag: worn.lag * min(allowed_distance / max_speed, 1.0),
+    noise: 0.0,
   }
 
   period = 1ms * by_ratio(@period, @model.longest_period, 10.0).to_int_clamped(10, 200)
-  Trip.new(@route(), @limits(), if is_worn { worn } else { Faults {} }, period)
+  Trip.new(@route(), @limits(), if is_worn { worn_to_scale } else { Faults {} }, period)
 }
 
 // Returns how long the trip may take, which is a little more than it does undisturbed.

@@ -1,13 +1,12 @@
 // Routes that come in many pieces, and what happens where the pieces join.
-import pursuit { Limits, Point, Waypoint, point }
+import pursuit { point }
 import random
-import ../demo/vehicle { Faults }
-import ../src/helpers { cart, character, mower, points }
+import ../src/helpers { character, cramped_cart, line, mower }
 import ./dials { flowing }
 import ./trips { Trip, drive, plain, positions, slow }
 
 test "a piece that begins about where the last one ended is driven on to at full speed" {
-  limits = each(mower, cart, character)
+  limits = each(mower, cramped_cart, character)
   again = point(20.0, 0.0) + flowing(each(0.0, 0.3, 0.9) * limits.tolerance, 3 * each(0..8))
   route = [point(0.0, 0.0), point(20.0, 0.0), again, point(40.0, 0.0)]
   var trip = Trip.new(route[..2], limits)
@@ -19,7 +18,7 @@ test "a piece that begins about where the last one ended is driven on to at full
 }
 
 test "a late piece may begin where the vehicle stands" {
-  var trip = Trip.new(points([(0.0, 0.0), (10.0, 0.0)]), each(mower, cart))
+  var trip = Trip.new(line(10.0), each(mower, cramped_cart))
   trip.run()
   added_at = trip.ticks.size
   trip.follower.add_points([trip.vehicle.pose.position, point(20.0, 0.0)])
@@ -46,7 +45,7 @@ test "a recorded track that's added a point at a time is followed as briskly as 
     point(F64(i) / 40.0 + 0.015 * rng.normal(), 0.015 * rng.normal())
   })
 
-  limits = each(mower, cart)
+  limits = each(mower, cramped_cart)
   var trip = Trip.new(track[..1], limits)
   for index in 1..track.size {
     trip.follower.add_points([track[index]])

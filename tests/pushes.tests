@@ -2,9 +2,9 @@
 import math { tau }
 import pursuit { Point, Pose, point }
 import random
-import ../src/helpers { mower }
+import ../src/helpers { cart, line, mower }
 import ./dials { Dial, by_ratio, evenly, toward }
-import ./outings { Outing, line, roomy_cart }
+import ./outings { Outing }
 import ./trips { Trip }
 
 data Push { start: Duration, time: Duration, velocity: Point }
@@ -28,8 +28,7 @@ fn Trip.run_pushed(edit self, push: Push, noise: F64, seed: Int, time: Duration)
 
 test "a vehicle that's pushed aside returns to its line, and arrives in good time" {
   set_time_limit(120s)
-  (limits, velocity, time) =
-    each((mower, point(0.0, 0.8), 315s), (roomy_cart, point(0.4, 0.7), 220s))
+  (limits, velocity, time) = each((mower, point(0.0, 0.8), 315s), (cart, point(0.4, 0.7), 220s))
   second = each(3..=29)
   var trip = Trip.new(line(300.0), limits)
   trip.run_pushed(Push { start: 1s * second, time: 500ms, velocity }, 0.1, second, time)

@@ -1,13 +1,13 @@
 // Drawn routes with stations and slow legs, and the room that README.md says they need.
 import math { tau }
-import pursuit { Limits, Point, Pose, Waypoint, point }
+import pursuit { Limits, Point, Waypoint, point }
 import ../demo/vehicle { Faults }
-import ../src/helpers { cart, mower }
+import ../src/helpers { cramped_cart, mower, worn }
 import ./dials {
   Build, Dial, Flow, Knobs, Shares, by_ratio, evenly, limited, lowest_limit, room_for_current,
   toward,
 }
-import ./trips { Cells, Spacing, Trip, distance_from, grid_route, plain, positions, station }
+import ./trips { Cells, Spacing, Trip, distance_from, grid_route, plain, positions }
 
 // The waits that a route's waypoints take in turn, in hundredths of a second.
 type Waits = List<Dial?> where 1 <= it.size <= 4
@@ -99,7 +99,6 @@ test "on a straight, a vehicle whose lag is stated stays at each station and kee
 }
 
 test "a worn mower makes any round" (cells: Cells, spacing: Spacing, shares: Shares, waits: Waits) {
-  worn = Faults { pull: 0.15, slip_angle: 0.08, grip: 0.85, lag: 0.15, noise: 0.01 }
   route = with_stations(limited(grid_route(cells, spacing), shares, mower), waits)
   var trip = Trip.from_waypoints(route, mower, worn)
   trip.run_round(2h)
@@ -167,12 +166,12 @@ test "a cart with a straight before each station, and room for its circle, makes
 test "a cart drives straight on from a station, despite jitter in the waypoints around it" (
   jitters: [Jitter; 4],
 ) {
-  near = jittered(List.filled(4, point(8.0, 0.0)), jitters, cart.tolerance / 4.0)
+  near = jittered(List.filled(4, point(8.0, 0.0)), jitters, cramped_cart.tolerance / 4.0)
   var route = [plain(0.0, 0.0)] + near.map(position => Waypoint { position }) + [plain(16.0, 0.0)]
   route[2].wait = :timed(1s)
-  var trip = Trip.from_waypoints(route, cart)
+  var trip = Trip.from_waypoints(route, cramped_cart)
   trip.run_round(20s)
-  expect trip.made_round(route, cart)
+  expect trip.made_round(route, cramped_cart)
 }
 
 test "the mower makes any round in a current of 0.3 of a limit that's far below its top speed" (
@@ -260,7 +259,6 @@ test "a worn mower makes any round that comes in pieces" (
   waits: Waits,
   pieces: Pieces,
 ) {
-  worn = Faults { pull: 0.15, slip_angle: 0.08, grip: 0.85, lag: 0.15, noise: 0.01 }
   points = jittered(grid_route(cells, spacing), jitters, mower.tolerance)
   route = with_stations(limited(points, shares, mower), waits)
   var trip = Trip.from_waypoints(route[..1], mower, worn)
@@ -291,18 +289,18 @@ test "a cart gets to a station or a goal that's added within the tolerance of it
   left: Dial,
 ) {
   goal = point(8.0, 0.0)
-  near = jittered([goal], [jitter], cart.tolerance / 2.0)[0]
+  near = jittered([goal], [jitter], cramped_cart.tolerance / 2.0)[0]
   var route = [point(0.0, 0.0), goal, near].map(position => Waypoint { position })
   if wait is some(dial) {
     route[2].wait = :timed(10ms * dial)
     route.push(plain(16.0, 0.0))
   }
 
-  var trip = Trip.from_waypoints(route[..2], cart)
+  var trip = Trip.from_waypoints(route[..2], cramped_cart)
   trip.run_until(so_far => so_far.follower.progress() >= evenly(left, 7.8, 0.0))
   trip.follower.add_waypoints(route[2..])
   trip.run_round(30s)
-  expect trip.made_round(route, cart)
+  expect trip.made_round(route, cramped_cart)
 }
 
 test "pieces that come before the start give the whole route's answers, if nothing is merged" (

@@ -3,11 +3,8 @@ import math { tau }
 import pursuit { Limits, Point, Tuning, point }
 import random
 import ../demo/vehicle { Faults }
-import ../src/helpers { mower, points }
+import ../src/helpers { lawn, line, mower, points, small_cart, worn }
 import ./trips { Cells, Spacing, Trip, distance_from, drive, grid_route }
-
-const worn = Faults { pull: 0.15, slip_angle: 0.08, grip: 0.85, lag: 0.15, noise: 0.01 }
-const cart = Limits { ..mower, min_turn_radius: 0.5, allowed_distance: 2.0 }
 
 type Degrees = Int where 0 <= it < 360
 
@@ -17,7 +14,7 @@ test "two laps of a figure of eight are both driven" {
     point(4.0 * angle.sin(), 2.0 * (2.0 * angle).sin())
   })
 
-  trip = drive(route, each(mower, cart), each(Faults {}, worn))
+  trip = drive(route, each(mower, small_cart), each(Faults {}, worn))
   expect trip.is_complete(route) and trip.visits_in_order(route, 0.5)
 }
 
@@ -33,12 +30,12 @@ test "a loop that's smaller than the allowed distance isn't skipped" {
 
 test "a route that goes back over itself is driven to each end" {
   route = points([(0.0, 0.0), (6.0, 0.0), (0.0, 0.0), (6.0, 0.0), (3.0, 0.0)])
-  trip = drive(route, each(mower, cart), each(Faults {}, worn))
+  trip = drive(route, each(mower, small_cart), each(Faults {}, worn))
   expect trip.is_complete(route) and trip.visits_in_order(route, 0.25)
 }
 
 test "rows that are closer than the allowed distance are all mown" {
-  rows = List.filled_by(16, i => point(F64((i + 1) / 2 % 2) * 8.0, F64(i / 2) * 0.3))
+  rows = lawn(8, 8.0, 0.3)
   trip = drive(rows, mower, each(Faults {}, worn))
   expect trip.is_complete(rows) and trip.visits_in_order(rows, 0.2)
 }
@@ -79,7 +76,7 @@ test "a recorded track is followed briskly, despite its jitter and a pause" {
 
 test "a vehicle that starts facing the wrong way turns around" {
   route = points([(0.0, 0.0), (-6.0, 0.0)])
-  expect drive(route, each(mower, cart), each(Faults {}, worn)).is_complete(route)
+  expect drive(route, each(mower, small_cart), each(Faults {}, worn)).is_complete(route)
 }
 
 test "a cart that can't turn within the allowed distance is stopped" {
@@ -126,14 +123,15 @@ test "a cart with room to turn gets to the end of any route" (
   is_worn: Bool,
 ) {
   route = grid_route(cells, spacing)
-  trip = drive(route, cart, if is_worn { worn } else { Faults {} })
-  expect trip.reported_all(route) and trip.keeps_to(cart)
-  expect trip.reports_within(route, cart.allowed_distance + cart.tolerance)
+  trip = drive(route, small_cart, if is_worn { worn } else { Faults {} })
+  expect trip.reported_all(route) and trip.keeps_to(small_cart)
+  expect trip.reports_within(route, small_cart.allowed_distance + small_cart.tolerance)
 
   // It may only miss a goal that comes too soon after a turn for it to line up.
   last_leg = (route[route.size - 1] - route[max(route.size - 2, 0)]).length()
   if trip.last_command().status is not :arrived {
-    expect trip.last_command().status == :missed_goal and last_leg < 6.0 * cart.min_turn_radius
+    expect trip.last_command().status == :missed_goal
+      and last_leg < 6.0 * small_cart.min_turn_radius
   }
 }
 
@@ -146,23 +144,23 @@ test "a cart arrives on any route that ends in a straight" (
   var route = grid_route(cells, spacing)
   heading = F64(degrees).to_radians()
   route.push(
-    route[route.size - 1] + point(heading.cos(), heading.sin()) * (6.0 * cart.min_turn_radius)
+    route[route.size - 1] + point(heading.cos(), heading.sin()) * (6.0 * small_cart.min_turn_radius)
   )
-  trip = drive(route, cart, if is_worn { worn } else { Faults {} })
+  trip = drive(route, small_cart, if is_worn { worn } else { Faults {} })
   expect trip.is_complete(route)
-    and trip.reports_within(route, cart.allowed_distance + cart.tolerance)
+    and trip.reports_within(route, small_cart.allowed_distance + small_cart.tolerance)
 }
 
 // On shorter legs, it can still be turning from one corner when it's near enough to the next.
 test "a cart with time to line up comes close to each waypoint" (cells: Cells, is_worn: Bool) {
   route = grid_route(cells, 20).map(waypoint => waypoint * 6.0)
-  trip = drive(route, cart, if is_worn { worn } else { Faults {} })
-  expect trip.is_complete(route) and trip.visits_in_order(route, 1.5 * cart.min_turn_radius)
+  trip = drive(route, small_cart, if is_worn { worn } else { Faults {} })
+  expect trip.is_complete(route) and trip.visits_in_order(route, 1.5 * small_cart.min_turn_radius)
 }
 
 // At full speed its aim would be too far off to bring it back in time.
 test "a fast vehicle that drifts toward the edge slows down, and stays on the route" {
-  route = points([(0.0, 0.0), (40.0, 0.0)])
+  route = line(40.0)
   limits = Limits { ..mower, max_speed: 5.0, max_acceleration: 4.0, allowed_distance: 0.6 }
   trip = drive(route, limits, Faults { pull: 0.05, slip_angle: 0.09, lag: 0.2 })
   expect trip.is_complete(route) and trip.most(0.0, 40.0, tick => tick.command.speed) == 5.0

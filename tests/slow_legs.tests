@@ -1,8 +1,8 @@
 // A waypoint may limit the speed from there to the next.
 import math { tau }
-import pursuit { BadRoute, Follower, Limits, Point, Pose, Tuning, Waypoint, point }
+import pursuit { BadRoute, Follower, Limits, Point, Tuning, Waypoint, point }
 import ../demo/vehicle { Faults }
-import ../src/helpers { cart, mower }
+import ../src/helpers { cramped_cart, line, mower, pose }
 import ./dials {
   Build, Dial, Flow, Knobs, Shares, by_ratio, evenly, flowing, limited, lowest_limit,
   room_for_current, toward,
@@ -51,7 +51,7 @@ test "a limit on the last waypoint, or above the top speed, has no effect" (
 }
 
 test "a vehicle that's switched to a slow leg slows as hard as it can" {
-  var trip = Trip.new(positions([plain(0.0, 0.0), plain(99.0, 0.0)]), mower)
+  var trip = Trip.new(line(99.0), mower)
   trip.run(5s)
   x = trip.vehicle.pose.position.x
   route = [slow(x, 0.0, 0.25), plain(x + 10.0, 0.0)]
@@ -71,7 +71,7 @@ test "a switch drops the old limits, unless it's refused" {
   expect trip.follower.switch_to_waypoints([slow(0.0, 0.0, 0.0)]) fails :bad_speed_limit(0)
   trip.run(3s)
   expect trip.last_command().speed == 0.25
-  trip.switch_route(positions([plain(0.0, 0.0), plain(20.0, 0.0)]))
+  trip.switch_route(line(20.0))
   trip.run(3s)
   expect trip.last_command().speed == 1.0
 }
@@ -123,9 +123,7 @@ test "a mower that's pushed back from a slow leg keeps to the limit that its pro
 
 test "a limit doesn't make a long step into a jump" {
   var follower = Follower.from_waypoints([slow(0.0, 0.0, 0.01), plain(9.0, 0.0)], mower)
-  for x in [0.0, 2.9] {
-    _ = follower.update(Pose { position: point(x, 0.0), heading: 0.0 }, 1s)
-  }
+  for x in [0.0, 2.9] { _ = follower.update(pose(x, 0.0), 1s) }
 
   expect follower.progress() == 2.9
 }
@@ -138,9 +136,9 @@ test "a cart is steered for the speed that it's limited to" {
     slow(14.0, 4.0, 0.3),
     plain(20.0, 4.0),
   ]
-  var trip = Trip.from_waypoints(route, cart)
+  var trip = Trip.from_waypoints(route, cramped_cart)
   trip.run(60s)
-  expect trip.is_complete(positions(route)) and trip.keeps_to(cart)
+  expect trip.is_complete(positions(route)) and trip.keeps_to(cramped_cart)
   entry = trip.ticks.find_where(tick => tick.command.passed.has(1)) else panic("it's complete")
   expect trip.ticks[entry..].all(tick => tick.command.speed <= 0.3)
   expect trip.ticks.all(tick => distance_from(positions(route), tick.pose.position) <= 0.35)

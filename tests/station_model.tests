@@ -1,6 +1,6 @@
 // The rules for stations and additions, checked with measurements that no vehicle would give.
 import pursuit { Follower, Limits, Pose, Status, Wait, Waypoint, point }
-import ../src/helpers { mower }
+import ../src/helpers { mower, pose }
 import ./trips { Cells, Spacing, grid_route, plain, positions }
 
 type Tenths = Int where 0 <= it <= 4
@@ -150,7 +150,7 @@ test "wherever a vehicle is put, it hears what a plain version of the rules says
     }
 
     heard = model.heard
-    command = follower.update(Pose { position: point(x, 0.0), heading: 0.0 }, 100ms * tenths)
+    command = follower.update(pose(x, 0.0), 100ms * tenths)
     expect command.status == model.update(x, 100ms * tenths)
     expect follower.progress() == model.progress
     expect command.passed == List.filled_by(model.heard - heard, index => heard + index)

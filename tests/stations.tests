@@ -1,15 +1,14 @@
 // A vehicle stands at a station until its wait is over.
-import pursuit { BadRoute, Command, Follower, Limits, Pose, Status, Waypoint, point }
+import pursuit { BadRoute, Command, Follower, Limits, Status, Waypoint, point }
 import ../demo/vehicle { Faults }
-import ../src/helpers { cart, character, mower, points }
+import ../src/helpers { cart, character, cramped_cart, mower, points, pose }
 import ./dials { flowing }
-import ./outings { roomy_cart }
 import ./trips { Trip, drive, plain, positions, slow, station }
 
 const bay: List<Waypoint> = [plain(0.0, 0.0), station(2.0, 0.0, none), plain(10.0, 0.0)]
 
 fn Follower.see(edit self, x: F64, elapsed: Duration = 50ms) -> Command {
-  @update(Pose { position: point(x, 0.0), heading: 0.0 }, elapsed)
+  @update(pose(x, 0.0), elapsed)
 }
 
 // Returns the status, the progress and the waypoints that were passed.
@@ -145,7 +144,7 @@ test "a negative wait is refused" {
 }
 
 fn cart_beyond(route: [Waypoint]) -> Trip {
-  var trip = Trip.from_waypoints(route, cart)
+  var trip = Trip.from_waypoints(route, cramped_cart)
   trip.vehicle.pose.position = point(2.4, 0.0)
   for _ in 0..50 {
     trip.run()
@@ -179,7 +178,7 @@ test "a miss outlasts being off the route, being behind the station, and a jump 
 }
 
 test "a jump doesn't begin a miss" {
-  var follower = Follower.from_waypoints(bay, cart)
+  var follower = Follower.from_waypoints(bay, cramped_cart)
   for x in [0.0, 2.4] { expect follower.see(x).status == :following }
   expect follower.see(2.4).status == :missed_station
 }
@@ -193,7 +192,7 @@ test "a cart that's released from missing its last waypoint has missed its goal"
 test "a vehicle that drifts as it waits at its last waypoint drives back, unless it's a cart" {
   (limits, statuses) = each<(Limits, List<Status>)>(
     (mower, [:waiting, :waiting, :following, :arrived]),
-    (roomy_cart, [:waiting, :waiting, :missed_goal, :missed_goal]),
+    (cart, [:waiting, :waiting, :missed_goal, :missed_goal]),
   )
   var follower = Follower.from_waypoints([plain(0.0, 0.0), station(2.0, 0.0, 100ms)], limits)
   for index, x in [2.0, 2.5, 2.5, 2.05] { expect follower.see(x).status == statuses[index] }

@@ -3,9 +3,8 @@ import math { pi, tau }
 import pursuit { Point, point }
 import random
 import ../demo/vehicle { Faults }
-import ../src/helpers { mower }
+import ../src/helpers { cart, mower, worn }
 import ./dials { Dial, by_ratio, evenly, toward }
-import ./outings { roomy_cart }
 import ./trips { Trip, drive }
 
 // The trip has the trail's first point, and gets some more before each update. The vehicle stays
@@ -100,7 +99,6 @@ test "a vehicle on a trail hears of each waypoint about as near as on the whole 
 ) {
   set_time_limit(120s)
   trail = leader.trail(0.2)
-  worn = Faults { pull: 0.15, slip_angle: 0.08, grip: 0.85, lag: 0.15, noise: 0.01 }
   faults = if is_worn { worn } else { Faults {} }
   var trip = Trip.new(trail[..1], mower, faults)
   trip.trail(trail, leader.at_a_time, may_drive: true)
@@ -128,7 +126,7 @@ fn Trip.widest_miss(self, trail: [Point]) -> F64 {
 test "a cart follows a trail to its end" (leader: Leader) {
   set_time_limit(120s)
   trail = Leader { ..leader, heading: 0 }.trail(2.0)
-  var trip = Trip.new(trail[..1], roomy_cart)
+  var trip = Trip.new(trail[..1], cart)
   trip.trail(trail, leader.at_a_time, may_drive: true)
   trip.run()
   expect trip.reported_all(trail) and trip.last_command().status.is_final()
@@ -137,6 +135,6 @@ test "a cart follows a trail to its end" (leader: Leader) {
   // Together, these can scatter the points beyond the tolerance. A cart then circles, as README.md
   // says, at places that depend on how the points were merged.
   if leader.zigzag is not none and leader.noise is not none { return }
-  on_whole = drive(trail, roomy_cart).widest_miss(trail)
-  expect trip.widest_miss(trail) <= on_whole + 2.0 * roomy_cart.tolerance
+  on_whole = drive(trail, cart).widest_miss(trail)
+  expect trip.widest_miss(trail) <= on_whole + 2.0 * cart.tolerance
 }

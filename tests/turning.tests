@@ -1,10 +1,10 @@
 // Quick vehicles that don't face along their route when they get it.
 import pursuit { Follower, Limits, Point, Pose, point }
 import ../demo/vehicle { Faults }
-import ../src/helpers { mower, points, runner }
+import ../src/helpers { line, mower, points, runner }
 import ./trips { Trip }
 
-const corridor: List<Point> = points([(0.0, 0.0), (20.0, 0.0)])
+const corridor: List<Point> = line(20.0)
 
 fn facing(degrees: Int, x: F64 = 0.0, y: F64 = 0.0) -> Pose {
   Pose { position: point(x, y), heading: F64(degrees).to_radians() }
@@ -37,14 +37,14 @@ test "a sprite that faces the wall turns and runs, in pixels" {
     tolerance: 2.0,
   }
 
-  route = points([(0.0, 0.0), (640.0, 0.0)])
+  route = line(640.0)
   trip = run_from(facing(90), route, limits, 5s)
   expect trip.is_complete(route) and trip.keeps_to(limits)
 }
 
 test "a runner that's sent another way at top speed brakes and turns" {
   limits = Limits { ..runner, max_acceleration: 100.0 }
-  var trip = run_from(facing(0), points([(0.0, 0.0), (100.0, 0.0)]), limits, 2s)
+  var trip = run_from(facing(0), line(100.0), limits, 2s)
   expect trip.last_command().speed == 8.0
 
   here = trip.vehicle.pose.position
