@@ -1,19 +1,11 @@
 // Waypoints are added to the end of the route that a vehicle is on.
-import pursuit { Follower, Point, Waypoint, point }
+import pursuit { Follower, Waypoint, point }
 import ../src/helpers { cramped_cart, lawn, line, mower, points, pose }
 import ./trips { Trip, plain, positions, slow, station }
 
 const straight = line(10.0)
 
 fn Trip.run_to_middle(edit self) { @run_until(trip => trip.vehicle.pose.position.x >= 5.0) }
-
-// Whether it heard of each waypoint, and ended at the last within a time from the start.
-fn Trip.arrives(self, route: [Point], time: Duration = 20m) -> Bool {
-  @is_complete(route)
-    and @ticks.all(tick => tick.command.status is not :off_route)
-    and (@vehicle.pose.position - route[route.size - 1]).length() <= 0.1
-    and @period * @ticks.size <= time
-}
 
 test "a mower drives on through its old goal at full speed" {
   var trip = Trip.new(straight, mower)

@@ -26,10 +26,6 @@ fn drive_from(
   trip
 }
 
-fn Trip.stays_within(self, route: [Point], limits: Limits) -> Bool {
-  @ticks.all(tick => distance_from(route, tick.pose.position) <= limits.allowed_distance)
-}
-
 // A route of two legs, with a corner of any angle.
 fn bent_route(bend: Dial) -> List<Point> {
   corner = point(12.0, 0.0)

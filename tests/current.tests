@@ -5,29 +5,26 @@ import random
 import ../demo/vehicle { Faults }
 import ../src/helpers { character, lawn, line, mower, points, pose, small_cart, worn }
 import ./dials { Build, Dial, Flow, Knobs, evenly, flowing, room_for_current }
-import ./trips { Cells, Spacing, Trip, distance_from, grid_route }
+import ./trips { Cells, Spacing, Trip, drive, grid_route }
 
 const straight = line(10.0)
 const out_and_back: List<Point> = points([(0.0, 0.0), (10.0, 0.0), (0.0, 0.0)])
 const rows = lawn(3, 10.0, 0.5)
 
-fn arrives(route: [Point], limits: Limits, faults: Faults, time: Duration) -> Bool {
-  var trip = Trip.new(route, limits, faults)
-  trip.run(time)
-  trip.is_complete(route) and trip.keeps_to(limits)
-}
-
 test "a current doesn't hold a mower short of its goal" {
-  expect arrives(straight, mower, Faults { current: flowing(0.3, each(0..24)) }, 30s)
+  faults = Faults { current: flowing(0.3, each(0..24)) }
+  expect drive(straight, mower, faults).arrives(straight, 30s)
 }
 
 test "a current doesn't strand a mower at the end of a row" {
   faults = Faults { current: flowing(0.3, each(0..24)) }
-  expect arrives(out_and_back, mower, faults, 60s) and arrives(rows, mower, faults, 90s)
+  expect drive(out_and_back, mower, faults).arrives(out_and_back, 60s)
+  expect drive(rows, mower, faults).arrives(rows, 90s)
 }
 
 test "a current doesn't carry a character off as it turns around" {
-  expect arrives(out_and_back, character, Faults { current: flowing(1.0, each(0..24)) }, 20s)
+  faults = Faults { current: flowing(1.0, each(0..24)) }
+  expect drive(out_and_back, character, faults).arrives(out_and_back, 20s)
 }
 
 test "a vehicle that turns on the spot and has room arrives, on any route and in any current" (
@@ -75,12 +72,14 @@ test "a mower completes any route in a current, even if it's worn" (
 
 test "a cart with room for its circle makes up for a current" {
   faults = Faults { ..each(Faults {}, worn), current: flowing(0.3, each(0..24)) }
-  expect arrives(each(straight, out_and_back, rows), small_cart, faults, 90s)
+  route = each(straight, out_and_back, rows)
+  expect drive(route, small_cart, faults).arrives(route, 90s)
 }
 
 test "a mower that lags arrives in a current, whatever lag is stated" {
   faults = Faults { lag: 0.5, current: flowing(0.3, each(0..24)) }
-  expect arrives(each(straight, rows), Limits { ..mower, lag: each(0.0, 0.5, 2.0) }, faults, 90s)
+  route = each(straight, rows)
+  expect drive(route, Limits { ..mower, lag: each(0.0, 0.5, 2.0) }, faults).arrives(route, 90s)
 }
 
 test "a mower whose lag is far overstated doesn't weave short of its goal for good" {
@@ -98,7 +97,8 @@ test "a character that lags doesn't hover beside its goal for good" {
     points([(0.0, 0.0), (4.0, 4.0), (3.0, 4.0), (2.0, 3.0), (1.0, 3.0), (4.0, 2.0), (2.0, 2.0)])
   faults = Faults { lag: 0.09, current: flowing(1.5, each(0..24)) }
   limits = Limits { ..character, allowed_distance: 1.6, tolerance: 0.02 }
-  expect arrives(cells.map(cell => cell * 1.085), limits, faults, 60s)
+  route = cells.map(cell => cell * 1.085)
+  expect drive(route, limits, faults).arrives(route, 60s)
 }
 
 test "a mower arrives when a current begins or ends on the way" {
@@ -162,8 +162,8 @@ test "a stuck mower is driven within its limits, and carries on once it's free" 
   expect trip.is_complete(rows) and trip.keeps_to(mower)
 }
 
-// These times and distances are a twentieth over what they were before a current was made up for.
-test "with no current, a mower is as quick and as close to its route as ever" {
+// Each time and distance is a twentieth over that of a follower that never makes up for a current.
+test "watching for a current doesn't slow a mower that meets none, or take it wide of its route" {
   (faults, time, offset) = each(
     (Faults {}, 37400ms, 0.103),
     (worn, 44200ms, 0.143),
@@ -174,5 +174,5 @@ test "with no current, a mower is as quick and as close to its route as ever" {
   var trip = Trip.new(rows, mower, faults)
   trip.run(time)
   expect trip.is_complete(rows)
-  expect trip.ticks.all(tick => distance_from(rows, tick.pose.position) <= offset)
+  expect trip.furthest_from(rows) <= offset
 }

@@ -32,7 +32,10 @@ test "a position that sways isn't steered off a straight line" {
   sway = each(0.02, 0.005)
   period = 0.3 + 0.05 * F64(each(0..15))
   var trip = Trip.new(line(60.0), limits)
-  trip.run_measured(time, (pose, t) => shifted(pose, point(0.0, sway * (tau * t / period).sin())))
+  trip.run_measured(time, (vehicle, t) => {
+    shifted(vehicle.pose, point(0.0, sway * (tau * t / period).sin()))
+  })
+
   expect trip.is_complete(line(60.0))
   expect trip.ticks.all(tick => tick.pose.position.y.abs() <= 0.1)
 }
@@ -42,8 +45,8 @@ test "a lawn is mown despite a receiver that smooths its noise" {
   route = lawn(10, 30.0, 1.0)
   var trip = Trip.new(route, mower), rng = random.new(each(0..20))
   var smoother = Smoother { share: 0.3 }
-  trip.run_measured(340s, (pose, _) => {
-    shifted(pose, smoother.next(point(rng.normal(), rng.normal()) * 0.04))
+  trip.run_measured(340s, (vehicle, _) => {
+    shifted(vehicle.pose, smoother.next(point(rng.normal(), rng.normal()) * 0.04))
   })
 
   expect trip.is_complete(route)
@@ -74,7 +77,7 @@ test "a large lawn is mown by positions in whole centimeters" {
 test "positions in whole pixels aren't steered off a row" {
   route = lawn(2, F64(each(730..=750)), 64.0)
   var trip = Trip.new(route, sprite, period: 16ms)
-  trip.run_measured(31s, (pose, _) => rounded(pose, 1.0))
+  trip.run_measured(31s, (vehicle, _) => rounded(vehicle.pose, 1.0))
   expect trip.is_complete(route)
 }
 
@@ -92,20 +95,20 @@ fn Trip.run_flawed(edit self, flaw: Flaw, time: Duration) {
     :sway(Sway { period, phase, direction, roundness }) => {
       heading = evenly(direction, pi / 2.0, pi / 2.0 + tau)
       across = toward(heading + pi / 2.0) * evenly(roundness, 0.0, 1.0)
-      @run_measured(time, (pose, t) => {
+      @run_measured(time, (vehicle, t) => {
         angle = tau * t / by_ratio(period, 0.15, 20.0) + evenly(phase, 0.0, tau)
-        shifted(pose, (toward(heading) * angle.sin() + across * angle.cos()) * size)
+        shifted(vehicle.pose, (toward(heading) * angle.sin() + across * angle.cos()) * size)
       })
     }
     :smoothed(share, seed) => {
       var smoother = Smoother { share: by_ratio(share, 0.6, 0.02) }, rng = random.new(seed)
       spread = size / smoother.share.sqrt()
-      @run_measured(time, (pose, _) => {
+      @run_measured(time, (vehicle, _) => {
         error = smoother.next(point(rng.normal(), rng.normal()) * spread)
-        shifted(pose, error * min(size / error.length(), 1.0))
+        shifted(vehicle.pose, error * min(size / error.length(), 1.0))
       })
     }
-    :rounding => @run_measured(time, (pose, _) => rounded(pose, 0.5 / size))
+    :rounding => @run_measured(time, (vehicle, _) => rounded(vehicle.pose, 0.5 / size))
   }
 }
 
@@ -149,7 +152,7 @@ test "a noisy compass doesn't slow a vehicle whose positions are exact" {
   (limits, time) = each((mower, 315s), (cart, 212s))
   noise = each(0.02, 0.05)
   var trip = Trip.new(line(300.0), limits), rng = random.new(each(1..=2))
-  trip.run_measured(time, (pose, _) => pose.turned(noise * rng.normal()))
+  trip.run_measured(time, (vehicle, _) => vehicle.pose.turned(noise * rng.normal()))
   expect trip.is_complete(line(300.0))
 }
 
@@ -165,9 +168,9 @@ test "noise in the heading costs next to no time, however good the positions are
   in_position =
     (position_noise.map(dial => by_ratio(dial, 0.001, 0.2)) else 0.0) * outing.limits().tolerance
   var trip = outing.trip(is_worn), rng = random.new(seed)
-  trip.run_measured(outing.time_allowed(is_worn), (pose, _) => Pose {
-    position: pose.position + point(rng.normal(), rng.normal()) * in_position,
-    heading: pose.heading + rng.normal() * in_heading,
+  trip.run_measured(outing.time_allowed(is_worn), (vehicle, _) => Pose {
+    position: vehicle.pose.position + point(rng.normal(), rng.normal()) * in_position,
+    heading: vehicle.pose.heading + rng.normal() * in_heading,
   })
 
   expect trip.is_complete(outing.route())
@@ -176,7 +179,10 @@ test "noise in the heading costs next to no time, however good the positions are
 test "a position that shakes from side to side doesn't keep a vehicle from turning around" {
   route = [point(0.0, 0.0), point(10.0, 0.0), point(0.0, 0.0)]
   var trip = Trip.new(route, each(mower, cart))
-  trip.run_measured(40s, (pose, t) => shifted(pose, point(0.0, 0.05 * (tau * t / 0.1).cos())))
+  trip.run_measured(40s, (vehicle, t) => {
+    shifted(vehicle.pose, point(0.0, 0.05 * (tau * t / 0.1).cos()))
+  })
+
   expect trip.is_complete(route)
 }
 
@@ -193,9 +199,10 @@ test "a vehicle turns around despite errors that repeat every few updates" (
   route = line(4.0 * limits.allowed_distance) + [point(0.0, 0.0)]
   var trip = Trip.new(route, limits, period: outing.trip().period), tick = 0
   if starts_backward { trip.vehicle.pose.heading = pi + evenly(heading, 0.0, 0.2) }
-  trip.run_measured(1m, (pose, _) => {
+  trip.run_measured(1m, (vehicle, _) => {
     tick += 1
-    shifted(pose, point(0.0, evenly(cycle[tick % cycle.size], -0.5, 0.5) * limits.tolerance))
+    error = evenly(cycle[tick % cycle.size], -0.5, 0.5) * limits.tolerance
+    shifted(vehicle.pose, point(0.0, error))
   })
 
   expect trip.is_complete(route)

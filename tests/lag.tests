@@ -30,7 +30,7 @@ test "a vehicle that lags doesn't roll through its goal" {
   expect trip.roll_out(straight[1], limits.lag) <= 0.1
 }
 
-test "a mower with no lag is as brisk as ever, and arrives later if one is stated" {
+test "a mower with no lag brakes briskly for its goal, and arrives later if one is stated" {
   (lag, time) = each((0.0, 31500ms), (1.0, 45s))
   var trip = Trip.new(straight, Limits { ..mower, lag })
   trip.run(time)

@@ -14,16 +14,14 @@ data Push { start: Duration, time: Duration, velocity: Point }
 fn Trip.run_pushed(edit self, push: Push, noise: F64, seed: Int, time: Duration) {
   var rng = random.new(seed)
   in_position = noise * @follower.limits().tolerance
-  for tick in 0..time.ms() / @period.ms() {
-    is_pushed = push.start <= @period * tick < push.start + push.time
-    @vehicle.faults.current = if is_pushed { push.velocity } else { point(0.0, 0.0) }
-    measured = Pose {
-      position: @vehicle.pose.position + point(rng.normal(), rng.normal()) * in_position,
-      heading: @vehicle.pose.heading + rng.normal() * noise / 10.0,
+  (start, end) = (push.start.float_seconds(), (push.start + push.time).float_seconds())
+  @run_measured(time, (vehicle, t) => {
+    vehicle.faults.current = if start <= t < end { push.velocity } else { point(0.0, 0.0) }
+    Pose {
+      position: vehicle.pose.position + point(rng.normal(), rng.normal()) * in_position,
+      heading: vehicle.pose.heading + rng.normal() * noise / 10.0,
     }
-
-    if @step(measured).status is not :following { return }
-  }
+  })
 }
 
 test "a vehicle that's pushed aside returns to its line, and arrives in good time" {

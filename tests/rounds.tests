@@ -7,7 +7,7 @@ import ./dials {
   Build, Dial, Flow, Knobs, Shares, by_ratio, evenly, limited, lowest_limit, room_for_current,
   toward,
 }
-import ./trips { Cells, Spacing, Trip, distance_from, grid_route, plain, positions }
+import ./trips { Cells, Spacing, Trip, grid_route, plain, positions }
 
 // The waits that a route's waypoints take in turn, in hundredths of a second.
 type Waits = List<Dial?> where 1 <= it.size <= 4
@@ -62,9 +62,7 @@ test "a vehicle that turns on the spot makes any round, however close its statio
   trip.vehicle.pose.heading = evenly(heading, 0.0, tau)
   trip.run_round(10h)
   expect trip.made_round(route, limits)
-  expect trip.ticks.all(
-    tick => distance_from(points, tick.pose.position) <= limits.allowed_distance
-  )
+  expect trip.stays_within(points, limits)
 }
 
 test "on a straight, a vehicle whose lag is stated stays at each station and keeps to each limit" (
@@ -246,9 +244,7 @@ test "a vehicle that turns on the spot makes any round, however late its pieces 
   trip.run_in_pieces(route, pieces)
   expect trip.made_round(route, limits)
   expect trip.ticks.map(tick => tick.progress).is_sorted()
-  expect trip.ticks.all(
-    tick => distance_from(points, tick.pose.position) <= limits.allowed_distance
-  )
+  expect trip.stays_within(points, limits)
 }
 
 test "a worn mower makes any round that comes in pieces" (

@@ -4,7 +4,7 @@ import pursuit { Limits, Point, Tuning, point }
 import random
 import ../demo/vehicle { Faults }
 import ../src/helpers { lawn, line, mower, points, small_cart, worn }
-import ./trips { Cells, Spacing, Trip, distance_from, drive, grid_route }
+import ./trips { Cells, Spacing, Trip, drive, grid_route }
 
 type Degrees = Int where 0 <= it < 360
 
@@ -104,7 +104,7 @@ test "a mower completes any route" (cells: Cells, spacing: Spacing, is_worn: Boo
   route = grid_route(cells, spacing)
   trip = drive(route, mower, if is_worn { worn } else { Faults {} })
   expect trip.is_complete(route) and trip.visits_in_order(route, 0.6)
-  expect trip.ticks.all(tick => distance_from(route, tick.pose.position) < 0.5)
+  expect trip.furthest_from(route) < 0.5
   expect trip.reports_within(route, mower.allowed_distance + mower.tolerance)
     and trip.keeps_to(mower)
 }

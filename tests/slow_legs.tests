@@ -7,7 +7,7 @@ import ./dials {
   Build, Dial, Flow, Knobs, Shares, by_ratio, evenly, flowing, limited, lowest_limit,
   room_for_current, toward,
 }
-import ./trips { Cells, Spacing, Trip, distance_from, drive, grid_route, plain, positions, slow }
+import ./trips { Cells, Spacing, Trip, drive, grid_route, plain, positions, slow }
 
 test "a speed limit that's out of range is refused, even on the last waypoint" {
   bad = slow(5.0, 0.0, each(0.0, F64.nan(), -1.0, 9e-13, 1.1e12, F64.infinity()))
@@ -141,7 +141,7 @@ test "a cart is steered for the speed that it's limited to" {
   expect trip.is_complete(positions(route)) and trip.keeps_to(cramped_cart)
   entry = trip.ticks.find_where(tick => tick.command.passed.has(1)) else panic("it's complete")
   expect trip.ticks[entry..].all(tick => tick.command.speed <= 0.3)
-  expect trip.ticks.all(tick => distance_from(positions(route), tick.pose.position) <= 0.35)
+  expect trip.furthest_from(positions(route)) <= 0.35
 }
 
 test "a slow leg that's merged away slows a mower there, and not all along its neighbors" {

@@ -62,16 +62,16 @@ pub fn positions(route: [Waypoint]) -> List<Point> { route.map(waypoint => waypo
 
 // Drives until the vehicle is told to stop, or the time is up.
 pub fn Trip.run(edit self, time: Duration = 20m) {
-  for _ in 0..time.ms() / @period.ms() {
-    if @step(@vehicle.measure()).status is not :following { return }
-  }
+  @run_measured(time, (vehicle, _) => vehicle.measure())
 }
 
-// This is `run` with errors in the measurements. `measure` takes the real pose and the seconds so
-// far.
-pub fn Trip.run_measured(edit self, time: Duration, measure: fn(Pose, F64) -> Pose) {
+// This is `run` with the test's own sensor. `measure` takes the vehicle, which it may also disturb,
+// and the seconds so far.
+pub fn Trip.run_measured(edit self, time: Duration, measure: fn(edit Vehicle, F64) -> Pose) {
   for _ in 0..time.ms() / @period.ms() {
-    if @step(measure(@vehicle.pose, @seconds())).status is not :following { return }
+    seconds = @seconds()
+    measured = measure(edit @vehicle, seconds)
+    if @step(measured).status is not :following { return }
   }
 }
 
@@ -148,6 +148,26 @@ pub fn Trip.reported_all(self, route: [Point]) -> Bool {
 
 pub fn Trip.is_complete(self, route: [Point]) -> Bool {
   @last_command().status is :arrived and @reported_all(route)
+}
+
+// Whether it was complete within a time from the start, and ended at the last waypoint. It mustn't
+// have been off the route, or been told to exceed its limits.
+pub fn Trip.arrives(self, route: [Point], time: Duration = 20m) -> Bool {
+  limits = @follower.limits()
+  end = @ticks[@ticks.size - 1].measured.position
+  @is_complete(route)
+    and @period * @ticks.size <= time
+    and (end - route[route.size - 1]).length() <= limits.tolerance
+    and @ticks.all(tick => tick.command.status is not :off_route)
+    and @keeps_to(limits)
+}
+
+pub fn Trip.furthest_from(self, route: [Point]) -> F64 {
+  @ticks.map(tick => distance_from(route, tick.pose.position)).max() else panic("it has set off")
+}
+
+pub fn Trip.stays_within(self, route: [Point], limits: Limits) -> Bool {
+  @furthest_from(route) <= limits.allowed_distance
 }
 
 // Whether the vehicle really came near each waypoint, in order. A skipped loop would fail this,
