@@ -1,7 +1,12 @@
-// Waypoints are added to the end of the route that a vehicle is on.
+// Waypoints are added to the end of the route that a vehicle is on. trails.tests has the routes
+// that grow in every update.
+import math { tau }
 import pursuit { Follower, Waypoint, point }
-import ../src/helpers { cramped_cart, lawn, line, mower, points, pose }
-import ./trips { Trip, plain, positions, slow, station }
+import ../demo/vehicle { Faults }
+import ../src/helpers { character, cramped_cart, lawn, line, mower, points, pose, worn }
+import ./dials { Build, Dial, Knobs, Shares, by_ratio, evenly, flowing, limited }
+import ./rounds { Jitter, Waits, cart_round, jittered, with_stations }
+import ./trips { Cells, Spacing, Trip, grid_route, plain, positions, slow, station }
 
 const straight = line(10.0)
 
@@ -211,4 +216,167 @@ test "a long stand at the goal doesn't bring wild measurements within reach" {
   for _ in 0..600 { trip.run() }
   trip.follower.add_points([point(30.0, 0.0)])
   for _ in 0..2 { expect trip.step(pose(19.0, 0.0)).status == :off_route }
+}
+
+// These look at where two pieces of a route join.
+
+test "a piece that begins about where the last one ended is driven on to at full speed" {
+  limits = each(mower, cramped_cart, character)
+  again = point(20.0, 0.0) + flowing(each(0.0, 0.3, 0.9) * limits.tolerance, 3 * each(0..8))
+  route = [point(0.0, 0.0), point(20.0, 0.0), again, point(40.0, 0.0)]
+  var trip = Trip.new(route[..2], limits)
+  trip.run(3s)
+  trip.follower.add_points(route[2..])
+  trip.run()
+  expect trip.is_complete(route)
+  expect trip.most(17.0, 23.0, tick => limits.max_speed - tick.command.speed) == 0.0
+}
+
+test "a late piece may begin where the vehicle stands" {
+  var trip = Trip.new(line(10.0), each(mower, cramped_cart))
+  trip.run()
+  added_at = trip.ticks.size
+  trip.follower.add_points([trip.vehicle.pose.position, point(20.0, 0.0)])
+  trip.run()
+  expect trip.last_command().status == :arrived and trip.follower.route_length() == 20.0
+  expect trip.ticks[added_at..].all(tick => tick.command.turn_rate == 0.0)
+}
+
+test "a limit on the old goal holds up to a new waypoint that's within the tolerance" {
+  route = [plain(0.0, 0.0), slow(10.0, 0.0, 0.05), plain(10.09, 0.0), plain(20.0, 0.0)]
+  var trip = Trip.from_waypoints(route[..2], mower)
+  trip.run(3s)
+  trip.follower.add_waypoints(route[2..])
+  trip.run(25s)
+  expect trip.is_complete(positions(route))
+  for tick in trip.ticks {
+    if 10.0 <= tick.pose.position.x <= 10.09 { expect tick.command.speed <= 0.05 }
+  }
+}
+
+// The rest draw a round, and the pieces that it comes in.
+
+// A piece is added once the route has this little left, or else once the trip has ended.
+data Piece { size: Int where 1 <= it <= 3, left: Dial? }
+type Pieces = List<Piece> where 1 <= it.size <= 4
+
+// The trip has the route's first waypoint, and gets the rest in pieces, which are taken in turn.
+fn Trip.run_in_pieces(edit self, route: [Waypoint], pieces: Pieces) {
+  var given = 1, turn = 0
+  while given < route.size {
+    piece = pieces[turn % pieces.size]
+    left = piece.left.map(dial => by_ratio(dial, 0.01, 20.0)) else -1.0
+    while @follower.route_length() - @follower.progress() > left {
+      measured = @vehicle.measure()
+      command = @step(measured)
+      expect command.status is not :off_route | :missed_station | :missed_goal
+      expect @period * @ticks.size < 10h
+      if command.status is not :following { @vehicle.drive(command, @period) }
+      if command.status is :arrived {
+        expect (measured.position - route[given - 1].position).length()
+          <= @follower.limits().tolerance
+        break
+      }
+    }
+
+    added = route[given..].first_items(piece.size)
+    @follower.add_waypoints(added)
+    given += added.size
+    turn += 1
+  }
+
+  @run_round(10h)
+}
+
+test "a vehicle that turns on the spot makes any round, however late its pieces come" (
+  build: Build,
+  knobs: Knobs,
+  heading: Dial,
+  cells: Cells,
+  spacing: Spacing,
+  jitters: List<Jitter>,
+  shares: Shares,
+  waits: Waits,
+  pieces: Pieces,
+) {
+  set_time_limit(120s)
+  limits = build.limits()
+  points = jittered(grid_route(cells, spacing), jitters, limits.tolerance)
+  route = with_stations(limited(points, shares, limits), waits)
+  var trip = Trip.from_waypoints(route[..1], limits, Faults {}, build.interval(), knobs.tuning())
+  trip.vehicle.pose.heading = evenly(heading, 0.0, tau)
+  trip.run_in_pieces(route, pieces)
+  expect trip.made_round(route, limits)
+  expect trip.ticks.map(tick => tick.progress).is_sorted()
+  expect trip.stays_within(points, limits)
+}
+
+test "a worn mower makes any round that comes in pieces" (
+  cells: Cells,
+  spacing: Spacing,
+  jitters: List<Jitter>,
+  shares: Shares,
+  waits: Waits,
+  pieces: Pieces,
+) {
+  points = jittered(grid_route(cells, spacing), jitters, mower.tolerance)
+  route = with_stations(limited(points, shares, mower), waits)
+  var trip = Trip.from_waypoints(route[..1], mower, worn)
+  trip.run_in_pieces(route, pieces)
+  expect trip.made_round(route, mower)
+}
+
+test "a cart with the room that a station needs makes a round whose pieces come late" (
+  build: Build,
+  radius: Dial,
+  bends: [Dial; 2],
+  length: Dial,
+  shares: Shares,
+  waits: Waits,
+  pieces: Pieces,
+) {
+  set_time_limit(120s)
+  (limits, points) = cart_round(build, radius, bends, length)
+  route = with_stations(limited(points, shares, limits), waits)
+  var trip = Trip.from_waypoints(route[..1], limits, Faults {}, build.interval())
+  trip.run_in_pieces(route, pieces)
+  expect trip.made_round(route, limits)
+}
+
+test "a cart gets to a station or a goal that's added within the tolerance of its old goal" (
+  jitter: Jitter,
+  wait: Dial?,
+  left: Dial,
+) {
+  goal = point(8.0, 0.0)
+  near = jittered([goal], [jitter], cramped_cart.tolerance / 2.0)[0]
+  var route = [point(0.0, 0.0), goal, near].map(position => Waypoint { position })
+  if wait is some(dial) {
+    route[2].wait = :timed(10ms * dial)
+    route.push(plain(16.0, 0.0))
+  }
+
+  var trip = Trip.from_waypoints(route[..2], cramped_cart)
+  trip.run_until(so_far => so_far.follower.progress() >= evenly(left, 7.8, 0.0))
+  trip.follower.add_waypoints(route[2..])
+  trip.run_round(30s)
+  expect trip.made_round(route, cramped_cart)
+}
+
+test "pieces that come before the start give the whole route's answers, if nothing is merged" (
+  cells: Cells,
+  shares: Shares,
+  waits: Waits,
+  sizes: List<Dial>,
+) {
+  route = with_stations(limited(grid_route(cells, 20), shares, mower), waits)
+  var whole = Trip.from_waypoints(route, mower), pieced = Trip.from_waypoints(route[..1], mower)
+  for size in sizes {
+    pieced.follower.add_waypoints(route[pieced.follower.waypoint_count()..].first_items(size % 4))
+  }
+
+  pieced.follower.add_waypoints(route[pieced.follower.waypoint_count()..])
+  whole.run_round(1m)
+  pieced.run_round(1m)
+  expect pieced.ticks == whole.ticks
 }

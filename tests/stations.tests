@@ -1,9 +1,14 @@
 // A vehicle stands at a station until its wait is over.
-import pursuit { BadRoute, Command, Follower, Limits, Status, Waypoint, point }
+import math { tau }
+import pursuit { BadRoute, Command, Follower, Limits, Point, Status, Waypoint, point }
 import ../demo/vehicle { Faults }
-import ../src/helpers { cart, character, cramped_cart, mower, points, pose }
-import ./dials { flowing }
-import ./trips { Trip, drive, plain, positions, slow, station }
+import ../src/helpers { cart, character, cramped_cart, mower, points, pose, worn }
+import ./dials {
+  Build, Dial, Flow, Knobs, Shares, by_ratio, evenly, flowing, limited, lowest_limit,
+  room_for_current, toward,
+}
+import ./rounds { Jitter, Waits, cart_round, jittered, with_stations }
+import ./trips { Cells, Spacing, Trip, drive, grid_route, plain, positions, slow, station }
 
 const bay: List<Waypoint> = [plain(0.0, 0.0), station(2.0, 0.0, none), plain(10.0, 0.0)]
 
@@ -234,4 +239,139 @@ test "a mower that's still on a slow leg keeps to its limit, with its progress s
   trip.run_round()
   expect trip.is_complete(positions(route))
   expect trip.ticks.all(tick => tick.pose.position.x >= 0.04 or tick.command.speed <= 0.01)
+}
+
+// The rest draw their rounds, and give them the room that README.md says they need.
+
+test "a vehicle that turns on the spot makes any round, however close its stations are" (
+  build: Build,
+  knobs: Knobs,
+  heading: Dial,
+  cells: Cells,
+  spacing: Spacing,
+  jitters: List<Jitter>,
+  shares: Shares,
+  waits: Waits,
+) {
+  set_time_limit(120s)
+  limits = build.limits()
+  points = jittered(grid_route(cells, spacing), jitters, limits.tolerance)
+  route = with_stations(limited(points, shares, limits), waits)
+  var trip = Trip.from_waypoints(route, limits, Faults {}, build.interval(), knobs.tuning())
+  trip.vehicle.pose.heading = evenly(heading, 0.0, tau)
+  trip.run_round(10h)
+  expect trip.made_round(route, limits)
+  expect trip.stays_within(points, limits)
+}
+
+test "on a straight, a vehicle whose lag is stated stays at each station and keeps to each limit" (
+  build: Build,
+  lag: Dial,
+  lengths: List<Dial>,
+  shares: Shares,
+  waits: Waits,
+) {
+  set_time_limit(120s)
+  limits = Limits { ..build.limits(), lag: by_ratio(lag, 0.01, 3.0) }
+  var points: List<Point> = [point(0.0, 0.0)]
+  for length in lengths.first_items(5) {
+    points.push(points[points.size - 1] + point(by_ratio(length, 0.02, 30.0), 0.0))
+  }
+
+  route = with_stations(limited(points, shares, limits), waits)
+  var trip = Trip.from_waypoints(route, limits, Faults { lag: limits.lag }, build.interval())
+  trip.run_round(10h)
+  expect trip.made_round(route, limits)
+  expect trip.keeps_to_legs(route, index => trip.ticks[index].command.speed)
+  for tick in trip.ticks {
+    // This goes by where it is, since a station is reported up to the tolerance early.
+    leg = points[..points.size - 1].find_last_where(start => start.x <= tick.pose.position.x)
+    if leg is some(index) and route[index].speed_limit is some(limit) {
+      expect tick.real_speed <= 1.1 * limit
+    }
+
+    index = tick.command.station else continue
+    expect (tick.pose.position - points[index]).length() <= limits.tolerance
+  }
+}
+
+test "a worn mower makes any round" (cells: Cells, spacing: Spacing, shares: Shares, waits: Waits) {
+  route = with_stations(limited(grid_route(cells, spacing), shares, mower), waits)
+  var trip = Trip.from_waypoints(route, mower, worn)
+  trip.run_round(2h)
+  expect trip.made_round(route, mower)
+}
+
+test "in a current, a vehicle makes any round if it also has room to drift while it waits" (
+  build: Build,
+  knobs: Knobs,
+  flow: Flow,
+  heading: Dial,
+  cells: Cells,
+  spacing: Spacing,
+  shares: Shares,
+  waits: Waits,
+) {
+  set_time_limit(120s)
+  points = grid_route(cells, spacing)
+  lowest = lowest_limit(limited(points, shares, build.limits()), build.limits())
+  slowest = Limits { ..build.limits(), max_speed: lowest }
+  longest_wait = 10ms * (waits.filter_map(wait => wait).max() else 0)
+  drift = flow.current(slowest).length() * (longest_wait + build.interval()).float_seconds()
+  room = room_for_current(build.limits(), build.interval()) + drift
+
+  limits = Limits { ..build.limits(), allowed_distance: room }
+  route = with_stations(limited(points.map(place => place * room), shares, limits), waits)
+  faults = Faults { current: flow.current(slowest) }
+  var trip = Trip.from_waypoints(route, limits, faults, build.interval(), knobs.tuning())
+  trip.vehicle.pose.heading = evenly(heading, 0.0, tau)
+  trip.run_round(10h)
+  expect trip.made_round(route, limits)
+}
+
+test "a cart with a straight before each station, and room for its circle, makes the round" (
+  build: Build,
+  radius: Dial,
+  bends: [Dial; 2],
+  length: Dial,
+  shares: Shares,
+  waits: Waits,
+) {
+  set_time_limit(120s)
+  (limits, points) = cart_round(build, radius, bends, length)
+  route = with_stations(limited(points, shares, limits), waits)
+  var trip = Trip.from_waypoints(route, limits, Faults {}, build.interval())
+  trip.run_round(10h)
+  expect trip.made_round(route, limits)
+}
+
+test "a cart drives straight on from a station, despite jitter in the waypoints around it" (
+  jitters: [Jitter; 4],
+) {
+  near = jittered(List.filled(4, point(8.0, 0.0)), jitters, cramped_cart.tolerance / 4.0)
+  var route = [plain(0.0, 0.0)] + near.map(position => Waypoint { position }) + [plain(16.0, 0.0)]
+  route[2].wait = :timed(1s)
+  var trip = Trip.from_waypoints(route, cramped_cart)
+  trip.run_round(20s)
+  expect trip.made_round(route, cramped_cart)
+}
+
+test "the mower makes any round in a current of 0.3 of a limit that's far below its top speed" (
+  direction: Dial,
+  limit: Dial,
+  cells: Cells,
+  is_slow: List<Bool>,
+  waits: Waits,
+) {
+  set_time_limit(120s)
+  speed_limit = by_ratio(limit, 0.01, 0.5)
+  var route = with_stations(grid_route(cells, 20).map(position => Waypoint { position }), waits)
+  for index, edit waypoint in route {
+    if is_slow.get(index) != false { waypoint.speed_limit = speed_limit }
+  }
+
+  faults = Faults { current: toward(evenly(direction, 0.0, tau)) * (0.3 * speed_limit) }
+  var trip = Trip.from_waypoints(route, mower, faults)
+  trip.run_round(10h)
+  expect trip.made_round(route, mower)
 }

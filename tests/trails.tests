@@ -3,7 +3,7 @@ import math { pi, tau }
 import pursuit { Point, point }
 import random
 import ../demo/vehicle { Faults }
-import ../src/helpers { cart, mower, worn }
+import ../src/helpers { cart, cramped_cart, mower, worn }
 import ./dials { Dial, by_ratio, evenly, toward }
 import ./trips { Trip, drive }
 
@@ -46,6 +46,24 @@ test "a vehicle that stands still doesn't follow a trail until it drives" {
   trip.run()
   expect trip.is_complete(trail)
   expect (trip.vehicle.pose.position - trail[21]).length() <= mower.tolerance
+}
+
+test "a recorded track that's added a point at a time is followed as briskly as a whole one" {
+  var rng = random.new(each(0..3))
+  track = List.filled_by(800, i => {
+    point(F64(i) / 40.0 + 0.015 * rng.normal(), 0.015 * rng.normal())
+  })
+
+  limits = each(mower, cramped_cart)
+  var trip = Trip.new(track[..1], limits)
+  for index in 1..track.size {
+    trip.follower.add_points([track[index]])
+    if index >= 160 and index % 4 == 0 { _ = trip.step(trip.vehicle.pose) }
+  }
+
+  trip.run()
+  expect trip.is_complete(track)
+  expect F64(trip.ticks.size) <= 1.05 * F64(drive(track, limits).ticks.size)
 }
 
 // A leader takes steps of up to twice the tolerance, and may curve, zigzag and be measured roughly.

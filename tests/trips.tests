@@ -162,6 +162,19 @@ pub fn Trip.arrives(self, route: [Point], time: Duration = 20m) -> Bool {
     and @keeps_to(limits)
 }
 
+// Whether it arrived, after it had stood at each station in turn for just as long as it should.
+pub fn Trip.made_round(self, route: [Waypoint], limits: Limits) -> Bool {
+  var expected = List<Int>()
+  for index, waypoint in route {
+    some(:timed(time)) = waypoint.wait else continue
+    expected.grow_by(max(time.ms().ceil_div(@period.ms()), 1), index)
+    first = @ticks.first_where(tick => tick.command.station == index) else return false
+    if (first.measured.position - waypoint.position).length() > limits.tolerance { return false }
+  }
+
+  @waits() == expected and @is_complete(positions(route)) and @keeps_to(limits)
+}
+
 pub fn Trip.furthest_from(self, route: [Point]) -> F64 {
   @ticks.map(tick => distance_from(route, tick.pose.position)).max() else panic("it has set off")
 }
