@@ -2,21 +2,14 @@
 // None of them may make the time grow faster than the route does.
 import math { tau }
 import pursuit { Follower, Limits, Point, Tuning, point }
-
-const usual = Limits {
-  max_speed: 3.0,
-  max_turn_rate: 2.0,
-  max_acceleration: 1.0,
-  allowed_distance: 1.0,
-  tolerance: 0.1,
-}
+import ./shared/long_trip { position_of }
 
 type Shape = wave | circle | rows
 
 fn Shape.waypoint(self, index: Int, count: Int) -> Point {
   x = F64(index)
   match self {
-    :wave => point(x / 8.0, 3.0 * (x / 40.0).sin())
+    :wave => position_of(index)
     :circle => {
       angle = tau * x / F64(count)
       point(angle.cos(), angle.sin()) * (F64(count) / 40.0)
@@ -28,6 +21,7 @@ fn Shape.waypoint(self, index: Int, count: Int) -> Point {
 type Wide = allowed_distance | max_speed | min_turn_radius | lookahead_time
 
 fn Wide.settings(self) -> (Limits, Tuning) {
+  usual = long_trip.limits
   match self {
     :allowed_distance => (Limits { ..usual, allowed_distance: 1e12 }, Tuning {})
     :max_speed => (Limits { ..usual, max_speed: 1e4 }, Tuning {})
