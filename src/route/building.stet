@@ -9,8 +9,7 @@ pub fn Route.new(waypoints: [Point], tolerance: F64, is_station: [Bool] = []) ->
   claim if succeeds { identical(result.waypoints[..], waypoints) }
 
   check_positions(waypoints)
-  is_corner = choose_corners(waypoints, tolerance, is_station)
-  Draft {}.finish(waypoints, is_corner, widest_shift(waypoints, is_corner))
+  Draft {}.finish(waypoints, tolerance, is_station)
 }
 
 // Returns the route with more waypoints at its end. `is_station` is for the old ones too.
@@ -33,72 +32,7 @@ pub fn Route.extended(
 
   waypoints = @waypoints + added
   check_positions(waypoints)
-
-  kept = @draft_through(progress)
-  first = kept.marks.size
-  start_mark = kept.length()
-  start = kept.corner else panic("a route has a corner")
-  var is_corner = choose_corners(waypoints, tolerance, is_station)
-
-  // That corner can't be merged into the waypoints that are close after it, so they give way.
-  var after_close = first
-  while after_close < waypoints.size - 1
-      and distance(start, waypoints[after_close]) <= tolerance
-      and is_station.get(after_close) != true {
-    is_corner[after_close] = false
-    after_close += 1
-  }
-
-  shift = widest_shift([start] + waypoints[first..], [true] + is_corner[first..])
-  var longer = kept.finish(waypoints, is_corner, max(@shift, shift))
-  longer.draw_back(first, after_close, start_mark)
-  longer
-}
-
-// Whether the route is the same as a shorter one up to a place, with the same waypoints before it.
-pub spec fn Route.goes_on_from(self, shorter: Route, along: F64) -> Bool {
-  along <= @length()
-    and shorter.marks.size <= @marks.size
-    and (every i, leg in shorter.legs {
-      if leg.start < along { i < @legs.size and identical(@legs[i], leg) }
-    })
-    and every i, mark in @marks {
-      if i < shorter.marks.size and shorter.marks[i] <= along {
-        identical(mark, shorter.marks[i])
-      } else {
-        mark >= along
-      }
-    }
-}
-
-// Moves the places of some waypoints from the end of the leg that begins at `corner`, back to where
-// it's level with them, or with a later one that's further back.
-fn Route.draw_back(edit self, first: Int, after_last: Int, corner: F64) {
-  proved require 0 <= first <= after_last < @marks.size and corner >= 0.0
-  proved require are_parted_at(@marks, first, corner)
-
-  claim identical(@legs, old @legs) and identical(@waypoints, old @waypoints)
-  claim are_parted_at(@marks, first, corner)
-  claim every i in 0..first { identical(@marks[i], (old @marks)[i]) }
-
-  leg = @legs[@leg_at(corner)]
-  for index in reverse first..after_last {
-    invariant @marks.size == (old @marks).size and are_parted_at(@marks, first, corner)
-    invariant every mark in @marks { 0.0 <= mark <= @legs[@legs.size - 1].end }
-    invariant every i in 0..index { identical(@marks[i], (old @marks)[i]) }
-    invariant every j in index..@marks.size {
-      every i in index..j { @marks[i] <= @marks[j] }
-    }
-
-    level = leg.level_with(@waypoints[index])
-    @marks[index] = if level < @marks[index + 1] { max(corner, level) } else { @marks[index + 1] }
-  }
-}
-
-spec fn are_parted_at(marks: [F64], first: Int, along: F64) -> Bool {
-  every i, mark in marks {
-    if i < first { mark <= along } else { mark >= along }
-  }
+  @draft_through(progress).finish(waypoints, tolerance, is_station)
 }
 
 fn check_positions(waypoints: [Point]) {
@@ -108,8 +42,8 @@ fn check_positions(waypoints: [Point]) {
   }
 }
 
-// The first part of a route: its legs, the corner that they end at, and its waypoints' places.
-type Draft { legs: List<Leg> = [], corner: Point? = none, marks: List<F64> = [] }
+// The first part of a route, and the corner that it ends at. The other fields are as in a Route.
+type Draft { legs: List<Leg> = [], corner: Point? = none, marks: List<F64> = [], shift: F64 = 0.0 }
   claim are_joined(@legs) and are_in_order(@marks, @legs.last()?.end else 0.0)
   claim (@legs.last()?.end else 0.0) <= 1e40
   claim every leg in @legs { leg.has_true_heading() and is_in_range(leg.from) }
@@ -137,35 +71,36 @@ fn Route.draft_through(self, along: F64) -> Draft {
     legs,
     corner: @legs.get(legs.size)?.from else @waypoints[@waypoints.size - 1],
     marks: @marks[..@marks.partition_point(mark => mark <= end)],
+    shift: @shift,
   }
 }
 
-spec fn Draft.is_start_of(self, legs: [Leg], marks: [F64]) -> Bool {
-  @legs.size <= legs.size
-    and @marks.size <= marks.size
-    and (every i, leg in @legs { identical(legs[i], leg) })
-    and every i, mark in marks {
-      if i < @marks.size { identical(mark, @marks[i]) } else { mark >= @length() }
-    }
-}
-
 // Lays legs through the waypoints that have no place yet.
-fn Draft.finish(take self, take waypoints: List<Point>, is_corner: [Bool], shift: F64) -> Route {
+fn Draft.finish(
+  take self,
+  take waypoints: List<Point>,
+  tolerance: F64,
+  is_station: [Bool],
+) -> Route {
   proved require @marks.size < waypoints.size and waypoints.all(is_in_range)
-  proved require is_corner.size == waypoints.size and is_corner[is_corner.size - 1]
 
   spec kept = old self
 
   claim identical(result.waypoints, old waypoints)
   claim kept.is_start_of(result.legs, result.marks) and kept.length() <= result.length()
 
+  first = @marks.size
+  first_clear = @first_clear(waypoints, tolerance, is_station)
+  is_corner = choose_corners(waypoints, first_clear, tolerance, is_station)
+  shift = max(@shift, widest_shift(@corner, waypoints[first..], is_corner[first..]))
+
   var legs = take @legs, marks = take @marks, corner = @corner
-  for index in marks.size..waypoints.size {
+  for index in first_clear..waypoints.size {
     // What the draft had stays as it was, and each new place is at its end or beyond.
     invariant kept.is_start_of(legs, marks) and kept.length() <= (legs.last()?.end else 0.0)
     invariant are_joined(legs) and are_in_order(marks, legs.last()?.end else 0.0)
     invariant marks.size <= index
-    invariant if index > kept.marks.size and is_corner[index - 1] { marks.size == index }
+    invariant if index > first_clear and is_corner[index - 1] { marks.size == index }
     invariant (legs.last()?.end else 0.0) <= 1e40
     invariant if corner is some(last) { is_in_range(last) }
 
@@ -177,11 +112,19 @@ fn Draft.finish(take self, take waypoints: List<Point>, is_corner: [Bool], shift
       // Stations can be in one place, and a leg between them would have no direction.
       some(from) if distance(from, waypoint) <= smallest => {}
       some(from) => {
-        legs.push(leg_after(legs.last(), from, waypoint).checked())
+        leg = leg_after(legs.last(), from, waypoint).checked()
+
+        // The waypoints that are close to the draft's corner lie along the first leg from it.
+        if marks.size < first_clear {
+          marks.append(leg.places_of(waypoints[marks.size..first_clear]))
+        }
+
+        legs.push(leg)
         corner = waypoint
       }
     }
 
+    // This corner is the place of each waypoint that was merged into it.
     marks.grow_to(index + 1, legs.last()?.end else 0.0)
   }
 
@@ -194,19 +137,43 @@ fn Draft.finish(take self, take waypoints: List<Point>, is_corner: [Bool], shift
   Route { legs, waypoints, marks, shift }
 }
 
-// This works back from the last waypoint, so that the route ends exactly there, and a waypoint
-// that's merged is never passed early.
-fn choose_corners(waypoints: [Point], tolerance: F64, is_station: [Bool]) -> List<Bool> {
-  claim result.size == waypoints.size and (result.is_empty() or result[result.size - 1])
+// Returns the first waypoint that may become a new corner. The draft's own corner can't move, so
+// the waypoints that come close after it make none, unless they're a station or the goal.
+fn Draft.first_clear(self, waypoints: [Point], tolerance: F64, is_station: [Bool]) -> Int {
+  proved require @marks.size < waypoints.size
+
+  claim @marks.size <= result < waypoints.size
+
+  corner = @corner else return @marks.size
+  for index in @marks.size..waypoints.size - 1 {
+    is_close = distance(corner, waypoints[index]) <= tolerance
+    if not is_close or is_station.get(index) == true { return index }
+  }
+
+  waypoints.size - 1
+}
+
+// Returns whether each waypoint is a corner, which none before `first` is. This works back from the
+// last, so that the route ends exactly there, and a waypoint that's merged is never passed early.
+fn choose_corners(
+  waypoints: [Point],
+  first: Int,
+  tolerance: F64,
+  is_station: [Bool],
+) -> List<Bool> {
+  proved require 0 <= first < waypoints.size
+
+  claim result.size == waypoints.size and result[result.size - 1]
 
   var is_corner = List.filled(waypoints.size, false), next_corner: Point? = none
-  for index, waypoint in reverse waypoints {
+  for index in reverse first..waypoints.size {
     invariant if next_corner is none {
       index == waypoints.size
     } else {
       is_corner[waypoints.size - 1]
     }
 
+    waypoint = waypoints[index]
     is_close = next_corner is some(corner) and distance(waypoint, corner) <= tolerance
     if is_close and is_station.get(index) != true { continue }
     is_corner[index] = true
@@ -216,20 +183,72 @@ fn choose_corners(waypoints: [Point], tolerance: F64, is_station: [Bool]) -> Lis
   is_corner
 }
 
-// Returns the most by which a leg misses a waypoint that was merged into its end.
-fn widest_shift(waypoints: [Point], is_corner: [Bool]) -> F64 {
-  var widest = 0.0, last_corner: Int? = none
+// Returns the most by which a leg misses a waypoint that's between its corners. `corner_before` is
+// the last one before these waypoints, if there is one.
+fn widest_shift(corner_before: Point?, waypoints: [Point], is_corner: [Bool]) -> F64 {
+  var widest = 0.0, last_corner = corner_before, first_between = 0
   for index, end in waypoints {
     if not is_corner[index] { continue }
-    if last_corner is some(first) {
-      start = waypoints[first]
-      for merged in waypoints[first + 1..index] {
+    if last_corner is some(start) {
+      for merged in waypoints[first_between..index] {
         widest = max(widest, distance(merged, start.mix(end, nearest_share(merged, start, end))))
       }
     }
 
-    last_corner = index
+    last_corner = end
+    first_between = index + 1
   }
 
   widest
+}
+
+// Returns the place on the leg that's level with each waypoint. They have to be passed in order, so
+// one that's further along than a later one gets that one's place.
+fn Leg.places_of(self, waypoints: [Point]) -> List<F64> {
+  proved require 0.0 <= @start <= @end
+
+  claim result.size == waypoints.size and are_in_order(result, @end)
+  claim every place in result { @start <= place }
+
+  var places = List.filled(waypoints.size, @start), next = @end
+  for index, waypoint in reverse waypoints {
+    invariant places.size == waypoints.size and @start <= next <= @end
+    invariant every i in index..places.size { next <= places[i] <= @end }
+    invariant every j in index..places.size {
+      every i in index..j { places[i] <= places[j] }
+    }
+
+    level = @level_with(waypoint)
+    if level < next { next = level }
+    places[index] = next
+  }
+
+  places
+}
+
+// These define terms for claims.
+
+// Whether the route is the same as a shorter one up to a place, with the same waypoints before it.
+pub spec fn Route.goes_on_from(self, shorter: Route, along: F64) -> Bool {
+  along <= @length()
+    and shorter.marks.size <= @marks.size
+    and (every i, leg in shorter.legs {
+      if leg.start < along { i < @legs.size and identical(@legs[i], leg) }
+    })
+    and every i, mark in @marks {
+      if i < shorter.marks.size and shorter.marks[i] <= along {
+        identical(mark, shorter.marks[i])
+      } else {
+        mark >= along
+      }
+    }
+}
+
+spec fn Draft.is_start_of(self, legs: [Leg], marks: [F64]) -> Bool {
+  @legs.size <= legs.size
+    and @marks.size <= marks.size
+    and (every i, leg in @legs { identical(legs[i], leg) })
+    and every i, mark in marks {
+      if i < @marks.size { identical(mark, @marks[i]) } else { mark >= @length() }
+    }
 }
