@@ -51,12 +51,15 @@ pub fn as_waypoints(positions: [Point]) -> List<Waypoint> {
 
 pub fn Itinerary.is_plain(self) -> Bool { @waypoints.is_empty() }
 
-// Returns the limit on the leg that begins at a waypoint.
+// Returns the limit from a waypoint to the next.
 pub fn Itinerary.speed_limit(self, index: Int) -> F64? {
   claim if 0 <= index < @waypoints.size { identical(result, @waypoints[index].speed_limit) }
 
   (try @waypoints.get(index)).speed_limit
 }
+
+// A segment has the index of the waypoint that it leads to, and the limit of the one before.
+pub fn Itinerary.segment_limit(self, segment: Int) -> F64? { @speed_limit(segment - 1) }
 
 pub fn Itinerary.wait(self, index: Int) -> Wait? {
   claim if 0 <= index < @waypoints.size { result == @waypoints[index].wait }

@@ -1,4 +1,5 @@
-// How fast a vehicle may be asked to go, given the speed limits on its route.
+// How fast a vehicle may be asked to go, given the speed limits on its route. What a caller knows
+// as a slow leg runs between two of their own waypoints, so here it's a segment and not a Leg.
 import ./geometry { Point }
 import ./itinerary { Itinerary }
 import ./lag { settling_time }
@@ -44,21 +45,21 @@ fn braking_speed(
   route = tracker.route
   last = if limits.lag > 0.0 { route.marks.size - 1 } else { tracker.last() }
   var speed = limits.max_speed, lowest = speed
-  for index in first_leg_at(route, fix.along)..last {
-    // Progress moves to a leg as soon as that's the nearest. At a cut corner that's early, so what
-    // counts is how much further away the leg is than the vehicle's own. However the route winds,
-    // that's no less than this.
-    ahead = route.marks[index] - fix.along
+  for index in first_to_check(route, fix.along)..last + 1 {
+    // Progress moves to a segment as soon as that's the nearest. At a cut corner that's early, so
+    // what counts is how much further away the segment is than the vehicle's own. However the route
+    // winds, that's no less than this.
+    ahead = route.marks[index - 1] - fix.along
     least_gap = ahead / most_winding - 2.0 * fix.offset
 
-    // If there's room to stop before this leg, neither it nor any later one matters yet.
+    // If there's room to stop before this segment, neither it nor any later one matters yet.
     least_room = least_gap - lead(speed, coasting, limits)
     if entry_speed(least_room, 0.0, seconds, limits) >= speed { break }
 
-    // Cutting a corner can take the vehicle across a short leg, so the ones on the way count too.
-    if itinerary.speed_limit(index) is some(limit) { lowest = min(lowest, limit) }
+    // Cutting a corner can take the vehicle across a short segment, so those on the way count too.
+    if itinerary.segment_limit(index) is some(limit) { lowest = min(lowest, limit) }
     if lowest >= speed { continue }
-    gap = max(route.segment(index + 1).distance_to(position) - fix.offset, least_gap)
+    gap = max(route.segment(index).distance_to(position) - fix.offset, least_gap)
     room = min(gap, ahead) - lead(lowest, coasting, limits)
     speed = min(speed, entry_speed(room, lowest, seconds, limits))
   }
@@ -66,7 +67,7 @@ fn braking_speed(
   speed
 }
 
-// Returns how far before a leg its limit has to be asked for. Noise or merging can bring the leg
+// Returns how far before a segment its limit has to be asked for. Noise or merging can bring it
 // closer by the tolerance, and a vehicle that lags needs time to settle.
 fn lead(limit: F64, coasting: F64, limits: Limits) -> F64 {
   limits.tolerance + coasting + limit * settling_time(limits.max_speed, limit, limits.lag)
@@ -78,26 +79,24 @@ fn entry_speed(room: F64, limit: F64, seconds: F64, limits: Limits) -> F64 {
   approach_speed(room, limit, 2.0 * seconds, limits)
 }
 
-// Returns the lowest of a speed and the limits at a place. A limit holds at both ends of its leg,
-// which are one place if the leg was merged away.
+// Returns the lowest of a speed and the limits at a place. A limit holds at both ends of its
+// segment, which are one place if the segment was merged away.
 fn limit_at(itinerary: Itinerary, route: Route, along: F64, speed: F64) -> F64 {
   claim allows(itinerary, route, along, result)
 
   var lowest = speed
-  for index in first_leg_at(route, along)..route.marks.size - 1 {
-    if route.marks[index] > along { break }
-    if itinerary.speed_limit(index) is some(limit) and limit < lowest { lowest = limit }
+  for index in first_to_check(route, along)..route.marks.size {
+    if route.marks[index - 1] > along { break }
+    if itinerary.segment_limit(index) is some(limit) and limit < lowest { lowest = limit }
   }
 
   lowest
 }
 
-// Returns the first waypoint whose leg doesn't end before a place.
-fn first_leg_at(route: Route, along: F64) -> Int {
-  max(route.marks.partition_point(mark => mark < along) - 1, 0)
-}
+// Returns the first segment whose limit matters from a place on. Segment 0 never has one.
+fn first_to_check(route: Route, along: F64) -> Int { max(route.first_segment_at(along), 1) }
 
-// Whether a speed is within the limit of each leg that a place is on.
+// Whether a speed is within the limit of each segment that a place is on.
 pub spec fn allows(itinerary: Itinerary, route: Route, along: F64, speed: F64) -> Bool {
   every index in 0..route.marks.size - 1 {
     if route.marks[index] <= along <= route.marks[index + 1]

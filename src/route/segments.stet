@@ -16,6 +16,11 @@ pub fn Route.segment(self, index: Int) -> Segment {
   }
 }
 
+// Returns the index of the first segment that doesn't end before a place.
+pub fn Route.first_segment_at(self, along: F64) -> Int {
+  @marks.partition_point(mark => mark < along)
+}
+
 // Returns the place on the segment that's level with a position, or the nearer end.
 pub fn Segment.level_with(self, position: Point) -> F64 {
   (@start + nearest_share(position, @from, @to) * (@end - @start)).clamp(@start, @end)
@@ -45,7 +50,7 @@ pub fn Route.is_near(
 ) -> Bool {
   claim if from <= to { result == @is_beside(position, from, to, within, last) }
 
-  for index in @marks.partition_point(mark => mark < from)..@marks.size {
+  for index in @first_segment_at(from)..@marks.size {
     segment = @segment(index)
     if segment.start > to or index > last { break }
     if segment.offset_of(position, from, to) <= within { return true }
@@ -78,7 +83,7 @@ pub fn Route.first_missed(
   }
 
   var is_beside = false
-  first = @marks.partition_point(mark => mark < from)
+  first = @first_segment_at(from)
   for index in first..@marks.size {
     invariant is_beside
       or every i in 0..index { not @segment(i).is_beside(position, from, @marks[i], beside) }
