@@ -284,7 +284,7 @@ pub fn Follower.release(edit self) {
 
   if @halt is none { return }
   @halt = none
-  @tracker.open_to(@itinerary.next_station(@tracker.last() + 1))
+  @tracker.open_to(@itinerary.next_station(@tracker.end().waypoint + 1))
 }
 
 // How far along the route the vehicle has got.
@@ -402,7 +402,7 @@ pub fn Follower.update(edit self, pose: Pose, elapsed: Duration) -> Command fail
 
   claim if succeeds and result.status is :following | :waiting | :missed_station and not jumps {
     every i, mark in @tracker.route.marks {
-      (i < @passed_count()) == (mark <= @progress() and i <= @tracker.last())
+      (i < @passed_count()) == (mark <= @progress() and i <= @tracker.end().waypoint)
     }
   }
 
@@ -462,14 +462,14 @@ pub fn Follower.update(edit self, pose: Pose, elapsed: Duration) -> Command fail
   // station, and that lasts until then. A jump begins neither.
   claim if succeeds and (ends_wait or before.halt is not some(:waiting(_))) {
     if result.status is not :off_route and not jumps and @is_at_station(pose.position) {
-      @halt is some(:waiting(wait)) and @itinerary.wait(@tracker.last()) == wait
+      @halt is some(:waiting(wait)) and @itinerary.wait(@tracker.end().waypoint) == wait
     } else if before.halt is some(:missed) {
       @halt is some(:missed)
     } else {
       @halt is none
         or (@halt is some(:missed)
           and not jumps
-          and @progress() == @tracker.end()
+          and @progress() == @tracker.end().along
           and @limits().min_turn_radius > 0.0)
     }
   }
@@ -541,7 +541,7 @@ fn Follower.halt_at_station(edit self, ending: Status) {
   proved require @tracker.station is not none
 
   if @halt is some(:waiting(_)) { return }
-  wait = @itinerary.wait(@tracker.last()) else panic("a station has a wait")
+  wait = @itinerary.wait(@tracker.end().waypoint) else panic("a station has a wait")
   @halt = if ending is :arrived { Halt.waiting(wait) } else { Halt.missed }
 }
 
@@ -554,7 +554,7 @@ fn Follower.is_jump(self, position: Point, seconds: F64) -> Bool {
 
 // Sets the speed and the turn rate for a vehicle that's on its route, and returns the aim.
 fn Follower.drive(edit self, pose: Pose, fix: Fix, seconds: F64) -> Point {
-  proved require seconds >= 0.0 and 0.0 <= fix.along <= @tracker.end()
+  proved require seconds >= 0.0 and 0.0 <= fix.along <= @tracker.end().along
   proved require not (fix.offset < 0.0)
 
   claim identical(@tracker, old @tracker) and identical(@settings, old @settings)
@@ -666,7 +666,7 @@ fn Follower.crab(self, way: Point, speed: F64, top_speed: F64) -> Crab {
   limits = Limits { ..@settings.limits, max_speed: top_speed }
   var current = @current()
   if top_speed < @limits().max_speed { current *= share_made_up(current, top_speed) }
-  if @progress() < @tracker.end() or current.length() == 0.0 {
+  if @progress() < @tracker.end().along or current.length() == 0.0 {
     return Crab.new(way, speed, current, false, limits)
   }
 
@@ -713,17 +713,17 @@ fn Follower.stop(edit self, status: Status, take passed: List<Int>, seconds: F64
 }
 
 fn Follower.goal_distance(self, position: Point) -> F64 {
-  geometry.distance(position, @tracker.goal())
+  geometry.distance(position, @tracker.end().position)
 }
 
 // Returns how the run to the goal or the next station has ended, if it has.
 fn Follower.ending(self, pose: Pose) -> Status? {
-  if @progress() < @tracker.end() { return none }
+  if @progress() < @tracker.end().along { return none }
   if @goal_distance(pose.position) <= @settings.limits.tolerance { return :arrived }
 
   // Circling back to the goal could take the vehicle off the route, or go on forever.
   forward = geometry.direction_of(pose.heading + @slip_angle())
-  is_behind = (@tracker.goal() - pose.position).dot(forward) <= 0.0
+  is_behind = (@tracker.end().position - pose.position).dot(forward) <= 0.0
   if is_behind and @settings.limits.min_turn_radius > 0.0 { :missed_goal } else { none }
 }
 
@@ -741,17 +741,16 @@ fn Follower.route_speed(self, pose: Pose, fix: Fix, seconds: F64) -> F64 {
   // A vehicle that needs a longer lookahead is slow to obey, so it has to brake sooner too.
   reaction = seconds + @scale.value * @settings.lookahead_time / 4.0
 
-  // The vehicle stops at a station, so it needn't also slow for the turns there or beyond.
-  horizon = if @tracker.station is none { F64.infinity() } else { @tracker.end() }
-  for_bends = @plan.speed_at(position, fix.along, reaction, limits, horizon)
-  for_steps = @step_plan.speed_at(position, fix.along, seconds, limits, horizon)
+  end = @tracker.end()
+  for_bends = @plan.speed_at(position, fix.along, reaction, limits, end)
+  for_steps = @step_plan.speed_at(position, fix.along, seconds, limits, end)
 
   // The place where a vehicle would come to rest moves at just the speed that's asked for, however
   // much it lags. So that place is what's brought to the goal. Speed that only goes to hold the
   // vehicle against a current doesn't carry it on.
   tail_current = @current().dot(geometry.direction_of(pose.heading + @slip_angle()))
   coasting = max(@coasting + limits.lag * tail_current, 0.0)
-  room = room_before(@tracker.goal(), @tracker.end() - fix.along, position)
+  room = room_before(end.position, end.along - fix.along, position)
   to_go = max(room, @goal_distance(position)) - coasting
   for_goal = approach_speed(to_go, 0.0, seconds, limits)
   speed = min(min(for_bends, for_steps), min(for_goal, straying_speed(fix.offset, limits)))
@@ -843,7 +842,9 @@ spec fn Follower.is_at_start(self) -> Bool {
     and @halt is none
 }
 
-spec fn Follower.station_after(self) -> Int? { @itinerary.next_station(@tracker.last() + 1) }
+spec fn Follower.station_after(self) -> Int? {
+  @itinerary.next_station(@tracker.end().waypoint + 1)
+}
 
 spec fn Follower.is_at_goal(self, position: Point) -> Bool {
   waypoints = @tracker.route.waypoints

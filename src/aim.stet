@@ -46,7 +46,8 @@ pub data Aim {
 // It's brought closer until there's room to drive straight at it. This doesn't look at the heading,
 // so the aim holds still while a vehicle turns on the spot to face it.
 pub fn Aim.new(tracker: Tracker, position: Point, fix: Fix, lookahead: F64, limits: Limits) -> Aim {
-  proved require 0.0 <= fix.along <= tracker.end() and not (fix.offset < 0.0 or lookahead < 0.0)
+  proved require 0.0 <= fix.along <= tracker.end().along
+    and not (fix.offset < 0.0 or lookahead < 0.0)
 
   claim never panics except [geometry.not_nan]
 

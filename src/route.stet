@@ -134,6 +134,22 @@ spec fn are_in_order(marks: [F64], length: F64) -> Bool {
 
 pub fn Route.length(self) -> F64 { @legs[@legs.size - 1].end }
 
+// Where a route counts as ending. That's a station whose wait isn't over, or its last waypoint.
+pub data End { waypoint: Int, along: F64, position: Point, is_station: Bool }
+
+pub fn Route.end_at(self, station: Int?) -> End {
+  waypoint = station else (@marks.size - 1)
+  End {
+    waypoint,
+    along: if station is none { @length() } else { @marks[waypoint] },
+    position: @waypoints[waypoint],
+    is_station: station is not none,
+  }
+}
+
+// A vehicle stops at a station, so it needn't also slow for a turn that's there or beyond.
+pub fn End.hides_turn_at(self, along: F64) -> Bool { @is_station and along >= @along }
+
 // Returns the index of the leg that a place is on. A corner belongs to the leg that starts there.
 pub fn Route.leg_at(self, along: F64) -> Int {
   claim 0 <= result < @legs.size

@@ -4,6 +4,11 @@ import ./helpers { points }
 
 fn route_through(places: [(F64, F64)]) -> Route { Route.new(points(places), 0.1) }
 
+// This is `is_near` for a route with no station.
+fn Route.is_near_part(self, position: Point, from: F64, to: F64, within: F64) -> Bool {
+  @is_near(position, from, to, within, @end_at(none))
+}
+
 test "a place is found by its distance from the start" {
   route = route_through([(0.0, 0.0), (3.0, 0.0), (3.0, 4.0)])
   expect route.length() == 7.0 and route.marks == [0.0, 3.0, 7.0]
@@ -85,15 +90,15 @@ test "the nearest place is only looked for in the given part" {
 
 test "only the segments between two places count as near" {
   route = route_through([(0.0, 0.0), (8.0, 0.05), (8.0, -0.05), (8.0, 0.0), (8.0, 8.0)])
-  expect route.is_near(point(4.0, 0.0), 0.0, 3.1, 1.0)
-    and not route.is_near(point(4.0, 0.0), 0.0, 2.9, 1.0)
-  expect route.is_near(point(4.0, 0.0), 4.9, 9.0, 1.0)
-    and not route.is_near(point(4.0, 0.0), 5.1, 9.0, 1.0)
+  expect route.is_near_part(point(4.0, 0.0), 0.0, 3.1, 1.0)
+    and not route.is_near_part(point(4.0, 0.0), 0.0, 2.9, 1.0)
+  expect route.is_near_part(point(4.0, 0.0), 4.9, 9.0, 1.0)
+    and not route.is_near_part(point(4.0, 0.0), 5.1, 9.0, 1.0)
 
   // The merged waypoints count at their corner, and the leg after it doesn't.
-  expect route.is_near(point(8.0, -1.04), 8.0, 8.0, 1.0)
-    and not route.is_near(point(8.0, -1.04), 8.01, 9.0, 1.0)
-  expect not route.is_near(point(8.0, 1.06), 0.0, 8.0, 1.0)
+  expect route.is_near_part(point(8.0, -1.04), 8.0, 8.0, 1.0)
+    and not route.is_near_part(point(8.0, -1.04), 8.01, 9.0, 1.0)
+  expect not route.is_near_part(point(8.0, 1.06), 0.0, 8.0, 1.0)
 }
 
 type Small = Int where 0 <= it <= 12
@@ -111,7 +116,7 @@ test "each waypoint's place is within the tolerance of it, and a leg's is within
   expect route.shift <= 0.1 + 1e-9
   for step in 0..=50 {
     place = route.point_at(route.length() * F64(step) / 50.0)
-    expect route.is_near(place, 0.0, route.length(), route.shift + 1e-9)
+    expect route.is_near_part(place, 0.0, route.length(), route.shift + 1e-9)
   }
 }
 
@@ -176,7 +181,7 @@ test "however a route grows, it stays put behind the progress, and as close to i
   expect route.shift <= 0.1 + 1e-9
   for step in 0..=50 {
     place = route.point_at(route.length() * F64(step) / 50.0)
-    expect route.is_near(place, 0.0, route.length(), route.shift + 1e-9)
+    expect route.is_near_part(place, 0.0, route.length(), route.shift + 1e-9)
   }
 }
 

@@ -43,9 +43,9 @@ fn braking_speed(
 ) -> F64 {
   // Only a vehicle that lags can still be rolling when its wait at a station is over.
   route = tracker.route
-  last = if limits.lag > 0.0 { route.marks.size - 1 } else { tracker.last() }
+  end = if limits.lag > 0.0 { route.end_at(none) } else { tracker.end() }
   var speed = limits.max_speed, lowest = speed
-  for index in first_to_check(route, fix.along)..last + 1 {
+  for index in first_to_check(route, fix.along)..end.waypoint + 1 {
     // Progress moves to a segment as soon as that's the nearest. At a cut corner that's early, so
     // what counts is how much further away the segment is than the vehicle's own. However the route
     // winds, that's no less than this.

@@ -1,6 +1,6 @@
 // How fast a vehicle may go at each place on a route, so that it slows in time for what's ahead.
 import ./geometry { Point, distance }
-import ./route { Route }
+import ./route { End, Route }
 import ./settings { Limits, Settings }
 import ./turnarounds { Turnaround, find_turnarounds }
 
@@ -26,20 +26,19 @@ pub fn SpeedPlan.new(route: Route, settings: Settings) -> SpeedPlan {
   SpeedPlan { corners, longest_span }
 }
 
-// Returns the fastest speed that the corners allow, if it will be held for the given time. Those
-// from `horizon` on don't count.
+// Returns the fastest speed that the corners allow, if it will be held for the given time.
 pub fn SpeedPlan.speed_at(
   self,
   position: Point,
   along: F64,
   seconds: F64,
   limits: Limits,
-  horizon: F64 = F64.infinity(),
+  end: End,
 ) -> F64 {
   var speed = limits.max_speed
   first = @corners.partition_point(corner => corner.along < along - @longest_span)
   for corner in @corners[first..] {
-    if corner.along >= horizon { break }
+    if end.hides_turn_at(corner.along) { break }
     ahead = corner.along - along
     if ahead < -corner.span { continue }
 

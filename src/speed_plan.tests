@@ -5,7 +5,8 @@ const fast = Limits { ..mower, max_speed: 4.0 }
 
 fn planned_speed(waypoints: [Point], along: F64, limits: Limits = fast) -> F64 {
   route = Route.new(waypoints, limits.tolerance)
-  SpeedPlan.new(route, Settings.new(limits)).speed_at(route.point_at(along), along, 0.0, limits)
+  plan = SpeedPlan.new(route, Settings.new(limits))
+  plan.speed_at(route.point_at(along), along, 0.0, limits, route.end_at(none))
 }
 
 // A route that turns by an angle, 50 from its start.

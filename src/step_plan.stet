@@ -2,7 +2,7 @@
 // on one stretch and within its reach, so a vehicle that went further would be lost.
 import ./aim { steady_speed }
 import ./geometry { Point, distance }
-import ./route { Route }
+import ./route { End, Route }
 import ./settings { Limits }
 import ./speed_plan { approach_speed, most_winding, room_before }
 import ./turnarounds { find_turnarounds }
@@ -38,14 +38,13 @@ pub fn StepPlan.new(route: Route, limits: Limits) -> StepPlan {
 }
 
 // Returns the fastest speed that the hurdles ahead allow, with the given time between updates.
-// Those from `horizon` on don't count.
 pub fn StepPlan.speed_at(
   self,
   position: Point,
   along: F64,
   seconds: F64,
   limits: Limits,
-  horizon: F64,
+  end: End,
 ) -> F64 {
   var speed = limits.max_speed
 
@@ -53,7 +52,7 @@ pub fn StepPlan.speed_at(
   if speed <= Reason.turnaround(0.0).top_speed(seconds, limits) { return speed }
 
   for hurdle in @hurdles[@hurdles.partition_point(hurdle => hurdle.along <= along)..] {
-    if hurdle.along >= horizon { break }
+    if end.hides_turn_at(hurdle.along) { break }
     ahead = hurdle.along - along
     if approach_speed(ahead / most_winding, 0.0, seconds, limits) >= speed { break }
     room = room_before(hurdle.position, ahead, position)

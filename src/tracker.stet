@@ -1,6 +1,6 @@
 // Works out how far along its route a vehicle has got, and which waypoints it has passed.
 import ./geometry { Point, distance, not_nan }
-import ./route { Leg, Route }
+import ./route { End, Leg, Route }
 import ./settings { Limits }
 
 // Where a vehicle is in relation to the route.
@@ -53,7 +53,7 @@ pub fn Tracker.new(take route: Route, station: Int? = none) -> Tracker {
 
 // Lets the route run on to a later station, or to its end.
 pub fn Tracker.open_to(edit self, station: Int?) {
-  proved require if station is some(index) { @last() < index < @route.marks.size }
+  proved require if station is some(index) { @end().waypoint < index < @route.marks.size }
 
   @station = station
 }
@@ -66,15 +66,7 @@ pub fn Tracker.extend(edit self, take longer: Route, added_station: Int?) {
   self = Tracker { ..self, route: longer, station: @station else added_station }
 }
 
-// Returns the index of the waypoint that the route counts as ending at.
-pub fn Tracker.last(self) -> Int { @station else (@route.marks.size - 1) }
-
-// Returns how far along the route that is.
-pub fn Tracker.end(self) -> F64 {
-  if @station is some(index) { @route.marks[index] } else { @route.length() }
-}
-
-pub fn Tracker.goal(self) -> Point { @route.waypoints[@last()] }
+pub fn Tracker.end(self) -> End { @route.end_at(@station) }
 
 // Finds a vehicle on the route, and moves the progress up to it. Returns none, and leaves the
 // progress alone, if it's beyond the allowed distance from the stretches ahead and behind.
@@ -102,7 +94,7 @@ pub fn Tracker.locate(
     result is not none and (is_jump or before.keeps_up(position, @progress, travel, limits))
   }
 
-  claim if result is some(fix) { 0.0 <= fix.along <= @end() and not (fix.offset < 0.0) }
+  claim if result is some(fix) { 0.0 <= fix.along <= @end().along and not (fix.offset < 0.0) }
 
   claim if result is not none { before.is_on_route(position, travel, limits) }
   claim if result is none or is_jump {
@@ -120,8 +112,8 @@ pub fn Tracker.locate(
       == @can_reach(along, position, @unseen_travel, limits)
   }
 
-  fix = if @route.is_near(position, @progress, to, limits.allowed_distance, @last()) {
-    prove @route.is_beside(position, @progress, to, limits.allowed_distance, @last())
+  fix = if @route.is_near(position, @progress, to, limits.allowed_distance, @end()) {
+    prove @route.is_beside(position, @progress, to, limits.allowed_distance, @end().waypoint)
     prove before.is_on_route(position, travel, limits)
     if is_jump { return @fix_between(position, @progress, to) }
     spec waiting = self
@@ -146,11 +138,11 @@ pub fn Tracker.locate(
     prove @progress - search <= @progress
     from = @route.stretch_start(@progress - search, @progress)
     prove from <= @progress and @route.is_one_stretch(from, @progress)
-    if not @route.is_near(position, from, @progress, limits.allowed_distance, @last()) {
+    if not @route.is_near(position, from, @progress, limits.allowed_distance, @end()) {
       return none
     }
 
-    prove @route.is_beside(position, from, @progress, limits.allowed_distance, @last())
+    prove @route.is_beside(position, from, @progress, limits.allowed_distance, @end().waypoint)
     prove before.is_on_route(position, travel, limits)
     @fix_between(position, from, @progress)
   }
@@ -166,13 +158,13 @@ pub fn Tracker.locate(
 pub fn Tracker.watch_goal(edit self, position: Point, is_jump: Bool, seconds: F64, limits: Limits) {
   proved require seconds >= 0.0 and limits.bad_setting() is none
 
-  claim if not is_jump and distance(position, @goal()) <= limits.allowed_distance {
+  claim if not is_jump and distance(position, @end().position) <= limits.allowed_distance {
     @has_just_seen(position)
   } else {
     identical(self, (old self).with_travel((old self).travel_after(seconds, limits)))
   }
 
-  if not is_jump and distance(position, @goal()) <= limits.allowed_distance {
+  if not is_jump and distance(position, @end().position) <= limits.allowed_distance {
     @unseen_travel = 0.0
     @last_seen = position
   } else {
@@ -184,7 +176,7 @@ pub fn Tracker.watch_goal(edit self, position: Point, is_jump: Bool, seconds: F6
 fn Tracker.reach(self, position: Point, limits: Limits) -> (F64, Bool) {
   proved require limits.bad_setting() is none
 
-  claim @progress <= result.0 <= @end() and @route.is_one_stretch(@progress, result.0)
+  claim @progress <= result.0 <= @end().along and @route.is_one_stretch(@progress, result.0)
   claim result.0 <= @progress + (@unseen_travel + 5.0 * limits.allowed_distance)
   claim every along: F64 {
     if along <= @route.length() and @can_reach(along, position, @unseen_travel, limits) {
@@ -209,15 +201,15 @@ fn Tracker.reach(self, position: Point, limits: Limits) -> (F64, Bool) {
 
 // This is `Route.stretch_end` for a route that ends at the station.
 pub fn Tracker.stretch_end(self, from: F64, to: F64) -> F64? {
-  proved require 0.0 <= from <= to and from <= @end()
+  proved require 0.0 <= from <= to and from <= @end().along
 
-  if to < @end() { return @route.stretch_end(from, to) }
-  @route.stretch_end(from, @end()) else @end()
+  if to < @end().along { return @route.stretch_end(from, to) }
+  @route.stretch_end(from, @end().along) else @end().along
 }
 
 // Moves the progress up to a vehicle that's beside the route between there and `to`.
 fn Tracker.advance(edit self, position: Point, to: F64, is_turn: Bool, limits: Limits) -> Fix {
-  proved require @progress <= to <= @end()
+  proved require @progress <= to <= @end().along
 
   claim identical(self, Tracker { ..old self, progress: @progress, reached: @reached })
   claim old @progress <= @progress <= to
@@ -276,7 +268,7 @@ pub fn Tracker.look_back(self, position: Point, fix: Fix) -> Fix? {
 // Whether a position is within a distance of the segments, on the stretches ahead and behind.
 pub fn Tracker.is_near(self, position: Point, within: F64) -> Bool {
   (from, to) = @stretches_near(position)
-  @route.is_near(position, from, to, within, @last())
+  @route.is_near(position, from, to, within, @end())
 }
 
 // Returns how far the furthest of some positions is from the legs of those stretches.
@@ -317,11 +309,11 @@ pub fn Tracker.pass_waypoints(edit self) -> List<Int> {
   claim @passed_count >= old @passed_count
     and result == range_list(old @passed_count, @passed_count)
   claim every i, mark in @route.marks {
-    (i < @passed_count) == (mark <= @progress and i <= @last())
+    (i < @passed_count) == (mark <= @progress and i <= @end().waypoint)
   }
 
   var passed = List<Int>()
-  while @passed_count <= @last() and @route.marks[@passed_count] <= @progress {
+  while @passed_count <= @end().waypoint and @route.marks[@passed_count] <= @progress {
     passed.push(@passed_count)
     @passed_count += 1
   }
@@ -344,7 +336,7 @@ pub spec fn Tracker.with_travel(self, travel: F64) -> Tracker {
 pub spec fn Tracker.with_station(self, station: Int?) -> Tracker {
   Tracker {
     ..self,
-    station: if station is some(index) and not (@last() < index < @route.marks.size) {
+    station: if station is some(index) and not (@end().waypoint < index < @route.marks.size) {
       @station
     } else {
       station
@@ -368,9 +360,9 @@ pub spec fn Tracker.is_on_route(self, position: Point, travel: F64, limits: Limi
   any from: F64 {
     any to: F64 {
       from <= @progress <= to <= @progress + (travel + 5.0 * limits.allowed_distance)
-        and to <= @end()
+        and to <= @end().along
         and @route.is_one_stretch(from, to)
-        and @route.is_beside(position, from, to, limits.allowed_distance, @last())
+        and @route.is_beside(position, from, to, limits.allowed_distance, @end().waypoint)
     }
   }
 }
@@ -385,7 +377,7 @@ pub spec fn Tracker.can_reach(
   limits: Limits,
 ) -> Bool {
   @progress <= along
-    and (@station is none or along <= @end())
+    and (@station is none or along <= @end().along)
     and @route.is_one_stretch(@progress, along)
     and along <= @progress + (travel + 5.0 * limits.allowed_distance)
     and along
@@ -395,7 +387,7 @@ pub spec fn Tracker.can_reach(
 // Whether a position is within the allowed distance of a segment, level with such a place.
 pub spec fn Tracker.is_beside_reach(self, position: Point, travel: F64, limits: Limits) -> Bool {
   any i in 0..@route.marks.size {
-    i <= @last()
+    i <= @end().waypoint
       and @route.segment(i).distance_to(position) <= limits.allowed_distance
       and @can_reach(@route.segment(i).level_with(position), position, travel, limits)
   }

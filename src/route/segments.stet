@@ -38,21 +38,16 @@ pub fn Segment.offset_of(self, position: Point, from: F64, to: F64) -> F64 {
   distance(position, @from.mix(@to, (level.clamp(from, to) - @start) / (@end - @start)))
 }
 
-// Whether a position is within a distance of the segments between two places. Those after waypoint
-// `last` don't count, even if they share its place.
-pub fn Route.is_near(
-  self,
-  position: Point,
-  from: F64,
-  to: F64,
-  within: F64,
-  last: Int = Int.max_value(),
-) -> Bool {
-  claim if from <= to { result == @is_beside(position, from, to, within, last) }
+// Whether a position is within a distance of the segments between two places. Those after the end
+// don't count, even if they share its place.
+pub fn Route.is_near(self, position: Point, from: F64, to: F64, within: F64, end: End) -> Bool {
+  claim if from <= to {
+    result == @is_beside(position, from, to, within, end.waypoint)
+  }
 
   for index in @first_segment_at(from)..@marks.size {
     segment = @segment(index)
-    if segment.start > to or index > last { break }
+    if segment.start > to or index > end.waypoint { break }
     if segment.offset_of(position, from, to) <= within { return true }
   }
 
