@@ -422,7 +422,7 @@ pub fn Follower.update(edit self, pose: Pose, elapsed: Duration) -> Command fail
   // Only a stop may be sudden.
   claim if succeeds { @speed == result.speed }
   claim if succeeds and result.status is :following {
-    can_reach(@limits(), before.speed, result.speed, elapsed.float_seconds())
+    is_within_acceleration(@limits(), before.speed, result.speed, elapsed.float_seconds())
   }
 
   // The limit of the leg that the progress is on holds, unless the vehicle is braking all it can.
@@ -559,7 +559,7 @@ fn Follower.drive(edit self, pose: Pose, fix: Fix, seconds: F64) -> Point {
 
   claim identical(@tracker, old @tracker) and identical(@settings, old @settings)
   claim @status is :following and is_within(@limits(), @speed, @turn_rate)
-  claim can_reach(@limits(), old @speed, @speed, seconds)
+  claim is_within_acceleration(@limits(), old @speed, @speed, seconds)
   claim @is_within_leg_limit(@speed) or is_full_braking(@limits(), old @speed, @speed, seconds)
 
   top_speed = slow_legs.top_speed(
@@ -616,7 +616,7 @@ fn Follower.steer(
 
   claim identical(@tracker, old @tracker) and identical(@settings, old @settings)
   claim @status is :following and is_within(@limits(), @speed, @turn_rate)
-  claim can_reach(@limits(), old @speed, @speed, seconds)
+  claim is_within_acceleration(@limits(), old @speed, @speed, seconds)
   claim @speed <= max(top_speed, 0.0) or is_full_braking(@limits(), old @speed, @speed, seconds)
 
   limits = @settings.limits
@@ -865,7 +865,7 @@ spec fn is_full_braking(limits: Limits, before: F64, after: F64, seconds: F64) -
   after == before - limits.max_acceleration * seconds
 }
 
-spec fn can_reach(limits: Limits, before: F64, after: F64, seconds: F64) -> Bool {
+spec fn is_within_acceleration(limits: Limits, before: F64, after: F64, seconds: F64) -> Bool {
   change = limits.max_acceleration * seconds
   before - change <= after <= before + change
 }

@@ -18,22 +18,29 @@ pub fn Fix.is_outlying(self, route: Route, limits: Limits) -> Bool {
   @offset > limits.narrowed_by(route.shift).allowed_distance
 }
 
+// Where a vehicle was last seen on the route, and how far it could have gone since. Until it's
+// first seen, it could be anywhere.
+data Sighting { position: Point? = none, travel_since: F64 = F64.infinity() }
+
+// A slope or a push may take a vehicle faster than it was asked to go.
+fn Sighting.after(self, seconds: F64, limits: Limits) -> Sighting {
+  Sighting { ..self, travel_since: @travel_since + 2.0 * limits.max_speed * seconds }
+}
+
+fn Sighting.at(position: Point) -> Sighting { Sighting { position, travel_since: 0.0 } }
+
 pub type Tracker {
   pub readonly route: Route,
   // The next station whose wait isn't over. Until it is, the route counts as ending there.
   pub readonly station: Int?,
   pub readonly progress: F64 = 0.0,
   pub readonly passed_count: Size = 0,
-  // How far the vehicle could have gone since it was last seen on the route. At first, that's
-  // unknown.
-  unseen_travel: F64 = F64.infinity(),
-  // Where it was then.
-  last_seen: Point? = none,
-  // The place that it has really got to, which its progress may be a little beyond.
-  reached: Point? = none,
+  last_seen: Sighting = Sighting {},
+  // The place that the vehicle has really got to, which its progress may be a little beyond.
+  real_place: Point? = none,
 }
   claim 0.0 <= @progress <= @route.length() and @passed_count <= @route.marks.size
-  claim @unseen_travel >= 0.0
+  claim @last_seen.travel_since >= 0.0
 
   // No waypoint is passed before the progress reaches it.
   claim every i in 0..@passed_count { @route.marks[i] <= @progress }
@@ -103,13 +110,11 @@ pub fn Tracker.locate(
     @has_just_seen(position)
   }
 
-  // A slope or a push may take a vehicle faster than it was asked to go.
-  @unseen_travel += 2.0 * limits.max_speed * seconds
-
+  @last_seen = @last_seen.after(seconds, limits)
   (to, is_turn) = @reach(position, limits)
   prove every along: F64 {
-    before.can_reach(along, position, travel, limits)
-      == @can_reach(along, position, @unseen_travel, limits)
+    before.is_within_reach(along, position, travel, limits)
+      == @is_within_reach(along, position, @last_seen.travel_since, limits)
   }
 
   fix = if @route.is_near(position, @progress, to, limits.allowed_distance, @end()) {
@@ -120,7 +125,7 @@ pub fn Tracker.locate(
     ahead = @advance(position, to, is_turn, limits)
     prove before.keeps_up(position, @progress, travel, limits) by {
       prove every leg in @route.legs {
-        if before.can_reach(leg.level_with(position), position, travel, limits) {
+        if before.is_within_reach(leg.level_with(position), position, travel, limits) {
           not before.lags_behind(leg, position, @progress, limits)
         }
       } by {
@@ -133,24 +138,35 @@ pub fn Tracker.locate(
     ahead
   } else {
     prove not before.is_beside_reach(position, travel, limits)
-    search = @search_for(position) + limits.tolerance
-    prove search >= 0.0
-    prove @progress - search <= @progress
-    from = @route.stretch_start(@progress - search, @progress)
-    prove from <= @progress and @route.is_one_stretch(from, @progress)
-    if not @route.is_near(position, from, @progress, limits.allowed_distance, @end()) {
-      return none
-    }
-
-    prove @route.is_beside(position, from, @progress, limits.allowed_distance, @end().waypoint)
+    behind = try @fix_behind(position, limits)
     prove before.is_on_route(position, travel, limits)
-    @fix_between(position, from, @progress)
+    behind
   }
 
-  if is_jump { return fix }
-  @unseen_travel = 0.0
-  @last_seen = position
+  if not is_jump { @last_seen = Sighting.at(position) }
   fix
+}
+
+// Finds a vehicle that has been pushed back along its stretch.
+fn Tracker.fix_behind(self, position: Point, limits: Limits) -> Fix? {
+  proved require limits.bad_setting() is none
+
+  claim if result is some(fix) {
+    0.0 <= fix.along <= @progress and not (fix.offset < 0.0) and any from: F64 {
+      from <= @progress
+        and @route.is_one_stretch(from, @progress)
+        and @route.is_beside(position, from, @progress, limits.allowed_distance, @end().waypoint)
+    }
+  }
+
+  search = @search_distance(position) + limits.tolerance
+  prove search >= 0.0
+  prove @progress - search <= @progress
+  from = @route.stretch_start(@progress - search, @progress)
+  prove from <= @progress and @route.is_one_stretch(from, @progress)
+  if not @route.is_near(position, from, @progress, limits.allowed_distance, @end()) { return none }
+  prove @route.is_beside(position, from, @progress, limits.allowed_distance, @end().waypoint)
+  @fix_between(position, from, @progress)
 }
 
 // Takes the place of `locate` once the trip has ended, so that the reach is right if it's reopened.
@@ -164,12 +180,8 @@ pub fn Tracker.watch_goal(edit self, position: Point, is_jump: Bool, seconds: F6
     identical(self, (old self).with_travel((old self).travel_after(seconds, limits)))
   }
 
-  if not is_jump and distance(position, @end().position) <= limits.allowed_distance {
-    @unseen_travel = 0.0
-    @last_seen = position
-  } else {
-    @unseen_travel += 2.0 * limits.max_speed * seconds
-  }
+  is_seen = not is_jump and distance(position, @end().position) <= limits.allowed_distance
+  @last_seen = if is_seen { Sighting.at(position) } else { @last_seen.after(seconds, limits) }
 }
 
 // Returns the furthest that the progress may go in this update, and whether its stretch ends there.
@@ -177,22 +189,23 @@ fn Tracker.reach(self, position: Point, limits: Limits) -> (F64, Bool) {
   proved require limits.bad_setting() is none
 
   claim @progress <= result.0 <= @end().along and @route.is_one_stretch(@progress, result.0)
-  claim result.0 <= @progress + (@unseen_travel + 5.0 * limits.allowed_distance)
+  claim result.0 <= @progress + (@last_seen.travel_since + 5.0 * limits.allowed_distance)
   claim every along: F64 {
-    if along <= @route.length() and @can_reach(along, position, @unseen_travel, limits) {
+    if along <= @route.length()
+        and @is_within_reach(along, position, @last_seen.travel_since, limits) {
       along <= result.0
     }
   }
 
   // A stray measurement mustn't carry the progress off, but a cut corner does skip some route.
-  most = @unseen_travel + 5.0 * limits.allowed_distance
-  search = @search_for(position) + limits.tolerance
+  most = @last_seen.travel_since + 5.0 * limits.allowed_distance
+  search = @search_distance(position) + limits.tolerance
   prove most >= 0.0 and search >= 0.0
   reach = min(@progress + search, @progress + most)
   prove @progress <= reach <= @progress + most
   prove search == 6.0 * distance(position, @route.point_at(@progress)) + limits.tolerance
   prove every along: F64 {
-    if @can_reach(along, position, @unseen_travel, limits) { along <= reach }
+    if @is_within_reach(along, position, @last_seen.travel_since, limits) { along <= reach }
   }
 
   turn = @stretch_end(@progress, reach)
@@ -211,7 +224,7 @@ pub fn Tracker.stretch_end(self, from: F64, to: F64) -> F64? {
 fn Tracker.advance(edit self, position: Point, to: F64, is_turn: Bool, limits: Limits) -> Fix {
   proved require @progress <= to <= @end().along
 
-  claim identical(self, Tracker { ..old self, progress: @progress, reached: @reached })
+  claim identical(self, Tracker { ..old self, progress: @progress, real_place: @real_place })
   claim old @progress <= @progress <= to
   claim old @progress <= result.along <= to and not (result.offset < 0.0)
   claim not (old self).skips_waypoint(position, @progress, limits)
@@ -222,8 +235,8 @@ fn Tracker.advance(edit self, position: Point, to: F64, is_turn: Bool, limits: L
   }
 
   fix = @fix_between(position, @progress, to)
-  if not (@reached is some(place) and distance(position, place) < fix.offset) {
-    @reached = @route.point_at(fix.along)
+  if not (@real_place is some(place) and distance(position, place) < fix.offset) {
+    @real_place = @route.point_at(fix.along)
   }
 
   // A vehicle slows as it comes to a sharp turn or the end, and may never draw quite level with it.
@@ -232,7 +245,7 @@ fn Tracker.advance(edit self, position: Point, to: F64, is_turn: Bool, limits: L
 
   // One that swings wide can be nearer to a later leg while it's still beside its own, and mustn't
   // skip the waypoints between them. It may have gone by one since it was last seen, though.
-  if @last_seen is some(last) {
+  if @last_seen.position is some(last) {
     near = limits.allowed_distance + limits.tolerance + distance(last, position)
     if @route.first_missed(position, @progress, next, limits.allowed_distance, near) is some(mark) {
       held = @fix_between(position, @progress, mark)
@@ -253,14 +266,14 @@ fn Tracker.has_come_to(self, along: F64, position: Point, limits: Limits) -> Boo
 
   // On a grid, two corners may be just the tolerance apart, and rounding mustn't decide.
   within = 1.000001 * limits.tolerance
-  distance(position, place) <= within or distance(@reached else position, place) <= within
+  distance(position, place) <= within or distance(@real_place else position, place) <= within
 }
 
 // A vehicle that's only a little behind its progress is located there. This returns the place
 // behind that it's nearer to, if there is one.
 pub fn Tracker.look_back(self, position: Point, fix: Fix) -> Fix? {
   if fix.along > @progress { return none }
-  from = @route.stretch_start(@progress - @search_for(position), @progress)
+  from = @route.stretch_start(@progress - @search_distance(position), @progress)
   behind = @fix_between(position, from, @progress)
   if behind.offset < fix.offset { behind } else { none }
 }
@@ -284,7 +297,7 @@ pub fn Tracker.widest_offset(self, positions: [Point]) -> F64 {
 
 // Returns the ends of the part of the stretches ahead and behind that a position could be near.
 fn Tracker.stretches_near(self, position: Point) -> (F64, F64) {
-  search = @search_for(position)
+  search = @search_distance(position)
   from = @route.stretch_start(@progress - search, @progress)
   (from, @stretch_end(@progress, @progress + search) else (@progress + search))
 }
@@ -292,7 +305,7 @@ fn Tracker.stretches_near(self, position: Point) -> (F64, F64) {
 // Returns how far from the progress to look for the place that's nearest to a position. A stretch
 // is under 3 times as long as the line between its ends, and a place that's nearer than the current
 // one is under twice as far from it as the position is. So this hides no place.
-fn Tracker.search_for(self, position: Point) -> F64 {
+fn Tracker.search_distance(self, position: Point) -> F64 {
   claim result >= 0.0 and identical(result, 6.0 * distance(position, @route.point_at(@progress)))
 
   not_nan(6.0 * distance(position, @route.point_at(@progress)))
@@ -325,11 +338,12 @@ pub fn Tracker.pass_waypoints(edit self) -> List<Int> {
 
 // Twice what the top speed would have covered since the vehicle was last on the route.
 pub spec fn Tracker.travel_after(self, seconds: F64, limits: Limits) -> F64 {
-  @unseen_travel + 2.0 * limits.max_speed * seconds
+  @last_seen.travel_since + 2.0 * limits.max_speed * seconds
 }
 
 pub spec fn Tracker.with_travel(self, travel: F64) -> Tracker {
-  Tracker { ..self, unseen_travel: if travel >= 0.0 { travel } else { 0.0 } }
+  travel_since = if travel >= 0.0 { travel } else { 0.0 }
+  Tracker { ..self, last_seen: Sighting { ..@last_seen, travel_since } }
 }
 
 // A station that isn't further on changes nothing, so that the tracker's claims hold for any.
@@ -345,13 +359,11 @@ pub spec fn Tracker.with_station(self, station: Int?) -> Tracker {
 }
 
 pub spec fn Tracker.has_just_seen(self, position: Point) -> Bool {
-  @unseen_travel == 0.0 and @last_seen is some(last) and identical(last, position)
+  @last_seen.travel_since == 0.0 and @last_seen.position is some(last) and identical(last, position)
 }
 
 pub spec fn Tracker.has_seen_the_same_as(self, other: Tracker) -> Bool {
-  @unseen_travel == other.unseen_travel
-    and identical(@last_seen, other.last_seen)
-    and identical(@reached, other.reached)
+  identical(@last_seen, other.last_seen) and identical(@real_place, other.real_place)
 }
 
 // Whether a position is within the allowed distance of a part of the route that the vehicle has
@@ -369,7 +381,7 @@ pub spec fn Tracker.is_on_route(self, position: Point, travel: F64, limits: Limi
 
 // Whether a place is on the stretch ahead, and near enough for the progress to get to in one
 // update.
-pub spec fn Tracker.can_reach(
+pub spec fn Tracker.is_within_reach(
   self,
   along: F64,
   position: Point,
@@ -389,14 +401,14 @@ pub spec fn Tracker.is_beside_reach(self, position: Point, travel: F64, limits: 
   any i in 0..@route.marks.size {
     i <= @end().waypoint
       and @route.segment(i).distance_to(position) <= limits.allowed_distance
-      and @can_reach(@route.segment(i).level_with(position), position, travel, limits)
+      and @is_within_reach(@route.segment(i).level_with(position), position, travel, limits)
   }
 }
 
 // Whether moving the progress to `next` would take it beyond a waypoint that's far from the
 // vehicle, while the vehicle is still beside the route that leads to that waypoint.
 pub spec fn Tracker.skips_waypoint(self, position: Point, next: F64, limits: Limits) -> Bool {
-  last = @last_seen else return false
+  last = @last_seen.position else return false
   near = limits.allowed_distance + limits.tolerance + distance(last, position)
   any i in 0..@route.marks.size {
     @route.marks[i] < next
@@ -413,7 +425,7 @@ pub spec fn Tracker.keeps_up(
   limits: Limits,
 ) -> Bool {
   every leg in @route.legs {
-    if @can_reach(leg.level_with(position), position, travel, limits) {
+    if @is_within_reach(leg.level_with(position), position, travel, limits) {
       not @lags_behind(leg, position, next, limits)
     }
   }
