@@ -167,8 +167,10 @@ fn CurrentLearner.correct(edit self, seconds: F64, limits: Limits) {
 
   // A long cruise can't tell the faults from a current, and noise would slowly lead them astray.
   is_long_cruise = @cruise.seconds > 20.0 * allowed_lag(limits)
-  last: Unknown = if is_long_cruise { :current_y } else { :lag_share }
-  for axis in [Unknown.x, :y] { estimate.see_zero(axis, noise, last) }
+  for axis in [Unknown.x, :y] {
+    estimate.see_zero(axis, noise, are_faults_frozen: is_long_cruise)
+  }
+
   estimate.keep_above(:lag_share, 0.0)
   estimate.keep_above(:grip, least_grip)
 }

@@ -1,18 +1,19 @@
 // A Kalman filter: the best guess at some unknown numbers, and how far each could be from it.
 import ./geometry { Point, point }
 
-// What's unknown about how a vehicle moves. The vehicle's own faults come last, for `see_zero`.
-pub type Unknown =
+// What's unknown about how a vehicle moves, and whether that's a fault of the vehicle's own.
+pub table Unknown | is_fault: Bool {
   // Where it is, from where it was last measured.
-  | x
-  | y
-  | current_x
-  | current_y
+  x               | false
+  y               | false
+  current_x       | false
+  current_y       | false
   // The shares of the speed that's asked for that move it ahead, and to its left.
-  | grip
-  | slip
+  grip            | true
+  slip            | true
   // How much it lags, as a share of the lag that's allowed for.
-  | lag_share
+  lag_share       | true
+}
 
 const count = 7
 
@@ -74,17 +75,18 @@ pub fn Estimate.reset(edit self, unknown: Unknown, variance: F64) {
   @blur(unknown, variance)
 }
 
-// Learns from measuring an unknown as 0, with the given variance of noise. The unknowns after
-// `last` are allowed for, but left as they are.
-pub fn Estimate.see_zero(edit self, unknown: Unknown, noise: F64, last: Unknown) {
+// Learns from measuring an unknown as 0, with the given variance of noise. Faults that are frozen
+// are allowed for, but left as they are.
+pub fn Estimate.see_zero(edit self, unknown: Unknown, noise: F64, are_faults_frozen: Bool) {
   links = @covariances[Int(unknown)]
   total = @variance(unknown) + noise
   miss = @mean(unknown)
-  for i in 0..count {
+  for i, learned in Unknown.all {
     gain = links[i] / total
-    if i <= Int(last) { @means[i] -= gain * miss }
-    for j in 0..count {
-      if min(i, j) <= Int(last) { @covariances[i][j] -= gain * links[j] }
+    is_frozen = are_faults_frozen and learned.is_fault
+    if not is_frozen { @means[i] -= gain * miss }
+    for j, other in Unknown.all {
+      if not (is_frozen and other.is_fault) { @covariances[i][j] -= gain * links[j] }
     }
   }
 }

@@ -4,35 +4,35 @@ test "a measurement is weighed against what was known" {
   var estimate = Estimate.new()
   estimate.shift(:x, 4.0)
   estimate.blur(:x, 1.0)
-  estimate.see_zero(:x, 3.0, :lag_share)
+  estimate.see_zero(:x, 3.0, are_faults_frozen: false)
   expect estimate.mean(:x) == 3.0 and estimate.variance(:x) == 0.75
 }
 
 // The position is moved by the current and by the grip, and is found to be 3 along.
-fn after_one_step(last: Unknown) -> Estimate {
+fn after_one_step(are_faults_frozen: Bool) -> Estimate {
   var estimate = Estimate.new()
   estimate.blur(:current_x, 2.0)
   estimate.blur(:grip, 1.0)
   estimate.move_by(point(1.0, 0.0), :current_x)
   estimate.move_by(point(1.0, 0.0), :grip)
   estimate.shift(:x, -3.0)
-  estimate.see_zero(:x, 0.0, last)
+  estimate.see_zero(:x, 0.0, are_faults_frozen)
   estimate
 }
 
 test "what can't be told apart is shared by how doubtful each cause was" {
-  estimate = after_one_step(:lag_share)
+  estimate = after_one_step(are_faults_frozen: false)
   expect estimate.mean(:current_x) == 2.0 and estimate.mean(:grip) == 1.0
 }
 
 test "an unknown that's left alone still takes its share of the doubt" {
-  estimate = after_one_step(:current_y)
+  estimate = after_one_step(are_faults_frozen: true)
   expect estimate.mean(:current_x) == 2.0
   expect estimate.mean(:grip) == 0.0 and estimate.variance(:grip) == 1.0
 }
 
 test "raising one cause lowers the other" {
-  var estimate = after_one_step(:lag_share)
+  var estimate = after_one_step(are_faults_frozen: false)
   estimate.keep_above(:grip, 0.5)
   expect estimate.mean(:grip) == 1.0
   estimate.keep_above(:grip, 2.5)
