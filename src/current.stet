@@ -4,6 +4,8 @@
 // changes it looks like lag. So they're all estimated together, and a current is only believed once
 // the others can't explain how the vehicle has moved. Until then, nothing is made up for.
 // Errors in the positions can look like a current too, but can't seem to carry a vehicle far.
+part current/motion, current/errors
+
 import ./estimate { Estimate, Unknown, current_axes, drive_axes, position_axes }
 import ./geometry { Point, Pose, direction_of, heading_of, point, turn_between }
 import ./lag { coasting_after }
@@ -51,12 +53,17 @@ pub type CurrentLearner {
   // Whether the current seems stronger than any that's made up for.
   pub readonly seems_stuck: Bool = false,
   estimate: Estimate,
-  noise: Noise = Noise {},
+  jitter: Jitter = Jitter {},
+  // Whether each step so far has followed exactly from the last. This never comes back, since
+  // rounded positions can look exact for a whole row.
+  is_exact: Bool = true,
+  margins: Margins = Margins {},
   response: Response = Response {},
   cruise: Cruise = Cruise {},
   last_pose: Pose? = none,
-  // How far the vehicle has lately been carried from where its commands would have put it.
-  drift: Point = Point { x: 0.0, y: 0.0 },
+  last_step: Step? = none,
+  // How far the vehicle has lately got from where its commands would have put it, by any cause.
+  discrepancy: Point = Point { x: 0.0, y: 0.0 },
 }
 
 pub fn CurrentLearner.new(limits: Limits) -> CurrentLearner {
@@ -78,8 +85,8 @@ pub fn CurrentLearner.observe(edit self, pose: Pose, seconds: F64, limits: Limit
   if last is some(start) and seconds > 0.0 {
     step = Step.new(start, pose, @response.speed, seconds)
     @cruise = @cruise.after(pose.heading, @response.speed, seconds)
-    @add_drift(step, limits)
-    if @noise.accepts(step, limits) {
+    @add_discrepancy(step, limits)
+    if @compare_with_last(step, limits) {
       @predict(step, limits)
       @correct(seconds, limits)
       return @decide(limits)
@@ -87,7 +94,7 @@ pub fn CurrentLearner.observe(edit self, pose: Pose, seconds: F64, limits: Limit
   }
 
   // There's no step to learn from, so the next is measured from here.
-  for axis in [Unknown.x, :y] { @estimate.reset(axis, @noise.variance(limits)) }
+  for axis in [Unknown.x, :y] { @estimate.reset(axis, @noise(limits)) }
 }
 
 pub fn CurrentLearner.slip_angle(self) -> F64 { heading_of(@estimate.vector(drive_axes)) }
@@ -95,16 +102,31 @@ pub fn CurrentLearner.slip_angle(self) -> F64 { heading_of(@estimate.vector(driv
 // Forgets where the vehicle was, but not what has been learned.
 pub fn CurrentLearner.interrupt(edit self) {
   @last_pose = none
-  @noise.last_step = none
+  @last_step = none
 }
 
-// Errors of up to half the tolerance never add up to a drift beyond it. A drift also has to keep up
-// with a fair share of the estimated current, so one that's over is soon worn away.
-fn CurrentLearner.add_drift(edit self, step: Step, limits: Limits) {
-  drift = @drift + step.extra
+// Learns about the errors from a step, and returns whether it's enough like the one before to learn
+// about the current from.
+fn CurrentLearner.compare_with_last(edit self, step: Step, limits: Limits) -> Bool {
+  last = replace(edit @last_step, step) else return false
+  @is_exact = @is_exact and step.follows_exactly(last, limits)
+  @margins = Margins.new(@is_exact, step.seconds, limits)
+  noise = @noise(limits)
+  @jitter.count(step, last, noise, limits)
+}
+
+// Returns the variance of the errors in a measured position.
+fn CurrentLearner.noise(self, limits: Limits) -> F64 {
+  max(@jitter.position_variance(limits), @margins.least_noise)
+}
+
+// Errors of up to half the tolerance never add up to a discrepancy beyond it. One also has to keep
+// up with a fair share of the estimated current, so that of a push that's over is soon worn away.
+fn CurrentLearner.add_discrepancy(edit self, step: Step, limits: Limits) {
+  total = @discrepancy + step.extra
   worn_away = 0.25 * @estimate.vector(current_axes).length() * step.seconds
-  length = (drift.length() - worn_away).clamp(0.0, limits.allowed_distance)
-  @drift = drift.normalize_or_zero() * length
+  length = (total.length() - worn_away).clamp(0.0, limits.allowed_distance)
+  @discrepancy = total.normalize_or_zero() * length
 }
 
 // Moves the estimated position on by one step, less the step that was measured.
@@ -143,15 +165,14 @@ fn CurrentLearner.predict(edit self, step: Step, limits: Limits) {
 
   // Nor need it have happened. A vehicle that doesn't follow the noise in its measured heading
   // would seem to have no grip, and to be carried along by a current.
-  if not @noise.is_exact {
-    estimate.blur_along(left * (3.0 * @noise.turn_variance.sqrt() * asked))
-  }
+  turn_error = @margins.turn_deviations * @jitter.turn_variance.sqrt()
+  estimate.blur_along(left * (turn_error * asked))
 }
 
 // Learns from how far that position is from the measured one.
 fn CurrentLearner.correct(edit self, seconds: F64, limits: Limits) {
+  noise = @noise(limits)
   edit estimate = @estimate
-  noise = @noise.variance(limits)
   miss = estimate.vector(position_axes).length_squared()
 
   // After a surprise, the next steps tell whether something has changed, and what.
@@ -185,122 +206,14 @@ fn CurrentLearner.decide(edit self, limits: Limits) {
     return
   }
 
-  // Exact positions are believed at once, since a vehicle may have no room to drift in.
-  has_drifted = @noise.is_exact or @drift.length() > limits.tolerance
-  is_believed = has_drifted and significance > if @current.length() > 0.0 { unsure } else { sure }
+  has_strayed = if @margins.least_discrepancy is some(least) {
+    @discrepancy.length() > least
+  } else {
+    true
+  }
+
+  is_believed = has_strayed and significance > if @current.length() > 0.0 { unsure } else { sure }
   share = share_made_up(current, limits.max_speed)
   @current = if is_believed { current * share } else { point(0.0, 0.0) }
   @seems_stuck = is_believed and share < 1.0
-}
-
-// The way from one measurement to the next.
-data Step {
-  seconds: F64,
-  moved: Point,
-  // This is from halfway through the turn.
-  heading: F64,
-  half_turn: F64,
-  // How far it should have moved, in a straight line.
-  asked: F64,
-  // What it moved beyond that.
-  extra: Point,
-}
-
-fn Step.new(start: Pose, end: Pose, speed: F64, seconds: F64) -> Step {
-  half_turn = turn_between(start.heading, end.heading) / 2.0
-  chord_share = if half_turn == 0.0 { 1.0 } else { half_turn.sin() / half_turn }
-  moved = end.position - start.position
-  heading = start.heading + half_turn
-  asked = speed * seconds * chord_share
-  Step { seconds, moved, heading, half_turn, asked, extra: moved - direction_of(heading) * asked }
-}
-
-// Whether an obedient vehicle, exactly measured in a steady current, could have made both steps.
-fn Step.follows_exactly(self, last: Step, limits: Limits) -> Bool {
-  // It may do its turning at either end of a step, and not in an even arc.
-  swerve = direction_of(@heading) * (@half_turn * @asked)
-  last_swerve = direction_of(last.heading) * (last.half_turn * last.asked)
-  pace = @seconds / last.seconds
-  unexplained = (@extra - last.extra * pace).length() - 2.0 * (swerve - last_swerve * pace).length()
-
-  // Even a sway that takes half a minute bends the path by more than this.
-  unexplained <= 0.01 * limits.tolerance * @seconds.powi(2)
-}
-
-// What the allowed lag would have done to the last step.
-data Response {
-  // This is the speed that was asked for.
-  speed: F64 = 0.0,
-  coasting: F64 = 0.0,
-  // How much shorter the step would have been than was asked for.
-  shortfall: F64 = 0.0,
-  // With that lag or any less, the real speed is within this of the one that was asked for.
-  unsettled: F64 = 0.0,
-  // How far that could have put the step out.
-  doubt: F64 = 0.0,
-}
-
-fn Response.after(self, speed: F64, seconds: F64, lag: F64) -> Response {
-  coasting = coasting_after(@coasting, speed, seconds, lag)
-  gap = @unsettled + (speed - @speed).abs()
-  unsettled = gap * (-seconds / lag).exp()
-
-  // The filter takes each step's error to be unrelated to the others, but this one lasts for a lag.
-  steps = if 0.0 < seconds < lag { lag / seconds } else { 1.0 }
-  doubt = (gap - unsettled) * lag * steps.sqrt()
-  Response { speed, coasting, shortfall: coasting - @coasting, unsettled, doubt }
-}
-
-// How long a vehicle has kept to about one heading and speed.
-data Cruise { heading: F64 = 0.0, speed: F64 = 0.0, seconds: F64 = 0.0 }
-
-fn Cruise.after(self, heading: F64, speed: F64, seconds: F64) -> Cruise {
-  if turn_between(@heading, heading).abs() > 0.3 or (speed - @speed).abs() > 0.2 * @speed {
-    return Cruise { heading, speed }
-  }
-
-  Cruise { ..self, seconds: @seconds + seconds }
-}
-
-// Measures the noise in the poses. How far a vehicle turns, and what it moves beyond what it was
-// asked to, hardly change from one step to the next. So any jitter in those is noise.
-data Noise {
-  last_step: Step? = none,
-  mean: F64 = 0.0,
-  samples: F64 = 0.0,
-  turn_variance: F64 = 0.0,
-  // Whether each step so far has followed exactly from the last. This never comes back, since
-  // rounded positions can look exact for a whole row.
-  is_exact: Bool = true,
-  // What errors that are too smooth to jitter are taken to be worth, as a variance.
-  hidden: F64 = 0.0,
-}
-
-// Counts a step's jitter, and returns whether the step is enough like the one before to learn from.
-fn Noise.accepts(edit self, step: Step, limits: Limits) -> Bool {
-  last = replace(edit @last_step, step) else return false
-  @turn_variance += 0.1 * ((step.half_turn - last.half_turn).powi(2) - @turn_variance)
-  @is_exact = @is_exact and step.follows_exactly(last, limits)
-  if not @is_exact { @hidden = hidden_variance(step.seconds, limits) }
-
-  // On each of two axes, the jitter is made of three measurements with weights of 1, -2 and 1. A
-  // wild one only counts for so much, and no noise at all would make rounding a surprise.
-  sample = (step.extra - last.extra).length_squared() / 12.0
-  most = max(16.0 * @variance(limits), limits.tolerance.powi(2) / 12.0)
-  least = (limits.tolerance / 1000.0).powi(2)
-  @samples += 1.0
-  @mean += max(1.0 / @samples, 0.02) * (sample.clamp(least, most) - @mean)
-  sample <= most
-}
-
-// This errs on the high side while there have been few samples.
-fn Noise.variance(self, limits: Limits) -> F64 {
-  first_guess = limits.tolerance.powi(2) * (-2.0 * @samples).exp2()
-  max(@mean * (1.0 + 8.0 / max(@samples, 1.0)) + first_guess, @hidden)
-}
-
-// Allowing for more would keep a real current from being believed in time, above all where there's
-// little room. Smooth errors don't average out, so more than 20 measurements a second tell no more.
-fn hidden_variance(seconds: F64, limits: Limits) -> F64 {
-  min(limits.tolerance / 6.0, limits.allowed_distance / 60.0).powi(2) * max(0.05 / seconds, 1.0)
 }

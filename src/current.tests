@@ -122,5 +122,5 @@ test "a current, turns and uneven updates aren't taken for errors, and a faint s
     learner.observe(measured, seconds, mower)
   }
 
-  expect learner.noise.is_exact == (sway == 0.0)
+  expect learner.is_exact == (sway == 0.0)
 }
