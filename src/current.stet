@@ -29,6 +29,19 @@ const least_grip = 0.5
 // with, even for a vehicle that was only stuck.
 const strongest = 0.5
 
+// The ground and the weather change. In each second, the current's variance grows by this share of
+// the square of the vehicle's pace.
+const current_change = 3e-4
+
+// A miss is a surprise if its square is this many times its variance.
+const surprise = 25.0
+
+// A cruise is long once it has lasted for this many lags.
+const long_cruise = 20.0
+
+// A discrepancy is worn away at this share of the estimated current's speed.
+const wearing_share = 0.25
+
 // Returns the share of a current that's made up for at a top speed.
 pub fn share_made_up(current: Point, top_speed: F64) -> F64 {
   min(strongest * top_speed / current.length(), 1.0)
@@ -124,7 +137,7 @@ fn CurrentLearner.noise(self, limits: Limits) -> F64 {
 // up with a fair share of the estimated current, so that of a push that's over is soon worn away.
 fn CurrentLearner.add_discrepancy(edit self, step: Step, limits: Limits) {
   total = @discrepancy + step.extra
-  worn_away = 0.25 * @estimate.vector(current_axes).length() * step.seconds
+  worn_away = wearing_share * @estimate.vector(current_axes).length() * step.seconds
   length = (total.length() - worn_away).clamp(0.0, limits.allowed_distance)
   @discrepancy = total.normalize_or_zero() * length
 }
@@ -136,11 +149,12 @@ fn CurrentLearner.predict(edit self, step: Step, limits: Limits) {
   // Lag acts along the way that it really drives, and so can't pass for a current from the side.
   forward = direction_of(heading + @slip_angle())
 
-  // The ground and the weather change. Going by the vehicle's own pace lets a slow one be sure of a
-  // current that's far below its top speed, which could still hold it short of its goal.
+  // Going by the vehicle's own pace lets a slow one be sure of a current that's far below its top
+  // speed, which could still hold it short of its goal.
   edit estimate = @estimate
   pace = max(@response.speed, min(moved.length() / seconds, limits.max_speed))
-  for axis in [Unknown.current_x, :current_y] { estimate.blur(axis, 3e-4 * pace * pace * seconds) }
+  change = current_change * pace * pace * seconds
+  for axis in [Unknown.current_x, :current_y] { estimate.blur(axis, change) }
 
   // What each cause does to the step mustn't depend on what's been guessed of it. Otherwise a
   // change of guess would seem to tell it from a current, even on a straight line.
@@ -176,7 +190,7 @@ fn CurrentLearner.correct(edit self, seconds: F64, limits: Limits) {
   miss = estimate.vector(position_axes).length_squared()
 
   // After a surprise, the next steps tell whether something has changed, and what.
-  if miss > 25.0 * (estimate.variance(:x) + estimate.variance(:y) + 2.0 * noise) {
+  if miss > surprise * (estimate.variance(:x) + estimate.variance(:y) + 2.0 * noise) {
     @cruise.seconds = 0.0
     for axis in [Unknown.x, :y] { estimate.blur(axis, miss) }
     share = min(miss / (first_doubt(:current_x, limits) * seconds).powi(2), 1.0)
@@ -187,7 +201,7 @@ fn CurrentLearner.correct(edit self, seconds: F64, limits: Limits) {
   }
 
   // A long cruise can't tell the faults from a current, and noise would slowly lead them astray.
-  is_long_cruise = @cruise.seconds > 20.0 * allowed_lag(limits)
+  is_long_cruise = @cruise.seconds > long_cruise * allowed_lag(limits)
   for axis in [Unknown.x, :y] {
     estimate.see_zero(axis, noise, are_faults_frozen: is_long_cruise)
   }

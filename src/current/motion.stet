@@ -50,8 +50,13 @@ fn Response.after(self, speed: F64, seconds: F64, lag: F64) -> Response {
 // How long a vehicle has kept to about one heading and speed.
 data Cruise { heading: F64 = 0.0, speed: F64 = 0.0, seconds: F64 = 0.0 }
 
+// A cruise ends with a turn of this many radians, or a change of this share of its speed.
+const cruise_turn = 0.3
+const cruise_speed_share = 0.2
+
 fn Cruise.after(self, heading: F64, speed: F64, seconds: F64) -> Cruise {
-  if turn_between(@heading, heading).abs() > 0.3 or (speed - @speed).abs() > 0.2 * @speed {
+  has_turned = turn_between(@heading, heading).abs() > cruise_turn
+  if has_turned or (speed - @speed).abs() > cruise_speed_share * @speed {
     return Cruise { heading, speed }
   }
 
