@@ -6,16 +6,16 @@
 
 pub module
 
-import ./src/aim { Aim, fit_lookahead, open_lookahead, steady_speed }
-import ./src/bias { BiasLearner }
+import ./src/aim { Aim, steady_speed }
+import ./src/bias
 import ./src/corridor { is_cramped, must_brake_first, must_turn_away }
 import ./src/crab { Crab, carried, holding_speed }
-import ./src/current { CurrentLearner, share_made_up }
+import ./src/current { share_made_up }
 import ./src/geometry
 import ./src/halt { Halt }
 import ./src/itinerary { Itinerary, as_waypoints }
 import ./src/lag { coasting_after }
-import ./src/lookahead { LookaheadScale, Step }
+import ./src/learning { Learning, Outcome }
 import ./src/route
 import ./src/settings { Settings }
 import ./src/slow_legs
@@ -86,9 +86,7 @@ pub type Follower {
   halt: Halt? = none,
   plan: SpeedPlan,
   step_plan: StepPlan,
-  learner: BiasLearner = BiasLearner.new(),
-  current_learner: CurrentLearner,
-  scale: LookaheadScale = LookaheadScale.new(),
+  learning: Learning,
   // Where the vehicle was last measured since it got this route, whether or not that was believed.
   last_measured: Point? = none,
   // How far its stated lag would carry it if it were told to stop now.
@@ -156,7 +154,7 @@ fn Follower.start(checked: Settings, positions: [Point], take asked: Itinerary) 
     step_plan: StepPlan.new(path, checked.limits),
     tracker: Tracker.new(path, asked.next_station(0)),
     itinerary: asked,
-    current_learner: CurrentLearner.new(checked.limits),
+    learning: Learning.new(checked.limits),
     settings: checked,
   }
 }
@@ -200,7 +198,7 @@ fn Follower.switch_to(edit self, positions: [Point], take asked: Itinerary) {
   @itinerary = asked
   @last_measured = none
   @status = :following
-  @scale.interrupt()
+  @learning.switch_route()
 }
 
 // Adds waypoints to the end of the route, numbered on from its last. Unless there are none, that
@@ -303,18 +301,11 @@ pub fn Follower.passed_count(self) -> Size { @tracker.passed_count }
 pub fn Follower.limits(self) -> Limits { @settings.limits }
 
 // What has been learned so far. Commands already make up for it.
-pub fn Follower.bias(self) -> Bias { @learner.bias }
-
-fn Follower.current(self) -> Point { @current_learner.current }
-
-// A current is only right together with the slip that it was told apart from.
-fn Follower.slip_angle(self) -> F64 {
-  if @current().length() > 0.0 { @current_learner.slip_angle() } else { @bias().slip_angle }
-}
+pub fn Follower.bias(self) -> Bias { @learning.bias() }
 
 // What the lookahead for the speed is multiplied by. Weaving takes this from 1 up to as much as 4,
 // and cut corners down to 0.5.
-pub fn Follower.lookahead_scale(self) -> F64 { @scale.value }
+pub fn Follower.lookahead_scale(self) -> F64 { @learning.lookahead_scale() }
 
 // Takes a measurement, and the time since the last one. The next is expected after about as long.
 pub fn Follower.update(edit self, pose: Pose, elapsed: Duration) -> Command fails BadMeasurement {
@@ -379,7 +370,7 @@ pub fn Follower.update(edit self, pose: Pose, elapsed: Duration) -> Command fail
       and result.passed.is_empty()
       and result.status.is_final() == before.status.is_final()
       and identical(@bias(), before.bias())
-      and identical(@current(), before.current())
+      and identical(@learning.current(), before.learning.current())
       and identical(@lookahead_scale(), before.lookahead_scale())
   }
 
@@ -501,7 +492,7 @@ pub fn Follower.update(edit self, pose: Pose, elapsed: Duration) -> Command fail
   is_jump = @is_jump(pose.position, seconds)
   @last_measured = pose.position
   @coasting = coasting_after(@coasting, @speed, seconds, @limits().lag)
-  @current_learner.follow(@speed, seconds, @limits())
+  @learning.follow(@speed, seconds, @limits())
   if @status.is_final() {
     @tracker.watch_goal(pose.position, is_jump, seconds, @settings.limits)
     return @stop(@status, [], seconds)
@@ -524,7 +515,13 @@ pub fn Follower.update(edit self, pose: Pose, elapsed: Duration) -> Command fail
     return Command { ..@stop(status, passed, seconds), station: @tracker.station }
   }
 
-  if is_jump { @interrupt_learning() } else { @learn(pose, fix, seconds) }
+  if is_jump {
+    @learning.interrupt()
+  } else {
+    outcome = Outcome { speed: @speed, turn_rate: @turn_rate, seconds, pose, along: fix.along }
+    @learning.observe(outcome, @tracker.route, @settings)
+  }
+
   aim = @drive(pose, fix, seconds)
   Command { status: @status, speed: @speed, turn_rate: @turn_rate, passed, aim }
 }
@@ -571,34 +568,12 @@ fn Follower.drive(edit self, pose: Pose, fix: Fix, seconds: F64) -> Point {
   var route_speed = min(@route_speed(pose, fix, seconds), top_speed)
   if @restart_speed is some(most) { route_speed = min(route_speed, most) }
   speed = next_speed(@speed, route_speed, seconds, @settings.limits)
-  with_current = min(speed + @current().length(), route_speed)
-  lookahead = @lookahead(fix, if with_current > speed { with_current } else { speed }, seconds)
+  with_current = min(speed + @learning.current().length(), route_speed)
+  aim_speed = if with_current > speed { with_current } else { speed }
+  lookahead = @learning.lookahead(@tracker.route, fix.along, aim_speed, seconds, @settings)
   aim = Aim.new(@tracker, pose.position, fix, lookahead, @settings.limits)
-  @steer(pose.turned(@slip_angle()), fix, aim, route_speed, top_speed, seconds)
+  @steer(@learning.slipped(pose), fix, aim, route_speed, top_speed, seconds)
   aim.position
-}
-
-// Learns from how the last command turned out.
-fn Follower.learn(edit self, pose: Pose, fix: Fix, seconds: F64) {
-  path = @tracker.route
-  lookahead = @lookahead(fix, @speed, seconds)
-  distance = @speed * seconds
-  side = path.side_of(pose.position, fix.along)
-  step = Step { side, bend: path.bend_at(fix.along, lookahead), lookahead, distance }
-  @scale.observe(step, @settings.limits.tolerance)
-  @current_learner.observe(pose, seconds, @settings.limits)
-
-  // Once the drift was taken off, a stuck vehicle would seem to drive but not to steer.
-  if @current_learner.seems_stuck { @learner.interrupt() }
-  drift = @current() * seconds
-  @learner.observe(pose, distance, @turn_rate * seconds, drift, @settings.lookahead_at(@speed))
-}
-
-// Keeps the learners from comparing where the vehicle is next measured with where it was before.
-fn Follower.interrupt_learning(edit self) {
-  @learner.interrupt()
-  @current_learner.interrupt()
-  @scale.interrupt()
 }
 
 // The pose's heading is the way that the vehicle really drives, leaving aside any current.
@@ -636,7 +611,7 @@ fn Follower.steer(
   }
 
   // Standing still to turn is only safe where there's no current.
-  wanted = max(wanted, min(holding_speed(pose.heading, way, @current()), crab.speed))
+  wanted = max(wanted, min(holding_speed(pose.heading, way, @learning.current()), crab.speed))
   if @restart_speed.take() is some(most) { wanted = min(wanted, most) }
   wanted = min(wanted, top_speed)
 
@@ -649,7 +624,7 @@ fn Follower.steer(
   ground_speed = speed * crab.headway
   if ground_speed > steady { turn_rate *= (steady / ground_speed).powi(2) }
   turn = possible_turn_rate(turn_rate, speed, limits) * seconds
-  moving = carried(pose, speed, @current())
+  moving = carried(pose, speed, @learning.current())
   if speed > wanted and must_brake_first(@tracker, moving, speed, turn, seconds, limits) {
     turn_rate = 0.0
   }
@@ -664,7 +639,7 @@ fn Follower.steer(
 fn Follower.crab(self, way: Point, speed: F64, top_speed: F64) -> Crab {
   // On a slow leg, the vehicle points into the current as a slower one would.
   limits = Limits { ..@settings.limits, max_speed: top_speed }
-  var current = @current()
+  var current = @learning.current()
   if top_speed < @limits().max_speed { current *= share_made_up(current, top_speed) }
   if @progress() < @tracker.end().along or current.length() == 0.0 {
     return Crab.new(way, speed, current, false, limits)
@@ -672,14 +647,14 @@ fn Follower.crab(self, way: Point, speed: F64, top_speed: F64) -> Crab {
 
   // A vehicle that has been carried wide of its goal could dash past it again and again. So it
   // faces into the current, and closes in slowly enough for its steering to keep up.
-  time = max(@scale.value * @settings.lookahead_time, 2.0 * limits.lag)
+  time = max(@learning.lookahead_scale() * @settings.lookahead_time, 2.0 * limits.lag)
   Crab.new(way, min(speed, way.length() / time), current, true, limits)
 }
 
 // Returns how long a turn on the spot should take. A current mustn't carry the vehicle far in that.
 fn Follower.pivot_time(self) -> F64 {
-  for_drift = 0.1 * @settings.limits.allowed_distance / @current().length()
-  @scale.value * min(@settings.lookahead_time / 2.0, for_drift)
+  for_drift = 0.1 * @settings.limits.allowed_distance / @learning.current().length()
+  @learning.lookahead_scale() * min(@settings.lookahead_time / 2.0, for_drift)
 }
 
 // Returns the way to the aim, given the room that there is.
@@ -693,7 +668,7 @@ fn Follower.course(self, pose: Pose, fix: Fix, aim: Aim, crab: Crab, seconds: F6
   step = next_speed(@speed, min(course.top_speed(limits), crab.speed), seconds, limits) * seconds
 
   // It's the arc over the ground that needs the room.
-  moving = carried(pose, crab.speed, @current())
+  moving = carried(pose, crab.speed, @learning.current())
   arc = Course.new(moving.position, moving.heading, aim.position)
   Course { ..course, is_cramped: is_cramped(@tracker.route, moving, fix, aim, arc, step, limits) }
 }
@@ -708,7 +683,7 @@ fn Follower.stop(edit self, status: Status, take passed: List<Int>, seconds: F64
   @turn_rate = 0.0
   @bearing = 0.0
   @restart_speed = @limits().max_acceleration * seconds
-  @interrupt_learning()
+  @learning.interrupt()
   Command { status, speed: 0.0, turn_rate: 0.0, passed, aim: none }
 }
 
@@ -722,14 +697,9 @@ fn Follower.ending(self, pose: Pose) -> Status? {
   if @goal_distance(pose.position) <= @settings.limits.tolerance { return :arrived }
 
   // Circling back to the goal could take the vehicle off the route, or go on forever.
-  forward = geometry.direction_of(pose.heading + @slip_angle())
+  forward = geometry.direction_of(@learning.slipped(pose).heading)
   is_behind = (@tracker.end().position - pose.position).dot(forward) <= 0.0
   if is_behind and @settings.limits.min_turn_radius > 0.0 { :missed_goal } else { none }
-}
-
-fn Follower.lookahead(self, fix: Fix, speed: F64, seconds: F64) -> F64 {
-  wanted = open_lookahead(speed, @scale.value, seconds, @settings)
-  fit_lookahead(@tracker.route, fix.along, wanted, @settings)
 }
 
 // Returns the fastest speed over the ground that the route ahead, the final stop and the room to
@@ -739,7 +709,7 @@ fn Follower.route_speed(self, pose: Pose, fix: Fix, seconds: F64) -> F64 {
   limits = @settings.limits
 
   // A vehicle that needs a longer lookahead is slow to obey, so it has to brake sooner too.
-  reaction = seconds + @scale.value * @settings.lookahead_time / 4.0
+  reaction = seconds + @learning.lookahead_scale() * @settings.lookahead_time / 4.0
 
   end = @tracker.end()
   for_bends = @plan.speed_at(position, fix.along, reaction, limits, end)
@@ -748,7 +718,7 @@ fn Follower.route_speed(self, pose: Pose, fix: Fix, seconds: F64) -> F64 {
   // The place where a vehicle would come to rest moves at just the speed that's asked for, however
   // much it lags. So that place is what's brought to the goal. Speed that only goes to hold the
   // vehicle against a current doesn't carry it on.
-  tail_current = @current().dot(geometry.direction_of(pose.heading + @slip_angle()))
+  tail_current = @learning.current().dot(geometry.direction_of(@learning.slipped(pose).heading))
   coasting = max(@coasting + limits.lag * tail_current, 0.0)
   room = room_before(end.position, end.along - fix.along, position)
   to_go = max(room, @goal_distance(position)) - coasting
