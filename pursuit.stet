@@ -16,12 +16,12 @@ import ./src/halt { Halt }
 import ./src/itinerary { Itinerary, as_waypoints }
 import ./src/lag { coasting_after }
 import ./src/learning { Learning, Outcome }
+import ./src/plans { Plans }
 import ./src/route
 import ./src/settings { Settings }
 import ./src/slow_legs
-import ./src/speed_plan { SpeedPlan, approach_speed, room_before, straying_speed }
+import ./src/speed_plan { approach_speed, room_before, straying_speed }
 import ./src/steering { Course, next_speed, possible_turn_rate }
-import ./src/step_plan { StepPlan }
 import ./src/tracker { Fix, Tracker }
 
 pub type Point = geometry.Point
@@ -84,8 +84,7 @@ pub type Follower {
   tracker: Tracker,
   // This is none until the vehicle has got to the tracker's station.
   halt: Halt? = none,
-  plan: SpeedPlan,
-  step_plan: StepPlan,
+  plans: Plans,
   learning: Learning,
   // Where the vehicle was last measured since it got this route, whether or not that was believed.
   last_measured: Point? = none,
@@ -150,8 +149,7 @@ fn Follower.start(checked: Settings, positions: [Point], take asked: Itinerary) 
 
   path = asked.route(positions, checked.limits.tolerance)
   Follower {
-    plan: SpeedPlan.new(path, checked),
-    step_plan: StepPlan.new(path, checked.limits),
+    plans: Plans.new(path, checked),
     tracker: Tracker.new(path, asked.next_station(0)),
     itinerary: asked,
     learning: Learning.new(checked.limits),
@@ -191,8 +189,7 @@ fn Follower.switch_to(edit self, positions: [Point], take asked: Itinerary) {
   proved require asked.is_plain() or asked.waypoints.size == positions.size
 
   path = asked.route(positions, @limits().tolerance)
-  @plan = SpeedPlan.new(path, @settings)
-  @step_plan = StepPlan.new(path, @limits())
+  @plans = Plans.new(path, @settings)
   @tracker = Tracker.new(path, asked.next_station(0))
   @halt = none
   @itinerary = asked
@@ -252,8 +249,7 @@ fn Follower.extend(edit self, added: [Point], take asked: Itinerary) {
 
   path = @tracker.route.extended(added, @progress(), @limits().tolerance, asked.stations())
   added_station = asked.next_station(@waypoint_count())
-  @plan = SpeedPlan.new(path, @settings)
-  @step_plan = StepPlan.new(path, @limits())
+  @plans = Plans.new(path, @settings)
   @tracker.extend(path, added_station)
   @itinerary = asked
   if @status.is_final() { @status = :following }
@@ -638,17 +634,16 @@ fn Follower.steer(
 // Returns how to go along a way at a speed over the ground.
 fn Follower.crab(self, way: Point, speed: F64, top_speed: F64) -> Crab {
   // On a slow leg, the vehicle points into the current as a slower one would.
-  limits = Limits { ..@settings.limits, max_speed: top_speed }
   var current = @learning.current()
   if top_speed < @limits().max_speed { current *= share_made_up(current, top_speed) }
   if @progress() < @tracker.end().along or current.length() == 0.0 {
-    return Crab.new(way, speed, current, false, limits)
+    return Crab.new(way, speed, current, false, top_speed)
   }
 
   // A vehicle that has been carried wide of its goal could dash past it again and again. So it
   // faces into the current, and closes in slowly enough for its steering to keep up.
-  time = max(@learning.lookahead_scale() * @settings.lookahead_time, 2.0 * limits.lag)
-  Crab.new(way, min(speed, way.length() / time), current, true, limits)
+  time = max(@learning.lookahead_scale() * @settings.lookahead_time, 2.0 * @limits().lag)
+  Crab.new(way, min(speed, way.length() / time), current, true, top_speed)
 }
 
 // Returns how long a turn on the spot should take. A current mustn't carry the vehicle far in that.
@@ -709,11 +704,9 @@ fn Follower.route_speed(self, pose: Pose, fix: Fix, seconds: F64) -> F64 {
   limits = @settings.limits
 
   // A vehicle that needs a longer lookahead is slow to obey, so it has to brake sooner too.
-  reaction = seconds + @learning.lookahead_scale() * @settings.lookahead_time / 4.0
-
+  delay = @learning.lookahead_scale() * @settings.lookahead_time / 4.0
   end = @tracker.end()
-  for_bends = @plan.speed_at(position, fix.along, reaction, limits, end)
-  for_steps = @step_plan.speed_at(position, fix.along, seconds, limits, end)
+  planned = @plans.speed_at(position, fix.along, seconds, delay, limits, end)
 
   // The place where a vehicle would come to rest moves at just the speed that's asked for, however
   // much it lags. So that place is what's brought to the goal. Speed that only goes to hold the
@@ -723,7 +716,7 @@ fn Follower.route_speed(self, pose: Pose, fix: Fix, seconds: F64) -> F64 {
   room = room_before(end.position, end.along - fix.along, position)
   to_go = max(room, @goal_distance(position)) - coasting
   for_goal = approach_speed(to_go, 0.0, seconds, limits)
-  speed = min(min(for_bends, for_steps), min(for_goal, straying_speed(fix.offset, limits)))
+  speed = min(planned, min(for_goal, straying_speed(fix.offset, limits)))
   if not fix.is_outlying(@tracker.route, limits) { return speed }
 
   // It's heading straight at its leg, and mustn't shoot across.

@@ -1,6 +1,5 @@
 // Makes up for a current, by pointing the vehicle into it so that it still moves toward its aim.
 import ./geometry { Point, Pose, direction_of }
-import ./settings { Limits }
 
 pub data Crab {
   // The turn from the way to the aim to the way that the vehicle has to point.
@@ -19,7 +18,7 @@ pub fn Crab.new(
   ground_speed: F64,
   current: Point,
   may_hover: Bool,
-  limits: Limits,
+  top_speed: F64,
 ) -> Crab {
   if current.length() == 0.0 {
     return Crab { angle: 0.0, speed: ground_speed, headway: 1.0 }
@@ -29,7 +28,7 @@ pub fn Crab.new(
   along = direction.dot(current)
   across = direction.cross(current)
   least = current.length() / 2.0
-  var forward = min(ground_speed - along, (limits.max_speed.powi(2) - across * across).sqrt())
+  var forward = min(ground_speed - along, (top_speed.powi(2) - across * across).sqrt())
   if not may_hover { forward = max(forward, max(least, least - along)) }
   speed = forward.hypot(across)
   Crab { angle: (-across).atan2(forward), speed, headway: (forward + along) / max(speed, least) }

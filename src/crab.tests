@@ -7,15 +7,17 @@ fn Crab.over_ground(self, current: Point) -> Point { direction_of(@angle) * @spe
 
 test "a vehicle that crabs moves straight at its aim, within its top speed" {
   current = direction_of(F64(each(0..12)) / 2.0) * 0.3
-  crab = Crab.new(east, each(0.05, 0.5, 1.0), current, each(false, true), mower)
+  crab = Crab.new(east, each(0.05, 0.5, 1.0), current, each(false, true), mower.max_speed)
   velocity = crab.over_ground(current)
   expect velocity.x > 0.0 and velocity.y.abs() < 1e-12 and crab.speed <= mower.max_speed + 1e-12
 }
 
 test "only a vehicle that may hover turns around to go slower than the current" {
   current = point(0.3, 0.0)
-  expect Crab.new(east, 0.1, current, true, mower).over_ground(current).x.is_near(0.1, 1e-12)
-  expect Crab.new(east, 0.1, current, false, mower).angle == 0.0
+  expect Crab.new(east, 0.1, current, true, mower.max_speed)
+    .over_ground(current).x
+    .is_near(0.1, 1e-12)
+  expect Crab.new(east, 0.1, current, false, mower.max_speed).angle == 0.0
 }
 
 test "a vehicle that's still turning holds its line, or at least its ground" {
