@@ -6,22 +6,16 @@
 
 pub module
 
-import ./src/aim { Aim, steady_speed }
 import ./src/bias
-import ./src/corridor { is_cramped, must_brake_first, must_turn_away }
-import ./src/crab { Crab, carried, holding_speed }
-import ./src/current { share_made_up }
+import ./src/driver { Driver, Situation, is_full_braking, is_within, is_within_acceleration }
 import ./src/geometry
 import ./src/halt { Halt }
 import ./src/itinerary { Itinerary, as_waypoints }
-import ./src/lag { coasting_after }
 import ./src/learning { Learning, Outcome }
 import ./src/plans { Plans }
 import ./src/route
 import ./src/settings { Settings }
 import ./src/slow_legs
-import ./src/speed_plan { approach_speed, room_before, straying_speed }
-import ./src/steering { Course, next_speed, possible_turn_rate }
 import ./src/tracker { Fix, Tracker }
 
 pub type Point = geometry.Point
@@ -86,18 +80,11 @@ pub type Follower {
   halt: Halt? = none,
   plans: Plans,
   learning: Learning,
+  driver: Driver = Driver.new(),
   // Where the vehicle was last measured since it got this route, whether or not that was believed.
   last_measured: Point? = none,
-  // How far its stated lag would carry it if it were told to stop now.
-  coasting: F64 = 0.0,
-  // These are from the last command.
+  // This is from the last command.
   status: Status = :following,
-  speed: F64 = 0.0,
-  turn_rate: F64 = 0.0,
-  bearing: F64 = 0.0,
-  // If that was a stop, this is what one more update like it would let the vehicle speed up to. The
-  // next may come after a long wait, and a vehicle gains no speed while it stands.
-  restart_speed: F64? = none,
 }
   claim if @status.is_final() {
     @passed_count() == @waypoint_count() and @tracker.station is none
@@ -114,7 +101,7 @@ pub type Follower {
     }
   }
 
-  claim 0.0 <= @speed <= @limits().max_speed
+  claim 0.0 <= @driver.speed <= @limits().max_speed
 
 // The vehicle should start at rest, near the route's first stretch.
 pub fn Follower.new(waypoints: [Point], limits: Limits, tuning: Tuning = Tuning {}) -> Follower
@@ -125,7 +112,9 @@ pub fn Follower.new(waypoints: [Point], limits: Limits, tuning: Tuning = Tuning 
     result.itinerary.is_plain() and result.tracker.station is none
   }
 
-  claim if succeeds { identical(result.limits(), limits) and result.speed == 0.0 }
+  claim if succeeds {
+    identical(result.limits(), limits) and result.driver.speed == 0.0
+  }
 
   Follower.start(Settings.new(limits, tuning), waypoints, Itinerary.plain())
 }
@@ -138,7 +127,10 @@ pub fn Follower.from_waypoints(
 ) -> Follower fails route.BadRoute | settings.BadSetting {
   claim never panics except [route.Leg.checked]
   claim if succeeds { result.has_itinerary(waypoints) and result.is_at_start() }
-  claim if succeeds { identical(result.limits(), limits) and result.speed == 0.0 }
+  claim if succeeds {
+    identical(result.limits(), limits) and result.driver.speed == 0.0
+  }
+
   claim if succeeds { waypoints.all(waypoint => waypoint.is_valid()) }
 
   Follower.start(Settings.new(limits, tuning), positions_of(waypoints), Itinerary.new(waypoints))
@@ -169,7 +161,7 @@ pub fn Follower.switch_route(edit self, waypoints: [Point]) fails BadRoute {
   claim if fails { identical(self, old self) }
   claim if succeeds { @has_waypoints(waypoints) and @is_at_start() }
   claim if succeeds { @itinerary.is_plain() and @tracker.station is none }
-  claim identical(@limits(), (old self).limits()) and @speed == old @speed
+  claim identical(@limits(), (old self).limits()) and @driver.speed == old @driver.speed
 
   @switch_to(waypoints, Itinerary.plain())
 }
@@ -180,7 +172,7 @@ pub fn Follower.switch_to_waypoints(edit self, waypoints: [Waypoint]) fails BadR
   claim fails == (waypoints.is_empty() or not waypoints.all(waypoint => waypoint.is_valid()))
   claim if fails { identical(self, old self) }
   claim if succeeds { @has_itinerary(waypoints) and @is_at_start() }
-  claim identical(@limits(), (old self).limits()) and @speed == old @speed
+  claim identical(@limits(), (old self).limits()) and @driver.speed == old @driver.speed
 
   @switch_to(positions_of(waypoints), Itinerary.new(waypoints))
 }
@@ -407,15 +399,15 @@ pub fn Follower.update(edit self, pose: Pose, elapsed: Duration) -> Command fail
   claim if succeeds { is_within(@limits(), result.speed, result.turn_rate) }
 
   // Only a stop may be sudden.
-  claim if succeeds { @speed == result.speed }
+  claim if succeeds { @driver.speed == result.speed }
   claim if succeeds and result.status is :following {
-    is_within_acceleration(@limits(), before.speed, result.speed, elapsed.float_seconds())
+    is_within_acceleration(@limits(), before.driver.speed, result.speed, elapsed.float_seconds())
   }
 
   // The limit of the leg that the progress is on holds, unless the vehicle is braking all it can.
   claim if succeeds {
     @is_within_leg_limit(result.speed)
-      or is_full_braking(@limits(), before.speed, result.speed, elapsed.float_seconds())
+      or is_full_braking(@limits(), before.driver.speed, result.speed, elapsed.float_seconds())
   }
 
   // A trip ends once the progress is at the end and the vehicle is at the goal. Only a cart can
@@ -487,8 +479,8 @@ pub fn Follower.update(edit self, pose: Pose, elapsed: Duration) -> Command fail
   seconds = elapsed.float_seconds()
   is_jump = @is_jump(pose.position, seconds)
   @last_measured = pose.position
-  @coasting = coasting_after(@coasting, @speed, seconds, @limits().lag)
-  @learning.follow(@speed, seconds, @limits())
+  @driver.follow(seconds, @limits())
+  @learning.follow(@driver.speed, seconds, @limits())
   if @status.is_final() {
     @tracker.watch_goal(pose.position, is_jump, seconds, @settings.limits)
     return @stop(@status, [], seconds)
@@ -511,15 +503,8 @@ pub fn Follower.update(edit self, pose: Pose, elapsed: Duration) -> Command fail
     return Command { ..@stop(status, passed, seconds), station: @tracker.station }
   }
 
-  if is_jump {
-    @learning.interrupt()
-  } else {
-    outcome = Outcome { speed: @speed, turn_rate: @turn_rate, seconds, pose, along: fix.along }
-    @learning.observe(outcome, @tracker.route, @settings)
-  }
-
-  aim = @drive(pose, fix, seconds)
-  Command { status: @status, speed: @speed, turn_rate: @turn_rate, passed, aim }
+  if is_jump { @learning.interrupt() } else { @learn(pose, fix, seconds) }
+  @drive(pose, fix, passed, seconds)
 }
 
 // Counts time toward a timed wait. A jump's time counts, but it takes a later update to end it.
@@ -545,127 +530,42 @@ fn Follower.is_jump(self, position: Point, seconds: F64) -> Bool {
   geometry.distance(last, position) > limits.allowed_distance + 2.0 * limits.max_speed * seconds
 }
 
-// Sets the speed and the turn rate for a vehicle that's on its route, and returns the aim.
-fn Follower.drive(edit self, pose: Pose, fix: Fix, seconds: F64) -> Point {
-  proved require seconds >= 0.0 and 0.0 <= fix.along <= @tracker.end().along
-  proved require not (fix.offset < 0.0)
+// Learns from how the last command turned out.
+fn Follower.learn(edit self, pose: Pose, fix: Fix, seconds: F64) {
+  outcome = Outcome {
+    speed: @driver.speed,
+    turn_rate: @driver.turn_rate,
+    seconds,
+    pose,
+    along: fix.along,
+  }
 
-  claim identical(@tracker, old @tracker) and identical(@settings, old @settings)
-  claim @status is :following and is_within(@limits(), @speed, @turn_rate)
-  claim is_within_acceleration(@limits(), old @speed, @speed, seconds)
-  claim @is_within_leg_limit(@speed) or is_full_braking(@limits(), old @speed, @speed, seconds)
-
-  top_speed = slow_legs.top_speed(
-    @itinerary, @tracker, pose.position, fix, @coasting, seconds, @settings.limits,
-  )
-
-  // The aim has to suit the speed that's about to be asked for, which may be well above the last,
-  // and what a current may add to that.
-  var route_speed = min(@route_speed(pose, fix, seconds), top_speed)
-  if @restart_speed is some(most) { route_speed = min(route_speed, most) }
-  speed = next_speed(@speed, route_speed, seconds, @settings.limits)
-  with_current = min(speed + @learning.current().length(), route_speed)
-  aim_speed = if with_current > speed { with_current } else { speed }
-  lookahead = @learning.lookahead(@tracker.route, fix.along, aim_speed, seconds, @settings)
-  aim = Aim.new(@tracker, pose.position, fix, lookahead, @settings.limits)
-  @steer(@learning.slipped(pose), fix, aim, route_speed, top_speed, seconds)
-  aim.position
+  @learning.observe(outcome, @tracker.route, @settings)
 }
 
-// The pose's heading is the way that the vehicle really drives, leaving aside any current.
-// `route_speed` is over the ground, and `top_speed` is the most that may be asked for.
-fn Follower.steer(
+fn Follower.drive(
   edit self,
   pose: Pose,
   fix: Fix,
-  aim: Aim,
-  route_speed: F64,
-  top_speed: F64,
+  take passed: List<Int>,
   seconds: F64,
-) {
-  proved require seconds >= 0.0
+) -> Command {
+  proved require seconds >= 0.0 and 0.0 <= fix.along <= @tracker.end().along
+  proved require not (fix.offset < 0.0)
 
-  claim identical(@tracker, old @tracker) and identical(@settings, old @settings)
-  claim @status is :following and is_within(@limits(), @speed, @turn_rate)
-  claim is_within_acceleration(@limits(), old @speed, @speed, seconds)
-  claim @speed <= max(top_speed, 0.0) or is_full_braking(@limits(), old @speed, @speed, seconds)
-
-  limits = @settings.limits
-  way = aim.position - pose.position
-  steady = steady_speed(way.length(), seconds)
-  crab = @crab(way, min(route_speed, steady), top_speed)
-  course = @course(pose, fix, aim, crab, seconds)
-  var wanted = min(course.top_speed(limits), crab.speed)
-  var pivot_time = max(@pivot_time(), 2.0 * seconds)
-
-  // With no room to ease into the turn, it's as quick as the updates allow. A cart goes slowly
-  // enough that this keeps it on its tightest circle to the end of the turn.
-  if course.is_cramped and seconds > 0.0 {
-    arc = limits.min_turn_radius * min(course.bearing.abs(), 1.0)
-    wanted = min(wanted, steady_speed(arc, seconds))
-    pivot_time = 2.0 * seconds
-  }
-
-  // Standing still to turn is only safe where there's no current.
-  wanted = max(wanted, min(holding_speed(pose.heading, way, @learning.current()), crab.speed))
-  if @restart_speed.take() is some(most) { wanted = min(wanted, most) }
-  wanted = min(wanted, top_speed)
-
-  speed = next_speed(@speed, wanted, seconds, limits)
-  var turn_rate = course.turn_rate(speed, pivot_time)
-
-  // An aim can come close faster than the vehicle can slow down, and the arc to it would then swing
-  // the vehicle far around in one step. So it steers as if the aim were as far ahead as its speed
-  // needs, and no further to the side.
-  ground_speed = speed * crab.headway
-  if ground_speed > steady { turn_rate *= (steady / ground_speed).powi(2) }
-  turn = possible_turn_rate(turn_rate, speed, limits) * seconds
-  moving = carried(pose, speed, @learning.current())
-  if speed > wanted and must_brake_first(@tracker, moving, speed, turn, seconds, limits) {
-    turn_rate = 0.0
-  }
+  aim = @driver.drive(Situation {
+    pose: @learning.slipped(pose),
+    fix,
+    seconds,
+    settings: @settings,
+    itinerary: @itinerary,
+    tracker: @tracker,
+    plans: @plans,
+    learning: @learning,
+  })
 
   @status = :following
-  @bearing = course.bearing
-  @speed = speed
-  @turn_rate = possible_turn_rate(turn_rate - @bias().pull * speed, speed, limits)
-}
-
-// Returns how to go along a way at a speed over the ground.
-fn Follower.crab(self, way: Point, speed: F64, top_speed: F64) -> Crab {
-  // On a slow leg, the vehicle points into the current as a slower one would.
-  var current = @learning.current()
-  if top_speed < @limits().max_speed { current *= share_made_up(current, top_speed) }
-  if @progress() < @tracker.end().along or current.length() == 0.0 {
-    return Crab.new(way, speed, current, false, top_speed)
-  }
-
-  // A vehicle that has been carried wide of its goal could dash past it again and again. So it
-  // faces into the current, and closes in slowly enough for its steering to keep up.
-  time = max(@learning.lookahead_scale() * @settings.lookahead_time, 2.0 * @limits().lag)
-  Crab.new(way, min(speed, way.length() / time), current, true, top_speed)
-}
-
-// Returns how long a turn on the spot should take. A current mustn't carry the vehicle far in that.
-fn Follower.pivot_time(self) -> F64 {
-  for_drift = 0.1 * @settings.limits.allowed_distance / @learning.current().length()
-  @learning.lookahead_scale() * min(@settings.lookahead_time / 2.0, for_drift)
-}
-
-// Returns the way to the aim, given the room that there is.
-fn Follower.course(self, pose: Pose, fix: Fix, aim: Aim, crab: Crab, seconds: F64) -> Course {
-  proved require seconds >= 0.0
-
-  limits = @settings.limits
-  var course = Course.new(pose.position, pose.heading - crab.angle, aim.position).kept_to(@bearing)
-  course.curvature *= crab.headway
-  if must_turn_away(@tracker, pose, course, limits) { return course.turned_away() }
-  step = next_speed(@speed, min(course.top_speed(limits), crab.speed), seconds, limits) * seconds
-
-  // It's the arc over the ground that needs the room.
-  moving = carried(pose, crab.speed, @learning.current())
-  arc = Course.new(moving.position, moving.heading, aim.position)
-  Course { ..course, is_cramped: is_cramped(@tracker.route, moving, fix, aim, arc, step, limits) }
+  Command { status: :following, speed: @driver.speed, turn_rate: @driver.turn_rate, passed, aim }
 }
 
 fn Follower.stop(edit self, status: Status, take passed: List<Int>, seconds: F64) -> Command {
@@ -674,10 +574,7 @@ fn Follower.stop(edit self, status: Status, take passed: List<Int>, seconds: F64
   }
 
   @status = status
-  @speed = 0.0
-  @turn_rate = 0.0
-  @bearing = 0.0
-  @restart_speed = @limits().max_acceleration * seconds
+  @driver.stop(seconds, @limits())
   @learning.interrupt()
   Command { status, speed: 0.0, turn_rate: 0.0, passed, aim: none }
 }
@@ -695,32 +592,6 @@ fn Follower.ending(self, pose: Pose) -> Status? {
   forward = geometry.direction_of(@learning.slipped(pose).heading)
   is_behind = (@tracker.end().position - pose.position).dot(forward) <= 0.0
   if is_behind and @settings.limits.min_turn_radius > 0.0 { :missed_goal } else { none }
-}
-
-// Returns the fastest speed over the ground that the route ahead, the final stop and the room to
-// the side allow.
-fn Follower.route_speed(self, pose: Pose, fix: Fix, seconds: F64) -> F64 {
-  position = pose.position
-  limits = @settings.limits
-
-  // A vehicle that needs a longer lookahead is slow to obey, so it has to brake sooner too.
-  delay = @learning.lookahead_scale() * @settings.lookahead_time / 4.0
-  end = @tracker.end()
-  planned = @plans.speed_at(position, fix.along, seconds, delay, limits, end)
-
-  // The place where a vehicle would come to rest moves at just the speed that's asked for, however
-  // much it lags. So that place is what's brought to the goal. Speed that only goes to hold the
-  // vehicle against a current doesn't carry it on.
-  tail_current = @learning.current().dot(geometry.direction_of(@learning.slipped(pose).heading))
-  coasting = max(@coasting + limits.lag * tail_current, 0.0)
-  room = room_before(end.position, end.along - fix.along, position)
-  to_go = max(room, @goal_distance(position)) - coasting
-  for_goal = approach_speed(to_go, 0.0, seconds, limits)
-  speed = min(planned, min(for_goal, straying_speed(fix.offset, limits)))
-  if not fix.is_outlying(@tracker.route, limits) { return speed }
-
-  // It's heading straight at its leg, and mustn't shoot across.
-  min(speed, approach_speed(fix.offset, 0.0, seconds, limits))
 }
 
 // These define terms for the claims above.
@@ -751,8 +622,7 @@ spec fn Follower.goes_on_from(self, before: Follower, added_count: Int) -> Bool 
     and @halt == before.halt
     and (before.tracker.station is none or @tracker.station == before.tracker.station)
     and identical(@limits(), before.limits())
-    and @speed == before.speed
-    and identical(@restart_speed, before.restart_speed)
+    and identical(@driver, before.driver)
     and identical(@last_measured, before.last_measured)
     and every index, position in before.tracker.route.waypoints {
       identical(@tracker.route.waypoints[index], position)
@@ -814,21 +684,6 @@ spec fn Follower.is_at_goal(self, position: Point) -> Bool {
   geometry.distance(position, waypoints[waypoints.size - 1]) <= @limits().tolerance
 }
 
-spec fn is_within(limits: Limits, speed: F64, turn_rate: F64) -> Bool {
-  0.0 <= speed <= limits.max_speed
-    and turn_rate.abs() <= limits.max_turn_rate
-    and (limits.min_turn_radius == 0.0 or turn_rate.abs() <= speed / limits.min_turn_radius)
-}
-
 spec fn Follower.is_within_leg_limit(self, speed: F64) -> Bool {
   slow_legs.allows(@itinerary, @tracker.route, @progress(), speed)
-}
-
-spec fn is_full_braking(limits: Limits, before: F64, after: F64, seconds: F64) -> Bool {
-  after == before - limits.max_acceleration * seconds
-}
-
-spec fn is_within_acceleration(limits: Limits, before: F64, after: F64, seconds: F64) -> Bool {
-  change = limits.max_acceleration * seconds
-  before - change <= after <= before + change
 }

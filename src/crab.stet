@@ -37,6 +37,7 @@ pub fn Crab.new(
 // Returns the speed at which a vehicle that has yet to finish turning loses the least to a current.
 // That keeps it on the line to its aim, if it can be, and at least stops it from drifting backward.
 pub fn holding_speed(heading: F64, way: Point, current: Point) -> F64 {
+  if current.length() == 0.0 { return 0.0 }
   forward = direction_of(heading)
   against = -current.dot(forward)
   if way.dot(forward) <= 0.0 or way.cross(forward) == 0.0 { return against }
