@@ -6,6 +6,8 @@
 
 pub module
 
+part src/claims/follower, src/claims/update
+
 import ./src/bias
 import ./src/driver { Driver, Situation, is_full_braking, is_within, is_within_acceleration }
 import ./src/geometry
@@ -297,187 +299,58 @@ pub fn Follower.lookahead_scale(self) -> F64 { @learning.lookahead_scale() }
 
 // Takes a measurement, and the time since the last one. The next is expected after about as long.
 pub fn Follower.update(edit self, pose: Pose, elapsed: Duration) -> Command fails BadMeasurement {
+  // src/claims/update.stet spells out each rule that's named here.
   spec before = old self
-  spec is_under_way = not before.status.is_final()
-  spec travel = before.tracker.travel_after(elapsed.float_seconds(), before.limits())
-  spec jumps = before.last_measured is some(last)
-    and geometry.distance(last, pose.position)
-      > before.limits().allowed_distance + 2.0 * before.limits().max_speed * elapsed.float_seconds()
-
-  // The route counts as ending at the next station whose wait isn't over, and a wait may end now.
-  spec ends_wait = not jumps and before.halt is some(:waiting(:timed(left))) and left <= elapsed
-  spec opened = if ends_wait {
-    before.tracker.with_station(before.station_after())
-  } else {
-    before.tracker
-  }
+  spec given = Update { before, position: pose.position, elapsed }
 
   claim never panics except [geometry.not_nan]
 
-  // Only a bad measurement is refused, and that changes nothing.
-  claim succeeds
-    == (pose.position.x.abs() <= 1e12
-      and pose.position.y.abs() <= 1e12
-      and pose.heading.abs() <= 1e12
-      and elapsed >= 0s)
+  // Only a bad measurement is refused, and that changes nothing. Nothing changes the route.
+  claim succeeds == is_valid_measurement(pose, elapsed)
   claim if fails { identical(self, before) }
   claim identical(@tracker.route, before.tracker.route) and identical(@limits(), before.limits())
-
-  // Progress never goes backward, or further around than a route needs to meet itself.
-  claim @progress() >= before.progress()
-  claim @tracker.route.is_one_stretch(before.progress(), @progress())
-
-  // It only gains what the vehicle could have driven since it was last on the route, and a cut
-  // corner. It doesn't go beyond a waypoint that the vehicle has yet to come near.
-  claim if succeeds {
-    @progress() <= before.progress() + (travel + 5.0 * @limits().allowed_distance)
-  }
-
-  claim not before.tracker.skips_waypoint(pose.position, @progress(), @limits())
-  claim if succeeds and result.status is :following | :waiting | :missed_station and not jumps {
-    @tracker.has_just_seen(pose.position)
-  }
-
-  claim if succeeds and is_under_way and (result.status is :off_route or jumps) {
-    identical(@tracker, opened.with_travel(travel))
-  }
-
-  // Once the trip has ended, the vehicle is only seen near its goal.
-  claim if succeeds and not is_under_way {
-    if not jumps and before.goal_distance(pose.position) <= @limits().allowed_distance {
-      @tracker.has_just_seen(pose.position)
-    } else {
-      identical(@tracker, before.tracker.with_travel(travel))
-    }
-  }
-
-  // A jump moves no progress, passes no waypoint, ends no trip and teaches nothing. Any measurement
-  // that isn't refused is the one that the next is compared with.
-  claim if succeeds and jumps {
-    @progress() == before.progress()
-      and result.passed.is_empty()
-      and result.status.is_final() == before.status.is_final()
-      and identical(@bias(), before.bias())
-      and identical(@learning.current(), before.learning.current())
-      and identical(@lookahead_scale(), before.lookahead_scale())
-  }
-
-  claim if succeeds {
-    @last_measured is some(last) and identical(last, pose.position)
-  }
-
-  // A vehicle that's beside the stretch ahead is on the route, and progress keeps up with it
-  // unless it jumps.
-  claim if succeeds and is_under_way and opened.is_beside_reach(pose.position, travel, @limits()) {
-    result.status is not :off_route
-      and (jumps or opened.keeps_up(pose.position, @progress(), travel, @limits()))
-  }
-
-  // The waypoints that are reported are the next ones in order, and none is left out at the end.
-  claim @passed_count() >= before.passed_count()
-  claim if succeeds {
-    result.passed == range_list(before.passed_count(), @passed_count())
-  }
-
-  claim if succeeds and result.status is :following | :waiting | :missed_station and not jumps {
-    every i, mark in @tracker.route.marks {
-      (i < @passed_count()) == (mark <= @progress() and i <= @tracker.end().waypoint)
-    }
-  }
-
-  claim if succeeds and result.status.is_final() { @passed_count() == @waypoint_count() }
-
-  // The vehicle only moves while it's near the route, and only as it's able to.
-  claim if succeeds and result.status is :following | :waiting | :missed_station {
-    opened.is_on_route(pose.position, travel, @limits())
-  }
-
-  claim if succeeds and result.status is not :following {
-    result.speed == 0.0 and result.turn_rate == 0.0
-  }
-
-  claim if succeeds { is_within(@limits(), result.speed, result.turn_rate) }
-
-  // Only a stop may be sudden.
-  claim if succeeds { @driver.speed == result.speed }
-  claim if succeeds and result.status is :following {
-    is_within_acceleration(@limits(), before.driver.speed, result.speed, elapsed.float_seconds())
-  }
-
-  // The limit of the leg that the progress is on holds, unless the vehicle is braking all it can.
-  claim if succeeds {
-    @is_within_leg_limit(result.speed)
-      or is_full_braking(@limits(), before.driver.speed, result.speed, elapsed.float_seconds())
-  }
-
-  // A trip ends once the progress is at the end and the vehicle is at the goal. Only a cart can
-  // miss that, and either ending is final.
-  claim if succeeds and is_under_way and result.status is not :off_route and not jumps {
-    (result.status is :arrived)
-      == (@tracker.station is none
-        and @progress() == @route_length()
-        and @is_at_goal(pose.position))
-  }
-
-  claim if succeeds and is_under_way and result.status is :missed_goal {
-    @progress() == @route_length() and @limits().min_turn_radius > 0.0
-  }
-
-  // An update only ends a wait whose time is up, and skips no station.
   claim identical(@itinerary, before.itinerary)
-  claim if succeeds {
-    every index in 0..@waypoint_count() {
-      @is_pending(index)
-        == (before.is_pending(index) and not (ends_wait and before.tracker.station == index))
-    }
-  }
 
-  // A wait goes on wherever the vehicle is, and all the time counts.
-  claim if succeeds and not ends_wait and before.halt is some(:waiting(wait)) {
-    @halt is some(:waiting(left)) and left == wait.less(elapsed)
-  }
+  // Progress
+  claim @keeps_to_its_branch(given)
+  claim if succeeds { @stays_within_reach(given) }
+  claim if succeeds { @keeps_up(given, result) }
+  claim if succeeds { @notes_a_sighting(given, result) }
+  claim if succeeds { @waits_while_unseen(given, result) }
+  claim if succeeds { @watches_the_goal(given) }
 
-  // A wait begins, in full, exactly where the vehicle would have arrived. Only a cart can miss a
-  // station, and that lasts until then. A jump begins neither.
-  claim if succeeds and (ends_wait or before.halt is not some(:waiting(_))) {
-    if result.status is not :off_route and not jumps and @is_at_station(pose.position) {
-      @halt is some(:waiting(wait)) and @itinerary.wait(@tracker.end().waypoint) == wait
-    } else if before.halt is some(:missed) {
-      @halt is some(:missed)
-    } else {
-      @halt is none
-        or (@halt is some(:missed)
-          and not jumps
-          and @progress() == @tracker.end().along
-          and @limits().min_turn_radius > 0.0)
-    }
-  }
+  // Jumps
+  claim if succeeds { @ignores_a_jump(given, result) }
+  claim if succeeds { @remembers_measurement(given) }
 
-  // On the route, the vehicle hears of either, and which station it is.
-  claim if succeeds and result.status is not :off_route {
-    (result.status is :waiting) == (@halt is some(:waiting(_)))
-      and (result.status is :missed_station) == (@halt is some(:missed))
-  }
+  // Waypoints and the end
+  claim @passed_count() >= before.passed_count()
+  claim if succeeds { @reports_in_order(given, result) }
+  claim if succeeds { @reports_on_time(given, result) }
+  claim if succeeds { @arrives_at_goal(given, result) }
+  claim if succeeds { @misses_only_as_a_cart(given, result) }
+  claim if before.status.is_final() { @status == before.status }
 
-  claim if succeeds {
-    result.station
-      == if result.status is :waiting | :missed_station { @tracker.station } else { none }
-  }
+  // Stations
+  claim if succeeds { @skips_no_station(given) }
+  claim if succeeds { @counts_the_wait(given) }
+  claim if succeeds { @halts_at_station(given, result) }
+  claim if succeeds { @tells_of_halt(result) }
+  claim if succeeds { @names_the_station(result) }
 
-  claim if succeeds { @status == result.status }
-  claim if not is_under_way { @status == before.status }
+  // Commands
+  claim if succeeds { @stops_off_route(given, result) }
+  claim if succeeds { @keeps_to_limits(given, result) }
+  claim if succeeds { @keeps_to_slow_leg(given, result) }
+  claim if succeeds { @status == result.status and @driver.speed == result.speed }
 
   if not geometry.is_in_range(pose.position) { fail :position }
   if not (pose.heading.abs() <= geometry.largest) { fail :heading }
   if elapsed < 0s { fail :elapsed }
-  prove 0.0 <= elapsed.float_seconds()
-  prove 0.0 < @limits().max_speed <= 1e12
-  prove 2.0 * @limits().max_speed * elapsed.float_seconds() >= 0.0
-  prove travel >= 0.0
-  prove travel + 5.0 * @limits().allowed_distance >= 0.0
-  prove @progress() <= @progress() + (travel + 5.0 * @limits().allowed_distance)
+  proof reach_is_not_negative(given)
   seconds = elapsed.float_seconds()
   is_jump = @is_jump(pose.position, seconds)
+  prove is_jump == given.jumps()
   @last_measured = pose.position
   @driver.follow(seconds, @limits())
   @learning.follow(@driver.speed, seconds, @limits())
@@ -487,6 +360,11 @@ pub fn Follower.update(edit self, pose: Pose, elapsed: Duration) -> Command fail
   }
 
   @count_wait(elapsed, is_jump)
+
+  // From here on, the proof can forget how the wait was counted.
+  prove identical(@tracker, given.opened()) and @counts_the_wait(given)
+  prove if given.ends_wait() { @halt is none }
+
   fix = @tracker.locate(pose.position, is_jump, seconds, @settings.limits)
     else return @stop(:off_route, [], seconds)
   var passed = List<Int>()
@@ -585,6 +463,13 @@ fn Follower.goal_distance(self, position: Point) -> F64 {
 
 // Returns how the run to the goal or the next station has ended, if it has.
 fn Follower.ending(self, pose: Pose) -> Status? {
+  claim (result is some(:arrived))
+    == if @tracker.station is none {
+      @progress() == @route_length() and @is_at_goal(pose.position)
+    } else {
+      @is_at_station(pose.position)
+    }
+
   if @progress() < @tracker.end().along { return none }
   if @goal_distance(pose.position) <= @settings.limits.tolerance { return :arrived }
 
@@ -592,98 +477,4 @@ fn Follower.ending(self, pose: Pose) -> Status? {
   forward = geometry.direction_of(@learning.slipped(pose).heading)
   is_behind = (@tracker.end().position - pose.position).dot(forward) <= 0.0
   if is_behind and @settings.limits.min_turn_radius > 0.0 { :missed_goal } else { none }
-}
-
-// These define terms for the claims above.
-
-spec fn Follower.has_waypoints(self, waypoints: [Point]) -> Bool {
-  identical(@tracker.route.waypoints[..], waypoints) and @waypoint_count() == waypoints.size
-}
-
-// It has just those waypoints, and each of their stations is still to be waited at.
-spec fn Follower.has_itinerary(self, waypoints: [Waypoint]) -> Bool {
-  identical(@itinerary.waypoints[..], waypoints)
-    and @waypoint_count() == waypoints.size
-    and every index, waypoint in waypoints {
-      identical(@tracker.route.waypoints[index], waypoint.position)
-        and @is_pending(index) == (waypoint.wait is not none)
-    }
-}
-
-// The route has more waypoints, and the trip is open. The old waypoints, the way so far, any wait
-// and the vehicle's speed are as they were.
-spec fn Follower.goes_on_from(self, before: Follower, added_count: Int) -> Bool {
-  @waypoint_count() == before.waypoint_count() + added_count
-    and not @status.is_final()
-    and @progress() == before.progress()
-    and @passed_count() == before.passed_count()
-    and @tracker.route.goes_on_from(before.tracker.route, @progress())
-    and @tracker.has_seen_the_same_as(before.tracker)
-    and @halt == before.halt
-    and (before.tracker.station is none or @tracker.station == before.tracker.station)
-    and identical(@limits(), before.limits())
-    and identical(@driver, before.driver)
-    and identical(@last_measured, before.last_measured)
-    and every index, position in before.tracker.route.waypoints {
-      identical(@tracker.route.waypoints[index], position)
-        and identical(@itinerary.speed_limit(index), before.itinerary.speed_limit(index))
-        and @itinerary.wait(index) == before.itinerary.wait(index)
-        and @is_pending(index) == before.is_pending(index)
-    }
-}
-
-// It has a waypoint at an index, which is still to be waited at if it's a station.
-spec fn Follower.has_new_waypoint(self, index: Int, waypoint: Waypoint) -> Bool {
-  0 <= index < @waypoint_count()
-    and identical(@tracker.route.waypoints[index], waypoint.position)
-    and identical(@itinerary.speed_limit(index), waypoint.speed_limit)
-    and @itinerary.wait(index) == waypoint.wait
-    and @is_pending(index) == (waypoint.wait is not none)
-}
-
-// Whether a refusal names a bad one of some waypoints, which are numbered from `first`.
-spec fn names_one_of(refusal: BadRoute, waypoints: [Waypoint], first: Int) -> Bool {
-  match refusal {
-    :no_waypoints => false
-    :bad_waypoint(index) | :bad_speed_limit(index) | :bad_wait(index) =>
-      first <= index < first + waypoints.size and not waypoints[index - first].is_valid()
-  }
-}
-
-// Whether a waypoint is a station whose wait isn't over.
-pub spec fn Follower.is_pending(self, index: Int) -> Bool {
-  @itinerary.wait(index) is not none and @tracker.station is some(next) and next <= index
-}
-
-pub spec fn Follower.has_goal(self, goal: Point) -> Bool {
-  identical(@tracker.route.waypoints[@waypoint_count() - 1], goal)
-}
-
-pub spec fn Follower.has_arrived(self) -> Bool { @status is :arrived }
-
-spec fn Follower.is_at_station(self, position: Point) -> Bool {
-  @tracker.station is some(index)
-    and @progress() == @tracker.route.marks[index]
-    and geometry.distance(position, @tracker.route.waypoints[index]) <= @limits().tolerance
-}
-
-spec fn Follower.is_at_start(self) -> Bool {
-  @progress() == 0.0
-    and @passed_count() == 0
-    and not @status.is_final()
-    and @last_measured is none
-    and @halt is none
-}
-
-spec fn Follower.station_after(self) -> Int? {
-  @itinerary.next_station(@tracker.end().waypoint + 1)
-}
-
-spec fn Follower.is_at_goal(self, position: Point) -> Bool {
-  waypoints = @tracker.route.waypoints
-  geometry.distance(position, waypoints[waypoints.size - 1]) <= @limits().tolerance
-}
-
-spec fn Follower.is_within_leg_limit(self, speed: F64) -> Bool {
-  slow_legs.allows(@itinerary, @tracker.route, @progress(), speed)
 }
