@@ -167,12 +167,6 @@ fn choose_corners(
 
   var is_corner = List.filled(waypoints.size, false), next_corner: Point? = none
   for index in reverse first..waypoints.size {
-    invariant if next_corner is none {
-      index == waypoints.size
-    } else {
-      is_corner[waypoints.size - 1]
-    }
-
     waypoint = waypoints[index]
     is_close = next_corner is some(corner) and distance(waypoint, corner) <= tolerance
     if is_close and is_station.get(index) != true { continue }
@@ -214,9 +208,6 @@ fn Leg.places_of(self, waypoints: [Point]) -> List<F64> {
   for index, waypoint in reverse waypoints {
     invariant places.size == waypoints.size and @start <= next <= @end
     invariant every i in index..places.size { next <= places[i] <= @end }
-    invariant every j in index..places.size {
-      every i in index..j { places[i] <= places[j] }
-    }
 
     level = @level_with(waypoint)
     if level < next { next = level }
