@@ -216,8 +216,9 @@ fn Tracker.reach(self, position: Point, limits: Limits) -> (F64, Bool) {
 pub fn Tracker.stretch_end(self, from: F64, to: F64) -> F64? {
   proved require 0.0 <= from <= to and from <= @end().along
 
-  if to < @end().along { return @route.stretch_end(from, to) }
-  @route.stretch_end(from, @end().along) else @end().along
+  end = @end().along
+  if to < end { return @route.stretch_end(from, to) }
+  @route.stretch_end(from, end) else end
 }
 
 // Moves the progress up to a vehicle that's beside the route between there and `to`.
@@ -325,8 +326,9 @@ pub fn Tracker.pass_waypoints(edit self) -> List<Int> {
     (i < @passed_count) == (mark <= @progress and i <= @end().waypoint)
   }
 
+  last = @end().waypoint
   var passed = List<Int>()
-  while @passed_count <= @end().waypoint and @route.marks[@passed_count] <= @progress {
+  while @passed_count <= last and @route.marks[@passed_count] <= @progress {
     passed.push(@passed_count)
     @passed_count += 1
   }
