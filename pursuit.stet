@@ -364,6 +364,7 @@ pub fn Follower.update(edit self, pose: Pose, elapsed: Duration) -> Command fail
   // From here on, the proof can forget how the wait was counted.
   prove identical(@tracker, given.opened()) and @counts_the_wait(given)
   prove if given.ends_wait() { @halt is none }
+  prove identical(@tracker.travel_after(seconds, @limits()), given.travel())
 
   fix = @tracker.locate(pose.position, is_jump, seconds, @settings.limits)
     else return @stop(:off_route, [], seconds)

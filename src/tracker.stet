@@ -371,6 +371,8 @@ pub spec fn Tracker.has_seen_the_same_as(self, other: Tracker) -> Bool {
 // Whether a position is within the allowed distance of a part of the route that the vehicle has
 // reached. That's one stretch which has the progress in it, and doesn't go too far ahead.
 pub spec fn Tracker.is_on_route(self, position: Point, travel: F64, limits: Limits) -> Bool {
+  opaque
+
   any from: F64 {
     any to: F64 {
       from <= @progress <= to <= @progress + (travel + 5.0 * limits.allowed_distance)
@@ -400,6 +402,8 @@ pub spec fn Tracker.is_within_reach(
 
 // Whether a position is within the allowed distance of a segment, level with such a place.
 pub spec fn Tracker.is_beside_reach(self, position: Point, travel: F64, limits: Limits) -> Bool {
+  opaque
+
   any i in 0..@route.marks.size {
     i <= @end().waypoint
       and @route.segment(i).distance_to(position) <= limits.allowed_distance
@@ -426,6 +430,8 @@ pub spec fn Tracker.keeps_up(
   travel: F64,
   limits: Limits,
 ) -> Bool {
+  opaque
+
   every leg in @route.legs {
     if @is_within_reach(leg.level_with(position), position, travel, limits) {
       not @lags_behind(leg, position, next, limits)
